@@ -1,0 +1,104 @@
+// The billing program, running on a pseudo-terminal of its own.
+import exec
+import net
+import unix
+
+const read_size = 16 << 10
+
+pub type StartError = missing | refused(Text)
+pub type SignalNumber = u8 where it < 128
+
+pub type Ending =
+  | exited(u8)
+  | killed(SignalNumber)
+  | stopped_by(unix.SignalKind)  // The wrapper got this signal, and passed it on.
+
+// `unsent` is input that the terminal has had no room for yet. Waiting for room would deadlock with
+// a program that's waiting for its output to be read.
+pub type Child { process: exec.Child, terminal: net.ConnId, unsent: List<u8> = [] }
+
+pub fn Child.start(program: Setting, arguments: [Text]) -> Child {
+  (columns, rows) = if Terminal.size(:output) is :ok(columns, rows) {
+    (columns, rows)
+  } else {
+    (80, 24)
+  }
+
+  options = exec.Start {
+    input: :terminal,
+    output: :terminal,
+    error: :terminal,
+    rows,
+    columns,
+    terminal_modes: own_modes(),
+  }
+
+  process = match exec.start(exec.any_program(program, arguments), options) {
+    :started(started) => started
+    :failed(:missing) => fail StartError.missing
+    :failed(cause) => fail StartError.refused("{cause}")
+    :not_runnable => fail StartError.refused("it isn't a program, or a script with a #! line")
+  }
+
+  terminal = Exec.stream(process, :input) else panic("the child's input is a terminal")
+  Child { process, terminal }
+}
+
+// The program inherits her settings, such as which key erases.
+fn own_modes() -> exec.TerminalModes? {
+  :ok(terminal) = Exec.standard_stream(:output) else return none
+  :ok(modes) = Exec.modes(terminal) else return none
+  modes
+}
+
+// Waits for output. It's empty if the wait was canceled, and none once the terminal has closed.
+pub fn Child.read(self) -> List<u8>? {
+  var output = List<u8>()
+  if Net.read(@terminal, edit output, read_size) is :closed | :malformed { none } else { output }
+}
+
+pub fn Child.send(edit self, input: [u8]) {
+  @unsent.extend(input)
+  @flush()
+}
+
+pub fn Child.flush(edit self) {
+  if @unsent.is_empty() { return }
+  match Net.write_some(@terminal, @unsent) {
+    :sent(count) => @unsent.remove_range(0, count)
+    :closed => @unsent.clear()  // Nobody is left to read it.
+    :secured => panic("a terminal doesn't use TLS")
+  }
+}
+
+pub fn Child.has_unsent(self) -> Bool { not @unsent.is_empty() }
+
+// This fails only once the terminal has closed, when its size no longer matters.
+pub fn Child.resize(self, columns: Int, rows: Int) { _ = Exec.resize(@terminal, rows, columns) }
+
+// Returns false if the wait was canceled first.
+pub fn Child.wait_for_exit(self) -> Bool {
+  Exec.wait_without_reaping(@process) is :exited | :closed
+}
+
+// Returns what an ended program left unread. A process that it started, such as a PDF viewer, may
+// keep the terminal open, so this doesn't wait for the terminal to close.
+pub fn Child.last_output(self) -> List<u8> {
+  var output = List<u8>()
+  while Net.read_some(@terminal, edit output, read_size) is :ok(count) and count > 0 {}
+  output
+}
+
+// Collects the status of a program that has exited.
+pub fn Child.ending(self) -> Ending {
+  match exec.wait_for_end(@process) {
+    :exited(code) => :exited(u8(code))
+    :killed(signal) => :killed(SignalNumber.of(signal) else panic("a signal is below 128"))
+    :gone | :timed_out => panic("the program has exited, and is waited for only here")
+  }
+}
+
+pub fn Child.stop(self, signal: unix.SignalKind) -> Ending {
+  _ = exec.stop(@process, signal, 3s)
+  :stopped_by(signal)
+}

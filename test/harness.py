@@ -1,0 +1,73 @@
+"""Runs the built wrapper on a real pseudo-terminal, and plays the illustrator."""
+import fcntl
+import os
+import pty
+import re
+import select
+import struct
+import termios
+import time
+
+PATIENCE = 20  # seconds, for a slow machine
+
+
+class Window:
+    def __init__(self, *arguments, columns=80):
+        environment = dict(os.environ, HOME=os.getcwd(), TERM="xterm", LC_ALL="C.UTF-8")
+        environment.pop("XDG_DATA_HOME", None)
+        self.pid, self.terminal = pty.fork()
+        if self.pid == 0:
+            fcntl.ioctl(0, termios.TIOCSWINSZ, struct.pack("HHHH", 24, columns, 0, 0))
+            program = os.environ["PROGRAM"]
+            os.execve(program, [program, *arguments], environment)
+        self.output = b""
+        self.seen = 0
+
+    def read(self, timeout):
+        """Returns False once the wrapper has closed the terminal."""
+        if select.select([self.terminal], [], [], timeout)[0]:
+            try:
+                piece = os.read(self.terminal, 1 << 16)
+            except OSError:
+                return False
+            self.output += piece
+            return bool(piece)
+        return True
+
+    def match(self, pattern):
+        """Waits for new output that matches, and returns the match."""
+        deadline = time.monotonic() + PATIENCE
+        while not (found := re.compile(pattern.encode()).search(self.output, self.seen)):
+            is_open = self.read(0.1)
+            assert is_open and time.monotonic() < deadline, (
+                f"expected {pattern!r} in {self.output[self.seen:][-2000:]!r}")
+        self.seen = found.end()
+        return found
+
+    def expect(self, text):
+        self.match(re.escape(text))
+
+    def type(self, keys):
+        os.write(self.terminal, keys.encode())
+
+    def resize(self, columns, rows):
+        fcntl.ioctl(self.terminal, termios.TIOCSWINSZ, struct.pack("HHHH", rows, columns, 0, 0))
+
+    def wait(self):
+        """Returns the exit code, or minus the signal that ended the wrapper."""
+        deadline = time.monotonic() + PATIENCE
+        while self.read(0.1):
+            assert time.monotonic() < deadline, f"still running: {self.output[-2000:]!r}"
+        os.close(self.terminal)
+        return os.waitstatus_to_exitcode(os.waitpid(self.pid, 0)[1])
+
+
+def run_tests(names):
+    """Runs each test_ function in an empty home folder of its own."""
+    top = os.getcwd()
+    for name, test in list(names.items()):
+        if name.startswith("test_"):
+            os.mkdir(f"{top}/{name}")
+            os.chdir(f"{top}/{name}")
+            test()
+            print("ok", name, flush=True)

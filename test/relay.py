@@ -1,0 +1,63 @@
+#!/usr/bin/env python3
+"""The wrapped program behaves as it does on a terminal of its own."""
+import os
+import signal
+
+from harness import Window, run_tests
+
+
+def test_conversation_and_exit_code():
+    window = Window("sh", "-c", 'test -t 0 && printf "Name: "; read name; echo "Hi $name"; exit 3')
+    window.expect("Name: ")
+    window.type("Idx\x7fa\r")
+    window.expect("Hi Ida\r\n")
+    assert window.wait() == 3
+
+
+def test_programs_that_cannot_start():
+    window = Window("no-such-billing")
+    window.expect("no-such-billing: no such program")
+    assert window.wait() == 127
+    open("notes", "w").close()
+    assert Window("./notes").wait() == 126
+
+
+def test_window_size():
+    script = 'trap "stty size; exit" WINCH; stty size; while :; do sleep 0.05; done'
+    window = Window("sh", "-c", script, columns=61)
+    window.expect("24 61")
+    window.resize(100, 30)
+    window.expect("30 100")
+    assert window.wait() == 0
+
+
+def test_ctrl_c_reaches_the_program():
+    window = Window("sh", "-c", 'printf "Name: "; read name')
+    window.expect("Name: ")
+    window.type("\x03")
+    assert window.wait() == 128 + signal.SIGINT
+
+
+def test_a_signal_is_passed_on():
+    script = 'trap "echo > cleaned; exit" TERM; echo ready; while :; do sleep 0.05; done'
+    window = Window("sh", "-c", script)
+    window.expect("ready")
+    os.kill(window.pid, signal.SIGTERM)
+    assert window.wait() == -signal.SIGTERM
+    assert os.path.exists("cleaned")
+
+
+def test_all_output_arrives():
+    window = Window("seq", "200000")
+    assert window.wait() == 0
+    assert b"".join(b"%d\r\n" % n for n in range(1, 200001)) in window.output
+
+
+def test_a_viewer_that_stays_open_is_not_waited_for():
+    window = Window("sh", "-c", 'trap "" HUP; sleep 30 & echo $! > viewer; echo printed')
+    window.expect("printed")
+    assert window.wait() == 0
+    os.kill(int(open("viewer").read()), signal.SIGKILL)
+
+
+run_tests(globals())
