@@ -1,0 +1,90 @@
+// Dates, in the styles that people type them.
+import time { Date }
+import zone
+
+// How to read a date such as 03/04/2027.
+pub type Order = day_first | month_first
+
+// `style` is a strftime pattern that writes `date` exactly as it was typed.
+pub data Written { date: Date, style: Text }
+
+const day_first_styles = numeric_styles("d", "m")
+const month_first_styles = numeric_styles("m", "d")
+
+const clear_styles: List<Text> = [
+  "%Y-%m-%d",
+  "%Y/%m/%d",
+  "%-d %B %Y",
+  "%d %B %Y",
+  "%-d %b %Y",
+  "%d %b %Y",
+  "%d-%b-%Y",
+  "%B %-d, %Y",
+  "%b %-d, %Y",
+  "%B %-d %Y",
+  "%b %-d %Y",
+]
+
+// A billing period is read as the first day of its month. 2027-01 isn't here, since it's as likely
+// to be the year's first invoice.
+const month_styles: List<Text> = ["%B %Y", "%b %Y"]
+
+fn numeric_styles(first: Str, second: Str) -> List<Text> {
+  var styles = List<Text>()
+  for mark in ["/", ".", "-"] {
+    for year in ["%Y", "%y"] {
+      styles.push("%{first}{mark}%{second}{mark}{year}")
+      styles.push("%-{first}{mark}%-{second}{mark}{year}")
+    }
+  }
+
+  styles
+}
+
+pub fn write(date: Date, style: Str) -> Text { zone.format(style, date.start_of_day()) }
+
+// `order` decides only where the text could be read both ways.
+pub fn parse(text: Str, order: Order) -> Written? {
+  if not could_be_date(text) { return none }
+  parse_in(text, clear_styles) else parse_in(text, month_styles) else match order {
+    :day_first => parse_in(text, day_first_styles) else parse_in(text, month_first_styles)
+    :month_first => parse_in(text, month_first_styles) else parse_in(text, day_first_styles)
+  }
+}
+
+// Every style has two separate parts and ends in a digit. Most answers fail this quick test.
+fn could_be_date(text: Str) -> Bool {
+  text.bytes.last() is some(last)
+    and last.is_digit()
+    and text.bytes.any(b => b is ' ' | '/' | '.' | '-')
+}
+
+fn parse_in(text: Str, styles: [Text]) -> Written? {
+  for style in styles {
+    parsed = zone.parse(style, text) else continue
+    date = parsed.local_time().date
+    if write(date, style) == text { return Written { date, style } }
+  }
+
+  none
+}
+
+// Returns the order that this text gives away, if it can be read in only one.
+pub fn order_of(text: Str) -> Order? {
+  if not could_be_date(text) { return none }
+  is_day_first = parse_in(text, day_first_styles) is not none
+  is_month_first = parse_in(text, month_first_styles) is not none
+  if is_day_first == is_month_first {
+    none
+  } else if is_day_first {
+    :day_first
+  } else {
+    :month_first
+  }
+}
+
+// Returns the same day of the next month. The last day of a month leads to the next one's last.
+pub fn month_after(date: Date) -> Date? {
+  next = try date.plus_months(1)
+  if date == date.year_month().last_day() { next.year_month().last_day() } else { next }
+}
