@@ -1,0 +1,21 @@
+fn after(text: Str) -> Text? { (try (try parse(text)).next()).text() }
+
+expect after("1042") == "1043"
+expect after("INV-0099") == "INV-0100"
+expect after("999") == "1000"
+expect after("2027-009") == "2027-010"
+expect after("17/2027") == "18/2027"
+expect after("2027") == "2028"
+expect after("№ 7b") == "№ 8b"
+expect after("Acme") is none
+expect after("9223372036854775807") is none
+expect after("99999999999999999999") is none
+
+expect identify("INV-0042") == identify("inv 42")
+expect identify("INV-0042") != identify("CN-0042")
+expect identify("2026-001") != identify("2027-001")
+
+test "a serial is written as it was typed" (before: Text, count: u32, after_count: Text) {
+  text = "{before}{count}{after_count}"
+  if parse(text) is some(serial) { expect serial.text() == text }
+}
