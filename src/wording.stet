@@ -1,0 +1,107 @@
+// What the program's words mean. All of the English that the wrapper knows is here.
+import unicode
+import ./serials
+
+// These are sure enough to count even in a prompt, as in "Invalid date, try again:".
+const retry_phrases: List<Text> = ["invalid", "not valid", "not a valid", "try again", "incorrect"]
+
+const complaint_phrases: List<Text> = [
+  "error", "sorry", "wrong", "bad", "illegal", "unknown", "unrecognized", "unrecognised",
+  "not recognized", "not recognised", "not found", "no such", "not allowed", "not accepted",
+  "not a number", "not a date", "a valid", "cannot", "can t", "couldn t", "could not",
+  "doesn t exist", "does not exist", "already exists", "already used", "already in use",
+  "already been used", "duplicate", "rejected", "failed", "out of range", "too long", "too short",
+  "must be", "is required",
+]
+
+const cancel_phrases: List<Text> = [
+  "canceled",
+  "cancelled",
+  "aborted",
+  "discarded",
+  "abandoned",
+  "not saved",
+  "nothing saved",
+  "nothing was saved",
+  "not printed",
+  "nothing printed",
+  "nothing was printed",
+]
+
+const list_phrases: List<Text> = [
+  "to finish", "to end", "to stop", "when done", "when finished", "if done", "no more",
+]
+
+const client_phrases: List<Text> = ["client", "customer", "company", "bill to", "recipient"]
+const number_phrases: List<Text> = ["number", "no", "nr", "num", "ref", "reference", "id"]
+
+// Returns the words in lower case, with one space before and after each.
+fn spaced_words(text: Str) -> Text {
+  lower = unicode.lower(text)
+  words = unicode.split_where(lower, c => not is_word_char(c)).filter(word => not word.is_empty())
+  " {words.join(" ")} "
+}
+
+fn is_word_char(c: Char) -> Bool { unicode.is_letter(c) or c.is_digit() }
+
+fn says_any(text: Str, phrases: [Text]) -> Bool {
+  words = spaced_words(text)
+  phrases.any(phrase => words.contains(" {phrase} "))
+}
+
+pub fn asks_again(prompt: Str) -> Bool { says_any(prompt, retry_phrases) }
+pub fn complains(line: Str) -> Bool { asks_again(line) or says_any(line, complaint_phrases) }
+pub fn cancels(line: Str) -> Bool { says_any(line, cancel_phrases) }
+pub fn asks_for_list(prompt: Str) -> Bool { says_any(prompt, list_phrases) }
+pub fn asks_for_client(question: Str) -> Bool { says_any(question, client_phrases) }
+
+pub fn asks_for_number(question: Str) -> Bool {
+  says_any(question, number_phrases)
+    or question.contains("#")
+    or spaced_words(question) == " invoice "
+}
+
+pub fn has_letters(text: Str) -> Bool { text.char_list().any(c => unicode.is_letter(c)) }
+
+// Returns the part of a prompt that stays the same from month to month, which names the question.
+// So "Address for Acme [1 High St]: " becomes "Address for …", if Acme is among the `answers`.
+pub fn question_in(prompt: Str, answers: [Text]) -> Text {
+  var steady = without_defaults(prompt)
+  for answer in answers.filter(it => is_name(it)).sorted_by(it => -it.size) {
+    steady = without_name(steady, answer)
+  }
+
+  words = unicode.words(steady).map(word => if is_figure(word) { "…" } else { word })
+  words.join(" ").trim_chars(ascii_set(" :?>"))
+}
+
+// Drops what's in square brackets, and what's in parentheses if it has a digit.
+fn without_defaults(prompt: Str) -> Text {
+  var kept = "", rest = prompt
+  while rest.find_in(ascii_set("[(")) is some(start) {
+    is_square = rest[start] == '['
+    size = rest[start..].find(if is_square { ']' } else { ')' }) else break
+    end = start + size + 1
+    is_default = is_square or rest[start..end].bytes.any(b => b.is_digit())
+    kept.add(rest[..if is_default { start } else { end }])
+    rest = rest[end..]
+  }
+
+  kept.add(rest)
+  if has_letters(kept) { kept } else { prompt }
+}
+
+// An answer in lower case, such as "invoice" at a menu, is likely to be in a prompt by chance.
+fn is_name(answer: Str) -> Bool {
+  serials.is_distinctive(answer) and answer != unicode.lower(answer)
+}
+
+// The prompt's first word is left, as it has a capital whether or not it's a name.
+fn without_name(prompt: Str, name: Str) -> Text {
+  (before, some(after)) = prompt.cut_text(" {name}") else return prompt
+  goes_on = after.char_list().first() is some(c) and is_word_char(c)
+  if goes_on { prompt } else { "{before} …{after}" }
+}
+
+// A date, an amount or an invoice number. The 2 of "Address line 2" isn't one.
+fn is_figure(word: Str) -> Bool { word.bytes.count(b => b.is_digit()) >= 3 }

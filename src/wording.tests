@@ -1,0 +1,26 @@
+expect question_in("Client: ", []) == "Client"
+expect question_in("  Invoice   number [1042] > ", []) == "Invoice number"
+expect question_in("Number (last was 41)? ", []) == "Number"
+expect question_in("Amount (net): ", []) == "Amount (net)"
+expect question_in("Address line 2: ", []) == "Address line 2"
+expect question_in("Due date for INV-1042: ", []) == "Due date for …"
+expect question_in("Address for Acme Ltd: ", ["Acme", "Acme Ltd"]) == "Address for …"
+expect question_in("Another invoice? ", ["invoice"]) == "Another invoice"
+expect question_in("Invoice number: ", ["Invoice"]) == "Invoice number"
+expect question_in("Your Address: ", ["Add"]) == "Your Address"
+expect question_in("[Client] ", []) == "[Client]"
+expect question_in("Größe [: ", []) == "Größe ["
+
+test "any prompt names a question" (prompt: Text, answers: List<Text>) {
+  expect not question_in(prompt, answers).ends_with(":")
+}
+
+expect complains("ERROR: that isn't a date")
+expect complains("Can't find that client.")
+expect not complains("Terrors of the Deep, cover")
+expect asks_again("Invalid date, try again: ")
+expect not asks_again("Amount (must be in euros): ")
+expect cancels("Cancelled.")
+expect asks_for_list("Item (blank to finish): ")
+expect asks_for_number(each("Invoice no.", "Invoice #", "Invoice", "Our reference"))
+expect not asks_for_number(each("Invoice amount", "Notes"))
