@@ -28,6 +28,17 @@ const cancel_phrases: List<Text> = [
   "nothing was printed",
 ]
 
+// With these, a complaint such as "Unknown client" is only a remark.
+const carry_on_phrases: List<Text> = [
+  "new client", "new customer", "create it", "create one", "creating", "add it", "add them",
+  "adding", "warning", "continuing", "anyway",
+]
+
+const confirm_phrases: List<Text> = [
+  "correct", "confirm", "proceed", "ok to", "is this ok", "is that ok", "print it", "print this",
+  "print invoice", "print the invoice", "print reminder", "print the reminder",
+]
+
 const list_phrases: List<Text> = [
   "to finish", "to end", "to stop", "when done", "when finished", "if done", "no more",
 ]
@@ -52,6 +63,7 @@ fn says_any(text: Str, phrases: [Text]) -> Bool {
 pub fn asks_again(prompt: Str) -> Bool { says_any(prompt, retry_phrases) }
 pub fn complains(line: Str) -> Bool { asks_again(line) or says_any(line, complaint_phrases) }
 pub fn cancels(line: Str) -> Bool { says_any(line, cancel_phrases) }
+pub fn carries_on(line: Str) -> Bool { says_any(line, carry_on_phrases) }
 pub fn asks_for_list(prompt: Str) -> Bool { says_any(prompt, list_phrases) }
 pub fn asks_for_client(question: Str) -> Bool { says_any(question, client_phrases) }
 
@@ -59,6 +71,13 @@ pub fn asks_for_number(question: Str) -> Bool {
   says_any(question, number_phrases)
     or question.contains("#")
     or spaced_words(question) == " invoice "
+}
+
+// Whether she said no to a question such as "Is this correct?".
+pub fn declines(question: Str, answer: Str) -> Bool {
+  is_no = spaced_words(answer) is " n " | " no "
+  is_no
+    and (says_any(question, confirm_phrases) or spaced_words(question) is " print " | " print y n ")
 }
 
 pub fn has_letters(text: Str) -> Bool { text.char_list().any(c => unicode.is_letter(c)) }

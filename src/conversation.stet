@@ -1,0 +1,114 @@
+// Follows one session, and keeps the answers that the program accepted.
+import json { Json }
+import ./serials
+import ./wording
+
+pub data Answer { question: Text, text: Text }
+pub Answer is Json
+
+// A complaint comes first. Later lines are more likely to be an invoice or a menu.
+pub const reply_lines = 3
+
+// What the program said between one answer and its next wait for input.
+pub data Speech { reply: List<Text> = [], prompt: Text = "" }
+
+// `text` is none until she answers, and stays so if the answer couldn't be seen.
+data Exchange { question: Text, prompt: Text, text: Text? = none }
+
+type Verdict =
+  | accepted
+  | rejected   // The program won't take this answer.
+  | withdrawn  // The whole form was given up.
+
+// An answer only joins `accepted` once the program's next words have been heard.
+pub type Conversation { pub readonly accepted: List<Answer> = [], latest: Exchange? = none }
+
+pub fn Conversation.new() -> Conversation { Conversation {} }
+
+// Judges the last answer by what the program said next, and returns the question that's now open.
+pub fn Conversation.hear(edit self, speech: Speech) -> Text {
+  is_repeat = @is_repeat(speech.prompt)
+  verdict = @verdict(speech, is_repeat)
+  if verdict is :accepted { @accept_latest() }
+
+  question = if is_repeat and @latest is some(latest) {
+    copy latest.question
+  } else {
+    @question_in(speech.prompt)
+  }
+
+  // Going back to an earlier question after a refusal gives up all that was said since.
+  form_start = @accepted.find_last_where(answer => answer.question == question)
+  match verdict {
+    :accepted => {}
+    :rejected => if not is_repeat and form_start is some(start) { @accepted.truncate(start) }
+    :withdrawn => @accepted.truncate(form_start else 0)
+  }
+
+  @latest = Exchange { question, prompt: speech.prompt }
+  question
+}
+
+pub fn Conversation.answer(edit self, text: Str) {
+  edit latest = @latest else panic("an answer follows a question")
+  latest.text = text
+}
+
+// Returns the session's answers, or none if the program's last words were a refusal.
+pub fn Conversation.finish(take self, last_words: Speech) -> List<Answer>? {
+  speech = Speech { ..last_words, reply: last_words.reply + [last_words.prompt] }
+  if @verdict(speech, @is_repeat(speech.prompt)) is not :accepted { return none }
+  @accept_latest()
+  @accepted
+}
+
+fn Conversation.accept_latest(edit self) {
+  if @latest is some(latest) and latest.text is some(text) {
+    @accepted.push(Answer { question: latest.question, text })
+  }
+}
+
+fn Conversation.question_in(self, prompt: Str) -> Text {
+  wording.question_in(prompt, @accepted.map(answer => answer.text))
+}
+
+fn Conversation.is_repeat(self, prompt: Str) -> Bool {
+  latest = @latest else return false
+  prompt == latest.prompt
+    or @question_in(prompt) == latest.question
+    or wording.asks_again(@without_answers(prompt))
+}
+
+fn Conversation.verdict(self, speech: Speech, is_repeat: Bool) -> Verdict {
+  latest = @latest else return :accepted
+  reply = speech.reply.first_items(reply_lines).map(line => @without_answers(line))
+  is_declined = latest.text is some(text) and wording.declines(latest.question, text)
+  has_complaint = reply.any(line => wording.complains(line))
+  is_remark = (reply + [speech.prompt]).any(line => wording.carries_on(line))
+    and not reply.any(line => wording.asks_again(line))
+
+  // Only a list asks the same thing twice in a row without meaning no.
+  is_next_item = wording.asks_for_list(latest.prompt)
+    and not has_complaint
+    and not wording.asks_again(speech.prompt)
+
+  if is_repeat {
+    if is_next_item { :accepted } else { :rejected }
+  } else if is_declined or reply.any(line => wording.cancels(line)) {
+    :withdrawn
+  } else if has_complaint and not is_remark {
+    :rejected
+  } else {
+    :accepted
+  }
+}
+
+// A client called Bad Wolf Press isn't a complaint when the program prints the name.
+fn Conversation.without_answers(self, line: Str) -> Text {
+  var rest: Text = line
+  for text in @accepted.map(answer => answer.text) + [@latest?.text else ""] {
+    if serials.is_distinctive(text) { rest = rest.replace(text, " ") }
+  }
+
+  rest
+}
