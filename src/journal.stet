@@ -1,0 +1,76 @@
+// The history on disk: a line of JSON for each record. Several sessions may add to it at once.
+import io
+import json
+import ./history { History, Record }
+
+const lock_wait = 5s
+
+pub data Damaged { line_number: Int }
+
+Damaged is Shown {
+  fn text(self) -> LogLine { "line {@line_number} can't be read" }
+}
+
+// `history` has the first `line_count` lines of the file, which take up `end` bytes.
+pub type Journal {
+  path: Path,
+  pub readonly history: History = History.new(),
+  line_count: Int = 0,
+  end: Size = 0,
+  bookmark: io.Bookmark? = none,
+}
+
+pub fn Journal.open(path: Path) -> Journal {
+  var journal = Journal { path }
+  journal.refresh()
+  journal
+}
+
+// Reads what other sessions have added.
+pub fn Journal.refresh(edit self) {
+  log = @take_turn()
+  @bookmark = log.into_bookmark()
+}
+
+// When this returns, the record will survive a power cut.
+pub fn Journal.add(edit self, take record: Record) {
+  var log = @take_turn()
+  log.cut_to(@end)
+  line = "{json.encode(record)}\n"
+  log.add(line)
+  log.sync()
+  @remember(record, line.size)
+  @bookmark = log.into_bookmark()
+}
+
+fn Journal.take_turn(edit self) -> io.Appender {
+  var log = io.open_appender(@path, @bookmark.take(), lock_wait)
+  if log.change is :other { self = Journal { path: @path } }
+  var unread = List<u8>()
+  log.file.read_with(at: @end, piece => unread.extend(piece))
+  @read_lines(unread)
+  if @end > log.size { log.add("\n") }  // An editor left the last line without one.
+  log
+}
+
+// Stops at a last line that a crash has torn, which has no end or has zeros in it. Any other line
+// that can't be read is a failure, since skipping it could bring back a used number.
+fn Journal.read_lines(edit self, bytes: [u8]) {
+  var rest = bytes
+  while not rest.is_empty() {
+    (line, after) = rest.cut('\n')
+    rest = after else []
+    record = json.decode_saved<Record>(line) catch _ {
+      if after is none or (rest.is_empty() and line.has(0)) { return }
+      fail Damaged { line_number: @line_count + 1 }
+    }
+
+    @remember(record, line.size + 1)
+  }
+}
+
+fn Journal.remember(edit self, take record: Record, size: Size) {
+  @history.add(record)
+  @line_count += 1
+  @end += size
+}
