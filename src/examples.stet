@@ -1,0 +1,52 @@
+// Each time that one question was answered, along with what was known at that moment.
+import time { Date }
+import ./conversation { Answer }
+import ./history { Session }
+import ./wording
+
+// `earlier` has the answers so far in its session. `previous` is the last answer to this question,
+// in any session.
+pub data Situation { earlier: [Answer], previous: Str?, day: Date }
+
+pub data Example { situation: Situation, text: Str }
+
+// `past` is in order of time.
+pub data Examples { question: Str, past: List<Example>, now: Situation }
+
+// `current` is the session in progress, whose earlier invoices count as examples too.
+pub fn gather(sessions: [Session], current: Session, question: Str) -> Examples {
+  var past = List<Example>()
+  for session in sessions { add_examples(edit past, session, question) }
+  add_examples(edit past, current, question)
+  now = Situation { earlier: current.answers, previous: past.last()?.text, day: current.day }
+  Examples { question, past, now }
+}
+
+fn add_examples(edit past: List<Example>, session: Session, question: Str) {
+  from session
+
+  for at, answer in session.answers {
+    if answer.question != question { continue }
+    situation = Situation {
+      earlier: session.answers[..at],
+      previous: past.last()?.text,
+      day: session.day,
+    }
+
+    past.push(Example { situation, text: answer.text })
+  }
+}
+
+pub fn Situation.answer_to(self, question: Str) -> Str? {
+  (try @earlier.last_where(answer => answer.question == question)).text
+}
+
+// The questions that have been answered, in the order that they first came.
+pub fn Situation.questions(self) -> List<Text> {
+  Set.of(@earlier.map(answer => answer.question)).keys()
+}
+
+// The first such question counts, since later ones ask for the client's address and the like.
+pub fn Situation.client_question(self) -> Text? {
+  copy @questions().first_where(question => wording.asks_for_client(question))
+}
