@@ -41,11 +41,11 @@ pub fn Cue.precedents(self, examples: Examples) -> List<Size?> {
   found
 }
 
-// Finishes a sentence that begins "the same as".
+// Names the precedent, to end a reason.
 pub fn Cue.describe(self, now: Situation) -> Text {
   match self {
     :latest => "last time"
-    :position => "at this point last time"
+    :position => "this point last time"
     :previous_answer => "the last time after \"{now.previous else panic("the cue has a value")}\""
     :answer_to(question) => {
       "the last time {question} was \"{now.answer_to(question) else panic("the cue has a value")}\""

@@ -41,6 +41,8 @@ fn numeric_styles(first: Str, second: Str) -> List<Text> {
   styles
 }
 
+pub fn Written.is_month(self) -> Bool { month_styles.has(@style) }
+
 pub fn write(date: Date, style: Str) -> Text { zone.format(style, date.start_of_day()) }
 
 // `order` decides only where the text could be read both ways.

@@ -1,7 +1,9 @@
 // Learns which earlier answer predicts this one. Every rule is tried on the recent examples, using
 // only what was known before each, and the one with the best record makes the suggestion.
 import ./cues { Cue }
+import ./dates
 import ./examples { Examples }
+import ./methods { Guess, Method }
 import ./wording
 
 // Rules are scored on this many examples, so that an old habit is outgrown. Precedents can be
@@ -14,23 +16,31 @@ type Outcome = hit | miss | silent
 
 // `outcomes` has an entry for each scored example, and `guess` is for the present. The client is
 // such a likely cue that its rules start with one hit to their credit.
-data Rule { cue: Cue, outcomes: List<Outcome>, guess: Text?, is_by_client: Bool }
+data Rule { cue: Cue, method: Method, outcomes: List<Outcome>, guess: Guess?, is_by_client: Bool }
 
 data Score { hits: Int, misses: Int, credit: Int }
 
-pub fn predict(examples: Examples) -> Suggestion? {
-  var rules = rules_for(examples)
+pub fn predict(examples: Examples, order: dates.Order) -> Suggestion? {
+  var rules = rules_for(examples, order)
   var cases = List.filled_by(min(examples.past.size, scored_examples), at => at)
   var is_fallback = false
+
+  // Last month's is unlikely to be this one's.
+  is_number = wording.asks_for_number(examples.question)
   loop {
     best = rules.remove(try rules.find_max_by(rule => rule.score(cases).chance()))
     score = best.score(cases)
-    if best.guess is some(text) {
+    if best.guess is some(guess) {
       if score.hits + score.credit < score.misses { return none }
-      if score.hits > score.misses or not needs_evidence(examples, is_fallback) {
-        return Suggestion { text, reason: best.reason(examples, score) }
+      needs_evidence =
+        not guess.is_plausible or (best.method is :repeat and (is_fallback or is_number))
+      if score.hits > score.misses or not needs_evidence {
+        return Suggestion {
+          text: guess.text,
+          reason: "{guess.how} {best.cue.describe(examples.now)}{score.record()}",
+        }
       }
-    } else if score.hits + score.credit > score.misses {
+    } else if score.hits > score.misses or (best.is_by_client and best.method is :repeat) {
       // The best rule has no precedent, as for a new client. The others are then judged only on the
       // cases like this one, so she's offered her usual currency but not someone else's address.
       cases.retain(at => best.outcomes[at] is :silent)
@@ -39,33 +49,50 @@ pub fn predict(examples: Examples) -> Suggestion? {
   }
 }
 
-// Whether a rule has to have been right before. One invoice number says nothing about the next.
-fn needs_evidence(examples: Examples, is_fallback: Bool) -> Bool {
-  is_fallback or wording.asks_for_number(examples.question)
-}
-
 // Of two rules with the same record, the earlier wins.
-fn rules_for(examples: Examples) -> List<Rule> {
+fn rules_for(examples: Examples, order: dates.Order) -> List<Rule> {
   client = examples.now.client_question()
   others = examples.now.questions().filter(question => question != examples.question)
   var cues: List<Cue> = [:latest, :position]
   for question in others { cues.push(:answer_to(question)) }
   cues.push(:previous_answer)
-  cues.map(cue => try_out(cue, examples, cue is :answer_to(question) and question == client))
+
+  precedents = cues.map(cue => cue.precedents(examples))
+  var rules = List<Rule>()
+  for method in methods.candidates(examples, order) {
+    for at, cue in cues {
+      (outcomes, guess) = try_out(method, precedents[at], examples, order)
+      is_by_client = cue is :answer_to(question) and question == client
+      rules.push(Rule { cue, method, outcomes, guess, is_by_client })
+    }
+  }
+
+  rules
 }
 
-fn try_out(cue: Cue, examples: Examples, is_by_client: Bool) -> Rule {
+fn try_out(
+  method: Method,
+  precedents: [Size?],
+  examples: Examples,
+  order: dates.Order,
+) -> (List<Outcome>, Guess?) {
   past = examples.past
-  precedents = cue.precedents(examples)
   var outcomes = List<Outcome>()
   for at in max(past.size - scored_examples, 0)..past.size {
-    outcomes.push(match precedents[at].map(found => past[found].text) {
+    guess = if precedents[at] is some(found) {
+      method.apply(past[found], past[at].situation, order)
+    } else {
+      none
+    }
+
+    outcomes.push(match guess {
       none => :silent
-      some(guess) => if guess == past[at].text { :hit } else { :miss }
+      some(made) => if made.text == past[at].text { :hit } else { :miss }
     })
   }
 
-  Rule { cue, outcomes, guess: precedents[past.size].map(found => past[found].text), is_by_client }
+  found = precedents[past.size] else return (outcomes, none)
+  (outcomes, method.apply(past[found], examples.now, order))
 }
 
 fn Rule.score(self, cases: [Int]) -> Score {
@@ -81,13 +108,7 @@ fn Score.chance(self) -> F64 {
   F64(@hits + @credit + 1) / F64(@hits + @credit + @misses + 2)
 }
 
-fn Rule.reason(self, examples: Examples, score: Score) -> Text {
-  tries = score.hits + score.misses
-  record = if tries == 0 {
-    ""
-  } else {
-    " (right {score.hits} of {tries.with_noun("time", "times")})"
-  }
-
-  "the same as {@cue.describe(examples.now)}{record}"
+fn Score.record(self) -> Text {
+  tries = @hits + @misses
+  if tries == 0 { "" } else { " (right {@hits} of {tries.with_noun("time", "times")})" }
 }
