@@ -73,6 +73,10 @@ pub fn asks_for_number(question: Str) -> Bool {
     or spaced_words(question) == " invoice "
 }
 
+pub fn asks_for_invoice_number(question: Str) -> Bool {
+  asks_for_number(question) and says_any(question, ["invoice"])
+}
+
 // Whether she said no to a question such as "Is this correct?".
 pub fn declines(question: Str, answer: Str) -> Bool {
   is_no = spaced_words(answer) is " n " | " no "

@@ -1,0 +1,53 @@
+import ./helpers { session }
+
+fn next_in(past: [Text], current: Str, question: Str) -> Text? {
+  sessions = past.map(text => session(text))
+  now = session(current)
+  found = examples.gather(sessions, now, question)
+  (try (try learn(found)).step(found.now)).next
+}
+
+// Each of `answers` is from a session of its own.
+fn next(question: Str, answers: Str) -> Text? {
+  next_in(answers.split(',').map(text => "{question}={text}"), "", question)
+}
+
+expect next("Number", "1041") is none
+expect next("Number", "1041,1042") == "1043"
+expect next("Nummer", "INV-0098,INV-0099") == "INV-0100"
+expect next("Number", "1,2") == "3"
+expect next("Number", "1041,,1042") == "1043"
+expect next("Number", "2026-040,2026-041,2027-001") == "2027-002"
+
+test "a reminder for an old invoice doesn't disturb the sequence" {
+  expect next("Number", "1041,1042,1041") == "1043"
+  expect next("Invoice number", "1041,1042,1041,1041,1042,1041,1042") == "1043"
+}
+
+test "a typo isn't followed for ever, and a gap that's filled isn't repeated" {
+  expect next("Number", "1041,1042,1043,10440,1045,1046") == "1047"
+  expect next("Number", "1040,1041,1042,1044,1043") == "1045"
+}
+
+test "choices, fees, client codes and dates aren't sequences" {
+  expect next("Menu", each("1,2", "1,2,1,3", "1,2,3,1,1")) is none
+  expect next("Fee", each("100,101,100,100,100", "100,101,250,90,400")) is none
+  expect next("Client ID", "C01,C02,C03,C01") is none
+  expect next("Issued", "2027-01-05,2027-01-06,2027-01-07") is none
+}
+
+test "a number that's copied from another answer isn't a sequence of its own" {
+  expect next_in(["Number=1041;Ref=R1041", "Number=1042;Ref=R1042"], "Number=1043", "Ref") is none
+}
+
+test "a number that only begins with another answer is one" {
+  past: List<Text> = ["Year=2027;Number=2027-001", "Year=2027;Number=2027-002"]
+  expect next_in(past, "Year=2027", "Number") == "2027-003"
+}
+
+test "all clients share a sequence, unless each has been given their own" {
+  expect next_in(["Client=A;No=101", "Client=B;No=102"], "Client={each("A", "C")}", "No") == "103"
+  own: List<Text> = ["Client=A;No=A-01", "Client=B;No=B-01", "Client=A;No=A-02"]
+  expect next_in(own, "Client=B", "No") == "B-02"
+  expect next_in(own, "Client=C", "No") is none
+}
