@@ -71,17 +71,16 @@ fn parse_in(text: Str, styles: [Text]) -> Written? {
   none
 }
 
-// Returns the order that this text gives away, if it can be read in only one.
-pub fn order_of(text: Str) -> Order? {
+// Returns the order that this text gives away, if it can be read in only one, or if just one makes
+// it the day on which it was typed.
+pub fn order_of(text: Str, typed_on: Date) -> Order? {
   if not could_be_date(text) { return none }
-  is_day_first = parse_in(text, day_first_styles) is not none
-  is_month_first = parse_in(text, month_first_styles) is not none
-  if is_day_first == is_month_first {
-    none
-  } else if is_day_first {
-    :day_first
-  } else {
-    :month_first
+  match (parse_in(text, day_first_styles)?.date, parse_in(text, month_first_styles)?.date) {
+    (some(_), none) => :day_first
+    (none, some(_)) => :month_first
+    (some(a), some(b)) if a != b and a == typed_on => :day_first
+    (some(a), some(b)) if a != b and b == typed_on => :month_first
+    else => none
   }
 }
 

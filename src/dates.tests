@@ -16,9 +16,10 @@ test "numbers and impossible days aren't dates" {
     is none
 }
 
-expect order_of("25/04/2027") == :day_first
-expect order_of("04/25/2027") == :month_first
-expect order_of("04/05/2027") is none
+expect order_of("25/04/2027", day("2027-01-07")) == :day_first
+expect order_of("04/25/2027", day("2027-01-07")) == :month_first
+expect order_of("04/05/2027", day("2027-01-07")) is none
+expect order_of("01/07/2027", day("2027-01-07")) == :month_first
 
 test "a date reads back in every style" (offset: u16, order: Order) {
   date = day("1990-01-01").plus_days(Int(offset) % 25_000) else panic("it's before 2060")

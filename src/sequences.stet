@@ -85,17 +85,18 @@ fn Sequence.add(edit self, serial: Serial, client: Text?) {
   @seen.add(number)
 }
 
+// A sequence that's well established stays one, so that its old numbers never become suggestions.
 fn Sequence.is_rising(self, question: Str) -> Bool {
-  if @steps == 0 or @steps < @jumps { return false }
+  if @steps == 0 { return false }
   if wording.asks_for_invoice_number(question) { return true }
 
   // Menu choices and client codes go 1, 2, 3 for a while too, but then they come round again.
-  is_short = @newest.all((_, serial) => not serials.is_distinctive(serial.text()))
-  if is_short {
+  if wording.asks_for_client(question) { return @jumps + @others == 0 }
+  if @newest.all((_, serial) => not serials.is_distinctive(serial.text())) {
     return @steps > 2 * (@jumps + @others) and (@steps >= 2 or wording.asks_for_number(question))
   }
 
-  if wording.asks_for_client(question) { @others == 0 } else { @steps * 2 >= @jumps + @others }
+  @steps >= 2 or (@jumps <= 1 and @jumps + @others <= 2)
 }
 
 fn Sequence.first_unseen_after(self, serial: Serial) -> Serial? {
@@ -104,8 +105,10 @@ fn Sequence.first_unseen_after(self, serial: Serial) -> Serial? {
   next
 }
 
-// Returns none for a new client, if each client has a series of their own.
+// Returns none if the number jumps more often than it steps, and for a new client if each client
+// has a series of their own.
 pub fn Sequence.step(self, now: Situation) -> Step? {
+  if @jumps > @steps { return none }
   series = if @client_lead > 0 {
     try @client_series.get(try client_in(now, now.client_question()))
   } else {

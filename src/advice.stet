@@ -1,0 +1,82 @@
+// Decides what to offer at one prompt.
+import ./dates
+import ./examples { Examples }
+import ./history { History, Session }
+import ./rules { Suggestion }
+import ./sequences
+import ./wording
+
+// `best` is offered at once. `completions` are offered only once she has begun to type one.
+pub data Advice {
+  best: Suggestion? = none,
+  completions: List<Text> = [],
+  why_nothing: Text = "no earlier answer fits",
+}
+
+// `current` has the answers that have been accepted so far in this session.
+pub fn advise(history: History, current: Session, question: Str) -> Advice {
+  examples = examples.gather(history.sessions, current, question)
+  sequence = sequences.learn(examples)
+    else return usual_advice(examples, date_order(history.sessions, current))
+
+  // Every earlier answer here is a used number, so there's no other rule to fall back on.
+  step = sequence.step(examples.now)
+    else return Advice { why_nothing: "there's no number to go on from" }
+  if history.is_used(question, step.next) {
+    return Advice {
+      why_nothing: "{step.next} would be next, but it's been entered before and may be in use",
+    }
+  }
+
+  Advice {
+    best: Suggestion {
+      text: step.next,
+      reason: "this number rises by one, and the last was {step.last}",
+    },
+  }
+}
+
+fn usual_advice(examples: Examples, order: dates.Order) -> Advice {
+  if examples.past.is_empty() { return Advice { why_nothing: "this question is new" } }
+  Advice {
+    best: rules.predict(examples, order),
+    completions: completions(examples, order),
+    why_nothing: "nothing has predicted this answer well",
+  }
+}
+
+// Returns the earlier answers, newest first. An old date or number would only be a trap.
+fn completions(examples: Examples, order: dates.Order) -> List<Text> {
+  if wording.asks_for_number(examples.question) { return [] }
+  var texts = Set<Text>()
+  for example in reverse examples.past { texts.add(example.text) }
+  texts.keys().filter(text => dates.parse(text, order) is none)
+}
+
+// Goes by the latest date that gives it away.
+fn date_order(sessions: [Session], current: Session) -> dates.Order {
+  if order_in(current) is some(order) { return order }
+  for session in reverse sessions {
+    if order_in(session) is some(order) { return order }
+  }
+
+  :day_first
+}
+
+fn order_in(session: Session) -> dates.Order? {
+  session.answers.filter_map(answer => dates.order_of(answer.text, session.day)).last()
+}
+
+// Returns the suggestion that goes on from what she has typed.
+pub fn Advice.offer(self, typed: Str) -> Suggestion? {
+  if @best is some(best) and best.text.starts_with(typed) {
+    return if is_typable(best.text) { best } else { none }
+  }
+
+  if typed.is_empty() { return none }
+  text = try @completions.first_where(text => text.starts_with(typed) and is_typable(text))
+  Suggestion { text, reason: "the latest answer here that begins like this" }
+}
+
+// A control character would act as a key, such as Enter, that she never pressed.
+fn is_typable(text: Str) -> Bool { text.bytes.all(byte => byte >= ' ' and byte != 0x7f) }

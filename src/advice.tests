@@ -1,0 +1,84 @@
+import ./conversation { Answer }
+import ./helpers { session }
+
+fn history_of(past: [Text]) -> History {
+  var history = History.new()
+  for text in past { history.add(:finished(session(text))) }
+  history
+}
+
+fn offered(history: History, current: Str, question: Str, typed: Str = "") -> Text? {
+  advise(history, session(current), question).offer(typed)?.text
+}
+
+const months: List<Text> = ["Client=Acme;Number=1041", "Client=Bolt;Number=1042"]
+
+test "the next number is offered, and no old one is completed" {
+  history = history_of(months)
+  expect offered(history, "Client=Acme", "Number", each("", "10")) == "1043"
+  expect offered(history, "Client=Acme", "Number", each("1041", "9")) is none
+  expect offered(history, "Client=Acme;Number=1043;Client=Bolt", "Number") == "1044"
+}
+
+test "a number that may have been used is neither offered nor skipped" {
+  var history = history_of(months)
+  history.add(:entered(Answer { question: each("Number", "Credit note"), text: "1043" }))
+  expect advise(history, session("Client=Acme"), "Number")
+    == Advice { why_nothing: "1043 would be next, but it's been entered before and may be in use" }
+
+  history.add(:finished(session(each("Number=1043", "Number=1043;Number=1043"))))
+  expect offered(history, "", "Number") == "1044"
+}
+
+test "a sequence that has begun to jump doesn't bring back its old numbers" {
+  numbers = "100,101,101,101,101,601,1101,101".split(',').map(text => "Invoice no={text}")
+  expect offered(history_of(numbers), "", "Invoice no") is none
+}
+
+test "a stray number that was never accepted changes nothing" {
+  var history = history_of(months)
+  history.add(:entered(Answer { question: "Number", text: "9000" }))
+  expect offered(history, "", "Number") == "1043"
+}
+
+test "typing picks among the earlier answers" {
+  history = history_of(["Client=Acme", "Client=Abel", "Client=Bolt"])
+  expect offered(history, "", "Client") is none
+  expect offered(history, "", "Client", "A") == "Abel"
+  expect offered(history, "", "Client", "Ac") == "Acme"
+  expect offered(history, "", "Client", "Z") is none
+}
+
+test "an answer with a control character is never offered" {
+  expect offered(history_of(["Note=ok\ryes"]), "", "Note", each("", "o")) is none
+}
+
+test "month-first dates are recognized" {
+  history = history_of(["Issued=11/02/2026;Due=12/02/2026;Paid=12/24/2026"])
+  expect offered(history, "Issued=01/05/2027", "Due") == "02/04/2027"
+}
+
+// What she does in one session, when she's offered a number or not.
+type Habit = accept | skip_one | remind | abandon | mistype
+
+test "whatever she does, she's never offered a number that she has entered" (habits: List<Habit>) {
+  var history = history_of(["Invoice no=100", "Invoice no=101"]), entered: List<Int> = [100, 101]
+  for habit in habits {
+    advice = advise(history, session(""), "Invoice no")
+    offer = advice.offer("").map(it => it.text.to_int() else panic("it's a number"))
+    if offer is some(number) { expect not entered.has(number) }
+    expect advice.completions.is_empty()
+
+    highest = entered.max() else panic("it starts with two")
+    number = match habit {
+      :accept | :abandon => offer else (highest + 1)
+      :skip_one => highest + 2
+      :remind => entered[entered.size / 2]
+      :mistype => highest + 500
+    }
+
+    entered.push(number)
+    history.add(:entered(Answer { question: "Invoice no", text: "{number}" }))
+    if habit is not :abandon { history.add(:finished(session("Invoice no={number}"))) }
+  }
+}
