@@ -2,6 +2,7 @@
 import exec
 import net
 import unix
+import ./draft { Mode }
 
 const read_size = 16 << 10
 
@@ -69,6 +70,12 @@ pub fn Child.flush(edit self) {
     :closed => @unsent.clear()  // Nobody is left to read it.
     :secured => panic("a terminal doesn't use TLS")
   }
+}
+
+pub fn Child.mode(self) -> Mode {
+  // The modes can't be read once the terminal has closed, and then nothing is being answered.
+  :ok(modes) = Exec.modes(@terminal) else return :hidden_lines
+  if modes.hides_lines() { :hidden_lines } else if modes.has(:icanon) { :lines } else { :keys }
 }
 
 pub fn Child.has_unsent(self) -> Bool { not @unsent.is_empty() }

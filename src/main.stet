@@ -1,8 +1,11 @@
 // same-answers PROGRAM [ARGUMENT...]
 import cli
 import io
+import settings
 import system
+import zone
 import ./child { Child }
+import ./journal { Damaged, Journal }
 import ./relay
 
 // Runs a console program, and suggests its answers from what you typed before.
@@ -22,10 +25,27 @@ fn report(exit_code: u8, message: Str) -> u8 {
   io.report(exit_code, "same-answers: {system.unquoted_line(message)}")
 }
 
+fn history_file() -> Path {
+  folder = settings.path("XDG_DATA_HOME/same-answers")
+    else settings.path("HOME/.local/share/same-answers")
+    else fail settings.invalid("HOME", "it isn't set")
+  io.make_private_folders(folder)
+  "{folder}/history.jsonl"
+}
+
 fn main() -> u8 {
   options = cli.read<Options>("same-answers") catch e { return cli.report(e) }
   if not Terminal.is_terminal(:input) or not Terminal.is_terminal(:output) {
     return report(wrapper_failed, "its input and output have to be a terminal")
+  }
+
+  local_zone = zone.local(system.time_zone()) catch e { return report(wrapper_failed, "{e}") }
+  path = history_file() catch e { return report(wrapper_failed, "{e}") }
+  journal = Journal.open(path) catch e {
+    return match e {
+      Damaged(damage) => report(wrapper_failed, "{path.display()}: {damage}")
+      io.Error(reason) => report(wrapper_failed, "{reason}")
+    }
   }
 
   name = options.program.text()
@@ -36,8 +56,12 @@ fn main() -> u8 {
     }
   }
 
-  ending = relay.run(program) catch e { return report(wrapper_failed, "{e}") }
-  match ending {
+  outcome = relay.run(program, journal, local_zone) catch e { return report(wrapper_failed, "{e}") }
+  conclude(outcome)
+}
+
+fn conclude(outcome: relay.Outcome) -> u8 {
+  exit_code = match outcome.ending {
     :exited(code) => code
     :killed(signal) => 128 + signal
     :stopped_by(signal) => {
@@ -45,4 +69,15 @@ fn main() -> u8 {
       signal.exit_code()
     }
   }
+
+  if outcome.trouble is some(trouble) {
+    code = if exit_code == 0 { wrapper_failed } else { exit_code }
+    return report(code, "the history may lack this session, so check the next number: {trouble}")
+  }
+
+  if outcome.is_discarded {
+    return report(exit_code, "this session didn't finish, so its answers weren't learned")
+  }
+
+  exit_code
 }

@@ -2,48 +2,138 @@
 import io
 import tasks
 import terminal
+import time
+import zone { Zone }
 import ./child { Child, Ending }
+import ./history { Record, Session }
+import ./journal { Journal }
+import ./keys { Keyboard }
+import ./serials
+import ./watcher { Action, Watcher }
 
-const retry_interval = 10ms
+const tick = 10ms
+
+// `trouble` says why the history couldn't be read or saved.
+pub data Outcome { ending: Ending, is_discarded: Bool, trouble: Text? }
+
+// A problem with the history is kept in `trouble` until the end, since stopping halfway through an
+// invoice would be worse.
+type Relay {
+  journal: Journal,
+  watcher: Watcher,
+  keyboard: Keyboard,
+  zone: Zone,
+  trouble: Text? = none,
+}
 
 // Relays until the program ends, or a signal or a closed terminal ends the wrapper.
-pub fn run(take program: Child) -> Ending {
+pub fn run(take program: Child, take journal: Journal, take zone: Zone) -> Outcome {
   var running = program
-  (has_exited, signal) = terminal.in_place(5s, screen => relay(edit running, screen))
-  if has_exited { running.ending() } else { running.stop(signal else :hup) }
+  var relay = Relay {
+    journal,
+    watcher: Watcher.new(80, 24, Clock.monotonic()),
+    keyboard: Keyboard.new(),
+    zone,
+  }
+
+  (has_exited, signal) = terminal.in_place(5s, screen => relay.run(edit running, screen))
+  ending = if has_exited { running.ending() } else { running.stop(signal else :hup) }
+
+  answers = if ending is :exited(0) { relay.watcher.finish() } else { none }
+  if answers is some(accepted) and not accepted.is_empty() {
+    relay.save(:finished(Session { day: relay.today(), answers: accepted }))
+  }
+
+  Outcome {
+    ending,
+    is_discarded: answers is none and relay.watcher.has_answers,
+    trouble: relay.trouble,
+  }
 }
 
 // Returns true if the program exited, and false if her terminal closed or a signal came.
-fn relay(edit program: Child, screen: terminal.Screen) -> Bool {
+fn Relay.run(edit self, edit program: Child, screen: terminal.Screen) -> Bool {
+  @resize(program, screen)
   var has_output = true
   while not tasks.is_canceled() {
-    pause = if program.has_unsent() { retry_interval } else { forever }
+    is_waiting =
+      program.has_unsent() or @keyboard.is_waiting() or @watcher.is_waiting(Clock.monotonic())
     (output, input, is_resized, has_exited, _) = tasks.race(
       () => if has_output { program.read() } else { wait_for_cancel() },
       () => Stdin.read(4096),
       () => screen.wait_for_resize(),
       () => program.wait_for_exit(),
-      () => tasks.sleep(pause),
+      () => tasks.sleep(if is_waiting { tick } else { forever }),
     )
 
     has_output = output is not none
-    if output is some(bytes) and not show(bytes) { return false }
-    if has_exited { return show(program.last_output()) }
-
-    if is_resized {
-      (columns, rows) = screen.size()
-      program.resize(columns, rows)
-    }
-
+    if output is some(bytes) and not @pass_output(bytes) { return false }
+    if has_exited { return @pass_output(program.last_output()) }
+    if is_resized { @resize(program, screen) }
     match input {
-      :ok(bytes) => program.send(bytes)
-      :timed_out | :canceled => program.flush()
+      :ok(bytes) => @take_input(bytes, edit program, screen)
+      :timed_out | :canceled => @take_input([], edit program, screen)
       :closed | :failed(_) | :malformed => return false
     }
+
+    @pass_keys(edit program)
   }
 
   false
 }
+
+fn Relay.resize(edit self, program: Child, screen: terminal.Screen) {
+  (columns, rows) = screen.size()
+  program.resize(columns, rows)
+  @watcher.resize(columns, rows)
+}
+
+fn Relay.pass_output(edit self, output: [u8]) -> Bool {
+  if output.is_empty() { return true }
+  @watcher.hear(output, Clock.monotonic())
+  show(output)
+}
+
+fn Relay.take_input(edit self, input: [u8], edit program: Child, screen: terminal.Screen) {
+  now = Clock.monotonic()
+  for key in @keyboard.read(input, now) {
+    match key.meaning {
+      :report => program.send(key.bytes)  // The program is waiting for it.
+
+      // No shell is above the program on its own terminal, so it's the wrapper that has to stop.
+      // That's refused only if there's no job control, and then Ctrl-Z does nothing, as usual.
+      :suspend => screen.suspend() catch _ {}
+      else => @watcher.hold(key, now)
+    }
+  }
+}
+
+fn Relay.pass_keys(edit self, edit program: Child) {
+  program.flush()
+  loop {
+    now = Clock.monotonic()
+    @watcher.update(now)
+    action = @watcher.next(now, program.mode()) else return
+    @perform(action, edit program)
+  }
+}
+
+fn Relay.perform(edit self, action: Action, edit program: Child) {
+  match action {
+    :send(bytes) => program.send(bytes)
+    :submit(answer, bytes) => {
+      // This comes first, so that no crash can leave a number on an invoice and not in the history.
+      if serials.parse(answer.text) is not none { @save(:entered(answer)) }
+      program.send(bytes)
+    }
+  }
+}
+
+fn Relay.save(edit self, take record: Record) {
+  @journal.add(record) catch e { @trouble = "{e}" }
+}
+
+fn Relay.today(self) -> time.Date { @zone.to_local(Clock.now()).date }
 
 fn wait_for_cancel() -> List<u8>? {
   _ = tasks.sleep(forever)

@@ -7,6 +7,9 @@ import ./wording
 // Enough for the longest line that a terminal takes, in a narrow window.
 const scrollback_rows = 256
 
+// Reading a line is slow, so the search for a reply gives up in a long run of blanks or figures.
+const searched_lines = 100
+
 const hide_cursor = "\u{1b}[?25l"
 
 // The line that the cursor is on, which may have wrapped over several rows. `room` is how many
@@ -19,6 +22,7 @@ pub type Screen {
   pane: tui.Pane,
   reply: List<Text> = [],
   answer_row: Int? = none,
+  lines_read: Int = 0,
   pub readonly line_feeds: Int = 0,
 }
 
@@ -35,11 +39,14 @@ pub fn Screen.push(edit self, output: [u8]) {
   bytes = output.replace(hide_cursor, "")  // A pane only tells where a visible cursor is.
   @line_feeds += bytes.count(byte => byte == '\n')
   var rest = bytes[..]
-  while @reply.size <= reply_lines and rest.find('\n') is some(end) {
+  while @reply.size <= reply_lines
+      and @lines_read < searched_lines
+      and rest.find('\n') is some(end) {
     @emulate(rest[..end])
     line = @line()
     text = line.before + line.after
     if @answer_row.take() is none and wording.has_letters(text) { @reply.push(text.trim()) }
+    @lines_read += 1
     @emulate("\n")
     rest = rest[end + 1..]
   }
@@ -53,6 +60,7 @@ fn Screen.emulate(edit self, bytes: [u8]) { _ = @pane.push(bytes) }
 // What comes after the present line will be the program's reply.
 pub fn Screen.await_reply(edit self) {
   @reply.clear()
+  @lines_read = 0
   @answer_row = @line().first_row
 }
 

@@ -145,5 +145,5 @@ fn Watcher.close_prompt(edit self) {
 
 // Returns the answers to learn from a program that has exited with 0, or none if she gave up.
 pub fn Watcher.finish(self) -> List<Answer>? {
-  if @is_abandoned { none } else { @conversation.finish(@screen.last_words()) }
+  if @is_abandoned { none } else { (copy @conversation).finish(@screen.last_words()) }
 }

@@ -5,10 +5,13 @@ import pty
 import re
 import select
 import struct
+import sys
 import termios
 import time
 
 PATIENCE = 20  # seconds, for a slow machine
+HERE = os.path.dirname(os.path.abspath(__file__))
+BILLING = [sys.executable, f"{HERE}/../examples/billing.py"]
 
 
 class Window:
@@ -18,6 +21,8 @@ class Window:
         self.pid, self.terminal = pty.fork()
         if self.pid == 0:
             fcntl.ioctl(0, termios.TIOCSWINSZ, struct.pack("HHHH", 24, columns, 0, 0))
+            # Kept off the screen, since a development build prints notes of its own there.
+            os.dup2(os.open(f"errors-{os.getpid()}", os.O_WRONLY | os.O_CREAT), 2)
             program = os.environ["PROGRAM"]
             os.execve(program, [program, *arguments], environment)
         self.output = b""
@@ -46,6 +51,9 @@ class Window:
 
     def expect(self, text):
         self.match(re.escape(text))
+
+    def errors(self):
+        return open(f"errors-{self.pid}").read()
 
     def type(self, keys):
         os.write(self.terminal, keys.encode())

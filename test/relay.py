@@ -16,8 +16,8 @@ def test_conversation_and_exit_code():
 
 def test_programs_that_cannot_start():
     window = Window("no-such-billing")
-    window.expect("no-such-billing: no such program")
     assert window.wait() == 127
+    assert "no-such-billing: no such program" in window.errors()
     open("notes", "w").close()
     assert Window("./notes").wait() == 126
 
@@ -50,7 +50,9 @@ def test_a_signal_is_passed_on():
 def test_all_output_arrives():
     window = Window("seq", "200000")
     assert window.wait() == 0
-    assert b"".join(b"%d\r\n" % n for n in range(1, 200001)) in window.output
+    expected = b"".join(b"%d\r\n" % n for n in range(1, 200001))
+    same = len(os.path.commonprefix([expected, window.output]))
+    assert same == len(expected), (same, window.output[same - 20:same + 200])
 
 
 def test_a_viewer_that_stays_open_is_not_waited_for():

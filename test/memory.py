@@ -1,0 +1,78 @@
+#!/usr/bin/env python3
+"""What's saved from real conversations on real terminals."""
+import json
+import os
+import signal
+
+from harness import BILLING, Window, run_tests
+
+HISTORY = ".local/share/same-answers/history.jsonl"
+ACME = "Acme\r1 High St\r1041\r2026-12-01\r2026-12-31\r400\r"
+ACME_ANSWERS = [
+    ("Client", "Acme"), ("Address for …", "1 High St"), ("Invoice number", "1041"),
+    ("Issue date", "2026-12-01"), ("Due date", "2026-12-31"), ("Fee", "400"), ("Another? (y/n)", "n"),
+]
+
+
+def records(kind):
+    return [record[kind] for record in map(json.loads, open(HISTORY)) if kind in record]
+
+
+def sessions():
+    return [[(a["question"], a["text"]) for a in found["answers"]] for found in records("finished")]
+
+
+def test_a_pasted_session_is_learned_without_its_rejected_answers():
+    for arguments in [], ["--readline"]:
+        window = Window(*BILLING, *arguments)
+        window.expect("Client: ")
+        window.type(ACME.replace("2026-12-31", "31/12\r2026-12-31") + "n\r")
+        assert window.wait() == 0
+    assert sessions() == [ACME_ANSWERS] * 2, sessions()
+    assert os.stat(os.path.dirname(HISTORY)).st_mode & 0o077 == 0
+
+
+def test_editing_with_the_arrows():
+    window = Window("bash", "-c", 'read -e -p "Client: " name', columns=12)
+    window.expect("Client: ")
+    window.type("Ame Books\x01\x1b[Cc\r")
+    assert window.wait() == 0
+    assert sessions() == [[("Client", "Acme Books")]], sessions()
+
+
+def test_an_abandoned_session_is_not_learned():
+    for key in "\x03", "\x04":
+        window = Window(*BILLING)
+        window.expect("Client: ")
+        window.type(ACME)
+        window.expect("Another? (y/n) ")
+        window.type(key)
+        assert window.wait() == 0
+        assert "this session didn't finish" in window.errors()
+    window = Window("sh", "-c", 'printf "Client: "; read name; exit 1')
+    window.expect("Client: ")
+    window.type("Acme\r")
+    assert window.wait() == 1
+    assert sessions() == []
+
+
+def test_a_number_is_saved_before_the_program_has_it():
+    window = Window("sh", "-c", 'printf "Number: "; read number; kill -9 $PPID')
+    window.expect("Number: ")
+    window.type("1041\r")
+    assert window.wait() == -signal.SIGKILL
+    assert records("entered") == [{"question": "Number", "text": "1041"}]
+
+
+def test_a_password_is_not_saved():
+    masked = 'printf "PIN: "; while read -s -n1 c && [ -n "$c" ]; do printf "*"; pin=$pin$c; done'
+    for ask in 'read -s -p "PIN: " pin', 'stty -icanon -echo; ' + masked:
+        window = Window("bash", "-c", ask + '; test "$pin" = 4321')
+        window.expect("PIN: ")
+        window.type("4321\r")
+        assert window.wait() == 0
+        assert b"4321" not in window.output
+    assert open(HISTORY).read() == ""
+
+
+run_tests(globals())
