@@ -78,5 +78,15 @@ pub fn Advice.offer(self, typed: Str) -> Suggestion? {
   Suggestion { text, reason: "the latest answer here that begins like this" }
 }
 
+// Returns the rest of that suggestion, which is empty if there's none, and a sentence that says
+// why.
+pub fn Advice.completion(self, typed: Str) -> (Text, Text) {
+  match @offer(typed) {
+    some(offer) => (offer.text[typed.size..], "Why: {offer.reason}.")
+    none if @best is none => ("", "No suggestion: {@why_nothing}.")
+    none => ("", "No suggestion: none begins like this.")
+  }
+}
+
 // A control character would act as a key, such as Enter, that she never pressed.
 fn is_typable(text: Str) -> Bool { text.bytes.all(byte => byte >= ' ' and byte != 0x7f) }

@@ -13,7 +13,7 @@ pub type Mode =
 // after a key whose effect only the screen can tell. `mode` is from her first key.
 pub type Draft {
   start: Text,
-  typed: Text? = "",
+  pub readonly typed: Text? = "",
   mode: Mode? = none,
   pub readonly key_count: Int = 0,
 }

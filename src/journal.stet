@@ -22,14 +22,16 @@ pub type Journal {
 
 pub fn Journal.open(path: Path) -> Journal {
   var journal = Journal { path }
-  journal.refresh()
+  _ = journal.refresh()
   journal
 }
 
-// Reads what other sessions have added.
-pub fn Journal.refresh(edit self) {
+// Reads what other sessions have added, and returns whether the file had changed.
+pub fn Journal.refresh(edit self) -> Bool {
   log = @take_turn()
+  has_changed = log.change is not :same
   @bookmark = log.into_bookmark()
+  has_changed
 }
 
 // When this returns, the record will survive a power cut.

@@ -37,11 +37,11 @@ test "any other damage is reported, and the file is left alone" {
 test "a session sees what others add, and a file that's replaced" {
   var ours = Journal.open("history"), theirs = Journal.open("history")
   theirs.add(entered(1042))
-  ours.refresh()
+  expect ours.refresh()
   expect ours.history.is_used("Number", "1042")
 
   io.save("history", "{first_line}\n")
-  ours.refresh()
+  expect ours.refresh()
   expect ours.history.is_used("Number", "1041") and not ours.history.is_used("Number", "1042")
 }
 

@@ -8,7 +8,8 @@ import ./child { Child }
 import ./journal { Damaged, Journal }
 import ./relay
 
-// Runs a console program, and suggests its answers from what you typed before.
+// Runs a console program, and suggests its answers from what you typed before. Tab or the right
+// arrow accepts a dim suggestion, and Ctrl-T says why it was made.
 data Options {
   program: cli.Setting,  // the billing program
   arguments: cli.Rest,   // its own arguments

@@ -4,7 +4,9 @@ import tasks
 import terminal
 import time
 import zone { Zone }
+import ./advice { Advice }
 import ./child { Child, Ending }
+import ./hints { Painter }
 import ./history { Record, Session }
 import ./journal { Journal }
 import ./keys { Keyboard }
@@ -12,6 +14,9 @@ import ./serials
 import ./watcher { Action, Watcher }
 
 const tick = 10ms
+
+// How often a suggestion on the screen is checked against what other windows have entered.
+const recheck_interval = 1s
 
 // `trouble` says why the history couldn't be read or saved.
 pub data Outcome { ending: Ending, is_discarded: Bool, trouble: Text? }
@@ -22,6 +27,7 @@ type Relay {
   journal: Journal,
   watcher: Watcher,
   keyboard: Keyboard,
+  painter: Painter = Painter.new(),
   zone: Zone,
   trouble: Text? = none,
 }
@@ -56,14 +62,13 @@ fn Relay.run(edit self, edit program: Child, screen: terminal.Screen) -> Bool {
   @resize(program, screen)
   var has_output = true
   while not tasks.is_canceled() {
-    is_waiting =
-      program.has_unsent() or @keyboard.is_waiting() or @watcher.is_waiting(Clock.monotonic())
+    pause = @pause(program)
     (output, input, is_resized, has_exited, _) = tasks.race(
       () => if has_output { program.read() } else { wait_for_cancel() },
       () => Stdin.read(4096),
       () => screen.wait_for_resize(),
       () => program.wait_for_exit(),
-      () => tasks.sleep(if is_waiting { tick } else { forever }),
+      () => tasks.sleep(pause),
     )
 
     has_output = output is not none
@@ -76,10 +81,18 @@ fn Relay.run(edit self, edit program: Child, screen: terminal.Screen) -> Bool {
       :closed | :failed(_) | :malformed => return false
     }
 
-    @pass_keys(edit program)
+    if not @pass_keys(edit program) { return false }
   }
 
   false
+}
+
+fn Relay.pause(self, program: Child) -> Duration {
+  if program.has_unsent() or @keyboard.is_waiting() or @watcher.is_waiting(Clock.monotonic()) {
+    return tick
+  }
+
+  if @painter.drawn.ghost.is_empty() { forever } else { recheck_interval }
 }
 
 fn Relay.resize(edit self, program: Child, screen: terminal.Screen) {
@@ -91,7 +104,7 @@ fn Relay.resize(edit self, program: Child, screen: terminal.Screen) {
 fn Relay.pass_output(edit self, output: [u8]) -> Bool {
   if output.is_empty() { return true }
   @watcher.hear(output, Clock.monotonic())
-  show(output)
+  show(concat([@painter.erase(), output]))
 }
 
 fn Relay.take_input(edit self, input: [u8], edit program: Child, screen: terminal.Screen) {
@@ -102,24 +115,51 @@ fn Relay.take_input(edit self, input: [u8], edit program: Child, screen: termina
 
       // No shell is above the program on its own terminal, so it's the wrapper that has to stop.
       // That's refused only if there's no job control, and then Ctrl-Z does nothing, as usual.
-      :suspend => screen.suspend() catch _ {}
+      :suspend => if show(@painter.erase()) {
+        screen.suspend() catch _ {}
+      }
       else => @watcher.hold(key, now)
     }
   }
 }
 
-fn Relay.pass_keys(edit self, edit program: Child) {
+// The hint is brought up to date before each key, so that Tab accepts just what's on the screen.
+fn Relay.pass_keys(edit self, edit program: Child) -> Bool {
   program.flush()
   loop {
     now = Clock.monotonic()
+    mode = program.mode()
     @watcher.update(now)
-    action = @watcher.next(now, program.mode()) else return
+    @update_advice()
+    if not show(@painter.draw(@watcher.hint(mode))) { return false }
+    action = @watcher.next(now, mode, @painter.drawn) else return true
     @perform(action, edit program)
   }
 }
 
+fn Relay.update_advice(edit self) {
+  (question, answers) = @watcher.question() else return
+  has_changed = @trouble is none
+    and (@journal.refresh() catch e {
+      @trouble = "{e}"
+      true
+    })
+
+  if not has_changed and not @watcher.needs_advice() { return }
+
+  // Without the whole history, there's no telling which numbers have been used.
+  fresh = if @trouble is some(trouble) {
+    Advice { why_nothing: "the history is out of reach: {trouble}" }
+  } else {
+    advice.advise(@journal.history, Session { day: @today(), answers }, question)
+  }
+
+  @watcher.set_advice(fresh)
+}
+
 fn Relay.perform(edit self, action: Action, edit program: Child) {
   match action {
+    :keep => {}
     :send(bytes) => program.send(bytes)
     :submit(answer, bytes) => {
       // This comes first, so that no crash can leave a number on an invoice and not in the history.

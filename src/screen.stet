@@ -34,6 +34,8 @@ pub fn Screen.resize(edit self, columns: tui.Dimension, rows: tui.Dimension) {
   @pane.resize(columns, rows)
 }
 
+pub fn Screen.size(self) -> (Int, Int) { (@pane.columns, @pane.rows) }
+
 // Lines are read as they end, since the program may clear the screen before it asks again.
 pub fn Screen.push(edit self, output: [u8]) {
   bytes = output.replace(hide_cursor, "")  // A pane only tells where a visible cursor is.

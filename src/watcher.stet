@@ -3,8 +3,10 @@
 // A key passes straight through while a prompt is open. Between prompts it's held for a moment, or
 // a pasted address would be echoed ahead of its questions, and be learned under the wrong ones.
 import extra/tui
+import ./advice { Advice }
 import ./conversation { Answer, Conversation }
 import ./draft { Draft, Mode }
+import ./hints { Hint }
 import ./keys { Key }
 import ./screen { Screen }
 import ./wording
@@ -12,16 +14,27 @@ import ./wording
 // A program that has printed a prompt is taken to be waiting once it's been quiet this long.
 const settle_time = 30ms
 
+// How long a program gets to redraw a line that she has edited.
+const redraw_time = 150ms
+
 // The longest wait for a prompt or an echo that may never come.
 const patience = 600ms
 
 pub type Action =
   | send(List<u8>)
   | submit(Answer, List<u8>)  // This key hands the answer to the program.
+  | keep                      // The key was for the wrapper.
 
 // `heard` is the conversation with this prompt in it. It only takes the place of the Watcher's at
 // her first key, since until then the prompt may turn out to be a pause in the output.
-data Prompt { question: Text, heard: Conversation, draft: Draft, line_feeds: Int }
+data Prompt {
+  question: Text,
+  heard: Conversation,
+  draft: Draft,
+  line_feeds: Int,
+  advice: Advice? = none,
+  is_explaining: Bool = false,
+}
 
 // `last_activity` is the time of the last output or key. `waiting_since` is that of the last key,
 // or when the first of `held` arrived if that's later.
@@ -93,12 +106,59 @@ fn Watcher.is_overdue(self, now: MonotonicTime) -> Bool {
     and (now - @waiting_since >= patience or @held.any(key => key.meaning is :interrupt))
 }
 
-// Returns what to do about her next key, or none if there's none or it has to wait.
-pub fn Watcher.next(edit self, now: MonotonicTime, mode: Mode) -> Action? {
+// Returns the open question, and the answers that have been accepted before it.
+pub fn Watcher.question(self) -> (Str, [Answer])? {
+  prompt = try @prompt
+  (prompt.question, prompt.heard.accepted)
+}
+
+pub fn Watcher.needs_advice(self) -> Bool { @prompt is some(prompt) and prompt.advice is none }
+
+pub fn Watcher.set_advice(edit self, take advice: Advice) {
+  edit prompt = @prompt else panic("advice is for an open question")
+
+  // If another window has just changed the suggestion, a Tab on its way was meant for the old one.
+  has_changed = prompt.advice is some(had) and had.best?.text != advice.best?.text
+  if has_changed and @held.first()?.meaning is some(:accept) { _ = @held.pop_front() }
+  prompt.advice = advice
+}
+
+// Returns what should be on the screen now, besides the program's output.
+pub fn Watcher.hint(self, mode: Mode) -> Hint {
+  prompt = @prompt else return Hint {}
+  advice = prompt.advice else return Hint {}
+  if prompt.draft.is_hidden(mode) { return Hint {} }
+
+  line = @screen.line()
+  is_at_end = prompt.draft.is_echoed(line) and line.after.is_empty()
+  (completion, reason) = match prompt.draft.typed {
+    some(typed) if is_at_end => advice.completion(typed)
+    else => ("", "No suggestion: the line has been edited.")
+  }
+
+  hints.lay_out(
+    completion,
+    if prompt.is_explaining { reason } else { "" },
+    line.room,
+    @screen.size(),
+  )
+}
+
+// Returns what to do about her next key, or none if there's none or it has to wait. `drawn` is the
+// hint that's on her screen.
+pub fn Watcher.next(edit self, now: MonotonicTime, mode: Mode, drawn: Hint) -> Action? {
   if not @is_ready(try @prompt, try @held.first(), now, mode) { return none }
   key = @held.pop_front() else panic("there's a first key")
+  edit prompt = @prompt else panic("a key waits for a prompt")
+  prompt.is_explaining = key.meaning is :explain and not prompt.is_explaining
+  if key.meaning is :explain and not prompt.draft.is_hidden(mode) { return :keep }
+
   (@last_activity, @waiting_since) = (now, now)
-  @press(key, mode)
+  if key.meaning is :accept and not drawn.completion.is_empty() {
+    @press(Key { meaning: :text(drawn.completion), bytes: drawn.completion.bytes }, mode)
+  } else {
+    @press(key, mode)
+  }
 }
 
 fn Watcher.is_ready(self, prompt: Prompt, key: Key, now: MonotonicTime, mode: Mode) -> Bool {
@@ -106,8 +166,19 @@ fn Watcher.is_ready(self, prompt: Prompt, key: Key, now: MonotonicTime, mode: Mo
 
   // The first key may have been a whole answer, as at a menu.
   is_second_key = prompt.draft.is_read_by_key() and prompt.draft.key_count == 1
-  if is_second_key and now - @last_activity < settle_time { return false }
-  key.meaning is not :enter or prompt.draft.is_known(@screen.line(), mode)
+  quiet = now - @last_activity
+  if is_second_key and quiet < settle_time { return false }
+
+  // These two depend on what the line says, so they wait for the echo of the keys before them.
+  draft = prompt.draft
+  is_edited = draft.typed is none
+  match key.meaning {
+    :enter => draft.is_known(@screen.line(), mode)
+      or quiet >= (if is_edited { redraw_time } else { patience })
+    :accept =>
+      is_edited or draft.is_hidden(mode) or draft.is_echoed(@screen.line()) or quiet >= patience
+    else => true
+  }
 }
 
 fn Watcher.press(edit self, take key: Key, mode: Mode) -> Action {

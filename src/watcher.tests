@@ -1,10 +1,12 @@
 import ./keys { Keyboard }
+import ./rules { Suggestion }
 
 // A watcher between a typist and a terminal that echoes. `sent` is what has reached the program.
 type Desk {
   watcher: Watcher,
   now: MonotonicTime,
   mode: Mode = :lines,
+  advice: Advice = Advice {},
   sent: Text = "",
   submitted: List<Text> = [],
 }
@@ -29,7 +31,9 @@ fn Desk.wait(edit self, time: Duration) {
   end = @now + time
   while @now < end {
     @watcher.update(@now)
-    match @watcher.next(@now, @mode) {
+    if @watcher.needs_advice() { @watcher.set_advice(@advice) }
+    match @watcher.next(@now, @mode, @hint()) {
+      some(:keep) => {}
       none => @now = @now + 10ms
       some(:send(bytes)) => @deliver(bytes)
       some(:submit(answer, bytes)) => {
@@ -47,6 +51,8 @@ fn Desk.deliver(edit self, bytes: [u8]) {
     @watcher.hear(text.replace("\r", "\r\n").replace("\u{7f}", "\u{8} \u{8}"), @now)
   }
 }
+
+fn Desk.hint(self) -> Hint { @watcher.hint(@mode) }
 
 fn Desk.learned(self) -> Text? {
   (try @watcher.finish()).map(it => "{it.question}={it.text}").join(";")
@@ -121,4 +127,81 @@ test "a password is passed on and not kept" {
   desk.type("4321\r")
   expect desk.sent == "4321\r"
   expect desk.submitted.is_empty() and desk.learned() == ""
+}
+
+fn suggesting(text: Str) -> Advice { Advice { best: Suggestion { text, reason: "it's usual" } } }
+
+fn asked_for_client(mode: Mode = :lines) -> Desk {
+  var desk = Desk { ..Desk.new(), mode, advice: suggesting("Acme") }
+  desk.print("Client: ")
+  desk
+}
+
+test "a suggestion is only sent when she accepts it, and Enter is still hers to press" {
+  var desk = asked_for_client(each(:lines, :keys))
+  desk.wait(1m)
+  expect desk.hint().ghost == "Acme" and desk.sent == ""
+  desk.type(each("", "Ac") + each("\t", "\u{1b}[C"))
+  expect desk.sent == "Acme" and desk.submitted.is_empty() and desk.hint() == Hint {}
+}
+
+test "Enter sends just what she typed" {
+  var desk = asked_for_client()
+  typed = each("", "Ac", "Bolt")
+  desk.type("{typed}\r")
+  expect desk.sent == "{typed}\r" and desk.submitted == ["Client={typed}"]
+}
+
+test "the suggestion follows her typing, and without one Tab is an ordinary key" {
+  var desk = asked_for_client()
+  desk.type("Ax")
+  expect desk.hint() == Hint {}
+  desk.type("\u{7f}")
+  expect desk.hint().ghost == "cme"
+  desk.type("x\t")
+  expect desk.sent == "Ax\u{7f}x\t"
+}
+
+test "the reason is shown on request, until the next key" {
+  var desk = asked_for_client()
+  desk.type("\u{14}")
+  expect desk.hint().reason == ["Why: it's usual."] and desk.sent == ""
+  desk.type(each("\u{14}", "A"))
+  expect desk.hint().reason.is_empty()
+}
+
+test "nothing is suggested at a hidden prompt" {
+  var desk = asked_for_client(:hidden_lines)
+  expect desk.hint() == Hint {}
+  desk.type("\t")
+  expect desk.sent == "\t"
+}
+
+test "a Tab doesn't accept a suggestion that changed as she pressed it" {
+  var desk = asked_for_client()
+  desk.watcher.hold(Key { meaning: :accept, bytes: ['\t'] }, desk.now)
+  desk.watcher.set_advice(suggesting("Bolt"))
+  desk.wait(1s)
+  expect desk.sent == "" and desk.hint().ghost == "Bolt"
+}
+
+table Stroke | keys: Str {
+  letter     | "A"
+  other      | "z"
+  erase      | "\u{7f}"
+  kill       | "\u{15}"
+  left       | "\u{1b}[D"
+  enter      | "\r"
+  interrupt  | "\u{3}"
+}
+
+test "without Tab, the program gets her keys and nothing else" (strokes: List<Stroke>, mode: Mode) {
+  var desk = asked_for_client(mode)
+  for stroke in strokes.first_items(12) {
+    desk.type(stroke.keys)
+    if stroke is :enter { desk.print("Client: ") }
+  }
+
+  while not desk.watcher.held.is_empty() { desk.wait(100ms) }
+  expect desk.sent == strokes.first_items(12).map(stroke => stroke.keys).join("")
 }

@@ -1,0 +1,72 @@
+// Draws dim text over the program's screen, and takes it away again without a trace.
+import unicode
+import extra/tui
+
+const save_cursor = "\u{1b}7"  // These two save and restore the program's colors as well.
+const restore_cursor = "\u{1b}8"
+const dim = "\u{1b}[0;2m"
+const erase_right = "\u{1b}[K"
+const erase_below = "\u{1b}[J"
+const down_scrolling = "\u{1b}D"  // Unlike a line feed, it always keeps the column.
+const up = "\u{1b}[A"
+const next_row = "\u{1b}[B\r"
+
+// `ghost` goes after the cursor, and shows as much of `completion` as fits. Each of `reason` goes
+// on a row below it.
+pub data Hint { completion: Text = "", ghost: Text = "", reason: List<Text> = [] }
+
+// `room` is the number of columns after the cursor, and `size` is the window's columns and rows.
+pub fn lay_out(completion: Str, reason: Str, room: Int, size: (Int, Int)) -> Hint {
+  var lines = List<Text>()
+  for row in tui.wrap([tui.Run { text: printable(reason) }], max(size.0 - 1, 1)) {
+    line = row.map(run => run.text).join("")
+    if not line.is_blank() and lines.size < size.1 - 1 { lines.push(line.trim_end()) }
+  }
+
+  // An accent at the start would join the character before the cursor, where erasing can't reach
+  // it.
+  safe = printable(completion)
+  (_, spacing) = unicode.split_prefix_where(safe, c => unicode.char_width(c) <= 0)
+  ghost = unicode.truncate(spacing, room)
+  Hint { completion: if ghost.is_empty() { "" } else { completion }, ghost, reason: lines }
+}
+
+// The history is a file that could be edited, so its text mustn't act as an escape sequence.
+fn printable(text: Str) -> Text {
+  var safe = ""
+  for c in text.chars {
+    safe.push_char(if c.is_unsafe_to_print() or c < ' ' { '?' } else { c })
+  }
+
+  safe
+}
+
+// Each method returns what to write to her terminal.
+pub type Painter { pub readonly drawn: Hint = Hint {} }
+
+pub fn Painter.new() -> Painter { Painter {} }
+
+pub fn Painter.erase(edit self) -> Text {
+  hint = replace(edit @drawn, Hint {})
+  var output = ""
+  if not hint.ghost.is_empty() { output.add(erase_right) }
+  if not hint.reason.is_empty() {
+    output.add("{save_cursor}{next_row}{erase_below}{restore_cursor}")
+  }
+
+  output
+}
+
+pub fn Painter.draw(edit self, take hint: Hint) -> Text {
+  if hint == @drawn { return "" }
+  var output = @erase()
+  if hint == Hint {} { return output }
+
+  // Any scrolling has to happen before the cursor's position is saved.
+  output.add(down_scrolling.repeat(hint.reason.size) + up.repeat(hint.reason.size))
+  output.add("{save_cursor}{dim}{hint.ghost}")
+  for line in hint.reason { output.add("{next_row}{line}") }
+  output.add(restore_cursor)
+  @drawn = hint
+  output
+}

@@ -1,0 +1,109 @@
+#!/usr/bin/env python3
+"""Months of invoices, through the built wrapper and the example billing program."""
+import os
+import signal
+
+from harness import BILLING, Window, run_tests
+
+GHOST = "\x1b7\x1b[0;2m"
+MONTHS = [
+    "Acme\r1 High St\r1041\r2026-11-02\r2026-12-02\r400\rn\r",
+    "Bolt\r2 Mill Rd\r1042\r2026-12-01\r2026-12-31\r250\rn\r",
+]
+
+
+def start(*arguments):
+    window = Window(*BILLING, *arguments)
+    window.expect("Client: ")
+    return window
+
+
+def teach():
+    for month in MONTHS:
+        window = start()
+        window.type(month)
+        assert window.wait() == 0
+
+
+def accept(window, prompt, suggestion):
+    window.expect(f"{prompt}{GHOST}{suggestion}\x1b8")
+    window.type("\t\r")
+
+
+def at_the_number():
+    window = start()
+    window.type("Acme\r1 High St\r")
+    window.expect("Invoice number: ")
+    return window
+
+
+def expect_no_number(window):
+    window.type("\x14")
+    window.expect(f"{GHOST}\x1b[B\rNo suggestion: 1043 would be next")
+
+
+def abandon(window):
+    window.type("\x03")
+    assert window.wait() == 0
+
+
+def test_the_third_month():
+    teach()
+    for number, arguments in ("1043", []), ("1044", ["--readline"]):
+        window = start(*arguments)
+        window.type("Ac")
+        accept(window, "", "me")
+        accept(window, "Address for Acme: ", "1 High St")
+        accept(window, "Invoice number: ", number)
+        window.expect("Issue date: ")
+        window.type("2027-02-10\r")
+        window.expect("Due date: ")
+        window.type("\x14")
+        window.expect("Why: 30 days after Issue date")
+        window.type("\x1b[C\r")
+        accept(window, "Fee: ", "400")
+        window.expect(f"INVOICE {number}, 2027-02-10\r\nAcme, 1 High St\r\n400.00, due 2027-03-12")
+        accept(window, "(y/n) ", "n")
+        assert window.wait() == 0
+
+
+def test_an_abandoned_session_changes_nothing():
+    teach()
+    window = start()
+    window.type("Acme\r9 Wrong Way\r7000\r")
+    window.expect("Issue date: ")
+    abandon(window)
+
+    window = start()
+    window.type("Acme\r")
+    accept(window, "Address for Acme: ", "1 High St")
+    window.expect(f"Invoice number: {GHOST}1043")
+    abandon(window)
+
+
+def test_a_number_is_not_offered_again_after_a_crash():
+    teach()
+    window = at_the_number()
+    accept(window, "", "1043")
+    window.expect("Issue date: ")
+    os.kill(window.pid, signal.SIGKILL)
+    window.wait()
+
+    window = at_the_number()
+    expect_no_number(window)
+    abandon(window)
+
+
+def test_two_windows_do_not_get_the_same_number():
+    teach()
+    first, second = at_the_number(), at_the_number()
+    second.expect(f"{GHOST}1043")
+    accept(first, "", "1043")
+    first.expect("Issue date: ")
+    second.expect("\x1b[K")
+    expect_no_number(second)
+    abandon(first)
+    abandon(second)
+
+
+run_tests(globals())
