@@ -45,7 +45,7 @@ pub fn Cue.precedents(self, examples: Examples) -> List<Size?> {
 pub fn Cue.describe(self, now: Situation) -> Text {
   match self {
     :latest => "last time"
-    :position => "this point last time"
+    :position => "this step last time"
     :previous_answer => "the last time after \"{now.previous else panic("the cue has a value")}\""
     :answer_to(question) => {
       "the last time {question} was \"{now.answer_to(question) else panic("the cue has a value")}\""

@@ -45,6 +45,7 @@ pub type Watcher {
   held: Deque<Key> = Deque(),
   last_activity: MonotonicTime,
   waiting_since: MonotonicTime,
+  is_hurried: Bool = false,  // Ctrl-C is among `held`, and never waits.
   is_unprompted: Bool = false,
   is_abandoned: Bool = false,
   pub readonly has_answers: Bool = false,
@@ -65,7 +66,8 @@ pub fn Watcher.hear(edit self, output: [u8], now: MonotonicTime) {
 }
 
 pub fn Watcher.hold(edit self, take key: Key, now: MonotonicTime) {
-  if @held.is_empty() { @waiting_since = now }
+  if @held.is_empty() { (@waiting_since, @is_hurried) = (now, false) }
+  if key.meaning is :interrupt { @is_hurried = true }
   @held.push_back(key)
 }
 
@@ -100,10 +102,8 @@ fn Watcher.has_moved_on(self, prompt: Prompt) -> Bool {
   prompt.draft.shown(line) is none or is_new_bare_line
 }
 
-// Ctrl-C never waits.
 fn Watcher.is_overdue(self, now: MonotonicTime) -> Bool {
-  not @held.is_empty()
-    and (now - @waiting_since >= patience or @held.any(key => key.meaning is :interrupt))
+  not @held.is_empty() and (@is_hurried or now - @waiting_since >= patience)
 }
 
 // Returns the open question, and the answers that have been accepted before it.

@@ -55,6 +55,15 @@ def test_all_output_arrives():
     assert same == len(expected), (same, window.output[same - 20:same + 200])
 
 
+def test_a_long_paste_arrives_whole():
+    text = "0123456789" * 2000
+    window = Window("sh", "-c", f"stty raw -echo; printf 'Paste: '; sleep 0.5; head -c {len(text)} > got")
+    window.expect("Paste: ")
+    window.type(text)
+    assert window.wait() == 0
+    assert open("got").read() == text
+
+
 def test_a_viewer_that_stays_open_is_not_waited_for():
     window = Window("sh", "-c", 'trap "" HUP; sleep 30 & echo $! > viewer; echo printed')
     window.expect("printed")
