@@ -13,27 +13,50 @@ pub data Advice {
   why_nothing: Text = "no earlier answer fits",
 }
 
+// What the accepted answers suggest, before it's checked against the numbers that have been used.
+type Proposal = next_number(sequences.Step) | no_number | usual(Advice)
+
 // `current` has the answers that have been accepted so far in this session.
 pub fn advise(history: History, current: Session, question: Str) -> Advice {
-  examples = examples.gather(history.sessions, current, question)
-  sequence = sequences.learn(examples)
-    else return usual_advice(examples, date_order(history.sessions, current))
+  // Where the answers have been rising, nothing that's offered has been used.
+  claim if sequences.learn(examples.gather(history.sessions, current, question)) is not none {
+    result.completions.is_empty()
+      and if result.best is some(best) { not history.is_used(question, best.text) }
+  }
 
-  // Every earlier answer here is a used number, so there's no other rule to fall back on.
-  step = sequence.step(examples.now)
-    else return Advice { why_nothing: "there's no number to go on from" }
-  if history.is_used(question, step.next) {
-    return Advice {
+  match propose(history.sessions, current, question) {
+    :usual(advice) => advice
+    :no_number => Advice { why_nothing: "there's no telling which number is next" }
+    :next_number(step) if history.is_used(question, step.next) => Advice {
       why_nothing: "{step.next} would be next, but it's been entered before and may be in use",
     }
+    :next_number(step) => Advice {
+      best: Suggestion {
+        text: step.next,
+        reason: "this number rises by one, and the last was {step.last}",
+      },
+    }
   }
+}
 
-  Advice {
-    best: Suggestion {
-      text: step.next,
-      reason: "this number rises by one, and the last was {step.last}",
-    },
+// Whatever else was entered, in sessions that were abandoned or as answers that were rejected, can
+// silence a suggestion. It can't turn it into another, or add a completion.
+pub proof fn only_finished_sessions_teach(a: History, b: History, current: Session, question: Str) {
+  require identical(a.sessions, b.sessions)
+  claim if advise(a, current, question) returns first
+      and advise(b, current, question) returns second {
+    first.completions == second.completions
+      and (first.best == second.best or first.best is none or second.best is none)
   }
+}
+
+fn propose(sessions: [Session], current: Session, question: Str) -> Proposal {
+  examples = examples.gather(sessions, current, question)
+  sequence = sequences.learn(examples)
+    else return :usual(usual_advice(examples, date_order(sessions, current)))
+
+  // Every earlier answer here is a used number, so there's no other rule to fall back on.
+  if sequence.step(examples.now) is some(step) { :next_number(step) } else { :no_number }
 }
 
 fn usual_advice(examples: Examples, order: dates.Order) -> Advice {
@@ -69,6 +92,13 @@ fn order_in(session: Session) -> dates.Order? {
 
 // Returns the suggestion that goes on from what she has typed.
 pub fn Advice.offer(self, typed: Str) -> Suggestion? {
+  claim if result is some(offer) { @best == offer or @completions.has(offer.text) }
+
+  // Accepting it can't press Enter for her.
+  claim if result is some(offer) {
+    every byte in offer.text.bytes { byte != '\r' and byte != '\n' }
+  }
+
   if @best is some(best) and best.text.starts_with(typed) {
     return if is_typable(best.text) { best } else { none }
   }

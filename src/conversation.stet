@@ -27,6 +27,16 @@ pub fn Conversation.new() -> Conversation { Conversation {} }
 
 // Judges the last answer by what the program said next, and returns the question that's now open.
 pub fn Conversation.hear(edit self, speech: Speech) -> Text {
+  // If the same prompt comes again, and isn't for a list, the last answer isn't kept.
+  claim if old @latest is some(latest)
+      and latest.prompt == speech.prompt
+      and not wording.asks_for_list(latest.prompt) {
+    @accepted == old @accepted
+  }
+
+  // An answer gets one verdict, so one that was rejected can't be accepted later.
+  claim @latest is some(latest) and latest.text is none
+
   is_repeat = @is_repeat(speech.prompt)
   verdict = @verdict(speech, is_repeat)
   if verdict is :accepted { @accept_latest() }

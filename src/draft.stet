@@ -49,6 +49,8 @@ pub fn Draft.is_known(self, line: Line, mode: Mode) -> Bool {
 
 // Returns none for an answer that's hidden, or masked as ****.
 pub fn Draft.answer(self, line: Line, mode: Mode) -> Text? {
+  claim if mode is :hidden_lines { result is none }
+
   if @is_hidden(mode) { return none }
   if @is_edited_by_kernel(mode) and @typed is some(typed) { return unicode.trim(typed) }
 

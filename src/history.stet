@@ -23,6 +23,15 @@ pub type History { pub readonly sessions: List<Session> = [], numbers: Set<Use> 
 pub fn History.new() -> History { History {} }
 
 pub fn History.add(edit self, take record: Record) {
+  // An entered number is used from then on, and teaches nothing.
+  claim if old record is :entered(answer) {
+    identical(@sessions, old @sessions)
+      and (serials.identify(answer.text) is none or @is_used(answer.question, answer.text))
+  }
+
+  // No number is ever freed again.
+  claim every use in old @numbers { @numbers.has(use) }
+
   match take record {
     :entered(answer) => @use_up(answer)
     :finished(session) => {

@@ -158,6 +158,12 @@ fn Relay.update_advice(edit self) {
 }
 
 fn Relay.perform(edit self, action: Action, edit program: Child) {
+  claim before Child.send(_, _) {
+    if action is :submit(answer, _) and serials.parse(answer.text) is not none {
+      Journal.add called
+    }
+  }
+
   match action {
     :keep => {}
     :send(bytes) => program.send(bytes)

@@ -147,6 +147,27 @@ pub fn Watcher.hint(self, mode: Mode) -> Hint {
 // Returns what to do about her next key, or none if there's none or it has to wait. `drawn` is the
 // hint that's on her screen.
 pub fn Watcher.next(edit self, now: MonotonicTime, mode: Mode, drawn: Hint) -> Action? {
+  // What's sent is her next key, or else that key accepts a suggestion and it's the one that's
+  // drawn.
+  claim if result is some(:send(bytes)) {
+    (old @held).first() is some(key)
+      and (bytes == key.bytes or (key.meaning is :accept and bytes == drawn.completion.bytes))
+  }
+
+  // Only her own Enter gives the program an answer, and a hidden one isn't passed on to be saved.
+  claim if result is some(:submit(_, bytes)) {
+    mode is not :hidden_lines
+      and (old @held).first() is some(key)
+      and key.meaning is :enter
+      and bytes == key.bytes
+  }
+
+  // Ctrl-C abandons the session for good.
+  claim if old @is_abandoned
+      or (result is not none and (old @held).first()?.meaning is some(:interrupt)) {
+    @is_abandoned
+  }
+
   if not @is_ready(try @prompt, try @held.first(), now, mode) { return none }
   key = @held.pop_front() else panic("there's a first key")
   edit prompt = @prompt else panic("a key waits for a prompt")
@@ -216,5 +237,7 @@ fn Watcher.close_prompt(edit self) {
 
 // Returns the answers to learn from a program that has exited with 0, or none if she gave up.
 pub fn Watcher.finish(self) -> List<Answer>? {
+  claim if @is_abandoned { result is none }
+
   if @is_abandoned { none } else { (copy @conversation).finish(@screen.last_words()) }
 }
