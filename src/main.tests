@@ -84,3 +84,19 @@ test "if the history fails in a session, the suggestion goes but the invoice can
     expect read_file(history) == "oops\n"
   })
 }
+
+const last_month =
+  `{"finished":{"day":"2026-12-01","answers":[{"question":"Number","text":"1042"}]}}`
+
+test "a kill or a power cut loses no earlier month, and no number that the program was given" {
+  set_time_limit(120s)
+  files: List<(Str, [u8])> = [(history, "{last_month}\n")]
+  scenarios.run(main, autostart: false, settings: ["HOME=/home/ida"], files: files, scene: () => {
+    simulate(only: [:crash, :power_loss, :torn_power_loss], () => _ = bill("1043\r"))
+    was_given = Exec.stdin_of(0) == "1043\r"
+    expect bill("1044\r").exit_code() == 0
+    saved = read_file(history) else panic("it was there at the start")
+    expect saved.starts_with(last_month)
+    expect saved.contains("1043") or not was_given
+  })
+}
