@@ -18,3 +18,39 @@
 4. Nor does anything from a session that I abandoned.
 5. What I type at a hidden prompt, such as a password, is never saved or shown.
 6. What was learned in earlier months is never lost, whatever happens to this session.
+
+## Other rules that a user would notice
+**What's learned**
+- There's one history for all wrapped programs, so that starting one in another way can't hide its
+  used numbers. A question is known by its prompt, less any [default], figure or name that she typed.
+- An answer is rejected if its question comes again at once, unless the prompt asks for a list
+  ("blank to finish"). It's also rejected if the first three lines of the reply complain, unless they
+  go on to add a new client. src/wording.stet has the words.
+- If the program complains and goes back to an earlier question, all since that question is dropped.
+  So is a form that it says was canceled, or that she answers "Is this correct?" to with no.
+- A session that ends on a refusal isn't learned. The wrapper says so for any session that isn't.
+- An answer that's hidden or masked, or is a single key with no Enter, isn't learned. A secret that
+  the program shows as it's typed is an answer like any other.
+- Any visible answer with a number in it is saved as entered, even if it's rejected or abandoned.
+
+**What's suggested**
+- Earlier invoices of the session in progress count, until she presses Ctrl-C.
+- A rule that has been wrong more often than right on the last 40 answers suggests nothing. A rule
+  that goes by the client is forgiven one miss.
+- A new client is only offered another's answer once new clients have been seen to share it.
+- A sequence is learned from two numbers in a row. One of 1 or 2 characters needs three, unless the
+  prompt asks for a number. It goes on from the latest new number, and doesn't restart at New Year
+  until she does.
+- A number of 3 characters or more is used once it's entered at any question, and a shorter one only
+  at its own. So a fee of 1043 silences invoice 1043. Numbers used without the wrapper are unknown.
+- An old date, or an old answer to a question that asks for a number, is only repeated once she has
+  repeated it herself, and is never completed.
+- 03/04/2027 is read day first, unless her latest telling date had the month first.
+
+**The terminal**
+- Keys that are typed ahead wait for the next prompt, for up to 0.6 s. Ctrl-C doesn't wait.
+- After she moves the cursor within a line, nothing more is suggested for it.
+- With no suggestion, Tab and → go to the program. Ctrl-T and F1 only do at a hidden prompt.
+- Ctrl-Z suspends the wrapper, and the program goes on waiting.
+- A history that can't be read stops the wrapper from starting. If it fails during a session,
+  suggestions stop, the invoice can be finished, and there's a warning at the end.

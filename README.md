@@ -1,3 +1,61 @@
 # Same Answers as Last Time
 
-Runs a console billing program on a pseudo-terminal, to suggest its answers from earlier months.
+Runs a console billing program on a pseudo-terminal, remembers what you type at its prompts, and
+suggests each next answer in dim text. It learns that an address follows the client, that a number
+rises by one and that a due date falls thirty days after issue.
+
+## Running it
+Build it with `stet release -o out/same-answers`, and put it in front of your billing command. It
+needs Linux and a terminal. To try it on a stand-in program, with a history that you can throw away:
+
+    XDG_DATA_HOME=/tmp/same-answers-demo out/same-answers python3 examples/billing.py
+
+Enter two invoices with numbers in a row, and the third is mostly suggested:
+
+    Client: Acme
+    Address for Acme: 1 High St
+    Invoice number: INV-0043
+    Why: this number rises by one, and the last was INV-0042.
+
+| Key | What it does |
+|-|-|
+| Tab or → | Types the dim suggestion for you. You can still change it, and Enter is yours to press |
+| Ctrl-T or F1 | Says why it was suggested, or why nothing was |
+| Enter | Sends just what's on the line, and never the dim text |
+| Anything else | Goes to the program. Typing the start of an earlier answer suggests the rest |
+
+A session is learned if the program exits with 0 and you didn't press Ctrl-C, or Ctrl-D on an empty
+line. The history is a line of JSON for each record, in `~/.local/share/same-answers/history.jsonl`
+(or under `$XDG_DATA_HOME`). Delete it to start afresh. The exit code is the program's, or 125 if the
+wrapper failed, 126 if the program can't be run and 127 if it wasn't found.
+
+## What's proved
+- The part that handles keys only asks to send your own key, or the suggestion that it's told is on
+  the screen when your key accepts it. No suggestion has a line break in it.
+- At a question whose answers were found to be rising, nothing is suggested that the history has as
+  used. A number that's added to the history is used from then on, and saving it is attempted before
+  your Enter is sent. Noticing a rising sequence, and matching two spellings of a number, are only
+  tested.
+- A number that was entered but never learned can silence a suggestion, but can't change it into
+  another.
+- An answer isn't kept if the very same prompt follows it, unless that prompt asks for a list. Other
+  ways of noticing a rejection are only tested.
+- Once Ctrl-C has been passed on, the session gives no answers to learn.
+- A line that's entered while the terminal hides lines isn't handed over to be saved.
+
+## What's only tested
+Everything else: which suggestion is best, reading prompts and answers from the screen, drawing,
+the loop that joins the parts, other ways to abandon a session, and masked passwords. The history is
+tested in simulations with kills, power cuts, a failing disk and several sessions at once. The
+scripts in test/ drive the built program on real terminals, with and without readline, and with
+twenty years of history, where a suggestion takes under 0.2 s.
+
+## Where things are
+| In src/ | What it has |
+|-|-|
+| main, relay, child | The command, the event loop and the pseudo-terminal |
+| watcher, keys, screen, draft, hints | Who said what on the terminal, and the dim text |
+| conversation, wording | Which answers the program accepted, and the English that tells |
+| history, journal | What's remembered, and its file |
+| advice, sequences, rules, cues, methods, examples | What to suggest |
+| dates, serials | Reading and writing dates and numbers |
