@@ -33,7 +33,7 @@ wrapper failed, 126 if the program can't be run and 127 if it wasn't found.
 - The part that handles keys only asks to send your own key, or the suggestion that it's told is on
   the screen when your key accepts it. No suggestion has a line break in it.
 - At a question whose answers were found to be rising, nothing is suggested that the history has as
-  used. A number that's added to the history is used from then on, and saving it is attempted before
+  used. A number that's recorded as entered is used from then on, and saving it is attempted before
   your Enter is sent. Noticing a rising sequence, and matching two spellings of a number, are only
   tested.
 - A number that was entered but never learned can silence a suggestion, but can't change it into

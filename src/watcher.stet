@@ -50,6 +50,9 @@ pub type Watcher {
   is_abandoned: Bool = false,
   pub readonly has_answers: Bool = false,
 }
+  claim every method {
+    if old @is_abandoned { @is_abandoned }
+  }
 
 pub fn Watcher.new(columns: tui.Dimension, rows: tui.Dimension, now: MonotonicTime) -> Watcher {
   Watcher { screen: Screen.new(columns, rows), last_activity: now, waiting_since: now }

@@ -47,6 +47,14 @@ def test_a_signal_is_passed_on():
     assert os.path.exists("cleaned")
 
 
+def test_closing_the_window_ends_both():
+    window = Window("sh", "-c", 'echo "pid $$."; read name')
+    child = int(window.match(r"pid (\d+)\.")[1])
+    os.close(window.terminal)
+    assert os.waitstatus_to_exitcode(os.waitpid(window.pid, 0)[1]) == -signal.SIGHUP
+    assert not os.path.exists(f"/proc/{child}")
+
+
 def test_all_output_arrives():
     window = Window("seq", "200000")
     assert window.wait() == 0
