@@ -82,3 +82,31 @@ test "whatever she does, she's never offered a number that she has entered" (hab
     if habit is not :abandon { history.add(:finished(session("Invoice no={number}"))) }
   }
 }
+
+// Reads "Acme 1,Penguin 2". Each is a client and their answer to `question`, in a session of its
+// own.
+fn answered(question: Str, answers: Str) -> History {
+  history_of(answers.split(',').map(item => {
+    (client, text) = item.cut(' ')
+    "Client={client};{question}={text else ""}"
+  }))
+}
+
+// What Acme is offered after those answers.
+fn offered_after(question: Str, answers: Str) -> Text? {
+  offered(answered(question, answers), "Client=Acme", question)
+}
+
+test "reminders don't bring back a used number" {
+  question = each("Number", "Our reference", "Customer order number")
+  expect offered_after(question, "Acme 1,Penguin 2,Lune 3,Acme 1,Penguin 2") == "4"
+  expect offered_after(question, "Acme 1041,Penguin 1042,Acme 1041,Penguin 1042,Acme 1041")
+    == "1043"
+}
+
+test "quantities, menu choices, fees and client codes still come round again" {
+  ones = ",Acme 1".repeat(6)
+  question = each("Number of copies", "No. of copies", "Menu number", "Fee (no VAT)", "Client ID")
+  expect offered_after(question, "Acme 1,Acme 2{ones}") == "1"
+  expect offered_after("Choice", "Acme 1,Acme 2,Acme 3,Acme 1,Acme 1,Acme 1") == "1"
+}
