@@ -58,13 +58,24 @@ test "month-first dates are recognized" {
   expect offered(history, "Issued=01/05/2027", "Due") == "02/04/2027"
 }
 
+const number_questions: List<Text> = [
+  "Invoice no",
+  "Number",
+  "Our reference",
+  "Job #",
+  "Customer order number",
+]
+
 // What she does in one session, when she's offered a number or not.
-type Habit = accept | skip_one | remind | abandon | mistype
+type Habit = accept | skip_one | remind(u8) | abandon | mistype | type_words
 
 test "whatever she does, she's never offered a number that she has entered" (habits: List<Habit>) {
-  var history = history_of(["Invoice no=100", "Invoice no=101"]), entered: List<Int> = [100, 101]
+  question = each(number_questions)
+  first = each(1, 100)
+  var entered: List<Int> = [first, first + 1]
+  var history = history_of(entered.map(number => "{question}={number}"))
   for habit in habits {
-    advice = advise(history, session(""), "Invoice no")
+    advice = advise(history, session(""), question)
     offer = advice.offer("").map(it => it.text.to_int() else panic("it's a number"))
     if offer is some(number) { expect not entered.has(number) }
     expect advice.completions.is_empty()
@@ -73,14 +84,29 @@ test "whatever she does, she's never offered a number that she has entered" (hab
     number = match habit {
       :accept | :abandon => offer else (highest + 1)
       :skip_one => highest + 2
-      :remind => entered[entered.size / 2]
+      :remind(which) => entered[Int(which) % entered.size]
       :mistype => highest + 500
+      :type_words => {
+        history.add(:finished(session("{question}=to follow")))
+        continue
+      }
     }
 
     entered.push(number)
-    history.add(:entered(Answer { question: "Invoice no", text: "{number}" }))
-    if habit is not :abandon { history.add(:finished(session("Invoice no={number}"))) }
+    history.add(:entered(Answer { question, text: "{number}" }))
+    if habit is not :abandon { history.add(:finished(session("{question}={number}"))) }
   }
+}
+
+test "numbers that she types again leave the advice as it was" (reminders: List<u8>) {
+  question = each(number_questions)
+  first = each(1, 1041)
+  numbers = List.filled_by(each(2, 3), at => "{question}={first + at}")
+  expected = advise(history_of(numbers), session(""), question)
+  expect expected.best?.text == "{first + numbers.size}"
+
+  again = reminders.map(which => numbers[Int(which) % numbers.size])
+  expect advise(history_of(numbers + again), session(""), question) == expected
 }
 
 // Reads "Acme 1,Penguin 2". Each is a client and their answer to `question`, in a session of its
