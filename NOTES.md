@@ -14,6 +14,7 @@
 1. Nothing reaches the billing program unless I typed it, or accepted it while it was on the screen.
 2. I'm never offered a number from a rising sequence that I've already used, even after a crash or in
    a second window.
+   At a prompt that asks for a number or a reference, a sequence stays learned whatever I type later.
 3. An answer that the program rejected never comes back as a suggestion, or changes one.
 4. Nor does anything from a session that I abandoned.
 5. What I type at a hidden prompt, such as a password, is never saved or shown.
@@ -41,6 +42,9 @@
 - A sequence is learned from two numbers in a row. One of 1 or 2 characters needs three, unless the
   prompt asks for a number. It goes on from the latest new number, and doesn't restart at New Year
   until she does.
+- "No. of" and "# of" ask for a quantity too, but "Number of the invoice" doesn't. "Menu number" and
+  "Client ID" are a choice and a code. A prompt that names an invoice, an order, a reference or the
+  like, as "Customer order number" does, is neither. src/wording.stet has the words.
 - A number of 3 characters or more is used once it's entered at any question, and a shorter one only
   at its own. So a fee of 1043 silences invoice 1043. Numbers used without the wrapper are unknown.
 - An old date, or an old answer to a question that asks for a number, is only repeated once she has

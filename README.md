@@ -29,6 +29,14 @@ line. The history is a line of JSON for each record, in `~/.local/share/same-ans
 (or under `$XDG_DATA_HOME`). Delete it to start afresh. The exit code is the program's, or 125 if the
 wrapper failed, 126 if the program can't be run and 127 if it wasn't found.
 
+## Rising numbers
+At a prompt that asks for a number or a reference, two numbers in a row make a sequence for good. No
+used number is offered or completed there again, and a reminder leaves the next one as it was.
+
+That doesn't hold for quantities, menu choices, fees and client codes, nor at any other prompt that
+doesn't ask for a number. A prompt that says "number of" asks for a quantity. Answers there that go
+1, 2, 3 by chance may still come round again.
+
 ## What's proved
 - The part that handles keys only asks to send your own key, or the suggestion that it's told is on
   the screen when your key accepts it. No suggestion has a line break in it.

@@ -61,6 +61,8 @@ fn client_in(situation: Situation, client_question: Text?) -> Text? {
 }
 
 fn Sequence.add(edit self, serial: Serial, client: Text?) {
+  claim @steps >= old @steps
+
   number = serial.identity()
   if @seen.has(number) {
     @others += 1
@@ -87,8 +89,11 @@ fn Sequence.add(edit self, serial: Serial, client: Text?) {
 
 // A sequence that's well established stays one, so that its old numbers never become suggestions.
 fn Sequence.is_rising(self, question: Str) -> Bool {
+  // Where a serial number is asked for, nothing but the steps counts, and no step is taken back.
+  claim if wording.asks_for_serial(question) { result == (@steps > 0) }
+
   if @steps == 0 { return false }
-  if wording.asks_for_invoice_number(question) { return true }
+  if wording.asks_for_serial(question) { return true }
 
   // Menu choices and client codes go 1, 2, 3 for a while too, but then they come round again.
   if wording.asks_for_client(question) { return @jumps + @others == 0 }

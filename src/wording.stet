@@ -45,6 +45,25 @@ const list_phrases: List<Text> = [
 
 const client_phrases: List<Text> = ["client", "customer", "company", "bill to", "recipient"]
 const number_phrases: List<Text> = ["number", "no", "nr", "num", "ref", "reference", "id"]
+const quantity_phrases: List<Text> = ["number of", "no of", "nr of", "num of"]
+
+// These name an invoice's own number, even if they go on to say "of".
+const invoice_number_phrases: List<Text> = [
+  "invoice number",
+  "invoice no",
+  "number of the invoice",
+  "number of this invoice",
+]
+
+// "Menu number" and "Fee (no VAT)" have a word for a number, but their answers come round again.
+const recurring_phrases: List<Text> = [
+  "menu", "choice", "choose", "option", "select", "quantity", "fee", "amount", "price",
+]
+
+// With one of these, "Customer order number" isn't a client code, nor "Fee note number" a fee.
+const document_phrases: List<Text> = [
+  "invoice", "order", "po", "job", "note", "quote", "receipt", "ref", "reference",
+]
 
 // Returns the words in lower case, with one space before and after each.
 fn spaced_words(text: Str) -> Text {
@@ -73,8 +92,13 @@ pub fn asks_for_number(question: Str) -> Bool {
     or spaced_words(question) == " invoice "
 }
 
-pub fn asks_for_invoice_number(question: Str) -> Bool {
-  asks_for_number(question) and says_any(question, ["invoice"])
+// Whether it asks for a number or a reference that's only given out once, unlike a quantity, a menu
+// choice, a fee or a client code.
+pub fn asks_for_serial(question: Str) -> Bool {
+  if says_any(question, invoice_number_phrases) { return true }
+  if says_any(question, quantity_phrases) or question.contains("# of ") { return false }
+  may_recur = asks_for_client(question) or says_any(question, recurring_phrases)
+  asks_for_number(question) and (not may_recur or says_any(question, document_phrases))
 }
 
 // Whether she said no to a question such as "Is this correct?".
