@@ -136,3 +136,26 @@ test "quantities, menu choices, fees and client codes still come round again" {
   expect offered_after(question, "Acme 1,Acme 2{ones}") == "1"
   expect offered_after("Choice", "Acme 1,Acme 2,Acme 3,Acme 1,Acme 1,Acme 1") == "1"
 }
+
+test "a reminder for an invoice from before the wrapper doesn't drag the sequence back" {
+  run = "Acme 1041,Penguin 1042,Lune 1043,Acme 1038{each("", ",Penguin 1031,Lune 1032,Acme 1035")}"
+  expect advise(answered("Invoice number", run), session("Client=Acme"), "Invoice number").best
+    == Suggestion { text: "1044", reason: "this number rises by one, and the last was 1043" }
+}
+
+test "a reminder for last year's invoice doesn't go back to last year's series" {
+  expect offered_after("Invoice number", "Acme 2026-098,Acme 2026-099,Acme 2027-001,Acme 2026-090")
+    == "2027-002"
+}
+
+test "one number that's too high is a slip" {
+  run = "Acme 1041,Acme 1042,Acme 1043,Acme 1403,Acme 1044"
+  expect offered_after("Invoice number", run) == "1045"
+
+  // The same slip twice isn't a run of its own.
+  expect offered_after("Invoice number", "{run},Acme 1404,Acme 1045") == "1046"
+}
+
+test "a reminder between the first two numbers doesn't hide that they rise" {
+  expect offered_after("Invoice number", "Acme 1041,Acme 1038,Acme 1042") == "1043"
+}
