@@ -159,3 +159,58 @@ test "one number that's too high is a slip" {
 test "a reminder between the first two numbers doesn't hide that they rise" {
   expect offered_after("Invoice number", "Acme 1041,Acme 1038,Acme 1042") == "1043"
 }
+
+type Small = Int where 0 <= it <= 12
+
+test "what the run has counted past is never offered, and typing it changes nothing" (
+  numbers: List<Small>,
+) {
+  var history = History.new(), passed: Int? = none
+  for at, number in numbers {
+    before = advise(history, session(""), "Number")
+    history.add(:finished(session("Number={number}")))
+    after = advise(history, session(""), "Number")
+    if passed is some(top) and number <= top { expect after == before }
+
+    is_new = at > 0 and not numbers[..at - 1].any(it => it == number or it == number - 1)
+    if is_new and numbers[at - 1] == number - 1 { passed = max(number, passed else number) }
+    if passed is some(top) and after.best is some(best) {
+      expect best.text.to_int() is some(next) and next > top
+    }
+  }
+}
+
+// A slip is followed by the right number. A reminder is for any number that a run has passed.
+type Errand = invoice | reminder(year: u8, count: u8) | slip | new_year
+
+test "the next number follows her last invoice, whatever came between" (errands: List<Errand>) {
+  question = each("Invoice number", "Number")
+  var history = answered(question, "Acme 2026-40,Acme 2026-41"), last_counts: List<Int> = [41]
+  for errand in errands {
+    now = last_counts.size - 1
+    has_risen = last_counts[now] > 1
+    var typed = List<(Int, Int)>()
+    match errand {
+      :reminder(which, count) => {
+        year = Int(which) % last_counts.size
+        typed.push((year, 1 + Int(count) % last_counts[year]))
+      }
+      :new_year if has_risen and now < 70 => {
+        last_counts.push(1)
+        typed.push((now + 1, 1))
+      }
+      else => {
+        last_counts[now] += 1
+        if errand is :slip and has_risen { typed.push((now, 7000 + last_counts[now])) }
+        typed.push((now, last_counts[now]))
+      }
+    }
+
+    for (year, count) in typed {
+      history.add(:finished(session("Client=Acme;{question}={2026 + year}-{count}")))
+    }
+
+    year = last_counts.size - 1
+    expect offered(history, "Client=Acme", question) == "{2026 + year}-{last_counts[year] + 1}"
+  }
+}
