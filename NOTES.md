@@ -14,7 +14,8 @@
 1. Nothing reaches the billing program unless I typed it, or accepted it while it was on the screen.
 2. I'm never offered a number from a rising sequence that I've already used, even after a crash or in
    a second window.
-   At a prompt that asks for a number or a reference, a sequence stays learned whatever I type later.
+   At a prompt that asks for a number or a reference, a sequence stays learned whatever I type later,
+   and a reminder for a number that the run has counted past never changes which comes next.
 3. An answer that the program rejected never comes back as a suggestion, or changes one.
 4. Nor does anything from a session that I abandoned.
 5. What I type at a hidden prompt, such as a password, is never saved or shown.
@@ -40,8 +41,11 @@
   that goes by the client is forgiven one miss.
 - A new client is only offered another's answer once new clients have been seen to share it.
 - A sequence is learned from two numbers in a row. One of 1 or 2 characters needs three, unless the
-  prompt asks for a number. It goes on from the latest new number, and doesn't restart at New Year
-  until she does.
+  prompt asks for a number. It goes on from the latest new number that the run hasn't counted past,
+  and doesn't restart at New Year until she does.
+- Where a number is asked for, one still follows the one before it if only lower numbers came between
+  (1041, 1038, 1042), or if it goes back to the run after a slip (1043, 1403, 1044). Two slips with
+  the run between them (1403, 1044, 1404) don't make a run.
 - "No. of" and "# of" ask for a quantity too, but "Number of the invoice" doesn't. "Menu number" and
   "Client ID" are a choice and a code. A prompt that names an invoice, an order, a reference or the
   like, as "Customer order number" does, is neither. src/wording.stet has the words.

@@ -33,7 +33,13 @@ wrapper failed, 126 if the program can't be run and 127 if it wasn't found.
 At a prompt that asks for a number or a reference, two numbers in a row make a sequence for good. No
 used number is offered or completed there again, and a reminder leaves the next one as it was.
 
-That doesn't hold for quantities, menu choices, fees and client codes, nor at any other prompt that
+Once a number has followed the one just before it, nothing at or below it in that series is offered
+there again, and typing one changes nothing. So a reminder may be for an invoice from before you had
+the wrapper. One number that's too high is taken as a slip when you go back to the run. A series with
+other text around its count, such as a new year's, starts wherever you start it. **To count again
+from lower down, you need a new prefix.**
+
+Those promises aren't made for quantities, menu choices, fees and client codes, nor at any other prompt that
 doesn't ask for a number. A prompt that says "number of" asks for a quantity. Answers there that go
 1, 2, 3 by chance may still come round again.
 

@@ -2,20 +2,27 @@
 import unicode
 import ./dates
 import ./examples { Example, Examples, Situation }
-import ./serials { Identity, Serial }
+import ./serials { Count, Identity, Serial }
 import ./wording
 
-// What one question's answers have done so far. A series is the text around the count, such as
-// INV-.
+// How far one series has got. A series is the text around the count, such as INV-.
 //
-// - `newest` has each series' latest new number. That's safer than its highest, which may be a
-//   typo.
+// - `newest` is its latest new number. That's safer than its highest, which may be a typo.
+// - `passed` is the last number that followed the one before it. It never goes back from there.
+// - `peak` is its highest number since then.
+type Run { newest: Serial, passed: Serial? = none, peak: Serial }
+
+fn Run.has_passed(self, count: Count) -> Bool { @passed is some(passed) and count <= passed.count }
+
+// What one question's answers have done so far.
+//
 // - Of the answers that could have been predicted, `steps` were the next number, `jumps` were
 //   another new one, and `others` were anything else, such as an old number on a reminder.
 // - `client_lead` is how much more often the client's last series was right than the last of all.
 pub type Sequence {
+  is_serial: Bool,
   seen: Set<Identity> = Set(),
-  newest: Map<Text, Serial> = Map(),
+  runs: Map<Text, Run> = Map(),
   last_series: Text? = none,
   client_series: Map<Text, Text> = Map(),
   client_lead: Int = 0,
@@ -29,7 +36,7 @@ pub data Step { last: Text, next: Text }
 // Returns none unless the answers have been rising.
 pub fn learn(examples: Examples) -> Sequence? {
   client_question = examples.now.client_question()
-  var sequence = Sequence {}
+  var sequence = Sequence { is_serial: wording.asks_for_serial(examples.question) }
   for example in examples.past {
     if example.text.is_empty() { continue }
     match own_serial(example, examples.question) {
@@ -63,14 +70,31 @@ fn client_in(situation: Situation, client_question: Text?) -> Text? {
 fn Sequence.add(edit self, serial: Serial, client: Text?) {
   claim @steps >= old @steps
 
+  // A reminder changes nothing that the next number is worked out from.
+  claim if (old self).is_old(serial.identity()) {
+    identical(self, Sequence { ..old self, others: @others })
+  }
+
   number = serial.identity()
-  if @seen.has(number) {
+  if @is_old(number) {
     @others += 1
     return
   }
 
-  if @newest.get(number.series) is some(last) {
-    if @first_unseen_after(last)?.count == serial.count { @steps += 1 } else { @jumps += 1 }
+  @runs[number.series] = match @runs.get(number.series) {
+    none => Run { newest: serial, peak: serial }
+    some(run) if @is_step(run, serial.count) => {
+      @steps += 1
+      Run { newest: serial, passed: serial, peak: serial }
+    }
+    some(run) => {
+      @jumps += 1
+      Run {
+        ..run,
+        newest: serial,
+        peak: if serial.count > run.peak.count { serial } else { run.peak },
+      }
+    }
   }
 
   if client is some(name) {
@@ -82,22 +106,38 @@ fn Sequence.add(edit self, serial: Serial, client: Text?) {
     @client_series[name] = number.series
   }
 
-  @newest[number.series] = serial
   @last_series = number.series
   @seen.add(number)
+}
+
+// A number that its run has passed is old even if it's from before the wrapper.
+fn Sequence.is_old(self, number: Identity) -> Bool {
+  @seen.has(number) or (@runs.get(number.series) is some(run) and run.has_passed(number.count))
+}
+
+// A serial number also steps if it goes on from before some reminders, or from before a slip. Fees
+// would do that by chance.
+fn Sequence.is_step(self, run: Run, count: Count) -> Bool {
+  if @is_next(run.newest, count) { return true }
+  @is_serial
+    and (@is_next(run.peak, count) or (run.passed is some(passed) and @is_next(passed, count)))
+}
+
+fn Sequence.is_next(self, last: Serial, count: Count) -> Bool {
+  @first_unseen_after(last)?.count == count
 }
 
 // A sequence that's well established stays one, so that its old numbers never become suggestions.
 fn Sequence.is_rising(self, question: Str) -> Bool {
   // Where a serial number is asked for, nothing but the steps counts, and no step is taken back.
-  claim if wording.asks_for_serial(question) { result == (@steps > 0) }
+  claim if @is_serial { result == (@steps > 0) }
 
   if @steps == 0 { return false }
-  if wording.asks_for_serial(question) { return true }
+  if @is_serial { return true }
 
   // Menu choices and client codes go 1, 2, 3 for a while too, but then they come round again.
   if wording.asks_for_client(question) { return @jumps + @others == 0 }
-  if @newest.all((_, serial) => not serials.is_distinctive(serial.text())) {
+  if @runs.all((_, run) => not serials.is_distinctive(run.newest.text())) {
     return @steps > 2 * (@jumps + @others) and (@steps >= 2 or wording.asks_for_number(question))
   }
 
@@ -120,6 +160,6 @@ pub fn Sequence.step(self, now: Situation) -> Step? {
     try @last_series
   }
 
-  last = @newest.get(series) else panic("each series has a newest number")
+  last = @runs.get(series)?.newest else panic("each series has a run")
   Step { last: last.text(), next: (try @first_unseen_after(last)).text() }
 }
