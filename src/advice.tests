@@ -214,3 +214,31 @@ test "the next number follows her last invoice, whatever came between" (errands:
     expect offered(history, "Client=Acme", question) == "{2026 + year}-{last_counts[year] + 1}"
   }
 }
+
+const covers: List<Text> = ["Issue 41 cover", "Issue 42 cover", "Issue 43 cover"]
+
+fn job_for(history: History, client: Str, typed: Str = "") -> Text? {
+  offered(history, "Client={client}", "Description", typed)
+}
+
+// Acme has the three covers, and `others` follows.
+fn after_covers(others: Str) -> History {
+  answered("Description", covers.map(cover => "Acme {cover}").join(",") + others)
+}
+
+test "one client's numbered job is offered to that client alone" {
+  turns = covers.map(cover => "Acme {cover},Penguin Monthly retainer").join(",")
+  history = answered("Description", turns + ",Penguin Monthly retainer".repeat(each(0, 8)))
+  expect job_for(history, "Penguin") == "Monthly retainer"
+  expect job_for(history, "Acme") == "Issue 44 cover"
+  expect job_for(history, "Lune") != "Issue 44 cover"
+  expect job_for(history, "Lune", "Mon") == "Monthly retainer"
+  expect job_for(history, each("Lune", "Penguin", "Acme"), "Issue 41") is none
+}
+
+test "a figure that has never risen isn't counted on" {
+  history = after_covers(",Penguin 4 spot drawings".repeat(4))
+  expect job_for(history, "Penguin") == "4 spot drawings"
+  expect job_for(history, "Acme") == "Issue 44 cover"
+  expect job_for(after_covers(",Acme 4 spot drawings"), "Acme") == "Issue 44 cover"
+}
