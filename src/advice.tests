@@ -242,3 +242,52 @@ test "a figure that has never risen isn't counted on" {
   expect job_for(history, "Acme") == "Issue 44 cover"
   expect job_for(after_covers(",Acme 4 spot drawings"), "Acme") == "Issue 44 cover"
 }
+
+type Client = penguin | lune
+
+table Job    | text: Str {
+  retainer   | "Monthly retainer"
+  four_spots | "4 spot drawings"
+  five_spots | "5 spot drawings"
+  six_spots  | "6 spot drawings"
+  old_cover  | "Issue 7 cover"
+  blank      | ""
+}
+
+// Acme gets its next cover, or a reminder for its first.
+type Commission = cover | first_cover_again | other(Client, Job)
+
+test "everyone else is advised as if Acme's run weren't there" (commissions: List<Commission>) {
+  others = "Penguin Map,Lune Logo"
+  var with_run = after_covers(",{others}"), without = answered("Description", others), issue = 43
+  for commission in commissions {
+    match commission {
+      :cover => {
+        issue += 1
+        with_run.add(:finished(session("Client=Acme;Description=Issue {issue} cover")))
+      }
+      :first_cover_again => with_run.add(:finished(session("Client=Acme;Description={covers[0]}")))
+      :other(client, job) => {
+        record = history.Record.finished(session("Client={client.name};Description={job.text}"))
+        with_run.add(record)
+        without.add(record)
+      }
+    }
+
+    expect job_for(with_run, "Acme") == "Issue {issue + 1} cover"
+    for client in ["Penguin", "Lune", "Newcomer"] {
+      now = session("Client={client}")
+      expect advise(with_run, now, "Description") == advise(without, now, "Description")
+    }
+  }
+}
+
+test "a figure is only counted on if it has risen" (figures: List<(Client, Small)>) {
+  var history = after_covers("")
+  for (client, figure) in figures {
+    history.add(:finished(session("Client={client.name};Description={2 * figure} maps")))
+  }
+
+  offer = job_for(history, each("Acme", "Penguin", "Lune")) else return
+  expect offer == "Issue 44 cover" or figures.any(((_, figure)) => offer == "{2 * figure} maps")
+}
