@@ -46,6 +46,8 @@
 - Where a number is asked for, one still follows the one before it if only lower numbers came between
   (1041, 1038, 1042), or if it goes back to the run after a slip (1043, 1403, 1044). Two slips with
   the run between them (1403, 1044, 1404) don't make a run.
+- Where no number is asked for, a figure is counted on once that text around it has had a rise. A
+  change of year alone (2026-099, 2027-001) is the same text for this.
 - "No. of" and "# of" ask for a quantity too, but "Number of the invoice" doesn't. "Menu number" and
   "Client ID" are a choice and a code. A prompt that names an invoice, an order, a reference or the
   like, as "Customer order number" does, is neither. src/wording.stet has the words.

@@ -16,6 +16,7 @@ fn Run.has_passed(self, count: Count) -> Bool { @passed is some(passed) and coun
 
 // What one question's answers have done so far.
 //
+// - `risen` has the families in which a number has followed the one before it.
 // - Of the answers that could have been predicted, `steps` were the next number, `jumps` were
 //   another new one, and `others` were anything else, such as an old number on a reminder.
 // - `client_lead` is how much more often the client's last series was right than the last of all.
@@ -23,6 +24,7 @@ pub type Sequence {
   is_serial: Bool,
   seen: Set<Identity> = Set(),
   runs: Map<Text, Run> = Map(),
+  risen: Set<Text> = Set(),
   last_series: Text? = none,
   client_series: Map<Text, Text> = Map(),
   client_lead: Int = 0,
@@ -85,6 +87,7 @@ fn Sequence.add(edit self, serial: Serial, client: Text?) {
     none => Run { newest: serial, peak: serial }
     some(run) if @is_step(run, serial.count) => {
       @steps += 1
+      @risen.add(number.family())
       Run { newest: serial, passed: serial, peak: serial }
     }
     some(run) => {
@@ -97,17 +100,23 @@ fn Sequence.add(edit self, serial: Serial, client: Text?) {
     }
   }
 
+  @seen.add(number)
+
+  // Unless a serial number was asked for, the figure may be anything, as in "4 spot drawings".
+  if @is_serial or @risen.has(number.family()) { @count_on(number.series, client) }
+}
+
+fn Sequence.count_on(edit self, series: Str, client: Text?) {
   if client is some(name) {
-    if @client_series.get(name) is some(series) {
-      if series == number.series { @client_lead += 1 }
-      if @last_series == number.series { @client_lead -= 1 }
+    if @client_series.get(name) is some(usual) {
+      if usual == series { @client_lead += 1 }
+      if @last_series == series { @client_lead -= 1 }
     }
 
-    @client_series[name] = number.series
+    @client_series[name] = series
   }
 
-  @last_series = number.series
-  @seen.add(number)
+  @last_series = series
 }
 
 // A number that its run has passed is old even if it's from before the wrapper.

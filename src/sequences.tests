@@ -36,6 +36,13 @@ test "choices, fees, client codes and dates aren't sequences" {
   expect next("Issued", "2027-01-05,2027-01-06,2027-01-07") is none
 }
 
+test "where no number is asked for, only a series that has risen is counted on, or its new year" {
+  expect next("Work", "Part 1,Part 2,Part 3,4 maps") == "Part 4"
+  expect next("Work", "Part 1,Part 2,Part 3,4 maps,5 maps") == "6 maps"
+  expect next("Nummer", "2026-098,2026-099,2027-001,2026-090") == "2027-002"
+  expect next("Number", "A-1,A-2,B-7") == "B-8"
+}
+
 test "a number that's copied from another answer isn't a sequence of its own" {
   expect next_in(["Number=1041;Ref=R1041", "Number=1042;Ref=R1042"], "Number=1043", "Ref") is none
 }

@@ -44,6 +44,13 @@ pub fn Serial.identity(self) -> Identity {
   Identity { series: "{essence(@prefix)}#{essence(@suffix)}", count: @count }
 }
 
+// The series without its year, so that 2027-001 is of the same family as 2026-099.
+pub fn Identity.family(self) -> Text {
+  year =
+    digit_runs(@series).first_where(it => is_year(@series[it.start..it.end])) else return @series
+  "{@series[..year.start]}*{@series[year.end..]}"
+}
+
 pub fn identify(text: Str) -> Identity? { parse(text).map(serial => serial.identity()) }
 
 // Keeps just the letters and digits, in lower case.

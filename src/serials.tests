@@ -15,6 +15,12 @@ expect identify("INV-0042") == identify("inv 42")
 expect identify("INV-0042") != identify("CN-0042")
 expect identify("2026-001") != identify("2027-001")
 
+fn family(text: Str) -> Text? { identify(text).map(number => number.family()) }
+
+expect family("INV 2026-099") == family("inv-2027/1")
+expect family("2026-099") != family(each("99", "CN 2026-099"))
+expect family("100.50") != family("250.50")
+
 test "a serial is written as it was typed" (before: Text, count: u32, after_count: Text) {
   text = "{before}{count}{after_count}"
   if parse(text) is some(serial) { expect serial.text() == text }
