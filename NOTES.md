@@ -48,6 +48,9 @@
   the run between them (1403, 1044, 1404) don't make a run.
 - Where no number is asked for, a figure is counted on once that text around it has had a rise. A
   change of year alone (2026-099, 2027-001) is the same text for this.
+- A run stops being one client's own once two numbers in a row with that text have gone to different
+  clients. It's then offered to everyone. A client who has both kinds is offered the one that they
+  last had a number from, and a client with a run gets no completions at that prompt.
 - "No. of" and "# of" ask for a quantity too, but "Number of the invoice" doesn't. "Menu number" and
   "Client ID" are a choice and a code. A prompt that names an invoice, an order, a reference or the
   like, as "Customer order number" does, is neither. src/wording.stet has the words.

@@ -43,6 +43,11 @@ Those promises aren't made for quantities, menu choices, fees and client codes, 
 doesn't ask for a number. A prompt that says "number of" asks for a quantity. Answers there that go
 1, 2, 3 by chance may still come round again.
 
+At a prompt that doesn't ask for a number, a run that only one client has had, such as "Issue 41
+cover", "Issue 42 cover", is offered to that client alone once other clients have had other answers.
+Everyone else is advised as if it weren't there, and its used answers are offered to nobody. A figure
+that has never risen, as in "4 spot drawings", isn't counted on.
+
 ## What's proved
 - The part that handles keys only asks to send your own key, or the suggestion that it's told is on
   the screen when your key accepts it. No suggestion has a line break in it.
@@ -71,5 +76,5 @@ twenty years of history, where a suggestion takes under 0.2 s.
 | watcher, keys, screen, draft, hints | Who said what on the terminal, and the dim text |
 | conversation, wording | Which answers the program accepted, and the English that tells |
 | history, journal | What's remembered, and its file |
-| advice, sequences, rules, cues, methods, examples | What to suggest |
+| advice, owners, sequences, rules, cues, methods, examples | What to suggest |
 | dates, serials | Reading and writing dates and numbers |

@@ -2,6 +2,7 @@
 import ./dates
 import ./examples { Examples }
 import ./history { History, Session }
+import ./owners { Ordinary }
 import ./rules { Suggestion }
 import ./sequences
 import ./wording
@@ -18,8 +19,18 @@ type Proposal = next_number(sequences.Step) | no_number | usual(Advice)
 
 // `current` has the answers that have been accepted so far in this session.
 pub fn advise(history: History, current: Session, question: Str) -> Advice {
-  // Where the answers have been rising, nothing that's offered has been used.
-  claim if sequences.learn(examples.gather(history.sessions, current, question)) is not none {
+  // Where the answers have been rising, nothing that's offered has been used. A client who isn't in
+  // the run is offered other answers, but none of the run's.
+  claim match owners.source(examples.gather(history.sessions, current, question)) {
+    :sequence(_) => result.completions.is_empty()
+      and if result.best is some(best) { not history.is_used(question, best.text) }
+    :ordinary(ordinary) => result.completions.all(text => not ordinary.withholds(text))
+      and if result.best is some(best) { not ordinary.withholds(best.text) }
+  }
+
+  // A sequence of serial numbers is every client's.
+  claim if wording.asks_for_serial(question)
+      and sequences.learn(examples.gather(history.sessions, current, question)) is not none {
     result.completions.is_empty()
       and if result.best is some(best) { not history.is_used(question, best.text) }
   }
@@ -52,18 +63,24 @@ pub proof fn only_finished_sessions_teach(a: History, b: History, current: Sessi
 
 fn propose(sessions: [Session], current: Session, question: Str) -> Proposal {
   examples = examples.gather(sessions, current, question)
-  sequence = sequences.learn(examples)
-    else return :usual(usual_advice(examples, date_order(sessions, current)))
+  match owners.source(examples) {
+    :ordinary(ordinary) => :usual(usual_advice(ordinary, date_order(sessions, current)))
 
-  // Every earlier answer here is a used number, so there's no other rule to fall back on.
-  if sequence.step(examples.now) is some(step) { :next_number(step) } else { :no_number }
+    // Every earlier answer here is a used number, so there's no other rule to fall back on.
+    :sequence(sequence) => {
+      if sequence.step(examples.now) is some(step) { :next_number(step) } else { :no_number }
+    }
+  }
 }
 
-fn usual_advice(examples: Examples, order: dates.Order) -> Advice {
+// A run's answer could still come by another way, such as a copy of an earlier answer.
+fn usual_advice(ordinary: Ordinary, order: dates.Order) -> Advice {
+  examples = ordinary.examples
   if examples.past.is_empty() { return Advice { why_nothing: "this question is new" } }
+  best = rules.predict(examples, order)
   Advice {
-    best: rules.predict(examples, order),
-    completions: completions(examples, order),
+    best: if best is some(it) and ordinary.withholds(it.text) { none } else { best },
+    completions: completions(examples, order).filter(text => not ordinary.withholds(text)),
     why_nothing: "nothing has predicted this answer well",
   }
 }

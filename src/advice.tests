@@ -291,3 +291,68 @@ test "a figure is only counted on if it has risen" (figures: List<(Client, Small
   offer = job_for(history, each("Acme", "Penguin", "Lune")) else return
   expect offer == "Issue 44 cover" or figures.any(((_, figure)) => offer == "{2 * figure} maps")
 }
+
+test "a run is for everyone while no other client has answered, or once clients share it" {
+  expect job_for(after_covers(""), "Lune") == "Issue 44 cover"
+  history = after_covers(",Penguin Issue 44 cover,Bolt Map")
+  expect job_for(history, each("Acme", "Penguin", "Lune")) == "Issue 45 cover"
+}
+
+test "a run isn't offered when there's no telling who the client is" {
+  expect offered(after_covers(",Penguin Map"), "", "Description") != "Issue 44 cover"
+}
+
+test "two clients each have a run, even with the same words" {
+  history = after_covers(",Penguin Issue 7 cover,Penguin Issue 8 cover,Bolt Map")
+  expect job_for(history, "Acme") == "Issue 44 cover"
+  expect job_for(history, "Penguin") == "Issue 9 cover"
+  expect advise(history, session("Client=Lune"), "Description").completions == ["Map"]
+}
+
+test "a client's run survives reminders and other clients' jobs" {
+  expect job_for(after_covers(",Penguin Map,Acme Issue 38 cover"), "Acme") == "Issue 44 cover"
+  two = answered("Description", "{"Penguin Map,".repeat(8)}Acme {covers[0]},Acme {covers[1]}")
+  expect job_for(two, "Acme") == "Issue 43 cover"
+}
+
+test "a client goes on with the run that they last had a number from" {
+  shared = ",Penguin Job 101,Lune Job 102,Acme Job 103,Acme Issue 41 cover"
+  expect job_for(after_covers(shared), each("Acme", "Lune")) == "Job 104"
+  history = after_covers("{shared},Acme Issue 44 cover")
+  expect job_for(history, "Acme") == "Issue 45 cover"
+  expect job_for(history, "Lune") == "Job 104"
+}
+
+test "one chance step for each of two clients isn't a run for everyone" {
+  jobs = ["Map", "Logo", "Map", "Part 1", "Part 2"].map(job => "Acme {job}")
+    + ["Map", "Logo", "Map", "4 spots", "5 spots"].map(job => "Penguin {job}")
+  history = answered("Description", jobs.join(",") + ",Lune Poster")
+  expect job_for(history, "Lune") is none  // The jobs change too often for any rule.
+  expect job_for(history, "Lune", "Po") == "Poster"
+}
+
+test "one client's rising fee leaves the others' fees alone" {
+  history = answered("Fee", "Acme 250,Acme 100,Acme 101,Acme 102,Penguin 250,Penguin 250")
+  expect offered(history, "Client=Penguin", "Fee") == "250"
+  expect offered(history, "Client=Acme", "Fee") == "103"
+  choices = answered("Choice", "Acme 1,Acme 2,Acme 3,Penguin 1,Penguin 1")
+  expect offered(choices, "Client=Penguin", "Choice") == "1"
+}
+
+test "a run's used answer isn't offered as a copy of another answer either" {
+  var history = after_covers("")
+  for job in ["Map", "Logo", "Issue 42 cover"] {
+    history.add(:finished(session("Client=Penguin;Title={job};Description={job}")))
+  }
+
+  expect offered(history, "Client=Penguin;Title=Poster", "Description") == "Poster"
+  expect offered(history, "Client=Penguin;Title=Issue 41 cover", "Description") is none
+  expect job_for(history, "Lune", "Issue") is none
+}
+
+test "a run's next answer that may be in use silences its client, and does nothing else" {
+  var history = after_covers(",Penguin Map")
+  history.add(:entered(Answer { question: "Description", text: "Issue 44 cover" }))
+  expect job_for(history, "Acme") is none
+  expect job_for(history, "Penguin") == "Map"
+}

@@ -37,6 +37,18 @@ fn add_examples(edit past: List<Example>, session: Session, question: Str) {
   }
 }
 
+// Returns the examples as they'd be if only those at `positions` had been given.
+pub fn Examples.only(self, positions: [Int]) -> Examples {
+  var past = List<Example>()
+  for at in positions {
+    situation = Situation { ..@past[at].situation, previous: past.last()?.text }
+    past.push(Example { situation, text: @past[at].text })
+  }
+
+  now = Situation { ..@now, previous: past.last()?.text }
+  Examples { question: @question, past, now }
+}
+
 pub fn Situation.answer_to(self, question: Str) -> Str? {
   (try @earlier.last_where(answer => answer.question == question)).text
 }

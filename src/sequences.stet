@@ -24,30 +24,50 @@ pub type Sequence {
   is_serial: Bool,
   seen: Set<Identity> = Set(),
   runs: Map<Text, Run> = Map(),
-  risen: Set<Text> = Set(),
+  pub readonly risen: Set<Text> = Set(),
   last_series: Text? = none,
   client_series: Map<Text, Text> = Map(),
   client_lead: Int = 0,
-  steps: Int = 0,
+  steps: Count = 0,
   jumps: Int = 0,
   others: Int = 0,
 }
 
 pub data Step { last: Text, next: Text }
 
+pub data Number { serial: Serial, identity: Identity, family: Text }
+
+// One past answer, as a sequence sees it.
+pub data Entry { client: Text?, number: Number?, is_blank: Bool }
+
 // Returns none unless the answers have been rising.
 pub fn learn(examples: Examples) -> Sequence? {
-  client_question = examples.now.client_question()
-  var sequence = Sequence { is_serial: wording.asks_for_serial(examples.question) }
-  for example in examples.past {
-    if example.text.is_empty() { continue }
-    match own_serial(example, examples.question) {
-      some(serial) => sequence.add(serial, client_in(example.situation, client_question))
-      none => sequence.others += 1
+  sequence = follow(examples.question, entries(examples, examples.now.client_question()))
+  if sequence.is_rising(examples.question) { sequence } else { none }
+}
+
+// Returns an entry for each past example.
+pub fn entries(examples: Examples, client_question: Text?) -> List<Entry> {
+  examples.past.map(example => Entry {
+    client: client_in(example.situation, client_question),
+    number: own_serial(example, examples.question).map(serial => {
+      identity = serial.identity()
+      Number { serial, identity, family: identity.family() }
+    }),
+    is_blank: example.text.is_empty(),
+  })
+}
+
+pub fn follow(question: Str, answers: [Entry]) -> Sequence {
+  var sequence = Sequence { is_serial: wording.asks_for_serial(question) }
+  for entry in answers {
+    match entry.number {
+      some(number) => sequence.add(number, entry.client)
+      none => if not entry.is_blank { sequence.others += 1 }
     }
   }
 
-  if sequence.is_rising(examples.question) { sequence } else { none }
+  sequence
 }
 
 // A date isn't a serial, and nor is a number that she's only copying from an earlier answer.
@@ -65,29 +85,30 @@ fn own_serial(example: Example, question: Str) -> Serial? {
   if is_copy { none } else { serial }
 }
 
-fn client_in(situation: Situation, client_question: Text?) -> Text? {
+pub fn client_in(situation: Situation, client_question: Text?) -> Text? {
   unicode.name_key(try situation.answer_to(try client_question))
 }
 
-fn Sequence.add(edit self, serial: Serial, client: Text?) {
+fn Sequence.add(edit self, number: Number, client: Text?) {
   claim @steps >= old @steps
 
   // A reminder changes nothing that the next number is worked out from.
-  claim if (old self).is_old(serial.identity()) {
+  claim if (old self).is_old(number.identity) {
     identical(self, Sequence { ..old self, others: @others })
   }
 
-  number = serial.identity()
-  if @is_old(number) {
+  serial = number.serial
+  series = number.identity.series
+  if @is_old(number.identity) {
     @others += 1
     return
   }
 
-  @runs[number.series] = match @runs.get(number.series) {
+  @runs[series] = match @runs.get(series) {
     none => Run { newest: serial, peak: serial }
     some(run) if @is_step(run, serial.count) => {
       @steps += 1
-      @risen.add(number.family())
+      @risen.add(number.family)
       Run { newest: serial, passed: serial, peak: serial }
     }
     some(run) => {
@@ -100,10 +121,10 @@ fn Sequence.add(edit self, serial: Serial, client: Text?) {
     }
   }
 
-  @seen.add(number)
+  @seen.add(number.identity)
 
   // Unless a serial number was asked for, the figure may be anything, as in "4 spot drawings".
-  if @is_serial or @risen.has(number.family()) { @count_on(number.series, client) }
+  if @is_serial or @risen.has(number.family) { @count_on(series, client) }
 }
 
 fn Sequence.count_on(edit self, series: Str, client: Text?) {
@@ -136,8 +157,13 @@ fn Sequence.is_next(self, last: Serial, count: Count) -> Bool {
   @first_unseen_after(last)?.count == count
 }
 
+// Returns the family that this client last had a new number from.
+pub fn Sequence.family_of(self, client: Text?) -> Text? {
+  (try @runs.get(try @client_series.get(try client))).newest.identity().family()
+}
+
 // A sequence that's well established stays one, so that its old numbers never become suggestions.
-fn Sequence.is_rising(self, question: Str) -> Bool {
+pub fn Sequence.is_rising(self, question: Str) -> Bool {
   // Where a serial number is asked for, nothing but the steps counts, and no step is taken back.
   claim if @is_serial { result == (@steps > 0) }
 
