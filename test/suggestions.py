@@ -1,5 +1,6 @@
 #!/usr/bin/env python3
 """Months of invoices, through the built wrapper and the example billing program."""
+import json
 import os
 import signal
 
@@ -65,6 +66,22 @@ def test_the_third_month():
         window.expect(f"INVOICE {number}, 2027-02-10\r\nAcme, 1 High St\r\n400.00, due 2027-03-12")
         accept(window, "(y/n) ", "n")
         assert window.wait() == 0
+
+
+def test_a_saved_history_with_reminders():
+    os.makedirs(".local/share/same-answers")
+    with open(".local/share/same-answers/history.jsonl", "w") as history:
+        for number in "1041", "1042", "1043", "1038", "1041", "1031", "1032":
+            answers = [{"question": "Client", "text": "Acme"},
+                       {"question": "Invoice number", "text": number}]
+            print(json.dumps({"entered": answers[1]}), file=history)
+            print(json.dumps({"finished": {"day": "2026-12-01", "answers": answers}}), file=history)
+
+    window = at_the_number()
+    window.expect(f"{GHOST}1044")
+    window.type("\x14")
+    window.expect("the last was 1043")
+    abandon(window)
 
 
 def test_an_abandoned_session_changes_nothing():
