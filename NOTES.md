@@ -1,23 +1,21 @@
 # Notes
 
 ## Open questions
-- **Is a number "used" if it was typed in a session that was abandoned, or was rejected?** The spec
-  says that those never shape suggestions, and that a used number is never suggested. The two
-  collide, since the invoice may have been printed just before Ctrl-C, or rejected because it
-  exists. Offering 1043 again risks a duplicate, and offering 1044 risks a gap. So nothing is offered
-  at that prompt until she has chosen a number herself, and the reason says why. Such an answer can
-  silence a number, but never supplies or changes a suggestion.
-- **How does the billing program say no?** The spec names no program, so a rejection is recognized
-  from the conversation: the question comes again, or the reply has English words of complaint.
+- **Is "Client reference" a reference or a client code?** It's taken as a reference, so two in a row
+  make a sequence for good, as that can't cause a duplicate. "Client ID" and "Client number" are codes.
+- **Should a numbered job of just two answers stay learned?** At a prompt that doesn't ask for a
+  number, "Issue 41", "Issue 42" and three reminders look just like a fee or a quantity that came round
+  again. So that run is forgotten, and its answers can be offered. A third in a row makes it last.
 
 ## Rules that must always hold
 1. Nothing reaches the billing program unless I typed it, or accepted it while it was on the screen.
 2. I'm never offered a number from a rising sequence that I've already used, even after a crash or in
-   a second window.
-   At a prompt that asks for a number or a reference, a sequence stays learned whatever I type later,
-   and a reminder for a number that the run has counted past never changes which comes next.
+   a second window. At a prompt that asks for a number or a reference, a sequence stays learned
+   however many reminders I send. A reminder for a number that the run has counted past never
+   changes which comes next.
 3. An answer that the program rejected never comes back as a suggestion, or changes one.
-4. Nor does anything from a session that I abandoned.
+4. Nor does anything from a session that I abandoned. A number from either may be in use, so it can
+   silence a suggestion, with the reason on request. It does nothing else.
 5. What I type at a hidden prompt, such as a password, is never saved or shown.
 6. What was learned in earlier months is never lost, whatever happens to this session.
 
@@ -49,8 +47,9 @@
 - Where no number is asked for, a figure is counted on once that text around it has had a rise. A
   change of year alone (2026-099, 2027-001) is the same text for this.
 - A run stops being one client's own once two numbers in a row with that text have gone to different
-  clients. It's then offered to everyone. A client who has both kinds is offered the one that they
-  last had a number from, and a client with a run gets no completions at that prompt.
+  clients. It's then learned from everyone's answers together, and offered to all. A client who has
+  both kinds is offered the one that they last had a number from, and a client with a run gets no
+  completions at that prompt.
 - "No. of" and "# of" ask for a quantity too, but "Number of the invoice" doesn't. "Menu number" and
   "Client ID" are a choice and a code. A prompt that names an invoice, an order, a reference or the
   like, as "Customer order number" does, is neither. src/wording.stet has the words.

@@ -39,22 +39,44 @@ the wrapper. One number that's too high is taken as a slip when you go back to t
 other text around its count, such as a new year's, starts wherever you start it. **To count again
 from lower down, you need a new prefix.**
 
-Those promises aren't made for quantities, menu choices, fees and client codes, nor at any other prompt that
-doesn't ask for a number. A prompt that says "number of" asks for a quantity. Answers there that go
-1, 2, 3 by chance may still come round again.
+Quantities, menu choices, fees and client codes that go 1, 2, 3 by chance may still come round again.
+A prompt that says "number of" asks for a quantity. There, and at any other prompt that doesn't ask
+for a number, a run can be forgotten if it's only two answers long, or has answers of just one or two
+characters, or if the prompt mentions the client.
 
 At a prompt that doesn't ask for a number, a run that only one client has had, such as "Issue 41
 cover", "Issue 42 cover", is offered to that client alone once other clients have had other answers.
 Everyone else is advised as if it weren't there, and its used answers are offered to nobody. A figure
 that has never risen, as in "4 spot drawings", isn't counted on.
 
+## Which refusals are missed
+A rejection is inferred from the conversation: the same question comes again at once, or the reply
+has English words of complaint, which src/wording.stet lists. If the program goes on to another
+prompt, goes back to an earlier one or exits with 0, the refused answer is learned as a good one when:
+- the program says nothing, or refuses in other words or another language
+- the complaint comes after the first three lines of words, or is only in the next prompt (though
+  "invalid", "try again" and the like count there too)
+- the reply also has words such as "warning", "anyway" or "adding", which make it a remark
+- the complaint only comes after a later answer, and the program doesn't go back to the refused one.
+
+At a prompt for a list ("blank to finish"), asking again isn't a refusal, so those are missed there
+even if the question comes again.
+
+A number that was rejected, or entered in an abandoned session, may be in use. It can silence a
+suggestion, with the reason on request, and does nothing else.
+
 ## What's proved
 - The part that handles keys only asks to send your own key, or the suggestion that it's told is on
   the screen when your key accepts it. No suggestion has a line break in it.
-- At a question whose answers were found to be rising, nothing is suggested that the history has as
-  used. A number that's recorded as entered is used from then on, and saving it is attempted before
-  your Enter is sent. Noticing a rising sequence, and matching two spellings of a number, are only
-  tested.
+- Where a rising sequence was found for this client, nothing is suggested that the history has as
+  used. Where none was, nothing is suggested that was set aside as another client's run. A number
+  that's recorded as entered is used from then on, and saving it is attempted before your Enter is
+  sent. Noticing a rising sequence, telling whose it is, and matching two spellings of a number are
+  only tested.
+- At a prompt that's taken to ask for a number or a reference, a sequence that has risen once counts
+  as rising whatever numbers are added. Adding one that it has as seen or counted past doesn't move
+  it. Reading the prompt, feeding in the history and keeping track of how far it has counted are
+  only tested.
 - A number that was entered but never learned can silence a suggestion, but can't change it into
   another.
 - An answer isn't kept if the very same prompt follows it, unless that prompt asks for a list. Other

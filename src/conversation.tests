@@ -73,3 +73,15 @@ expect kept("Client: |Acme;Print another? |n") == "Client=Acme;Print another=n"
 test "a hidden answer takes the blame for its own complaint" {
   expect kept("User: |ida;Password: |(hidden);Wrong.;Password: |(hidden)") == "User=ida"
 }
+
+// README.md lists these.
+test "a refusal is missed if the program moves on without a complaint that's known" {
+  said = each("", "Nope.;", "Ungültig;", "One;Two;Three;Error;", "Warning: bad fee, ignored;")
+  expect kept("Fee: |ten;{said}Note: |Thanks") == "Fee=ten;Note=Thanks"
+  expect kept("Fee: |ten;Sorry. Note: |Thanks") == "Fee=ten;Sorry. Note=Thanks"
+  expect kept("Fee: |ten;Nope.") == "Fee=ten"
+  expect kept("Fee: |ten;Note: |Hi;Nope.;Fee: |90") == "Fee=ten;Note=Hi;Fee=90"
+  expect kept("Fee: |ten;Note: |Hi;Bad fee.;Date: |1/1") == "Fee=ten;Date=1/1"
+  expect kept("Item (blank to end): |???;Nope.;Item (blank to end): |")
+    == "Item (blank to end)=???;Item (blank to end)="
+}

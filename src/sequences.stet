@@ -90,7 +90,7 @@ pub fn client_in(situation: Situation, client_question: Text?) -> Text? {
 }
 
 fn Sequence.add(edit self, number: Number, client: Text?) {
-  claim @steps >= old @steps
+  claim @steps >= old @steps and @is_serial == old @is_serial
 
   // A reminder changes nothing that the next number is worked out from.
   claim if (old self).is_old(number.identity) {
