@@ -27,7 +27,8 @@
   ("blank to finish"). It's also rejected if the first three lines of the reply complain, unless they
   go on to add a new client. src/wording.stet has the words.
 - If the program complains and goes back to an earlier question, all since that question is dropped.
-  So is a form that it says was canceled, or that she answers "Is this correct?" to with no.
+  So is a form that it says was canceled, or that she answers "Is this correct?" to with no. Going on
+  as it did in an earlier invoice of the session isn't going back.
 - A session that ends on a refusal isn't learned. The wrapper says so for any session that isn't.
 - An answer that's hidden or masked, or is a single key with no Enter, isn't learned. A secret that
   the program shows as it's typed is an answer like any other.

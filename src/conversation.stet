@@ -41,22 +41,39 @@ pub fn Conversation.hear(edit self, speech: Speech) -> Text {
   verdict = @verdict(speech, is_repeat)
   if verdict is :accepted { @accept_latest() }
 
-  question = if is_repeat and @latest is some(latest) {
-    copy latest.question
+  // "Try again:" stands for the prompt before it, which may have asked for a list.
+  (question, prompt) = if is_repeat and @latest is some(latest) {
+    is_retry = wording.asks_again(speech.prompt)
+    (copy latest.question, if is_retry { copy latest.prompt } else { copy speech.prompt })
   } else {
-    @question_in(speech.prompt)
+    (@question_in(speech.prompt), copy speech.prompt)
   }
 
   // Going back to an earlier question after a refusal gives up all that was said since.
   form_start = @accepted.find_last_where(answer => answer.question == question)
   match verdict {
     :accepted => {}
-    :rejected => if not is_repeat and form_start is some(start) { @accepted.truncate(start) }
+    :rejected => if not is_repeat and form_start is some(start) and not @goes_on_to(start) {
+      @accepted.truncate(start)
+    }
     :withdrawn => @accepted.truncate(form_start else 0)
   }
 
-  @latest = Exchange { question, prompt: speech.prompt }
+  @latest = Exchange { question, prompt }
   question
+}
+
+// Whether the program is just going on, as it did in an earlier invoice to the answer at `start`.
+// That's so if it had then come from where it is now, and has since been higher up the form.
+fn Conversation.goes_on_to(self, start: Size) -> Bool {
+  if start == 0 { return false }
+  questions = @accepted.map(answer => answer.question)
+  refused = @latest?.question else panic("a refusal follows a question")
+  came_from = questions[start - 1]
+  if came_from != refused and came_from != questions.last() { return false }
+
+  first = questions.find(questions[start]) else panic("it's among them")
+  questions[..first].any(higher => higher == refused or questions[start..].has(higher))
 }
 
 pub fn Conversation.answer(edit self, text: Str) {
@@ -117,7 +134,7 @@ fn Conversation.verdict(self, speech: Speech, is_repeat: Bool) -> Verdict {
 fn Conversation.without_answers(self, line: Str) -> Text {
   var rest: Text = line
   for text in @accepted.map(answer => answer.text) + [@latest?.text else ""] {
-    if serials.is_distinctive(text) { rest = rest.replace(text, " ") }
+    if serials.is_distinctive(text) { rest = wording.without_phrase(rest, text) }
   }
 
   rest

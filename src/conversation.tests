@@ -85,3 +85,111 @@ test "a refusal is missed if the program moves on without a complaint that's kno
   expect kept("Item (blank to end): |???;Nope.;Item (blank to end): |")
     == "Item (blank to end)=???;Item (blank to end)="
 }
+
+test "a list goes on after a retry in other words" {
+  item = "Item (blank to end): "
+  expect kept("{item}|???;Invalid, try again: |Cover;{item}|")
+    == "Item (blank to end)=Cover;Item (blank to end)="
+}
+
+test "moving on after a complaint in a second invoice isn't going back to the first" {
+  refused = "Discount: |ten;Sorry."
+  first = each("Discount: |5", refused)
+  discount = if first == refused { "" } else { "Discount=5;" }
+  expect kept("Client: |Acme;{first};Fee: |90;Client: |Bolt;{refused};Fee: |70")
+    == "Client=Acme;{discount}Fee=90;Client=Bolt;Fee=70"
+  expect kept("A: |1;{refused};B: |2;A: |3;Discount: |5;B: |4;A: |5;{refused};B: |6")
+    == "A=1;B=2;A=3;Discount=5;B=4;A=5;B=6"
+}
+
+test "a complaint still goes back in a second invoice, or in a form with another order" {
+  expect kept("From: |1;To: |2;From: |9;To: |3;Error;From: |2;To: |3") == "From=1;To=2;From=2;To=3"
+  expect kept("No: |1;Client: |Acme;Menu: |r;Client: |Bolt;No: |1;Not found;Client: |Acme")
+    == "No=1;Client=Acme;Menu=r;Client=Acme"
+}
+
+test "an answer that's only a part of a word doesn't hide a complaint" {
+  expect kept("Prefix: |Inv;Fee: |ten;Invalid.;Note: |Thanks") == "Prefix=Inv;Note=Thanks"
+  expect kept("Fee: |val;Invalid.;Note: |Thanks") == "Note=Thanks"
+}
+
+table Field | prompt: Str            | answer: Str {
+  client    | "Client"               | "Bad Wolf"
+  prefix    | "Prefix"               | "Inv"
+  address   | "Address for Bad Wolf" | "1 High St"
+  discount  | "Discount"             | "5"
+  issued    | "Issue Date"           | "2027-01-07"
+  item      | "Item (blank to end)"  | "Cover"
+  last_item | "Item (blank to end)"  | ""
+  check     | "Is this correct"      | "y"
+  another   | "Another"              | "y"
+}
+
+table Mistake | text: Str {
+  figure      | "1043"
+  blank       | ""
+  in_prompt   | "Date"
+  in_reply    | "val"
+  given       | "Bad Wolf"
+  no          | "n"
+  unseen      | "(hidden)"
+}
+
+// How the program takes a mistake. With `go_back`, the answers since that field were mistakes too.
+type Refusal = say_nothing | complain | ask_to_retry | show_as_default | go_back(Field)
+
+// `skips_discount` has the program complain about the discount, and go on without one.
+data Invoice { refusals: Few<(Field, Mistake, Refusal)>, skips_discount: Bool }
+
+type Few<T> = List<T> where it.size <= 4
+
+// Returns the transcript of one field, with its mistakes and then the right answer.
+fn with_refusals(field: Field, invoice: Invoice) -> Text {
+  var said = "", prompt = "{field.prompt}: "
+  for (_, mistake, refusal) in invoice.refusals.filter(it => it.0 == field) {
+    said.add("{prompt}|{mistake.text};")
+    prompt = "{field.prompt}: "
+    match refusal {
+      :say_nothing if field is not :item | :last_item => {}  // A list would just be going on.
+      :ask_to_retry => prompt = "Invalid, try again: "
+      :show_as_default => {
+        said.add("Sorry.;")
+        prompt = "{field.prompt} [{mistake.text}]: "
+      }
+      :go_back(start) if Int(start) < Int(field) <= Int(Field.item) and start is not :discount => {
+        said.add("Invalid.;")
+        for again in asked(invoice).filter(it => Int(start) <= Int(it) < Int(field)) {
+          said.add("{again.prompt}: |{again.answer};")
+        }
+      }
+      else => said.add("Invalid.;")
+    }
+  }
+
+  "{said}{prompt}|{field.answer}"
+}
+
+// The fields that get an answer.
+fn asked(invoice: Invoice) -> List<Field> {
+  Field.all.filter(field => field is not :discount or not invoice.skips_discount)
+}
+
+test "a conversation with rejected answers is kept as it would be without them" (
+  invoices: Few<Invoice>,
+) {
+  var clean = List<Text>(), mixed = List<Text>()
+  for invoice in invoices {
+    for field in Field.all {
+      if asked(invoice).has(field) {
+        clean.push("{field.prompt}: |{field.answer}")
+        mixed.push(with_refusals(field, invoice))
+      } else {
+        mixed.push("{field.prompt}: |ten;Invalid.")
+      }
+    }
+  }
+
+  expected = kept(clean.join(";")) else panic("nothing was refused")
+  expect expected.count("=") == clean.size
+  expect kept(mixed.join(";")) == expected
+}

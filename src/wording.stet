@@ -146,9 +146,25 @@ fn is_name(answer: Str) -> Bool {
 // The prompt's first word is left, as it has a capital whether or not it's a name.
 fn without_name(prompt: Str, name: Str) -> Text {
   (before, some(after)) = prompt.cut_text(" {name}") else return prompt
-  goes_on = after.char_list().first() is some(c) and is_word_char(c)
-  if goes_on { prompt } else { "{before} …{after}" }
+  if starts_with_word(after) { prompt } else { "{before} …{after}" }
 }
+
+// Blanks out `phrase` wherever it's not part of a longer word, as "Inv" is of "Invalid".
+pub fn without_phrase(line: Str, phrase: Str) -> Text {
+  require not phrase.is_empty()
+
+  var kept = "", rest = line
+  while rest.cut_text(phrase) is (before, some(after)) {
+    kept.add(before)
+    kept.add(if ends_with_word(kept) or starts_with_word(after) { phrase } else { " " })
+    rest = after
+  }
+
+  kept + rest
+}
+
+fn starts_with_word(text: Str) -> Bool { text.char_list().first() is some(c) and is_word_char(c) }
+fn ends_with_word(text: Str) -> Bool { text.char_list().last() is some(c) and is_word_char(c) }
 
 // A date, an amount or an invoice number. The 2 of "Address line 2" isn't one.
 fn is_figure(word: Str) -> Bool { word.bytes.count(b => b.is_digit()) >= 3 }
