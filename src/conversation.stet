@@ -34,6 +34,20 @@ pub fn Conversation.hear(edit self, speech: Speech) -> Text {
     @accepted == old @accepted
   }
 
+  // Then, or after "try again", the conversation is just as it was before she answered.
+  claim if old @latest is some(latest) and (old self).asks_to_correct(latest, speech.prompt) {
+    identical(self, Conversation { ..old self, latest: Exchange { ..latest, text: none } })
+  }
+
+  // An answer that's judged to be accepted is kept under its question. Any other adds nothing.
+  claim if (old self).verdict(speech, (old self).is_repeat(speech.prompt)) is :accepted
+      and old @latest is some(latest)
+      and latest.text is some(text) {
+    @accepted == old @accepted + [Answer { question: latest.question, text }]
+  } else {
+    @accepted.is_prefix_of(old @accepted)
+  }
+
   // An answer gets one verdict, so one that was rejected can't be accepted later.
   claim @latest is some(latest) and latest.text is none
 
@@ -63,6 +77,12 @@ pub fn Conversation.hear(edit self, speech: Speech) -> Text {
   question
 }
 
+// The two plainest refusals. The second test for "try again" is blind to her own words.
+spec fn Conversation.asks_to_correct(self, latest: Exchange, prompt: Str) -> Bool {
+  (prompt == latest.prompt and not wording.asks_for_list(prompt))
+    or (wording.asks_again(prompt) and wording.asks_again(@without_answers(prompt)))
+}
+
 // Whether the program is just going on, as it did in an earlier invoice to the answer at `start`.
 // That's so if it had then come from where it is now, and has since been higher up the form.
 fn Conversation.goes_on_to(self, start: Size) -> Bool {
@@ -83,6 +103,15 @@ pub fn Conversation.answer(edit self, text: Str) {
 
 // Returns the session's answers, or none if the program's last words were a refusal.
 pub fn Conversation.finish(take self, last_words: Speech) -> List<Answer>? {
+  // Only the last answer can join the others, so an earlier one that was rejected stays out.
+  claim if result is some(answers) {
+    if old @latest is some(latest) and latest.text is some(text) {
+      answers == old @accepted + [Answer { question: latest.question, text }]
+    } else {
+      answers == old @accepted
+    }
+  }
+
   speech = Speech { ..last_words, reply: last_words.reply + [last_words.prompt] }
   if @verdict(speech, @is_repeat(speech.prompt)) is not :accepted { return none }
   @accept_latest()
@@ -138,4 +167,23 @@ fn Conversation.without_answers(self, line: Str) -> Text {
   }
 
   rest
+}
+
+// Only for its claim, which compares a conversation that has rejected answers with one that hasn't.
+// However many there are, and whatever is said about them, the two are in the same state afterward.
+pub fn rejections_leave_no_trace(clean: Conversation, mistakes: [(Text, List<Text>)]) -> Bool {
+  claim result
+
+  open = clean.latest else return true
+  if open.text is not none or wording.asks_for_list(open.prompt) { return true }
+
+  var mixed = copy clean
+  for (mistake, reply) in mistakes {
+    invariant identical(mixed, clean)
+
+    mixed.answer(mistake)
+    _ = mixed.hear(Speech { reply, prompt: open.prompt })
+  }
+
+  mixed == clean
 }
