@@ -33,7 +33,12 @@ pub fn Draft.press(edit self, meaning: Meaning, mode: Mode) {
   }
 }
 
-pub fn Draft.is_empty(self) -> Bool { @typed == "" }
+// Whether Ctrl-D may end the input now. Where the kernel edits, it has no other use, and the screen
+// can't tell: text that an earlier Ctrl-D has handed over is still there.
+pub fn Draft.may_be_empty(self, line: Line, mode: Mode) -> Bool {
+  if @typed is some(typed) { return typed.is_empty() }
+  mode is not :keys or (line.after.is_empty() and (@shown(line) else "").is_empty())
+}
 
 // Returns the answer as the screen has it, or none if the line is no longer this prompt's.
 pub fn Draft.shown(self, line: Line) -> Text? {

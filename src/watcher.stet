@@ -8,7 +8,7 @@ import ./conversation { Answer, Conversation }
 import ./draft { Draft, Mode }
 import ./hints { Hint }
 import ./keys { Key }
-import ./screen { Screen }
+import ./screen { Line, Screen }
 import ./wording
 
 // A program that has printed a prompt is taken to be waiting once it's been quiet this long.
@@ -171,6 +171,20 @@ pub fn Watcher.next(edit self, now: MonotonicTime, mode: Mode, drawn: Hint) -> A
     @is_abandoned
   }
 
+  // So does Ctrl-D, unless her keys or the screen show that the line has something on it.
+  claim if result is not none
+      and (old @held).first()?.meaning is some(:end_of_input)
+      and old @prompt is some(prompt) {
+    @is_abandoned
+      or (prompt.draft.typed is some(typed) and not typed.is_empty())
+      or (mode is :keys and has_text(prompt.draft, (old @screen).line()))
+  }
+
+  // No other key does.
+  claim if @is_abandoned and not old @is_abandoned {
+    (old @held).first()?.meaning is some(:interrupt | :end_of_input)
+  }
+
   if not @is_ready(try @prompt, try @held.first(), now, mode) { return none }
   key = @held.pop_front() else panic("there's a first key")
   edit prompt = @prompt else panic("a key waits for a prompt")
@@ -185,6 +199,10 @@ pub fn Watcher.next(edit self, now: MonotonicTime, mode: Mode, drawn: Hint) -> A
   }
 }
 
+spec fn has_text(draft: Draft, line: Line) -> Bool {
+  not line.after.is_empty() or (draft.shown(line) is some(shown) and not shown.is_empty())
+}
+
 fn Watcher.is_ready(self, prompt: Prompt, key: Key, now: MonotonicTime, mode: Mode) -> Bool {
   if @is_overdue(now) { return true }
 
@@ -193,7 +211,7 @@ fn Watcher.is_ready(self, prompt: Prompt, key: Key, now: MonotonicTime, mode: Mo
   quiet = now - @last_activity
   if is_second_key and quiet < settle_time { return false }
 
-  // These two depend on what the line says, so they wait for the echo of the keys before them.
+  // These depend on what the line says, so they wait for the echo of the keys before them.
   draft = prompt.draft
   is_edited = draft.typed is none
   match key.meaning {
@@ -201,6 +219,7 @@ fn Watcher.is_ready(self, prompt: Prompt, key: Key, now: MonotonicTime, mode: Mo
       or quiet >= (if is_edited { redraw_time } else { patience })
     :accept =>
       is_edited or draft.is_hidden(mode) or draft.is_echoed(@screen.line()) or quiet >= patience
+    :end_of_input => not is_edited or quiet >= settle_time
     else => true
   }
 }
@@ -213,7 +232,8 @@ fn Watcher.press(edit self, take key: Key, mode: Mode) -> Action {
     @screen.await_reply()
   }
 
-  gives_up = key.meaning is :interrupt or (key.meaning is :end_of_input and prompt.draft.is_empty())
+  gives_up = key.meaning is :interrupt
+    or (key.meaning is :end_of_input and prompt.draft.may_be_empty(@screen.line(), mode))
   prompt.draft.press(key.meaning, mode)
   if gives_up {
     @is_abandoned = true

@@ -1,11 +1,13 @@
 import ./keys { Keyboard }
 import ./rules { Suggestion }
 
-// A watcher between a typist and a terminal that echoes. `sent` is what has reached the program.
+// A watcher between a typist and a terminal. `sent` is what has reached the program. Unless it
+// `echoes`, the test draws the line itself.
 type Desk {
   watcher: Watcher,
   now: MonotonicTime,
   mode: Mode = :lines,
+  echoes: Bool = true,
   advice: Advice = Advice {},
   sent: Text = "",
   submitted: List<Text> = [],
@@ -47,7 +49,7 @@ fn Desk.wait(edit self, time: Duration) {
 fn Desk.deliver(edit self, bytes: [u8]) {
   text = bytes.utf8_lossy()
   @sent.add(text)
-  if @mode is not :hidden_lines {
+  if @echoes and @mode is not :hidden_lines {
     @watcher.hear(text.replace("\r", "\r\n").replace("\u{7f}", "\u{8} \u{8}"), @now)
   }
 }
@@ -119,6 +121,73 @@ test "Ctrl-C or Ctrl-D abandons the session, without waiting for a prompt" {
   desk.type(key)
   expect desk.sent == "Acme\r{key}"
   expect desk.learned() is none
+}
+
+// Has one answer accepted, and a second prompt open.
+fn asked_for_more(mode: Mode) -> Desk {
+  var desk = Desk.new()
+  desk.print("Client: ")
+  desk.type("Acme\r")
+  (desk.mode, desk.echoes) = (mode, false)
+  desk.print("More: ")
+  desk
+}
+
+fn Desk.redraw(edit self, line: Str) {
+  if @mode is not :hidden_lines { @print("\rMore: {line}\u{1b}[K") }
+}
+
+table Edit   | keys: Str {
+  letter     | "a"
+  erase      | "\u{7f}"
+  backspace  | "\u{8}"
+  erase_word | "\u{17}"
+  erase_line | "\u{15}"
+}
+
+test "Ctrl-D on an empty line abandons the session, however it became empty" (
+  edits: Few<Edit>,
+  mode: Mode,
+) {
+  var desk = asked_for_more(mode), line = ""
+  for step in edits {
+    desk.type(step.keys)
+    match step {
+      :letter => line.add("a")
+      :erase | :backspace => _ = line.pop()
+      :erase_word | :erase_line => line.clear()
+    }
+
+    desk.redraw(line)
+  }
+
+  desk.type("\u{4}")
+  expect desk.sent.ends_with("\u{4}")
+  if line.is_empty() { expect desk.learned() is none }
+
+  // For a program that does its own editing, it's the key that deletes forward.
+  if not line.is_empty() and mode is :keys { expect desk.learned() == "Client=Acme" }
+}
+
+type Few<T> = List<T> where it.size <= 8
+
+test "a second Ctrl-D after some text ends the input too" {
+  var desk = asked_for_more(each(:lines, :hidden_lines))
+  desk.type("ab\u{4}")
+  expect desk.learned() == "Client=Acme"
+  desk.type("\u{4}")
+  expect desk.learned() is none
+}
+
+test "Ctrl-D waits to see whether the program has emptied the line" {
+  var desk = asked_for_more(:keys)
+  desk.type("ab")
+  desk.redraw("ab")
+  var keyboard = Keyboard.new()
+  for key in keyboard.read("\u{17}\u{4}", desk.now) { desk.watcher.hold(key, desk.now) }
+  desk.wait(10ms)
+  desk.redraw("")
+  expect desk.sent.ends_with("\u{4}") and desk.learned() is none
 }
 
 test "a password is passed on and not kept" {

@@ -41,7 +41,7 @@ def test_editing_with_the_arrows():
 
 
 def test_an_abandoned_session_is_not_learned():
-    for key in "\x03", "\x04":
+    for key in "\x03", "\x04", "no\x17\x04":
         window = Window(*BILLING)
         window.expect("Client: ")
         window.type(ACME)
