@@ -10,18 +10,21 @@ pub type Mode =
   | keys          // The program reads each key, and does its own editing and echoing.
 
 // `start` is the text before the answer. `typed` is the line as her keys have made it, and is none
-// after a key whose effect only the screen can tell. `mode` is from her first key.
+// after a key whose effect only the screen can tell. `modes` has those that her keys were
+// pressed in, with the first key's first.
 pub type Draft {
   start: Text,
   pub readonly typed: Text? = "",
-  mode: Mode? = none,
+  pub readonly modes: List<Mode> = [],
   pub readonly key_count: Int = 0,
 }
 
 pub fn Draft.new(line: Line) -> Draft { Draft { start: line.before } }
 
 pub fn Draft.press(edit self, meaning: Meaning, mode: Mode) {
-  @mode = @mode else mode
+  claim @modes.has(mode) and every earlier in old @modes { @modes.has(earlier) }
+
+  @modes.push_unique(mode)
   @key_count += 1
   edit typed = @typed else return
   match meaning {
@@ -54,21 +57,34 @@ pub fn Draft.is_known(self, line: Line, mode: Mode) -> Bool {
 
 // Returns none for an answer that's hidden, or masked as ****.
 pub fn Draft.answer(self, line: Line, mode: Mode) -> Text? {
-  claim if mode is :hidden_lines { result is none }
+  claim if mode is :hidden_lines or @modes.has(:hidden_lines) { result is none }
+
+  // A program that reads keys may hide or mask them, so then nothing is taken but what it shows.
+  claim if result is some(text) and (mode is :keys or @modes.has(:keys)) {
+    @shown(line) is some(shown)
+      and text == unicode.trim(shown)
+      and (@typed == shown or not is_mask(shown))
+  }
 
   if @is_hidden(mode) { return none }
   if @is_edited_by_kernel(mode) and @typed is some(typed) { return unicode.trim(typed) }
 
   shown = try @shown(line)
-  is_legible = @is_echoed(line) or shown.char_list().any(c => unicode.is_letter(c) or c.is_digit())
-  if is_legible { unicode.trim(shown) } else { none }
+  if @is_echoed(line) or not is_mask(shown) { unicode.trim(shown) } else { none }
+}
+
+// Some masks leave the last character showing, as in ***4, or have words of help after them.
+fn is_mask(shown: Str) -> Bool {
+  chars = shown.char_list()
+  chars.first() is some('*' | '•' | '●')
+    or chars.all(c => c is 'x' | 'X' or not (unicode.is_letter(c) or c.is_digit()))
 }
 
 pub fn Draft.is_hidden(self, mode: Mode) -> Bool {
-  mode is :hidden_lines or @mode is some(:hidden_lines)
+  mode is :hidden_lines or @modes.has(:hidden_lines)
 }
 
 // Whether the program is reading her keys itself, and so may move on without an Enter.
-pub fn Draft.is_read_by_key(self) -> Bool { @mode is some(:keys) }
+pub fn Draft.is_read_by_key(self) -> Bool { @modes.first() is some(:keys) }
 
-fn Draft.is_edited_by_kernel(self, mode: Mode) -> Bool { mode is :lines and not @is_read_by_key() }
+fn Draft.is_edited_by_kernel(self, mode: Mode) -> Bool { mode is :lines and not @modes.has(:keys) }

@@ -2,6 +2,7 @@
 //
 // A key passes straight through while a prompt is open. Between prompts it's held for a moment, or
 // a pasted address would be echoed ahead of its questions, and be learned under the wrong ones.
+import unicode
 import extra/tui
 import ./advice { Advice }
 import ./conversation { Answer, Conversation }
@@ -128,6 +129,8 @@ pub fn Watcher.set_advice(edit self, take advice: Advice) {
 
 // Returns what should be on the screen now, besides the program's output.
 pub fn Watcher.hint(self, mode: Mode) -> Hint {
+  claim if mode is :hidden_lines { result == Hint {} }
+
   prompt = @prompt else return Hint {}
   advice = prompt.advice else return Hint {}
   if prompt.draft.is_hidden(mode) { return Hint {} }
@@ -163,6 +166,17 @@ pub fn Watcher.next(edit self, now: MonotonicTime, mode: Mode, drawn: Hint) -> A
       and (old @held).first() is some(key)
       and key.meaning is :enter
       and bytes == key.bytes
+  }
+
+  // It's for the open question. Where the program could be masking it, it's only what's shown.
+  claim if result is some(:submit(answer, _)) {
+    old @prompt is some(prompt)
+      and answer.question == prompt.question
+      and not prompt.draft.modes.has(:hidden_lines)
+      and if mode is :keys or prompt.draft.modes.has(:keys) {
+        prompt.draft.shown((old @screen).line()) is some(shown)
+          and answer.text == unicode.trim(shown)
+      }
   }
 
   // Ctrl-C abandons the session for good.

@@ -198,6 +198,55 @@ test "a password is passed on and not kept" {
   expect desk.submitted.is_empty() and desk.learned() == ""
 }
 
+type Mask = nothing | stars | dots | crosses | all_but_last | stars_and_help
+
+fn Mask.over(self, secret: Str) -> Text {
+  size = secret.size
+  match self {
+    :nothing => ""
+    :stars => "*".repeat(size)
+    :dots => "•".repeat(size)
+    :crosses => "x".repeat(size)
+    :all_but_last => "*".repeat(size - 1) + secret.last_bytes(1)
+    :stars_and_help => "{"*".repeat(size)} (Esc cancels)"
+  }
+}
+
+type SecretChar = Char where it is 'a'..='z' | '0'..='9'
+
+test "a masked password is passed on, and no part of it is kept" (
+  rest: Few<SecretChar>,
+  mask: Mask,
+  is_edited: Bool,
+) {
+  var desk = asked_for_more(:keys), secret = ""
+  for c in ['4', 'q'] + rest {
+    secret.push_char(c)
+    desk.type("{c}")
+    desk.redraw(mask.over(secret))
+  }
+
+  ending = if is_edited { "\u{5}\r" } else { "\r" }
+  desk.type(ending)
+  desk.wait(1s)
+  expect desk.sent == "Acme\r{secret}{ending}"
+  expect desk.submitted == ["Client=Acme"] and desk.learned() == "Client=Acme"
+}
+
+test "a line isn't kept if any of it was typed unseen" (modes: (Mode, Mode, Mode)) {
+  var desk = asked_for_more(modes.0), shown = ""
+  for (key, mode) in [("4", modes.0), ("3", modes.1), ("\r", modes.2)] {
+    desk.mode = mode
+    desk.type(key)
+    if mode is :lines and key != "\r" { shown.add(key) }
+    desk.redraw(shown)
+    desk.wait(1s)
+  }
+
+  is_hidden = [modes.0, modes.1, modes.2].has(:hidden_lines)
+  expect desk.submitted[1..].all(answer => not is_hidden and answer == "More={shown}")
+}
+
 fn suggesting(text: Str) -> Advice { Advice { best: Suggestion { text, reason: "it's usual" } } }
 
 fn asked_for_client(mode: Mode = :lines) -> Desk {
