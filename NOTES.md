@@ -1,6 +1,9 @@
 # Notes
 
 ## Open questions
+- **Should a Tab that's typed ahead accept the next suggestion?** It did, unseen, which broke rule 1.
+  Now it's dropped, and the suggestion stays up. So a Tab and an Enter that both come before the
+  suggestion is drawn send a blank answer.
 - **Is "Client reference" a reference or a client code?** It's taken as a reference, so two in a row
   make a sequence for good, as that can't cause a duplicate. "Client ID" and "Client number" are codes.
 - **Should a numbered job of just two answers stay learned?** At a prompt that doesn't ask for a
@@ -67,6 +70,7 @@
 - Keys that are typed ahead wait for the next prompt, for up to 0.6 s. Ctrl-C doesn't wait.
 - After she moves the cursor within a line, nothing more is suggested for it.
 - With no suggestion, Tab and → go to the program. Ctrl-T and F1 only do at a hidden prompt.
+- A suggestion that's too long for the row is cut short with …, and Tab types all of it.
 - Ctrl-Z suspends the wrapper, and the program goes on waiting.
 - A history that can't be read stops the wrapper from starting. If it fails during a session,
   suggestions stop, the invoice can be finished, and there's a warning at the end.

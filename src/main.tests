@@ -1,6 +1,7 @@
 // These tests run the real main on a simulated machine. The scripts in test/ use real terminals.
 import exec { Script }
 import tasks
+import extra/tui
 import server/scenarios {
   CommandResult, HostProcess, read_file, run_command, start_command, write_file,
 }
@@ -98,5 +99,113 @@ test "a kill or a power cut loses no earlier month, and no number that the progr
     saved = read_file(history) else panic("it was there at the start")
     expect saved.starts_with(last_month)
     expect saved.contains("1043") or not was_given
+  })
+}
+
+const two_clients =
+  `{"finished":{"day":"2026-12-01","answers":[{"question":"Client","text":"Bolt"}]}}`
+    + "\n"
+    + `{"finished":{"day":"2026-12-02","answers":[{"question":"Client","text":"Acme"}]}}`
+    + "\n"
+    + `{"finished":{"day":"2026-12-03","answers":[{"question":"Client","text":"Acme"}]}}`
+    + "\n"
+
+table Stroke | keys: Str {
+  a          | "A"
+  b          | "B"
+  erase      | "\u{7f}"
+  tab        | "\t"
+  right      | "\u{1b}[C"
+  explain    | "\u{14}"
+  enter      | "\r"
+}
+
+type Strokes = List<Stroke> where it.size <= 10
+
+// The dim text on the cursor's row of her terminal.
+fn ghost(wrapper: HostProcess) -> Text {
+  var pane = tui.Pane.new(80, 24, 0)
+  _ = pane.push(wrapper.terminal_output())
+  frame = pane.frame(0)
+  (_, row) = frame.cursor else panic("the cursor is never hidden")
+  frame.runs()[row].filter(run => run.style.dim).map(run => run.text).join("")
+}
+
+// What should be dim before a stroke, what the program should get, and what it then prints.
+data Turn { ghost: Text, sent: Text, echo: Text }
+
+// `line` is none once a Tab or an arrow has gone to the program, which then suggests nothing.
+fn turns_for(strokes: [Stroke]) -> List<Turn> {
+  var turns = List<Turn>(), line: Text? = "", is_first = true
+  for stroke in strokes {
+    ghost = match line {
+      some(typed) if is_first => "Acme".strip_prefix(typed) else "Bolt".strip_prefix(typed) else ""
+      else => ""
+    }
+
+    sent = match stroke {
+      :explain => ""
+      :tab | :right if not ghost.is_empty() => ghost
+      else => stroke.keys
+    }
+
+    var echo = ""
+    if stroke is :enter {
+      (line, is_first, echo) = ("", false, "\r\nNote: ")
+    } else if stroke is :tab | :right and ghost.is_empty() {
+      line = none
+    } else if edit line is some(typed) {
+      if stroke is not :erase {
+        typed.add(sent)
+        echo = sent
+      } else if typed.pop() is not none {
+        echo = "\u{8} \u{8}"
+      }
+    }
+
+    turns.push(Turn { ghost, sent, echo })
+  }
+
+  turns
+}
+
+test "the program gets her keys, and for Tab just the dim text on her terminal" (strokes: Strokes) {
+  turns = turns_for(strokes)
+  var steps: List<exec.ScriptStep> = [:stdout("Client: ")]
+  for turn in turns.filter(it => not it.sent.is_empty()) {
+    steps.push(:read_until(turn.sent))
+    if not turn.echo.is_empty() { steps.push(:stdout(turn.echo)) }
+  }
+
+  files: List<(Str, [u8])> = [(history, two_clients)]
+  scenarios.run(main, autostart: false, settings: ["HOME=/home/ida"], files: files, scene: () => {
+    Exec.terminal = exec.TerminalModes {}
+    Exec.register("billing", Script { steps: steps + [:read_to_end] })
+    wrapper = start_command("billing", has_terminal: true)
+    _ = tasks.sleep(2s)
+
+    var sent = ""
+    for at, stroke in strokes {
+      expect ghost(wrapper) == turns[at].ghost
+      wrapper.type_text(stroke.keys)
+      _ = tasks.sleep(200ms)
+      sent.add(turns[at].sent)
+      expect Exec.stdin_of(0) == sent
+    }
+
+    wrapper.signal(:kill)
+  })
+}
+
+test "a Tab that's pressed before the suggestion is drawn doesn't send it" {
+  files: List<(Str, [u8])> = [(history, two_clients)]
+  scenarios.run(main, autostart: false, settings: ["HOME=/home/ida"], files: files, scene: () => {
+    Exec.terminal = exec.TerminalModes {}
+    Exec.register("billing", Script { steps: [:sleep(300ms), :stdout("Client: "), :read_to_end] })
+    wrapper = start_command("billing", has_terminal: true)
+    wrapper.type_text("\t")
+    _ = tasks.sleep(2s)
+    expect ghost(wrapper) == "Acme" and Exec.stdin_of(0) == ""
+    wrapper.signal(:kill)
   })
 }

@@ -28,6 +28,9 @@ pub type Action =
 
 // `heard` is the conversation with this prompt in it. It only takes the place of the Watcher's at
 // her first key, since until then the prompt may turn out to be a pause in the output.
+//
+// `offered` is the whole line that was last suggested on the screen. The first `early_keys` of the
+// Watcher's held keys were pressed before it was drawn, so they can't accept it.
 data Prompt {
   question: Text,
   heard: Conversation,
@@ -35,6 +38,8 @@ data Prompt {
   line_feeds: Int,
   advice: Advice? = none,
   is_explaining: Bool = false,
+  offered: Text = "",
+  early_keys: Size = 0,
 }
 
 // `last_activity` is the time of the last output or key. `waiting_since` is that of the last key,
@@ -123,7 +128,11 @@ pub fn Watcher.set_advice(edit self, take advice: Advice) {
 
   // If another window has just changed the suggestion, a Tab on its way was meant for the old one.
   has_changed = prompt.advice is some(had) and had.best?.text != advice.best?.text
-  if has_changed and @held.first()?.meaning is some(:accept) { _ = @held.pop_front() }
+  if has_changed and @held.first()?.meaning is some(:accept) {
+    _ = @held.pop_front()
+    prompt.early_keys = max(prompt.early_keys - 1, 0)
+  }
+
   prompt.advice = advice
 }
 
@@ -159,6 +168,17 @@ pub fn Watcher.next(edit self, now: MonotonicTime, mode: Mode, drawn: Hint) -> A
     (old @held).first() is some(key)
       and (bytes == key.bytes or (key.meaning is :accept and bytes == drawn.completion.bytes))
   }
+
+  // That suggestion was already on the screen at an earlier call, and no key from before is left.
+  claim if result is some(:send(bytes)) and (old @held).first()?.bytes != bytes {
+    old @prompt is some(prompt)
+      and prompt.offered == prompt.line_with(drawn)
+      and prompt.early_keys == 0
+  }
+
+  // Her keys are dealt with one at a time and in order, and only the wrapper's own are kept back.
+  claim @held.items() == (old @held).items()[if result is none { 0 } else { 1 }..]
+  claim if result is some(:keep) { (old @held).first()?.meaning is some(:accept | :explain) }
 
   // Only her own Enter gives the program an answer, and a hidden one isn't passed on to be saved.
   claim if result is some(:submit(_, bytes)) {
@@ -199,19 +219,34 @@ pub fn Watcher.next(edit self, now: MonotonicTime, mode: Mode, drawn: Hint) -> A
     (old @held).first()?.meaning is some(:interrupt | :end_of_input)
   }
 
+  if edit @prompt is some(open) { open.notice(drawn, @held.size) }
   if not @is_ready(try @prompt, try @held.first(), now, mode) { return none }
   key = @held.pop_front() else panic("there's a first key")
   edit prompt = @prompt else panic("a key waits for a prompt")
+  is_early = prompt.early_keys > 0
+  if is_early { prompt.early_keys -= 1 }
   prompt.is_explaining = key.meaning is :explain and not prompt.is_explaining
   if key.meaning is :explain and not prompt.draft.is_hidden(mode) { return :keep }
 
+  accepts = key.meaning is :accept and not drawn.completion.is_empty()
+  if accepts and is_early { return :keep }
+
   (@last_activity, @waiting_since) = (now, now)
-  if key.meaning is :accept and not drawn.completion.is_empty() {
+  if accepts {
     @press(Key { meaning: :text(drawn.completion), bytes: drawn.completion.bytes }, mode)
   } else {
     @press(key, mode)
   }
 }
+
+// If the suggestion that's drawn is new, the `held_count` keys that are waiting came before it.
+fn Prompt.notice(edit self, drawn: Hint, held_count: Size) {
+  if drawn.completion.is_empty() or @offered == @line_with(drawn) { return }
+  @offered = @line_with(drawn)
+  @early_keys = held_count
+}
+
+fn Prompt.line_with(self, hint: Hint) -> Text { (@draft.typed else "") + hint.completion }
 
 spec fn has_text(draft: Draft, line: Line) -> Bool {
   not line.after.is_empty() or (draft.shown(line) is some(shown) and not shown.is_empty())

@@ -323,3 +323,20 @@ test "without Tab, the program gets her keys and nothing else" (strokes: List<St
   while not desk.watcher.held.is_empty() { desk.wait(100ms) }
   expect desk.sent == strokes.first_items(12).map(stroke => stroke.keys).join("")
 }
+
+test "a Tab that's typed ahead doesn't accept a suggestion that she hasn't seen" {
+  var desk = asked_for_client(each(:lines, :keys))
+  desk.advice = suggesting(each("1 High St", "Acme"))
+  desk.type("\t\r\t")
+  desk.print("Address: ")
+  expect desk.sent == "Acme\r" and desk.hint().ghost == desk.advice.best?.text
+  desk.type("\t")
+  expect desk.sent == "Acme\r{desk.advice.best?.text else ""}"
+}
+
+test "nor does one that comes with the letters that bring the suggestion up" {
+  var desk = asked_for_client()
+  desk.watcher.set_advice(Advice { ..suggesting("Acme"), completions: ["Bolt"] })
+  desk.type("B\t")
+  expect desk.sent == "B" and desk.hint().ghost == "olt"
+}
