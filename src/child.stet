@@ -59,11 +59,19 @@ pub fn Child.read(self) -> List<u8>? {
 }
 
 pub fn Child.send(edit self, input: [u8]) {
+  claim before Net.write_some(_, bytes) { bytes == old @unsent + input }
+
   @unsent.extend(input)
   @flush()
 }
 
 pub fn Child.flush(edit self) {
+  // What's waiting goes in order, and what has gone doesn't go again.
+  claim before Net.write_some(_, bytes) { bytes == old @unsent }
+  claim every Net.write_some(_, _) returned outcome {
+    if outcome is :sent(count) { @unsent == (old @unsent)[count..] }
+  }
+
   if @unsent.is_empty() { return }
   match Net.write_some(@terminal, @unsent) {
     :sent(count) => @unsent.remove_range(0, count)

@@ -17,6 +17,9 @@ pub data Hint { completion: Text = "", ghost: Text = "", reason: List<Text> = []
 
 // `room` is the number of columns after the cursor, and `size` is the window's columns and rows.
 pub fn lay_out(completion: Str, reason: Str, room: Int, size: (Int, Int)) -> Hint {
+  // There's only something to accept if some of it is shown, and then it's what was asked for.
+  claim result.completion == if result.ghost.is_empty() { "" } else { completion }
+
   var lines = List<Text>()
   for row in tui.wrap([tui.Run { text: printable(reason) }], max(size.0 - 1, 1)) {
     line = row.map(run => run.text).join("")
@@ -47,6 +50,9 @@ pub type Painter { pub readonly drawn: Hint = Hint {} }
 pub fn Painter.new() -> Painter { Painter {} }
 
 pub fn Painter.erase(edit self) -> Text {
+  claim @drawn == Hint {}
+  claim if not (old @drawn).ghost.is_empty() { result.starts_with(erase_right) }
+
   hint = replace(edit @drawn, Hint {})
   var output = ""
   if not hint.ghost.is_empty() { output.add(erase_right) }
@@ -58,15 +64,28 @@ pub fn Painter.erase(edit self) -> Text {
 }
 
 pub fn Painter.draw(edit self, take hint: Hint) -> Text {
+  // A hint only counts as drawn if it already was, or if its dim text is in the output.
+  claim @drawn == old hint
+  claim if @drawn != old @drawn and not @drawn.ghost.is_empty() {
+    any at in 0..result.size { appears_at(result.bytes, dim.bytes + @drawn.ghost.bytes, at) }
+  }
+
   if hint == @drawn { return "" }
   var output = @erase()
   if hint == Hint {} { return output }
 
   // Any scrolling has to happen before the cursor's position is saved.
   output.add(down_scrolling.repeat(hint.reason.size) + up.repeat(hint.reason.size))
+  spec start = output.size + save_cursor.size
   output.add("{save_cursor}{dim}{hint.ghost}")
-  for line in hint.reason { output.add("{next_row}{line}") }
+  for line in hint.reason {
+    invariant appears_at(output.bytes, dim.bytes + hint.ghost.bytes, start)
+
+    output.add("{next_row}{line}")
+  }
+
   output.add(restore_cursor)
+  prove appears_at(output.bytes, dim.bytes + hint.ghost.bytes, start)
   @drawn = hint
   output
 }

@@ -8,6 +8,10 @@ import ./child { Child }
 import ./journal { Damaged, Journal }
 import ./relay
 
+// Nothing has another way to the program than those that src/relay.stet has claims on.
+claim never uses Child.send except [relay.Relay.pass_keys, relay.Relay.take_input]
+claim never uses Net except [Child.flush, Net.read, Net.read_some]
+
 // Runs a console program, and suggests its answers from what you typed before. Tab or the right
 // arrow accepts a dim suggestion, and Ctrl-T says why it was made.
 data Options {

@@ -108,6 +108,18 @@ fn Relay.pass_output(edit self, output: [u8]) -> Bool {
 }
 
 fn Relay.take_input(edit self, input: [u8], edit program: Child, screen: terminal.Screen) {
+  // Only the terminal's answers to the program go around the watcher, and they go as they came.
+  claim before Child.send(_, bytes) {
+    last Keyboard.read(_, _, _) returned keys
+      and any key in keys { key.meaning is :report and key.bytes == bytes }
+  }
+
+  claim before Watcher.hold(_, key, _) {
+    last Keyboard.read(_, _, _) returned keys and keys.has(key)
+  }
+
+  claim before Keyboard.read(_, read, _) { read == input }
+
   now = Clock.monotonic()
   for key in @keyboard.read(input, now) {
     match key.meaning {
@@ -125,6 +137,26 @@ fn Relay.take_input(edit self, input: [u8], edit program: Child, screen: termina
 
 // The hint is brought up to date before each key, so that Tab accepts just what's on the screen.
 fn Relay.pass_keys(edit self, edit program: Child) -> Bool {
+  // The hint that a key may accept is the watcher's latest, and has just been put on her terminal.
+  claim before Watcher.next(_, _, _, drawn) {
+    last Watcher.hint(_, _) returned hint
+      and hint == drawn
+      and last Painter.draw(_, painted) returned output
+      and painted == drawn
+      and last show(shown) returned true
+      and shown == output.bytes
+  }
+
+  // The program is sent just what the watcher has asked for, and no more than once.
+  claim before Child.send(_, bytes) {
+    last Watcher.next(_, _, _, _) returned some(action)
+      and action.bytes() == bytes
+      and Child.send.calls.size < Watcher.next.calls.size
+  }
+
+  // The watcher is told how the terminal is set at that moment, such as for a password.
+  claim before Watcher.next(_, _, told, _) { last Child.mode(_) returned mode and told == mode }
+
   program.flush()
   loop {
     now = Clock.monotonic()
@@ -188,6 +220,8 @@ fn wait_for_cancel() -> List<u8>? {
 
 // Returns false if her terminal has gone.
 fn show(bytes: [u8]) -> Bool {
+  claim if result and not bytes.is_empty() { io.write_stdout(bytes) returned _ }
+
   if not bytes.is_empty() {
     io.write_stdout(bytes) catch io.Error(_) { return false }
   }

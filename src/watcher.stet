@@ -26,6 +26,13 @@ pub type Action =
   | submit(Answer, List<u8>)  // This key hands the answer to the program.
   | keep                      // The key was for the wrapper.
 
+pub spec fn Action.bytes(self) -> [u8]? {
+  match self {
+    :send(bytes) | :submit(_, bytes) => bytes
+    :keep => none
+  }
+}
+
 // `heard` is the conversation with this prompt in it. It only takes the place of the Watcher's at
 // her first key, since until then the prompt may turn out to be a pause in the output.
 //
