@@ -106,6 +106,8 @@ pub fn Child.last_output(self) -> List<u8> {
 
 // Collects the status of a program that has exited.
 pub fn Child.ending(self) -> Ending {
+  claim if result is :exited(0) { exec.wait_for_end(_) returned :exited(0) }
+
   match exec.wait_for_end(@process) {
     :exited(code) => :exited(u8(code))
     :killed(signal) => :killed(SignalNumber.of(signal) else panic("a signal is below 128"))
@@ -114,6 +116,8 @@ pub fn Child.ending(self) -> Ending {
 }
 
 pub fn Child.stop(self, signal: unix.SignalKind) -> Ending {
+  claim result is :stopped_by(_)
+
   _ = exec.stop(@process, signal, 3s)
   :stopped_by(signal)
 }

@@ -29,6 +29,13 @@ pub fn History.add(edit self, take record: Record) {
       and (serials.identify(answer.text) is none or @is_used(answer.question, answer.text))
   }
 
+  // A finished session comes after the earlier ones, which stay. Its numbers are used too.
+  claim if old record is :finished(session) {
+    @sessions == old @sessions + [session] and every answer in session.answers {
+      serials.identify(answer.text) is none or @is_used(answer.question, answer.text)
+    }
+  }
+
   // No number is ever freed again.
   claim every use in old @numbers { @numbers.has(use) }
 

@@ -36,6 +36,12 @@ pub fn Journal.refresh(edit self) -> Bool {
 
 // When this returns, the record will survive a power cut.
 pub fn Journal.add(edit self, take record: Record) {
+  claim if succeeds {
+    after io.Appender.add(_, _) returned _ { io.Appender.sync(_) returned _ }
+  }
+
+  claim if succeeds { io.Appender.add(_, _) returned _ }
+
   var log = @take_turn()
   log.cut_to(@end)
   line = "{json.encode(record)}\n"
@@ -58,8 +64,15 @@ fn Journal.take_turn(edit self) -> io.Appender {
 // Stops at a last line that a crash has torn, which has no end or has zeros in it. Any other line
 // that can't be read is a failure, since skipping it could bring back a used number.
 fn Journal.read_lines(edit self, bytes: [u8]) {
+  // What's left past `end`, to be cut off, is never more than the last line.
+  claim if succeeds {
+    every at in @end - old @end..bytes.size - 1 { bytes[at] != '\n' }
+  }
+
   var rest = bytes
   while not rest.is_empty() {
+    invariant @end >= old @end and rest == bytes[min(@end - old @end, bytes.size)..]
+
     (line, after) = rest.cut('\n')
     rest = after else []
     record = json.decode_saved<Record>(line) catch _ {

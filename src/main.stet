@@ -1,5 +1,6 @@
 // same-answers PROGRAM [ARGUMENT...]
 import cli
+import exec
 import io
 import settings
 import system
@@ -11,6 +12,17 @@ import ./relay
 // Nothing has another way to the program than those that src/relay.stet has claims on.
 claim never uses Child.send except [relay.Relay.pass_keys, relay.Relay.take_input]
 claim never uses Net except [Child.flush, Net.read, Net.read_some]
+
+// Nor to the history.
+claim never uses Journal.add except [relay.run]
+
+claim never uses files except [
+  files.read,
+  io.make_private_folders,
+  exec.start,
+  Journal.refresh,
+  Journal.add,
+]
 
 // Runs a console program, and suggests its answers from what you typed before. Tab or the right
 // arrow accepts a dim suggestion, and Ctrl-T says why it was made.

@@ -1,7 +1,9 @@
 // These tests run the real main on a simulated machine. The scripts in test/ use real terminals.
 import exec { Script }
+import json
 import tasks
 import extra/tui
+import ./history as remembered { Record }
 import server/scenarios {
   CommandResult, HostProcess, read_file, run_command, start_command, write_file,
 }
@@ -207,5 +209,53 @@ test "a Tab that's pressed before the suggestion is drawn doesn't send it" {
     _ = tasks.sleep(2s)
     expect ghost(wrapper) == "Acme" and Exec.stdin_of(0) == ""
     wrapper.signal(:kill)
+  })
+}
+
+type Fate = finish | interrupt | end_input | exit_with(code: u8) | hang_up | terminate | kill
+
+type Fates = List<(Fate, Bool)> where it.size <= 4
+
+test "only the accepted answers of sessions that finish are learned" (fates: Fates) {
+  with_tool(() => {
+    var expected = List<Text>()
+    for at, (fate, makes_mistake) in fates {
+      var steps: List<exec.ScriptStep> = [:stdout("Fee: ")]
+      if makes_mistake { steps.append([:read_until("\r"), :stdout("\r\nFee: ")]) }
+      steps.append([:read_until("\r"), :stdout("\r\nNote: ")])
+      last_key = match fate {
+        :interrupt => "\u{3}"
+        :end_input => "\u{4}"
+        else => "\r"
+      }
+
+      steps.push(:read_until(last_key))
+      code = if fate is :exit_with(code) { Int(code) } else { 0 }
+      Exec.terminal = exec.TerminalModes {}
+      Exec.register_once("billing", Script { code, steps })
+      wrapper = start_command("billing", has_terminal: true)
+      wrapper.type_text("{if makes_mistake { "lots\r" } else { "" }}{100 + at}\r")
+      _ = tasks.sleep(2s)
+      match fate {
+        :hang_up => wrapper.signal(:hup)
+        :terminate => wrapper.signal(:term)
+        :kill => wrapper.signal(:kill)
+        else => wrapper.type_text(last_key)
+      }
+
+      expect wrapper.wait_for_exit(1m) is not none
+      if fate is :finish | :exit_with(0) { expected.push("Fee={100 + at};Note=") }
+      expect learned() == expected
+
+      // The number may be in use all the same.
+      expect read_file(history) is some(saved) and saved.contains("\"{100 + at}\"")
+    }
+  })
+}
+
+fn learned() -> List<Text> {
+  (read_file(history) else "").lines().filter_map(line => match json.decode_saved<Record>(line) {
+    :finished(session) => session.answers.map(it => "{it.question}={it.text}").join(";")
+    :entered(_) => none
   })
 }

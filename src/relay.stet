@@ -34,6 +34,27 @@ type Relay {
 
 // Relays until the program ends, or a signal or a closed terminal ends the wrapper.
 pub fn run(take program: Child, take journal: Journal, take zone: Zone) -> Outcome {
+  // A session is only saved if the program exited with 0, and then it has just the watcher's
+  // answers. Nothing else is saved but a line that the watcher has just handed over.
+  claim before Journal.add(_, record) {
+    match record {
+      :finished(session) => last Child.ending(_) returned :exited(0)
+        and last Watcher.finish(_) returned some(answers)
+        and session.answers == answers
+      :entered(answer) =>
+        last Watcher.next(_, _, _, _) returned some(:submit(given, _)) and answer == given
+    }
+  }
+
+  // A session that did finish isn't passed over.
+  claim if succeeds and result.ending is :exited(0) {
+    last Watcher.finish(_) returned kept
+      and if kept is some(answers) and not answers.is_empty() {
+        (any Journal.add(_, record) returned _ { record is :finished(_) })
+          or (any Journal.add(_, record) failed { record is :finished(_) })
+      }
+  }
+
   var running = program
   var relay = Relay {
     journal,
@@ -154,6 +175,9 @@ fn Relay.pass_keys(edit self, edit program: Child) -> Bool {
       and Child.send.calls.size < Watcher.next.calls.size
   }
 
+  // The advice is brought up to date for each hint.
+  claim before Watcher.hint(_, _) { Relay.update_advice.calls.size > Watcher.hint.calls.size }
+
   // The watcher is told how the terminal is set at that moment, such as for a password.
   claim before Watcher.next(_, _, told, _) { last Child.mode(_) returned mode and told == mode }
 
@@ -170,6 +194,24 @@ fn Relay.pass_keys(edit self, edit program: Child) -> Bool {
 }
 
 fn Relay.update_advice(edit self) {
+  // Advice is for the open question, and the history has just been read to its end.
+  claim before advice.advise(_, current, asked) {
+    last Journal.refresh(_) returned _
+      and last Watcher.question(_) returned some((open, accepted))
+      and asked == open
+      and current.answers == accepted
+  }
+
+  claim before Watcher.set_advice(_, given) {
+    (given.best is none and given.completions.is_empty())
+      or (last advice.advise(_, _, _) returned made and given == made)
+  }
+
+  // Old advice never outlasts a change that another window has made, or a failure to look.
+  claim if (old @watcher).question() is not none and old @trouble is none {
+    Journal.refresh(_) returned false or Watcher.set_advice called
+  }
+
   (question, answers) = @watcher.question() else return
   has_changed = @trouble is none
     and (@journal.refresh() catch e {
@@ -192,7 +234,7 @@ fn Relay.update_advice(edit self) {
 fn Relay.perform(edit self, action: Action, edit program: Child) {
   claim before Child.send(_, _) {
     if action is :submit(answer, _) and serials.parse(answer.text) is not none {
-      Journal.add called
+      Journal.add(_, Record.entered(answer)) called
     }
   }
 
