@@ -1,6 +1,10 @@
 # Notes
 
 ## Open questions
+- **Does an earlier year's series "start wherever I start it"?** It's taken not to. After 2027-001 and
+  2027-002, a reminder for 2026-090 from before the wrapper brought up 2026-091, which had gone out.
+  Now the run has counted past it. A reminder with any other unknown text, such as OLD-77, still
+  looks like a new series, so OLD-78 can be offered until that client's next invoice.
 - **Should a Tab that's typed ahead accept the next suggestion?** It did, unseen, which broke rule 1.
   Now it's dropped, and the suggestion stays up. So a Tab and an Enter that both come before the
   suggestion is drawn send a blank answer.
@@ -51,6 +55,8 @@
 - Where a number is asked for, one still follows the one before it if only lower numbers came between
   (1041, 1038, 1042), or if it goes back to the run after a slip (1043, 1403, 1044). Two slips with
   the run between them (1403, 1044, 1404) don't make a run.
+- An earlier year only goes on if it had two numbers in a row of its own. A year that hadn't begun
+  when it was typed, such as 2072, doesn't make the others earlier.
 - Where no number is asked for, a figure is counted on once that text around it has had a rise. A
   change of year alone (2026-099, 2027-001) is the same text for this.
 - A run stops being one client's own once two numbers in a row with that text have gone to different

@@ -36,8 +36,9 @@ used number is offered or completed there again, and a reminder leaves the next 
 Once a number has followed the one just before it, nothing at or below it in that series is offered
 there again, and typing one changes nothing. So a reminder may be for an invoice from before you had
 the wrapper. One number that's too high is taken as a slip when you go back to the run. A series with
-other text around its count, such as a new year's, starts wherever you start it. **To count again
-from lower down, you need a new prefix.**
+other text around its count, such as a new year's, starts wherever you start it. But once you're
+counting in 2027-001 and so on, 2026-090 is a reminder, even if the wrapper never saw that year.
+**To count again from lower down, you need a new prefix.**
 
 Quantities, menu choices, fees and client codes that go 1, 2, 3 by chance may still come round again.
 A prompt that says "number of" asks for a quantity. There, and at any other prompt that doesn't ask

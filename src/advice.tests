@@ -356,3 +356,153 @@ test "a run's next answer that may be in use silences its client, and does nothi
   expect job_for(history, "Acme") is none
   expect job_for(history, "Penguin") == "Map"
 }
+
+test "a reminder for a year from before the wrapper doesn't start a series" {
+  run = "Acme 2027-001,Penguin 2027-002,Acme 2026-090{each("", ",Lune 2026-091")}"
+  expect offered_after(each("Invoice number", "Nummer"), "Acme 2027-000,{run}") == "2027-003"
+  expect offered_after("Invoice number", "{run},Penguin 2027-003") == "2027-004"
+  expect offered_after("Invoice number", "Acme 2026-050,{run}") == "2027-003"
+}
+
+test "nor is one counted on if it came before the run had risen" {
+  expect offered_after("Invoice number", "Penguin 2027-001,Acme 2026-090,Penguin 2027-002") is none
+}
+
+test "an earlier year goes on if it has a run of its own, or if the later year is a slip" {
+  expect offered_after("Number", "Acme 2026-98,Acme 2026-99,Acme 2027-1,Acme 2026-100")
+    == "2026-101"
+  expect offered_after("Number", "Acme 2072-1,Acme 2072-2,Acme 2027-3") == "2027-4"
+}
+
+type Payer = acme | penguin | lune
+
+// `years_back` may reach years from before the wrapper, of which the history has nothing.
+type Chore =
+  | invoice(Payer)
+  | reminder(Payer, years_back: Small, count: u8)
+  | slip(Payer, next: Payer)
+  | new_year
+
+// What she has really sent in one series: each year's last count, from 2026 on.
+data Book { prefix: Text, last_counts: List<Int> = [41] }
+
+fn Book.year(self) -> Int { 2025 + @last_counts.size }
+fn Book.count(self) -> Int { @last_counts[@last_counts.size - 1] }
+fn Book.number(self, count: Int) -> Text { "{@prefix}{@year()}-{count}" }
+
+fn Book.take_next(edit self) -> Text {
+  @last_counts[@last_counts.size - 1] += 1
+  @number(@count())
+}
+
+fn Book.old_number(self, years_back: Int, pick: u8) -> Text {
+  year = @year() - years_back
+  last = @last_counts.get(year - 2026) else 200
+  "{@prefix}{year}-{1 + Int(pick) % last}"
+}
+
+fn bill(edit history: History, year: Int, payer: Payer, number: Str) {
+  history.add(:finished(session("{year}-06-01;Client={payer.name};Number={number}")))
+}
+
+test "each client's next number follows the last in their book, whatever came between" (
+  chores: List<Chore>,
+  is_shared: Bool,
+) {
+  var history = History.new(), year = 2026
+  var books = Payer.all.map(payer => Book { prefix: if is_shared { "" } else { "{payer.name} " } })
+  for count in 40..=41 {
+    for payer in Payer.all {
+      bill(edit history, year, payer, books[Int(payer)].number(count))
+    }
+  }
+
+  for chore in chores.first_items(30) {
+    match chore {
+      :invoice(payer) => {
+        bill(edit history, year, payer, books[book_of(payer, is_shared)].take_next())
+      }
+      :reminder(payer, years_back, pick) => {
+        bill(
+          edit history,
+          year,
+          payer,
+          books[book_of(payer, is_shared)].old_number(years_back, pick),
+        )
+      }
+      :slip(payer, next) => {
+        edit book = books[book_of(payer, is_shared)]
+        if book.count() > 1 {
+          bill(edit history, year, payer, book.number(7000 + book.count()))
+        }
+
+        bill(edit history, year, if is_shared { next } else { payer }, book.take_next())
+      }
+      :new_year => if books.all(book => book.count() > 1) {
+        year += 1
+        for at, payer in Payer.all {
+          if at != book_of(payer, is_shared) { continue }
+          books[at].last_counts.push(0)
+          bill(edit history, year, payer, books[at].take_next())
+        }
+      }
+    }
+
+    for payer in Payer.all {
+      book = books[book_of(payer, is_shared)]
+      expect offered(history, "Client={payer.name}", "Number") == book.number(book.count() + 1)
+    }
+  }
+}
+
+fn book_of(payer: Payer, is_shared: Bool) -> Size {
+  if is_shared { 0 } else { Int(payer) }
+}
+
+table Series | prefix: Str {
+  this_year  | "2027-"
+  last_year  | "2026-"
+  credit     | "CN-"
+}
+
+fn advice_for_all(history: History) -> List<Advice> {
+  ["Client=acme", "Client=penguin", "Client=lune", "Client=newcomer", ""].map(
+    now => advise(history, session(now), "Number")
+  )
+}
+
+// With `is_pair`, the next count follows at once, so that runs are common.
+data Typed { payer: Payer, series: Series, count: Small, is_pair: Bool }
+
+test "in any mix of clients and series, no one is offered a used or a passed number" (
+  steps: List<Typed>,
+) {
+  var history = History.new(), typed = List<(Series, Int)>(), passed = Map<Series, Int>()
+  for step in steps.first_items(20) {
+    for count in step.count..=step.count + (if step.is_pair { 1 } else { 0 }) {
+      before = advice_for_all(history)
+      bill(edit history, 2027, step.payer, "{step.series.prefix}{count}")
+      after = advice_for_all(history)
+      is_passed = passed.get(step.series) is some(top) and count <= top
+      if is_passed or (not passed.is_empty() and typed.has((step.series, count))) {
+        expect after == before
+      }
+
+      follows = typed.last() == (step.series, count - 1)
+        and typed.count(it => it == (step.series, count - 1)) == 1
+        and not typed.has((step.series, count))
+      if follows and not is_passed { passed[step.series] = count }
+      typed.push((step.series, count))
+      if passed.is_empty() { continue }
+
+      for advice in after {
+        expect advice.completions.is_empty()
+        best = advice.best else continue
+        series = Series.all.first_where(it => best.text.starts_with(it.prefix))
+          else panic("it's in one of her series")
+        next = best.text[series.prefix.size..].to_int() else panic("it ends in a count")
+        expect not typed.has((series, next)) and next > (passed.get(series) else -1)
+      }
+    }
+  }
+}

@@ -10,13 +10,14 @@ import ./wording
 // - `newest` is its latest new number. That's safer than its highest, which may be a typo.
 // - `passed` is the last number that followed the one before it. It never goes back from there.
 // - `peak` is its highest number since then.
-type Run { newest: Serial, passed: Serial? = none, peak: Serial }
+type Run { newest: Number, passed: Count? = none, peak: Count }
 
-fn Run.has_passed(self, count: Count) -> Bool { @passed is some(passed) and count <= passed.count }
+fn Run.has_passed(self, count: Count) -> Bool { @passed is some(passed) and count <= passed }
 
 // What one question's answers have done so far.
 //
 // - `risen` has the families in which a number has followed the one before it.
+// - `years` has each family's latest year. One that hadn't begun when it was typed may be a slip.
 // - Of the answers that could have been predicted, `steps` were the next number, `jumps` were
 //   another new one, and `others` were anything else, such as an old number on a reminder.
 // - `client_lead` is how much more often the client's last series was right than the last of all.
@@ -25,6 +26,7 @@ pub type Sequence {
   seen: Set<Identity> = Set(),
   runs: Map<Text, Run> = Map(),
   pub readonly risen: Set<Text> = Set(),
+  years: Map<Text, Int> = Map(),
   last_series: Text? = none,
   client_series: Map<Text, Text> = Map(),
   client_lead: Int = 0,
@@ -35,7 +37,8 @@ pub type Sequence {
 
 pub data Step { last: Text, next: Text }
 
-pub data Number { serial: Serial, identity: Identity, family: Text }
+// `year` is the one in its series, and `typed_in` is the year of its session.
+pub data Number { serial: Serial, identity: Identity, family: Text, year: Int?, typed_in: Int }
 
 // One past answer, as a sequence sees it.
 pub data Entry { client: Text?, number: Number?, is_blank: Bool }
@@ -52,7 +55,8 @@ pub fn entries(examples: Examples, client_question: Text?) -> List<Entry> {
     client: client_in(example.situation, client_question),
     number: own_serial(example, examples.question).map(serial => {
       identity = serial.identity()
-      Number { serial, identity, family: identity.family() }
+      typed_in = example.situation.day.year
+      Number { serial, identity, family: identity.family(), year: identity.year(), typed_in }
     }),
     is_blank: example.text.is_empty(),
   })
@@ -93,35 +97,31 @@ fn Sequence.add(edit self, number: Number, client: Text?) {
   claim @steps >= old @steps and @is_serial == old @is_serial
 
   // A reminder changes nothing that the next number is worked out from.
-  claim if (old self).is_old(number.identity) {
-    identical(self, Sequence { ..old self, others: @others })
-  }
+  claim if (old self).is_old(number) { identical(self, Sequence { ..old self, others: @others }) }
 
-  serial = number.serial
-  series = number.identity.series
-  if @is_old(number.identity) {
+  (series, count) = (number.identity.series, number.identity.count)
+  if @is_old(number) {
     @others += 1
     return
   }
 
   @runs[series] = match @runs.get(series) {
-    none => Run { newest: serial, peak: serial }
-    some(run) if @is_step(run, serial.count) => {
+    none => Run { newest: number, peak: count }
+    some(run) if @is_step(run, number.identity) => {
       @steps += 1
       @risen.add(number.family)
-      Run { newest: serial, passed: serial, peak: serial }
+      Run { newest: number, passed: count, peak: count }
     }
     some(run) => {
       @jumps += 1
-      Run {
-        ..run,
-        newest: serial,
-        peak: if serial.count > run.peak.count { serial } else { run.peak },
-      }
+      Run { newest: number, passed: run.passed, peak: max(count, run.peak) }
     }
   }
 
   @seen.add(number.identity)
+  if number.year is some(year) and (@years.get(number.family) else 0) < year <= number.typed_in {
+    @years[number.family] = year
+  }
 
   // Unless a serial number was asked for, the figure may be anything, as in "4 spot drawings".
   if @is_serial or @risen.has(number.family) { @count_on(series, client) }
@@ -141,25 +141,36 @@ fn Sequence.count_on(edit self, series: Str, client: Text?) {
 }
 
 // A number that its run has passed is old even if it's from before the wrapper.
-fn Sequence.is_old(self, number: Identity) -> Bool {
-  @seen.has(number) or (@runs.get(number.series) is some(run) and run.has_passed(number.count))
+fn Sequence.is_old(self, number: Number) -> Bool {
+  @seen.has(number.identity)
+    or (@runs.get(number.identity.series) is some(run) and run.has_passed(number.identity.count))
+    or @is_outdated(number)
+}
+
+// A family that has risen has also counted past its earlier years, apart from any that has a run of
+// its own to go on with.
+fn Sequence.is_outdated(self, number: Number) -> Bool {
+  year = number.year else return false
+  @risen.has(number.family)
+    and year < (@years.get(number.family) else 0)
+    and @runs.get(number.identity.series)?.passed is none
 }
 
 // A serial number also steps if it goes on from before some reminders, or from before a slip. Fees
 // would do that by chance.
-fn Sequence.is_step(self, run: Run, count: Count) -> Bool {
-  if @is_next(run.newest, count) { return true }
+fn Sequence.is_step(self, run: Run, number: Identity) -> Bool {
+  if @is_next(run.newest.identity.count, number) { return true }
   @is_serial
-    and (@is_next(run.peak, count) or (run.passed is some(passed) and @is_next(passed, count)))
+    and (@is_next(run.peak, number) or (run.passed is some(passed) and @is_next(passed, number)))
 }
 
-fn Sequence.is_next(self, last: Serial, count: Count) -> Bool {
-  @first_unseen_after(last)?.count == count
+fn Sequence.is_next(self, last: Count, number: Identity) -> Bool {
+  @first_unseen_after(Identity { ..number, count: last }) == number.count
 }
 
 // Returns the family that this client last had a new number from.
 pub fn Sequence.family_of(self, client: Text?) -> Text? {
-  (try @runs.get(try @client_series.get(try client))).newest.identity().family()
+  (try @runs.get(try @client_series.get(try client))).newest.family
 }
 
 // A sequence that's well established stays one, so that its old numbers never become suggestions.
@@ -172,17 +183,20 @@ pub fn Sequence.is_rising(self, question: Str) -> Bool {
 
   // Menu choices and client codes go 1, 2, 3 for a while too, but then they come round again.
   if wording.asks_for_client(question) { return @jumps + @others == 0 }
-  if @runs.all((_, run) => not serials.is_distinctive(run.newest.text())) {
+  if @runs.all((_, run) => not serials.is_distinctive(run.newest.serial.text())) {
     return @steps > 2 * (@jumps + @others) and (@steps >= 2 or wording.asks_for_number(question))
   }
 
   @steps >= 2 or (@jumps <= 1 and @jumps + @others <= 2)
 }
 
-fn Sequence.first_unseen_after(self, serial: Serial) -> Serial? {
-  var next = try serial.next()
-  while @seen.has(next.identity()) { next = try next.next() }
-  next
+// Returns none if the count can't go any higher.
+fn Sequence.first_unseen_after(self, last: Identity) -> Count? {
+  var next = copy last
+  loop {
+    next.count = try next.count.checked_add(1)
+    if not @seen.has(next) { return next.count }
+  }
 }
 
 // Returns none if the number jumps more often than it steps, and for a new client if each client
@@ -196,5 +210,7 @@ pub fn Sequence.step(self, now: Situation) -> Step? {
   }
 
   last = @runs.get(series)?.newest else panic("each series has a run")
-  Step { last: last.text(), next: (try @first_unseen_after(last)).text() }
+  if @is_outdated(last) { return none }
+  next = Serial { ..last.serial, count: try @first_unseen_after(last.identity) }
+  Step { last: last.serial.text(), next: next.text() }
 }

@@ -17,6 +17,7 @@ expect next("Number", "1041,1042") == "1043"
 expect next("Nummer", "INV-0098,INV-0099") == "INV-0100"
 expect next("Number", "1,2") == "3"
 expect next("Number", "1041,,1042") == "1043"
+expect next("Number", "9223372036854775806,9223372036854775807") is none
 expect next("Number", "2026-040,2026-041,2027-001") == "2027-002"
 
 test "a reminder for an old invoice doesn't disturb the sequence" {

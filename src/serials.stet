@@ -37,18 +37,24 @@ fn is_year(digits: Str) -> Bool { digits.size == 4 and digits.starts_with("20") 
 
 pub fn Serial.text(self) -> Text { "{@prefix}{"{@count}".pad_start(@width, '0')}{@suffix}" }
 
-// Returns none if the count can't go any higher.
-pub fn Serial.next(self) -> Serial? { Serial { ..self, count: try @count.checked_add(1) } }
-
 pub fn Serial.identity(self) -> Identity {
   Identity { series: "{essence(@prefix)}#{essence(@suffix)}", count: @count }
 }
 
 // The series without its year, so that 2027-001 is of the same family as 2026-099.
 pub fn Identity.family(self) -> Text {
-  year =
-    digit_runs(@series).first_where(it => is_year(@series[it.start..it.end])) else return @series
+  year = year_in(@series) else return @series
   "{@series[..year.start]}*{@series[year.end..]}"
+}
+
+// The year that `family` leaves out.
+pub fn Identity.year(self) -> Int? {
+  digits = try year_in(@series)
+  @series[digits.start..digits.end].to_int()
+}
+
+fn year_in(series: Str) -> Digits? {
+  digit_runs(series).first_where(it => is_year(series[it.start..it.end]))
 }
 
 pub fn identify(text: Str) -> Identity? { parse(text).map(serial => serial.identity()) }

@@ -1,4 +1,7 @@
-fn after(text: Str) -> Text? { (try (try parse(text)).next()).text() }
+fn after(text: Str) -> Text? {
+  serial = try parse(text)
+  Serial { ..serial, count: try serial.count.checked_add(1) }.text()
+}
 
 expect after("1042") == "1043"
 expect after("INV-0099") == "INV-0100"
@@ -19,6 +22,8 @@ fn family(text: Str) -> Text? { identify(text).map(number => number.family()) }
 
 expect family("INV 2026-099") == family("inv-2027/1")
 expect family("2026-099") != family(each("99", "CN 2026-099"))
+expect identify(each("INV 2026-099", "17/2026"))?.year() == 2026
+expect identify(each("2026", "INV-0042"))?.year() is none
 expect family("100.50") != family("250.50")
 
 test "a serial is written as it was typed" (before: Text, count: u32, after_count: Text) {
