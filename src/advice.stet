@@ -38,13 +38,13 @@ pub fn advise(history: History, current: Session, question: Str) -> Advice {
   match propose(history.sessions, current, question) {
     :usual(advice) => advice
     :no_number => Advice { why_nothing: "there's no telling which number is next" }
-    :next_number(step) if history.is_used(question, step.next) => Advice {
-      why_nothing: "{step.next} would be next, but it's been entered before and may be in use",
+    :next_number(step) if history.is_used(question, step.next()) => Advice {
+      why_nothing: "{step.next()} would be next, but it's been entered before and may be in use",
     }
     :next_number(step) => Advice {
       best: Suggestion {
-        text: step.next,
-        reason: "this number rises by one, and the last was {step.last}",
+        text: step.next(),
+        reason: "this number rises by one, and the last was {step.last.serial.text()}",
       },
     }
   }
@@ -58,6 +58,31 @@ pub proof fn only_finished_sessions_teach(a: History, b: History, current: Sessi
       and advise(b, current, question) returns second {
     first.completions == second.completions
       and (first.best == second.best or first.best is none or second.best is none)
+  }
+}
+
+// Where a serial number is asked for, any two new numbers in a row make a sequence, whatever comes
+// before or after them. No client is then offered a used number, or one at or below those two.
+pub proof fn nothing_counted_past_is_offered(
+  history: History,
+  current: Session,
+  question: Str,
+  at: Size,
+) {
+  require wording.asks_for_serial(question)
+  claim if examples.gather(history.sessions, current, question) returns found
+      and sequences.entries(found, found.now.client_question()) returns entries
+      and sequences.rises_at(entries, at)
+      and entries[at].number is some(passed)
+      and advise(history, current, question) returns advice {
+    sequences.learn(found) is some(sequence)
+      and advice.completions.is_empty()
+      and if advice.best is some(best) {
+        not history.is_used(question, best.text)
+          and sequence.step(found.now) is some(step)
+          and best.text == step.next()
+          and step.is_clear_of(passed)
+      }
   }
 }
 

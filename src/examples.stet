@@ -15,6 +15,11 @@ pub data Examples { question: Str, past: List<Example>, now: Situation }
 
 // `current` is the session in progress, whose earlier invoices count as examples too.
 pub fn gather(sessions: [Session], current: Session, question: Str) -> Examples {
+  // Every answer to the question is an example, in the order that they were given.
+  claim result.question == question
+  claim result.past.map(example => example.text)
+    == sessions.flat_map(session => answers_to(session, question)) + answers_to(current, question)
+
   var past = List<Example>()
   for session in sessions { add_examples(edit past, session, question) }
   add_examples(edit past, current, question)
@@ -22,8 +27,15 @@ pub fn gather(sessions: [Session], current: Session, question: Str) -> Examples 
   Examples { question, past, now }
 }
 
+pub spec fn answers_to(session: Session, question: Str) -> [Text] {
+  session.answers.filter(answer => answer.question == question).map(answer => answer.text)
+}
+
 fn add_examples(edit past: List<Example>, session: Session, question: Str) {
   from session
+  claim (old past).is_prefix_of(past)
+  claim past.map(example => example.text)
+    == (old past).map(example => example.text) + answers_to(session, question)
 
   for at, answer in session.answers {
     if answer.question != question { continue }

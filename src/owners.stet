@@ -79,7 +79,7 @@ fn shared_families(entries: [Entry]) -> Set<Text> {
     if number.count > 0
         and clients.get(Identity { ..number, count: number.count - 1 }) is some(those)
         and these.union(those).size > 1 {
-      shared.add(number.family())
+      shared.add(serials.family_of(number.series))
     }
   }
 

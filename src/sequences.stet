@@ -34,11 +34,40 @@ pub type Sequence {
   jumps: Int = 0,
   others: Int = 0,
 }
+  claim every series, run in @runs {
+    run.newest.identity.series == series
+      and if run.passed is some(passed) { passed <= run.newest.identity.count and @steps > 0 }
+  }
 
-pub data Step { last: Text, next: Text }
+  claim every _family in @risen { @steps > 0 }
+
+// The next number is written like `last`, with `count` in place of its own.
+pub data Step { last: Number, count: Count }
+
+pub fn Step.next(self) -> Text { Serial { ..@last.serial, count: @count }.text() }
+
+// Whether the next number is higher than this one, or is in another series.
+pub spec fn Step.is_clear_of(self, number: Number) -> Bool {
+  @last.identity.series != number.identity.series or @count > number.serial.count
+}
 
 // `year` is the one in its series, and `typed_in` is the year of its session.
-pub data Number { serial: Serial, identity: Identity, family: Text, year: Int?, typed_in: Int }
+pub type Number {
+  pub readonly serial: Serial,
+  pub readonly identity: Identity,
+  pub readonly family: Text,
+  year: Int?,
+  typed_in: Int,
+}
+  claim @identity.count == @serial.count
+  claim @family == serials.family_of(@identity.series)
+    and @year == serials.year_of(@identity.series)
+
+fn Number.new(take serial: Serial, typed_in: Int) -> Number {
+  identity = serial.identity()
+  (family, year) = (serials.family_of(identity.series), serials.year_of(identity.series))
+  Number { serial, identity, family, year, typed_in }
+}
 
 // One past answer, as a sequence sees it.
 pub data Entry { client: Text?, number: Number?, is_blank: Bool }
@@ -53,18 +82,56 @@ pub fn learn(examples: Examples) -> Sequence? {
 pub fn entries(examples: Examples, client_question: Text?) -> List<Entry> {
   examples.past.map(example => Entry {
     client: client_in(example.situation, client_question),
-    number: own_serial(example, examples.question).map(serial => {
-      identity = serial.identity()
-      typed_in = example.situation.day.year
-      Number { serial, identity, family: identity.family(), year: identity.year(), typed_in }
-    }),
+    number: own_serial(example, examples.question)
+      .map(it => Number(it, example.situation.day.year)),
     is_blank: example.text.is_empty(),
   })
 }
 
+// Whether the answer at `at` is a number that no earlier one was.
+spec fn is_new_at(answers: [Entry], at: Int) -> Bool {
+  0 <= at < answers.size
+    and answers[at].number is some(number)
+    and every before in 0..at { answers[before].number?.identity != number.identity }
+}
+
+// Whether the answer at `at` is one more than the one just before it, and neither is a repeat.
+pub spec fn rises_at(answers: [Entry], at: Int) -> Bool {
+  is_new_at(answers, at - 1)
+    and is_new_at(answers, at)
+    and answers[at - 1].number is some(low)
+    and answers[at].number is some(high)
+    and high.identity.series == low.identity.series
+    and high.identity.count == low.identity.count + 1
+}
+
 pub fn follow(question: Str, answers: [Entry]) -> Sequence {
+  claim result.is_serial == wording.asks_for_serial(question)
+
+  // Two numbers in a row make a sequence, which has counted past them whatever comes later.
+  claim every at in 0..answers.size {
+    if result.is_serial and rises_at(answers, at) and answers[at].number is some(number) {
+      result.steps > 0 and result.has_counted_past(number)
+    }
+  }
+
   var sequence = Sequence { is_serial: wording.asks_for_serial(question) }
-  for entry in answers {
+  for done, entry in answers {
+    invariant sequence.is_serial == wording.asks_for_serial(question)
+    invariant every identity in sequence.seen {
+      any at in 0..done { answers[at].number?.identity == identity }
+    }
+
+    invariant if is_new_at(answers, done - 1) and answers[done - 1].number is some(number) {
+      sequence.stands_at(number)
+    }
+
+    invariant every at in 0..done {
+      if sequence.is_serial and rises_at(answers, at) and answers[at].number is some(number) {
+        sequence.has_counted_past(number)
+      }
+    }
+
     match entry.number {
       some(number) => sequence.add(number, entry.client)
       none => if not entry.is_blank { sequence.others += 1 }
@@ -98,6 +165,25 @@ fn Sequence.add(edit self, number: Number, client: Text?) {
 
   // A reminder changes nothing that the next number is worked out from.
   claim if (old self).is_old(number) { identical(self, Sequence { ..old self, others: @others }) }
+
+  // What a run has counted past, it has counted past for good.
+  claim every other: Number {
+    if (old self).has_counted_past(other) { @has_counted_past(other) }
+  }
+
+  claim every identity in @seen { (old @seen).has(identity) or identity == number.identity }
+  claim if not (old @seen).has(number.identity) { @stands_at(number) }
+
+  // A new serial number that's one more than where its run stands is counted past.
+  claim every low: Number {
+    if @is_serial
+        and not (old @seen).has(number.identity)
+        and (old self).stands_at(low)
+        and number.identity.series == low.identity.series
+        and number.identity.count == low.identity.count + 1 {
+      @has_counted_past(number)
+    }
+  }
 
   (series, count) = (number.identity.series, number.identity.count)
   if @is_old(number) {
@@ -142,9 +228,17 @@ fn Sequence.count_on(edit self, series: Str, client: Text?) {
 
 // A number that its run has passed is old even if it's from before the wrapper.
 fn Sequence.is_old(self, number: Number) -> Bool {
-  @seen.has(number.identity)
-    or (@runs.get(number.identity.series) is some(run) and run.has_passed(number.identity.count))
+  @seen.has(number.identity) or @has_counted_past(number)
+}
+
+pub fn Sequence.has_counted_past(self, number: Number) -> Bool {
+  (@runs.get(number.identity.series) is some(run) and run.has_passed(number.identity.count))
     or @is_outdated(number)
+}
+
+spec fn Sequence.stands_at(self, number: Number) -> Bool {
+  @has_counted_past(number)
+    or @runs.get(number.identity.series)?.newest.identity.count == number.identity.count
 }
 
 // A family that has risen has also counted past its earlier years, apart from any that has a run of
@@ -165,7 +259,7 @@ fn Sequence.is_step(self, run: Run, number: Identity) -> Bool {
 }
 
 fn Sequence.is_next(self, last: Count, number: Identity) -> Bool {
-  @first_unseen_after(Identity { ..number, count: last }) == number.count
+  first_unseen(@seen, Identity { ..number, count: last }) == number.count
 }
 
 // Returns the family that this client last had a new number from.
@@ -190,18 +284,36 @@ pub fn Sequence.is_rising(self, question: Str) -> Bool {
   @steps >= 2 or (@jumps <= 1 and @jumps + @others <= 2)
 }
 
-// Returns none if the count can't go any higher.
-fn Sequence.first_unseen_after(self, last: Identity) -> Count? {
+// Returns the first count after `last` that hasn't been seen, or none if it can't go any higher.
+fn first_unseen(seen: Set<Identity>, last: Identity) -> Count? {
+  claim if result is some(count) {
+    count > last.count and not seen.has(Identity { ..last, count })
+  }
+
+  claim every next: Identity {
+    if next.series == last.series and next.count == last.count + 1 and not seen.has(next) {
+      result == next.count
+    }
+  }
+
   var next = copy last
   loop {
+    invariant next.series == last.series and next.count >= last.count
+    invariant next.count == last.count or seen.has(Identity { ..last, count: last.count + 1 })
+
     next.count = try next.count.checked_add(1)
-    if not @seen.has(next) { return next.count }
+    if not seen.has(next) { return next.count }
   }
 }
 
 // Returns none if the number jumps more often than it steps, and for a new client if each client
 // has a series of their own.
 pub fn Sequence.step(self, now: Situation) -> Step? {
+  // The next number is above all that its run has counted past.
+  claim every number: Number {
+    if result is some(step) and @has_counted_past(number) { step.is_clear_of(number) }
+  }
+
   if @jumps > @steps { return none }
   series = if @client_lead > 0 {
     try @client_series.get(try client_in(now, now.client_question()))
@@ -211,6 +323,5 @@ pub fn Sequence.step(self, now: Situation) -> Step? {
 
   last = @runs.get(series)?.newest else panic("each series has a run")
   if @is_outdated(last) { return none }
-  next = Serial { ..last.serial, count: try @first_unseen_after(last.identity) }
-  Step { last: last.serial.text(), next: next.text() }
+  Step { last, count: try first_unseen(@seen, last.identity) }
 }

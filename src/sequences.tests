@@ -4,7 +4,7 @@ fn next_in(past: [Text], current: Str, question: Str) -> Text? {
   sessions = past.map(text => session(text))
   now = session(current)
   found = examples.gather(sessions, now, question)
-  (try (try learn(found)).step(found.now)).next
+  (try (try learn(found)).step(found.now)).next()
 }
 
 // Each of `answers` is from a session of its own.

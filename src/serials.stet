@@ -42,15 +42,15 @@ pub fn Serial.identity(self) -> Identity {
 }
 
 // The series without its year, so that 2027-001 is of the same family as 2026-099.
-pub fn Identity.family(self) -> Text {
-  year = year_in(@series) else return @series
-  "{@series[..year.start]}*{@series[year.end..]}"
+pub fn family_of(series: Str) -> Text {
+  year = year_in(series) else return series
+  "{series[..year.start]}*{series[year.end..]}"
 }
 
-// The year that `family` leaves out.
-pub fn Identity.year(self) -> Int? {
-  digits = try year_in(@series)
-  @series[digits.start..digits.end].to_int()
+// The year that `family_of` leaves out.
+pub fn year_of(series: Str) -> Int? {
+  digits = try year_in(series)
+  series[digits.start..digits.end].to_int()
 }
 
 fn year_in(series: Str) -> Digits? {

@@ -18,13 +18,16 @@ expect identify("INV-0042") == identify("inv 42")
 expect identify("INV-0042") != identify("CN-0042")
 expect identify("2026-001") != identify("2027-001")
 
-fn family(text: Str) -> Text? { identify(text).map(number => number.family()) }
+fn family(text: Str) -> Text? { identify(text).map(number => family_of(number.series)) }
 
 expect family("INV 2026-099") == family("inv-2027/1")
 expect family("2026-099") != family(each("99", "CN 2026-099"))
-expect identify(each("INV 2026-099", "17/2026"))?.year() == 2026
-expect identify(each("2026", "INV-0042"))?.year() is none
 expect family("100.50") != family("250.50")
+
+fn year(text: Str) -> Int? { year_of((try identify(text)).series) }
+
+expect year(each("INV 2026-099", "17/2026")) == 2026
+expect year(each("2026", "INV-0042")) is none
 
 test "a serial is written as it was typed" (before: Text, count: u32, after_count: Text) {
   text = "{before}{count}{after_count}"
