@@ -74,3 +74,27 @@ pub fn Situation.questions(self) -> List<Text> {
 pub fn Situation.client_question(self) -> Text? {
   copy @questions().first_where(question => wording.asks_for_client(question))
 }
+
+// More sessions only add examples, after those that there were.
+pub proof fn earlier_examples_stay(
+  earlier: [Session],
+  before: Session,
+  later: [Session],
+  now: Session,
+  question: Str,
+) {
+  require earlier.is_prefix_of(later) and answers_to(before, question).is_empty()
+  require gather(earlier, before, question) returns _ and gather(later, now, question) returns _
+  claim gather(earlier, before, question).past.is_prefix_of(gather(later, now, question).past)
+
+  prove every n in 0..earlier.size + 1 {
+    gather.given(earlier, before, question).after(n).past
+      == gather.given(later, now, question).after(n).past
+  }
+
+  prove every n in earlier.size..later.size + 1 {
+    gather.given(later, now, question)
+      .after(earlier.size).past
+      .is_prefix_of(gather.given(later, now, question).after(n).past)
+  }
+}

@@ -1,7 +1,10 @@
 // Notices that a question's answers rise by one, and finds the next number.
+part proofs/sequences
+
 import unicode
 import ./dates
 import ./examples { Example, Examples, Situation }
+import ./history { Session }
 import ./serials { Count, Identity, Serial }
 import ./wording
 
@@ -78,6 +81,34 @@ pub fn learn(examples: Examples) -> Sequence? {
   if sequence.is_rising(examples.question) { sequence } else { none }
 }
 
+// Where a serial number is asked for, a sequence that's found in a history is still found after any
+// more sessions, whoever the client is. `before` and `now` are the sessions in progress.
+pub proof fn a_sequence_stays_found(
+  earlier: [Session],
+  before: Session,
+  later: [Session],
+  now: Session,
+  question: Str,
+) {
+  require wording.asks_for_serial(question) and earlier.is_prefix_of(later)
+  require examples.answers_to(before, question).is_empty()
+  claim if examples.gather(earlier, before, question) returns first
+      and examples.gather(later, now, question) returns second
+      and learn(first) returns some(_)
+      and learn(second) returns found {
+    found is not none
+  } by {
+    spec first = examples.gather(earlier, before, question)
+    spec second = examples.gather(later, now, question)
+    examples.earlier_examples_stay(earlier, before, later, now, question)
+    steps_are_kept(
+      question,
+      entries(first, first.now.client_question()),
+      entries(second, second.now.client_question()),
+    )
+  }
+}
+
 // Returns an entry for each past example.
 pub fn entries(examples: Examples, client_question: Text?) -> List<Entry> {
   examples.past.map(example => Entry {
@@ -132,13 +163,17 @@ pub fn follow(question: Str, answers: [Entry]) -> Sequence {
       }
     }
 
-    match entry.number {
-      some(number) => sequence.add(number, entry.client)
-      none => if not entry.is_blank { sequence.others += 1 }
-    }
+    sequence.take_in(entry)
   }
 
   sequence
+}
+
+fn Sequence.take_in(edit self, entry: Entry) {
+  match entry.number {
+    some(number) => @add(number, entry.client)
+    none => if not entry.is_blank { @others += 1 }
+  }
 }
 
 // A date isn't a serial, and nor is a number that she's only copying from an earlier answer.

@@ -1,0 +1,67 @@
+// The steps by which a sequence that's been found stays found.
+part of sequences
+
+// All that decides whether a number is a step. Who it was for plays no part.
+spec fn count_alike(a: Sequence, b: Sequence) -> Bool {
+  a.is_serial == b.is_serial
+    and a.steps == b.steps
+    and identical(a.seen, b.seen)
+    and identical(a.runs, b.runs)
+    and identical(a.risen, b.risen)
+    and identical(a.years, b.years)
+}
+
+// A claim can't call a method that edits, so this does it to a copy.
+fn with_entry(sequence: Sequence, entry: Entry) -> Sequence {
+  var next = copy sequence
+  next.take_in(entry)
+  next
+}
+
+proof fn stay_alike(a: Sequence, b: Sequence, first: Entry, second: Entry) {
+  require count_alike(a, b) and first.number == second.number
+  claim if with_entry(a, first) returns next_a and with_entry(b, second) returns next_b {
+    count_alike(next_a, next_b)
+  }
+}
+
+// Two lists that begin with the same numbers are followed alike for that long.
+proof fn alike_after(question: Str, a: [Entry], b: [Entry], n: Size) {
+  require n <= a.size <= b.size
+  require every at in 0..a.size { a[at].number == b[at].number }
+  require follow(question, a) returns _ and follow(question, b) returns _
+  decreases n
+  claim count_alike(
+    follow.given(question, a).after(n).sequence,
+    follow.given(question, b).after(n).sequence,
+  )
+
+  if n > 0 {
+    alike_after(question, a, b, n - 1)
+    stay_alike(
+      follow.given(question, a).after(n - 1).sequence,
+      follow.given(question, b).after(n - 1).sequence,
+      a[n - 1],
+      b[n - 1],
+    )
+  }
+}
+
+proof fn steps_only_grow(question: Str, answers: [Entry], n: Size) {
+  require n <= answers.size
+  require follow(question, answers) returns _
+  decreases answers.size - n
+  claim follow(question, answers).steps >= follow.given(question, answers).after(n).sequence.steps
+
+  if n < answers.size { steps_only_grow(question, answers, n + 1) }
+}
+
+proof fn steps_are_kept(question: Str, earlier: [Entry], later: [Entry]) {
+  require earlier.size <= later.size
+  require every at in 0..earlier.size { earlier[at].number == later[at].number }
+  require follow(question, earlier) returns _ and follow(question, later) returns _
+  claim follow(question, later).steps >= follow(question, earlier).steps
+
+  alike_after(question, earlier, later, earlier.size)
+  steps_only_grow(question, later, earlier.size)
+}
