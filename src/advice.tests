@@ -506,3 +506,25 @@ test "in any mix of clients and series, no one is offered a used or a passed num
     }
   }
 }
+
+// Any client's job: a cover, a job with some other figure in it, or one with none.
+type Work = cover(Small) | maps(Small) | logo
+
+test "three in a row at any prompt are never offered again, whatever follows" (
+  jobs: List<(Payer, Work)>,
+) {
+  var history = after_covers("")
+  for (payer, work) in jobs.first_items(20) {
+    text = match work {
+      :cover(issue) => "Issue {38 + issue} cover"
+      :maps(count) => "{count} maps"
+      :logo => "Logo"
+    }
+
+    history.add(:finished(session("Client={payer.name};Description={text}")))
+    for now in ["Client=Acme", "Client=Penguin", "Client=Newcomer", ""] {
+      advice = advise(history, session(now), "Description")
+      expect covers.all(cover => advice.best?.text != cover and not advice.completions.has(cover))
+    }
+  }
+}

@@ -8,12 +8,15 @@ import zone
 import ./child { Child }
 import ./journal { Damaged, Journal }
 import ./relay
+import ./conversation
+import ./watcher
 
 // Nothing has another way to the program than those that src/relay.stet has claims on.
 claim never uses Child.send except [relay.Relay.pass_keys, relay.Relay.take_input]
 claim never uses Net except [Child.flush, Net.read, Net.read_some]
 
-// Nor to the history.
+// Nor to the conversation or the history.
+claim never uses conversation.Conversation.answer except [watcher.Watcher.next]
 claim never uses Journal.add except [relay.run]
 
 claim never uses files except [

@@ -206,6 +206,13 @@ pub fn Watcher.next(edit self, now: MonotonicTime, mode: Mode, drawn: Hint) -> A
       }
   }
 
+  // The conversation is told of that answer and no other, so it never has a hidden one either.
+  claim if result is some(:submit(answer, _)) {
+    every Conversation.answer(_, text) returned _ { text == answer.text }
+  } else {
+    Conversation.answer never called
+  }
+
   // Ctrl-C abandons the session for good.
   claim if old @is_abandoned
       or (result is not none and (old @held).first()?.meaning is some(:interrupt)) {
@@ -221,9 +228,10 @@ pub fn Watcher.next(edit self, now: MonotonicTime, mode: Mode, drawn: Hint) -> A
       or (mode is :keys and has_text(prompt.draft, (old @screen).line()))
   }
 
-  // No other key does.
+  // No other key does. The answers so far are then forgotten, even if the program carries on.
   claim if @is_abandoned and not old @is_abandoned {
     (old @held).first()?.meaning is some(:interrupt | :end_of_input)
+      and @conversation == Conversation.new()
   }
 
   if edit @prompt is some(open) { open.notice(drawn, @held.size) }
