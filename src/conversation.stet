@@ -179,6 +179,7 @@ pub fn rejections_leave_no_trace(clean: Conversation, mistakes: [(Text, List<Tex
 
   var mixed = copy clean
   for (mistake, reply) in mistakes {
+    // Each refusal puts it back where it was.
     invariant identical(mixed, clean)
 
     mixed.answer(mistake)

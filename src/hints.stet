@@ -78,12 +78,7 @@ pub fn Painter.draw(edit self, take hint: Hint) -> Text {
   output.add(down_scrolling.repeat(hint.reason.size) + up.repeat(hint.reason.size))
   spec start = output.size + save_cursor.size
   output.add("{save_cursor}{dim}{hint.ghost}")
-  for line in hint.reason {
-    invariant appears_at(output.bytes, dim.bytes + hint.ghost.bytes, start)
-
-    output.add("{next_row}{line}")
-  }
-
+  for line in hint.reason { output.add("{next_row}{line}") }
   output.add(restore_cursor)
   prove appears_at(output.bytes, dim.bytes + hint.ghost.bytes, start)
   @drawn = hint

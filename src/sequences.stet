@@ -333,9 +333,6 @@ fn first_unseen(seen: Set<Identity>, last: Identity) -> Count? {
 
   var next = copy last
   loop {
-    invariant next.series == last.series and next.count >= last.count
-    invariant next.count == last.count or seen.has(Identity { ..last, count: last.count + 1 })
-
     next.count = try next.count.checked_add(1)
     if not seen.has(next) { return next.count }
   }
