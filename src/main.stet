@@ -6,9 +6,9 @@ import settings
 import system
 import zone
 import ./child { Child }
+import ./conversation
 import ./journal { Damaged, Journal }
 import ./relay
-import ./conversation
 import ./watcher
 
 // Nothing has another way to the program than those that src/relay.stet has claims on.

@@ -123,6 +123,9 @@ fn Relay.resize(edit self, program: Child, screen: terminal.Screen) {
 }
 
 fn Relay.pass_output(edit self, output: [u8]) -> Bool {
+  // The program's output may cover a hint, so none counts as drawn after it.
+  claim output.is_empty() or @painter.drawn == hints.Hint {}
+
   if output.is_empty() { return true }
   @watcher.hear(output, Clock.monotonic())
   show(concat([@painter.erase(), output]))
@@ -180,6 +183,7 @@ fn Relay.pass_keys(edit self, edit program: Child) -> Bool {
 
   // The watcher is told how the terminal is set at that moment, such as for a password.
   claim before Watcher.next(_, _, told, _) { last Child.mode(_) returned mode and told == mode }
+  claim before Watcher.hint(_, told) { last Child.mode(_) returned mode and told == mode }
 
   program.flush()
   loop {

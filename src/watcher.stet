@@ -147,6 +147,10 @@ pub fn Watcher.set_advice(edit self, take advice: Advice) {
 pub fn Watcher.hint(self, mode: Mode) -> Hint {
   claim if mode is :hidden_lines { result == Hint {} }
 
+  // What Tab would send is at least partly shown, and can't press Enter for her.
+  claim result.completion.is_empty() or not result.ghost.is_empty()
+  claim every byte in result.completion.bytes { byte != '\r' and byte != '\n' }
+
   prompt = @prompt else return Hint {}
   advice = prompt.advice else return Hint {}
   if prompt.draft.is_hidden(mode) { return Hint {} }
@@ -182,6 +186,19 @@ pub fn Watcher.next(edit self, now: MonotonicTime, mode: Mode, drawn: Hint) -> A
       and prompt.offered == prompt.line_with(drawn)
       and prompt.early_keys == 0
   }
+
+  // Every key that's waiting when a suggestion first appears stays early until it's dealt with.
+  claim if old @prompt is some(was) and @prompt is some(prompt) {
+    if not drawn.completion.is_empty() and was.offered != was.line_with(drawn) {
+      prompt.offered == was.line_with(drawn) and prompt.early_keys == @held.size
+    } else {
+      prompt.offered == was.offered
+        and prompt.early_keys >= was.early_keys - ((old @held).size - @held.size)
+    }
+  }
+
+  // The line remembers how the terminal was set for each key that's sent.
+  claim if result is some(:send(_)) and @prompt is some(prompt) { prompt.draft.modes.has(mode) }
 
   // Her keys are dealt with one at a time and in order, and only the wrapper's own are kept back.
   claim @held.items() == (old @held).items()[if result is none { 0 } else { 1 }..]
