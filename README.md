@@ -19,7 +19,7 @@ Enter two invoices with numbers in a row, and the third is mostly suggested:
 
 | Key | What it does |
 |-|-|
-| Tab or → | Types the dim suggestion for you. You can still change it, and Enter is yours to press |
+| Tab or → | Types the dim suggestion for you, once it has appeared. You can still change it, and Enter is yours to press |
 | Ctrl-T or F1 | Says why it was suggested, or why nothing was |
 | Enter | Sends just what's on the line, and never the dim text |
 | Anything else | Goes to the program. Typing the start of an earlier answer suggests the rest |
@@ -58,38 +58,79 @@ prompt, goes back to an earlier one or exits with 0, the refused answer is learn
 - the complaint comes after the first three lines of words, or is only in the next prompt (though
   "invalid", "try again" and the like count there too)
 - the reply also has words such as "warning", "anyway" or "adding", which make it a remark
+- the only word of complaint is one that you gave as an answer, such as "Error"
 - the complaint only comes after a later answer, and the program doesn't go back to the refused one.
 
 At a prompt for a list ("blank to finish"), asking again isn't a refusal, so those are missed there
 even if the question comes again.
 
+If the program asks for the correction in new words that aren't "try again" or the like, that's taken
+for another question. The refused answer is dropped if there was a complaint, but the right one isn't
+learned in its place.
+
 A number that was rejected, or entered in an abandoned session, may be in use. It can silence a
 suggestion, with the reason on request, and does nothing else.
 
 ## What's proved
-- The part that handles keys only asks to send your own key, or the suggestion that it's told is on
-  the screen when your key accepts it. No suggestion has a line break in it.
-- Where a rising sequence was found for this client, nothing is suggested that the history has as
-  used. Where none was, nothing is suggested that was set aside as another client's run. A number
-  that's recorded as entered is used from then on, and saving it is attempted before your Enter is
-  sent. Noticing a rising sequence, telling whose it is, and matching two spellings of a number are
-  only tested.
-- At a prompt that's taken to ask for a number or a reference, a sequence that has risen once counts
-  as rising whatever numbers are added. Adding one that it has as seen or counted past doesn't move
-  it. Reading the prompt, feeding in the history and keeping track of how far it has counted are
-  only tested.
+The proofs cover calls that return, and say where they stop.
+
+**What's sent**
+- The program is sent only your own keys, your terminal's answers to its queries, and a suggestion
+  when your key accepts it. No other code can write to it. No suggestion has a line break in it.
+- A suggestion is only sent if it's the hint that was last written to your terminal, and had been
+  drawn at that prompt before the wrapper took in your key. Some of it was then in dim text.
+- Only tested: reading what you type and splitting it into keys, that the dim text reads as the
+  suggestion does, and that your terminal shows what's written to it.
+
+**Used numbers**
+- At a prompt that's taken to ask for a number or a reference, two numbers in a row that are both new
+  make a sequence, whatever comes before or after. No client is then offered a used number, or one at
+  or below those two in that series. Nothing is completed there.
+- A sequence that's found there in the finished sessions is still found after any more. Adding a
+  number that it has as seen or counted past doesn't move it.
+- At any prompt, where a rising sequence was found for this client, nothing is suggested that the
+  history has as used. Where none was, nothing is suggested that was set aside as another client's run.
+- A number that's recorded is used from then on, and saving it is attempted before your Enter is sent.
+  Before each key, the history is read again, and the advice is replaced if it has changed or can't
+  be read.
+- Only tested: telling what a prompt asks for, reading a number from an answer and writing the next,
+  matching two spellings, and which number is next. So is all of noticing a sequence, keeping it and
+  telling whose it is at other prompts.
+
+**Rejected answers**
+- If the very same prompt follows an answer, and isn't for a list, or the next prompt says "try again"
+  or the like, the conversation is just as it was before that answer. So any number of those leave no
+  trace on what's learned.
+- An answer is kept if it's judged to be accepted, and one that's judged otherwise is never added.
 - A number that was entered but never learned can silence a suggestion, but can't change it into
   another.
-- An answer isn't kept if the very same prompt follows it, unless that prompt asks for a list. Other
-  ways of noticing a rejection are only tested.
-- Once Ctrl-C has been passed on, the session gives no answers to learn.
-- A line that's entered while the terminal hides lines isn't handed over to be saved.
+- Only tested: judging the other refusals, and how much is dropped when the program goes back.
+
+**Abandoned sessions**
+- A session is only saved if the program was seen to exit with 0.
+- It isn't saved once Ctrl-C has been passed on, or Ctrl-D, unless your keys or the screen showed text
+  on the line. No other key abandons it.
+- Only tested: knowing those keys by their bytes, following what's on the line, and stopping the
+  program on a signal or a closed window.
+
+**Passwords**
+- A line isn't saved or learned if the terminal hid lines at any of its keys, and nothing is
+  suggested while it does.
+- Where the program reads the keys itself, nothing is saved but what it showed on the line.
+- Only tested: reading the terminal's mode, and knowing a mask such as **** when it's shown.
+
+**The history**
+- Only src/journal.stet changes it. A record is synced before it counts as saved, and reading it
+  either fails or leaves no more than the last line unread.
+- Only tested: writing and reading each line, that nothing but a torn one is cut off, and all that
+  happens in a crash.
 
 ## What's only tested
-Everything else: which suggestion is best, reading prompts and answers from the screen, drawing,
-the loop that joins the parts, other ways to abandon a session, and masked passwords. The history is
-tested in simulations with kills, power cuts, a failing disk and several sessions at once. The
-scripts in test/ drive the built program on real terminals, with and without readline, and with
+The rest: which suggestion is best, reading prompts and answers from the screen, and drawing. Drawn
+tests compare conversations with and without refusals, follow several clients through reminders,
+slips and new years, and run the whole program on keys with Tab and on each way to end a session. The
+history is tested in simulations with kills, power cuts, a failing disk and several sessions at once.
+The scripts in test/ drive the built program on real terminals, with and without readline, and with
 twenty years of history, where a suggestion takes under 0.2 s.
 
 ## Where things are
@@ -101,3 +142,4 @@ twenty years of history, where a suggestion takes under 0.2 s.
 | history, journal | What's remembered, and its file |
 | advice, owners, sequences, rules, cues, methods, examples | What to suggest |
 | dates, serials | Reading and writing dates and numbers |
+| proofs/ | The longer steps of a proof |

@@ -80,6 +80,7 @@ test "a refusal is missed if the program moves on without a complaint that's kno
   expect kept("Fee: |ten;{said}Note: |Thanks") == "Fee=ten;Note=Thanks"
   expect kept("Fee: |ten;Sorry. Note: |Thanks") == "Fee=ten;Sorry. Note=Thanks"
   expect kept("Fee: |ten;Nope.") == "Fee=ten"
+  expect kept("Title: |Error;Fee: |ten;Error.;Note: |Hi") == "Title=Error;Fee=ten;Note=Hi"
   expect kept("Fee: |ten;Note: |Hi;Nope.;Fee: |90") == "Fee=ten;Note=Hi;Fee=90"
   expect kept("Fee: |ten;Note: |Hi;Bad fee.;Date: |1/1") == "Fee=ten;Date=1/1"
   expect kept("Item (blank to end): |???;Nope.;Item (blank to end): |")
@@ -193,3 +194,6 @@ test "a conversation with rejected answers is kept as it would be without them" 
   expect expected.count("=") == clean.size
   expect kept(mixed.join(";")) == expected
 }
+
+// README.md gives this limit.
+expect kept("Date: |31/02;Sorry.;Once more: |28/02") == "Once more=28/02"
