@@ -38,19 +38,17 @@ test "it needs a terminal" {
 const history = "/home/ida/.local/share/same-answers/history.jsonl"
 
 // Starts a program that asks for one number, and returns once its prompt has been up for a while.
-fn start_billing() -> HostProcess {
+fn start_billing(prompt: Str = "Number: ") -> HostProcess {
   Exec.terminal = exec.TerminalModes {}
-  Exec.register("billing", Script {
-    steps: [:stdout("Number: "), :read_until("\r"), :stdout("\r\n")],
-  })
+  Exec.register("billing", Script { steps: [:stdout(prompt), :read_until("\r"), :stdout("\r\n")] })
 
   wrapper = start_command("billing", has_terminal: true)
   _ = tasks.sleep(2s)
   wrapper
 }
 
-fn bill(keys: Str) -> HostProcess {
-  wrapper = start_billing()
+fn bill(keys: Str, prompt: Str = "Number: ") -> HostProcess {
+  wrapper = start_billing(prompt)
   wrapper.type_text(keys)
   _ = wrapper.wait_for_exit(1m)
   wrapper
@@ -257,5 +255,24 @@ fn learned() -> List<Text> {
   (read_file(history) else "").lines().filter_map(line => match json.decode_saved<Record>(line) {
     :finished(session) => session.answers.map(it => "{it.question}={it.text}").join(";")
     :entered(_) => none
+  })
+}
+
+// What's dim at that prompt, in a session that goes no further.
+fn offered_at(prompt: Str) -> Text {
+  wrapper = start_billing(prompt)
+  offer = ghost(wrapper)
+  wrapper.signal(:kill)
+  _ = wrapper.wait_for_exit(1m)
+  offer
+}
+
+test "a number that she took as the program's default isn't offered" {
+  with_tool(() => {
+    _ = bill("1041\r", "Number [1041]: ")
+    _ = bill("1042\r", "Number [1042]: ")
+    expect offered_at("Number [1043]: ") == "1043"
+    _ = bill("\r", "Number [1043]: ")
+    expect offered_at("Number [1044]: ") == ""
   })
 }
