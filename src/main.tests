@@ -276,3 +276,53 @@ test "a number that she took as the program's default isn't offered" {
     expect offered_at("Number [1044]: ") == ""
   })
 }
+
+// The ways in which a prompt shows the number that Enter alone will give.
+table Default  | before: Str          | after: Str {
+  square       | " ["                 | "]: "
+  round        | " ("                 | ") "
+  tight        | "["                  | "]>"
+  labeled      | " [default: "        | "]: "
+  assigned     | " (default="         | "): "
+  after_words  | " (press Enter for " | "): "
+  before_words | " ["                 | " if blank]: "
+}
+
+table Numbering | prefix: Str | first: Int {
+  short         | ""          | 7
+  long          | ""          | 1041
+  dashed        | "INV-00"    | 41
+  spaced        | "INV "      | 41
+  yearly        | "2027/"     | 1
+}
+
+// How an invoice gets its number.
+type Entry = typed | by_default
+
+type Entries = List<Entry> where it.size <= 4
+
+test "no number that the program has given out is offered, however it got it" (
+  entries: Entries,
+  default: Default,
+  numbering: Numbering,
+) {
+  with_tool(() => {
+    all: List<Entry> = [:typed, :typed] + entries
+    var issued = List<Text>()
+    for at, entry in all {
+      number = "{numbering.prefix}{numbering.first + at}"
+      prompt = "Number{default.before}{number}{default.after}"
+      offer = offered_at(prompt)
+      expect not issued.has(offer)
+      if at >= 2 and all[..at].all(it => it is :typed) { expect offer == number }
+
+      wrapper = match entry {
+        :typed => bill("{number}\r", prompt)
+        :by_default => bill("\r", prompt)
+      }
+
+      expect wrapper.exit_code() == 0
+      issued.push(number)
+    }
+  })
+}
