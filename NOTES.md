@@ -43,6 +43,8 @@
   the program shows as it's typed is an answer like any other. A line is masked if it isn't what she
   typed, and it begins with *, • or ●, or has no letter or digit but x.
 - Any visible answer with a number in it is saved as entered, even if it's rejected or abandoned.
+  After a blank answer, so is any number in the prompt, which may be its default. A default isn't
+  learned, so the next number is silenced until she types one.
 
 **What's suggested**
 - Earlier invoices of the session in progress count, until she presses Ctrl-C.

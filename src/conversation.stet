@@ -96,6 +96,9 @@ fn Conversation.goes_on_to(self, start: Size) -> Bool {
   questions[..first].any(higher => higher == refused or questions[start..].has(higher))
 }
 
+// The prompt that's being answered. After "try again", it's the one before that.
+pub fn Conversation.prompt(self) -> Text { @latest?.prompt else panic("a question is open") }
+
 pub fn Conversation.answer(edit self, text: Str) {
   edit latest = @latest else panic("an answer follows a question")
   latest.text = text

@@ -10,7 +10,6 @@ import ./hints { Painter }
 import ./history { Record, Session }
 import ./journal { Journal }
 import ./keys { Keyboard }
-import ./serials
 import ./watcher { Action, Watcher }
 
 const tick = 10ms
@@ -35,14 +34,14 @@ type Relay {
 // Relays until the program ends, or a signal or a closed terminal ends the wrapper.
 pub fn run(take program: Child, take journal: Journal, take zone: Zone) -> Outcome {
   // A session is only saved if the program exited with 0, and then it has just the watcher's
-  // answers. Nothing else is saved but a line that the watcher has just handed over.
+  // answers. Nothing else is saved but the numbers on a line that the watcher has just handed over.
   claim before Journal.add(_, record) {
     match record {
       :finished(session) => last Child.ending(_) returned :exited(0)
         and last Watcher.finish(_) returned some(answers)
         and session.answers == answers
-      :entered(answer) =>
-        last Watcher.next(_, _, _, _) returned some(:submit(given, _)) and answer == given
+      :entered(answer) => last Watcher.next(_, _, _, _) returned some(:submit(given, _))
+        and given.numbers().has(answer)
     }
   }
 
@@ -237,17 +236,17 @@ fn Relay.update_advice(edit self) {
 
 fn Relay.perform(edit self, action: Action, edit program: Child) {
   claim before Child.send(_, _) {
-    if action is :submit(answer, _) and serials.parse(answer.text) is not none {
-      Journal.add(_, Record.entered(answer)) called
+    if action is :submit(given, _) {
+      every number in given.numbers() { Journal.add(_, Record.entered(number)) called }
     }
   }
 
   match action {
     :keep => {}
     :send(bytes) => program.send(bytes)
-    :submit(answer, bytes) => {
+    :submit(given, bytes) => {
       // This comes first, so that no crash can leave a number on an invoice and not in the history.
-      if serials.parse(answer.text) is not none { @save(:entered(answer)) }
+      for number in given.numbers() { @save(:entered(number)) }
       program.send(bytes)
     }
   }

@@ -10,6 +10,7 @@ import ./draft { Draft, Mode }
 import ./hints { Hint }
 import ./keys { Key }
 import ./screen { Line, Screen }
+import ./serials
 import ./wording
 
 // A program that has printed a prompt is taken to be waiting once it's been quiet this long.
@@ -21,10 +22,22 @@ const redraw_time = 150ms
 // The longest wait for a prompt or an echo that may never come.
 const patience = 600ms
 
+// A line that she has entered, and the prompt as the program put it.
+pub data Submission { answer: Answer, prompt: Text }
+
+// Returns the numbers that the program may be about to use. A blank line takes its default.
+pub fn Submission.numbers(self) -> List<Answer> {
+  claim if serials.parse(@answer.text) is not none { result == [@answer] }
+
+  if serials.parse(@answer.text) is not none { return [@answer] }
+  if not @answer.text.is_empty() { return [] }
+  wording.numbers_in(@prompt).map(text => Answer { ..@answer, text })
+}
+
 pub type Action =
   | send(List<u8>)
-  | submit(Answer, List<u8>)  // This key hands the answer to the program.
-  | keep                      // The key was for the wrapper.
+  | submit(Submission, List<u8>)  // This key hands the answer to the program.
+  | keep                          // The key was for the wrapper.
 
 pub spec fn Action.bytes(self) -> [u8]? {
   match self {
@@ -213,19 +226,19 @@ pub fn Watcher.next(edit self, now: MonotonicTime, mode: Mode, drawn: Hint) -> A
   }
 
   // It's for the open question. Where the program could be masking it, it's only what's shown.
-  claim if result is some(:submit(answer, _)) {
+  claim if result is some(:submit(given, _)) {
     old @prompt is some(prompt)
-      and answer.question == prompt.question
+      and given.answer.question == prompt.question
       and not prompt.draft.modes.has(:hidden_lines)
       and if mode is :keys or prompt.draft.modes.has(:keys) {
         prompt.draft.shown((old @screen).line()) is some(shown)
-          and answer.text == unicode.trim(shown)
+          and given.answer.text == unicode.trim(shown)
       }
   }
 
   // The conversation is told of that answer and no other, so it never has a hidden one either.
-  claim if result is some(:submit(answer, _)) {
-    every Conversation.answer(_, text) returned _ { text == answer.text }
+  claim if result is some(:submit(given, _)) {
+    every Conversation.answer(_, text) returned _ { text == given.answer.text }
   } else {
     Conversation.answer never called
   }
@@ -327,7 +340,7 @@ fn Watcher.press(edit self, take key: Key, mode: Mode) -> Action {
     if answer is some(given) {
       @conversation.answer(given.text)
       @has_answers = true
-      return :submit(given, key.bytes)
+      return :submit(Submission { answer: given, prompt: @conversation.prompt() }, key.bytes)
     }
   }
 

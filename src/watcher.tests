@@ -38,8 +38,8 @@ fn Desk.wait(edit self, time: Duration) {
       some(:keep) => {}
       none => @now = @now + 10ms
       some(:send(bytes)) => @deliver(bytes)
-      some(:submit(answer, bytes)) => {
-        @submitted.push("{answer.question}={answer.text}")
+      some(:submit(given, bytes)) => {
+        @submitted.push("{given.answer.question}={given.answer.text}")
         @deliver(bytes)
       }
     }

@@ -138,6 +138,23 @@ fn without_defaults(prompt: Str) -> Text {
   if has_letters(kept) { kept } else { prompt }
 }
 
+// Returns each way to read a number out of a prompt, any of which may be its default. So
+// "[Enter for INV 43]" gives "43", "INV 43" and all that's in the brackets.
+pub fn numbers_in(prompt: Str) -> List<Text> {
+  var found = Set<Text>()
+  for piece in prompt.split_in(ascii_set("[]():=")) {
+    words = unicode.words(piece)
+    for at, word in words {
+      if serials.parse(word) is none { continue }
+      found.add(word)
+      if at > 0 { found.add("{words[at - 1]} {word}") }
+      found.add(words.join(" "))
+    }
+  }
+
+  found.keys()
+}
+
 // An answer in lower case, such as "invoice" at a menu, is likely to be in a prompt by chance.
 fn is_name(answer: Str) -> Bool {
   serials.is_distinctive(answer) and answer != unicode.lower(answer)

@@ -15,6 +15,10 @@ test "any prompt names a question" (prompt: Text, answers: List<Text>) {
   expect not question_in(prompt, answers).ends_with(":")
 }
 
+expect numbers_in("Invoice number [1043]: ") == ["1043"]
+expect numbers_in("Job (default: Issue 44 cover)") == ["44", "Issue 44", "Issue 44 cover"]
+expect numbers_in("Notes [optional]: ").is_empty()
+
 expect complains("ERROR: that isn't a date")
 expect complains("Can't find that client.")
 expect not complains("Terrors of the Deep, cover")
