@@ -326,3 +326,25 @@ test "no number that the program has given out is offered, however it got it" (
     }
   })
 }
+
+// The program is so slow to ask that her keys are sent before its prompt.
+fn bill_ahead(keys: Str, prompt: Str) -> HostProcess {
+  Exec.terminal = exec.TerminalModes {}
+  Exec.register("billing", Script {
+    steps: [:sleep(2s), :stdout(prompt), :read_until("\r"), :stdout("\r\n")],
+  })
+
+  wrapper = start_command("billing", has_terminal: true)
+  wrapper.type_text(keys)
+  _ = wrapper.wait_for_exit(1m)
+  wrapper
+}
+
+test "a short number isn't offered after it was typed ahead, or asked for in other words" {
+  is_ahead = each(true, false)
+  with_tool(() => {
+    for keys in ["41\r", "42\r"] { _ = bill(keys) }
+    _ = if is_ahead { bill_ahead("43\r", "Number: ") } else { bill("43\r", "Once more: ") }
+    expect offered_at("Number: ") == ""
+  })
+}

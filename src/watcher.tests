@@ -340,3 +340,14 @@ test "nor does one that comes with the letters that bring the suggestion up" {
   desk.type("B\t")
   expect desk.sent == "B" and desk.hint().ghost == "olt"
 }
+
+test "a number that's begun before the program's line editor starts is still read" {
+  var desk = Desk.new()
+  desk.type("10")
+  desk.wait(1s)
+  desk.mode = :keys
+  desk.print("Number: 10")
+  desk.type("43\r")
+  desk.wait(1s)
+  expect desk.submitted == ["=1043"]
+}
