@@ -66,8 +66,17 @@ const number_questions: List<Text> = [
   "Customer order number",
 ]
 
-// What she does in one session, when she's offered a number or not.
-type Habit = accept | skip_one | remind(u8) | abandon | mistype | type_words
+table Misreading | question: Str {
+  no_prompt_yet  | ""
+  other_output   | "Loading"
+  new_words      | "Once more"
+  short_name     | "Invoice number for BP"
+  run_together   | "Client: Fee: Invoice number"
+}
+
+// What she does in one session, when she's offered a number or not. With `misfile`, the wrapper
+// takes the prompt for some other question.
+type Habit = accept | skip_one | remind(u8) | abandon | mistype | type_words | misfile(Misreading)
 
 test "whatever she does, she's never offered a number that she has entered" (habits: List<Habit>) {
   question = each(number_questions)
@@ -82,7 +91,7 @@ test "whatever she does, she's never offered a number that she has entered" (hab
 
     highest = entered.max() else panic("it starts with two")
     number = match habit {
-      :accept | :abandon => offer else (highest + 1)
+      :accept | :abandon | :misfile(_) => offer else (highest + 1)
       :skip_one => highest + 2
       :remind(which) => entered[Int(which) % entered.size]
       :mistype => highest + 500
@@ -93,8 +102,15 @@ test "whatever she does, she's never offered a number that she has entered" (hab
     }
 
     entered.push(number)
-    history.add(:entered(Answer { question, text: "{number}" }))
-    if habit is not :abandon { history.add(:finished(session("{question}={number}"))) }
+    answer = Answer {
+      question: if habit is :misfile(other) { other.question } else { question },
+      text: "{number}",
+    }
+
+    history.add(:entered(answer))
+    if habit is not :abandon {
+      history.add(:finished(Session { ..session(""), answers: [answer] }))
+    }
   }
 }
 

@@ -297,7 +297,7 @@ table Numbering | prefix: Str | first: Int {
 }
 
 // How an invoice gets its number.
-type Entry = typed | by_default
+type Entry = typed | by_default | typed_ahead | in_other_words
 
 type Entries = List<Entry> where it.size <= 4
 
@@ -319,6 +319,8 @@ test "no number that the program has given out is offered, however it got it" (
       wrapper = match entry {
         :typed => bill("{number}\r", prompt)
         :by_default => bill("\r", prompt)
+        :typed_ahead => bill_ahead("{number}\r", prompt)
+        :in_other_words => bill("{number}\r", "Once more: ")
       }
 
       expect wrapper.exit_code() == 0
