@@ -68,8 +68,10 @@
 - "No. of" and "# of" ask for a quantity too, but "Number of the invoice" doesn't. "Menu number" and
   "Client ID" are a choice and a code. A prompt that names an invoice, an order, a reference or the
   like, as "Customer order number" does, is neither. src/wording.stet has the words.
-- A number of 3 characters or more is used once it's entered at any question, and a shorter one only
-  at its own. So a fee of 1043 silences invoice 1043. Numbers used without the wrapper are unknown.
+- A number of 3 characters or more is used once it's entered at any question, so a fee of 1043
+  silences invoice 1043. A shorter one is used at its own question, and wherever the one before it had
+  been used, unless it was given as a quantity, a menu choice or a fee. Numbers used without the
+  wrapper are unknown.
 - An old date, or an old answer to a question that asks for a number, is only repeated once she has
   repeated it herself, and is never completed.
 - 03/04/2027 is read day first, unless her latest telling date had the month first.

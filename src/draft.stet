@@ -45,7 +45,12 @@ pub fn Draft.may_be_empty(self, line: Line, mode: Mode) -> Bool {
 
 // Returns the answer as the screen has it, or none if the line is no longer this prompt's.
 pub fn Draft.shown(self, line: Line) -> Text? {
-  (try line.before.strip_prefix(@start)) + line.after
+  shown = (try line.before.strip_prefix(@start)) + line.after
+
+  // Keys that came before the program's line editor are echoed twice, with its prompt in between.
+  typed = @typed else return shown
+  is_retyped = @modes.first() is some(:lines) and not typed.is_empty() and shown.ends_with(typed)
+  if is_retyped { typed } else { shown }
 }
 
 pub fn Draft.is_echoed(self, line: Line) -> Bool { @typed is not none and @shown(line) == @typed }

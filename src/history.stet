@@ -4,6 +4,7 @@ import json { Json }
 import time { Date }
 import ./conversation { Answer }
 import ./serials { Identity }
+import ./wording
 
 // The accepted answers of a session that finished.
 pub data Session { day: Date, answers: List<Answer> }
@@ -14,11 +15,12 @@ pub type Record =
 
 pub Record is Json { is_saved = true }
 
-// A short number is used up only at its own question. A longer one has no `question`, and is used
-// up everywhere, since the program may ask for it in several ways.
-data Use { number: Identity, question: Text? }
-
-pub type History { pub readonly sessions: List<Session> = [], numbers: Set<Use> = Set() }
+// `numbers` has the questions at which each is used up. A long one has none in their place, and is
+// used up everywhere, since the program may ask for it in several ways.
+pub type History {
+  pub readonly sessions: List<Session> = [],
+  numbers: Map<Identity, Set<Text?>> = Map(),
+}
 
 pub fn History.new() -> History { History {} }
 
@@ -37,26 +39,57 @@ pub fn History.add(edit self, take record: Record) {
   }
 
   // No number is ever freed again.
-  claim every use in old @numbers { @numbers.has(use) }
+  claim every number: Identity, question: Text? {
+    if (old self).has_use(number, question) { @has_use(number, question) }
+  }
 
   match take record {
     :entered(answer) => @use_up(answer)
     :finished(session) => {
-      for answer in session.answers { @use_up(answer) }
+      for done, answer in session.answers {
+        invariant every number: Identity, question: Text? {
+          if (old self).has_use(number, question) { @has_use(number, question) }
+        }
+
+        invariant every earlier in session.answers[..done] {
+          serials.identify(earlier.text) is none or @is_used(earlier.question, earlier.text)
+        }
+
+        @use_up(answer)
+      }
+
       @sessions.push(session)
     }
   }
 }
 
 fn History.use_up(edit self, answer: Answer) {
+  claim serials.identify(answer.text) is none or @is_used(answer.question, answer.text)
+  claim every number: Identity, question: Text? {
+    if (old self).has_use(number, question) { @has_use(number, question) }
+  }
+
   number = serials.identify(answer.text) else return
   question: Text? = if serials.is_distinctive(answer.text) { none } else { answer.question }
-  @numbers.add(Use { number, question })
+  var questions = Set.of([question])
+
+  // The prompt may have been missed or reworded, so it's also used up wherever it would be next.
+  if number.count > 0
+      and not wording.asks_for_recurring(answer.question)
+      and @numbers.get(Identity { ..number, count: number.count - 1 }) is some(before) {
+    questions.add_all(before)
+  }
+
+  @numbers.get_or_insert(number, Set()).add_all(questions)
+}
+
+fn History.has_use(self, number: Identity, question: Text?) -> Bool {
+  @numbers.get(number) is some(questions) and questions.has(question)
 }
 
 pub fn History.is_used(self, question: Str, text: Str) -> Bool {
   number = serials.identify(text) else return false
-  @numbers.has(Use { number, question: none }) or @numbers.has(Use { number, question })
+  @has_use(number, none) or @has_use(number, question)
 }
 
 test "a number is used up in any spelling, and a short one only at its own question" {
@@ -67,4 +100,14 @@ test "a number is used up in any spelling, and a short one only at its own quest
   expect not history.is_used("Number", each("INV-0043", "3", "Acme"))
   expect history.is_used("Menu", "3")
   expect history.sessions.is_empty()
+}
+
+test "a short number is also used up where it would be next, unless it's a choice or a quantity" {
+  var history = History.new()
+  history.add(:entered(Answer { question: "Number", text: "2" }))
+  history.add(:entered(Answer { question: each("Choice", "Number of copies"), text: "3" }))
+  history.add(:entered(Answer { question: "Hours", text: "4" }))
+  expect not history.is_used("Number", each("3", "4"))
+  history.add(:entered(Answer { question: "Once more", text: "3" }))
+  expect history.is_used("Number", "3")
 }

@@ -101,6 +101,11 @@ pub fn asks_for_serial(question: Str) -> Bool {
   asks_for_number(question) and (not may_recur or says_any(question, document_phrases))
 }
 
+// Whether it plainly asks for a quantity, a menu choice or a fee.
+pub fn asks_for_recurring(question: Str) -> Bool {
+  says_any(question, quantity_phrases + recurring_phrases) and not asks_for_serial(question)
+}
+
 // Whether she said no to a question such as "Is this correct?".
 pub fn declines(question: Str, answer: Str) -> Bool {
   is_no = spaced_words(answer) is " n " | " no "
