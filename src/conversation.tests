@@ -197,3 +197,7 @@ test "a conversation with rejected answers is kept as it would be without them" 
 
 // README.md gives this limit.
 expect kept("Date: |31/02;Sorry.;Once more: |28/02") == "Once more=28/02"
+
+test "a form is dropped if Enter alone means no" {
+  expect kept("Client: |Acme;Is this correct? [y/N] |") is none
+}

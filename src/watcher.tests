@@ -351,3 +351,14 @@ test "a number that's begun before the program's line editor starts is still rea
   desk.wait(1s)
   expect desk.submitted == ["=1043"]
 }
+
+test "a form is dropped if she says no with a single key" {
+  var desk = Desk.new()
+  desk.print("Address: ")
+  desk.type("9 Wrong Way\r")
+  desk.mode = :keys
+  desk.print("Is this correct? (y/n) ")
+  desk.type("n")
+  desk.print("\n")
+  expect desk.learned() is none
+}
