@@ -362,3 +362,40 @@ test "a form is dropped if she says no with a single key" {
   desk.print("\n")
   expect desk.learned() is none
 }
+
+// The ways to answer a program that asks whether to go ahead.
+table Reply    | choices: Str    | keys: Str    | is_yes: Bool {
+  yes          | "(y/n)"         | "y\r"        | true
+  no           | "(y/n)"         | "No\r"       | false
+  changed_mind | "[y/N]"         | "n\u{7f}y\r" | true
+  key_yes      | "[y/N]"         | "y"          | true
+  key_no       | "[Y/n]"         | "n"          | false
+  key_capital  | "(y/n)"         | "N"          | false
+  enter_yes    | "[Y/n]"         | "\r"         | true
+  enter_no     | "[y/N]"         | "\r"         | false
+  enter_words  | "(yes/NO)"      | "\r"         | false
+  shown_yes    | "(y/n) [y]"     | "\r"         | true
+  shown_no     | "(yes/no) [no]" | "\r"         | false
+  said_no      | "(default: n)"  | "\r"         | false
+  no_choice    | "Press Enter:"  | "\r"         | true
+}
+
+test "just the forms that she agrees to are learned" (replies: Few<(Reply, Bool)>) {
+  var desk = Desk.new(), expected = List<Text>()
+  for at, (reply, reads_keys) in replies {
+    desk.print("Client: ")
+    desk.type("Press {at}\r")
+    is_one_key = not reply.keys.ends_with("\r")
+    desk.mode = if reads_keys or is_one_key { :keys } else { :lines }
+    desk.print("Is this correct? {reply.choices} ")
+    desk.type(reply.keys)
+    desk.mode = :lines
+    if is_one_key { desk.print("\n") }
+    if reply.is_yes { expected.push("Press {at}") }
+  }
+
+  desk.print("Client: ")
+  desk.type("\r")
+  answers = desk.watcher.finish() else panic("it didn't end on a refusal")
+  expect answers.filter(it => it.question == "Client").map(it => it.text) == expected + [""]
+}
