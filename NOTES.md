@@ -36,6 +36,8 @@
 - If the program complains and goes back to an earlier question, all since that question is dropped.
   So is a form that it says was canceled, or that she answers "Is this correct?" to with no. Going on
   as it did in an earlier invoice of the session isn't going back.
+- A single key n counts as no. So does Enter alone where yes and no are offered, unless yes is shown as
+  the default.
 - Ctrl-D also abandons a session if the line may be empty. That's after an editing key such as Ctrl-W,
   or another Ctrl-D, unless the program does its own editing and shows some text there.
 - A session that ends on a refusal isn't learned. The wrapper says so for any session that isn't.

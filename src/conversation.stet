@@ -12,8 +12,18 @@ pub const reply_lines = 3
 // What the program said between one answer and its next wait for input.
 pub data Speech { reply: List<Text> = [], prompt: Text = "" }
 
-// `text` is none until she answers, and stays so if the answer couldn't be seen.
-data Exchange { question: Text, prompt: Text, text: Text? = none }
+// `text` is none until she answers, and stays so if the answer couldn't be seen. `pressed_no` is
+// for a program that takes a single key, which is never learned.
+data Exchange { question: Text, prompt: Text, text: Text? = none, pressed_no: Bool = false }
+
+fn Exchange.declines(self) -> Bool {
+  is_no = match @text {
+    some(text) => wording.is_no(text) or (text.is_empty() and wording.may_default_to_no(@prompt))
+    none => @pressed_no
+  }
+
+  is_no and wording.asks_to_confirm(@question)
+}
 
 type Verdict =
   | accepted
@@ -36,7 +46,10 @@ pub fn Conversation.hear(edit self, speech: Speech) -> Text {
 
   // Then, or after "try again", the conversation is just as it was before she answered.
   claim if old @latest is some(latest) and (old self).asks_to_correct(latest, speech.prompt) {
-    identical(self, Conversation { ..old self, latest: Exchange { ..latest, text: none } })
+    identical(self, Conversation {
+      ..old self,
+      latest: Exchange { ..latest, text: none, pressed_no: false },
+    })
   }
 
   // An answer that's judged to be accepted is kept under its question. Any other adds nothing.
@@ -104,6 +117,14 @@ pub fn Conversation.answer(edit self, text: Str) {
   latest.text = text
 }
 
+// `keys` is what she has pressed at the open question, if the program may act on it with no Enter.
+pub fn Conversation.note_keys(edit self, keys: Str) {
+  claim @accepted == old @accepted and @latest?.text == (old @latest)?.text
+
+  edit latest = @latest else panic("keys follow a question")
+  latest.pressed_no = wording.is_no(keys)
+}
+
 // Returns the session's answers, or none if the program's last words were a refusal.
 pub fn Conversation.finish(take self, last_words: Speech) -> List<Answer>? {
   // Only the last answer can join the others, so an earlier one that was rejected stays out.
@@ -141,7 +162,6 @@ fn Conversation.is_repeat(self, prompt: Str) -> Bool {
 fn Conversation.verdict(self, speech: Speech, is_repeat: Bool) -> Verdict {
   latest = @latest else return :accepted
   reply = speech.reply.first_items(reply_lines).map(line => @without_answers(line))
-  is_declined = latest.text is some(text) and wording.declines(latest.question, text)
   has_complaint = reply.any(line => wording.complains(line))
   is_remark = (reply + [speech.prompt]).any(line => wording.carries_on(line))
     and not reply.any(line => wording.asks_again(line))
@@ -153,7 +173,7 @@ fn Conversation.verdict(self, speech: Speech, is_repeat: Bool) -> Verdict {
 
   if is_repeat {
     if is_next_item { :accepted } else { :rejected }
-  } else if is_declined or reply.any(line => wording.cancels(line)) {
+  } else if latest.declines() or reply.any(line => wording.cancels(line)) {
     :withdrawn
   } else if has_complaint and not is_remark {
     :rejected
@@ -178,7 +198,7 @@ pub fn rejections_leave_no_trace(clean: Conversation, mistakes: [(Text, List<Tex
   claim result
 
   open = clean.latest else return true
-  if open.text is not none or wording.asks_for_list(open.prompt) { return true }
+  if open.text is not none or open.pressed_no or wording.asks_for_list(open.prompt) { return true }
 
   var mixed = copy clean
   for (mistake, reply) in mistakes {

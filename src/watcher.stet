@@ -329,6 +329,8 @@ fn Watcher.press(edit self, take key: Key, mode: Mode) -> Action {
   gives_up = key.meaning is :interrupt
     or (key.meaning is :end_of_input and prompt.draft.may_be_empty(@screen.line(), mode))
   prompt.draft.press(key.meaning, mode)
+  may_be_answer = prompt.draft.is_read_by_key() and key.meaning is not :enter
+  @conversation.note_keys(if may_be_answer { prompt.draft.typed else "" } else { "" })
   if gives_up {
     @is_abandoned = true
     @conversation = Conversation.new()

@@ -66,10 +66,10 @@ const document_phrases: List<Text> = [
 ]
 
 // Returns the words in lower case, with one space before and after each.
-fn spaced_words(text: Str) -> Text {
-  lower = unicode.lower(text)
-  words = unicode.split_where(lower, c => not is_word_char(c)).filter(word => not word.is_empty())
-  " {words.join(" ")} "
+fn spaced_words(text: Str) -> Text { " {words_in(unicode.lower(text)).join(" ")} " }
+
+fn words_in(text: Str) -> List<Str> {
+  unicode.split_where(text, c => not is_word_char(c)).filter(word => not word.is_empty())
 }
 
 fn is_word_char(c: Char) -> Bool { unicode.is_letter(c) or c.is_digit() }
@@ -106,11 +106,24 @@ pub fn asks_for_recurring(question: Str) -> Bool {
   says_any(question, quantity_phrases + recurring_phrases) and not asks_for_serial(question)
 }
 
-// Whether she said no to a question such as "Is this correct?".
-pub fn declines(question: Str, answer: Str) -> Bool {
-  is_no = spaced_words(answer) is " n " | " no "
-  is_no
-    and (says_any(question, confirm_phrases) or spaced_words(question) is " print " | " print y n ")
+// Whether it's a question such as "Is this correct?".
+pub fn asks_to_confirm(question: Str) -> Bool {
+  says_any(question, confirm_phrases) or spaced_words(question) is " print " | " print y n "
+}
+
+pub fn is_no(answer: Str) -> Bool { spaced_words(answer) is " n " | " no " }
+
+// Whether Enter alone may mean no, as it does at [y/N], or at (y/n) for all that can be told.
+pub fn may_default_to_no(prompt: Str) -> Bool {
+  words = words_in(prompt)
+  last = words.last() else return false
+  is_bracketed = prompt.trim_chars(ascii_set(" :?>")).bytes.last() is some(']' | ')')
+  if is_bracketed and spaced_words(last) is " y " | " yes " { return false }
+  if words.any(it => it is "Y" | "Yes" | "YES") and words.any(it => it is "n" | "no") {
+    return false
+  }
+
+  says_any(prompt, ["y n", "yes no", "y or n", "yes or no"]) or (is_bracketed and is_no(last))
 }
 
 pub fn has_letters(text: Str) -> Bool { text.char_list().any(c => unicode.is_letter(c)) }

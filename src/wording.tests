@@ -19,6 +19,9 @@ expect numbers_in("Invoice number [1043]: ") == ["1043"]
 expect numbers_in("Job (default: Issue 44 cover)") == ["44", "Issue 44", "Issue 44 cover"]
 expect numbers_in("Notes [optional]: ").is_empty()
 
+expect may_default_to_no(each("Print? [y/N] ", "Correct (Y/N)? ", "Proceed [no]: "))
+expect not may_default_to_no(each("Print? [Y/n] ", "Confirm invoice no: ", "Correct? ", ""))
+
 expect complains("ERROR: that isn't a date")
 expect complains("Can't find that client.")
 expect not complains("Terrors of the Deep, cover")
