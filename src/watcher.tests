@@ -399,3 +399,11 @@ test "just the forms that she agrees to are learned" (replies: Few<(Reply, Bool)
   answers = desk.watcher.finish() else panic("it didn't end on a refusal")
   expect answers.filter(it => it.question == "Client").map(it => it.text) == expected + [""]
 }
+
+test "a password that's typed in invisible text is neither kept nor suggested" {
+  var desk = Desk { ..Desk.new(), advice: suggesting("hunter2") }
+  desk.print("Password: \u{1b}[8m")
+  expect desk.hint() == Hint {}
+  desk.type("hunter2\r")
+  expect desk.sent == "hunter2\r" and desk.submitted.is_empty()
+}
