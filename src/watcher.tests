@@ -407,3 +407,40 @@ test "a password that's typed in invisible text is neither kept nor suggested" {
   desk.type("hunter2\r")
   expect desk.sent == "hunter2\r" and desk.submitted.is_empty()
 }
+
+// A change of style, and whether text is invisible after it. With none, that stays as it was.
+table Styling | codes: Str   | hides: Bool? {
+  conceal     | "8"          | true
+  with_others | "1;08;32"    | true
+  after_color | "38;5;0;8"   | true
+  after_reset | "0;8"        | true
+  show        | "28"         | false
+  reset       | ""           | false
+  reset_after | "8;0"        | false
+  bold        | "1"          | none
+  gray        | "38;5;8"     | none
+  black       | "48;2;0;8;0" | none
+  with_colons | "38:5:8"     | none
+}
+
+test "a line is kept and suggested just when its text can be seen" (
+  stylings: Few<Styling>,
+  cut: u8,
+  mode: Mode,
+) {
+  var desk = Desk { ..Desk.new(), mode, advice: suggesting("Acme") }
+  var prompt = "Code: ", is_invisible = false
+  for styling in stylings {
+    prompt.add("\u{1b}[{styling.codes}m")
+    is_invisible = styling.hides else is_invisible
+  }
+
+  at = Int(cut) % prompt.size
+  desk.print(prompt[..at])
+  desk.print(prompt[at..])
+  is_seen = not is_invisible and mode is not :hidden_lines
+  expect desk.hint().ghost == if is_seen { "Acme" } else { "" }
+  desk.type("4321\r")
+  expect desk.learned() == if is_seen { "Code=4321" } else { "" }
+  expect desk.submitted.is_empty() == not is_seen
+}
