@@ -41,7 +41,7 @@
 - Ctrl-D also abandons a session if the line may be empty. That's after an editing key such as Ctrl-W,
   or another Ctrl-D, unless the program does its own editing and shows some text there.
 - A session that ends on a refusal isn't learned. The wrapper says so for any session that isn't.
-- An answer that's hidden or masked, or is a single key with no Enter, isn't learned. A secret that
+- An answer that's hidden, masked or in invisible text, or is a single key with no Enter, isn't learned. A secret that
   the program shows as it's typed is an answer like any other. A line is masked if it isn't what she
   typed, and it begins with *, • or ●, or has no letter or digit but x.
 - Any visible answer with a number in it is saved as entered, even if it's rejected or abandoned.

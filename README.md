@@ -137,7 +137,7 @@ twenty years of history, where a suggestion takes under 0.2 s.
 | In src/ | What it has |
 |-|-|
 | main, relay, child | The command, the event loop and the pseudo-terminal |
-| watcher, keys, screen, draft, hints | Who said what on the terminal, and the dim text |
+| watcher, keys, screen, ink, draft, hints | Who said what on the terminal, and the dim text |
 | conversation, wording | Which answers the program accepted, and the English that tells |
 | history, journal | What's remembered, and its file |
 | advice, owners, sequences, rules, cues, methods, examples | What to suggest |

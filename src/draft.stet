@@ -14,12 +14,15 @@ pub type Mode =
 // pressed in, with the first key's first.
 pub type Draft {
   start: Text,
+  pub readonly is_invisible: Bool,
   pub readonly typed: Text? = "",
   pub readonly modes: List<Mode> = [],
   pub readonly key_count: Int = 0,
 }
 
-pub fn Draft.new(line: Line) -> Draft { Draft { start: line.before } }
+pub fn Draft.new(line: Line) -> Draft {
+  Draft { start: line.before, is_invisible: line.is_invisible }
+}
 
 pub fn Draft.press(edit self, meaning: Meaning, mode: Mode) {
   claim @modes.has(mode) and every earlier in old @modes { @modes.has(earlier) }
@@ -62,7 +65,7 @@ pub fn Draft.is_known(self, line: Line, mode: Mode) -> Bool {
 
 // Returns none for an answer that's hidden, or masked as ****.
 pub fn Draft.answer(self, line: Line, mode: Mode) -> Text? {
-  claim if mode is :hidden_lines or @modes.has(:hidden_lines) { result is none }
+  claim if mode is :hidden_lines or @modes.has(:hidden_lines) or @is_invisible { result is none }
 
   // A program that reads keys may hide or mask them, so then nothing is taken but what it shows.
   claim if result is some(text) and (mode is :keys or @modes.has(:keys)) {
@@ -86,7 +89,7 @@ fn is_mask(shown: Str) -> Bool {
 }
 
 pub fn Draft.is_hidden(self, mode: Mode) -> Bool {
-  mode is :hidden_lines or @modes.has(:hidden_lines)
+  mode is :hidden_lines or @modes.has(:hidden_lines) or @is_invisible
 }
 
 // Whether the program is reading her keys itself, and so may move on without an Enter.

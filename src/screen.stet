@@ -2,6 +2,7 @@
 import unicode
 import extra/tui
 import ./conversation { Speech, reply_lines }
+import ./ink { Ink }
 import ./wording
 
 // Enough for the longest line that a terminal takes, in a narrow window.
@@ -13,13 +14,20 @@ const searched_lines = 100
 const hide_cursor = "\u{1b}[?25l"
 
 // The line that the cursor is on, which may have wrapped over several rows. `room` is how many
-// columns can be drawn at the cursor without wrapping.
-pub data Line { before: Text = "", after: Text = "", first_row: Int = 0, room: Int = 0 }
+// columns can be drawn at the cursor without wrapping. `is_invisible` is about what comes next.
+pub data Line {
+  before: Text = "",
+  after: Text = "",
+  first_row: Int = 0,
+  room: Int = 0,
+  is_invisible: Bool = false,
+}
 
 // - `reply` has the first lines since her last answer, and one to spare for a question of its own.
 // - `answer_row` is where that answer began, until the program has ended its line.
 pub type Screen {
   pane: tui.Pane,
+  ink: Ink = Ink.new(),
   reply: List<Text> = [],
   answer_row: Int? = none,
   lines_read: Int = 0,
@@ -39,6 +47,7 @@ pub fn Screen.size(self) -> (Int, Int) { (@pane.columns, @pane.rows) }
 // Lines are read as they end, since the program may clear the screen before it asks again.
 pub fn Screen.push(edit self, output: [u8]) {
   bytes = output.replace(hide_cursor, "")  // A pane only tells where a visible cursor is.
+  @ink.push(bytes)
   @line_feeds += bytes.count(byte => byte == '\n')
   var rest = bytes[..]
   while @reply.size <= reply_lines
@@ -81,7 +90,13 @@ pub fn Screen.line(self) -> Line {
 
   var after: Text = text[left.size..]
   for number in cursor_row + 1..=last_row { after.add(@row(number)) }
-  Line { before, after: after.trim_end(), first_row, room: @pane.columns - column - 1 }
+  Line {
+    before,
+    after: after.trim_end(),
+    first_row,
+    room: @pane.columns - column - 1,
+    is_invisible: @ink.is_invisible,
+  }
 }
 
 // The text ends in LF unless the row wraps.

@@ -158,7 +158,7 @@ pub fn Watcher.set_advice(edit self, take advice: Advice) {
 
 // Returns what should be on the screen now, besides the program's output.
 pub fn Watcher.hint(self, mode: Mode) -> Hint {
-  claim if mode is :hidden_lines { result == Hint {} }
+  claim if mode is :hidden_lines or @prompt?.draft.is_invisible == true { result == Hint {} }
 
   // What Tab would send is at least partly shown, and can't press Enter for her.
   claim result.completion.is_empty() or not result.ghost.is_empty()
@@ -230,6 +230,7 @@ pub fn Watcher.next(edit self, now: MonotonicTime, mode: Mode, drawn: Hint) -> A
     old @prompt is some(prompt)
       and given.answer.question == prompt.question
       and not prompt.draft.modes.has(:hidden_lines)
+      and not prompt.draft.is_invisible
       and if mode is :keys or prompt.draft.modes.has(:keys) {
         prompt.draft.shown((old @screen).line()) is some(shown)
           and given.answer.text == unicode.trim(shown)
