@@ -201,3 +201,8 @@ expect kept("Date: |31/02;Sorry.;Once more: |28/02") == "Once more=28/02"
 test "a form is dropped if Enter alone means no" {
   expect kept("Client: |Acme;Is this correct? [y/N] |") is none
 }
+
+test "the lines of an address aren't one question that's asked again" {
+  expect kept("Address (line 1): |1 High St;Address (line 2): |Leeds")
+    == "Address (line 1)=1 High St;Address (line 2)=Leeds"
+}
