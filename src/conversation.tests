@@ -206,3 +206,34 @@ test "the lines of an address aren't one question that's asked again" {
   expect kept("Address (line 1): |1 High St;Address (line 2): |Leeds")
     == "Address (line 1)=1 High St;Address (line 2)=Leeds"
 }
+
+table Counter | before: Str    | after: Str {
+  plain       | " line "       | ""
+  line        | " (line "      | ")"
+  line_of     | " (Line "      | " of 4)"
+  item        | " (item #"     | ")"
+  row         | " (table row " | "/4)"
+}
+
+// What else a prompt may show, which changes each time that it's asked.
+table Extra | before: Str   | after: Str {
+  default   | " [Item "     | "]"
+  last      | " (last was " | ")"
+  attempt   | " (attempt "  | " of 9)"
+}
+
+test "numbered prompts each keep their own answer, and none that was refused" (
+  refusals: Few<Bool>,
+  counter: Counter,
+  extra: Extra,
+) {
+  var said = List<Text>(), expected = List<Text>()
+  for at, is_refused in refusals {
+    question = "Text{counter.before}{at + 1}{counter.after}"
+    if is_refused { said.push("{question}{extra.before}1{extra.after}: |wrong") }
+    said.push("{question}{extra.before}2{extra.after}: |right {at}")
+    expected.push("{question}=right {at}")
+  }
+
+  expect kept(said.join(";")) == expected.join(";")
+}
