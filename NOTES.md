@@ -30,6 +30,7 @@
 **What's learned**
 - There's one history for all wrapped programs, so that starting one in another way can't hide its
   used numbers. A question is known by its prompt, less any [default], figure or name that she typed.
+  A count of lines, items or rows, as in "Address (line 2)", is part of the question.
 - An answer is rejected if its question comes again at once, unless the prompt asks for a list
   ("blank to finish"). It's also rejected if the first three lines of the reply complain, unless they
   go on to add a new client. src/wording.stet has the words.

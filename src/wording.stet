@@ -43,6 +43,7 @@ const list_phrases: List<Text> = [
   "to finish", "to end", "to stop", "when done", "when finished", "if done", "no more",
 ]
 
+const line_words: List<Text> = ["line", "item", "row"]
 const client_phrases: List<Text> = ["client", "customer", "company", "bill to", "recipient"]
 const number_phrases: List<Text> = ["number", "no", "nr", "num", "ref", "reference", "id"]
 const quantity_phrases: List<Text> = ["number of", "no of", "nr of", "num of"]
@@ -140,20 +141,28 @@ pub fn question_in(prompt: Str, answers: [Text]) -> Text {
   words.join(" ").trim_chars(ascii_set(" :?>"))
 }
 
-// Drops what's in square brackets, and what's in parentheses if it has a digit.
+// Drops what's in square brackets, and what's in parentheses if it has a digit and doesn't count
+// lines.
 fn without_defaults(prompt: Str) -> Text {
   var kept = "", rest = prompt
   while rest.find_in(ascii_set("[(")) is some(start) {
     is_square = rest[start] == '['
     size = rest[start..].find(if is_square { ']' } else { ')' }) else break
     end = start + size + 1
-    is_default = is_square or rest[start..end].bytes.any(b => b.is_digit())
+    inside = rest[start..end]
+    is_default = is_square or (inside.bytes.any(b => b.is_digit()) and not counts_lines(inside))
     kept.add(rest[..if is_default { start } else { end }])
     rest = rest[end..]
   }
 
   kept.add(rest)
   if has_letters(kept) { kept } else { prompt }
+}
+
+// As "(line 2 of 3)" does, which tells one question from the next.
+fn counts_lines(text: Str) -> Bool {
+  words = spaced_words(text)
+  line_words.any(word => words.cut_text(" {word} ").1?.bytes.first() is some('0'..='9'))
 }
 
 // Returns each way to read a number out of a prompt, any of which may be its default. So
