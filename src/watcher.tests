@@ -444,3 +444,15 @@ test "a line is kept and suggested just when its text can be seen" (
   expect desk.learned() == if is_seen { "Code=4321" } else { "" }
   expect desk.submitted.is_empty() == not is_seen
 }
+
+test "a menu that offers to duplicate an invoice isn't a complaint" {
+  var desk = Desk.new()
+  menu = "1) New invoice\n2) Duplicate an invoice\n3) Quit\nChoice: "
+  desk.print(menu)
+  desk.type("1\r")
+  desk.print("Client: ")
+  desk.type("Acme\r")
+  desk.print("Printed.\n{menu}")
+  desk.type("3\r")
+  expect desk.learned() == "Choice=1;Client=Acme;Choice=3"
+}
