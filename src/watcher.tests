@@ -456,3 +456,30 @@ test "a menu that offers to duplicate an invoice isn't a complaint" {
   desk.type("3\r")
   expect desk.learned() == "Choice=1;Client=Acme;Choice=3"
 }
+
+table MenuLine | text: Str {
+  title        | "Ida's billing"
+  blank        | ""
+  new          | "1) New invoice"
+  duplicate    | "2) Duplicate an invoice"
+  canceled     | "3) List cancelled invoices"
+  bad_debts    | "[B]ad debts, [Q]uit"
+  advice       | "Fees must be in euros."
+}
+
+test "what's learned doesn't depend on the menu, and a real complaint still counts" (
+  lines: Few<MenuLine>,
+  title_size: Few<Bool>,
+  is_refused: Bool,
+) {
+  var desk = Desk.new()
+  menu = lines.map(line => "{line.text}\n").join("")
+  desk.print("{"Welcome\n".repeat(title_size.size)}{menu}Choice: ")
+  desk.type("1\r")
+  desk.print("Fee: ")
+  desk.type("90\r")
+  desk.print("{if is_refused { "Sorry, no." } else { "Printed." }}\n{menu}Choice: ")
+  desk.type("q\r")
+  desk.print(menu)
+  expect desk.learned() == if is_refused { "Choice=q" } else { "Choice=1;Fee=90;Choice=q" }
+}
