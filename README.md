@@ -59,6 +59,7 @@ prompt, goes back to an earlier one or exits with 0, the refused answer is learn
   "invalid", "try again" and the like count there too)
 - the reply also has words such as "warning", "anyway" or "adding", which make it a remark
 - the only word of complaint is one that you gave as an answer, such as "Error"
+- the complaint is, word for word, a line that the program showed before your first key
 - the complaint only comes after a later answer, and the program doesn't go back to the refused one.
 
 At a prompt for a list ("blank to finish"), asking again isn't a refusal, so those are missed there

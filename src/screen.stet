@@ -24,11 +24,15 @@ pub data Line {
 }
 
 // - `reply` has the first lines since her last answer, and one to spare for a question of its own.
+// - `opening` has the lines from before her first key, such as a menu. They're no reply to
+//   anything.
 // - `answer_row` is where that answer began, until the program has ended its line.
 pub type Screen {
   pane: tui.Pane,
   ink: Ink = Ink.new(),
   reply: List<Text> = [],
+  opening: Set<Text> = Set(),
+  is_opening: Bool = true,
   answer_row: Int? = none,
   lines_read: Int = 0,
   pub readonly line_feeds: Int = 0,
@@ -50,7 +54,7 @@ pub fn Screen.push(edit self, output: [u8]) {
   @ink.push(bytes)
   @line_feeds += bytes.count(byte => byte == '\n')
   var rest = bytes[..]
-  while @reply.size <= reply_lines
+  while (@is_opening or @reply.size <= reply_lines)
       and @lines_read < searched_lines
       and rest.find('\n') is some(end) {
     @emulate(rest[..end])
@@ -70,6 +74,8 @@ fn Screen.emulate(edit self, bytes: [u8]) { _ = @pane.push(bytes) }
 
 // What comes after the present line will be the program's reply.
 pub fn Screen.await_reply(edit self) {
+  if @is_opening { @opening = Set.of(@reply) }
+  @is_opening = false
   @reply.clear()
   @lines_read = 0
   @answer_row = @line().first_row
@@ -113,20 +119,24 @@ pub fn Screen.speech(self) -> Speech {
   line = @line()
   if @answer_row == line.first_row { return Speech {} }
   if wording.has_letters(line.before) or @reply.is_empty() {
-    return Speech { reply: @reply, prompt: line.before.trim() }
+    return Speech { reply: @news(), prompt: line.before.trim() }
   }
 
   prompt = @text_above(line.first_row)
-  Speech { reply: @reply.filter(text => text != prompt or not ends_like_question(text)), prompt }
+  Speech { reply: @news().filter(text => text != prompt or not ends_like_question(text)), prompt }
 }
 
 // Returns the program's last words, once it has ended.
 pub fn Screen.last_words(self) -> Speech {
   line = @line()
   Speech {
-    reply: @reply,
+    reply: @news(),
     prompt: if @answer_row == line.first_row { "" } else { line.before.trim() },
   }
+}
+
+fn Screen.news(self) -> List<Text> {
+  if @is_opening { [] } else { @reply.filter(text => not @opening.has(text)) }
 }
 
 fn Screen.text_above(self, row: Int) -> Text {
