@@ -237,3 +237,8 @@ test "numbered prompts each keep their own answer, and none that was refused" (
 
   expect kept(said.join(";")) == expected.join(";")
 }
+
+test "turning down a second invoice leaves the first, even if a new question follows" {
+  expect kept("Client: |Acme;Correct? |y;Another? |y;Client: |Bolt;Correct? |n;Start over? |n")
+    == "Client=Acme;Correct=y;Start over=n"
+}
