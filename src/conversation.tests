@@ -242,3 +242,24 @@ test "turning down a second invoice leaves the first, even if a new question fol
   expect kept("Client: |Acme;Correct? |y;Another? |y;Client: |Bolt;Correct? |n;Start over? |n")
     == "Client=Acme;Correct=y;Start over=n"
 }
+
+// What the program asks after a form that's turned down, before it starts on the next.
+table Aftermath | said: Str {
+  nothing       | ""
+  canceled      | "Cancelled.;"
+  start_over    | "Start over? |y;"
+  reason        | "Nothing saved.;Why not? |typo;"
+}
+
+test "each form that's confirmed is kept, and no other" (forms: Few<Bool>, aftermath: Aftermath) {
+  var said = "", expected = List<Text>()
+  for at, is_confirmed in forms + [true] {
+    said.add(
+      "Client: |Press {at};Correct? |{if is_confirmed { "y;" } else { "n;{aftermath.said}" }}"
+    )
+    if is_confirmed { expected.push("Client=Press {at}") }
+  }
+
+  answers = kept(said) else panic("the last form is confirmed")
+  expect answers.split(';').filter(it => it.starts_with("Client=")).join(";") == expected.join(";")
+}
