@@ -83,7 +83,7 @@ pub fn Conversation.hear(edit self, speech: Speech) -> Text {
     :rejected => if not is_repeat and form_start is some(start) and not @goes_on_to(start) {
       @accepted.truncate(start)
     }
-    :withdrawn => @accepted.truncate(form_start else 0)
+    :withdrawn => @accepted.truncate(max(form_start else 0, @confirmed_size()))
   }
 
   @latest = Exchange { question, prompt }
@@ -107,6 +107,17 @@ fn Conversation.goes_on_to(self, start: Size) -> Bool {
 
   first = questions.find(questions[start]) else panic("it's among them")
   questions[..first].any(higher => higher == refused or questions[start..].has(higher))
+}
+
+// How many answers belong to earlier forms, which she agreed to at the question that she has now
+// declined. It's only a new form if it has asked something again.
+fn Conversation.confirmed_size(self) -> Size {
+  latest = @latest else panic("a refusal follows a question")
+  if not latest.declines() { return 0 }
+  questions = @accepted.map(answer => answer.question)
+  agreed = questions.find_last_where(it => it == latest.question) else return 0
+  is_new_form = questions[agreed + 1..].any(it => questions[..agreed].has(it))
+  if is_new_form { agreed + 1 } else { 0 }
 }
 
 // The prompt that's being answered. After "try again", it's the one before that.

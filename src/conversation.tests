@@ -263,3 +263,8 @@ test "each form that's confirmed is kept, and no other" (forms: Few<Bool>, after
   answers = kept(said) else panic("the last form is confirmed")
   expect answers.split(';').filter(it => it.starts_with("Client=")).join(";") == expected.join(";")
 }
+
+test "a part that she agreed to goes with the rest of a form that she turns down" {
+  expect kept("Client: |Acme;Item: |Map;Correct? |y;Fee: |90;Correct? |n;Client: |Bolt")
+    == "Client=Bolt"
+}
