@@ -350,3 +350,13 @@ test "a short number isn't offered after it was typed ahead, or asked for in oth
     expect offered_at("Number: ") == ""
   })
 }
+
+test "a signal isn't reported as trouble with the history" {
+  with_tool(() => {
+    _ = bill("1041\r")
+    wrapper = start_billing()
+    wrapper.signal(:term)
+    _ = wrapper.wait_for_exit(1m)
+    expect not wrapper.terminal_output().contains("the history may lack")
+  })
+}
