@@ -244,6 +244,7 @@ test "only the accepted answers of sessions that finish are learned" (fates: Fat
       expect wrapper.wait_for_exit(1m) is not none
       if fate is :finish | :exit_with(0) { expected.push("Fee={100 + at};Note=") }
       expect learned() == expected
+      expect not wrapper.terminal_output().contains("history")  // The disk is sound.
 
       // The number may be in use all the same.
       expect read_file(history) is some(saved) and saved.contains("\"{100 + at}\"")
