@@ -21,7 +21,8 @@ const recheck_interval = 1s
 pub data Outcome { ending: Ending, is_discarded: Bool, trouble: Text? }
 
 // A problem with the history is kept in `trouble` until the end, since stopping halfway through an
-// invoice would be worse.
+// invoice would be worse. The journal is used in `as_cleanup`, so that a signal isn't such a
+// problem.
 type Relay {
   journal: Journal,
   watcher: Watcher,
@@ -217,7 +218,7 @@ fn Relay.update_advice(edit self) {
 
   (question, answers) = @watcher.question() else return
   has_changed = @trouble is none
-    and (@journal.refresh() catch e {
+    and (as_cleanup(() => @journal.refresh()) catch e {
       @trouble = "{e}"
       true
     })
@@ -253,7 +254,7 @@ fn Relay.perform(edit self, action: Action, edit program: Child) {
 }
 
 fn Relay.save(edit self, take record: Record) {
-  @journal.add(record) catch e { @trouble = "{e}" }
+  as_cleanup(() => @journal.add(record)) catch e { @trouble = "{e}" }
 }
 
 fn Relay.today(self) -> time.Date { @zone.to_local(Clock.now()).date }
