@@ -544,3 +544,8 @@ test "three in a row at any prompt are never offered again, whatever follows" (
     }
   }
 }
+
+test "last month's due date isn't offered, though its style is unknown" {
+  history = history_of(["2026-11-07;Client=Acme;Due=7th December 2026"])
+  expect offered(history, "Client=Acme", "Due", each("", "7")) is none
+}
