@@ -549,3 +549,27 @@ test "last month's due date isn't offered, though its style is unknown" {
   history = history_of(["2026-11-07;Client=Acme;Due=7th December 2026"])
   expect offered(history, "Client=Acme", "Due", each("", "7")) is none
 }
+
+table Spelling | pattern: Str {
+  ordinal      | "%-dth %B %Y"
+  wordy        | "%A, the %-dth of %B"
+  american     | "%b. %-dth, %Y"
+  short_year   | "%-d %b %y"
+  joined       | "%d%b%Y"
+  no_year      | "%-d %B"
+  mixed_zeros  | "%-d/%m/%Y"
+  month_first  | "%m-%-d-%y"
+  year_first   | "%Y.%-m.%-d"
+}
+
+test "a date from long ago is neither offered nor completed, however it's written" (
+  days_back: u8,
+  spelling: Spelling,
+  is_lower: Bool,
+) {
+  date = session("2025-06-01").day.plus_days(-Int(days_back)) else panic("it's in 2024 or 2025")
+  written = dates.write(date, spelling.pattern)
+  history = history_of(["Client=Acme;Due={if is_lower { written.lower_ascii() } else { written }}"])
+  advice = advise(history, session("Client=Acme"), "Due")
+  expect advice.best is none and advice.completions.is_empty()
+}
