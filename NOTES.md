@@ -78,7 +78,8 @@
   been used, unless it was given as a quantity, a menu choice or a fee. Numbers used without the
   wrapper are unknown.
 - An old date, or an old answer to a question that asks for a number, is only repeated once she has
-  repeated it herself, and is never completed.
+  repeated it herself, and is never completed. A date in a style that src/dates.stet can't write, such
+  as "7th December", is held back like that, but no other date is worked out from it.
 - 03/04/2027 is read day first, unless her latest telling date had the month first.
 
 **The terminal**

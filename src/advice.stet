@@ -105,17 +105,17 @@ fn usual_advice(ordinary: Ordinary, order: dates.Order) -> Advice {
   best = rules.predict(examples, order)
   Advice {
     best: if best is some(it) and ordinary.withholds(it.text) { none } else { best },
-    completions: completions(examples, order).filter(text => not ordinary.withholds(text)),
+    completions: completions(examples).filter(text => not ordinary.withholds(text)),
     why_nothing: "nothing has predicted this answer well",
   }
 }
 
 // Returns the earlier answers, newest first. An old date or number would only be a trap.
-fn completions(examples: Examples, order: dates.Order) -> List<Text> {
+fn completions(examples: Examples) -> List<Text> {
   if wording.asks_for_number(examples.question) { return [] }
   var texts = Set<Text>()
   for example in reverse examples.past { texts.add(example.text) }
-  texts.keys().filter(text => dates.parse(text, order) is none)
+  texts.keys().filter(text => not dates.is_date(text))
 }
 
 // Goes by the latest date that gives it away.

@@ -29,6 +29,18 @@ const clear_styles: List<Text> = [
 // to be the year's first invoice.
 const month_styles: List<Text> = ["%B %Y", "%b %Y"]
 
+const month_names: List<Text> = [
+  "january", "february", "march", "april", "may", "june", "july", "august", "september", "october",
+  "november", "december",
+]
+
+const day_names: List<Text> = [
+  "monday", "tuesday", "wednesday", "thursday", "friday", "saturday", "sunday",
+]
+
+const small_words: List<Text> = ["nd", "th", "the", "of"]
+const not_in_words = ascii_set("0123456789 ,./-")
+
 fn numeric_styles(first: Str, second: Str) -> List<Text> {
   var styles = List<Text>()
   for mark in ["/", ".", "-"] {
@@ -69,6 +81,31 @@ fn parse_in(text: Str, styles: [Text]) -> Written? {
   }
 
   none
+}
+
+// Whether it's a date, even in a style that can't be written back, such as "7th dec" or 7/01/2027.
+pub fn is_date(text: Str) -> Bool {
+  if not text.bytes.any(b => b.is_digit()) { return false }
+  plain = text.lower_ascii().replace("1st", "1").replace("3rd", "3")  // Unlike in "12 May St"
+  words = plain.split_in(not_in_words).filter(word => not word.is_empty())
+  if words.is_empty() { return is_numeric_date(text) }
+  words.any(word => abbreviates(word, month_names))
+    and words.all(
+      word => abbreviates(word, month_names)
+        or abbreviates(word, day_names)
+        or small_words.has(word)
+    )
+}
+
+fn abbreviates(word: Str, names: [Text]) -> Bool {
+  word.size >= 3 and names.any(name => name.starts_with(word))
+}
+
+fn is_numeric_date(text: Str) -> Bool {
+  [some(a), some(b), some(c)] =
+    text.split_in(ascii_set("/.-")).map(it => it.to_int()) else return false
+  if a >= 1000 { return a <= 9999 and 1 <= b <= 12 and 1 <= c <= 31 }
+  1 <= min(a, b) <= 12 and max(a, b) <= 31 and (c < 100 or 1000 <= c <= 9999)
 }
 
 // Returns the order that this text gives away, if it can be read in only one, or if just one makes

@@ -16,6 +16,9 @@ test "numbers and impossible days aren't dates" {
     is none
 }
 
+expect is_date(each("March 2027", "1st Sept", "Mon 7 jan", "7/01/2027"))
+expect not is_date(each("May", "12 May St", "4 maps", "40-47-84", "450.00", "2027-001", ""))
+
 expect order_of("25/04/2027", day("2027-01-07")) == :day_first
 expect order_of("04/25/2027", day("2027-01-07")) == :month_first
 expect order_of("04/05/2027", day("2027-01-07")) is none
@@ -26,6 +29,7 @@ test "a date reads back in every style" (offset: u16, order: Order) {
   for style in clear_styles
       + if order is :day_first { day_first_styles } else { month_first_styles } {
     expect parse(write(date, style), order)?.date == date
+    expect is_date(write(date, style))
   }
 }
 

@@ -45,7 +45,7 @@ pub fn Method.apply(self, precedent: Example, now: Situation, order: dates.Order
     :repeat => Guess {
       text: precedent.text,
       how: "the same as",
-      is_plausible: dates.parse(precedent.text, order) is none,
+      is_plausible: not dates.is_date(precedent.text),
     }
   }
 }
