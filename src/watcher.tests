@@ -483,3 +483,15 @@ test "what's learned doesn't depend on the menu, and a real complaint still coun
   desk.print(menu)
   expect desk.learned() == if is_refused { "Choice=q" } else { "Choice=1;Fee=90;Choice=q" }
 }
+
+// The terminal's own editing can't move the cursor back up, so erased text stays on the row above.
+test "a word that's erased across the edge of the window isn't learned" {
+  var desk = Desk { ..Desk.new(), echoes: false }
+  street = "1 High Street, Little Snoring, near Fakenham, "
+  desk.print("Address: ")
+  desk.type("{street}Suffolk\u{17}Norfolk")
+  desk.print("{street}Suffolk{"\u{8} \u{8}".repeat(7)}Norfolk")
+  desk.type("\r")
+  desk.wait(1s)
+  expect desk.submitted.all(it => it == "Address={street}Norfolk")
+}
