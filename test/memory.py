@@ -2,6 +2,7 @@
 """What's saved from real conversations on real terminals."""
 import json
 import os
+import random
 import signal
 
 from harness import BILLING, Window, run_tests
@@ -38,6 +39,22 @@ def test_editing_with_the_arrows():
     window.type("Ame Books\x01\x1b[Cc\r")
     assert window.wait() == 0
     assert sessions() == [[("Client", "Acme Books")]], sessions()
+
+
+def test_what_is_learned_is_what_the_kernel_gave_the_program():
+    draw = random.Random(1)
+    keys = ["a", "Bc", "7", "_", "é", "ß", " ", " ", ",", "-", "wide word", "\x7f", "\x17", "\x17"]
+    lines = 60
+    ask = f'stty iutf8; for n in $(seq {lines}); do IFS= read -r -p "Line $n: " l; echo "$l" >> got; done'
+    window = Window("bash", "-c", ask, columns=16)
+    for n in range(1, lines + 1):
+        window.expect(f"Line {n}: ")
+        window.type("".join(draw.choices(keys, k=12)) + "\r")
+    assert window.wait() == 0
+    got = open("got", encoding="utf-8").read().splitlines()
+    [learned] = sessions()
+    wrong = [(text, line) for (_, text), line in zip(learned, got) if text != line.strip()]
+    assert len(learned) == lines and not wrong, (len(learned), wrong)
 
 
 def test_an_abandoned_session_is_not_learned():
