@@ -41,7 +41,7 @@
 - A single key n counts as no. So does Enter alone where yes and no are offered, unless yes is shown as
   the default. A no never drops an earlier form that she agreed to there with Enter. After a single
   key or a cancellation, those can go too, unless the program returns to the start of the last one.
-- Ctrl-D also abandons a session if the line may be empty. That's after an editing key such as Ctrl-W,
+- Ctrl-D also abandons a session if the line may be empty. That's after an editing key such as Ctrl-H,
   or another Ctrl-D, unless the program does its own editing and shows some text there.
 - A session that ends on a refusal isn't learned. The wrapper says so for any session that isn't.
 - An answer that's hidden, masked or in invisible text, or is a single key with no Enter, isn't learned. A secret that

@@ -33,9 +33,24 @@ pub fn Draft.press(edit self, meaning: Meaning, mode: Mode) {
   match meaning {
     :text(text) => typed.add(text)
     :erase => _ = typed.pop()
+    :erase_word if mode is not :keys => erase_word(edit typed)
     :erase_line => typed.clear()
     :enter => {}
     else => @typed = none
+  }
+}
+
+// This is what Linux does. The screen can't tell, since its echo never goes back up a wrapped line.
+fn erase_word(edit typed: Text) {
+  var has_begun = false
+  while typed.pop() is some(c) {
+    is_in_word = c is 'a'..='z' | 'A'..='Z' | '0'..='9' | '_' or Int(c) > 127
+    if has_begun and not is_in_word {
+      typed.push_char(c)
+      return
+    }
+
+    has_begun = is_in_word
   }
 }
 

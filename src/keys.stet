@@ -7,6 +7,7 @@ pub type Meaning =
   | text(Text)
   | enter
   | erase
+  | erase_word
   | erase_line
   | accept        // Tab or the right arrow
   | explain       // Ctrl-T or F1
@@ -56,6 +57,7 @@ fn key_for(event: tui.Event, bytes: [u8]) -> Key {
     :key(:char(c), :plain) => :text("{c}")
     :key(:tab | :right, :plain) => :accept
     :key(:char('t'), :ctrl) | :key(:function(1), :plain) => :explain
+    :key(:char('w'), :ctrl) => :erase_word
     :key(:char('u'), :ctrl) => :erase_line
     :key(:char('d'), :ctrl) => :end_of_input
     :key(:char('z'), :ctrl) => :suspend
