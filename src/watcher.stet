@@ -28,6 +28,7 @@ pub data Submission { answer: Answer, prompt: Text }
 // Returns the numbers that the program may be about to use. A blank line takes its default.
 pub fn Submission.numbers(self) -> List<Answer> {
   claim if serials.parse(@answer.text) is not none { result == [@answer] }
+  claim @answer.text.is_empty() or every number in result { number == @answer }
 
   if serials.parse(@answer.text) is not none { return [@answer] }
   if not @answer.text.is_empty() { return [] }
