@@ -1,15 +1,31 @@
 # Notes
 
 ## Open questions
+- **Should a default that she takes with Enter be learned?** It isn't, since "[1-3]" and "[optional]"
+  look the same. So a number taken that way only silences the next, and after Enter at
+  "Client [Bolt]:" she can be offered the address of whoever was the default last time.
+- **Should keys that are typed ahead wait for longer than 0.6 s?** They don't, so that a program with
+  no prompt still gets them. Past that, the answer isn't learned, a slow refusal of the one before it
+  can be missed, and a password is echoed and so may be saved.
+- **Which figure is the count?** It's the last one that isn't 20xx. So 041/27, 042/27 isn't noticed,
+  27-2000 brings up 28-2000, and the months 2026-11, 2026-12 bring up 2026-13.
+- **Should words that only look like a refusal drop an answer?** They do, to keep rule 3. So "Payment
+  must be made in 30 days" drops the answer before it, and no at "Print it now?" drops the invoice. A
+  prompt such as "Is anything incorrect?" is taken for "try again", so its n can be offered as a fee.
+  The other way round, leaving halfway by "q to quit" counts as finishing if the program exits with 0.
+- **Is a number used once Tab has typed it?** Not until Enter. So two windows can both have 1043 on
+  their lines, and the second isn't warned.
 - **Does an earlier year's series "start wherever I start it"?** It's taken not to. After 2027-001 and
   2027-002, a reminder for 2026-090 from before the wrapper brought up 2026-091, which had gone out.
   Now the run has counted past it. A reminder with any other unknown text, such as OLD-77, still
-  looks like a new series, so OLD-78 can be offered until that client's next invoice.
+  looks like a new series, so OLD-78 can be offered until that client's next invoice. So does a year
+  of two digits: 26-090 after 27-002 brings up 26-091.
 - **Should a Tab that's typed ahead accept the next suggestion?** It did, unseen, which broke rule 1.
   Now it's dropped, and the suggestion stays up. So a Tab and an Enter that both come before the
   suggestion is drawn send a blank answer.
 - **Is "Client reference" a reference or a client code?** It's taken as a reference, so two in a row
   make a sequence for good, as that can't cause a duplicate. "Client ID" and "Client number" are codes.
+  "House number" and "Phone number" aren't, so houses 11 and 12 make a sequence too.
 - **Should a numbered job of just two answers stay learned?** At a prompt that doesn't ask for a
   number, "Issue 41", "Issue 42" and three reminders look just like a fee or a quantity that came round
   again. So that run is forgotten, and its answers can be offered. A third in a row makes it last.
@@ -44,12 +60,12 @@
 - Ctrl-D also abandons a session if the line may be empty. That's after an editing key such as Ctrl-H,
   or another Ctrl-D, unless the program does its own editing and shows some text there.
 - A session that ends on a refusal isn't learned. The wrapper says so for any session that isn't.
-- An answer that's hidden, masked or in invisible text, or is a single key with no Enter, isn't learned. A secret that
-  the program shows as it's typed is an answer like any other. A line is masked if it isn't what she
-  typed, and it begins with *, • or ●, or has no letter or digit but x.
+- An answer that's hidden, masked or in invisible text, or is a single key with no Enter, isn't
+  learned. A secret that the program shows as it's typed is an answer like any other, even in black on
+  black. A line is masked if it isn't what she typed, and it begins with *, • or ●, or has no letter
+  or digit but x.
 - Any visible answer with a number in it is saved as entered, even if it's rejected or abandoned.
-  After a blank answer, so is any number in the prompt, which may be its default. A default isn't
-  learned, so the next number is silenced until she types one.
+  After a blank answer, so is any number in the prompt, which may be its default.
 
 **What's suggested**
 - Earlier invoices of the session in progress count, until she presses Ctrl-C.
@@ -87,6 +103,7 @@
 - After she moves the cursor within a line, nothing more is suggested for it.
 - With no suggestion, Tab and → go to the program. Ctrl-T and F1 only do at a hidden prompt.
 - A suggestion that's too long for the row is cut short with …, and Tab types all of it.
+- The reason is drawn on the rows below the prompt, and wipes out anything that the program had there.
 - Ctrl-Z suspends the wrapper, and the program goes on waiting.
 - A history that can't be read stops the wrapper from starting. If it fails during a session,
   suggestions stop, the invoice can be finished, and there's a warning at the end.

@@ -69,8 +69,16 @@ If the program asks for the correction in new words that aren't "try again" or t
 for another question. The refused answer is dropped if there was a complaint, but the right one isn't
 learned in its place.
 
-A number that was rejected, or entered in an abandoned session, may be in use. It can silence a
-suggestion, with the reason on request, and does nothing else.
+A refusal can also be missed if the program takes over 0.6 s to give it, and you've typed on meanwhile.
+
+A number that was rejected, entered in an abandoned session or taken as a default with Enter may be in
+use. It can silence a suggestion, with the reason on request, and does nothing else.
+
+## Which lines can't be read
+The wrapper may not know what you entered, **and so may offer that number again,** when:
+- the program fills the line in for you to edit, or moves on without an Enter
+- it edits the line itself, and prints something else while you're typing
+- the line has wrapped, and you erase past the edge with an erase key that you've set to Ctrl-H.
 
 ## What's proved
 The proofs cover calls that return, and say where they stop.
@@ -84,19 +92,21 @@ The proofs cover calls that return, and say where they stop.
   suggestion does, and that your terminal shows what's written to it.
 
 **Used numbers**
-- At a prompt that's taken to ask for a number or a reference, two numbers in a row that are both new
-  make a sequence, whatever comes before or after. No client is then offered a used number, or one at
-  or below those two in that series. Nothing is completed there.
+- At a prompt that's taken to ask for a number or a reference, two learned numbers in a row that are
+  both new make a sequence, whatever comes before or after. No client is then offered a number that
+  the history has as used, or one at or below those two in that series. Nothing is completed there.
 - A sequence that's found there in the finished sessions is still found after any more. Adding a
   number that it has as seen or counted past doesn't move it.
 - At any prompt, where a rising sequence was found for this client, nothing is suggested that the
   history has as used. Where none was, nothing is suggested that was set aside as another client's run.
-- A number that's recorded is used from then on, and saving it is attempted before your Enter is sent.
-  Before each key, the history is read again, and the advice is replaced if it has changed or can't
+- When a number is read from your line, saving it is attempted before your Enter is sent. Once it's
+  recorded, it's used at that question for good.
+- Before each key, the history is read again, and the advice is replaced if it has changed or can't
   be read.
-- Only tested: telling what a prompt asks for, reading a number from an answer and writing the next,
-  matching two spellings, and which number is next. So is all of noticing a sequence, keeping it and
-  telling whose it is at other prompts.
+- Only tested: telling what a prompt asks for, finding the number in an answer or a default, matching
+  two spellings, and at which other questions a number counts as used. So are noticing that the history
+  has changed, and offering the right next number, or any at all. At other prompts, so is all of
+  noticing a sequence, keeping it and telling whose it is.
 
 **Rejected answers**
 - If the very same prompt follows an answer, and isn't for a list, or the next prompt says "try again"
@@ -105,20 +115,21 @@ The proofs cover calls that return, and say where they stop.
 - An answer is kept if it's judged to be accepted, and one that's judged otherwise is never added.
 - A number that was entered but never learned can silence a suggestion, but can't change it into
   another.
-- Only tested: judging the other refusals, and how much is dropped when the program goes back.
+- Only tested: seeing the next prompt before your next key, judging the other refusals and your own
+  "no", and how much is then dropped.
 
 **Abandoned sessions**
-- A session is only saved if the program was seen to exit with 0.
-- It isn't saved once Ctrl-C has been passed on, or Ctrl-D, unless your keys or the screen showed text
+- A session is only learned if the program was seen to exit with 0.
+- It isn't learned once Ctrl-C has been passed on, or Ctrl-D, unless your keys or the screen showed text
   on the line. No other key abandons it.
 - Only tested: knowing those keys by their bytes, following what's on the line, and stopping the
   program on a signal or a closed window.
 
 **Passwords**
-- A line isn't saved or learned if the terminal hid lines at any of its keys, and nothing is
-  suggested while it does.
-- Where the program reads the keys itself, nothing is saved but what it showed on the line.
-- Only tested: reading the terminal's mode, and knowing a mask such as **** when it's shown.
+- A line isn't saved or learned if the terminal hid lines at any of its keys, or if its prompt made
+  the text invisible. Nothing is suggested while either is so.
+- Where the program reads the keys itself, nothing is saved but what it showed.
+- Only tested: reading the terminal's mode, and knowing invisible text or a mask such as ****.
 
 **The history**
 - Only src/journal.stet changes it. A record is synced before it counts as saved, and reading it
@@ -129,10 +140,10 @@ The proofs cover calls that return, and say where they stop.
 ## What's only tested
 The rest: which suggestion is best, reading prompts and answers from the screen, and drawing. Drawn
 tests compare conversations with and without refusals, follow several clients through reminders,
-slips and new years, and run the whole program on keys with Tab and on each way to end a session. The
-history is tested in simulations with kills, power cuts, a failing disk and several sessions at once.
-The scripts in test/ drive the built program on real terminals, with and without readline, and with
-twenty years of history, where a suggestion takes under 0.2 s.
+slips and new years, and run the whole program on keys with Tab, on each way to give a number and on
+each way to end a session. The history is tested in simulations with kills, power cuts, a failing
+disk and several sessions at once. The scripts in test/ drive the built program on real terminals,
+with and without readline, and with twenty years of history, where a suggestion takes under 0.2 s.
 
 ## Where things are
 | In src/ | What it has |
