@@ -361,3 +361,82 @@ test "a signal isn't reported as trouble with the history" {
     expect not wrapper.terminal_output().contains("the history may lack")
   })
 }
+
+// Runs a program that prints each line of `transcript` and exits with 0. A line with a | is a
+// prompt and her answer. Returns what was dim at each prompt.
+fn play(transcript: Str) -> List<Text> {
+  var steps = List<exec.ScriptStep>(), answers = List<Text>()
+  for line in transcript.split(';') {
+    (said, answer) = line.cut('|')
+    steps.push(:stdout(said))
+    if answer is some(text) {
+      steps.push(:read_until("\r"))
+      answers.push(text)
+    }
+
+    steps.push(:stdout("\r\n"))
+  }
+
+  Exec.terminal = exec.TerminalModes {}
+  Exec.register("billing", Script { steps })
+  wrapper = start_command("billing", has_terminal: true)
+  var offers = List<Text>()
+  for answer in answers {
+    _ = tasks.sleep(500ms)
+    offers.push(ghost(wrapper))
+    wrapper.type_text("{answer}\r")
+  }
+
+  expect wrapper.wait_for_exit(1m) == 0
+  offers
+}
+
+fn acme_invoice(number: Int) -> Text {
+  "Client: |Acme;Address: |1 High St;Invoice number: |{number};Fee: |450"
+}
+
+// Starts Acme's fourth invoice, in a program that takes 0.3 s over each prompt. Returns as she
+// enters the address.
+fn hurry_to_the_number() -> HostProcess {
+  for number in 1041..=1043 { _ = play(acme_invoice(number)) }
+  var steps = List<exec.ScriptStep>()
+  for prompt in ["Client: ", "Address: ", "Invoice number: ", "Fee: "] {
+    steps.append([:sleep(300ms), :stdout(prompt), :read_until("\r"), :stdout("\r\n")])
+  }
+
+  Exec.register("billing", Script { steps })
+  wrapper = start_command("billing", has_terminal: true)
+  for answer in ["Acme", "1 High St"] {
+    _ = tasks.sleep(1s)
+    wrapper.type_text("{answer}\r")
+  }
+
+  wrapper
+}
+
+// Returns all that the fourth invoice's program has had, a second after these keys.
+fn sent_after(wrapper: HostProcess, keys: Str) -> Text {
+  wrapper.type_text(keys)
+  _ = tasks.sleep(1s)
+  Exec.stdin_of(3).utf8_lossy()
+}
+
+test "an early Tab takes the keys behind it with it, and rings the bell" {
+  with_tool(() => {
+    wrapper = hurry_to_the_number()
+    expect sent_after(wrapper, "\t\r500\r") == "Acme\r1 High St\r"
+    expect ghost(wrapper) == "1044" and wrapper.terminal_output().count("\u{7}") == 1
+    expect sent_after(wrapper, "\t\r") == "Acme\r1 High St\r1044\r"
+    wrapper.signal(:kill)
+  })
+}
+
+test "the first Enter after an early Tab is dropped, and the second isn't" {
+  with_tool(() => {
+    wrapper = hurry_to_the_number()
+    expect sent_after(wrapper, "\t") == "Acme\r1 High St\r"
+    expect sent_after(wrapper, "\r") == "Acme\r1 High St\r" and ghost(wrapper) == "1044"
+    expect sent_after(wrapper, "\r") == "Acme\r1 High St\r\r"
+    wrapper.signal(:kill)
+  })
+}
