@@ -495,3 +495,36 @@ test "a word that's erased across the edge of the window isn't learned" {
   desk.wait(1s)
   expect desk.submitted.all(it => it == "Address={street}Norfolk")
 }
+
+// The ways in which a Tab comes before the suggestion that it would accept.
+type Haste = before_the_prompt | with_the_first_letter | as_it_changes
+
+test "after an early Tab, the program gets just Ctrl-C and what she types next, less an Enter" (
+  haste: Haste,
+  is_arrow: Bool,
+  behind: Few<Stroke>,
+  later: Few<Stroke>,
+) {
+  var desk = asked_for_client(each(:lines, :keys)), keyboard = Keyboard.new()
+  desk.advice = Advice { ..suggesting("Acme"), completions: ["Bolt"] }
+  desk.watcher.set_advice(desk.advice)
+  if haste is :before_the_prompt { desk.type("Oak\r") }
+  first = if haste is :with_the_first_letter { "B" } else { "" }
+  var expected = desk.sent + first
+
+  keys = first + (if is_arrow { "\u{1b}[C" } else { "\t" }) + behind.map(it => it.keys).join("")
+  for key in keyboard.read(keys, desk.now) { desk.watcher.hold(key, desk.now) }
+  if haste is :as_it_changes { desk.watcher.set_advice(suggesting("Cole")) }
+  desk.wait(300ms)
+  if haste is :before_the_prompt { desk.print("Address: ") }
+  expected.add("\u{3}".repeat(behind.count(it => it is :interrupt)))
+  expect desk.sent == expected
+  expect behind.has(:interrupt) or not desk.hint().ghost.is_empty()
+
+  for at, stroke in later {
+    desk.type(stroke.keys)
+    desk.wait(1s)
+    if at > 0 or stroke is not :enter { expected.add(stroke.keys) }
+    expect desk.sent == expected
+  }
+}
