@@ -20,9 +20,6 @@
   Now the run has counted past it. A reminder with any other unknown text, such as OLD-77, still
   looks like a new series, so OLD-78 can be offered until that client's next invoice. So does a year
   of two digits: 26-090 after 27-002 brings up 26-091.
-- **Should a Tab that's typed ahead accept the next suggestion?** It did, unseen, which broke rule 1.
-  Now it's dropped, and the suggestion stays up. So a Tab and an Enter that both come before the
-  suggestion is drawn send a blank answer.
 - **Is "Client reference" a reference or a client code?** It's taken as a reference, so two in a row
   make a sequence for good, as that can't cause a duplicate. "Client ID" and "Client number" are codes.
   "House number" and "Phone number" aren't, so houses 11 and 12 make a sequence too.
@@ -41,6 +38,7 @@
    silence a suggestion, with the reason on request. It does nothing else.
 5. What I type at a hidden prompt, such as a password, is never saved or shown.
 6. What was learned in earlier months is never lost, whatever happens to this session.
+7. An Enter straight after a dropped Tab never reaches the billing program.
 
 ## Other rules that a user would notice
 **What's learned**
@@ -101,6 +99,8 @@
 **The terminal**
 - Keys that are typed ahead wait for the next prompt, for up to 0.6 s. Ctrl-C doesn't wait.
 - After she moves the cursor within a line, nothing more is suggested for it.
+- A Tab also counts as early if another window changes the suggestion as she presses it, or if Ctrl-C
+  comes while it's waiting for one. The bell rings once, and not again for a dropped Enter.
 - With no suggestion, Tab and → go to the program. Ctrl-T and F1 only do at a hidden prompt.
 - A suggestion that's too long for the row is cut short with …, and Tab types all of it.
 - The reason is drawn on the rows below the prompt, and wipes out anything that the program had there.

@@ -24,6 +24,10 @@ Enter two invoices with numbers in a row, and the third is mostly suggested:
 | Enter | Sends just what's on the line, and never the dim text |
 | Anything else | Goes to the program. Typing the start of an earlier answer suggests the rest |
 
+A Tab that comes before its suggestion accepts nothing. The bell rings, and it's dropped with the keys
+waiting behind it, and then your next key if that's Enter. Ctrl-C always gets through. If there's no
+suggestion, or the prompt takes over 0.6 s to come, Tab goes to the program, and so does your Enter.
+
 A session is learned if the program exits with 0 and you didn't press Ctrl-C, or Ctrl-D on an empty
 line. The history is a line of JSON for each record, in `~/.local/share/same-answers/history.jsonl`
 (or under `$XDG_DATA_HOME`). Delete it to start afresh. The exit code is the program's, or 125 if the

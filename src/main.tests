@@ -78,7 +78,9 @@ test "if the history fails in a session, the suggestion goes but the invoice can
     for keys in ["1041\r", "1042\r"] { _ = bill(keys) }
     wrapper = start_billing()
     write_file(history, "oops\n")
-    wrapper.type_text("\t1050\r")
+    wrapper.type_text("\t\r")
+    _ = tasks.sleep(1s)
+    wrapper.type_text("1050\r")
     expect wrapper.wait_for_exit(1m) == 125
     expect Exec.stdin_of(2) == "1050\r"
     expect wrapper.terminal_output().contains("check the next number")

@@ -13,6 +13,7 @@ import ./keys { Keyboard }
 import ./watcher { Action, Watcher }
 
 const tick = 10ms
+const bell = "\u{7}"
 
 // How often a suggestion on the screen is checked against what other windows have entered.
 const recheck_interval = 1s
@@ -244,6 +245,7 @@ fn Relay.perform(edit self, action: Action, edit program: Child) {
 
   match action {
     :keep => {}
+    :ring => _ = show(bell)  // If her terminal has gone, the next read says so.
     :send(bytes) => program.send(bytes)
     :submit(given, bytes) => {
       // This comes first, so that no crash can leave a number on an invoice and not in the history.

@@ -39,11 +39,12 @@ pub type Action =
   | send(List<u8>)
   | submit(Submission, List<u8>)  // This key hands the answer to the program.
   | keep                          // The key was for the wrapper.
+  | ring                          // It was an early Tab, and has been dropped.
 
 pub spec fn Action.bytes(self) -> [u8]? {
   match self {
     :send(bytes) | :submit(_, bytes) => bytes
-    :keep => none
+    :keep | :ring => none
   }
 }
 
@@ -51,7 +52,8 @@ pub spec fn Action.bytes(self) -> [u8]? {
 // her first key, since until then the prompt may turn out to be a pause in the output.
 //
 // `offered` is the whole line that was last suggested on the screen. The first `early_keys` of the
-// Watcher's held keys were pressed before it was drawn, so they can't accept it.
+// Watcher's held keys were pressed before it was drawn, so they can't accept it. `is_tab_stale`
+// says that the first is a Tab that was meant for a suggestion that has since changed.
 data Prompt {
   question: Text,
   heard: Conversation,
@@ -61,6 +63,7 @@ data Prompt {
   is_explaining: Bool = false,
   offered: Text = "",
   early_keys: Size = 0,
+  is_tab_stale: Bool = false,
 }
 
 // `last_activity` is the time of the last output or key. `waiting_since` is that of the last key,
@@ -72,7 +75,8 @@ pub type Watcher {
   held: Deque<Key> = Deque(),
   last_activity: MonotonicTime,
   waiting_since: MonotonicTime,
-  is_hurried: Bool = false,  // Ctrl-C is among `held`, and never waits.
+  is_hurried: Bool = false,   // Ctrl-C is among `held`, and never waits.
+  drops_enter: Bool = false,  // A Tab has been dropped, and no key has come since.
   is_unprompted: Bool = false,
   is_abandoned: Bool = false,
   pub readonly has_answers: Bool = false,
@@ -96,6 +100,16 @@ pub fn Watcher.hear(edit self, output: [u8], now: MonotonicTime) {
 }
 
 pub fn Watcher.hold(edit self, take key: Key, now: MonotonicTime) {
+  // Every key joins the queue, but for an Enter that's the first since a Tab was dropped.
+  claim if old @drops_enter and (old key).meaning is :enter {
+    @held.items() == (old @held).items()
+  } else {
+    @held.items() == (old @held).items() + [old key]
+  }
+
+  claim not @drops_enter
+
+  if replace(edit @drops_enter, false) and key.meaning is :enter { return }
   if @held.is_empty() { (@waiting_since, @is_hurried) = (now, false) }
   if key.meaning is :interrupt { @is_hurried = true }
   @held.push_back(key)
@@ -149,11 +163,7 @@ pub fn Watcher.set_advice(edit self, take advice: Advice) {
 
   // If another window has just changed the suggestion, a Tab on its way was meant for the old one.
   has_changed = prompt.advice is some(had) and had.best?.text != advice.best?.text
-  if has_changed and @held.first()?.meaning is some(:accept) {
-    _ = @held.pop_front()
-    prompt.early_keys = max(prompt.early_keys - 1, 0)
-  }
-
+  if has_changed and @held.first()?.meaning is some(:accept) { prompt.is_tab_stale = true }
   prompt.advice = advice
 }
 
@@ -215,8 +225,19 @@ pub fn Watcher.next(edit self, now: MonotonicTime, mode: Mode, drawn: Hint) -> A
   claim if result is some(:send(_)) and @prompt is some(prompt) { prompt.draft.modes.has(mode) }
 
   // Her keys are dealt with one at a time and in order, and only the wrapper's own are kept back.
-  claim @held.items() == (old @held).items()[if result is none { 0 } else { 1 }..]
-  claim if result is some(:keep) { (old @held).first()?.meaning is some(:accept | :explain) }
+  claim if result is not some(:ring) {
+    @held.items() == (old @held).items()[if result is none { 0 } else { 1 }..]
+      and @drops_enter == old @drops_enter
+  }
+
+  claim if result is some(:keep) { (old @held).first()?.meaning is some(:explain) }
+
+  // A Tab that's dropped leaves just Ctrl-C waiting, and her next key is dropped if it's Enter.
+  claim if result is some(:ring) {
+    (old @held).first()?.meaning is some(:accept)
+      and @held.items() == (old @held).items().filter(key => key.meaning is :interrupt)
+      and @drops_enter
+  }
 
   // Only her own Enter gives the program an answer, and a hidden one isn't passed on to be saved.
   claim if result is some(:submit(_, bytes)) {
@@ -275,8 +296,10 @@ pub fn Watcher.next(edit self, now: MonotonicTime, mode: Mode, drawn: Hint) -> A
   prompt.is_explaining = key.meaning is :explain and not prompt.is_explaining
   if key.meaning is :explain and not prompt.draft.is_hidden(mode) { return :keep }
 
+  // Ctrl-C doesn't wait for a suggestion to appear, so it can hurry a Tab past one.
   accepts = key.meaning is :accept and not drawn.completion.is_empty()
-  if accepts and is_early { return :keep }
+  is_too_soon = if accepts { is_early } else { @held.any(it => it.meaning is :interrupt) }
+  if key.meaning is :accept and (is_too_soon or prompt.is_tab_stale) { return @drop_tab() }
 
   (@last_activity, @waiting_since) = (now, now)
   if accepts {
@@ -284,6 +307,17 @@ pub fn Watcher.next(edit self, now: MonotonicTime, mode: Mode, drawn: Hint) -> A
   } else {
     @press(key, mode)
   }
+}
+
+// The keys after a Tab were typed as if it had filled the line in.
+fn Watcher.drop_tab(edit self) -> Action {
+  edit prompt = @prompt else panic("a key waits for a prompt")
+  waiting = @held.size
+  @held.retain(key => key.meaning is :interrupt)
+  prompt.early_keys = max(prompt.early_keys - (waiting - @held.size), 0)
+  prompt.is_tab_stale = false
+  @drops_enter = true
+  :ring
 }
 
 // If the suggestion that's drawn is new, the `held_count` keys that are waiting came before it.

@@ -35,7 +35,7 @@ fn Desk.wait(edit self, time: Duration) {
     @watcher.update(@now)
     if @watcher.needs_advice() { @watcher.set_advice(@advice) }
     match @watcher.next(@now, @mode, @hint()) {
-      some(:keep) => {}
+      some(:keep | :ring) => {}
       none => @now = @now + 10ms
       some(:send(bytes)) => @deliver(bytes)
       some(:submit(given, bytes)) => {
