@@ -442,3 +442,14 @@ test "the first Enter after an early Tab is dropped, and the second isn't" {
     wrapper.signal(:kill)
   })
 }
+
+test "Enter alone gives the client in the brackets, if she has given that client before" {
+  (default, address) = each(("Bolt", "2 Low Rd"), ("Acme", "1 High St"), ("Oak", ""))
+  with_tool(() => {
+    _ = play("Client [Acme]: |Bolt;Address: |2 Low Rd")
+    _ = play("Client [Bolt]: |Acme;Address: |1 High St")
+    _ = play("Client [Acme]: |;Address: |1 High St")
+    _ = play("Client [Acme]: |Bolt;Address: |2 Low Rd")
+    expect play("Client [{default}]: |;Address: |")[1] == address
+  })
+}
