@@ -573,3 +573,23 @@ test "a date from long ago is neither offered nor completed, however it's writte
   advice = advise(history, session("Client=Acme"), "Due")
   expect advice.best is none and advice.completions.is_empty()
 }
+
+// Earlier histories have a blank wherever she took a default.
+test "what she gave for blank clients isn't offered to another, or to a new client" (
+  clients: List<Payer?>,
+  has_menu: Bool,
+) {
+  menu = if has_menu { "Menu=1;" } else { "" }
+  var history = History.new()
+  for at, client in clients.first_items(12) {
+    name = client?.name else ""
+    details = "Address=Old {name} Rd;Job=Issue {40 + at} of {name}"
+    history.add(:finished(session("{menu}Client={name};{details}")))
+  }
+
+  now = "{menu}Client={each("", "Newcomer")}"
+  expect offered(history, now, "Address") is none
+  if clients.first_items(12).any(it => it is not none) {
+    expect offered(history, now, "Job") is none
+  }
+}

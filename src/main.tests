@@ -453,3 +453,29 @@ test "Enter alone gives the client in the brackets, if she has given that client
     expect play("Client [{default}]: |;Address: |")[1] == address
   })
 }
+
+table Payer | title: Str {
+  acme      | "Acme"
+  bolt      | "Bolt"
+  oak       | "Oak Press"
+}
+
+// `is_default` has her press Enter alone, where the program shows that client in brackets.
+data Visit { payer: Payer, is_default: Bool, is_turned_down: Bool }
+
+type Visits = List<Visit> where it.size <= 6
+
+test "a default is offered its own address if it's a known client, and else none" (visits: Visits) {
+  with_tool(() => {
+    var known = Set<Payer>()
+    for visit in visits {
+      (name, address) = (visit.payer.title, "{Int(visit.payer) + 1} High St")
+      client = if visit.is_default { "[{name}]: |" } else { "[Bolt]: |{name}" }
+      agrees = if visit.is_turned_down { "n" } else { "y" }
+      offer = play("Client {client};Address: |{address};Correct? |{agrees}")[1]
+      if known.has(visit.payer) { expect offer == address } else { expect offer == "" }
+
+      if not visit.is_default and not visit.is_turned_down { known.add(visit.payer) }
+    }
+  })
+}
