@@ -1,9 +1,6 @@
 # Notes
 
 ## Open questions
-- **Should a default that she takes with Enter be learned?** It isn't, since "[1-3]" and "[optional]"
-  look the same. So a number taken that way only silences the next, and after Enter at
-  "Client [Bolt]:" she can be offered the address of whoever was the default last time.
 - **Should keys that are typed ahead wait for longer than 0.6 s?** They don't, so that a program with
   no prompt still gets them. Past that, the answer isn't learned, a slow refusal of the one before it
   can be missed, and a password is echoed and so may be saved.
@@ -62,6 +59,9 @@
   learned. A secret that the program shows as it's typed is an answer like any other, even in black on
   black. A line is masked if it isn't what she typed, and it begins with *, • or ●, or has no letter
   or digit but x.
+- The client is the answer to a session's first question that mentions one. Enter alone there counts
+  as the client in the square brackets, if she has given that client, in any case or spacing, in a
+  form that was learned. No other default is learned, since "[1-3]" and "[optional]" look the same.
 - Any visible answer with a number in it is saved as entered, even if it's rejected or abandoned.
   After a blank answer, so is any number in the prompt, which may be its default.
 
@@ -69,7 +69,8 @@
 - Earlier invoices of the session in progress count, until she presses Ctrl-C.
 - A rule that has been wrong more often than right on the last 40 answers suggests nothing. A rule
   that goes by the client is forgiven one miss.
-- A new client is only offered another's answer once new clients have been seen to share it.
+- A new client is only offered another's answer once new clients have been seen to share it. A blank
+  client is advised as a new one, but repeating an answer for blanks doesn't show that it's shared.
 - A sequence is learned from two numbers in a row. One of 1 or 2 characters needs three, unless the
   prompt asks for a number. It goes on from the latest new number that the run hasn't counted past,
   and doesn't restart at New Year until she does.

@@ -33,6 +33,10 @@ line. The history is a line of JSON for each record, in `~/.local/share/same-ans
 (or under `$XDG_DATA_HOME`). Delete it to start afresh. The exit code is the program's, or 125 if the
 wrapper failed, 126 if the program can't be run and 127 if it wasn't found.
 
+Enter alone at `Client [Bolt]:` counts as Bolt if you've given Bolt before, and the brackets hold just
+that name. Any other blank client is unknown. So if you never name a client, the address isn't offered
+until you type its start. No other default is learned, though a number that you take counts as used.
+
 ## Rising numbers
 At a prompt that asks for a number or a reference, two numbers in a row make a sequence for good. No
 used number is offered or completed there again, and a reminder leaves the next one as it was.

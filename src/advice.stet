@@ -1,4 +1,5 @@
 // Decides what to offer at one prompt.
+import unicode
 import ./dates
 import ./examples { Examples }
 import ./history { History, Session }
@@ -7,11 +8,13 @@ import ./rules { Suggestion }
 import ./sequences
 import ./wording
 
-// `best` is offered at once. `completions` are offered only once she has begun to type one.
+// `best` is offered at once. `completions` are offered only once she has begun to type one. Where
+// the client is asked for, `clients` has the name keys of those that she has given.
 pub data Advice {
   best: Suggestion? = none,
   completions: List<Text> = [],
   why_nothing: Text = "no earlier answer fits",
+  clients: List<Text> = [],
 }
 
 // What the accepted answers suggest, before it's checked against the numbers that have been used.
@@ -35,8 +38,8 @@ pub fn advise(history: History, current: Session, question: Str) -> Advice {
       and if result.best is some(best) { not history.is_used(question, best.text) }
   }
 
-  match propose(history.sessions, current, question) {
-    :usual(advice) => advice
+  advice = match propose(history.sessions, current, question) {
+    :usual(usual) => usual
     :no_number => Advice { why_nothing: "there's no telling which number is next" }
     :next_number(step) if history.is_used(question, step.next()) => Advice {
       why_nothing: "{step.next()} would be next, but it's been entered before and may be in use",
@@ -48,6 +51,25 @@ pub fn advise(history: History, current: Session, question: Str) -> Advice {
       },
     }
   }
+
+  Advice { ..advice, clients: known_clients(history.sessions, current, question) }
+}
+
+// Returns nothing unless this is the question that asks for the client.
+fn known_clients(sessions: [Session], current: Session, question: Str) -> List<Text> {
+  asked = examples.client_question(current.answers)
+  if not wording.asks_for_client(question) or (asked else question) != question { return [] }
+
+  var clients = Set.of(clients_in(current))
+  for session in sessions { clients.extend(clients_in(session)) }
+  clients.keys()
+}
+
+fn clients_in(session: Session) -> List<Text> {
+  question = examples.client_question(session.answers)
+  session.answers
+    .filter(answer => answer.question == question and not answer.text.is_empty())
+    .map(answer => unicode.name_key(answer.text))
 }
 
 // Whatever else was entered, in sessions that were abandoned or as answers that were rejected, can

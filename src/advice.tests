@@ -583,13 +583,34 @@ test "what she gave for blank clients isn't offered to another, or to a new clie
   var history = History.new()
   for at, client in clients.first_items(12) {
     name = client?.name else ""
-    details = "Address=Old {name} Rd;Job=Issue {40 + at} of {name}"
+    place = name.upper_ascii()  // An answer with the name in it could be made up for a new client.
+    details = "Address=Old {place} Rd;Job=Issue {40 + at} of {place}"
     history.add(:finished(session("{menu}Client={name};{details}")))
   }
 
   now = "{menu}Client={each("", "Newcomer")}"
   expect offered(history, now, "Address") is none
-  if clients.first_items(12).any(it => it is not none) {
-    expect offered(history, now, "Job") is none
-  }
+
+  // A run is for everyone until a second client has answered.
+  if Set.of(clients.first_items(12)).size > 1 { expect offered(history, now, "Job") is none }
+}
+
+test "a blank client still gets what clients share, and what follows from another answer" {
+  past: List<Text> = [
+    "Client=Acme;Currency=EUR", "Client=Bolt;Currency=EUR", "Client=;Currency=EUR",
+  ]
+  expect offered(history_of(past), "Client=", "Currency") == "EUR"
+  names = ["Ann", "Bo", "Ann", "Bo"].map(name => "Company=;Name={name};Town={name}ville")
+  expect offered(history_of(names), "Company=;Name=Bo", "Town") == "Boville"
+}
+
+test "a blank client doesn't go on with the last blank's series" {
+  history = answered("Number", "Acme A-1, B-1,Acme A-2, B-2,Acme A-3")
+  expect offered(history, "Client=", "Number") is none
+}
+
+test "only the question that asks for the client knows the clients" {
+  history = history_of(["Customer=Bolt Ltd;Client ref=Oak", "Client="])
+  expect advise(history, session("Client=Acme"), "Client").clients == ["acme", "bolt ltd"]
+  expect advise(history, session("Client=Acme"), each("Client ref", "Address")).clients.is_empty()
 }

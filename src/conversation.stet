@@ -1,5 +1,6 @@
 // Follows one session, and keeps the answers that the program accepted.
 import json { Json }
+import unicode
 import ./serials
 import ./wording
 
@@ -123,9 +124,17 @@ fn Conversation.confirmed_size(self) -> Size {
 // The prompt that's being answered. After "try again", it's the one before that.
 pub fn Conversation.prompt(self) -> Text { @latest?.prompt else panic("a question is open") }
 
-pub fn Conversation.answer(edit self, text: Str) {
+// A blank takes the prompt's default, if that's among the `clients`, which are name keys.
+pub fn Conversation.answer(edit self, text: Str, clients: [Text] = []) {
+  claim @latest?.text is some(taken)
+    and (taken == text or (text.is_empty() and clients.has(unicode.name_key(taken))))
+
   edit latest = @latest else panic("an answer follows a question")
   latest.text = text
+  if not text.is_empty() { return }
+  for default in wording.defaults_in(latest.prompt) {
+    if clients.has(unicode.name_key(default)) { latest.text = default }
+  }
 }
 
 // `keys` is what she has pressed at the open question, if the program may act on it with no Enter.

@@ -71,8 +71,15 @@ pub fn Situation.questions(self) -> List<Text> {
 }
 
 // The first such question counts, since later ones ask for the client's address and the like.
-pub fn Situation.client_question(self) -> Text? {
-  copy @questions().first_where(question => wording.asks_for_client(question))
+pub fn client_question(answers: [Answer]) -> Text? {
+  copy answers.first_where(answer => wording.asks_for_client(answer.question))?.question
+}
+
+pub fn Situation.client_question(self) -> Text? { client_question(@earlier) }
+
+// A client that was left blank could be anyone, and a different one each time.
+pub fn Situation.has_blank_client(self) -> Bool {
+  @client_question() is some(question) and @answer_to(question) == ""
 }
 
 // More sessions only add examples, after those that there were.

@@ -469,7 +469,7 @@ test "a default is offered its own address if it's a known client, and else none
   with_tool(() => {
     var known = Set<Payer>()
     for visit in visits {
-      (name, address) = (visit.payer.title, "{Int(visit.payer) + 1} High St")
+      (name, address) = (visit.payer.title, "1 {visit.payer.name} Rd")
       client = if visit.is_default { "[{name}]: |" } else { "[Bolt]: |{name}" }
       agrees = if visit.is_turned_down { "n" } else { "y" }
       offer = play("Client {client};Address: |{address};Correct? |{agrees}")[1]

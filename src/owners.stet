@@ -33,7 +33,7 @@ pub fn source(examples: Examples) -> Source {
   common = sequences.follow(question, rest.entries)
   is_common_rising = common.is_rising(question)
   client = sequences.client_in(examples.now, client_question)
-  if by_client.get(client) is some(own) and own.is_rising {
+  if client != "" and by_client.get(client) is some(own) and own.is_rising {
     // A client who's in a shared run as well goes on with whichever they last had a number from.
     has_moved_on = is_common_rising
       and sequences.follow(question, entries).family_of(client) is some(family)

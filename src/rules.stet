@@ -2,7 +2,7 @@
 // only what was known before each, and the one with the best record makes the suggestion.
 import ./cues { Cue }
 import ./dates
-import ./examples { Examples }
+import ./examples { Example, Examples }
 import ./methods { Guess, Method }
 import ./wording
 
@@ -61,7 +61,7 @@ fn rules_for(examples: Examples, order: dates.Order) -> List<Rule> {
   var rules = List<Rule>()
   for method in methods.candidates(examples, order) {
     for at, cue in cues {
-      (outcomes, guess) = try_out(method, precedents[at], examples, order)
+      (outcomes, guess) = try_out(cue, method, precedents[at], examples, order)
       is_by_client = cue is :answer_to(question) and question == client
       rules.push(Rule { cue, method, outcomes, guess, is_by_client })
     }
@@ -71,6 +71,7 @@ fn rules_for(examples: Examples, order: dates.Order) -> List<Rule> {
 }
 
 fn try_out(
+  cue: Cue,
   method: Method,
   precedents: [Size?],
   examples: Examples,
@@ -79,20 +80,28 @@ fn try_out(
   past = examples.past
   var outcomes = List<Outcome>()
   for at in max(past.size - scored_examples, 0)..past.size {
-    guess = if precedents[at] is some(found) {
-      method.apply(past[found], past[at].situation, order)
-    } else {
-      none
+    found = precedents[at] else {
+      outcomes.push(:silent)
+      continue
     }
 
-    outcomes.push(match guess {
+    outcomes.push(match method.apply(past[found], past[at].situation, order) {
       none => :silent
-      some(made) => if made.text == past[at].text { :hit } else { :miss }
+      some(made) if made.text != past[at].text => :miss
+      some(_) if method is :repeat and may_be_same_client(cue, past, found, at) => :silent
+      some(_) => :hit
     })
   }
 
   found = precedents[past.size] else return (outcomes, none)
   (outcomes, method.apply(past[found], examples.now, order))
+}
+
+// An answer that comes again around a blank client doesn't show that clients share it. It only
+// counts where another answer, such as a name, has picked out its precedent.
+fn may_be_same_client(cue: Cue, past: [Example], precedent: Size, at: Size) -> Bool {
+  (cue is not :answer_to(_) or precedent == at - 1)
+    and (past[precedent].situation.has_blank_client() or past[at].situation.has_blank_client())
 }
 
 fn Rule.score(self, cases: [Int]) -> Score {

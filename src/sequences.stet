@@ -249,7 +249,7 @@ fn Sequence.add(edit self, number: Number, client: Text?) {
 }
 
 fn Sequence.count_on(edit self, series: Str, client: Text?) {
-  if client is some(name) {
+  if client is some(name) and not name.is_empty() {
     if @client_series.get(name) is some(usual) {
       if usual == series { @client_lead += 1 }
       if @last_series == series { @client_lead -= 1 }

@@ -261,7 +261,7 @@ pub fn Watcher.next(edit self, now: MonotonicTime, mode: Mode, drawn: Hint) -> A
 
   // The conversation is told of that answer and no other, so it never has a hidden one either.
   claim if result is some(:submit(given, _)) {
-    every Conversation.answer(_, text) returned _ { text == given.answer.text }
+    every Conversation.answer(_, text, _) returned _ { text == given.answer.text }
   } else {
     Conversation.answer never called
   }
@@ -374,9 +374,10 @@ fn Watcher.press(edit self, take key: Key, mode: Mode) -> Action {
   } else if key.meaning is :enter {
     answer = prompt.draft.answer(@screen.line(), mode)
       .map(text => Answer { question: prompt.question, text })
+    clients = copy prompt.advice?.clients else []
     @close_prompt()
     if answer is some(given) {
-      @conversation.answer(given.text)
+      @conversation.answer(given.text, clients)
       @has_answers = true
       return :submit(Submission { answer: given, prompt: @conversation.prompt() }, key.bytes)
     }

@@ -159,6 +159,11 @@ fn without_defaults(prompt: Str) -> Text {
   if has_letters(kept) { kept } else { prompt }
 }
 
+// Returns what the prompt has in each pair of square brackets.
+pub fn defaults_in(prompt: Str) -> List<Str> {
+  prompt.split('[').list()[1..].filter(it => it.has(']')).map(it => unicode.trim(it.cut(']').0))
+}
+
 // As "(line 2 of 3)" does, which tells one question from the next.
 fn counts_lines(text: Str) -> Bool {
   words = spaced_words(text)

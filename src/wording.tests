@@ -36,3 +36,5 @@ expect asks_for_serial(each("Number", "Invoice", "Our ref.", "Job #", "Customer 
 expect asks_for_serial(each("Client PO number", "Fee note number", "Number of the invoice"))
 expect not asks_for_serial(each("Number of copies", "# of pages", "Number of invoice copies"))
 expect not asks_for_serial(each("Customer number", "Option no.", "Invoice amount", "Description"))
+
+expect defaults_in("Client [ Bolt ] [q to quit] [: ") == ["Bolt", "q to quit"]
