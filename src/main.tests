@@ -479,3 +479,14 @@ test "a default is offered its own address if it's a known client, and else none
     }
   })
 }
+
+test "an invoice that prints its terms of payment is learned" {
+  with_tool(() => {
+    for number in 1041..=1042 {
+      printed = "INVOICE {number};Acme, 1 High St;Payment must be made within 30 days."
+      _ = play("{acme_invoice(number)};{printed}")
+    }
+
+    expect play(acme_invoice(1043)) == ["Acme", "1 High St", "1043", "450"]
+  })
+}
