@@ -268,3 +268,28 @@ test "a part that she agreed to goes with the rest of a form that she turns down
   expect kept("Client: |Acme;Item: |Map;Correct? |y;Fee: |90;Correct? |n;Client: |Bolt")
     == "Client=Bolt"
 }
+
+table Remark  | text: Str                                 | is_complaint: Bool {
+  to_make     | "Payment must be made within 30 days."    | false
+  to_pay      | "All invoices MUST BE PAID by transfer"   | false
+  required    | "Payment is required on delivery."        | false
+  both        | "Payment is required, and must be made."  | false
+  thanks      | "Thank you."                              | false
+  positive    | "Payment must be a positive amount."      | true
+  missing     | "A fee is required."                      | true
+  with_error  | "Error: this must be paid in euros."      | true
+  with_demand | "It must be paid, so it must be above 0." | true
+}
+
+test "an answer is kept just when no line of the reply is a complaint" (remarks: Few<Remark>) {
+  note = each("Cover", "Payment", "made")
+  reply = remarks.first_items(reply_lines)
+  said = "Note: |{note};Fee: |-5;{reply.map(it => "{it.text};").join("")}"
+  if reply.any(it => it.is_complaint) {
+    expect kept(said) is none
+    expect kept("{said}Date: |1/1") == "Note={note};Date=1/1"
+  } else {
+    expect kept(said) == "Note={note};Fee=-5"
+    expect kept("{said}Date: |1/1") == "Note={note};Fee=-5;Date=1/1"
+  }
+}
