@@ -66,6 +66,7 @@ prompt, goes back to an earlier one or exits with 0, the refused answer is learn
 - the complaint comes after the first three lines of words, or is only in the next prompt (though
   "invalid", "try again" and the like count there too)
 - the reply also has words such as "warning", "anyway" or "adding", which make it a remark
+- its only words of complaint are "must be made", "must be paid" or "payment is required"
 - the only word of complaint is one that you gave as an answer, such as "Error"
 - the complaint is, word for word, a line that the program showed before your first key
 - the complaint only comes after a later answer, and the program doesn't go back to the refused one.

@@ -181,8 +181,12 @@ fn Conversation.is_repeat(self, prompt: Str) -> Bool {
 
 fn Conversation.verdict(self, speech: Speech, is_repeat: Bool) -> Verdict {
   latest = @latest else return :accepted
-  reply = speech.reply.first_items(reply_lines).map(line => @without_answers(line))
-  has_complaint = reply.any(line => wording.complains(line))
+  said = speech.reply.first_items(reply_lines)
+  reply = said.map(line => @without_answers(line))
+
+  // Taking her words out of a line can make a complaint, as with "Payment" in "Payment is
+  // required".
+  has_complaint = said.any(it => wording.complains(it) and wording.complains(@without_answers(it)))
   is_remark = (reply + [speech.prompt]).any(line => wording.carries_on(line))
     and not reply.any(line => wording.asks_again(line))
 

@@ -14,6 +14,9 @@ const complaint_phrases: List<Text> = [
   "must be", "is required",
 ]
 
+// An invoice's terms share some words with a complaint.
+const payment_phrases: List<Text> = ["must be made", "must be paid", "payment is required"]
+
 const cancel_phrases: List<Text> = [
   "canceled",
   "cancelled",
@@ -81,11 +84,16 @@ fn says_any(text: Str, phrases: [Text]) -> Bool {
 }
 
 pub fn asks_again(prompt: Str) -> Bool { says_any(prompt, retry_phrases) }
-pub fn complains(line: Str) -> Bool { asks_again(line) or says_any(line, complaint_phrases) }
 pub fn cancels(line: Str) -> Bool { says_any(line, cancel_phrases) }
 pub fn carries_on(line: Str) -> Bool { says_any(line, carry_on_phrases) }
 pub fn asks_for_list(prompt: Str) -> Bool { says_any(prompt, list_phrases) }
 pub fn asks_for_client(question: Str) -> Bool { says_any(question, client_phrases) }
+
+pub fn complains(line: Str) -> Bool {
+  var rest = spaced_words(line)
+  for phrase in payment_phrases { rest = without_phrase(rest, phrase) }
+  asks_again(line) or says_any(rest, complaint_phrases)
+}
 
 pub fn asks_for_number(question: Str) -> Bool {
   says_any(question, number_phrases)
