@@ -490,3 +490,13 @@ test "an invoice that prints its terms of payment is learned" {
     expect play(acme_invoice(1043)) == ["Acme", "1 High St", "1043", "450"]
   })
 }
+
+test "no at \"Is anything incorrect?\" keeps the form, and isn't offered as the fee" {
+  with_tool(() => {
+    for number in 1041..=1042 {
+      _ = play("{acme_invoice(number)};Is anything incorrect? (y/n) |n")
+    }
+
+    expect play(acme_invoice(1043)) == ["Acme", "1 High St", "1043", "450"]
+  })
+}
