@@ -528,3 +528,45 @@ test "after an early Tab, the program gets just Ctrl-C and what she types next, 
     expect desk.sent == expected
   }
 }
+
+// What a yes-or-no prompt after the fee can do to the form.
+type Effect = keeps | drops_fee | drops_form
+
+table Query | text: Str                                | on_yes: Effect | on_no: Effect {
+  anything  | "Is anything incorrect?"                 | :drops_form    | :keeps
+  details   | "Please check. Are any details wrong?"   | :drops_form    | :keeps
+  mistakes  | "Any mistakes?"                          | :drops_form    | :keeps
+  correct   | "Is this correct?"                       | :keeps         | :drops_form
+  her_words | "Is Wrong Turn a new client?"            | :keeps         | :keeps
+  retry     | "Invalid fee. Try again?"                | :drops_fee     | :drops_fee
+  polite    | "Incorrect. Would you like to go again?" | :drops_fee     | :drops_fee
+}
+
+test "a reply to a yes-or-no prompt is never the fee, and keeps or drops what it should" (
+  replies: Few<Reply>,
+  query: Query,
+) {
+  var desk = Desk.new(), expected = List<Text>()
+  for at, reply in replies.filter(it => it is not :no_choice) {
+    desk.print("Client: ")
+    desk.type("Wrong Turn\r")
+    desk.print("Fee: ")
+    desk.type("{450 + at}\r")
+    is_one_key = not reply.keys.ends_with("\r")
+    if is_one_key { desk.mode = :keys }
+    desk.print("{query.text} {reply.choices} ")
+    desk.type(reply.keys)
+    desk.mode = :lines
+    if is_one_key { desk.print("\n") }
+    match if reply.is_yes { query.on_yes } else { query.on_no } {
+      :keeps => expected.append(["Wrong Turn", "{450 + at}"])
+      :drops_fee => expected.push("Wrong Turn")
+      :drops_form => {}
+    }
+  }
+
+  desk.print("Client: ")
+  desk.type("\r")
+  answers = desk.watcher.finish() else panic("it didn't end on a refusal")
+  expect answers.filter(it => it.question is "Client" | "Fee").map(it => it.text) == expected + [""]
+}
