@@ -49,9 +49,12 @@
 - If the program complains and goes back to an earlier question, all since that question is dropped.
   So is a form that it says was canceled, or that she answers "Is this correct?" to with no. Going on
   as it did in an earlier invoice of the session isn't going back.
-- A single key n counts as no. So does Enter alone where yes and no are offered, unless yes is shown as
-  the default. A no never drops an earlier form that she agreed to there with Enter. After a single
-  key or a cancellation, those can go too, unless the program returns to the start of the last one.
+- A single key y or n counts as yes or no. Enter alone is no where both are offered, unless yes is
+  shown as the default. Turning a form down never drops an earlier one that she agreed to there with
+  Enter. After a single key or a cancellation, those can go too, unless the program returns to the
+  start of the last one.
+- "Invalid fee. Try again? (y/n)" rejects the fee, and her reply is an answer of its own. But if she
+  gave neither yes nor no at a yes-or-no prompt, "Try again (y/n):" is that same question again.
 - Ctrl-D also abandons a session if the line may be empty. That's after an editing key such as Ctrl-H,
   or another Ctrl-D, unless the program does its own editing and shows some text there.
 - A session that ends on a refusal isn't learned. The wrapper says so for any session that isn't.

@@ -78,6 +78,11 @@ If the program asks for the correction in new words that aren't "try again" or t
 for another question. The refused answer is dropped if there was a complaint, but the right one isn't
 learned in its place.
 
+A prompt is taken for yes-or-no if it shows y/n, or has a question that begins with "is", "do", "try"
+or the like. At any other that says "invalid" or "try again", even a y is taken as the correction. A
+question that begins with "is", "any" or the like, and says "incorrect", "wrong" or "mistakes", is a
+check, where no keeps the form and yes turns it down. It has to be in the prompt itself.
+
 A refusal can also be missed if the program takes over 0.6 s to give it, and you've typed on meanwhile.
 
 A number that was rejected, entered in an abandoned session or taken as a default with Enter may be in
@@ -119,8 +124,8 @@ The proofs cover calls that return, and say where they stop.
 
 **Rejected answers**
 - If the very same prompt follows an answer, and isn't for a list, or the next prompt says "try again"
-  or the like, the conversation is just as it was before that answer. So any number of those leave no
-  trace on what's learned.
+  or the like and isn't yes-or-no, the conversation is just as it was before that answer. So any number
+  of those leave no trace on what's learned. If it is yes-or-no, the answer still isn't kept.
 - An answer is kept if it's judged to be accepted, and one that's judged otherwise is never added.
 - A number that was entered but never learned can silence a suggestion, but can't change it into
   another.

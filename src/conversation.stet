@@ -2,7 +2,7 @@
 import json { Json }
 import unicode
 import ./serials
-import ./wording
+import ./wording { Choice }
 
 pub data Answer { question: Text, text: Text }
 pub Answer is Json
@@ -13,17 +13,19 @@ pub const reply_lines = 3
 // What the program said between one answer and its next wait for input.
 pub data Speech { reply: List<Text> = [], prompt: Text = "" }
 
-// `text` is none until she answers, and stays so if the answer couldn't be seen. `pressed_no` is
-// for a program that takes a single key, which is never learned.
-data Exchange { question: Text, prompt: Text, text: Text? = none, pressed_no: Bool = false }
+// `text` is none until she answers, and stays so if the answer couldn't be seen. `pressed` is for a
+// program that takes a single key, which is never learned.
+data Exchange { question: Text, prompt: Text, text: Text? = none, pressed: Choice? = none }
+
+// What she said, apart from any default.
+fn Exchange.choice(self) -> Choice? {
+  if @text is some(text) { wording.choice_in(text) } else { @pressed }
+}
 
 fn Exchange.declines(self) -> Bool {
-  is_no = match @text {
-    some(text) => wording.is_no(text) or (text.is_empty() and wording.may_default_to_no(@prompt))
-    none => @pressed_no
-  }
-
-  is_no and wording.asks_to_confirm(@question)
+  choice = if @text == "" { wording.default_choice(@prompt) } else { @choice() }
+  if wording.asks_for_mistakes(@question) { return choice is some(:yes) }
+  choice is some(:no) and wording.asks_to_confirm(@question)
 }
 
 type Verdict =
@@ -49,9 +51,12 @@ pub fn Conversation.hear(edit self, speech: Speech) -> Text {
   claim if old @latest is some(latest) and (old self).asks_to_correct(latest, speech.prompt) {
     identical(self, Conversation {
       ..old self,
-      latest: Exchange { ..latest, text: none, pressed_no: false },
+      latest: Exchange { ..latest, text: none, pressed: none },
     })
   }
+
+  // "Try again? (y/n)" is a question of its own, but the answer before it isn't kept either.
+  claim if (old self).refuses(speech.prompt) { @accepted.is_prefix_of(old @accepted) }
 
   // An answer that's judged to be accepted is kept under its question. Any other adds nothing.
   claim if (old self).verdict(speech, (old self).is_repeat(speech.prompt)) is :accepted
@@ -66,6 +71,7 @@ pub fn Conversation.hear(edit self, speech: Speech) -> Text {
   claim @latest is some(latest) and latest.text is none
 
   is_repeat = @is_repeat(speech.prompt)
+  stays_put = is_repeat or @refuses(speech.prompt)
   verdict = @verdict(speech, is_repeat)
   if verdict is :accepted { @accept_latest() }
 
@@ -81,7 +87,7 @@ pub fn Conversation.hear(edit self, speech: Speech) -> Text {
   form_start = @accepted.find_last_where(answer => answer.question == question)
   match verdict {
     :accepted => {}
-    :rejected => if not is_repeat and form_start is some(start) and not @goes_on_to(start) {
+    :rejected => if not stays_put and form_start is some(start) and not @goes_on_to(start) {
       @accepted.truncate(start)
     }
     :withdrawn => @accepted.truncate(max(form_start else 0, @confirmed_size()))
@@ -91,10 +97,10 @@ pub fn Conversation.hear(edit self, speech: Speech) -> Text {
   question
 }
 
-// The two plainest refusals. The second test for "try again" is blind to her own words.
+// The two plainest refusals.
 spec fn Conversation.asks_to_correct(self, latest: Exchange, prompt: Str) -> Bool {
   (prompt == latest.prompt and not wording.asks_for_list(prompt))
-    or (wording.asks_again(prompt) and wording.asks_again(@without_answers(prompt)))
+    or (@refuses(prompt) and not wording.asks_yes_or_no(prompt))
 }
 
 // Whether the program is just going on, as it did in an earlier invoice to the answer at `start`.
@@ -142,7 +148,7 @@ pub fn Conversation.note_keys(edit self, keys: Str) {
   claim @accepted == old @accepted and @latest?.text == (old @latest)?.text
 
   edit latest = @latest else panic("keys follow a question")
-  latest.pressed_no = wording.is_no(keys)
+  latest.pressed = wording.choice_in(keys)
 }
 
 // Returns the session's answers, or none if the program's last words were a refusal.
@@ -174,9 +180,16 @@ fn Conversation.question_in(self, prompt: Str) -> Text {
 
 fn Conversation.is_repeat(self, prompt: Str) -> Bool {
   latest = @latest else return false
-  prompt == latest.prompt
-    or @question_in(prompt) == latest.question
-    or wording.asks_again(@without_answers(prompt))
+  if prompt == latest.prompt or @question_in(prompt) == latest.question { return true }
+
+  // A yes or a no can only be the correction of an answer that should have been one.
+  was_neither = wording.asks_yes_or_no(latest.prompt) and latest.choice() is none
+  @refuses(prompt) and (was_neither or not wording.asks_yes_or_no(prompt))
+}
+
+// Whether the prompt says "try again" or the like, in words that aren't her own.
+fn Conversation.refuses(self, prompt: Str) -> Bool {
+  wording.asks_again(prompt) and wording.asks_again(@without_answers(prompt))
 }
 
 fn Conversation.verdict(self, speech: Speech, is_repeat: Bool) -> Verdict {
@@ -199,7 +212,7 @@ fn Conversation.verdict(self, speech: Speech, is_repeat: Bool) -> Verdict {
     if is_next_item { :accepted } else { :rejected }
   } else if latest.declines() or reply.any(line => wording.cancels(line)) {
     :withdrawn
-  } else if has_complaint and not is_remark {
+  } else if @refuses(speech.prompt) or (has_complaint and not is_remark) {
     :rejected
   } else {
     :accepted
@@ -222,7 +235,9 @@ pub fn rejections_leave_no_trace(clean: Conversation, mistakes: [(Text, List<Tex
   claim result
 
   open = clean.latest else return true
-  if open.text is not none or open.pressed_no or wording.asks_for_list(open.prompt) { return true }
+  if open.text is not none or open.pressed is not none or wording.asks_for_list(open.prompt) {
+    return true
+  }
 
   var mixed = copy clean
   for (mistake, reply) in mistakes {

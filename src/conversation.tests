@@ -293,3 +293,15 @@ test "an answer is kept just when no line of the reply is a complaint" (remarks:
     expect kept("{said}Date: |1/1") == "Note={note};Fee=-5;Date=1/1"
   }
 }
+
+test "a yes-or-no question that's asked again is still the same question" {
+  asked = "Client: |Acme;Correct? (y/n) |maybe;Invalid, try again (y/n): "
+  expect kept("{asked}|y") == "Client=Acme;Correct? (y/n)=y"
+  expect kept("{asked}|n") is none
+  expect kept("VAT? (y/n) |y;Offline. Try again? (y/n) |n") == "Offline. Try again? (y/n)=n"
+}
+
+test "a check isn't a complaint when it has a line of its own" {
+  check = "Is anything incorrect? (y/n)"
+  expect kept("Fee: |450;{check};{check}|n") == "Fee=450;{check}=n"
+}

@@ -42,6 +42,18 @@ const confirm_phrases: List<Text> = [
   "print invoice", "print the invoice", "print reminder", "print the reminder",
 ]
 
+const yes_or_no_phrases: List<Text> = ["y n", "yes no", "y or n", "yes or no"]
+
+// A question that begins with one of these, and has one of `mistake_words`, asks her to check.
+const check_openers: List<Text> = ["is", "are", "was", "were", "any", "anything", "something"]
+
+const mistake_words: List<Text> = [
+  "incorrect", "invalid", "wrong", "mistake", "mistakes", "error", "errors",
+]
+
+// One that begins with any of these is answered with yes or no.
+const yes_or_no_openers: List<Text> = check_openers + ["do", "does", "did", "would", "shall", "try"]
+
 const list_phrases: List<Text> = [
   "to finish", "to end", "to stop", "when done", "when finished", "if done", "no more",
 ]
@@ -83,14 +95,44 @@ fn says_any(text: Str, phrases: [Text]) -> Bool {
   phrases.any(phrase => words.contains(" {phrase} "))
 }
 
-pub fn asks_again(prompt: Str) -> Bool { says_any(prompt, retry_phrases) }
+// Each clause keeps the mark that ends it.
+fn clauses(text: Str) -> List<Str> {
+  var found = List<Str>(), rest = text
+  while rest.find_in(ascii_set(".,;:!?")) is some(end) {
+    found.push(rest[..end + 1])
+    rest = rest[end + 1..]
+  }
+
+  found + [rest]
+}
+
+fn is_question(clause: Str, openers: [Text]) -> Bool {
+  (clause.ends_with("?") or says_any(clause, yes_or_no_phrases))
+    and openers.any(opener => spaced_words(clause).starts_with(" {opener} "))
+}
+
+// As "Is anything incorrect?" is, which neither refuses nor complains.
+fn is_check(clause: Str) -> Bool {
+  is_question(clause, check_openers) and says_any(clause, mistake_words)
+}
+
+fn without_checks(text: Str) -> Text { clauses(text).filter(it => not is_check(it)).join("") }
+
+pub fn asks_for_mistakes(question: Str) -> Bool { clauses("{question}?").any(it => is_check(it)) }
+
+pub fn asks_yes_or_no(prompt: Str) -> Bool {
+  says_any(prompt, yes_or_no_phrases)
+    or clauses(prompt).any(clause => is_question(clause, yes_or_no_openers))
+}
+
+pub fn asks_again(prompt: Str) -> Bool { says_any(without_checks(prompt), retry_phrases) }
 pub fn cancels(line: Str) -> Bool { says_any(line, cancel_phrases) }
 pub fn carries_on(line: Str) -> Bool { says_any(line, carry_on_phrases) }
 pub fn asks_for_list(prompt: Str) -> Bool { says_any(prompt, list_phrases) }
 pub fn asks_for_client(question: Str) -> Bool { says_any(question, client_phrases) }
 
 pub fn complains(line: Str) -> Bool {
-  var rest = spaced_words(line)
+  var rest = spaced_words(without_checks(line))
   for phrase in payment_phrases { rest = without_phrase(rest, phrase) }
   asks_again(line) or says_any(rest, complaint_phrases)
 }
@@ -120,19 +162,27 @@ pub fn asks_to_confirm(question: Str) -> Bool {
   says_any(question, confirm_phrases) or spaced_words(question) is " print " | " print y n "
 }
 
-pub fn is_no(answer: Str) -> Bool { spaced_words(answer) is " n " | " no " }
+pub type Choice = yes | no
 
-// Whether Enter alone may mean no, as it does at [y/N], or at (y/n) for all that can be told.
-pub fn may_default_to_no(prompt: Str) -> Bool {
+pub fn choice_in(answer: Str) -> Choice? {
+  match spaced_words(answer) {
+    " y " | " yes " => :yes
+    " n " | " no " => :no
+    else => none
+  }
+}
+
+// Returns what Enter alone means. That's no at [y/N], and at (y/n) for all that can be told.
+pub fn default_choice(prompt: Str) -> Choice? {
   words = words_in(prompt)
-  last = words.last() else return false
   is_bracketed = prompt.trim_chars(ascii_set(" :?>")).bytes.last() is some(']' | ')')
-  if is_bracketed and spaced_words(last) is " y " | " yes " { return false }
+  shown = if is_bracketed { choice_in(try words.last()) } else { none }
+  if shown is some(:yes) { return :yes }
   if words.any(it => it is "Y" | "Yes" | "YES") and words.any(it => it is "n" | "no") {
-    return false
+    return :yes
   }
 
-  says_any(prompt, ["y n", "yes no", "y or n", "yes or no"]) or (is_bracketed and is_no(last))
+  if says_any(prompt, yes_or_no_phrases) { :no } else { shown }
 }
 
 pub fn has_letters(text: Str) -> Bool { text.char_list().any(c => unicode.is_letter(c)) }

@@ -19,8 +19,14 @@ expect numbers_in("Invoice number [1043]: ") == ["1043"]
 expect numbers_in("Job (default: Issue 44 cover)") == ["44", "Issue 44", "Issue 44 cover"]
 expect numbers_in("Notes [optional]: ").is_empty()
 
-expect may_default_to_no(each("Print? [y/N] ", "Correct (Y/N)? ", "Proceed [no]: "))
-expect not may_default_to_no(each("Print? [Y/n] ", "Confirm invoice no: ", "Correct? ", ""))
+expect default_choice(each("Print? [y/N] ", "Correct (Y/N)? ", "Proceed [no]: ")) == :no
+expect default_choice("Print? [Y/n] ") == :yes
+expect default_choice(each("Confirm invoice no: ", "Correct? ", "")) is none
+
+expect asks_yes_or_no(each("Again [Y/n]: ", "Is it wrong? ", "Invalid. Try again? "))
+expect not asks_yes_or_no(each("Invalid, try again: ", "Incorrect. Fee? ", "What is the fee? "))
+expect not complains(each("Is anything wrong?", "Anything incorrect (y/n):"))
+expect complains(each("Bad date. Is anything else wrong?", " is invalid. Go on?"))
 
 expect complains("ERROR: that isn't a date")
 expect complains("Can't find that client.")
