@@ -500,3 +500,23 @@ test "no at \"Is anything incorrect?\" keeps the form, and isn't offered as the 
     expect play(acme_invoice(1043)) == ["Acme", "1 High St", "1043", "450"]
   })
 }
+
+fn with_quit(transcript: Str) -> Text { transcript.replace(": |", " (q to quit): |") }
+
+test "a form that she quits isn't learned, and one that she finished is" {
+  with_tool(() => {
+    for number in 1041..=1042 { _ = play(with_quit(acme_invoice(number))) }
+    _ = play(with_quit("Client: |Acme;Address: |9 Wrong Rd;Invoice number: |q"))
+    offers = play(with_quit("{acme_invoice(1043)};INVOICE 1043;Client: |q"))
+    expect offers[..3] == ["Acme", "1 High St", "1043"]
+    expect play(with_quit(acme_invoice(1044))) == ["Acme", "1 High St", "1044", "450"]
+  })
+}
+
+test "the number on a form that she quits isn't offered again" {
+  with_tool(() => {
+    for number in 1041..=1042 { _ = play(with_quit(acme_invoice(number))) }
+    _ = play(with_quit("Client: |Bolt;Address: |9 Wrong Rd;Invoice number: |1043;Fee: |q"))
+    expect play(with_quit(acme_invoice(1050))) == ["Acme", "1 High St", "", "450"]
+  })
+}
