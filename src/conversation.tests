@@ -305,3 +305,56 @@ test "a check isn't a complaint when it has a line of its own" {
   check = "Is anything incorrect? (y/n)"
   expect kept("Fee: |450;{check};{check}|n") == "Fee=450;{check}=n"
 }
+
+table Exit | hint: Str                  | answer: Str {
+  plain    | "(q to quit)"              | "q"
+  capital  | "[Q to quit]"              | "q"
+  quoted   | "(or 'x' to cancel)"       | "x"
+  equals   | "(0=exit)"                 | "0"
+  word     | "(type \"stop\" to abort)" | "Stop"
+  verb     | "(or quit)"                | "quit"
+  blank    | "(blank line to cancel)"   | ""
+}
+
+// What the program asks before its first form, before each one, and after each one.
+table Layout | once: Str | before: Str | after: Str {
+  bare       | ""        | ""          | ""
+  preamble   | "Year"    | ""          | ""
+  menu       | ""        | "Task"      | ""
+  another    | ""        | ""          | "Another?"
+  menu_after | "Year"    | ""          | "Your choice"
+}
+
+table Farewell | said: Str {
+  nothing      | ""
+  goodbye      | "Bye.;"
+  canceled     | "Cancelled.;"
+  asks_first   | "Are you sure? (y/n) |y;Aborted.;"
+}
+
+const form: List<Text> = ["Client", "Address", "Item", "Hours", "Item", "Hours", "Fee"]
+
+test "wherever she quits, just the forms that she finished are kept" (
+  exit: Exit,
+  layout: Layout,
+  farewell: Farewell,
+  finished: Few<Bool>,
+  stop: u8,
+  goes_on: Bool,
+) {
+  round = ([layout.before] + form + [layout.after]).filter(it => not it.is_empty())
+  asked = List.filled(finished.size + 1, round).join([])
+  at = finished.size * round.size + Int(stop) % round.size
+  var said = if layout.once.is_empty() { "" } else { "{layout.once}: |2027;" }
+  for done, question in asked[..at] {
+    said.add("{question} {exit.hint}: |form {done / round.size};")
+  }
+
+  said.add("{asked[at]} {exit.hint}: |{exit.answer};{farewell.said}")
+  if goes_on { said.add("Anything to add: |later") }
+  forms = finished.size + if asked[at] == layout.after { 1 } else { 0 }
+  texts = (kept(said) else "").split(';')
+    .filter(it => form.any(question => it.starts_with(question)))
+    .map(it => copy it.cut_last('=').1 else panic("it has an answer"))
+  expect texts == List.filled_by(forms * form.size, it => "form {it / form.size}")
+}
