@@ -6,10 +6,6 @@
   can be missed, and a password is echoed and so may be saved.
 - **Which figure is the count?** It's the last one that isn't 20xx. So 041/27, 042/27 isn't noticed,
   27-2000 brings up 28-2000, and the months 2026-11, 2026-12 bring up 2026-13.
-- **Should words that only look like a refusal drop an answer?** They do, to keep rule 3. So "Payment
-  must be made in 30 days" drops the answer before it, and no at "Print it now?" drops the invoice. A
-  prompt such as "Is anything incorrect?" is taken for "try again", so its n can be offered as a fee.
-  The other way round, leaving halfway by "q to quit" counts as finishing if the program exits with 0.
 - **Is a number used once Tab has typed it?** Not until Enter. So two windows can both have 1043 on
   their lines, and the second isn't warned.
 - **Does an earlier year's series "start wherever I start it"?** It's taken not to. After 2027-001 and
@@ -31,8 +27,8 @@
    however many reminders I send. A reminder for a number that the run has counted past never
    changes which comes next.
 3. An answer that the program rejected never comes back as a suggestion, or changes one.
-4. Nor does anything from a session that I abandoned. A number from either may be in use, so it can
-   silence a suggestion, with the reason on request. It does nothing else.
+4. Nor does anything from a session that I abandoned, or a form that I quit. A number from any of them
+   may be in use, so it can silence a suggestion, with the reason on request. It does nothing else.
 5. What I type at a hidden prompt, such as a password, is never saved or shown.
 6. What was learned in earlier months is never lost, whatever happens to this session.
 7. An Enter straight after a dropped Tab never reaches the billing program.
@@ -55,6 +51,10 @@
   start of the last one.
 - "Invalid fee. Try again? (y/n)" rejects the fee, and her reply is an answer of its own. But if she
   gave neither yes nor no at a yes-or-no prompt, "Try again (y/n):" is that same question again.
+- Other words that only look like a refusal still drop an answer, to keep rule 3. So no at "Print it
+  now?" drops the invoice.
+- The answer that quits is only learned at a menu or at "Another?". Her reply to a yes-or-no prompt
+  straight after it, such as "Are you sure?", is never learned, and a no doesn't bring the form back.
 - Ctrl-D also abandons a session if the line may be empty. That's after an editing key such as Ctrl-H,
   or another Ctrl-D, unless the program does its own editing and shows some text there.
 - A session that ends on a refusal isn't learned. The wrapper says so for any session that isn't.

@@ -37,6 +37,18 @@ Enter alone at `Client [Bolt]:` counts as Bolt if you've given Bolt before, and 
 that name. Any other blank client is unknown. So if you never name a client, the address isn't offered
 until you type its start. No other default is learned, though a number that you take counts as used.
 
+## Quitting halfway
+Giving the answer that a prompt names for leaving drops the unfinished form, and keeps the ones before
+it. That's the word before "to quit", "to exit", "to cancel" or "to abort", as in "q to quit" or
+"q=quit", or one of those four words itself. Esc isn't seen, nor is a way out that only a banner gives.
+
+A form is taken to begin at the first question that has come round again, unless that's after the
+client's, or else after "Another?". If there's neither, the whole session is one form, so quitting at
+"Email it?" drops an invoice that has been printed. Nothing is dropped at "Another?", at "Press Enter
+to exit", or at a menu whose prompt doesn't offer to cancel, print or save. A menu is known by a bare
+word such as "Choice" or "What next?", so **if a prompt in the middle of a form reads like that,
+quitting there keeps the form.**
+
 ## Rising numbers
 At a prompt that asks for a number or a reference, two numbers in a row make a sequence for good. No
 used number is offered or completed there again, and a reminder leaves the next one as it was.
@@ -136,8 +148,9 @@ The proofs cover calls that return, and say where they stop.
 - A session is only learned if the program was seen to exit with 0.
 - It isn't learned once Ctrl-C has been passed on, or Ctrl-D, unless your keys or the screen showed text
   on the line. No other key abandons it.
-- Only tested: knowing those keys by their bytes, following what's on the line, and stopping the
-  program on a signal or a closed window.
+- When you're judged to have quit, nothing is kept from where the unfinished form is taken to begin.
+- Only tested: knowing those keys by their bytes, following what's on the line, stopping the program
+  on a signal or a closed window, knowing the answer that quits, and finding where a form begins.
 
 **Passwords**
 - A line isn't saved or learned if the terminal hid lines at any of its keys, or if its prompt made

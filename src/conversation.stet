@@ -14,12 +14,24 @@ pub const reply_lines = 3
 pub data Speech { reply: List<Text> = [], prompt: Text = "" }
 
 // `text` is none until she answers, and stays so if the answer couldn't be seen. `pressed` is for a
-// program that takes a single key, which is never learned.
-data Exchange { question: Text, prompt: Text, text: Text? = none, pressed: Choice? = none }
+// program that takes a single key, which is never learned. `retry` has any words such as "Try
+// again:" that stand for `prompt`. `follows_quit` marks an "Are you sure?" after she has quit.
+data Exchange {
+  question: Text,
+  prompt: Text,
+  retry: Text = "",
+  follows_quit: Bool = false,
+  text: Text? = none,
+  pressed: Choice? = none,
+}
+
+fn Exchange.meaning_of(self, answer: Str) -> Choice? {
+  wording.choice_at("{@prompt} {@retry}", answer)
+}
 
 // What she said, apart from any default.
 fn Exchange.choice(self) -> Choice? {
-  if @text is some(text) { wording.choice_in(text) } else { @pressed }
+  if @text is some(text) { @meaning_of(text) } else { @pressed }
 }
 
 fn Exchange.declines(self) -> Bool {
@@ -32,6 +44,7 @@ type Verdict =
   | accepted
   | rejected   // The program won't take this answer.
   | withdrawn  // The whole form was given up.
+  | quit       // She left, by the answer that the prompt names for that.
 
 // An answer only joins `accepted` once the program's next words have been heard.
 pub type Conversation { pub readonly accepted: List<Answer> = [], latest: Exchange? = none }
@@ -47,11 +60,17 @@ pub fn Conversation.hear(edit self, speech: Speech) -> Text {
     @accepted == old @accepted
   }
 
-  // Then, or after "try again", the conversation is just as it was before she answered.
+  // Then, or after "try again", the conversation is just as it was before she answered, but for the
+  // words in which she's being asked.
   claim if old @latest is some(latest) and (old self).asks_to_correct(latest, speech.prompt) {
     identical(self, Conversation {
       ..old self,
-      latest: Exchange { ..latest, text: none, pressed: none },
+      latest: Exchange {
+        ..latest,
+        retry: if speech.prompt == latest.prompt { "" } else { speech.prompt },
+        text: none,
+        pressed: none,
+      },
     })
   }
 
@@ -65,6 +84,11 @@ pub fn Conversation.hear(edit self, speech: Speech) -> Text {
     @accepted == old @accepted + [Answer { question: latest.question, text }]
   } else {
     @accepted.is_prefix_of(old @accepted)
+  }
+
+  // When she quits, just the finished forms are left.
+  claim if (old self).verdict(speech, (old self).is_repeat(speech.prompt)) is :quit {
+    @accepted == (old @accepted)[..(old self).finished_size()]
   }
 
   // An answer gets one verdict, so one that was rejected can't be accepted later.
@@ -91,9 +115,18 @@ pub fn Conversation.hear(edit self, speech: Speech) -> Text {
       @accepted.truncate(start)
     }
     :withdrawn => @accepted.truncate(max(form_start else 0, @confirmed_size()))
+    :quit => @accepted.truncate(@finished_size())
   }
 
-  @latest = Exchange { question, prompt }
+  follows_quit = @latest is some(latest)
+    and if is_repeat {
+      latest.follows_quit
+    } else {
+      latest.choice() is some(:quit) and wording.asks_yes_or_no(prompt)
+    }
+
+  retry = if prompt == speech.prompt { "" } else { speech.prompt }
+  @latest = Exchange { question, prompt, retry, follows_quit }
   question
 }
 
@@ -127,6 +160,21 @@ fn Conversation.confirmed_size(self) -> Size {
   if is_new_form { agreed + 1 } else { 0 }
 }
 
+// How many answers belong to finished forms, now that she has quit. A form begins at the first
+// question that has come round again, or else after "Another?". One that comes after the client's
+// doesn't count, since the items of one invoice come round too.
+fn Conversation.finished_size(self) -> Size {
+  claim result <= @accepted.size
+
+  latest = @latest else panic("she quits at a question")
+  if latest.follows_quit { return @accepted.size }
+  asked = @accepted.map(answer => answer.question) + [latest.question]
+  client = asked.find_where(it => wording.asks_for_client(it)) else 0
+  opener = asked[..client + 1].first_where(question => asked.count(it => it == question) > 1)
+  another = @accepted.find_last_where(answer => wording.offers_another(answer.question))
+  max(asked.find_last_where(it => it == opener) else 0, another.map(at => at + 1) else 0)
+}
+
 // The prompt that's being answered. After "try again", it's the one before that.
 pub fn Conversation.prompt(self) -> Text { @latest?.prompt else panic("a question is open") }
 
@@ -136,11 +184,8 @@ pub fn Conversation.answer(edit self, text: Str, clients: [Text] = []) {
     and (taken == text or (text.is_empty() and clients.has(unicode.name_key(taken))))
 
   edit latest = @latest else panic("an answer follows a question")
-  latest.text = text
-  if not text.is_empty() { return }
-  for default in wording.defaults_in(latest.prompt) {
-    if clients.has(unicode.name_key(default)) { latest.text = default }
-  }
+  default = wording.defaults_in(latest.prompt).first_where(it => clients.has(unicode.name_key(it)))
+  latest.text = if text.is_empty() and default is some(client) { copy client } else { copy text }
 }
 
 // `keys` is what she has pressed at the open question, if the program may act on it with no Enter.
@@ -148,14 +193,17 @@ pub fn Conversation.note_keys(edit self, keys: Str) {
   claim @accepted == old @accepted and @latest?.text == (old @latest)?.text
 
   edit latest = @latest else panic("keys follow a question")
-  latest.pressed = wording.choice_in(keys)
+  latest.pressed = if keys.is_empty() { none } else { latest.meaning_of(keys) }
 }
 
-// Returns the session's answers, or none if the program's last words were a refusal.
+// Returns the session's answers, or none if the program's last words were a refusal, or she quit
+// its only form.
 pub fn Conversation.finish(take self, last_words: Speech) -> List<Answer>? {
   // Only the last answer can join the others, so an earlier one that was rejected stays out.
   claim if result is some(answers) {
-    if old @latest is some(latest) and latest.text is some(text) {
+    if (old self).has_quit() {
+      answers == (old @accepted)[..(old self).finished_size()]
+    } else if old @latest is some(latest) and latest.text is some(text) {
       answers == old @accepted + [Answer { question: latest.question, text }]
     } else {
       answers == old @accepted
@@ -163,8 +211,15 @@ pub fn Conversation.finish(take self, last_words: Speech) -> List<Answer>? {
   }
 
   speech = Speech { ..last_words, reply: last_words.reply + [last_words.prompt] }
-  if @verdict(speech, @is_repeat(speech.prompt)) is not :accepted { return none }
-  @accept_latest()
+  match @verdict(speech, @is_repeat(speech.prompt)) {
+    :accepted => @accept_latest()
+    :rejected | :withdrawn => return none
+    :quit => {
+      if @finished_size() == 0 and not @accepted.is_empty() { return none }
+      @accepted.truncate(@finished_size())
+    }
+  }
+
   @accepted
 }
 
@@ -192,6 +247,13 @@ fn Conversation.refuses(self, prompt: Str) -> Bool {
   wording.asks_again(prompt) and wording.asks_again(@without_answers(prompt))
 }
 
+fn Conversation.has_quit(self) -> Bool {
+  latest = @latest else return false
+  latest.follows_quit
+    or (latest.choice() is some(:quit)
+      and not wording.is_between_forms(latest.question, latest.prompt))
+}
+
 fn Conversation.verdict(self, speech: Speech, is_repeat: Bool) -> Verdict {
   latest = @latest else return :accepted
   said = speech.reply.first_items(reply_lines)
@@ -207,9 +269,14 @@ fn Conversation.verdict(self, speech: Speech, is_repeat: Bool) -> Verdict {
   is_next_item = wording.asks_for_list(latest.prompt)
     and not has_complaint
     and not wording.asks_again(speech.prompt)
+    and not @has_quit()
 
   if is_repeat {
     if is_next_item { :accepted } else { :rejected }
+  } else if @has_quit() {
+    :quit
+  } else if latest.choice() is some(:quit) and not @refuses(speech.prompt) {
+    :accepted  // It's an ordinary choice between forms, even if the program says "Aborted".
   } else if latest.declines() or reply.any(line => wording.cancels(line)) {
     :withdrawn
   } else if @refuses(speech.prompt) or (has_complaint and not is_remark) {
@@ -235,9 +302,8 @@ pub fn rejections_leave_no_trace(clean: Conversation, mistakes: [(Text, List<Tex
   claim result
 
   open = clean.latest else return true
-  if open.text is not none or open.pressed is not none or wording.asks_for_list(open.prompt) {
-    return true
-  }
+  is_fresh = open.text is none and open.pressed is none and open.retry == ""
+  if not is_fresh or wording.asks_for_list(open.prompt) { return true }
 
   var mixed = copy clean
   for (mistake, reply) in mistakes {

@@ -352,9 +352,48 @@ test "wherever she quits, just the forms that she finished are kept" (
 
   said.add("{asked[at]} {exit.hint}: |{exit.answer};{farewell.said}")
   if goes_on { said.add("Anything to add: |later") }
-  forms = finished.size + if asked[at] == layout.after { 1 } else { 0 }
+
+  // A menu that offers to cancel is taken to be about the form before it.
+  is_canceled = layout is :menu_after and exit is :quoted | :word | :blank
+  forms = finished.size + if asked[at] == layout.after and not is_canceled { 1 } else { 0 }
   texts = (kept(said) else "").split(';')
     .filter(it => form.any(question => it.starts_with(question)))
     .map(it => copy it.cut_last('=').1 else panic("it has an answer"))
   expect texts == List.filled_by(forms * form.size, it => "form {it / form.size}")
+}
+
+test "a finished form stays if she leaves at a menu or a last prompt" {
+  last = each(
+    "What next? (q to quit) |q",
+    "Select an option (1-3, q to quit): |q",
+    "Print another invoice? (y, or n to quit) |n",
+    "Done. Press Enter to exit.|",
+  )
+
+  expect kept("Client: |Acme;Fee: |90;{last}") is some(answers)
+    and answers.starts_with("Client=Acme;Fee=90;")
+}
+
+test "a form isn't finished at a prompt that only sounds like a menu" {
+  last = each(
+    "Choose a template (q to quit): |q",
+    "Another item? (y/n/q to quit) |q",
+    "Action [p to print, c to cancel]: |c",
+    "Add another? (q to quit) |q",
+    "Press Enter to print, q to quit |q",
+    "Fee: |x;Invalid, try again (q to quit): |q",
+  )
+
+  expect kept("Client: |Acme;{last}") is none
+}
+
+test "an answer that the prompt doesn't name for quitting is like any other" {
+  (prompt, answer) =
+    each(("Code", "q"), ("Code (Ctrl-C to quit)", "c"), ("Code (y/q to quit)", "y"))
+  expect kept("Client: |Acme;{prompt}: |{answer}") == "Client=Acme;{prompt}={answer}"
+}
+
+test "invoices for one client are told apart by \"Another?\"" {
+  expect kept("Client: |Acme;No: |1;Fee: |90;Another? |y;No: |2;Fee (q to quit): |q")
+    == "Client=Acme;No=1;Fee=90;Another=y"
 }

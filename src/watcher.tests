@@ -570,3 +570,14 @@ test "a reply to a yes-or-no prompt is never the fee, and keeps or drops what it
   answers = desk.watcher.finish() else panic("it didn't end on a refusal")
   expect answers.filter(it => it.question is "Client" | "Fee").map(it => it.text) == expected + [""]
 }
+
+test "a form is dropped if she quits with a single key" {
+  var desk = Desk.new()
+  desk.print("Address: ")
+  desk.type("9 Wrong Rd\r")
+  desk.mode = :keys
+  desk.print("Template (q to quit): ")
+  desk.type("q")
+  desk.print(each("", "\n"))
+  expect desk.learned() is none
+}

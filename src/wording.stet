@@ -54,6 +54,27 @@ const mistake_words: List<Text> = [
 // One that begins with any of these is answered with yes or no.
 const yes_or_no_openers: List<Text> = check_openers + ["do", "does", "did", "would", "shall", "try"]
 
+const quit_words: List<Text> = ["quit", "exit", "cancel", "abort"]
+
+const blank_names: List<Text> = [
+  "blank", "empty", "nothing", "enter", "return", "blank line", "empty line",
+]
+
+// A menu's question has one of `menu_words`, and no others but `menu_filler`. So "Your choice" is a
+// menu, while "Choose a template" and "Another item" are part of a form.
+const menu_words: List<Text> = [
+  "another", "menu", "choice", "option", "selection", "command", "action", "what",
+]
+
+const menu_filler: List<Text> = [
+  "a", "an", "the", "your", "you", "do", "would", "like", "want", "to", "please", "enter", "choose",
+  "select", "make", "create", "print", "main", "next", "now", "invoice", "reminder", "one", "y",
+  "n", "yes", "no", "or", "for",
+]
+
+// A menu that offers one of these has a form under way.
+const unfinished_phrases: List<Text> = ["cancel", "abort", "to print", "to save", "to confirm"]
+
 const list_phrases: List<Text> = [
   "to finish", "to end", "to stop", "when done", "when finished", "if done", "no more",
 ]
@@ -162,9 +183,49 @@ pub fn asks_to_confirm(question: Str) -> Bool {
   says_any(question, confirm_phrases) or spaced_words(question) is " print " | " print y n "
 }
 
-pub type Choice = yes | no
+// Whether it's a question such as "Another invoice?".
+pub fn offers_another(question: Str) -> Bool {
+  says_any(question, ["another"]) and is_menu(question)
+}
 
-pub fn choice_in(answer: Str) -> Choice? {
+// Whether it's a menu, "Another?" or "Press Enter to exit", which come when no form is under way.
+pub fn is_between_forms(question: Str, prompt: Str) -> Bool {
+  only_leaves = says_any(question, ["to quit", "to exit"])
+    and spaced_words(question).count(" to ") == 1
+    and question.split_in(ascii_set(".!")).any(it => spaced_words(it).starts_with(" press "))
+  only_leaves
+    or offers_another(question)
+    or (is_menu(question) and not says_any(prompt, unfinished_phrases))
+}
+
+fn is_menu(question: Str) -> Bool {
+  clauses(unicode.lower(question.cut('(').0)).any(clause => {
+    words = words_in(clause)
+    words.any(it => menu_words.has(it))
+      and words.all(it => menu_words.has(it) or menu_filler.has(it))
+  })
+}
+
+pub type Choice = yes | no | quit
+
+pub fn choice_at(prompt: Str, answer: Str) -> Choice? {
+  if is_named_for_quitting(prompt, answer) { :quit } else { yes_or_no(answer) }
+}
+
+// As q is in "q to quit" and "q=quit", or as the word "quit" is itself.
+fn is_named_for_quitting(prompt: Str, answer: Str) -> Bool {
+  pieces = unicode.lower(prompt)
+    .replace("=", " to ")
+    .split_in(ascii_set(" ()[]<>'\"`,;:/?"))
+    .map(piece => if piece == "." { piece } else { piece.trim_chars(ascii_set(".!")) })
+  said = " {pieces.filter(piece => not piece.is_empty()).join(" ")} "
+  names = if answer.is_empty() { blank_names } else { [unicode.lower(answer)] }
+  quit_words.any(word => names.any(name => {
+    said.contains(if name == word { " {word} " } else { " {name} to {word} " })
+  }))
+}
+
+fn yes_or_no(answer: Str) -> Choice? {
   match spaced_words(answer) {
     " y " | " yes " => :yes
     " n " | " no " => :no
@@ -176,7 +237,7 @@ pub fn choice_in(answer: Str) -> Choice? {
 pub fn default_choice(prompt: Str) -> Choice? {
   words = words_in(prompt)
   is_bracketed = prompt.trim_chars(ascii_set(" :?>")).bytes.last() is some(']' | ')')
-  shown = if is_bracketed { choice_in(try words.last()) } else { none }
+  shown = if is_bracketed { yes_or_no(try words.last()) } else { none }
   if shown is some(:yes) { return :yes }
   if words.any(it => it is "Y" | "Yes" | "YES") and words.any(it => it is "n" | "no") {
     return :yes
