@@ -614,3 +614,24 @@ test "only the question that asks for the client knows the clients" {
   expect advise(history, session("Client=Acme"), "Client").clients == ["acme", "bolt ltd"]
   expect advise(history, session("Client=Acme"), each("Client ref", "Address")).clients.is_empty()
 }
+
+// What Acme, Bolt and a new client are offered after those invoice numbers.
+fn numbers_after(answers: Str) -> List<Text> {
+  history = answered("Invoice number", answers)
+  ["Acme", "Bolt", "Oak"].map(name => offered(history, "Client={name}", "Invoice number") else "")
+}
+
+const with_credit_note = "Acme 2027-001,Bolt 2027-002,Acme 2027-003,Acme CN-001"
+
+test "one credit note leaves a shared run as it was, and two in a row move it" {
+  expect numbers_after(with_credit_note) == ["2027-004", "2027-004", "2027-004"]
+  resumed = "{with_credit_note},Bolt 2027-004,Bolt 2027-005"
+  expect numbers_after(resumed) == ["2027-006", "2027-006", "2027-006"]
+  expect numbers_after("{resumed},Bolt B-001,Acme B-002") == ["B-003", "B-003", "B-003"]
+}
+
+test "clients with a series of their own keep it, even after a credit note" {
+  own = "Acme A-001,Bolt B-001,Acme A-002,Bolt B-002,Acme A-003"
+  credit = each("", ",Acme CN-001", ",Acme CN-001,Bolt B-002,Acme A-001,Bolt CN-007")
+  expect numbers_after(own + credit) == ["A-004", "B-003", ""]
+}
