@@ -635,3 +635,73 @@ test "clients with a series of their own keep it, even after a credit note" {
   credit = each("", ",Acme CN-001", ",Acme CN-001,Bolt B-002,Acme A-001,Bolt CN-007")
   expect numbers_after(own + credit) == ["A-004", "B-003", ""]
 }
+
+// Oak and Elm each have a series of their own, and never a number from the run.
+type Paper =
+  | invoice(Payer)
+  | credit_note(Payer)
+  | old_reminder(Payer, count: u8)
+  | run_reminder(Payer)
+  | own_invoice(is_oak: Bool)
+  | new_series(Payer, second: Payer)
+  | new_year(Payer)
+
+test "the run is offered to all who have no series of their own, whatever came between" (
+  papers: List<Paper>,
+  is_oak_first: Bool,
+) {
+  var history = History.new(), prefix = "A", year = 2027, count = 2
+  var credits = 0, has_credit = false, own_counts = [0, 0]
+  if is_oak_first {
+    for at in 1..=2 {
+      history.add(:finished(session("Client=Oak;Number=Oak-{at}")))
+    }
+
+    own_counts[0] = 2
+  }
+
+  bill(edit history, year, :acme, "A 2027-1")
+  bill(edit history, year, :penguin, "A 2027-2")
+  for paper in papers.first_items(25) {
+    match paper {
+      :invoice(payer) => {
+        (count, has_credit) = (count + 1, false)
+        bill(edit history, year, payer, "{prefix} {year}-{count}")
+      }
+
+      // A second with no invoice between skips a number, as two in a row would be a new series.
+      :credit_note(payer) => if payer is not :lune {
+        (credits, has_credit) = (credits + if has_credit { 2 } else { 1 }, true)
+        bill(edit history, year, payer, "CN-{credits}")
+      }
+      :old_reminder(payer, old) => if payer is not :lune {
+        bill(edit history, year, payer, "OLD-{2 * Int(old)}")
+      }
+      :run_reminder(payer) => bill(edit history, year, payer, "{prefix} {year}-1")
+      :own_invoice(is_oak) => {
+        (name, at) = if is_oak { ("Oak", 0) } else { ("Elm", 1) }
+        own_counts[at] += 1
+        history.add(:finished(session("Client={name};Number={name}-{own_counts[at]}")))
+      }
+      :new_series(first, second) => if first != second {
+        (prefix, count, has_credit) = (prefix + "A", 2, false)
+        bill(edit history, year, first, "{prefix} {year}-1")
+        bill(edit history, year, second, "{prefix} {year}-2")
+      }
+      :new_year(payer) => {
+        (year, count, has_credit) = (year + 1, 1, false)
+        bill(edit history, year, payer, "{prefix} {year}-1")
+      }
+    }
+
+    next = "{prefix} {year}-{count + 1}"
+    for name in ["acme", "penguin", "lune", "Newcomer", ""] {
+      expect offered(history, "Client={name}", "Number") == next
+    }
+
+    for at, name in ["Oak", "Elm"] {
+      own = if own_counts[at] >= 2 { "{name}-{own_counts[at] + 1}" } else { copy next }
+      expect offered(history, "Client={name}", "Number") == own
+    }
+  }
+}
