@@ -8,11 +8,6 @@
   27-2000 brings up 28-2000, and the months 2026-11, 2026-12 bring up 2026-13.
 - **Is a number used once Tab has typed it?** Not until Enter. So two windows can both have 1043 on
   their lines, and the second isn't warned.
-- **Does an earlier year's series "start wherever I start it"?** It's taken not to. After 2027-001 and
-  2027-002, a reminder for 2026-090 from before the wrapper brought up 2026-091, which had gone out.
-  Now the run has counted past it. A reminder with any other unknown text, such as OLD-77, still
-  looks like a new series, so OLD-78 can be offered until that client's next invoice. So does a year
-  of two digits: 26-090 after 27-002 brings up 26-091.
 - **Is "Client reference" a reference or a client code?** It's taken as a reference, so two in a row
   make a sequence for good, as that can't cause a duplicate. "Client ID" and "Client number" are codes.
   "House number" and "Phone number" aren't, so houses 11 and 12 make a sequence too.
@@ -80,8 +75,14 @@
 - Where a number is asked for, one still follows the one before it if only lower numbers came between
   (1041, 1038, 1042), or if it goes back to the run after a slip (1043, 1403, 1044). Two slips with
   the run between them (1403, 1044, 1404) don't make a run.
-- An earlier year only goes on if it had two numbers in a row of its own. A year that hadn't begun
-  when it was typed, such as 2072, doesn't make the others earlier.
+- An earlier year only goes on if it had two numbers in a row of its own, and a shared run only goes
+  back to it after two more. A year that hadn't begun when it was typed, such as 2072, doesn't make the
+  others earlier.
+- A run is shared once two clients have had numbers from it. Before that, and in a client's own
+  series, one number with other text changes nothing either. Two in a row from an outsider's own series
+  don't move a shared run. A reminder between two in a row doesn't part them.
+- While no run is shared, a client with just one number goes on from it, and a new client is offered
+  none, if the client's own series has been right more often than the run.
 - Where no number is asked for, a figure is counted on once that text around it has had a rise. A
   change of year alone (2026-099, 2027-001) is the same text for this.
 - A run stops being one client's own once two numbers in a row with that text have gone to different

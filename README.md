@@ -55,10 +55,16 @@ used number is offered or completed there again, and a reminder leaves the next 
 
 Once a number has followed the one just before it, nothing at or below it in that series is offered
 there again, and typing one changes nothing. So a reminder may be for an invoice from before you had
-the wrapper. One number that's too high is taken as a slip when you go back to the run. A series with
-other text around its count, such as a new year's, starts wherever you start it. But once you're
-counting in 2027-001 and so on, 2026-090 is a reminder, even if the wrapper never saw that year.
-**To count again from lower down, you need a new prefix.**
+the wrapper. One number that's too high is taken as a slip when you go back to the run. A new year's
+series starts wherever you start it. But once you're counting in 2027-001 and so on, 2026-090 is a
+reminder, even if the wrapper never saw that year. **To count again from lower down, you need a new
+prefix.**
+
+A number with other text around its count, such as CN-001, leaves the run as it was. Moving to a new
+series takes two in a row, with no new number from the run between them. So two credit notes in a row
+move it too, until two invoices move it back. A client with two numbers from a series that no one else
+has had, and none from the run, keeps theirs. Only one shared run is followed at each prompt, and a
+client who has had a number from it, even by mistake, is offered that.
 
 Quantities, menu choices, fees and client codes that go 1, 2, 3 by chance may still come round again.
 A prompt that says "number of" asks for a quantity. There, and at any other prompt that doesn't ask
@@ -179,6 +185,6 @@ with and without readline, and with twenty years of history, where a suggestion 
 | watcher, keys, screen, ink, draft, hints | Who said what on the terminal, and the dim text |
 | conversation, wording | Which answers the program accepted, and the English that tells |
 | history, journal | What's remembered, and its file |
-| advice, owners, sequences, rules, cues, methods, examples | What to suggest |
+| advice, owners, sequences, books, rules, cues, methods, examples | What to suggest |
 | dates, serials | Reading and writing dates and numbers |
 | proofs/ | The longer steps of a proof |

@@ -381,7 +381,8 @@ test "a reminder for a year from before the wrapper doesn't start a series" {
 }
 
 test "nor is one counted on if it came before the run had risen" {
-  expect offered_after("Invoice number", "Penguin 2027-001,Acme 2026-090,Penguin 2027-002") is none
+  expect offered_after("Invoice number", "Penguin 2027-001,Acme 2026-090,Penguin 2027-002")
+    == "2027-003"
 }
 
 test "an earlier year goes on if it has a run of its own, or if the later year is a slip" {
@@ -704,4 +705,23 @@ test "the run is offered to all who have no series of their own, whatever came b
       expect offered(history, "Client={name}", "Number") == own
     }
   }
+}
+
+test "a shared run only goes back a year for two in a row, or after a slip" {
+  run = "Acme 2026-98,Bolt 2026-99,Acme 2027-1,Bolt 2026-100"
+  expect numbers_after(run) == ["2027-2", "2027-2", "2027-2"]
+  expect numbers_after("{run},Bolt 2026-101") == ["2026-102", "2026-102", "2026-102"]
+  slip = "Acme 2027-1,Bolt 2027-2,Acme 2072-3,Bolt 2027-3"
+  expect numbers_after(slip) == ["2027-4", "2027-4", "2027-4"]
+}
+
+test "two credit notes in a row are left behind again" {
+  moved = "{with_credit_note},Acme CN-002"
+  expect numbers_after(moved) == ["CN-003", "CN-003", "CN-003"]
+  expect numbers_after("{moved},Bolt 2027-004,Bolt 2027-005")
+    == ["2027-006", "2027-006", "2027-006"]
+
+  own =
+    "Acme A-1,Bolt B-1,Acme A-2,Bolt B-2,Acme CN-1,Bolt CN-2,Acme A-3,Acme A-4,Bolt B-3,Bolt B-4"
+  expect numbers_after(own)[..2] == ["A-5", "B-5"]
 }

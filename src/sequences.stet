@@ -2,6 +2,7 @@
 part proofs/sequences
 
 import unicode
+import ./books { Books }
 import ./dates
 import ./examples { Example, Examples, Situation }
 import ./history { Session }
@@ -23,16 +24,13 @@ fn Run.has_passed(self, count: Count) -> Bool { @passed is some(passed) and coun
 // - `years` has each family's latest year. One that hadn't begun when it was typed may be a slip.
 // - Of the answers that could have been predicted, `steps` were the next number, `jumps` were
 //   another new one, and `others` were anything else, such as an old number on a reminder.
-// - `client_lead` is how much more often the client's last series was right than the last of all.
 pub type Sequence {
   is_serial: Bool,
   seen: Set<Identity> = Set(),
   runs: Map<Text, Run> = Map(),
   pub readonly risen: Set<Text> = Set(),
   years: Map<Text, Int> = Map(),
-  last_series: Text? = none,
-  client_series: Map<Text, Text> = Map(),
-  client_lead: Int = 0,
+  books: Books = Books.new(),
   steps: Count = 0,
   jumps: Int = 0,
   others: Int = 0,
@@ -70,6 +68,11 @@ fn Number.new(take serial: Serial, typed_in: Int) -> Number {
   identity = serial.identity()
   (family, year) = (serials.family_of(identity.series), serials.year_of(identity.series))
   Number { serial, identity, family, year, typed_in }
+}
+
+// A year that hadn't begun when it was typed may be a slip, and isn't later than any.
+pub fn Number.is_later_than(self, other: Number) -> Bool {
+  @year is some(year) and other.year is some(earlier) and earlier < year <= @typed_in
 }
 
 // One past answer, as a sequence sees it.
@@ -226,6 +229,7 @@ fn Sequence.add(edit self, number: Number, client: Text?) {
     return
   }
 
+  var is_jump = false
   @runs[series] = match @runs.get(series) {
     none => Run { newest: number, peak: count }
     some(run) if @is_step(run, number.identity) => {
@@ -234,7 +238,7 @@ fn Sequence.add(edit self, number: Number, client: Text?) {
       Run { newest: number, passed: count, peak: count }
     }
     some(run) => {
-      @jumps += 1
+      is_jump = true
       Run { newest: number, passed: run.passed, peak: max(count, run.peak) }
     }
   }
@@ -244,21 +248,9 @@ fn Sequence.add(edit self, number: Number, client: Text?) {
     @years[number.family] = year
   }
 
-  // Unless a serial number was asked for, the figure may be anything, as in "4 spot drawings".
-  if @is_serial or @risen.has(number.family) { @count_on(series, client) }
-}
-
-fn Sequence.count_on(edit self, series: Str, client: Text?) {
-  if client is some(name) and not name.is_empty() {
-    if @client_series.get(name) is some(usual) {
-      if usual == series { @client_lead += 1 }
-      if @last_series == series { @client_lead -= 1 }
-    }
-
-    @client_series[name] = series
-  }
-
-  @last_series = series
+  // A stray's jump says nothing about the run.
+  is_in_run = @books.add(number, if client == "" { none } else { client }, @risen, @is_serial)
+  if is_jump and (is_in_run or not @is_serial) { @jumps += 1 }
 }
 
 // A number that its run has passed is old even if it's from before the wrapper.
@@ -298,9 +290,7 @@ fn Sequence.is_next(self, last: Count, number: Identity) -> Bool {
 }
 
 // Returns the family that this client last had a new number from.
-pub fn Sequence.family_of(self, client: Text?) -> Text? {
-  (try @runs.get(try @client_series.get(try client))).newest.family
-}
+pub fn Sequence.family_of(self, client: Text?) -> Text? { @books.family_of(try client) }
 
 // A sequence that's well established stays one, so that its old numbers never become suggestions.
 pub fn Sequence.is_rising(self, question: Str) -> Bool {
@@ -347,12 +337,7 @@ pub fn Sequence.step(self, now: Situation) -> Step? {
   }
 
   if @jumps > @steps { return none }
-  series = if @client_lead > 0 {
-    try @client_series.get(try client_in(now, now.client_question()))
-  } else {
-    try @last_series
-  }
-
+  series = try @books.series_for(client_in(now, now.client_question()))
   last = @runs.get(series)?.newest else panic("each series has a run")
   if @is_outdated(last) { return none }
   Step { last, count: try first_unseen(@seen, last.identity) }

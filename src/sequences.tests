@@ -41,7 +41,12 @@ test "where no number is asked for, only a series that has risen is counted on, 
   expect next("Work", "Part 1,Part 2,Part 3,4 maps") == "Part 4"
   expect next("Work", "Part 1,Part 2,Part 3,4 maps,5 maps") == "6 maps"
   expect next("Nummer", "2026-098,2026-099,2027-001,2026-090") == "2027-002"
-  expect next("Number", "A-1,A-2,B-7") == "B-8"
+}
+
+test "a new series takes two in a row, with no new number from the run between them" {
+  expect next("Number", "A-1,A-2,B-7") == "A-3"
+  expect next("Number", "A-1,A-2,B-7,A-3,B-8") == "A-4"
+  expect next("Number", "A-1,A-2,B-7,{each("", "A-1,", "C-1,")}B-8") == "B-9"
 }
 
 test "a number that's copied from another answer isn't a sequence of its own" {

@@ -1,0 +1,131 @@
+// Follows which series the numbers are coming from: the run, and any that's one client's own.
+import ./sequences { Number }
+import ./serials { Identity }
+
+// `last` is the latest number in the series that's being followed. `strays` has those from other
+// series that have come since.
+type Track { last: Number, strays: Set<Identity> = Set() }
+
+// Whether this number makes two in a row with a stray.
+fn Track.is_led_away_by(self, number: Number) -> Bool {
+  count = number.identity.count
+  count > 0 and @strays.has(Identity { ..number.identity, count: count - 1 })
+}
+
+// - `holders` has how many numbers each client has had from each family.
+// - `is_shared` is for good, once two clients have had numbers from a run that has risen.
+// - `members` are the clients who have had a number from the run, and move with it.
+// - `client_lead` is how much more often the client's series was right than the run's.
+pub type Books {
+  run: Track? = none,
+  clients: Map<Text, Track> = Map(),
+  holders: Map<Text, Map<Text, Int>> = Map(),
+  is_shared: Bool = false,
+  members: Set<Text> = Set(),
+  client_lead: Int = 0,
+}
+
+pub fn Books.new() -> Books { Books {} }
+
+// Takes in a new number, and returns whether the run goes on from it. `risen` has the families in
+// which a number has followed the one before it. `client` is none if it's unknown.
+pub fn Books.add(
+  edit self,
+  number: Number,
+  client: Text?,
+  risen: Set<Text>,
+  is_serial: Bool,
+) -> Bool {
+  if client is some(name) { @holders.get_or_insert(number.family, Map()).increment(name) }
+
+  // Unless a serial number was asked for, the figure may be anything, as in "4 spot drawings".
+  may_count = is_serial or risen.has(number.family)
+  if may_count and client is some(name) { @follow_client(name, number, risen, is_serial) }
+  if may_count and @joins_run(number, client, risen) {
+    @extend_run(number, client, risen)
+    return true
+  }
+
+  if edit @run is some(run) { run.strays.add(number.identity) }
+  false
+}
+
+// A client's serial numbers keep to a series that has risen, until two in a row are from another.
+fn Books.follow_client(edit self, name: Str, number: Number, risen: Set<Text>, is_serial: Bool) {
+  if edit @clients.get(name) is some(usual) {
+    is_stray = is_serial
+      and risen.has(usual.last.family)
+      and usual.last.family != number.family
+      and not usual.is_led_away_by(number)
+    if is_stray {
+      usual.strays.add(number.identity)
+      return
+    }
+
+    if usual.last.identity.series == number.identity.series { @client_lead += 1 }
+    if @run?.last.identity.series == number.identity.series { @client_lead -= 1 }
+  }
+
+  @clients[name] = Track { last: number }
+}
+
+fn Books.joins_run(self, number: Number, client: Text?, risen: Set<Text>) -> Bool {
+  run = @run else return true
+  if not risen.has(run.last.family) { return true }
+  if number.family == run.last.family and not (@is_shared and run.last.is_later_than(number)) {
+    return true
+  }
+
+  // Two in a row move the run, unless they're just an outsider's own series.
+  if run.is_led_away_by(number) {
+    return not (@is_shared and client is some(name) and @is_own(name, number))
+  }
+
+  // Until one is shared, the run is whichever client's series was used last.
+  not @is_shared
+    and risen.has(number.family)
+    and @holders.get(number.family) is some(holders)
+    and holders.all((name, _) => @family_of(name) == number.family)
+}
+
+fn Books.extend_run(edit self, number: Number, client: Text?, risen: Set<Text>) {
+  holders = @holders.get(number.family)?.size else 0
+  if @run?.last.family != number.family {
+    // A series that just one client has had may be theirs alone, so the others aren't tied to it.
+    if not @is_shared or holders < 2 { @members.clear() }
+    if @holders.get(number.family) is some(counts) { @members.extend(counts.keys()) }
+  }
+
+  if client is some(name) {
+    @members.add(name)
+    @clients[name] = Track { last: number }
+  }
+
+  @is_shared = @is_shared or (holders >= 2 and risen.has(number.family))
+  @run = Track { last: number }
+}
+
+// Whether this client has had two numbers from that family, which no one else has had any from, and
+// none from the run.
+fn Books.is_own(self, name: Str, number: Number) -> Bool {
+  not @members.has(name)
+    and @holders.get(number.family) is some(holders)
+    and holders.size == 1
+    and (holders.get(name) else 0) >= 2
+}
+
+// Returns the family that this client's numbers are coming from.
+pub fn Books.family_of(self, name: Str) -> Text? { @clients.get(name)?.last.family }
+
+// Returns the series of this client's next number. That's none for a new client if each client has
+// a series of their own.
+pub fn Books.series_for(self, client: Text?) -> Text? {
+  is_by_client = not @is_shared and @client_lead > 0
+  if client is some(name)
+      and @clients.get(name) is some(usual)
+      and (is_by_client or @is_own(name, usual.last)) {
+    return usual.last.identity.series
+  }
+
+  if is_by_client { none } else { @run?.last.identity.series }
+}
