@@ -725,3 +725,14 @@ test "two credit notes in a row are left behind again" {
     "Acme A-1,Bolt B-1,Acme A-2,Bolt B-2,Acme CN-1,Bolt CN-2,Acme A-3,Acme A-4,Bolt B-3,Bolt B-4"
   expect numbers_after(own)[..2] == ["A-5", "B-5"]
 }
+
+fn acme_after(numbers: Str) -> Text? {
+  offered_after("Invoice number", numbers.split(',').map(number => "Acme {number}").join(","))
+}
+
+test "a two-digit year isn't the count, and a last figure that rises still is" {
+  expect acme_after("041/27,042/27,043/27{",041/27".repeat(5)}") == "044/27"
+  expect acme_after("27-001,27-002,27-003,26-090") == "27-004"
+  expect acme_after("100-01,100-02") == "100-03"
+  expect acme_after("2026-11,2026-12") == "2026-13"
+}
