@@ -736,3 +736,70 @@ test "a two-digit year isn't the count, and a last figure that rises still is" {
   expect acme_after("100-01,100-02") == "100-03"
   expect acme_after("2026-11,2026-12") == "2026-13"
 }
+
+data Pattern { is_year_first: Bool, is_slashed: Bool, is_padded: Bool, is_prefixed: Bool }
+
+fn Pattern.write(self, year: Int, count: Int) -> Text {
+  figure = count.zero_pad(if @is_padded { 3 } else { 1 })
+  mark = if @is_slashed { "/" } else { "-" }
+  number = if @is_year_first { "{year}{mark}{figure}" } else { "{figure}{mark}{year}" }
+  if @is_prefixed { "INV {number}" } else { number }
+}
+
+// The count starts anywhere from 13 to 61, and so may look like a year itself.
+test "the next number follows her last invoice, in any style with a two-digit year" (
+  chores: List<Chore>,
+  pattern: Pattern,
+  start: Small,
+) {
+  question = each("Number", "Nummer")
+  var history = History.new(), year = 26, count = 4 * start + 12
+  var typed = List<(Payer, Int, Int)>()
+  for payer in Payer.all {
+    count += 1
+    typed.push((payer, year, count))
+  }
+
+  for chore in chores.first_items(12) {
+    match chore {
+      :invoice(payer) | :slip(payer, _) => {
+        count += 1
+        typed.push((payer, year, count))
+      }
+      :reminder(payer, back, pick) => {
+        last = if back % 4 == 0 { count } else { 200 }
+        typed.push((payer, year - back % 4, 1 + Int(pick) % last))
+      }
+      :new_year => if question == "Number" {
+        (year, count) = (year + 1, 2)
+        typed.append([(:lune, year, 1), (:acme, year, 2)])
+      }
+    }
+
+    for (payer, its_year, its_count) in replace(edit typed, []) {
+      number = pattern.write(its_year, its_count)
+      history.add(:finished(session("20{year}-06-01;Client={payer.name};{question}={number}")))
+    }
+
+    for payer in Payer.all {
+      expect offered(history, "Client={payer.name}", question) == pattern.write(year, count + 1)
+    }
+  }
+}
+
+test "a last figure that rises is counted on through the twenties, whatever reminders follow" (
+  start: Small,
+  size: Small,
+  reminders: Small,
+) {
+  job = each("100-", "100/", "007-", "27/")
+  numbers = List.filled_by(size + 2, at => "{job}{10 + 3 * start + at}")
+  again = List.filled(reminders, numbers[0])
+  expect acme_after((numbers + again).join(",")) == "{job}{10 + 3 * start + size + 2}"
+}
+
+test "a number with a two-digit year is used up in any spelling" {
+  var history = answered("Number", "Acme 041/27,Acme 042/27")
+  history.add(:entered(Answer { question: "Number", text: each("43/27", "043-27", "043 27") }))
+  expect advise(history, session(""), "Number").why_nothing.starts_with("043/27 would be next")
+}
