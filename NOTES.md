@@ -4,8 +4,6 @@
 - **Should keys that are typed ahead wait for longer than 0.6 s?** They don't, so that a program with
   no prompt still gets them. Past that, the answer isn't learned, a slow refusal of the one before it
   can be missed, and a password is echoed and so may be saved.
-- **Which figure is the count?** It's the last one that isn't 20xx. So 041/27, 042/27 isn't noticed,
-  27-2000 brings up 28-2000, and the months 2026-11, 2026-12 bring up 2026-13.
 - **Is a number used once Tab has typed it?** Not until Enter. So two windows can both have 1043 on
   their lines, and the second isn't warned.
 - **Is "Client reference" a reference or a client code?** It's taken as a reference, so two in a row
@@ -75,6 +73,8 @@
 - Where a number is asked for, one still follows the one before it if only lower numbers came between
   (1041, 1038, 1042), or if it goes back to the run after a slip (1043, 1403, 1044). Two slips with
   the run between them (1403, 1044, 1404) don't make a run.
+- Until one reading of 041/27 or 100-27 has risen, the likelier is a year after a slash, and else the
+  last figure. 27-001 and 2027-001 are different series.
 - An earlier year only goes on if it had two numbers in a row of its own, and a shared run only goes
   back to it after two more. A year that hadn't begun when it was typed, such as 2072, doesn't make the
   others earlier.

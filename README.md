@@ -60,6 +60,11 @@ series starts wherever you start it. But once you're counting in 2027-001 and so
 reminder, even if the wrapper never saw that year. **To count again from lower down, you need a new
 prefix.**
 
+The count is the last figure that isn't 20xx, so a count that reaches 2000 beside another figure, as in
+27-2000, is misread. Any other figure from 20 to 39 is taken for a year, even if it's a client's code.
+Where there are just two figures with / or - between, and the last could be such a year, whichever
+first rises by one is the count: 041/27, 042/27 counts on its first, and 100-26, 100-27 on its last.
+
 A number with other text around its count, such as CN-001, leaves the run as it was. Moving to a new
 series takes two in a row, with no new number from the run between them. So two credit notes in a row
 move it too, until two invoices move it back. A client with two numbers from a series that no one else
@@ -127,6 +132,8 @@ The proofs cover calls that return, and say where they stop.
 - At a prompt that's taken to ask for a number or a reference, two learned numbers in a row that are
   both new make a sequence, whatever comes before or after. No client is then offered a number that
   the history has as used, or one at or below those two in that series. Nothing is completed there.
+  For numbers that can be read in two ways, such as 041/27, that's proved of the likelier reading, and
+  "at or below" is only tested.
 - A sequence that's found there in the finished sessions is still found after any more. Adding a
   number that it has as seen or counted past doesn't move it.
 - At any prompt, where a rising sequence was found for this client, nothing is suggested that the

@@ -84,7 +84,8 @@ pub proof fn only_finished_sessions_teach(a: History, b: History, current: Sessi
 }
 
 // Where a serial number is asked for, any two new numbers in a row make a sequence, whatever comes
-// before or after them. No client is then offered a used number, or one at or below those two.
+// before or after them. No client is then offered a used number, or one at or below those two if
+// they can only be read in one way.
 pub proof fn nothing_counted_past_is_offered(
   history: History,
   current: Session,
@@ -103,7 +104,7 @@ pub proof fn nothing_counted_past_is_offered(
         not history.is_used(question, best.text)
           and sequence.step(found.now) is some(step)
           and best.text == step.next()
-          and step.is_clear_of(passed)
+          and if sequences.is_plain_at(entries, at) { step.is_clear_of(passed) }
       }
   }
 }

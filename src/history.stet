@@ -81,6 +81,9 @@ fn History.use_up(edit self, answer: Answer) {
   }
 
   @numbers.get_or_insert(number, Set()).add_all(questions)
+  if serials.parse_before_year(answer.text) is some(other) {
+    @numbers.get_or_insert(other.identity(), Set()).add(none)
+  }
 }
 
 fn History.has_use(self, number: Identity, question: Text?) -> Bool {
@@ -89,7 +92,9 @@ fn History.has_use(self, number: Identity, question: Text?) -> Bool {
 
 pub fn History.is_used(self, question: Str, text: Str) -> Bool {
   number = serials.identify(text) else return false
-  @has_use(number, none) or @has_use(number, question)
+  @has_use(number, none)
+    or @has_use(number, question)
+    or (serials.parse_before_year(text) is some(other) and @has_use(other.identity(), none))
 }
 
 test "a number is used up in any spelling, and a short one only at its own question" {

@@ -54,8 +54,8 @@ fn own_sequences(question: Str, entries: [Entry]) -> Map<Text?, Own> {
   shared = shared_families(entries)
   for client, answers in groups {
     unshared = answers.map(entry => {
-      is_shared = entry.number is some(number) and shared.has(number.family)
-      if is_shared { Entry { ..entry, number: none } } else { entry }
+      is_shared = entry.readings().any(number => shared.has(number.family))
+      if is_shared { entry.without_number() } else { entry }
     })
 
     sequence = sequences.follow(question, unshared)
@@ -69,7 +69,7 @@ fn own_sequences(question: Str, entries: [Entry]) -> Map<Text?, Own> {
 fn shared_families(entries: [Entry]) -> Set<Text> {
   var clients = Map<Identity, Set<Text?>>()
   for entry in entries {
-    if entry.number is some(number) {
+    for number in entry.readings() {
       clients.get_or_insert(number.identity, Set()).add(entry.client)
     }
   }
@@ -89,16 +89,16 @@ fn shared_families(entries: [Entry]) -> Set<Text> {
 fn without_own_runs(entries: [Entry], by_client: Map<Text?, Own>) -> Rest {
   var rest = Rest {}
   for at, entry in entries {
-    if entry.number is some(number)
-        and by_client.get(entry.client) is some(own)
-        and own.sequence.risen.has(number.family) {
+    readings = entry.readings()
+    if by_client.get(entry.client) is some(own)
+        and readings.any(number => own.sequence.risen.has(number.family)) {
       if own.is_rising {
-        rest.withheld.add(number.identity)
+        rest.withheld.extend(readings.map(number => number.identity))
         continue
       }
 
       // Its steps mustn't add up with another client's to a sequence for everyone.
-      rest.entries.push(Entry { ..entry, number: none })
+      rest.entries.push(entry.without_number())
     } else {
       rest.entries.push(entry)
     }
@@ -108,7 +108,7 @@ fn without_own_runs(entries: [Entry], by_client: Map<Text?, Own>) -> Rest {
 
   // Another client's usual fee is still theirs, if a run's client once paid the same.
   for entry in rest.entries {
-    if entry.number is some(number) { _ = rest.withheld.swap_remove(number.identity) }
+    for number in entry.readings() { _ = rest.withheld.swap_remove(number.identity) }
   }
 
   rest

@@ -75,8 +75,11 @@ pub fn Number.is_later_than(self, other: Number) -> Bool {
   @year is some(year) and other.year is some(earlier) and earlier < year <= @typed_in
 }
 
-// One past answer, as a sequence sees it.
-pub data Entry { client: Text?, number: Number?, is_blank: Bool }
+// One past answer, as a sequence sees it. `other` is a less likely way to read its number.
+pub data Entry { client: Text?, number: Number?, other: Number?, is_blank: Bool }
+
+pub fn Entry.readings(self) -> List<Number> { [@number, @other].filter_map(it => it) }
+pub fn Entry.without_number(self) -> Entry { Entry { ..self, number: none, other: none } }
 
 // Returns none unless the answers have been rising.
 pub fn learn(examples: Examples) -> Sequence? {
@@ -114,19 +117,26 @@ pub proof fn a_sequence_stays_found(
 
 // Returns an entry for each past example.
 pub fn entries(examples: Examples, client_question: Text?) -> List<Entry> {
-  examples.past.map(example => Entry {
-    client: client_in(example.situation, client_question),
-    number: own_serial(example, examples.question)
-      .map(it => Number(it, example.situation.day.year)),
-    is_blank: example.text.is_empty(),
+  examples.past.map(example => {
+    readings = own_serials(example, examples.question)
+    Entry {
+      client: client_in(example.situation, client_question),
+      number: readings.get(0).map(it => Number(it, example.situation.day.year)),
+      other: readings.get(1).map(it => Number(it, example.situation.day.year)),
+      is_blank: example.text.is_empty(),
+    }
   })
 }
 
-// Whether the answer at `at` is a number that no earlier one was.
+// Whether the answer at `at` is a number that no earlier one was, however that's read.
 spec fn is_new_at(answers: [Entry], at: Int) -> Bool {
   0 <= at < answers.size
     and answers[at].number is some(number)
-    and every before in 0..at { answers[before].number?.identity != number.identity }
+    and every before in 0..at { not answers[before].may_be(number.identity) }
+}
+
+spec fn Entry.may_be(self, identity: Identity) -> Bool {
+  @number?.identity == identity or @other?.identity == identity
 }
 
 // Whether the answer at `at` is one more than the one just before it, and neither is a repeat.
@@ -139,13 +149,19 @@ pub spec fn rises_at(answers: [Entry], at: Int) -> Bool {
     and high.identity.count == low.identity.count + 1
 }
 
+// Whether the answer at `at`, and the one before it, can only be read in one way.
+pub spec fn is_plain_at(answers: [Entry], at: Int) -> Bool {
+  0 < at < answers.size and answers[at - 1].other is none and answers[at].other is none
+}
+
 pub fn follow(question: Str, answers: [Entry]) -> Sequence {
   claim result.is_serial == wording.asks_for_serial(question)
 
-  // Two numbers in a row make a sequence, which has counted past them whatever comes later.
+  // Two numbers in a row make a sequence, which has counted past them whatever comes later, unless
+  // it has settled on reading them another way.
   claim every at in 0..answers.size {
     if result.is_serial and rises_at(answers, at) and answers[at].number is some(number) {
-      result.steps > 0 and result.has_counted_past(number)
+      result.steps > 0 and if is_plain_at(answers, at) { result.has_counted_past(number) }
     }
   }
 
@@ -153,15 +169,24 @@ pub fn follow(question: Str, answers: [Entry]) -> Sequence {
   for done, entry in answers {
     invariant sequence.is_serial == wording.asks_for_serial(question)
     invariant every identity in sequence.seen {
-      any at in 0..done { answers[at].number?.identity == identity }
+      any at in 0..done { answers[at].may_be(identity) }
     }
 
-    invariant if is_new_at(answers, done - 1) and answers[done - 1].number is some(number) {
+    invariant if is_new_at(answers, done - 1)
+        and (answers[done - 1].other is none or sequence.steps == 0)
+        and answers[done - 1].number is some(number) {
       sequence.stands_at(number)
     }
 
     invariant every at in 0..done {
-      if sequence.is_serial and rises_at(answers, at) and answers[at].number is some(number) {
+      if sequence.is_serial and rises_at(answers, at) { sequence.steps > 0 }
+    }
+
+    invariant every at in 0..done {
+      if sequence.is_serial
+          and rises_at(answers, at)
+          and is_plain_at(answers, at)
+          and answers[at].number is some(number) {
         sequence.has_counted_past(number)
       }
     }
@@ -172,26 +197,38 @@ pub fn follow(question: Str, answers: [Entry]) -> Sequence {
   sequence
 }
 
+// A number that can be read in two ways is followed in both, until one of them has risen.
 fn Sequence.take_in(edit self, entry: Entry) {
-  match entry.number {
-    some(number) => @add(number, entry.client)
-    none => if not entry.is_blank { @others += 1 }
+  number = entry.number else {
+    if not entry.is_blank { @others += 1 }
+    return
   }
+
+  if entry.other is some(other) and not @is_settled(number, other) {
+    @add(other, entry.client)
+    if @risen.has(other.family) { return }
+  }
+
+  @add(number, entry.client)
+}
+
+// Whether `number` is the right reading, since its family has risen or is the first to do so.
+fn Sequence.is_settled(self, number: Number, other: Number) -> Bool {
+  @risen.has(number.family)
+    or (not @risen.has(other.family)
+      and @runs.get(number.identity.series) is some(run)
+      and @is_step(run, number.identity))
 }
 
 // A date isn't a serial, and nor is a number that she's only copying from an earlier answer.
-fn own_serial(example: Example, question: Str) -> Serial? {
-  serial = try serials.parse(example.text)
-  if dates.parse(example.text, :day_first) is not none { return none }
+fn own_serials(example: Example, question: Str) -> List<Serial> {
+  readings = serials.readings(example.text)
+  if readings.is_empty() or dates.parse(example.text, :day_first) is not none { return [] }
   since =
     example.situation.earlier.split_where(answer => answer.question == question).last() else []
-  is_copy = since.any(answer => {
-    serials.is_distinctive(answer.text)
-      and example.text.contains(answer.text)
-      and serials.parse(answer.text)?.count == serial.count
-  })
-
-  if is_copy { none } else { serial }
+  sources = since.filter(it => serials.is_distinctive(it.text) and example.text.contains(it.text))
+  copied = sources.flat_map(answer => serials.readings(answer.text)).map(serial => serial.count)
+  readings.filter(serial => not copied.has(serial.count))
 }
 
 pub fn client_in(situation: Situation, client_question: Text?) -> Text? {

@@ -64,3 +64,9 @@ test "all clients share a sequence, unless each has been given their own" {
   expect next_in(own, "Client=B", "No") == "B-02"
   expect next_in(own, "Client=C", "No") is none
 }
+
+test "neither reading of a number that's copied is a sequence" {
+  past: List<Text> = ["Number=041/27;Ref=R041/27", "Number=042/27;Ref=R042/27"]
+  expect next_in(past, "Number=043/27", "Ref") is none
+  expect next_in(["Job=100;No=100-27", "Job=101;No=101-27"], "Job=102", "No") is none
+}

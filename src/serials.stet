@@ -13,7 +13,28 @@ data Digits { start: Size, end: Size }
 // The count is the last run of digits, passing over a year if there's another run.
 pub fn parse(text: Str) -> Serial? {
   runs = digit_runs(text)
-  run = try (runs.last_where(it => not is_year(text[it.start..it.end])) else runs.last())
+  counting(text, try (runs.last_where(it => not is_year(text[it.start..it.end])) else runs.last()))
+}
+
+// The other way to read 041/27 or 100-27, in which the last figure is a year.
+pub fn parse_before_year(text: Str) -> Serial? {
+  [count, year] = digit_runs(text) else return none
+  fits = text[count.end..year.start] is "/" | "-"
+    and is_short_year(text[year.start..year.end])
+    and not is_year(text[count.start..count.end])
+  if fits { counting(text, count) } else { none }
+}
+
+// Returns the likelier way to read a number, and any other. That's a year after a slash, unless the
+// first figure could be the year.
+pub fn readings(text: Str) -> List<Serial> {
+  last = parse(text) else return []
+  first = parse_before_year(text) else return [last]
+  is_likelier = first.suffix.starts_with("/") and year_in(last.prefix) is none
+  if is_likelier { [first, last] } else { [last, first] }
+}
+
+fn counting(text: Str, run: Digits) -> Serial? {
   digits = text[run.start..run.end]
   count = try Count.of(try digits.to_int())
   Serial { prefix: text[..run.start], count, width: digits.size, suffix: text[run.end..] }
@@ -34,6 +55,7 @@ fn digit_runs(text: Str) -> List<Digits> {
 }
 
 fn is_year(digits: Str) -> Bool { digits.size == 4 and digits.starts_with("20") }
+fn is_short_year(digits: Str) -> Bool { digits.size == 2 and digits[0] is '2' | '3' }
 
 pub fn Serial.text(self) -> Text { "{@prefix}{"{@count}".pad_start(@width, '0')}{@suffix}" }
 
@@ -41,20 +63,23 @@ pub fn Serial.identity(self) -> Identity {
   Identity { series: "{essence(@prefix)}#{essence(@suffix)}", count: @count }
 }
 
-// The series without its year, so that 2027-001 is of the same family as 2026-099.
+// The series without its year, so that 2027-001 is of the same family as 2026-099. That of 27-001
+// is another.
 pub fn family_of(series: Str) -> Text {
   year = year_in(series) else return series
-  "{series[..year.start]}*{series[year.end..]}"
+  "{series[..year.start]}{"*".repeat(year.end - year.start)}{series[year.end..]}"
 }
 
 // The year that `family_of` leaves out.
 pub fn year_of(series: Str) -> Int? {
   digits = try year_in(series)
-  series[digits.start..digits.end].to_int()
+  2000 + try series[digits.end - 2..digits.end].to_int()
 }
 
 fn year_in(series: Str) -> Digits? {
-  digit_runs(series).first_where(it => is_year(series[it.start..it.end]))
+  runs = digit_runs(series)
+  runs.first_where(it => is_year(series[it.start..it.end]))
+    else runs.first_where(it => is_short_year(series[it.start..it.end]))
 }
 
 pub fn identify(text: Str) -> Identity? { parse(text).map(serial => serial.identity()) }

@@ -33,3 +33,12 @@ test "a serial is written as it was typed" (before: Text, count: u32, after_coun
   text = "{before}{count}{after_count}"
   if parse(text) is some(serial) { expect serial.text() == text }
 }
+
+fn counts(text: Str) -> List<Int> { readings(text).map(serial => serial.count) }
+
+expect counts("INV 041/27") == [41, 27]
+expect counts("100-27") == [27, 100]
+expect counts("26/27") == [27, 26]
+expect counts(each("100-01", "450.25", "2026-27", "7/01/27")).size == 1
+expect year(each("26-090", "INV 26/5")) == 2026
+expect family("27-001") != family(each("2027-001", "12-001"))

@@ -19,7 +19,7 @@ fn with_entry(sequence: Sequence, entry: Entry) -> Sequence {
 }
 
 proof fn stay_alike(a: Sequence, b: Sequence, first: Entry, second: Entry) {
-  require count_alike(a, b) and first.number == second.number
+  require count_alike(a, b) and first.number == second.number and first.other == second.other
   claim if with_entry(a, first) returns next_a and with_entry(b, second) returns next_b {
     count_alike(next_a, next_b)
   }
@@ -28,7 +28,7 @@ proof fn stay_alike(a: Sequence, b: Sequence, first: Entry, second: Entry) {
 // Two lists that begin with the same numbers are followed alike for that long.
 proof fn alike_after(question: Str, a: [Entry], b: [Entry], n: Size) {
   require n <= a.size <= b.size
-  require every at in 0..a.size { a[at].number == b[at].number }
+  require every at in 0..a.size { a[at].number == b[at].number and a[at].other == b[at].other }
   require follow(question, a) returns _ and follow(question, b) returns _
   decreases n
   claim count_alike(
@@ -58,7 +58,10 @@ proof fn steps_only_grow(question: Str, answers: [Entry], n: Size) {
 
 proof fn steps_are_kept(question: Str, earlier: [Entry], later: [Entry]) {
   require earlier.size <= later.size
-  require every at in 0..earlier.size { earlier[at].number == later[at].number }
+  require every at in 0..earlier.size {
+    earlier[at].number == later[at].number and earlier[at].other == later[at].other
+  }
+
   require follow(question, earlier) returns _ and follow(question, later) returns _
   claim follow(question, later).steps >= follow(question, earlier).steps
 
