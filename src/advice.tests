@@ -803,3 +803,10 @@ test "a number with a two-digit year is used up in any spelling" {
   history.add(:entered(Answer { question: "Number", text: each("43/27", "043-27", "043 27") }))
   expect advise(history, session(""), "Number").why_nothing.starts_with("043/27 would be next")
 }
+
+const monthly = "Acme 2026-10,Bolt 2026-10,Acme 2026-11,Bolt 2026-11,Acme 2026-12"
+
+test "where no number is asked for, each client is offered the month after their own last" {
+  expect offered(answered("Month", monthly), "Client=Bolt", "Month") == "2026-12"
+  expect offered_after("Month", monthly) == "2027-01"
+}
