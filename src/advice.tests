@@ -1,3 +1,4 @@
+import time
 import ./conversation { Answer }
 import ./helpers { session }
 
@@ -809,4 +810,32 @@ const monthly = "Acme 2026-10,Bolt 2026-10,Acme 2026-11,Bolt 2026-11,Acme 2026-1
 test "where no number is asked for, each client is offered the month after their own last" {
   expect offered(answered("Month", monthly), "Client=Bolt", "Month") == "2026-12"
   expect offered_after("Month", monthly) == "2027-01"
+}
+
+table MonthStyle | pattern: Str {
+  year_first     | "%Y-%m"
+  month_first    | "%m/%Y"
+  slashed        | "%Y/%m"
+  short_year     | "%m/%y"
+  short_first    | "%y-%m"
+}
+
+test "whoever is billed in whatever order, their next month follows their last" (
+  payers: List<Payer>,
+  starts: [Small; 3],
+  style: MonthStyle,
+) {
+  var history = History.new(), next = Map<Payer, time.Date>()
+  for payer in payers.first_items(20) {
+    first = session("2026-01-01").day.plus_months(starts[Int(payer)]) else panic("it's near")
+    month = next.get(payer) else first
+    text = dates.write(month, style.pattern)
+    history.add(:finished(session("{month};Client={payer.name};Period={text}")))
+    next[payer] = month.plus_months(1) else panic("it's near")
+    for client, expected in next {
+      advice = advise(history, session("Client={client.name}"), "Period")
+      expect advice.best?.text == dates.write(expected, style.pattern)
+      expect advice.completions.is_empty()
+    }
+  }
 }
