@@ -99,6 +99,8 @@
 - An old date, or an old answer to a question that asks for a number, is only repeated once she has
   repeated it herself, and is never completed. A date in a style that src/dates.stet can't write, such
   as "7th December", is held back like that, but no other date is worked out from it.
+- The month after a client's own last goes before any other rule but a copy of another answer, unless
+  it has been wrong too often, as for a card's expiry.
 - 03/04/2027 is read day first, unless her latest telling date had the month first.
 
 **The terminal**

@@ -76,6 +76,11 @@ A prompt that says "number of" asks for a quantity. There, and at any other prom
 for a number, a run can be forgotten if it's only two answers long, or has answers of just one or two
 characters, or if the prompt mentions the client.
 
+Where no number is asked for, a year and a figure from 1 to 12, as in 2026-12 or 12/26, is a month, and
+each client is offered the month after their own last. So invoice numbers in that style are taken for
+months at a prompt in another language, **and can be offered twice,** until you've given two such as
+2026-13 and 2026-14.
+
 At a prompt that doesn't ask for a number, a run that only one client has had, such as "Issue 41
 cover", "Issue 42 cover", is offered to that client alone once other clients have had other answers.
 Everyone else is advised as if it weren't there, and its used answers are offered to nobody. A figure

@@ -839,3 +839,13 @@ test "whoever is billed in whatever order, their next month follows their last" 
     }
   }
 }
+
+test "a month that stays the same is repeated, and one slip doesn't make months into numbers" {
+  expect offered_after("Expiry", "Acme 12/2028{",Acme 12/2028".repeat(3)}") == "12/2028"
+  expect offered(answered("Month", "{monthly},Acme 2026-13"), "Client=Bolt", "Month") == "2026-12"
+}
+
+test "numbers that go past 12 aren't months, whatever the prompt" {
+  run = "Acme 2026-11,Bolt 2026-12,Acme 2026-13,Bolt 2026-14,Acme 2027-01,Bolt 2027-02"
+  expect offered_after("Nummer", run) == "2027-03"
+}

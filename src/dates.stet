@@ -1,6 +1,7 @@
 // Dates, in the styles that people type them.
 import time { Date }
 import zone
+import ./serials
 
 // How to read a date such as 03/04/2027.
 pub type Order = day_first | month_first
@@ -28,6 +29,14 @@ const clear_styles: List<Text> = [
 // A billing period is read as the first day of its month. 2027-01 isn't here, since it's as likely
 // to be the year's first invoice.
 const month_styles: List<Text> = ["%B %Y", "%b %Y"]
+
+// These are only months where no number is asked for.
+const figure_month_styles = ["%Y", "%y"].flat_map(year => ["-", "/"].flat_map(mark => [
+  "{year}{mark}%m",
+  "{year}{mark}%-m",
+  "%m{mark}{year}",
+  "%-m{mark}{year}",
+]))
 
 const month_names: List<Text> = [
   "january", "february", "march", "april", "may", "june", "july", "august", "september", "october",
@@ -66,6 +75,18 @@ pub fn parse(text: Str, order: Order) -> Written? {
   }
 }
 
+// Whether it's a year and one other figure, as 2026-12, 12/26 and 2026-13 are.
+pub fn is_year_and_figure(text: Str) -> Bool {
+  if not text.bytes.all(b => b.is_digit() or b is '-' | '/') { return false }
+  [first, second] = text.split_in(ascii_set("-/")) else return false
+  [first, second].any(figure => serials.is_year(figure) or serials.is_short_year(figure))
+}
+
+// Reads a month that's written in figures, such as 2026-12 or 12/2026.
+pub fn parse_month(text: Str) -> Written? {
+  if is_year_and_figure(text) { parse_in(text, figure_month_styles) } else { none }
+}
+
 // Every style has two separate parts and ends in a digit. Most answers fail this quick test.
 fn could_be_date(text: Str) -> Bool {
   text.bytes.last() is some(last)
@@ -88,7 +109,10 @@ pub fn is_date(text: Str) -> Bool {
   if not text.bytes.any(b => b.is_digit()) { return false }
   plain = text.lower_ascii().replace("1st", "1").replace("3rd", "3")  // Unlike in "12 May St"
   words = plain.split_in(not_in_words).filter(word => not word.is_empty())
-  if words.is_empty() { return is_numeric_date(text) }
+  if words.is_empty() {
+    return is_numeric_date(text) or parse_month(text) is not none
+  }
+
   words.any(word => abbreviates(word, month_names))
     and words.all(
       word => abbreviates(word, month_names)

@@ -37,3 +37,6 @@ expect month_after(day("2026-12-15")) == day("2027-01-15")
 expect month_after(day("2027-01-31")) == day("2027-02-28")
 expect month_after(day("2027-02-28")) == day("2027-03-31")
 expect month_after(day("9999-12-01")) is none
+
+expect parse_month(each("2026-09", "9/2026", "09/26", "26-09"))?.date == day("2026-09-01")
+expect parse_month(each("2026-13", "2026-009", "100-01", "10-11", "2026", "2026-09-01")) is none

@@ -1,6 +1,7 @@
 // Each time that one question was answered, along with what was known at that moment.
 import time { Date }
 import ./conversation { Answer }
+import ./dates
 import ./history { Session }
 import ./wording
 
@@ -59,6 +60,14 @@ pub fn Examples.only(self, positions: [Int]) -> Examples {
 
   now = Situation { ..@now, previous: past.last()?.text }
   Examples { question: @question, past, now }
+}
+
+// Whether an answer such as 2026-12 is a month here. It isn't where a number is asked for, or where
+// two such as 2026-13 show that they're numbers all the same.
+pub fn Examples.takes_months(self) -> Bool {
+  if wording.asks_for_number(@question) { return false }
+  texts = Set.of(@past.map(example => example.text).filter(text => dates.is_year_and_figure(text)))
+  not texts.is_empty() and texts.count(text => dates.parse_month(text) is none) < 2
 }
 
 pub fn Situation.answer_to(self, question: Str) -> Str? {

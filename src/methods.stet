@@ -12,6 +12,7 @@ pub type Method =
   | days_after(Text)  // Counted from another answer's date
   | days_from_today
   | month_later
+  | next_month  // The same, for a month in figures
   | repeat
 
 // `how` begins the reason, and words such as "last time" end it. `is_plausible` means that the
@@ -28,12 +29,13 @@ pub fn candidates(examples: Examples, order: dates.Order) -> List<Method> {
     if dates.parse(answer, order) is not none { offsets.push(:days_after(question)) }
   }
 
-  has_dates = examples.past.any(example => dates.parse(example.text, order) is not none)
-  if has_dates {
-    copies + offsets + [:days_from_today, :month_later, :repeat]
-  } else {
-    copies + [:repeat]
+  var found = copies
+  if examples.past.any(example => dates.parse(example.text, order) is not none) {
+    found.append(offsets + [:days_from_today, :month_later])
   }
+
+  if examples.takes_months() { found.push(:next_month) }
+  found + [:repeat]
 }
 
 pub fn Method.apply(self, precedent: Example, now: Situation, order: dates.Order) -> Guess? {
@@ -41,7 +43,8 @@ pub fn Method.apply(self, precedent: Example, now: Situation, order: dates.Order
     :copy_of(question) => copy_of(question, precedent, now)
     :days_after(question) => days_after(question, precedent, now, order)
     :days_from_today => days_from_today(precedent, now, order)
-    :month_later => month_later(precedent, order)
+    :month_later => month_later(precedent, try dates.parse(precedent.text, order))
+    :next_month => month_later(precedent, try dates.parse_month(precedent.text))
     :repeat => Guess {
       text: precedent.text,
       how: "the same as",
@@ -80,8 +83,7 @@ fn days_from_today(precedent: Example, now: Situation, order: dates.Order) -> Gu
   Guess { text, how: "{describe_offset(days, "today")}, like", is_plausible: true }
 }
 
-fn month_later(precedent: Example, order: dates.Order) -> Guess? {
-  written = try dates.parse(precedent.text, order)
+fn month_later(precedent: Example, written: dates.Written) -> Guess? {
   text = dates.write(try dates.month_after(written.date), written.style)
   is_recent = time.days_between(written.date, precedent.situation.day) <= 366
   Guess { text, how: "a month after {precedent.text}, from", is_plausible: is_recent }

@@ -25,13 +25,18 @@ pub fn predict(examples: Examples, order: dates.Order) -> Suggestion? {
   var cases = List.filled_by(min(examples.past.size, scored_examples), at => at)
   var is_fallback = false
 
+  // Clients who are billed for the same month would make it look as if months repeat.
+  if rules.any(rule => rule.has_clients_next_month(cases)) {
+    rules.retain(rule => rule.has_clients_next_month(cases) or rule.method is :copy_of(_))
+  }
+
   // Last month's is unlikely to be this one's.
   is_number = wording.asks_for_number(examples.question)
   loop {
     best = rules.remove(try rules.find_max_by(rule => rule.score(cases).chance()))
     score = best.score(cases)
     if best.guess is some(guess) {
-      if score.hits + score.credit < score.misses { return none }
+      if score.is_poor() { return none }
       needs_evidence =
         not guess.is_plausible or (best.method is :repeat and (is_fallback or is_number))
       if score.hits > score.misses or not needs_evidence {
@@ -104,6 +109,10 @@ fn may_be_same_client(cue: Cue, past: [Example], precedent: Size, at: Size) -> B
     and (past[precedent].situation.has_blank_client() or past[at].situation.has_blank_client())
 }
 
+fn Rule.has_clients_next_month(self, cases: [Int]) -> Bool {
+  @is_by_client and @method is :next_month and @guess is not none and not @score(cases).is_poor()
+}
+
 fn Rule.score(self, cases: [Int]) -> Score {
   Score {
     hits: cases.count(at => @outcomes[at] is :hit),
@@ -111,6 +120,8 @@ fn Rule.score(self, cases: [Int]) -> Score {
     credit: if @is_by_client { 1 } else { 0 },
   }
 }
+
+fn Score.is_poor(self) -> Bool { @hits + @credit < @misses }
 
 // Laplace's rule of succession, by which a rule that's never been tried has an even chance.
 fn Score.chance(self) -> F64 {

@@ -54,8 +54,8 @@ fn digit_runs(text: Str) -> List<Digits> {
   runs
 }
 
-fn is_year(digits: Str) -> Bool { digits.size == 4 and digits.starts_with("20") }
-fn is_short_year(digits: Str) -> Bool { digits.size == 2 and digits[0] is '2' | '3' }
+pub fn is_year(digits: Str) -> Bool { digits.size == 4 and digits.starts_with("20") }
+pub fn is_short_year(digits: Str) -> Bool { digits.size == 2 and digits[0] is '2' | '3' }
 
 pub fn Serial.text(self) -> Text { "{@prefix}{"{@count}".pad_start(@width, '0')}{@suffix}" }
 

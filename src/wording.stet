@@ -167,10 +167,11 @@ pub fn asks_for_number(question: Str) -> Bool {
 // Whether it asks for a number or a reference that's only given out once, unlike a quantity, a menu
 // choice, a fee or a client code.
 pub fn asks_for_serial(question: Str) -> Bool {
+  if not asks_for_number(question) { return false }
   if says_any(question, invoice_number_phrases) { return true }
   if says_any(question, quantity_phrases) or question.contains("# of ") { return false }
   may_recur = asks_for_client(question) or says_any(question, recurring_phrases)
-  asks_for_number(question) and (not may_recur or says_any(question, document_phrases))
+  not may_recur or says_any(question, document_phrases)
 }
 
 // Whether it plainly asks for a quantity, a menu choice or a fee.
