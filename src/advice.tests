@@ -849,3 +849,9 @@ test "numbers that go past 12 aren't months, whatever the prompt" {
   run = "Acme 2026-11,Bolt 2026-12,Acme 2026-13,Bolt 2026-14,Acme 2027-01,Bolt 2027-02"
   expect offered_after("Nummer", run) == "2027-03"
 }
+
+test "houses 11 and 12 aren't a sequence" {
+  history = answered("House number", "Acme 11,Bolt 12{",Acme 11,Bolt 12".repeat(2)}")
+  expect offered(history, "Client=Acme", "House number") == "11"
+  expect offered(history, "Client=Bolt", "House number") == "12"
+}
