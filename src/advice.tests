@@ -855,3 +855,21 @@ test "houses 11 and 12 aren't a sequence" {
   expect offered(history, "Client=Acme", "House number") == "11"
   expect offered(history, "Client=Bolt", "House number") == "12"
 }
+
+test "a client's house or phone number is their own, however close it is to another's" (
+  payers: List<Payer>,
+  codes: [Small; 3],
+) {
+  question = each("House number", "Phone number", "Telephone no.", "Flat #", "Client number")
+  prefix = each("", "555 01")
+  var history = History.new()
+  for payer in Payer.all[..] + Payer.all + payers.first_items(10) {
+    code = "{prefix}{10 + codes[Int(payer)] % 4}"
+    history.add(:finished(session("Client={payer.name};{question}={code}")))
+  }
+
+  for payer in Payer.all {
+    expect offered(history, "Client={payer.name}", question)
+      == "{prefix}{10 + codes[Int(payer)] % 4}"
+  }
+}
