@@ -6,9 +6,6 @@
   can be missed, and a password is echoed and so may be saved.
 - **Is a number used once Tab has typed it?** Not until Enter. So two windows can both have 1043 on
   their lines, and the second isn't warned.
-- **Is "Client reference" a reference or a client code?** It's taken as a reference, so two in a row
-  make a sequence for good, as that can't cause a duplicate. "Client ID" and "Client number" are codes.
-  "House number" and "Phone number" aren't, so houses 11 and 12 make a sequence too.
 - **Should a numbered job of just two answers stay learned?** At a prompt that doesn't ask for a
   number, "Issue 41", "Issue 42" and three reminders look just like a fee or a quantity that came round
   again. So that run is forgotten, and its answers can be offered. A third in a row makes it last.
@@ -89,9 +86,10 @@
   clients. It's then learned from everyone's answers together, and offered to all. A client who has
   both kinds is offered the one that they last had a number from, and a client with a run gets no
   completions at that prompt.
-- "No. of" and "# of" ask for a quantity too, but "Number of the invoice" doesn't. "Menu number" and
-  "Client ID" are a choice and a code. A prompt that names an invoice, an order, a reference or the
-  like, as "Customer order number" does, is neither. src/wording.stet has the words.
+- "No. of" and "# of" ask for a quantity too, but "Number of the invoice" doesn't. "Menu number" is a
+  choice, and "Client ID", "House number" and "Phone number" are codes. A prompt that names an invoice,
+  an order, a reference or the like, as "Customer order number" and "Client reference" do, is neither,
+  so two in a row there make a sequence for good. src/wording.stet has the words.
 - A number of 3 characters or more is used once it's entered at any question, so a fee of 1043
   silences invoice 1043. A shorter one is used at its own question, and wherever the one before it had
   been used, unless it was given as a quantity, a menu choice or a fee. Numbers used without the

@@ -74,7 +74,7 @@ client who has had a number from it, even by mistake, is offered that.
 Quantities, menu choices, fees and client codes that go 1, 2, 3 by chance may still come round again.
 A prompt that says "number of" asks for a quantity. There, and at any other prompt that doesn't ask
 for a number, a run can be forgotten if it's only two answers long, or has answers of just one or two
-characters, or if the prompt mentions the client.
+characters, or if the prompt mentions the client. A house or a phone number is never counted on.
 
 Where no number is asked for, a year and a figure from 1 to 12, as in 2026-12 or 12/26, is a month, and
 each client is offered the month after their own last. So invoice numbers in that style are taken for

@@ -854,6 +854,7 @@ test "houses 11 and 12 aren't a sequence" {
   history = answered("House number", "Acme 11,Bolt 12{",Acme 11,Bolt 12".repeat(2)}")
   expect offered(history, "Client=Acme", "House number") == "11"
   expect offered(history, "Client=Bolt", "House number") == "12"
+  expect offered_after("House number", "Acme 11,Bolt 12") is none
 }
 
 test "a client's house or phone number is their own, however close it is to another's" (

@@ -340,6 +340,9 @@ pub fn Sequence.is_rising(self, question: Str) -> Bool {
   if @steps == 0 { return false }
   if @is_serial { return true }
 
+  // Neighbors have house numbers in a row, but nobody gives out the next.
+  if wording.asks_for_contact(question) { return false }
+
   // Menu choices and client codes go 1, 2, 3 for a while too, but then they come round again.
   if wording.asks_for_client(question) { return @jumps + @others == 0 }
   if @runs.all((_, run) => not serials.is_distinctive(run.newest.serial.text())) {

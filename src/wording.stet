@@ -81,6 +81,7 @@ const list_phrases: List<Text> = [
 
 const line_words: List<Text> = ["line", "item", "row"]
 const client_phrases: List<Text> = ["client", "customer", "company", "bill to", "recipient"]
+const contact_phrases: List<Text> = ["house", "flat", "street", "phone", "telephone", "mobile"]
 const number_phrases: List<Text> = ["number", "no", "nr", "num", "ref", "reference", "id"]
 const quantity_phrases: List<Text> = ["number of", "no of", "nr of", "num of"]
 
@@ -164,13 +165,19 @@ pub fn asks_for_number(question: Str) -> Bool {
     or spaced_words(question) == " invoice "
 }
 
+// Whether it asks for a house or a phone number.
+pub fn asks_for_contact(question: Str) -> Bool {
+  asks_for_number(question) and says_any(question, contact_phrases)
+}
+
 // Whether it asks for a number or a reference that's only given out once, unlike a quantity, a menu
-// choice, a fee or a client code.
+// choice, a fee or a code.
 pub fn asks_for_serial(question: Str) -> Bool {
   if not asks_for_number(question) { return false }
   if says_any(question, invoice_number_phrases) { return true }
   if says_any(question, quantity_phrases) or question.contains("# of ") { return false }
-  may_recur = asks_for_client(question) or says_any(question, recurring_phrases)
+  may_recur =
+    asks_for_client(question) or asks_for_contact(question) or says_any(question, recurring_phrases)
   not may_recur or says_any(question, document_phrases)
 }
 

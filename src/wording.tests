@@ -44,3 +44,5 @@ expect not asks_for_serial(each("Number of copies", "# of pages", "Number of inv
 expect not asks_for_serial(each("Customer number", "Option no.", "Invoice amount", "Description"))
 
 expect defaults_in("Client [ Bolt ] [q to quit] [: ") == ["Bolt", "q to quit"]
+expect not asks_for_serial(each("House number", "Phone no.", "Mobile #"))
+expect asks_for_serial(each("Phone order number", "In-house invoice number"))
