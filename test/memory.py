@@ -4,8 +4,9 @@ import json
 import os
 import random
 import signal
+import time
 
-from harness import BILLING, Window, run_tests
+from harness import BILLING, PATIENCE, Window, run_tests
 
 HISTORY = ".local/share/same-answers/history.jsonl"
 ACME = "Acme\r1 High St\r1041\r2026-12-01\r2026-12-31\r400\r"
@@ -89,6 +90,19 @@ def test_a_password_is_not_saved():
         window.type("4321\r")
         assert window.wait() == 0
         assert b"4321" not in window.output
+    assert open(HISTORY).read() == ""
+
+
+def test_a_password_that_is_typed_while_the_program_starts_is_not_saved():
+    window = Window("bash", "-c", 'echo > started; sleep 1.5; read -s -p "Password: " word; test $word = hunter2x')
+    deadline = time.monotonic() + PATIENCE
+    while not os.path.exists("started"):
+        assert time.monotonic() < deadline
+        time.sleep(0.01)
+    time.sleep(0.3)
+    window.type("hunter2x\r")
+    assert window.wait() == 0
+    assert b"hunter" not in window.output, window.output
     assert open(HISTORY).read() == ""
 
 
