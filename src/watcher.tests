@@ -581,3 +581,33 @@ test "a form is dropped if she quits with a single key" {
   desk.print(each("", "\n"))
   expect desk.learned() is none
 }
+
+type Tenths = Int where 0 <= it <= 45
+
+// What a program may write as it starts, at once and then just before it asks.
+table Startup | first: Str              | last: Str {
+  nothing     | ""                      | ""
+  clears      | "\u{1b}[H\u{1b}[2J"     | ""
+  sets_title  | "\u{1b}]0;Billing\u{7}" | ""
+  banner      | ""                      | "Ida's billing\n"
+}
+
+test "a password waits for a program that's silent for under 5 s, whenever it's typed" (
+  before: Tenths,
+  after: Tenths,
+  startup: Startup,
+) {
+  var desk = Desk { ..Desk.new(), advice: suggesting("hunter2x") }
+  if not startup.first.is_empty() { desk.print(startup.first) }
+  desk.wait(200ms * before)
+  expect desk.hint() == Hint {}
+  desk.type("hunter2x\r")
+  desk.wait(100ms * after)
+  if not startup.last.is_empty() { desk.print(startup.last) }
+  desk.wait(200ms)
+  expect desk.sent == ""
+
+  desk.mode = :hidden_lines
+  desk.print("Password: ")
+  expect desk.sent == "hunter2x\r" and desk.submitted.is_empty() and desk.learned() == ""
+}
