@@ -1,9 +1,6 @@
 # Notes
 
 ## Open questions
-- **Should keys that are typed ahead wait for longer than 0.6 s?** They don't, so that a program with
-  no prompt still gets them. Past that, the answer isn't learned, a slow refusal of the one before it
-  can be missed, and a password is echoed and so may be saved.
 - **Is a number used once Tab has typed it?** Not until Enter. So two windows can both have 1043 on
   their lines, and the second isn't warned.
 - **Should a numbered job of just two answers stay learned?** At a prompt that doesn't ask for a
@@ -102,7 +99,9 @@
 - 03/04/2027 is read day first, unless her latest telling date had the month first.
 
 **The terminal**
-- Keys that are typed ahead wait for the next prompt, for up to 0.6 s. Ctrl-C doesn't wait.
+- Keys that are typed ahead wait for the next prompt, for up to 0.6 s. While the program has shown no
+  text, her first key waits for up to 5 s from when she pressed it, and nothing is suggested. The 0.6 s
+  starts afresh with its first text. Ctrl-C never waits.
 - After she moves the cursor within a line, nothing more is suggested for it.
 - A Tab also counts as early if another window changes the suggestion as she presses it, or if Ctrl-C
   comes while it's waiting for one. The bell rings once, and not again for a dropped Enter.

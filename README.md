@@ -37,6 +37,11 @@ Enter alone at `Client [Bolt]:` counts as Bolt if you've given Bolt before, and 
 that name. Any other blank client is unknown. So if you never name a client, the address isn't offered
 until you type its start. No other default is learned, though a number that you take counts as used.
 
+Keys that you type ahead wait for the next prompt: for up to 5 s until the program has shown some text,
+and after that for 0.6 s. Then they go, so that a program with no prompt still gets them. Such an answer
+isn't learned under its question, and **a password that goes ahead of its prompt is echoed, and may be
+saved.** One that's already in the history stays there until you delete its lines.
+
 ## Quitting halfway
 Giving the answer that a prompt names for leaving drops the unfinished form, and keeps the ones before
 it. That's the word before "to quit", "to exit", "to cancel" or "to abort", as in "q to quit" or

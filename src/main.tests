@@ -336,7 +336,7 @@ test "no number that the program has given out is offered, however it got it" (
 fn bill_ahead(keys: Str, prompt: Str) -> HostProcess {
   Exec.terminal = exec.TerminalModes {}
   Exec.register("billing", Script {
-    steps: [:sleep(2s), :stdout(prompt), :read_until("\r"), :stdout("\r\n")],
+    steps: [:sleep(7s), :stdout(prompt), :read_until("\r"), :stdout("\r\n")],
   })
 
   wrapper = start_command("billing", has_terminal: true)

@@ -48,6 +48,14 @@ pub fn Screen.resize(edit self, columns: tui.Dimension, rows: tui.Dimension) {
 
 pub fn Screen.size(self) -> (Int, Int) { (@pane.columns, @pane.rows) }
 
+pub fn Screen.is_blank(self) -> Bool {
+  for number in @pane.lines_scrolled..@pane.lines_scrolled + @pane.rows {
+    if not @row(number).is_blank() { return false }
+  }
+
+  true
+}
+
 // Lines are read as they end, since the program may clear the screen before it asks again.
 pub fn Screen.push(edit self, output: [u8]) {
   bytes = output.replace(hide_cursor, "")  // A pane only tells where a visible cursor is.

@@ -22,6 +22,9 @@ const redraw_time = 150ms
 // The longest wait for a prompt or an echo that may never come.
 const patience = 600ms
 
+// The same for a program that hasn't printed anything yet, and may be about to ask for a password.
+const startup_patience = 5s
+
 // A line that she has entered, and the prompt as the program put it.
 pub data Submission { answer: Answer, prompt: Text }
 
@@ -67,7 +70,8 @@ data Prompt {
 }
 
 // `last_activity` is the time of the last output or key. `waiting_since` is that of the last key,
-// or when the first of `held` arrived if that's later.
+// or when the first of `held` arrived or the program first printed, if that's later. It
+// `is_starting` until it has printed something, or a key has stopped waiting for that.
 pub type Watcher {
   screen: Screen,
   conversation: Conversation = Conversation.new(),
@@ -77,6 +81,7 @@ pub type Watcher {
   waiting_since: MonotonicTime,
   is_hurried: Bool = false,   // Ctrl-C is among `held`, and never waits.
   drops_enter: Bool = false,  // A Tab has been dropped, and no key has come since.
+  is_starting: Bool = true,
   is_unprompted: Bool = false,
   is_abandoned: Bool = false,
   pub readonly has_answers: Bool = false,
@@ -96,6 +101,7 @@ pub fn Watcher.resize(edit self, columns: tui.Dimension, rows: tui.Dimension) {
 pub fn Watcher.hear(edit self, output: [u8], now: MonotonicTime) {
   @screen.push(output)
   @last_activity = now
+  if @is_starting and not @screen.is_blank() { (@is_starting, @waiting_since) = (false, now) }
   if @prompt?.draft.key_count == 0 { @prompt = none }
 }
 
@@ -117,11 +123,14 @@ pub fn Watcher.hold(edit self, take key: Key, now: MonotonicTime) {
 
 // Whether time alone may change something.
 pub fn Watcher.is_waiting(self, now: MonotonicTime) -> Bool {
-  not @held.is_empty() or @prompt is none or now - @last_activity <= patience
+  not @held.is_empty() or (@prompt is none and not @is_starting) or now - @last_activity <= patience
 }
 
 // Notices that a prompt has opened, or has been left by a single key.
 pub fn Watcher.update(edit self, now: MonotonicTime) {
+  if @is_starting and not @is_overdue(now) { return }
+  @is_starting = false
+
   is_settled = now - @last_activity >= settle_time
   if is_settled and @prompt is some(prompt) and @has_moved_on(prompt) { @prompt = none }
   if @prompt is not none { return }
@@ -147,7 +156,8 @@ fn Watcher.has_moved_on(self, prompt: Prompt) -> Bool {
 }
 
 fn Watcher.is_overdue(self, now: MonotonicTime) -> Bool {
-  not @held.is_empty() and (@is_hurried or now - @waiting_since >= patience)
+  limit = if @is_starting { startup_patience } else { patience }
+  not @held.is_empty() and (@is_hurried or now - @waiting_since >= limit)
 }
 
 // Returns the open question, and the answers that have been accepted before it.

@@ -87,8 +87,22 @@ test "pasted lines wait for their questions" {
 test "keys get through to a program that never prompts" {
   var desk = Desk.new()
   desk.type("a\rb\rc\r")
-  desk.wait(patience + 100ms)
+  desk.wait(5s + 100ms)
   expect desk.sent == "a\rb\rc\r"
+}
+
+test "keys only wait for 0.6 s once the program has printed something" {
+  var desk = Desk.new()
+  desk.print("Loading\n")
+  desk.type("a\r")
+  desk.wait(600ms)
+  expect desk.sent == "a\r"
+}
+
+test "Ctrl-C doesn't wait for the program to start" {
+  var desk = Desk.new()
+  desk.type("\u{3}")
+  expect desk.sent == "\u{3}"
 }
 
 test "a long pause before a complaint doesn't hide the rejection" {
@@ -344,7 +358,7 @@ test "nor does one that comes with the letters that bring the suggestion up" {
 test "a number that's begun before the program's line editor starts is still read" {
   var desk = Desk.new()
   desk.type("10")
-  desk.wait(1s)
+  desk.wait(startup_patience + 1s)
   desk.mode = :keys
   desk.print("Number: 10")
   desk.type("43\r")
