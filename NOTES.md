@@ -1,18 +1,14 @@
 # Notes
 
 ## Open questions
-- **Is a number used once Tab has typed it?** Not until Enter. So two windows can both have 1043 on
-  their lines, and the second isn't warned.
-- **Should a numbered job of just two answers stay learned?** At a prompt that doesn't ask for a
-  number, "Issue 41", "Issue 42" and three reminders look just like a fee or a quantity that came round
-  again. So that run is forgotten, and its answers can be offered. A third in a row makes it last.
+None. Where a rule is a guess, README.md gives its limit.
 
 ## Rules that must always hold
 1. Nothing reaches the billing program unless I typed it, or accepted it while it was on the screen.
-2. I'm never offered a number from a rising sequence that I've already used, even after a crash or in
-   a second window. At a prompt that asks for a number or a reference, a sequence stays learned
-   however many reminders I send. A reminder for a number that the run has counted past never
-   changes which comes next.
+2. I'm never offered a number from a rising sequence that I've already used, even after a crash, in a
+   second window or under an earlier version. At a prompt that asks for a number or a reference, a
+   sequence stays learned however many reminders I send. A reminder for a number that the run has
+   counted past never changes which comes next.
 3. An answer that the program rejected never comes back as a suggestion, or changes one.
 4. Nor does anything from a session that I abandoned, or a form that I quit. A number from any of them
    may be in use, so it can silence a suggestion, with the reason on request. It does nothing else.
@@ -70,11 +66,11 @@
 - Until one reading of 041/27 or 100-27 has risen, the likelier is a year after a slash, and else the
   last figure. 27-001 and 2027-001 are different series.
 - An earlier year only goes on if it had two numbers in a row of its own, and a shared run only goes
-  back to it after two more. A year that hadn't begun when it was typed, such as 2072, doesn't make the
-  others earlier.
+  back to it after two more. A year that hadn't begun when it was typed, such as 2072, doesn't make
+  the others earlier.
 - A run is shared once two clients have had numbers from it. Before that, and in a client's own
-  series, one number with other text changes nothing either. Two in a row from an outsider's own series
-  don't move a shared run. A reminder between two in a row doesn't part them.
+  series, one number with other text changes nothing either. Two in a row from an outsider's own
+  series don't move a shared run. A reminder between two in a row doesn't part them.
 - While no run is shared, a client with just one number goes on from it, and a new client is offered
   none, if the client's own series has been right more often than the run.
 - Where no number is asked for, a figure is counted on once that text around it has had a rise. A
@@ -84,13 +80,17 @@
   both kinds is offered the one that they last had a number from, and a client with a run gets no
   completions at that prompt.
 - "No. of" and "# of" ask for a quantity too, but "Number of the invoice" doesn't. "Menu number" is a
-  choice, and "Client ID", "House number" and "Phone number" are codes. A prompt that names an invoice,
-  an order, a reference or the like, as "Customer order number" and "Client reference" do, is neither,
-  so two in a row there make a sequence for good. src/wording.stet has the words.
+  choice, and "Client ID", "House number" and "Phone number" are codes. A prompt that names an
+  invoice, an order, a reference or the like, as "Customer order number" and "Client reference" do,
+  is neither, so two in a row there make a sequence for good. src/wording.stet has the words.
 - A number of 3 characters or more is used once it's entered at any question, so a fee of 1043
   silences invoice 1043. A shorter one is used at its own question, and wherever the one before it had
   been used, unless it was given as a quantity, a menu choice or a fee. Numbers used without the
   wrapper are unknown.
+- A number isn't used until Enter, even if Tab has typed it.
+- Where no number is asked for, a run of just two answers, such as "Issue 41", "Issue 42", is
+  forgotten after three reminders, since it looks like a fee that came round again. A third in a row
+  makes it last.
 - An old date, or an old answer to a question that asks for a number, is only repeated once she has
   repeated it herself, and is never completed. A date in a style that src/dates.stet can't write, such
   as "7th December", is held back like that, but no other date is worked out from it.
@@ -100,8 +100,8 @@
 
 **The terminal**
 - Keys that are typed ahead wait for the next prompt, for up to 0.6 s. While the program has shown no
-  text, her first key waits for up to 5 s from when she pressed it, and nothing is suggested. The 0.6 s
-  starts afresh with its first text. Ctrl-C never waits.
+  text, her first key waits for up to 5 s from when she pressed it, and nothing is suggested. The 0.6
+  s starts afresh with its first text. Ctrl-C never waits.
 - After she moves the cursor within a line, nothing more is suggested for it.
 - A Tab also counts as early if another window changes the suggestion as she presses it, or if Ctrl-C
   comes while it's waiting for one. The bell rings once, and not again for a dropped Enter.

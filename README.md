@@ -37,15 +37,16 @@ Enter alone at `Client [Bolt]:` counts as Bolt if you've given Bolt before, and 
 that name. Any other blank client is unknown. So if you never name a client, the address isn't offered
 until you type its start. No other default is learned, though a number that you take counts as used.
 
-Keys that you type ahead wait for the next prompt: for up to 5 s until the program has shown some text,
-and after that for 0.6 s. Then they go, so that a program with no prompt still gets them. Such an answer
-isn't learned under its question, and **a password that goes ahead of its prompt is echoed, and may be
-saved.** One that's already in the history stays there until you delete its lines.
+Keys that you type ahead wait for the next prompt: for up to 5 s until the program has shown some
+text, and after that for 0.6 s. Then they go, so that a program with no prompt still gets them. Such
+an answer isn't learned under its question, and **a password that goes ahead of its prompt is echoed,
+and may be saved.** One that's already in the history stays there until you delete its lines.
 
 ## Quitting halfway
-Giving the answer that a prompt names for leaving drops the unfinished form, and keeps the ones before
-it. That's the word before "to quit", "to exit", "to cancel" or "to abort", as in "q to quit" or
-"q=quit", or one of those four words itself. Esc isn't seen, nor is a way out that only a banner gives.
+Giving the answer that a prompt names for leaving drops the unfinished form, and keeps the ones
+before it. That's the word before "to quit", "to exit", "to cancel" or "to abort", as in "q to quit"
+or "q=quit", or one of those four words itself. Esc isn't seen, nor is a way out that only a banner
+gives.
 
 A form is taken to begin at the first question that has come round again, unless that's after the
 client's, or else after "Another?". If there's neither, the whole session is one form, so quitting at
@@ -65,10 +66,11 @@ series starts wherever you start it. But once you're counting in 2027-001 and so
 reminder, even if the wrapper never saw that year. **To count again from lower down, you need a new
 prefix.**
 
-The count is the last figure that isn't 20xx, so a count that reaches 2000 beside another figure, as in
-27-2000, is misread. Any other figure from 20 to 39 is taken for a year, even if it's a client's code.
-Where there are just two figures with / or - between, and the last could be such a year, whichever
-first rises by one is the count: 041/27, 042/27 counts on its first, and 100-26, 100-27 on its last.
+The count is the last figure that isn't 20xx, so a count that reaches 2000 beside another figure, as
+in 27-2000, is misread. Any other figure from 20 to 39 is taken for a year, even if it's a client's
+code. Where there are just two figures with / or - between, and the last could be such a year,
+whichever first rises by one is the count: 041/27, 042/27 counts on its first, and 100-26, 100-27 on
+its last.
 
 A number with other text around its count, such as CN-001, leaves the run as it was. Moving to a new
 series takes two in a row, with no new number from the run between them. So two credit notes in a row
@@ -81,15 +83,18 @@ A prompt that says "number of" asks for a quantity. There, and at any other prom
 for a number, a run can be forgotten if it's only two answers long, or has answers of just one or two
 characters, or if the prompt mentions the client. A house or a phone number is never counted on.
 
-Where no number is asked for, a year and a figure from 1 to 12, as in 2026-12 or 12/26, is a month, and
-each client is offered the month after their own last. So invoice numbers in that style are taken for
-months at a prompt in another language, **and can be offered twice,** until you've given two such as
-2026-13 and 2026-14.
+Where no number is asked for, a year and a figure from 1 to 12, as in 2026-12 or 12/26, is a month,
+and each client is offered the month after their own last. So invoice numbers in that style are taken
+for months at a prompt in another language, **and can be offered twice,** until you've given two such
+as 2026-13 and 2026-14.
 
 At a prompt that doesn't ask for a number, a run that only one client has had, such as "Issue 41
 cover", "Issue 42 cover", is offered to that client alone once other clients have had other answers.
 Everyone else is advised as if it weren't there, and its used answers are offered to nobody. A figure
 that has never risen, as in "4 spot drawings", isn't counted on.
+
+A number is only used once you press Enter. So if you Tab the same number into two windows before
+entering it in either, the second isn't warned.
 
 ## Which refusals are missed
 A rejection is inferred from the conversation: the same question comes again at once, or the reply
@@ -116,7 +121,8 @@ or the like. At any other that says "invalid" or "try again", even a y is taken 
 question that begins with "is", "any" or the like, and says "incorrect", "wrong" or "mistakes", is a
 check, where no keeps the form and yes turns it down. It has to be in the prompt itself.
 
-A refusal can also be missed if the program takes over 0.6 s to give it, and you've typed on meanwhile.
+A refusal can also be missed if the program takes over 0.6 s to give it, and you've typed on
+meanwhile.
 
 A number that was rejected, entered in an abandoned session or taken as a default with Enter may be in
 use. It can silence a suggestion, with the reason on request, and does nothing else.
@@ -135,8 +141,10 @@ The proofs cover calls that return, and say where they stop.
   when your key accepts it. No other code can write to it. No suggestion has a line break in it.
 - A suggestion is only sent if it's the hint that was last written to your terminal, and had been
   drawn at that prompt before the wrapper took in your key. Some of it was then in dim text.
+- When a Tab is dropped, Ctrl-C is the only key that's left waiting, and no Ctrl-C is lost.
 - Only tested: reading what you type and splitting it into keys, that the dim text reads as the
-  suggestion does, and that your terminal shows what's written to it.
+  suggestion does, and that your terminal shows what's written to it. So are the bell, and that the
+  Enter that's dropped is the very next key, however long it takes to come.
 
 **Used numbers**
 - At a prompt that's taken to ask for a number or a reference, two learned numbers in a row that are
@@ -145,22 +153,24 @@ The proofs cover calls that return, and say where they stop.
   For numbers that can be read in two ways, such as 041/27, that's proved of the likelier reading, and
   "at or below" is only tested.
 - A sequence that's found there in the finished sessions is still found after any more. Adding a
-  number that it has as seen or counted past doesn't move it.
+  number that it has as seen or counted past, as it reads that number, doesn't move it.
 - At any prompt, where a rising sequence was found for this client, nothing is suggested that the
-  history has as used. Where none was, nothing is suggested that was set aside as another client's run.
+  history has as used. Where none was, nothing is suggested that was set aside as another client's
+  run.
 - When a number is read from your line, saving it is attempted before your Enter is sent. Once it's
   recorded, it's used at that question for good.
 - Before each key, the history is read again, and the advice is replaced if it has changed or can't
   be read.
 - Only tested: telling what a prompt asks for, finding the number in an answer or a default, matching
-  two spellings, and at which other questions a number counts as used. So are noticing that the history
-  has changed, and offering the right next number, or any at all. At other prompts, so is all of
-  noticing a sequence, keeping it and telling whose it is.
+  two spellings, and at which other questions a number counts as used. So are noticing that the
+  history has changed, choosing the series, and offering the right next number, or any at all. At
+  other prompts, so is all of noticing a sequence, keeping it and telling whose it is.
 
 **Rejected answers**
-- If the very same prompt follows an answer, and isn't for a list, or the next prompt says "try again"
-  or the like and isn't yes-or-no, the conversation is just as it was before that answer. So any number
-  of those leave no trace on what's learned. If it is yes-or-no, the answer still isn't kept.
+- If the very same prompt follows an answer, and isn't for a list, or the next prompt says "try
+  again" or the like and isn't yes-or-no, the conversation is just as it was before that answer. So
+  any number of those leave no trace on what's learned. If it is yes-or-no, the answer still isn't
+  kept.
 - An answer is kept if it's judged to be accepted, and one that's judged otherwise is never added.
 - A number that was entered but never learned can silence a suggestion, but can't change it into
   another.
@@ -169,8 +179,8 @@ The proofs cover calls that return, and say where they stop.
 
 **Abandoned sessions**
 - A session is only learned if the program was seen to exit with 0.
-- It isn't learned once Ctrl-C has been passed on, or Ctrl-D, unless your keys or the screen showed text
-  on the line. No other key abandons it.
+- It isn't learned once Ctrl-C has been passed on, or Ctrl-D, unless your keys or the screen showed
+  text on the line. No other key abandons it.
 - When you're judged to have quit, nothing is kept from where the unfinished form is taken to begin.
 - Only tested: knowing those keys by their bytes, following what's on the line, stopping the program
   on a signal or a closed window, knowing the answer that quits, and finding where a form begins.
@@ -178,8 +188,10 @@ The proofs cover calls that return, and say where they stop.
 **Passwords**
 - A line isn't saved or learned if the terminal hid lines at any of its keys, or if its prompt made
   the text invisible. Nothing is suggested while either is so.
-- Where the program reads the keys itself, nothing is saved but what it showed.
-- Only tested: reading the terminal's mode, and knowing invisible text or a mask such as ****.
+- Where the program reads the keys itself, nothing is saved but what it showed, apart from the client
+  that a blank line stands for.
+- Only tested: reading the terminal's mode, knowing invisible text or a mask such as ****, and holding
+  your keys while the program starts.
 
 **The history**
 - Only src/journal.stet changes it. A record is synced before it counts as saved, and reading it
@@ -189,11 +201,13 @@ The proofs cover calls that return, and say where they stop.
 
 ## What's only tested
 The rest: which suggestion is best, reading prompts and answers from the screen, and drawing. Drawn
-tests compare conversations with and without refusals, follow several clients through reminders,
-slips and new years, and run the whole program on keys with Tab, on each way to give a number and on
-each way to end a session. The history is tested in simulations with kills, power cuts, a failing
-disk and several sessions at once. The scripts in test/ drive the built program on real terminals,
-with and without readline, and with twenty years of history, where a suggestion takes under 0.2 s.
+tests compare conversations with and without refusals, quit them at any prompt, follow several
+clients through reminders, slips, credit notes, new years and months, and run the whole program on
+keys with Tab, on default clients, on each way to give a number and on each way to end a session.
+
+The history is tested in simulations with kills, power cuts, a failing disk and several sessions at
+once. The scripts in test/ drive the built program on real terminals, with and without readline, and
+with twenty years of history, where a suggestion takes under 0.2 s.
 
 ## Where things are
 | In src/ | What it has |
