@@ -100,8 +100,8 @@ None. Where a rule is a guess, README.md gives its limit.
 
 **The terminal**
 - Keys that are typed ahead wait for the next prompt, for up to 0.6 s. While the program has shown no
-  text, her first key waits for up to 5 s from when she pressed it, and nothing is suggested. The 0.6
-  s starts afresh with its first text. Ctrl-C never waits.
+  text, her first key waits for up to 5 s from when she pressed it, and nothing is suggested. Its
+  first text starts the 0.6 s afresh. Ctrl-C never waits.
 - After she moves the cursor within a line, nothing more is suggested for it.
 - A Tab also counts as early if another window changes the suggestion as she presses it, or if Ctrl-C
   comes while it's waiting for one. The bell rings once, and not again for a dropped Enter.

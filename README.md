@@ -85,8 +85,8 @@ characters, or if the prompt mentions the client. A house or a phone number is n
 
 Where no number is asked for, a year and a figure from 1 to 12, as in 2026-12 or 12/26, is a month,
 and each client is offered the month after their own last. So invoice numbers in that style are taken
-for months at a prompt in another language, **and can be offered twice,** until you've given two such
-as 2026-13 and 2026-14.
+for months at a prompt in another language, **and can be offered twice,** until you've given two that
+aren't taken for months, such as 2026-13 or 2027-1.
 
 At a prompt that doesn't ask for a number, a run that only one client has had, such as "Issue 41
 cover", "Issue 42 cover", is offered to that client alone once other clients have had other answers.
@@ -168,9 +168,9 @@ The proofs cover calls that return, and say where they stop.
 
 **Rejected answers**
 - If the very same prompt follows an answer, and isn't for a list, or the next prompt says "try
-  again" or the like and isn't yes-or-no, the conversation is just as it was before that answer. So
-  any number of those leave no trace on what's learned. If it is yes-or-no, the answer still isn't
-  kept.
+  again" or the like and isn't yes-or-no, the conversation is just as it was before that answer, but
+  for the prompt's new words. So any number of those leave no trace on what's learned. If it is
+  yes-or-no, the answer still isn't kept.
 - An answer is kept if it's judged to be accepted, and one that's judged otherwise is never added.
 - A number that was entered but never learned can silence a suggestion, but can't change it into
   another.

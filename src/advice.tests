@@ -845,9 +845,10 @@ test "a month that stays the same is repeated, and one slip doesn't make months 
   expect offered(answered("Month", "{monthly},Acme 2026-13"), "Client=Bolt", "Month") == "2026-12"
 }
 
-test "numbers that go past 12 aren't months, whatever the prompt" {
+test "numbers that go past 12, or look like 2027-1, aren't months, whatever the prompt" {
   run = "Acme 2026-11,Bolt 2026-12,Acme 2026-13,Bolt 2026-14,Acme 2027-01,Bolt 2027-02"
   expect offered_after("Nummer", run) == "2027-03"
+  expect offered_after("Nummer", "Acme 2027-1,Bolt 2027-2") == "2027-3"
 }
 
 test "houses 11 and 12 aren't a sequence" {

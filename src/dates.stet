@@ -30,10 +30,9 @@ const clear_styles: List<Text> = [
 // to be the year's first invoice.
 const month_styles: List<Text> = ["%B %Y", "%b %Y"]
 
-// These are only months where no number is asked for.
+// These are only months where no number is asked for. 2027-1 is always a number.
 const figure_month_styles = ["%Y", "%y"].flat_map(year => ["-", "/"].flat_map(mark => [
   "{year}{mark}%m",
-  "{year}{mark}%-m",
   "%m{mark}{year}",
   "%-m{mark}{year}",
 ]))
