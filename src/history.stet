@@ -47,6 +47,7 @@ pub fn History.add(edit self, take record: Record) {
     :entered(answer) => @use_up(answer)
     :finished(session) => {
       for done, answer in session.answers {
+        // What was used before this session stays used.
         invariant every number: Identity, question: Text? {
           if (old self).has_use(number, question) { @has_use(number, question) }
         }
