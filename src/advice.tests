@@ -755,7 +755,7 @@ test "the next number follows her last invoice, in any style with a two-digit ye
 ) {
   question = each("Number", "Nummer")
   var history = History.new(), year = 26, count = 4 * start + 12
-  var typed = List<(Payer, Int, Int)>()
+  var typed = List<(Payer, Int, Int)>(), last_counts = Map<Int, Int>()
   for payer in Payer.all {
     count += 1
     typed.push((payer, year, count))
@@ -768,10 +768,12 @@ test "the next number follows her last invoice, in any style with a two-digit ye
         typed.push((payer, year, count))
       }
       :reminder(payer, back, pick) => {
-        last = if back % 4 == 0 { count } else { 200 }
+        last_counts[year] = count
+        last = last_counts.get(year - back % 4) else 200
         typed.push((payer, year - back % 4, 1 + Int(pick) % last))
       }
       :new_year => if question == "Number" {
+        last_counts[year] = count
         (year, count) = (year + 1, 2)
         typed.append([(:lune, year, 1), (:acme, year, 2)])
       }
@@ -797,6 +799,16 @@ test "a last figure that rises is counted on through the twenties, whatever remi
   numbers = List.filled_by(size + 2, at => "{job}{10 + 3 * start + at}")
   again = List.filled(reminders, numbers[0])
   expect acme_after((numbers + again).join(",")) == "{job}{10 + 3 * start + size + 2}"
+}
+
+test "two new numbers in a row take the run back to last year, however the year is written" {
+  (last, this) = each(("27", "28"), ("2027", "2028"))
+  var history = History.new()
+  for number in ["1-{last}", "2-{last}", "1-{this}", "2-{this}", "3-{last}", "4-{last}"] {
+    bill(edit history, 2028, if number.starts_with("1") { :acme } else { :lune }, number)
+  }
+
+  expect offered(history, "Client=acme", "Number") == "5-{last}"
 }
 
 test "a number with a two-digit year is used up in any spelling" {
