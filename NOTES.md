@@ -8,13 +8,16 @@ None. Where a rule is a guess, README.md gives its limit.
 2. I'm never offered a number from a rising sequence that I've already used, even after a crash, in a
    second window or under an earlier version. At a prompt that asks for a number or a reference, a
    sequence stays learned however many reminders I send. A reminder for a number that the run has
-   counted past never changes which comes next.
+   counted past never changes which comes next. Only the list that I ask for can type a used one.
 3. An answer that the program rejected never comes back as a suggestion, or changes one.
 4. Nor does anything from a session that I abandoned, or a form that I quit. A number from any of them
    may be in use, so it can silence a suggestion, with the reason on request. It does nothing else.
 5. What I type at a hidden prompt, such as a password, is never saved or shown.
 6. What was learned in earlier months is never lost, whatever happens to this session.
 7. An Enter straight after a dropped Tab never reaches the billing program.
+8. What's listed or copied as an invoice's comes from that very invoice, never from another, even in
+   the same session.
+9. Nothing rejected, abandoned, quit or hidden is listed or copied.
 
 ## Other rules that a user would notice
 **What's learned**
@@ -98,7 +101,25 @@ None. Where a rule is a guess, README.md gives its limit.
   it has been wrong too often, as for a card's expiry.
 - 03/04/2027 is read day first, unless her latest telling date had the month first.
 
+**Invoices and reminders**
+- A form's client is its first answer to a question that mentions one, other than a number, an
+  address, an email, a menu or a yes or no. A blank names nobody.
+- A form that names no client is a reminder if just one invoice has its number, and an invoice if none
+  has. A form with a blank number is neither.
+- A form is new from when she names a client who has no invoices. Otherwise, prompts up to its number
+  are advised from all forms, and so are menus and "Another?".
+- A copy is weighed against an ordinary rule by how many of the last 40 reminders each got right. The
+  rule is also credited with the one that it was learned from. Of two copies that tie, the same
+  question wins, then one that this invoice has, and then the earlier. Of two rules for a date, the
+  one that counts from today wins.
+- A question that a reminder asks for the second time copies the invoice's second answer, and so on.
+  A blank or a menu choice is never copied.
+- If reminders and invoices take numbers from one run at some other prompt, both are offered its next.
+
 **The terminal**
+- In an empty list, Tab, → and Enter only close it. Ctrl-O in an open list starts it again from the
+  top, and so does a change that another window makes to it.
+- A key that picks is early if it comes with the ↓ or ↑ that moves the mark.
 - Keys that are typed ahead wait for the next prompt, for up to 0.6 s. While the program has shown no
   text, her first key waits for up to 5 s from when she pressed it, and nothing is suggested. Its
   first text starts the 0.6 s afresh. Ctrl-C never waits.
