@@ -84,6 +84,19 @@ fn year_in(series: Str) -> Digits? {
 
 pub fn identify(text: Str) -> Identity? { parse(text).map(serial => serial.identity()) }
 
+// What all spellings of a number have in common, whichever figure is its count: the letters, and
+// each figure without its leading zeros. Unlike an Identity, it tells 1-12-3 from 11-2-3.
+pub fn plain_spelling(text: Str) -> Text {
+  var plain = "", end = 0
+  for run in digit_runs(text) {
+    digits = text[run.start..run.end]
+    plain.add("{essence(text[end..run.start])}#{digits[digits.skip(0, "0")..]}")
+    end = run.end
+  }
+
+  plain + essence(text[end..])
+}
+
 // Keeps just the letters and digits, in lower case.
 fn essence(text: Str) -> Text {
   var kept = ""

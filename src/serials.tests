@@ -42,3 +42,7 @@ expect counts("26/27") == [27, 26]
 expect counts(each("100-01", "450.25", "2026-27", "7/01/27")).size == 1
 expect year(each("26-090", "INV 26/5")) == 2026
 expect family("27-001") != family(each("2027-001", "12-001"))
+
+expect plain_spelling(each("INV-0042", "inv 42", "Inv#42.")) == plain_spelling("INV42")
+expect plain_spelling(each("041/27", "41-27")) == plain_spelling("41 27")
+expect plain_spelling("1-12-3") != plain_spelling(each("11-2-3", "1123", "1-12-30", "1-12-3a"))

@@ -81,6 +81,7 @@ const list_phrases: List<Text> = [
 
 const line_words: List<Text> = ["line", "item", "row"]
 const client_phrases: List<Text> = ["client", "customer", "company", "bill to", "recipient"]
+const address_phrases: List<Text> = ["address", "email", "e mail"]
 const contact_phrases: List<Text> = ["house", "flat", "street", "phone", "telephone", "mobile"]
 const number_phrases: List<Text> = ["number", "no", "nr", "num", "ref", "reference", "id"]
 const quantity_phrases: List<Text> = ["number of", "no of", "nr of", "num of"]
@@ -152,6 +153,7 @@ pub fn cancels(line: Str) -> Bool { says_any(line, cancel_phrases) }
 pub fn carries_on(line: Str) -> Bool { says_any(line, carry_on_phrases) }
 pub fn asks_for_list(prompt: Str) -> Bool { says_any(prompt, list_phrases) }
 pub fn asks_for_client(question: Str) -> Bool { says_any(question, client_phrases) }
+pub fn asks_for_address(question: Str) -> Bool { says_any(question, address_phrases) }
 
 pub fn complains(line: Str) -> Bool {
   var rest = spaced_words(without_checks(line))
@@ -212,6 +214,36 @@ fn is_menu(question: Str) -> Bool {
     words.any(it => menu_words.has(it))
       and words.all(it => menu_words.has(it) or menu_filler.has(it))
   })
+}
+
+// The part that a question plays in a form.
+pub type Role =
+  | another
+  | yes_or_no
+  | invoice_number  // A number or a reference that says "invoice"
+  | other_number
+  | menu
+  | address
+  | client
+  | detail
+
+// The order matters: "(yes/no)" has a word for a number, and "Client address" names no client.
+pub fn role_of(question: Str) -> Role {
+  if offers_another(question) { return :another }
+  if asks_yes_or_no(question) { return :yes_or_no }
+  if asks_for_serial(question) {
+    return if says_any(question, ["invoice"]) { :invoice_number } else { :other_number }
+  }
+
+  if is_menu(question) { return :menu }
+  if asks_for_address(question) { return :address }
+  if asks_for_client(question) { :client } else { :detail }
+}
+
+pub fn Role.is_number(self) -> Bool { self is :invoice_number | :other_number }
+
+pub fn is_yes_or_no(answer: Str) -> Bool {
+  answer.size <= 3 and answer.lower_ascii() is "y" | "yes" | "n" | "no"
 }
 
 pub type Choice = yes | no | quit

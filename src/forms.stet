@@ -1,0 +1,124 @@
+// Splits sessions into forms, and finds each one's number and client.
+import time { Date }
+import unicode
+import ./conversation { Answer }
+import ./history { Session }
+import ./serials
+import ./wording { Role }
+
+pub data Field { question: Str, text: Str, role: Role }
+
+// `session` is the position of the session that it's from.
+pub data Form { session: Size, day: Date, fields: List<Field> }
+
+// `open` has the answers so far in the form that's being filled in.
+pub data Forms { finished: List<Form>, open: Form }
+
+// `openers` has the questions that have begun a form. `roles` saves reading a question twice.
+type Splitter { roles: Map<Text, Role> = Map(), openers: Set<Text> = Set() }
+
+// `question` is the one that's open in `current`, and may itself begin a form.
+pub fn gather(sessions: [Session], current: Session, question: Str) -> Forms {
+  var splitter = Splitter {}, finished = List<Form>()
+  for at, session in sessions {
+    fields = splitter.fields_of(session)
+    finished.append(splitter.split(Form { session: at, day: session.day, fields }))
+  }
+
+  asked = Field { question, text: "", role: wording.role_of(question) }
+  fields = splitter.fields_of(current) + [asked]
+  finished.append(splitter.split(Form { session: sessions.size, day: current.day, fields }))
+  var open = finished.pop() else panic("the open question is in a form")
+  _ = open.fields.pop()
+  Forms { finished, open }
+}
+
+fn Splitter.fields_of(edit self, session: Session) -> List<Field> {
+  from session
+
+  var fields = List<Field>()
+  for answer in session.answers {
+    asked = @roles.get_or_insert_by(answer.question, () => wording.role_of(answer.question))
+
+    // A question is saved without its "? [y/N]", so only the answer may show what it was.
+    is_reply = asked is :client | :detail and wording.is_yes_or_no(answer.text)
+    role = if is_reply { Role.yes_or_no } else { asked }
+    fields.push(Field { question: answer.question, text: answer.text, role })
+  }
+
+  fields
+}
+
+fn Splitter.split(edit self, take whole: Form) -> List<Form> {
+  from whole
+
+  fields = whole.fields
+  number_role = number_at(fields).map(at => fields[at].role)
+  var found = List<Form>(), start = 0
+  for at, field in fields {
+    if not @ends_before(fields[start..at], field, number_role) { continue }
+    end = start + own_size(fields[start..at], field)
+    found.push(Form { session: whole.session, day: whole.day, fields: fields[start..end] })
+    @openers.add(fields[start].question)
+    start = end
+  }
+
+  if start < fields.size {
+    found.push(Form { session: whole.session, day: whole.day, fields: fields[start..] })
+    @openers.add(fields[start].question)
+  }
+
+  found
+}
+
+// Whether `next` belongs to a later form than the one that has had `fields`. Questions after the
+// client's or the number's can come round within a form, as its items do.
+fn Splitter.ends_before(self, fields: [Field], next: Field, number_role: Role?) -> Bool {
+  last = fields.last() else return false
+  if last.role is :another { return true }
+
+  head = fields.find_where(it => it.role is :client or it.role == number_role) else 0
+  if fields[..head + 1].any(it => it.question == next.question) { return true }
+  if next.role is not :client and next.role != number_role { return false }
+
+  first = fields.first_where(it => it.role == next.role) else return false
+  first.question == next.question
+    or (next.role is not :other_number and (last.role is :menu or @openers.has(next.question)))
+}
+
+// How many of a form's `fields` are its own. The last may have led up to `next`, in the form after
+// it: a menu choice, and then a second invoice number just before the client.
+fn own_size(fields: [Field], next: Field) -> Size {
+  var size = fields.size
+  if next.role is :client
+      and fields[size - 1].role is :invoice_number
+      and number_at(fields) != size - 1 {
+    size -= 1
+  }
+
+  if next.role is not :menu and size > 1 and fields[size - 1].role is :menu { size -= 1 }
+  size
+}
+
+fn number_at(fields: [Field]) -> Size? {
+  fields.find_where(it => it.role is :invoice_number)
+    else fields.find_where(it => it.role is :other_number)
+}
+
+pub fn Form.number(self) -> Field? { @fields[try number_at(@fields)] }
+
+// The same for any spelling of the form's number, and none if that's blank.
+pub fn Form.number_key(self) -> Text? {
+  key = serials.plain_spelling((try @number()).text)
+  if key.is_empty() { none } else { key }
+}
+
+// The same for any spelling of the form's client, and none unless she has named one.
+pub fn Form.client_key(self) -> Text? {
+  name = (try @fields.first_where(it => it.role is :client)).text
+  if name.is_empty() { none } else { unicode.name_key(name) }
+}
+
+pub fn Form.answers(self) -> List<Answer> {
+  @fields.map(field => Answer { question: field.question, text: field.text })
+}
