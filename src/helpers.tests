@@ -16,3 +16,13 @@ pub fn session(text: Str) -> Session {
 
   Session { day, answers }
 }
+
+// The history that the cases for reminders start from.
+pub const autumn = "Choice=1;Client=Acme;Address=1 High St;Invoice number=1041;"
+  + "Issue date=2026-09-01;Due date=2026-10-01;Fee=450;"
+  + "Choice=1;Client=Bolt;Address=2 Low Rd;Invoice number=1042;"
+  + "Issue date=2026-09-10;Due date=2026-10-10;Fee=300;"
+  + "Choice=1;Client=Acme;Address=1 High St;Invoice number=1043;"
+  + "Issue date=2026-10-05;Due date=2026-11-04;Fee=500;"
+  + "Choice=1;Client=Acme;Address=9 New Sq;Invoice number=1044;"
+  + "Issue date=2026-11-02;Due date=2026-12-02;Fee=500;Choice=3"

@@ -1,0 +1,83 @@
+// Tells invoices from their reminders.
+import ./forms { Form }
+import ./history { Session }
+import ./wording
+
+// A reminder has its invoice's position. A form is `unknown` if it has no number, or names no
+// client where two have had that number.
+pub type Kind = invoice | reminder(Size) | unknown
+
+// A finished form. `number` and `client` are the same for any spelling.
+pub type Entry { pub readonly form: Form, pub readonly kind: Kind, number: Text?, client: Text? }
+
+// `invoices` has the positions in `entries` of the invoices with each number. `open` is the form
+// that's being filled in, and `question` is the one that it has come to.
+pub type Ledger {
+  pub readonly entries: List<Entry> = [],
+  invoices: Map<Text, List<Size>> = Map(),
+  pub readonly open: Form,
+  pub readonly question: Str,
+}
+
+pub fn Ledger.new(sessions: [Session], current: Session, question: Str) -> Ledger {
+  forms.Forms { finished, open } = forms.gather(sessions, current, question)
+  var ledger = Ledger { open, question }
+  for form in take finished {
+    (number, client) = (form.number_key(), form.client_key())
+    kind = ledger.kind_of(number, client)
+    if kind is :invoice and number is some(key) {
+      ledger.invoices.get_or_insert(key, []).push(ledger.entries.size)
+    }
+
+    ledger.entries.push(Entry { form, kind, number, client })
+  }
+
+  ledger
+}
+
+// What a form with this number and client is, if it comes next.
+fn Ledger.kind_of(self, number: Text?, client: Text?) -> Kind {
+  key = number else return :unknown
+  positions = @invoices.get(key) else return :invoice
+  match positions.filter(at => client is none or @entries[at].client == client) {
+    [] => :invoice
+    [at] => :reminder(at)
+    else => :unknown
+  }
+}
+
+// One invoice in the list. `text` begins with `number`.
+pub data Row { number: Text, text: Text }
+
+// Returns the invoices that can be listed at this question, newest first.
+pub fn list(sessions: [Session], current: Session, question: Str) -> List<Row> {
+  if not wording.role_of(question).is_number() { return [] }
+  ledger = Ledger.new(sessions, current, question)
+  client = ledger.open.client_key()
+  var rows = List<Row>(), reminders = List.filled(ledger.entries.size, 0)
+  for at, entry in reverse ledger.entries {
+    if entry.kind is :reminder(invoice) { reminders[invoice] += 1 }
+    if entry.kind is :invoice and (client is none or entry.client == client) {
+      rows.push(row_for(entry.form, reminders[at]))
+    }
+  }
+
+  rows
+}
+
+fn row_for(invoice: Form, reminders: Int) -> Row {
+  number = invoice.number() else panic("an invoice has a number")
+  var text: Text = number.text
+  if reminders > 0 {
+    text.add(" ({reminders.with_noun("reminder", "reminders")})")
+  }
+
+  for field in invoice.fields {
+    is_left_out = field.role is :menu | :another | :yes_or_no | :address
+    if not is_left_out and field != number and not field.text.is_empty() {
+      text.add("  {field.text}")
+    }
+  }
+
+  Row { number: number.text, text }
+}
