@@ -184,4 +184,4 @@ pub fn Advice.completion(self, typed: Str) -> (Text, Text) {
 }
 
 // A control character would act as a key, such as Enter, that she never pressed.
-fn is_typable(text: Str) -> Bool { text.bytes.all(byte => byte >= ' ' and byte != 0x7f) }
+pub fn is_typable(text: Str) -> Bool { text.bytes.all(byte => byte >= ' ' and byte != 0x7f) }

@@ -5,6 +5,7 @@ import extra/tui
 const save_cursor = "\u{1b}7"  // These two save and restore the program's colors as well.
 const restore_cursor = "\u{1b}8"
 const dim = "\u{1b}[0;2m"
+const plain = "\u{1b}[0m"
 const erase_right = "\u{1b}[K"
 const erase_below = "\u{1b}[J"
 const down_scrolling = "\u{1b}D"  // Unlike a line feed, it always keeps the column.
@@ -12,8 +13,17 @@ const up = "\u{1b}[A"
 const next_row = "\u{1b}[B\r"
 
 // `ghost` goes after the cursor, and shows as much of `completion` as fits. Each of `reason` goes
-// on a row below it.
-pub data Hint { completion: Text = "", ghost: Text = "", reason: List<Text> = [] }
+// on a row below it, and so does each of `list`. `pick` is the rest of the number that's marked
+// there.
+pub data Hint {
+  completion: Text = "",
+  ghost: Text = "",
+  reason: List<Text> = [],
+  list: List<Text> = [],
+  pick: Text? = none,
+}
+
+fn Hint.rows_below(self) -> Int { @reason.size + @list.size }
 
 // `room` is the number of columns after the cursor, and `size` is the window's columns and rows.
 pub fn lay_out(completion: Str, reason: Str, room: Int, size: (Int, Int)) -> Hint {
@@ -32,6 +42,11 @@ pub fn lay_out(completion: Str, reason: Str, room: Int, size: (Int, Int)) -> Hin
   (_, spacing) = unicode.split_prefix_where(safe, c => unicode.char_width(c) <= 0)
   ghost = unicode.truncate(spacing, room)
   Hint { completion: if ghost.is_empty() { "" } else { completion }, ghost, reason: lines }
+}
+
+// The last column is left free, so that no terminal wraps the row.
+pub fn list_row(text: Str, is_marked: Bool, columns: Int) -> Text {
+  unicode.truncate("{if is_marked { ">" } else { " " }} {printable(text)}", max(columns - 1, 1))
 }
 
 // The history is a file that could be edited, so its text mustn't act as an escape sequence.
@@ -56,7 +71,7 @@ pub fn Painter.erase(edit self) -> Text {
   hint = replace(edit @drawn, Hint {})
   var output = ""
   if not hint.ghost.is_empty() { output.add(erase_right) }
-  if not hint.reason.is_empty() {
+  if hint.rows_below() > 0 {
     output.add("{save_cursor}{next_row}{erase_below}{restore_cursor}")
   }
 
@@ -75,10 +90,11 @@ pub fn Painter.draw(edit self, take hint: Hint) -> Text {
   if hint == Hint {} { return output }
 
   // Any scrolling has to happen before the cursor's position is saved.
-  output.add(down_scrolling.repeat(hint.reason.size) + up.repeat(hint.reason.size))
+  output.add(down_scrolling.repeat(hint.rows_below()) + up.repeat(hint.rows_below()))
   spec start = output.size + save_cursor.size
   output.add("{save_cursor}{dim}{hint.ghost}")
   for line in hint.reason { output.add("{next_row}{line}") }
+  for line in hint.list { output.add("{next_row}{plain}{line}") }
   output.add(restore_cursor)
   prove appears_at(output.bytes, dim.bytes + hint.ghost.bytes, start)
   @drawn = hint

@@ -12,6 +12,14 @@ test "a suggestion is dim, and its reason is below it" {
   expect pane.frame(0).runs()[1].last() == tui.Run { text: "400", style: tui.Style { dim: true } }
 }
 
+test "a list is below the prompt, and isn't dim" {
+  var pane = pane_showing("a\r\nb\r\nc\r\nNo: "), painter = Painter.new()
+  _ = pane.push(painter.draw(Hint { list: ["> 12", "  11"], pick: "12" }))
+  expect pane.frame(0).text().lines().map(line => line.trim_end()) == ["c", "No:", "> 12", "  11"]
+  expect pane.frame(0).cursor == (4, 1)
+  expect pane.frame(0).runs().all(row => row.all(run => not run.style.dim))
+}
+
 expect lay_out("12 High Street", "", 8, (20, 4))
   == Hint { completion: "12 High Street", ghost: "12 High…" }
 
@@ -22,11 +30,15 @@ expect lay_out("a\u{1b}[2J", "b\r\nc", 14, (20, 4))
 
 expect lay_out("\u{301}s", "", 14, (20, 4)).ghost == "s"
 
-test "hints leave no trace on the program's output" (hints: List<(Text, Text)>) {
+test "hints leave no trace on the program's output" (hints: List<(Text, Text, Bool)>) {
   start = "a\r\nb\r\nc\r\n\u{1b}[1mFee: "
   var pane = pane_showing(start), painter = Painter.new()
-  for (ghost, reason) in hints {
+  for (ghost, reason, is_listed) in hints {
     _ = pane.push(painter.draw(lay_out(ghost, reason, 14, (20, 4))))
+    if is_listed {
+      list: List<Text> = [list_row(ghost, true, 20), list_row(reason, false, 20)]
+      _ = pane.push(painter.draw(Hint { list }))
+    }
   }
 
   _ = pane.push(painter.erase() + "9")
