@@ -23,6 +23,12 @@ pub data Hint {
   pick: Text? = none,
 }
 
+// What accepting this hint would add to the line.
+pub fn Hint.offer(self) -> Str? {
+  if @pick is some(rest) { return rest }
+  if @completion.is_empty() { none } else { @completion }
+}
+
 fn Hint.rows_below(self) -> Int { @reason.size + @list.size }
 
 // `room` is the number of columns after the cursor, and `size` is the window's columns and rows.

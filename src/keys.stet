@@ -9,8 +9,12 @@ pub type Meaning =
   | erase
   | erase_word
   | erase_line
-  | accept        // Tab or the right arrow
-  | explain       // Ctrl-T or F1
+  | accept   // Tab or the right arrow
+  | explain  // Ctrl-T or F1
+  | list     // Ctrl-O or F2
+  | up
+  | down
+  | escape
   | interrupt     // Ctrl-C or Ctrl-\
   | end_of_input  // Ctrl-D
   | suspend       // Ctrl-Z
@@ -57,6 +61,10 @@ fn key_for(event: tui.Event, bytes: [u8]) -> Key {
     :key(:char(c), :plain) => :text("{c}")
     :key(:tab | :right, :plain) => :accept
     :key(:char('t'), :ctrl) | :key(:function(1), :plain) => :explain
+    :key(:char('o'), :ctrl) | :key(:function(2), :plain) => :list
+    :key(:up, :plain) => :up
+    :key(:down, :plain) => :down
+    :key(:escape, :plain) => :escape
     :key(:char('w'), :ctrl) => :erase_word
     :key(:char('u'), :ctrl) => :erase_line
     :key(:char('d'), :ctrl) => :end_of_input

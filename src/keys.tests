@@ -10,7 +10,9 @@ expect meanings("é\u{7f}\t\u{1b}[C\u{14}\r")
   == [:text("é"), :erase, :accept, :accept, :explain, :enter]
 
 expect meanings("\u{3}\u{4}\u{15}\u{1a}") == [:interrupt, :end_of_input, :erase_line, :suspend]
-expect meanings("\u{1b}[D\u{1b}[12;40R\u{1b}") == [:other, :report, :other]
+expect meanings("\u{1b}[D\u{1b}[12;40R\u{1b}") == [:other, :report, :escape]
+expect meanings(each("\u{f}", "\u{1b}OQ", "\u{1b}[12~")) == [:list]
+expect meanings(each("\u{1b}[A\u{1b}[B", "\u{1b}OA\u{1b}OB")) == [:up, :down]
 
 test "a tab in a paste accepts nothing" {
   paste = "\u{1b}[200~a\tb\u{1b}[201~"

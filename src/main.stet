@@ -28,7 +28,8 @@ claim never uses files except [
 ]
 
 // Runs a console program, and suggests its answers from what you typed before. Tab or the right
-// arrow accepts a dim suggestion, and Ctrl-T says why it was made.
+// arrow accepts a dim suggestion, and Ctrl-T says why it was made. At a prompt for a number, Ctrl-O
+// lists your invoices.
 data Options {
   program: cli.Setting,  // the billing program
   arguments: cli.Rest,   // its own arguments

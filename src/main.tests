@@ -3,6 +3,7 @@ import exec { Script }
 import json
 import tasks
 import extra/tui
+import ./helpers { autumn, session }
 import ./history as remembered { Record }
 import server/scenarios {
   CommandResult, HostProcess, read_file, run_command, start_command, write_file,
@@ -518,5 +519,142 @@ test "the number on a form that she quits isn't offered again" {
     for number in 1041..=1042 { _ = play(with_quit(acme_invoice(number))) }
     _ = play(with_quit("Client: |Bolt;Address: |9 Wrong Rd;Invoice number: |1043;Fee: |q"))
     expect play(with_quit(acme_invoice(1050))) == ["Acme", "1 High St", "", "450"]
+  })
+}
+
+// Runs `scene` with the history that the cases for reminders start from.
+fn after_autumn(scene: fn()) {
+  saved = "{json.encode(Record.finished(session(autumn)))}\n"
+  files: List<(Str, [u8])> = [(history, saved)]
+  scenarios.run(main, autostart: false, settings: ["HOME=/home/ida"], files: files, scene: scene)
+}
+
+// Starts a reminder in a program that takes 0.3 s over each prompt, and returns as she enters the
+// client. At the number, the program echoes each of `echoes` once it has been sent.
+fn start_reminder(client: Str, echoes: [Text] = []) -> HostProcess {
+  var steps = List<exec.ScriptStep>()
+  for prompt in ["Choice: ", "Client: ", "Invoice number: ", "Address: ", "Due date: ", "Fee: "] {
+    steps.append([:sleep(300ms), :stdout(prompt)])
+    if prompt == "Invoice number: " {
+      for text in echoes { steps.append([:read_until(text), :stdout(text)]) }
+    }
+
+    steps.append([:read_until("\r"), :stdout("\r\n")])
+  }
+
+  Exec.terminal = exec.TerminalModes {}
+  Exec.register("billing", Script { steps })
+  wrapper = start_command("billing", has_terminal: true)
+  for answer in ["2", client] {
+    _ = tasks.sleep(1s)
+    wrapper.type_text("{answer}\r")
+  }
+
+  wrapper
+}
+
+// Presses each of `keys` a second apart. Returns what the latest program has had since the client.
+fn press(wrapper: HostProcess, keys: [Text]) -> Text {
+  for key in keys {
+    wrapper.type_text(key)
+    _ = tasks.sleep(1s)
+  }
+
+  Exec.stdin_of(Exec.calls.size - 1).utf8_lossy().split('\r').list()[2..].join("\r")
+}
+
+// The rows of her terminal below the cursor's.
+fn rows_below(wrapper: HostProcess) -> List<Text> {
+  var pane = tui.Pane.new(80, 24, 0)
+  _ = pane.push(wrapper.terminal_output())
+  frame = pane.frame(0)
+  (_, row) = frame.cursor else panic("the cursor is never hidden")
+  rows = frame.runs()[row + 1..].map(runs => runs.map(run => run.text).join(""))
+  rows.filter(text => not text.is_blank()).map(text => "{text.trim_end()}")
+}
+
+fn listed(wrapper: HostProcess) -> Text {
+  rows_below(wrapper).map(row => row.first_bytes(6).trim()).join(",")
+}
+
+const down = "\u{1b}[B"
+
+test "Ctrl-O lists the client's invoices, Esc closes the list, and Enter types the marked number" {
+  open = each("\u{f}", "\u{1b}OQ")
+  after_autumn(() => {
+    wrapper = start_reminder("Acme", ["1043"])
+    expect press(wrapper, [open]) == "" and ghost(wrapper) == ""
+    expect listed(wrapper) == "> 1044,1043,1041"
+    expect rows_below(wrapper)[2] == "  1041  Acme  2026-09-01  2026-10-01  450"
+    expect press(wrapper, ["\u{1b}"]) == "" and listed(wrapper) == "" and ghost(wrapper) == "1045"
+    expect press(wrapper, [open, down, "\r"]) == "1043" and listed(wrapper) == ""
+    expect press(wrapper, ["\r"]) == "1043\r"
+    wrapper.signal(:kill)
+  })
+}
+
+test "the list says so if the client has no invoices, or the history can't be read" {
+  after_autumn(() => {
+    wrapper = start_reminder("Oak")
+    _ = press(wrapper, ["\u{f}"])
+    expect rows_below(wrapper) == ["No invoices: there are none to list."]
+    write_file(history, "oops\n")
+    expect press(wrapper, [down]) == ""
+    expect rows_below(wrapper) == ["No list: the history is out of reach."]
+    wrapper.signal(:kill)
+  })
+}
+
+test "a pick that comes before the list is dropped, and Ctrl-O goes to the program at the fee" {
+  after_autumn(() => {
+    wrapper = start_reminder("Acme", ["1044"])
+    expect press(wrapper, ["\u{f}\t\r"]) == "" and wrapper.terminal_output().count("\u{7}") == 1
+    expect listed(wrapper) == "> 1044,1043,1041"
+    expect press(wrapper, ["\t\r", "\r", "\r", "\u{f}"]) == "1044\r\r\r\u{f}"
+    wrapper.signal(:kill)
+  })
+}
+
+test "a long list scrolls, narrows to what's typed and is cut to fit the window" {
+  after_autumn(() => {
+    for number in 1045..=1052 {
+      dates = "Issue date: |2026-12-01;Due date: |2026-12-31"
+      _ = play("Choice: |1;Client: |Acme;Invoice number: |{number};{dates};Fee: |500")
+    }
+
+    wrapper = start_reminder("Acme", ["105", "2"])
+    _ = press(wrapper, ["\u{f}"])
+    expect listed(wrapper) == "> 1052,1051,1050,1049,1048"
+    _ = press(wrapper, [down.repeat(12)])
+    expect listed(wrapper) == "1046,1045,1044,1043,> 1041"
+    _ = press(wrapper, ["105\u{f}"])
+    expect listed(wrapper) == "> 1052,1051,1050"
+
+    wrapper.resize(30, 24)
+    _ = tasks.sleep(1s)
+    expect rows_below(wrapper).count(row => row.ends_with("…") and row.char_count() < 30) == 3
+    expect press(wrapper, ["\t"]) == "1052" and rows_below(wrapper).is_empty()
+    wrapper.signal(:kill)
+  })
+}
+
+// Acme's 1045 is abandoned, 1047 is quit, and 1046 has a fee refused.
+fn bill_with_mishaps() {
+  wrapper = start_reminder("Acme")
+  _ = press(wrapper, ["1045\r", "9 New Sq\r", "999\r", "\u{3}", "\r"])
+  expect wrapper.wait_for_exit(1m) == 0
+  acme = "Choice: |1;Client: |Acme;Invoice number: "
+  _ = play("{acme}|1046;Fee: |7x0;That's not a number.;Fee: |700")
+  _ = play("{acme}|1047;Fee (q to quit): |q")
+}
+
+test "nothing that was abandoned, quit or rejected is listed" {
+  after_autumn(() => {
+    bill_with_mishaps()
+    wrapper = start_reminder("Acme")
+    _ = press(wrapper, ["\u{f}"])
+    expect listed(wrapper) == "> 1046,1044,1043,1041"
+    expect rows_below(wrapper)[0] == "> 1046  Acme  700"
+    wrapper.signal(:kill)
   })
 }

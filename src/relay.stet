@@ -10,6 +10,7 @@ import ./hints { Painter }
 import ./history { Record, Session }
 import ./journal { Journal }
 import ./keys { Keyboard }
+import ./ledger
 import ./watcher { Action, Watcher }
 
 const tick = 10ms
@@ -153,6 +154,7 @@ fn Relay.take_input(edit self, input: [u8], edit program: Child, screen: termina
       // No shell is above the program on its own terminal, so it's the wrapper that has to stop.
       // That's refused only if there's no job control, and then Ctrl-Z does nothing, as usual.
       :suspend => if show(@painter.erase()) {
+        @watcher.close_list()
         screen.suspend() catch _ {}
       }
       else => @watcher.hold(key, now)
@@ -227,13 +229,17 @@ fn Relay.update_advice(edit self) {
   if not has_changed and not @watcher.needs_advice() { return }
 
   // Without the whole history, there's no telling which numbers have been used.
-  fresh = if @trouble is some(trouble) {
-    Advice { why_nothing: "the history is out of reach: {trouble}" }
-  } else {
-    advice.advise(@journal.history, Session { day: @today(), answers }, question)
+  if @trouble is some(trouble) {
+    @watcher.set_advice(Advice { why_nothing: "the history is out of reach: {trouble}" })
+    @watcher.set_invoices(none)
+    return
   }
 
+  session = Session { day: @today(), answers }
+  fresh = advice.advise(@journal.history, session, question)
+  invoices = ledger.list(@journal.history.sessions, session, question)
   @watcher.set_advice(fresh)
+  @watcher.set_invoices(invoices)
 }
 
 fn Relay.perform(edit self, action: Action, edit program: Child) {

@@ -8,7 +8,9 @@ import ./advice { Advice }
 import ./conversation { Answer, Conversation }
 import ./draft { Draft, Mode }
 import ./hints { Hint }
-import ./keys { Key }
+import ./keys { Key, Meaning }
+import ./ledger { Row }
+import ./picker { Picker }
 import ./screen { Line, Screen }
 import ./serials
 import ./wording
@@ -42,7 +44,7 @@ pub type Action =
   | send(List<u8>)
   | submit(Submission, List<u8>)  // This key hands the answer to the program.
   | keep                          // The key was for the wrapper.
-  | ring                          // It was an early Tab, and has been dropped.
+  | ring                          // It was an early Tab or pick, and has been dropped.
 
 pub spec fn Action.bytes(self) -> [u8]? {
   match self {
@@ -57,12 +59,16 @@ pub spec fn Action.bytes(self) -> [u8]? {
 // `offered` is the whole line that was last suggested on the screen. The first `early_keys` of the
 // Watcher's held keys were pressed before it was drawn, so they can't accept it. `is_tab_stale`
 // says that the first is a Tab that was meant for a suggestion that has since changed.
+//
+// `invoices` is none if the history can't be read, and `picker` is none unless their list is open.
 data Prompt {
   question: Text,
   heard: Conversation,
   draft: Draft,
   line_feeds: Int,
   advice: Advice? = none,
+  invoices: List<Row>? = none,
+  picker: Picker? = none,
   is_explaining: Bool = false,
   offered: Text = "",
   early_keys: Size = 0,
@@ -102,7 +108,11 @@ pub fn Watcher.hear(edit self, output: [u8], now: MonotonicTime) {
   @screen.push(output)
   @last_activity = now
   if @is_starting and not @screen.is_blank() { (@is_starting, @waiting_since) = (false, now) }
-  if @prompt?.draft.key_count == 0 { @prompt = none }
+
+  // If a redraw of the same prompt closed the list, the Enter that was to pick would send a blank.
+  keeps_list =
+    @prompt is some(prompt) and prompt.picker is not none and prompt.draft.is_echoed(@screen.line())
+  if @prompt?.draft.key_count == 0 and not keeps_list { @prompt = none }
 }
 
 pub fn Watcher.hold(edit self, take key: Key, now: MonotonicTime) {
@@ -173,8 +183,24 @@ pub fn Watcher.set_advice(edit self, take advice: Advice) {
 
   // If another window has just changed the suggestion, a Tab on its way was meant for the old one.
   has_changed = prompt.advice is some(had) and had.best?.text != advice.best?.text
-  if has_changed and @held.first()?.meaning is some(:accept) { prompt.is_tab_stale = true }
+  if has_changed and prompt.picker is none and @held.first()?.meaning is some(:accept) {
+    prompt.is_tab_stale = true
+  }
+
   prompt.advice = advice
+}
+
+pub fn Watcher.set_invoices(edit self, take invoices: List<Row>?) {
+  edit prompt = @prompt else panic("a list is for an open question")
+  if prompt.picker is not none and prompt.invoices != invoices {
+    prompt.set_picker(Picker {}, @held.size)
+  }
+
+  prompt.invoices = invoices
+}
+
+pub fn Watcher.close_list(edit self) {
+  if edit @prompt is some(prompt) { prompt.set_picker(none, @held.size) }
 }
 
 // Returns what should be on the screen now, besides the program's output.
@@ -185,12 +211,29 @@ pub fn Watcher.hint(self, mode: Mode) -> Hint {
   claim result.completion.is_empty() or not result.ghost.is_empty()
   claim every byte in result.completion.bytes { byte != '\r' and byte != '\n' }
 
+  // There's only a number to pick while the list is open, and then there's no dim suggestion.
+  claim if result.pick is some(rest) {
+    @prompt?.picker is not none
+      and not result.list.is_empty()
+      and every byte in rest.bytes { byte != '\r' and byte != '\n' }
+  }
+
+  claim if @prompt?.picker is not none { result.ghost.is_empty() }
+
   prompt = @prompt else return Hint {}
   advice = prompt.advice else return Hint {}
   if prompt.draft.is_hidden(mode) { return Hint {} }
 
   line = @screen.line()
   is_at_end = prompt.draft.is_echoed(line) and line.after.is_empty()
+  if prompt.picker is some(picker) {
+    return match (prompt.draft.typed, prompt.invoices) {
+      (some(typed), some(rows)) if is_at_end => picker.hint(rows, typed, @screen.size())
+      (_, none) => hints.lay_out("", "No list: the history is out of reach.", 0, @screen.size())
+      else => hints.lay_out("", "No list: the line has been edited.", 0, @screen.size())
+    }
+  }
+
   (completion, reason) = match prompt.draft.typed {
     some(typed) if is_at_end => advice.completion(typed)
     else => ("", "No suggestion: the line has been edited.")
@@ -208,10 +251,17 @@ pub fn Watcher.hint(self, mode: Mode) -> Hint {
 // hint that's on her screen.
 pub fn Watcher.next(edit self, now: MonotonicTime, mode: Mode, drawn: Hint) -> Action? {
   // What's sent is her next key, or else that key accepts a suggestion and it's the one that's
-  // drawn.
+  // drawn, or it picks the number that's drawn with the mark in the open list.
   claim if result is some(:send(bytes)) {
     (old @held).first() is some(key)
-      and (bytes == key.bytes or (key.meaning is :accept and bytes == drawn.completion.bytes))
+      and (bytes == key.bytes
+        or (key.meaning is :accept and bytes == drawn.completion.bytes)
+        or ((old self).picks() and drawn.pick is some(rest) and bytes == rest.bytes))
+  }
+
+  // Only Ctrl-O opens the list.
+  claim if @prompt?.picker is not none and (old @prompt)?.picker is none {
+    (old @held).first()?.meaning is some(:list)
   }
 
   // That suggestion was already on the screen at an earlier call, and no key from before is left.
@@ -221,9 +271,12 @@ pub fn Watcher.next(edit self, now: MonotonicTime, mode: Mode, drawn: Hint) -> A
       and prompt.early_keys == 0
   }
 
-  // Every key that's waiting when a suggestion first appears stays early until it's dealt with.
+  // Every key that's waiting when a suggestion first appears, or the list opens, moves or closes,
+  // stays early until it's dealt with.
   claim if old @prompt is some(was) and @prompt is some(prompt) {
-    if not drawn.completion.is_empty() and was.offered != was.line_with(drawn) {
+    if prompt.picker != was.picker {
+      prompt.offered.is_empty() and prompt.early_keys == @held.size
+    } else if drawn.offer() is not none and was.offered != was.line_with(drawn) {
       prompt.offered == was.line_with(drawn) and prompt.early_keys == @held.size
     } else {
       prompt.offered == was.offered
@@ -240,11 +293,18 @@ pub fn Watcher.next(edit self, now: MonotonicTime, mode: Mode, drawn: Hint) -> A
       and @drops_enter == old @drops_enter
   }
 
-  claim if result is some(:keep) { (old @held).first()?.meaning is some(:explain) }
+  claim if result is some(:keep) {
+    old @prompt is some(prompt)
+      and (old @held).first() is some(key)
+      and (key.meaning is :explain
+        or (key.meaning is :list and wording.role_of(prompt.question).is_number())
+        or (prompt.picker is not none and key.meaning is :up | :down | :escape | :accept | :enter))
+  }
 
-  // A Tab that's dropped leaves just Ctrl-C waiting, and her next key is dropped if it's Enter.
+  // A Tab or a pick that's dropped leaves just Ctrl-C waiting, and her next key is dropped if it's
+  // Enter.
   claim if result is some(:ring) {
-    (old @held).first()?.meaning is some(:accept)
+    ((old @held).first()?.meaning is some(:accept) or (old self).picks())
       and @held.items() == (old @held).items().filter(key => key.meaning is :interrupt)
       and @drops_enter
   }
@@ -252,6 +312,7 @@ pub fn Watcher.next(edit self, now: MonotonicTime, mode: Mode, drawn: Hint) -> A
   // Only her own Enter gives the program an answer, and a hidden one isn't passed on to be saved.
   claim if result is some(:submit(_, bytes)) {
     mode is not :hidden_lines
+      and not (old self).picks()
       and (old @held).first() is some(key)
       and key.meaning is :enter
       and bytes == key.bytes
@@ -304,10 +365,17 @@ pub fn Watcher.next(edit self, now: MonotonicTime, mode: Mode, drawn: Hint) -> A
   is_early = prompt.early_keys > 0
   if is_early { prompt.early_keys -= 1 }
   prompt.is_explaining = key.meaning is :explain and not prompt.is_explaining
-  if key.meaning is :explain and not prompt.draft.is_hidden(mode) { return :keep }
+  is_visible = not prompt.draft.is_hidden(mode)
+  if is_visible and prompt.picker is not none and key.meaning is :accept | :enter {
+    return if is_early { @drop_tab() } else { @pick(drawn, now, mode) }
+  }
+
+  (picker, is_for_list) = if is_visible { prompt.steer(key.meaning) } else { (none, false) }
+  prompt.set_picker(picker, @held.size)
+  if is_for_list or (key.meaning is :explain and is_visible) { return :keep }
 
   // Ctrl-C doesn't wait for a suggestion to appear, so it can hurry a Tab past one.
-  accepts = key.meaning is :accept and not drawn.completion.is_empty()
+  accepts = key.meaning is :accept and drawn.pick is none and not drawn.completion.is_empty()
   is_too_soon = if accepts { is_early } else { @held.any(it => it.meaning is :interrupt) }
   if key.meaning is :accept and (is_too_soon or prompt.is_tab_stale) { return @drop_tab() }
 
@@ -317,6 +385,34 @@ pub fn Watcher.next(edit self, now: MonotonicTime, mode: Mode, drawn: Hint) -> A
   } else {
     @press(key, mode)
   }
+}
+
+// Whether her next key is one that picks from the open list.
+spec fn Watcher.picks(self) -> Bool {
+  @prompt?.picker is not none and @held.first()?.meaning is some(:accept | :enter)
+}
+
+// Closes the list, and types the rest of any number that's marked.
+fn Watcher.pick(edit self, drawn: Hint, now: MonotonicTime, mode: Mode) -> Action {
+  @close_list()
+  rest = drawn.pick else return :keep
+  if rest.is_empty() { return :keep }
+  (@last_activity, @waiting_since) = (now, now)
+  @press(Key { meaning: :text(rest), bytes: rest.bytes }, mode)
+}
+
+// Returns the list as a key that doesn't pick leaves it, and whether that's all that the key does.
+fn Prompt.steer(self, key: Meaning) -> (Picker?, Bool) {
+  if key is :list and wording.role_of(@question).is_number() { return (Picker {}, true) }
+  picker = @picker else return (none, false)
+  if key is not :up | :down { return (none, key is :escape) }
+  (some(rows), some(typed)) = (@invoices, @draft.typed) else return (picker, true)
+  (picker.moved(if key is :up { -1 } else { 1 }, rows, typed), true)
+}
+
+// The `held_count` keys that are waiting were pressed before she could see the change.
+fn Prompt.set_picker(edit self, picker: Picker?, held_count: Size) {
+  if picker != @picker { (@picker, @offered, @early_keys) = (picker, "", held_count) }
 }
 
 // The keys after a Tab were typed as if it had filled the line in.
@@ -330,14 +426,15 @@ fn Watcher.drop_tab(edit self) -> Action {
   :ring
 }
 
-// If the suggestion that's drawn is new, the `held_count` keys that are waiting came before it.
+// If the suggestion or the mark that's drawn is new, the `held_count` keys that are waiting came
+// before it.
 fn Prompt.notice(edit self, drawn: Hint, held_count: Size) {
-  if drawn.completion.is_empty() or @offered == @line_with(drawn) { return }
+  if drawn.offer() is none or @offered == @line_with(drawn) { return }
   @offered = @line_with(drawn)
   @early_keys = held_count
 }
 
-fn Prompt.line_with(self, hint: Hint) -> Text { (@draft.typed else "") + hint.completion }
+fn Prompt.line_with(self, hint: Hint) -> Text { (@draft.typed else "") + (hint.offer() else "") }
 
 spec fn has_text(draft: Draft, line: Line) -> Bool {
   not line.after.is_empty() or (draft.shown(line) is some(shown) and not shown.is_empty())
@@ -357,7 +454,8 @@ fn Watcher.is_ready(self, prompt: Prompt, key: Key, now: MonotonicTime, mode: Mo
   match key.meaning {
     :enter => draft.is_known(@screen.line(), mode)
       or quiet >= (if is_edited { redraw_time } else { patience })
-    :accept =>
+    :list if not wording.role_of(prompt.question).is_number() => true
+    :accept | :list =>
       is_edited or draft.is_hidden(mode) or draft.is_echoed(@screen.line()) or quiet >= patience
     :end_of_input => not is_edited or quiet >= settle_time
     else => true

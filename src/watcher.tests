@@ -9,6 +9,7 @@ type Desk {
   mode: Mode = :lines,
   echoes: Bool = true,
   advice: Advice = Advice {},
+  invoices: List<Row> = [],
   sent: Text = "",
   submitted: List<Text> = [],
 }
@@ -25,7 +26,7 @@ fn Desk.print(edit self, text: Str) {
 
 fn Desk.type(edit self, text: Str) {
   var keyboard = Keyboard.new()
-  for key in keyboard.read(text, @now) { @watcher.hold(key, @now) }
+  for key in keyboard.read(text, @now) + keyboard.read([], @now + 1m) { @watcher.hold(key, @now) }
   @wait(100ms)
 }
 
@@ -33,7 +34,11 @@ fn Desk.wait(edit self, time: Duration) {
   end = @now + time
   while @now < end {
     @watcher.update(@now)
-    if @watcher.needs_advice() { @watcher.set_advice(@advice) }
+    if @watcher.needs_advice() {
+      @watcher.set_advice(@advice)
+      @watcher.set_invoices(@invoices)
+    }
+
     match @watcher.next(@now, @mode, @hint()) {
       some(:keep | :ring) => {}
       none => @now = @now + 10ms
@@ -624,4 +629,110 @@ test "a password waits for a program that's silent for under 5 s, whenever it's 
   desk.mode = :hidden_lines
   desk.print("Password: ")
   expect desk.sent == "hunter2x\r" and desk.submitted.is_empty() and desk.learned() == ""
+}
+
+fn rows_for(numbers: [Text]) -> List<Row> { numbers.map(number => Row { number, text: number }) }
+
+fn asked_for_number(mode: Mode = :lines) -> Desk {
+  invoices = rows_for(["1044", "1043", "1041"])
+  var desk = Desk { ..Desk.new(), mode, advice: suggesting("1045"), invoices }
+  desk.print("Invoice number: ")
+  desk
+}
+
+test "any other key closes the list, and acts as usual" {
+  var desk = asked_for_number(each(:lines, :keys))
+  desk.type("\u{f}\u{14}")
+  expect desk.hint().list.is_empty() and desk.hint().reason == ["Why: it's usual."]
+  desk.type("\u{f}1")
+  expect desk.hint() == Hint { completion: "045", ghost: "045" }
+  desk.type("\u{f}\u{3}")
+  expect desk.sent == "1\u{3}" and desk.learned() is none
+}
+
+test "the list's keys go to the program while it's closed, and Ctrl-O does at a hidden prompt" {
+  (mode, keys) = each((Mode.keys, "\u{1b}[A\u{1b}[B\u{1b}"), (Mode.hidden_lines, "\u{f}"))
+  var desk = asked_for_number(mode)
+  desk.type(keys)
+  expect desk.sent == keys and desk.hint() == Hint {}
+}
+
+test "Enter only closes the list if it's empty, or the whole number has been typed" {
+  var desk = asked_for_number(each(:lines, :keys))
+  typed = each("1038", "1043")
+  for keys in [typed, "\u{f}", "\r"] { desk.type(keys) }
+  expect desk.sent == typed and desk.hint() == Hint {}
+  desk.type("\r")
+  expect desk.submitted == ["Invoice number={typed}"]
+}
+
+test "there's no list for a line that she has edited" {
+  var desk = asked_for_number(:keys)
+  desk.type("10\u{1b}[D\u{f}")
+  expect desk.hint() == Hint { reason: ["No list: the line has been edited."] }
+}
+
+test "a pick is dropped if it comes with the key that opens the list or moves the mark" {
+  var desk = asked_for_number(each(:lines, :keys))
+  desk.watcher.set_advice(each(Advice {}, suggesting("1044")))
+  (seen, hurried) = each(("", "\u{f}"), ("\u{f}\u{1b}", "\u{f}"), ("\u{f}", "\u{1b}[B"))
+  desk.type(seen)
+  desk.type("{hurried}{each("\t", "\r", "\u{1b}[C")}\r")
+  desk.type("\r")
+  expect desk.sent == "" and desk.hint().list.size == 3
+}
+
+test "so is one that comes before she can see that the list is empty" {
+  var desk = asked_for_number()
+  desk.watcher.set_invoices([])
+  desk.type("\u{f}\t\r")
+  expect desk.sent == ""
+}
+
+test "a Tab that comes with the key that closes the list doesn't accept the hidden suggestion" {
+  var desk = asked_for_number()
+  for keys in ["\u{f}", "1\t"] { desk.type(keys) }
+  expect desk.sent == "1"
+}
+
+test "a pick is dropped if another window changes the list as she presses it" {
+  var desk = asked_for_number()
+  desk.type("\u{f}\u{1b}[B")
+  desk.watcher.hold(Key { meaning: :enter, bytes: ['\r'] }, desk.now)
+  desk.watcher.set_invoices(rows_for(["1045"]))
+  desk.wait(1s)
+  expect desk.sent == "" and desk.hint().list == ["> 1045"]
+}
+
+test "the list outlasts a redraw of its prompt, but not a new prompt" {
+  var desk = asked_for_number(:keys)
+  desk.type("\u{f}\u{1b}[B")
+  desk.print("\r\u{1b}[KInvoice number: ")
+  expect desk.hint().pick == "1043"
+  desk.print("\nToo slow.\nFee: ")
+  expect desk.hint().list.is_empty()
+}
+
+table ListKey | keys: Str {
+  open        | "\u{f}"
+  up          | "\u{1b}[A"
+  down        | "\u{1b}[B"
+  tab         | "\t"
+  enter       | "\r"
+  explain     | "\u{14}"
+}
+
+test "however her keys are bunched, a number is only typed if she could see it on offer" (
+  bursts: Few<Few<ListKey>>,
+) {
+  var desk = asked_for_number(each(:lines, :keys))
+  for burst in bursts {
+    (hint, before) = (desk.hint(), desk.sent.size)
+    seen = hint.list.first_where(row => row.starts_with("> "))?.trim_prefix("> ") else hint.ghost
+    desk.type(burst.map(key => key.keys).join(""))
+    while not desk.watcher.held.is_empty() { desk.wait(100ms) }
+    typed = desk.sent[before..].bytes.filter(byte => byte.is_digit())
+    expect typed.is_empty() or typed == seen.bytes
+    if burst.first() is some(:tab) { expect typed == seen.bytes }
+  }
 }
