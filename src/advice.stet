@@ -1,12 +1,18 @@
 // Decides what to offer at one prompt.
 import unicode
 import ./dates
-import ./examples { Examples }
+import ./examples { Examples, Situation }
+import ./forms { Field, Form }
 import ./history { History, Session }
-import ./owners { Ordinary }
+import ./ledger { Ledger }
+import ./owners { Ordinary, Source }
+import ./reminders
 import ./rules { Suggestion }
-import ./sequences
+import ./sequences { Sequence }
+import ./serials
 import ./wording
+
+const used_number = "it would be a used number from a rising sequence"
 
 // `best` is offered at once. `completions` are offered only once she has begun to type one. Where
 // the client is asked for, `clients` has the name keys of those that she has given.
@@ -19,6 +25,14 @@ pub data Advice {
 
 // What the accepted answers suggest, before it's checked against the numbers that have been used.
 type Proposal = next_number(sequences.Step) | no_number | usual(Advice)
+
+// Some sessions, and what they show about the open question.
+data Evidence {
+  sessions: [Session],
+  current: read Session,
+  examples: read Examples,
+  source: read Source,
+}
 
 // `current` has the answers that have been accepted so far in this session.
 pub fn advise(history: History, current: Session, question: Str) -> Advice {
@@ -98,38 +112,146 @@ pub proof fn nothing_counted_past_is_offered(
       and sequences.rises_at(entries, at)
       and entries[at].number is some(passed)
       and advise(history, current, question) returns advice {
-    sequences.learn(found) is some(sequence)
+    sequences.learn(found) is not none
       and advice.completions.is_empty()
       and if advice.best is some(best) {
         not history.is_used(question, best.text)
-          and sequence.step(found.now) is some(step)
-          and best.text == step.next()
-          and if sequences.is_plain_at(entries, at) { step.is_clear_of(passed) }
+          and match propose(history.sessions, current, question) {
+            :next_number(step) => best.text == step.next()
+              and if sequences.is_plain_at(entries, at) { step.is_clear_of(passed) }
+            else => serials.identify(best.text) is none
+          }
       }
   }
 }
 
+// Whichever forms a proposal is learned from, it's held to the runs that all of them show.
 fn propose(sessions: [Session], current: Session, question: Str) -> Proposal {
-  examples = examples.gather(sessions, current, question)
-  match owners.source(examples) {
-    :ordinary(ordinary) => :usual(usual_advice(ordinary, date_order(sessions, current)))
-
-    // Every earlier answer here is a used number, so there's no other rule to fall back on.
-    :sequence(sequence) => {
-      if sequence.step(examples.now) is some(step) { :next_number(step) } else { :no_number }
-    }
+  found = examples.gather(sessions, current, question)
+  source = owners.source(found)
+  proposal = propose_for_form(Evidence { sessions, current, examples: found, source })
+  match source {
+    :ordinary(ordinary) => proposal.without_runs_of(ordinary)
+    :sequence(sequence) => proposal.within(sequence, found.now)
   }
 }
 
 // A run's answer could still come by another way, such as a copy of an earlier answer.
-fn usual_advice(ordinary: Ordinary, order: dates.Order) -> Advice {
-  examples = ordinary.examples
-  if examples.past.is_empty() { return Advice { why_nothing: "this question is new" } }
-  best = rules.predict(examples, order)
-  Advice {
-    best: if best is some(it) and ordinary.withholds(it.text) { none } else { best },
-    completions: completions(examples).filter(text => not ordinary.withholds(text)),
+fn Proposal.without_runs_of(self, ordinary: Ordinary) -> Proposal {
+  match self {
+    :usual(usual) => :usual(Advice {
+      best: if usual.best is some(it) and ordinary.withholds(it.text) { none } else { usual.best },
+      completions: usual.completions.filter(text => not ordinary.withholds(text)),
+      why_nothing: usual.why_nothing,
+    })
+    :next_number(step) if not ordinary.withholds(step.next()) => self
+    :next_number(_) | :no_number => :no_number
+  }
+}
+
+// Every earlier number here is a used one, so no other rule may offer a number.
+fn Proposal.within(self, sequence: Sequence, now: Situation) -> Proposal {
+  match self {
+    :usual(usual) if usual.best is some(best) and serials.identify(best.text) is not none => {
+      nothing("the answers here have been rising, so an old one isn't offered")
+    }
+    :usual(usual) => :usual(Advice { best: usual.best, why_nothing: usual.why_nothing })
+    :next_number(step) if sequence.allows(step) => self
+    :next_number(_) | :no_number => next_in(sequence, now)
+  }
+}
+
+fn nothing(why_nothing: Str) -> Proposal { :usual(Advice { why_nothing }) }
+
+fn next_in(sequence: Sequence, now: Situation) -> Proposal {
+  if sequence.step(now) is some(step) { :next_number(step) } else { :no_number }
+}
+
+fn propose_for_form(all: Evidence) -> Proposal {
+  question = all.examples.question
+
+  // Clients move, and a menu says nothing about the form before it.
+  if wording.asks_for_address(question) or wording.role_of(question) is :menu | :another {
+    return all.usual_proposal()
+  }
+
+  ledger = Ledger.new(all.sessions, all.current, question)
+  if ledger.followed() is some(invoice) { return propose_for_reminder(all, ledger, invoice) }
+  all.usual_proposal()
+}
+
+fn Evidence.usual_proposal(self) -> Proposal {
+  match @source {
+    :sequence(sequence) => next_in(sequence, @examples.now)
+    :ordinary(ordinary) if ordinary.examples.past.is_empty() => nothing("this question is new")
+    :ordinary(ordinary) =>
+      @offering(rules.predict(ordinary.examples, date_order(@sessions, @current)))
+  }
+}
+
+fn Evidence.offering(self, take best: Suggestion?) -> Proposal {
+  :usual(Advice {
+    best,
+    completions: if @source is :ordinary(ordinary) { completions(ordinary.examples) } else { [] },
     why_nothing: "nothing has predicted this answer well",
+  })
+}
+
+fn propose_for_reminder(all: Evidence, ledger: Ledger, invoice: Form) -> Proposal {
+  (earlier, open) = (ledger.reminders(), ledger.open.alone())
+  found = examples.gather(earlier, open, ledger.question)
+  source = owners.source(found)
+  prediction = if source is :ordinary(ordinary) and not earlier.is_empty() {
+    rules.predict_in_reminder(ordinary.examples, date_order(all.sessions, all.current))
+  } else {
+    none
+  }
+
+  // A rule has no hit for the reminder that it was learned from, so one more for a copy is a tie.
+  if reminders.learn(ledger, invoice) is some(lesson)
+      and not (prediction is some(rule) and rule.hits >= lesson.hits) {
+    number = invoice.number()?.text else panic("an invoice has a number")
+    field = lesson.source(ledger, invoice)
+      else return nothing("invoice {number} has nothing to copy at {lesson.question}")
+    if all.is_from_run(invoice, field.question, field.text) { return nothing(used_number) }
+    reason = "copied from {field.question} on invoice {number}"
+    return all.offering(Suggestion { text: field.text, reason })
+  }
+
+  if prediction?.suggestion is some(best) {
+    if all.is_from_run(invoice, ledger.question, best.text) { return nothing(used_number) }
+    return all.offering(best)
+  }
+
+  if source is :sequence(sequence) { return next_in(sequence, found.now) }
+
+  // Reminders may take their numbers from the same run as invoices.
+  if all.source is :sequence(_) { all.usual_proposal() } else { all.offering(none) }
+}
+
+// Whether `invoice` had `text` from a rising sequence. That's at `question`, or at any other unless
+// they could match by chance.
+fn Evidence.is_from_run(self, invoice: Form, question: Str, text: Str) -> Bool {
+  if serials.parse(text) is none or dates.parse(text, :day_first) is not none { return false }
+  is_telling = serials.is_distinctive(text) and not wording.asks_for_recurring(question)
+  invoice.fields.any(field => {
+    (is_telling or field.question == question)
+      and serials.plain_spelling(field.text) == serials.plain_spelling(text)
+      and @is_rising(invoice, field)
+  })
+}
+
+fn Evidence.is_rising(self, invoice: Form, field: Field) -> Bool {
+  answers = invoice.answers()
+  var found = examples.gather(@sessions, @current, field.question)
+  found.now.earlier = answers  // The run may be the invoice's client's own.
+  match owners.source(found) {
+    :ordinary(ordinary) => ordinary.withholds(field.text)
+
+    // Over the years, a few fees come in a row by chance.
+    :sequence(sequence) => {
+      not wording.asks_for_recurring(field.question) or sequence.step(found.now) is not none
+    }
   }
 }
 

@@ -122,3 +122,12 @@ pub fn Form.client_key(self) -> Text? {
 pub fn Form.answers(self) -> List<Answer> {
   @fields.map(field => Answer { question: field.question, text: field.text })
 }
+
+pub fn Form.answers_to(self, question: Str) -> List<Field> {
+  from self
+
+  @fields.filter(field => field.question == question)
+}
+
+// As a session of its own, a form gives a rule no other form's answers to go by.
+pub fn Form.alone(self) -> Session { Session { day: @day, answers: @answers() } }

@@ -26,3 +26,7 @@ pub const autumn = "Choice=1;Client=Acme;Address=1 High St;Invoice number=1041;"
   + "Issue date=2026-10-05;Due date=2026-11-04;Fee=500;"
   + "Choice=1;Client=Acme;Address=9 New Sq;Invoice number=1044;"
   + "Issue date=2026-11-02;Due date=2026-12-02;Fee=500;Choice=3"
+
+// A reminder for Bolt's invoice there, with prompts of its own.
+pub const overdue = "2026-12-20;Choice=2;Overdue invoice number=1042;Client=Bolt;"
+  + "Reminder date=2026-12-20;Was due on=2026-10-10;Amount owed=300;Choice=3"

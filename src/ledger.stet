@@ -46,6 +46,42 @@ fn Ledger.kind_of(self, number: Text?, client: Text?) -> Kind {
   }
 }
 
+// Returns the invoice that the rest of the open form follows.
+pub fn Ledger.followed(self) -> read Form? {
+  if not @has_number() { return none }
+  :reminder(at) = @kind_of(@open.number_key(), @open.client_key()) else return none
+  @entries[at].form
+}
+
+// Whether the open form's own number has been accepted.
+fn Ledger.has_number(self) -> Bool {
+  number = @open.number() else return false
+  number.role is :invoice_number or (@gives_number(number.question) and not @asks_for_number())
+}
+
+// Whether the answer to the open question will be its form's number.
+pub fn Ledger.asks_for_number(self) -> Bool {
+  match wording.role_of(@question) {
+    :invoice_number => @open.number()?.role is not some(:invoice_number)
+    :other_number => @open.number() is none and @gives_number(@question)
+    else => false
+  }
+}
+
+// "PO number" doesn't give a form its number if forms have always gone on to "Invoice number".
+fn Ledger.gives_number(self, question: Str) -> Bool {
+  @entries.any(entry => entry.form.number()?.question == question)
+    or @entries.all(entry => entry.form.answers_to(question).is_empty())
+}
+
+// The reminders that have answered the open question, each as a session of its own.
+pub fn Ledger.reminders(self) -> List<Session> {
+  @entries.filter_map(entry => {
+    has_answered = entry.kind is :reminder(_) and not entry.form.answers_to(@question).is_empty()
+    if has_answered { entry.form.alone() } else { none }
+  })
+}
+
 // One invoice in the list. `text` begins with `number`.
 pub data Row { number: Text, text: Text }
 

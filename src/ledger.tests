@@ -1,4 +1,4 @@
-import ./helpers { autumn, session }
+import ./helpers { autumn, overdue, session }
 
 fn listed(past: [Text], current: Str, question: Str = "Invoice number") -> List<Row> {
   list(past.map(text => session(text)), session(current), question)
@@ -72,3 +72,6 @@ test "each row has just its own invoice's answers, however the forms fall into s
   question = if layout is :menu | :menu_last { "Invoice number" } else { "Number" }
   expect listed(past, current, question).map(row => row.text) == expected
 }
+
+expect listed([autumn, overdue], "Choice=2", "Overdue invoice number")[2].text
+  == "1042 (1 reminder)  Bolt  2026-09-10  2026-10-10  300"

@@ -2,6 +2,7 @@
 import exec { Script }
 import json
 import tasks
+import time
 import extra/tui
 import ./helpers { autumn, session }
 import ./history as remembered { Record }
@@ -648,13 +649,25 @@ fn bill_with_mishaps() {
   _ = play("{acme}|1047;Fee (q to quit): |q")
 }
 
-test "nothing that was abandoned, quit or rejected is listed" {
+test "nothing that was abandoned, quit or rejected is listed or copied" {
   after_autumn(() => {
     bill_with_mishaps()
     wrapper = start_reminder("Acme")
     _ = press(wrapper, ["\u{f}"])
     expect listed(wrapper) == "> 1046,1044,1043,1041"
     expect rows_below(wrapper)[0] == "> 1046  Acme  700"
+    expect press(wrapper, ["\t\r", "\r", "\r"]) == "1046\r\r\r" and ghost(wrapper) == "700"
     wrapper.signal(:kill)
+  })
+}
+
+test "a reminder with its own prompts follows its invoice, once one has shown how" {
+  after_autumn(() => {
+    today = time.date(Clock.now())
+    first = "1042;Client: |Bolt;Reminder date: |{today};Was due on: |2026-10-10;Amount owed: |300"
+    expect play("Choice: |2;Overdue invoice number: |{first}")[1..] == ["", "Bolt", "", "", ""]
+    second = "1041;Client: |Acme;Reminder date: |{today};Was due on: |2026-10-01;Amount owed: |450"
+    expect play("Choice: |2;Overdue invoice number: |{second}")[1..]
+      == ["", "Acme", "{today}", "2026-10-01", "450"]
   })
 }

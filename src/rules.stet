@@ -8,9 +8,12 @@ import ./wording
 
 // Rules are scored on this many examples, so that an old habit is outgrown. Precedents can be
 // older.
-const scored_examples = 40
+pub const scored_examples = 40
 
 pub data Suggestion { text: Text, reason: Text }
+
+// `hits` is how often the suggestion's rule has been right.
+pub data Prediction { suggestion: Suggestion, hits: Int }
 
 type Outcome = hit | miss | silent
 
@@ -21,7 +24,17 @@ data Rule { cue: Cue, method: Method, outcomes: List<Outcome>, guess: Guess?, is
 data Score { hits: Int, misses: Int, credit: Int }
 
 pub fn predict(examples: Examples, order: dates.Order) -> Suggestion? {
-  var rules = rules_for(examples, order)
+  predict_by(methods.candidates(examples, order), examples, order)?.suggestion
+}
+
+// A reminder's new dates are likelier to count from today than from the invoice's old ones.
+pub fn predict_in_reminder(examples: Examples, order: dates.Order) -> Prediction? {
+  candidates = methods.candidates(examples, order)
+  predict_by(candidates.sorted_by(it => it is not :copy_of(_) | :days_from_today), examples, order)
+}
+
+fn predict_by(candidates: [Method], examples: Examples, order: dates.Order) -> Prediction? {
+  var rules = rules_for(candidates, examples, order)
   var cases = List.filled_by(min(examples.past.size, scored_examples), at => at)
   var is_fallback = false
 
@@ -40,10 +53,8 @@ pub fn predict(examples: Examples, order: dates.Order) -> Suggestion? {
       needs_evidence =
         not guess.is_plausible or (best.method is :repeat and (is_fallback or is_number))
       if score.hits > score.misses or not needs_evidence {
-        return Suggestion {
-          text: guess.text,
-          reason: "{guess.how} {best.cue.describe(examples.now)}{score.record()}",
-        }
+        reason = "{guess.how} {best.cue.describe(examples.now)}{score.record()}"
+        return Prediction { suggestion: Suggestion { text: guess.text, reason }, hits: score.hits }
       }
     } else if score.hits > score.misses or (best.is_by_client and best.method is :repeat) {
       // The best rule has no precedent, as for a new client. The others are then judged only on the
@@ -55,7 +66,7 @@ pub fn predict(examples: Examples, order: dates.Order) -> Suggestion? {
 }
 
 // Of two rules with the same record, the earlier wins.
-fn rules_for(examples: Examples, order: dates.Order) -> List<Rule> {
+fn rules_for(candidates: [Method], examples: Examples, order: dates.Order) -> List<Rule> {
   client = examples.now.client_question()
   others = examples.now.questions().filter(question => question != examples.question)
   var cues: List<Cue> = [:latest, :position]
@@ -64,7 +75,7 @@ fn rules_for(examples: Examples, order: dates.Order) -> List<Rule> {
 
   precedents = cues.map(cue => cue.precedents(examples))
   var rules = List<Rule>()
-  for method in methods.candidates(examples, order) {
+  for method in candidates {
     for at, cue in cues {
       (outcomes, guess) = try_out(cue, method, precedents[at], examples, order)
       is_by_client = cue is :answer_to(question) and question == client

@@ -298,6 +298,19 @@ fn Sequence.is_old(self, number: Number) -> Bool {
   @seen.has(number.identity) or @has_counted_past(number)
 }
 
+// Whether a step that was worked out from just some of the answers is new to all of them.
+pub fn Sequence.allows(self, step: Step) -> Bool {
+  claim every number: Number {
+    if result and @has_counted_past(number) { step.is_clear_of(number) }
+  }
+
+  not @is_old(Number {
+    ..step.last,
+    serial: Serial { ..step.last.serial, count: step.count },
+    identity: Identity { ..step.last.identity, count: step.count },
+  })
+}
+
 pub fn Sequence.has_counted_past(self, number: Number) -> Bool {
   (@runs.get(number.identity.series) is some(run) and run.has_passed(number.identity.count))
     or @is_outdated(number)

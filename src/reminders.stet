@@ -1,0 +1,64 @@
+// Learns which of an invoice's answers its reminders copy.
+import unicode
+import ./forms { Field, Form }
+import ./ledger { Ledger }
+import ./rules { scored_examples }
+
+// How often the invoice's answer to `question` has been the reminder's, and how often it hasn't.
+pub data Lesson { question: Text, hits: Int = 0, misses: Int = 0 }
+
+// An earlier reminder's answer. `turn` is how often that form had already had the question.
+data Case { invoice: read Form, given: Field, turn: Int }
+
+// Returns what `invoice`'s reminder should copy at the open question, or none if reminders have
+// shown that it's no copy.
+pub fn learn(ledger: Ledger, invoice: Form) -> Lesson? {
+  cases = recent_cases(ledger)
+  if cases.is_empty() { return Lesson { question: ledger.question } }
+
+  questions = Set.of(cases.flat_map(case => case.invoice.fields.map(field => "{field.question}")))
+  lessons = questions.map(question => Lesson {
+    question,
+    hits: cases.count(case => case.copies(question) == true),
+    misses: cases.count(case => case.copies(question) == false),
+  })
+
+  lessons
+    .filter(it => it.hits >= max(it.misses, 1))
+    .max_by(it => (it.hits, it.question == ledger.question, it.source(ledger, invoice) is not none))
+}
+
+fn recent_cases(ledger: Ledger) -> List<Case> {
+  var cases = List<Case>()
+  for entry in reverse ledger.entries {
+    :reminder(at) = entry.kind else continue
+    for turn, given in entry.form.answers_to(ledger.question) {
+      cases.push(Case { invoice: ledger.entries[at].form, given, turn })
+    }
+
+    if cases.size >= scored_examples { break }
+  }
+
+  cases
+}
+
+// Returns none if the invoice had nothing there. Two blanks only count at the same question.
+fn Case.copies(self, question: Str) -> Bool? {
+  source = try @invoice.answers_to(question).get(@turn)
+  if source.role is :menu | :another { return none }
+  if source.text.is_empty() and (question != @given.question or not @given.text.is_empty()) {
+    return none
+  }
+
+  unicode.name_key(source.text) == unicode.name_key(@given.text)
+}
+
+// Returns the answer to copy, or none if this invoice lacks it.
+pub fn Lesson.source(self, ledger: Ledger, invoice: Form) -> Field? {
+  from invoice
+  claim if result is some(field) { invoice.fields.has(field) and field.question == @question }
+
+  turn = ledger.open.answers_to(ledger.question).size
+  field = try invoice.answers_to(@question).get(turn)
+  if field.text.is_empty() { none } else { field }
+}

@@ -1,0 +1,146 @@
+import ./advice { Advice }
+import ./helpers { autumn, overdue, session }
+import ./history { History }
+
+fn advised(past: [Text], current: Str, question: Str) -> Advice {
+  var history = History.new()
+  for text in past { history.add(:finished(session(text))) }
+  advice.advise(history, session(current), question)
+}
+
+fn offered(past: [Text], current: Str, question: Str) -> Text? {
+  advised(past, current, question).best?.text
+}
+
+const for_1041 = "Choice=2;Client=Acme;Invoice number=1041"
+
+test "a first reminder is offered the invoice's answers, but the client's latest address" {
+  expect offered([autumn], for_1041, "Address") == "9 New Sq"
+  expect offered([autumn], "{for_1041};Address=9 New Sq", "Due date") == "2026-10-01"
+  expect advised([autumn], "{for_1041};Address=9 New Sq;Due date=2026-10-01", "Fee").best
+    == rules.Suggestion { text: "450", reason: "copied from Fee on invoice 1041" }
+}
+
+test "one reminder shows which answers are copied, and that a date is today's" {
+  now = "Choice=2;Overdue invoice number=1041"
+  expect offered([autumn, overdue], now, "Client") == "Acme"
+  expect offered([autumn, overdue], "{now};Client=acme", "Reminder date") == "2027-01-07"
+  expect offered([autumn, overdue], "{now};Client=acme", "Was due on") == "2026-10-01"
+  expect offered([autumn, overdue], "{now};Client=acme", "Amount owed") == "450"
+}
+
+test "today's date isn't taken for so many days after the due date" {
+  first = "2026-12-20;Client=Bolt;Invoice number=1042;Due date=2026-10-10;Sent=2026-12-20"
+  expect offered([autumn, first], "{for_1041};Due date=2026-10-01", "Sent") == "2027-01-07"
+}
+
+test "a copy wins a tie, and loses to a rule that has been right more often" {
+  same = ["1043", "1044"].map(number => "Client=Acme;Invoice number={number};Owed=500")
+  expect offered([autumn, same[0], same[1]], for_1041, "Owed") == "450"
+  expect offered([autumn, same[0], "{for_1041};Owed=500"], for_1041, "Owed") == "500"
+}
+
+test "one part payment doesn't stop the fee from being copied, but a habit does" {
+  (whole, part) =
+    ("Client=Acme;Invoice number=1043;Fee=500", "Client=Acme;Invoice number=1044;Fee=")
+  expect offered([autumn, whole, "{part}120"], for_1041, "Fee") == "450"
+  expect offered([autumn, whole, "{part}120", "{part}80"], for_1041, "Fee") is none
+}
+
+test "nothing is offered if this invoice lacks the answer" {
+  without_fee = "Client=Bolt;Invoice number=1045{each("", ";Fee=")}"
+  now = "Overdue invoice number=1045;Client=Bolt"
+  expect advised([autumn, overdue, without_fee], now, each("Amount owed", "Fee"))
+    == Advice { why_nothing: "invoice 1045 has nothing to copy at Fee" }
+}
+
+test "if two clients have the number, nothing follows until she names one" {
+  past: List<Text> = [autumn, overdue, "Client=Oak;Invoice number=1041;Fee=75"]
+  now = "Overdue invoice number=1041"
+  expect offered(past, now, "Amount owed") is not some("450" | "75")
+  expect offered(past, "{now};Client=Oak", "Amount owed") == "75"
+  expect offered(past, "{now};Client=Acme", "Amount owed") == "450"
+}
+
+test "an invoice's items are copied in their order" {
+  past: List<Text> = ["Client=A;No=1;Item=Map;Item=Logo;Item=", "Client=A;No=2;Item=Cover;Item="]
+  expect offered(past, "Client=A;No=1", "Item") == "Map"
+  expect offered(past, "Client=A;No=1;Item=Map", "Item") == "Logo"
+  expect offered(past, "Client=A;No=1;Item=Map;Item=Logo", "Item") is none
+}
+
+test "an order number that happens to be an invoice's isn't followed" {
+  past: List<Text> = [
+    "Client=A;PO number=7;Job=Map;Invoice number=41",
+    "Client=A;PO number=9;Job=Logo;Invoice number=42",
+  ]
+
+  expect offered(past, "Client=A;PO number=41", "Job") == "Logo"
+  expect offered(past, "Client=A;PO number=41;Job=Logo", "Invoice number") == "43"
+}
+
+test "a used number from a rising sequence isn't copied, at its own prompt or another" {
+  var past = List.filled_by(3, at => {
+    "Client=A;Invoice=10{at};Job no=J-{at};Work=Issue 4{at};Re=10{at};PO number=P{7 * at}"
+  })
+
+  past.push("Client=B;Invoice=103;Work=Map")
+  past.push("Invoice=100;Our job=J-0;For=Issue 40;Quote this=100;Your order=P0")
+  now = "{each("", "Client=A;")}Invoice=101"
+  expect offered(past, now, each("Job no", "Work", "Re", "Our job", "For", "Quote this")) is none
+  expect offered(past, now, each("PO number", "Your order")) == "P7"
+}
+
+test "fees that jump more often than they rise are copied, even one that's the invoice's number" {
+  fees: List<Int> = [300, 301, 90, 450, 451, 700, 106, 800]
+  var past = List.filled_by(fees.size, at => "Client=A;Invoice={100 + at};Fee={fees[at]}")
+  past.insert(3, "Invoice=102;Owed=90")
+  at = each(4, 6)
+  expect offered(past, "Invoice={100 + at}", "Owed") == "{fees[at]}"
+
+  // Before the last jump, they're still being counted on.
+  expect offered(past[..8], "Client=A;Invoice=107", "Fee") == "701"
+  expect offered(past[..8], "Invoice={100 + at}", "Owed") is none
+}
+
+test "reminders' own numbers go on rising, in their own run or one that invoices share" {
+  own = ["1", "2"].map(count => "{for_1041};Reminder ref=R-{count}")
+  expect offered([autumn, own[0], own[1]], for_1041, "Reminder ref") == "R-3"
+  shared: List<Text> = ["Invoice=1;Ref=D-1", "Invoice=2;Ref=D-2", "Invoice=1;Ref=D-3"]
+  expect offered(shared, "Invoice={each(2, 3)}", "Ref") == "D-4"
+}
+
+type Payer = acme | bolt | oak
+type Paper = invoice(Payer) | reminder(which: u8, has_own_prompts: Bool) | new_session
+
+test "a reminder is offered its own invoice's fee, whatever else is in its session" (
+  papers: List<Paper>,
+) {
+  (start, end) = each(("Choice=1;", ""), ("", "Another=y;"))
+  var past = List<Text>(), current = "", payers = List<Payer>(), has_taught = false
+  for paper in papers.first_items(20) {
+    match paper {
+      :new_session => past.push(replace(edit current, ""))
+      :invoice(payer) => {
+        (number, fee) = (1000 + payers.size, 100 + 10 * payers.size)
+        current.add("{start}Client={payer.name};Invoice number={number};Fee={fee};{end}")
+        payers.push(payer)
+      }
+      :reminder(which, has_own_prompts) => if not payers.is_empty() {
+        at = Int(which) % payers.size
+        (client, number, fee) = ("Client={payers[at].name}", 1000 + at, "{100 + 10 * at}")
+        (opening, question) = if has_own_prompts {
+          ("Overdue invoice no={number};{client}", "Owed")
+        } else {
+          ("{client};Invoice number={number}", "Fee")
+        }
+
+        current.add("{start}{opening};")
+        expected: Text? = if has_own_prompts and not has_taught { none } else { fee }
+        expect offered(past, current, question) == expected
+        current.add("{question}={fee};{end}")
+        has_taught = has_taught or has_own_prompts
+      }
+    }
+  }
+}
