@@ -177,7 +177,16 @@ fn propose_for_form(all: Evidence) -> Proposal {
 
   ledger = Ledger.new(all.sessions, all.current, question)
   if ledger.followed() is some(invoice) { return propose_for_reminder(all, ledger, invoice) }
+  if ledger.is_new() and ledger.has_reminders() { return propose_for_invoice(ledger) }
   all.usual_proposal()
+}
+
+fn propose_for_invoice(ledger: Ledger) -> Proposal {
+  var sessions = ledger.without_reminders()
+  current = sessions.pop() else panic("one session is in progress")
+  found = examples.gather(sessions, current, ledger.question)
+  source = owners.source(found)
+  Evidence { sessions, current, examples: found, source }.usual_proposal()
 }
 
 fn Evidence.usual_proposal(self) -> Proposal {

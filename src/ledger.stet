@@ -53,6 +53,13 @@ pub fn Ledger.followed(self) -> read Form? {
   @entries[at].form
 }
 
+// Whether the open form's number, or a client who has no invoices, shows that it follows none.
+pub fn Ledger.is_new(self) -> Bool {
+  if @has_number() { return @followed() is none }
+  client = @open.client_key() else return false
+  not @asks_for_number() and not @entries.any(it => it.kind is :invoice and it.client == client)
+}
+
 // Whether the open form's own number has been accepted.
 fn Ledger.has_number(self) -> Bool {
   number = @open.number() else return false
@@ -80,6 +87,22 @@ pub fn Ledger.reminders(self) -> List<Session> {
     has_answered = entry.kind is :reminder(_) and not entry.form.answers_to(@question).is_empty()
     if has_answered { entry.form.alone() } else { none }
   })
+}
+
+pub fn Ledger.has_reminders(self) -> Bool { @entries.any(entry => entry.kind is :reminder(_)) }
+
+// Returns the sessions as they'd be if no reminder had been sent. The last is the one in progress.
+pub fn Ledger.without_reminders(self) -> List<Session> {
+  var sessions = List.filled(@open.session + 1, Session { day: @open.day, answers: [] })
+  for entry in @entries {
+    if entry.kind is :reminder(_) { continue }
+    edit session = sessions[entry.form.session]
+    session.day = entry.form.day
+    session.answers.append(entry.form.answers())
+  }
+
+  sessions[@open.session].answers.append(@open.answers())
+  sessions
 }
 
 // One invoice in the list. `text` begins with `number`.

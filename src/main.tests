@@ -661,6 +661,16 @@ test "nothing that was abandoned, quit or rejected is listed or copied" {
   })
 }
 
+test "a reminder is offered its invoice's answers, and the next invoice isn't" {
+  after_autumn(() => {
+    reminder = "Invoice number: |1041;Address: |9 New Sq;Due date: |2026-10-01;Fee: |450"
+    expect play("Choice: |2;Client: |Acme;{reminder}")[3..] == ["9 New Sq", "2026-10-01", "450"]
+    invoice = "Invoice number: |1045;Issue date: |2026-12-01;Due date: |2026-12-31;Fee: |500"
+    offers = play("Choice: |1;Client: |Acme;Address: |9 New Sq;{invoice}")
+    expect offers[3] == "1045" and offers[5..] == ["2026-12-31", "500"]
+  })
+}
+
 test "a reminder with its own prompts follows its invoice, once one has shown how" {
   after_autumn(() => {
     today = time.date(Clock.now())

@@ -144,3 +144,70 @@ test "a reminder is offered its own invoice's fee, whatever else is in its sessi
     }
   }
 }
+
+test "nothing follows for another number, or another client" {
+  now = each("1038;Client=Acme", "1043;Client=Bolt")
+  expect advised([autumn, overdue], "Choice=2;Overdue invoice number={now}", "Amount owed")
+    == Advice { why_nothing: "this question is new" }
+}
+
+test "a new invoice gets the address or the email from a reminder, but not its fee" {
+  question = each("Address", "Email")
+  past = [autumn, "{for_1041};Address=3 Mill Rd;Fee=450"].map(it => it.replace("Address", question))
+  now = "Choice=1;Client=Acme;Invoice number=1045"
+  expect offered(past + [past[1]], now, question) == "3 Mill Rd"
+  expect offered(past + [past[1]], now, "Fee") == "500"
+}
+
+test "a client with no invoices is advised without reminders even before the number" {
+  invoices = ["A;Terms=30 days;No=1", "B;Terms=30 days;No=2", "C;Terms=30 days;No=3"]
+  past = (invoices[..] + ["A;Terms=At once;No=1"]).map(text => "Client={text}")
+  expect offered(past, "Client=D", "Terms") == "30 days"
+}
+
+test "reminders with a series of their own at a prompt don't move the invoices' run" {
+  past: List<Text> = [
+    "Invoice=1;Ref=J-1", "Invoice=2;Ref=J-2", "Invoice=1;Ref=R-1", "Invoice=1;Ref=R-2",
+  ]
+  expect offered(past, "Invoice=3", "Ref") == "J-3"
+  expect offered(past, "Invoice=2", "Ref") == "R-3"
+}
+
+test "a new invoice is advised as if no reminder had been sent" (papers: List<Paper>) {
+  var past = List<Text>()
+  var current = ""
+  var clean_past = List<Text>()
+  var clean = ""
+  var payers = List<Payer>()
+  for paper in papers.first_items(16) {
+    match paper {
+      :new_session => {
+        past.push(replace(edit current, ""))
+        clean_past.push(replace(edit clean, ""))
+      }
+      :invoice(payer) => {
+        var form = "Choice=1;Client={payer.name};Number={1000 + payers.size};"
+        day = 10 + payers.size
+        for (question, answer) in [
+          ("Issued", "2026-11-{day}"),
+          ("Due", "2026-12-{day}"),
+          ("Fee", "{200 + 50 * Int(payer)}"),
+        ] {
+          expect advised(past, current + form, question)
+            == advised(clean_past, clean + form, question)
+          form.add("{question}={answer};")
+        }
+
+        current.add(form)
+        clean.add(form)
+        payers.push(payer)
+      }
+      :reminder(which, has_own_prompts) => if not payers.is_empty() {
+        at = Int(which) % payers.size
+        question = if has_own_prompts { "Owed" } else { "Fee" }
+        current.add("Choice=2;Client={payers[at].name};Number={1000 + at};")
+        current.add("Due=2026-01-01;{question}={10 * Int(which)};")
+      }
+    }
+  }
+}
