@@ -176,9 +176,30 @@ fn propose_for_form(all: Evidence) -> Proposal {
   }
 
   ledger = Ledger.new(all.sessions, all.current, question)
+  if ledger.asks_for_number() { return propose_number(all, ledger) }
   if ledger.followed() is some(invoice) { return propose_for_reminder(all, ledger, invoice) }
   if ledger.is_new() and ledger.has_reminders() { return propose_for_invoice(ledger) }
   all.usual_proposal()
+}
+
+fn propose_number(all: Evidence, ledger: Ledger) -> Proposal {
+  if ledger.expects_reminder() {
+    return nothing("this choice is usually for a reminder, and Ctrl-O lists the invoices")
+  }
+
+  proposal = all.usual_proposal()
+  text = match proposal {
+    :next_number(step) => step.next()
+    :usual(Advice { best: some(best), .. }) => copy best.text
+    else => return proposal
+  }
+
+  // A reminder's own prompt shows nothing of the run that its numbers come from.
+  is_used = ledger.invoices_numbered(text).any(invoice => {
+    all.is_rising(invoice, invoice.number() else panic("an invoice has a number"))
+  })
+
+  if is_used { nothing("{used_number}, and Ctrl-O lists those") } else { proposal }
 }
 
 fn propose_for_invoice(ledger: Ledger) -> Proposal {

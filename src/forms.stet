@@ -119,6 +119,11 @@ pub fn Form.client_key(self) -> Text? {
   if name.is_empty() { none } else { unicode.name_key(name) }
 }
 
+// The menu choices that led to it, which are those before its number.
+pub fn Form.choices(self) -> List<Field> {
+  @fields[..number_at(@fields) else @fields.size].filter(field => field.role is :menu)
+}
+
 pub fn Form.answers(self) -> List<Answer> {
   @fields.map(field => Answer { question: field.question, text: field.text })
 }

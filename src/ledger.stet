@@ -1,6 +1,7 @@
 // Tells invoices from their reminders.
 import ./forms { Form }
 import ./history { Session }
+import ./serials
 import ./wording
 
 // A reminder has its invoice's position. A form is `unknown` if it has no number, or names no
@@ -79,6 +80,23 @@ pub fn Ledger.asks_for_number(self) -> Bool {
 fn Ledger.gives_number(self, question: Str) -> Bool {
   @entries.any(entry => entry.form.number()?.question == question)
     or @entries.all(entry => entry.form.answers_to(question).is_empty())
+}
+
+// Whether a menu choice in the open form has led to two reminders or more, and to fewer invoices.
+pub fn Ledger.expects_reminder(self) -> Bool {
+  @open.choices().any(choice => {
+    kinds = @entries.filter_map(it => if it.form.choices().has(choice) { it.kind } else { none })
+    reminders = kinds.count(kind => kind is :reminder(_))
+    reminders >= 2 and reminders > kinds.count(kind => kind is :invoice)
+  })
+}
+
+// The invoices with this number in any spelling, whoever their clients are.
+pub fn Ledger.invoices_numbered(self, number: Str) -> List<Form> {
+  from self
+
+  positions = @invoices.get(serials.plain_spelling(number)) else return []
+  positions.map(at => @entries[at].form)
 }
 
 // The reminders that have answered the open question, each as a session of its own.

@@ -211,3 +211,33 @@ test "a new invoice is advised as if no reminder had been sent" (papers: List<Pa
     }
   }
 }
+
+const for_1042 = "Choice=2;Client=Bolt;Invoice number=1042"
+
+test "no new number is offered after the menu choice for reminders" {
+  past: List<Text> = [autumn, for_1041, for_1042]
+  advice = advised(past, "Choice=2;Client=Acme", "Invoice number")
+  expect advice.best is none and advice.completion("").1.contains("Ctrl-O")
+  expect offered(past, "Choice=1;Client=Acme", "Invoice number") == "1045"
+  expect offered(past, "{for_1041};Choice=1;Client=Acme", "Invoice number") == "1045"
+}
+
+test "that takes two reminders, and more reminders than invoices" {
+  (reminders, invoices) = (each(0..4), each(0..4))
+  others = List.filled_by(invoices, at => "Choice=2;Client=Oak;Invoice number={1045 + at};")
+  current = "{others.join("")}{"{for_1041};".repeat(reminders)}Choice=2;Client=Acme"
+  expected: Text? = if reminders >= 2 and reminders > invoices { none } else { "{1045 + invoices}" }
+  expect offered([autumn], current, "Invoice number") == expected
+}
+
+test "\"Another?\" isn't such a menu" {
+  forms = ["1041", "1042", "1041", "1042", "1041"].map(number => "Number={number};Another=y")
+  expect offered([], forms.join(";"), "Number") == "1043"
+}
+
+test "a reminder's own prompt doesn't bring back an invoice's number, however short" {
+  (first, reminded) = each((1041, [1042, 1042]), (1, [1, 2]))
+  past = List.filled_by(5, at => "Invoice number={first + at}")
+    + reminded.map(number => "Overdue invoice number={number}")
+  expect offered(past, "", "Overdue invoice number") is none
+}
