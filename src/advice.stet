@@ -52,21 +52,31 @@ pub fn advise(history: History, current: Session, question: Str) -> Advice {
       and if result.best is some(best) { not history.is_used(question, best.text) }
   }
 
+  // The used numbers can only silence what the accepted answers propose.
+  claim match propose(history.sessions, current, question) {
+    :usual(usual) => result.best == usual.best and result.completions == usual.completions
+    :no_number => result.best is none and result.completions.is_empty()
+    :next_number(step) => result.completions.is_empty()
+      and if result.best is some(best) { best == suggest_next(step) and best.text == step.next() }
+  }
+
   advice = match propose(history.sessions, current, question) {
     :usual(usual) => usual
     :no_number => Advice { why_nothing: "there's no telling which number is next" }
     :next_number(step) if history.is_used(question, step.next()) => Advice {
       why_nothing: "{step.next()} would be next, but it's been entered before and may be in use",
     }
-    :next_number(step) => Advice {
-      best: Suggestion {
-        text: step.next(),
-        reason: "this number rises by one, and the last was {step.last.serial.text()}",
-      },
-    }
+    :next_number(step) => Advice { best: suggest_next(step) }
   }
 
   Advice { ..advice, clients: known_clients(history.sessions, current, question) }
+}
+
+fn suggest_next(step: sequences.Step) -> Suggestion {
+  Suggestion {
+    text: step.next(),
+    reason: "this number rises by one, and the last was {step.last.serial.text()}",
+  }
 }
 
 // Returns nothing unless this is the question that asks for the client.
@@ -98,9 +108,8 @@ pub proof fn only_finished_sessions_teach(a: History, b: History, current: Sessi
 }
 
 // Where a serial number is asked for, any two new numbers in a row make a sequence, whatever comes
-// before or after them. No client is then offered a used number, or one at or below those two if
-// they can only be read in one way.
-pub proof fn nothing_counted_past_is_offered(
+// before or after them. No client is then offered a used number.
+pub proof fn two_in_a_row_make_a_sequence(
   history: History,
   current: Session,
   question: Str,
@@ -110,29 +119,85 @@ pub proof fn nothing_counted_past_is_offered(
   claim if examples.gather(history.sessions, current, question) returns found
       and sequences.entries(found, found.now.client_question()) returns entries
       and sequences.rises_at(entries, at)
-      and entries[at].number is some(passed)
+      and advise(history, current, question) returns advice {
+    sequences.learn(found) is not none
+      and advice.completions.is_empty()
+      and if advice.best is some(best) { not history.is_used(question, best.text) }
+  }
+}
+
+// Nor is any client offered a number at or below those two, in the figure that was counted on as
+// each was given. That's its only count, or either figure of one such as 041/27.
+pub proof fn nothing_counted_past_is_offered(
+  history: History,
+  current: Session,
+  question: Str,
+  at: Size,
+  low: sequences.Number,
+  high: sequences.Number,
+) {
+  require wording.asks_for_serial(question)
+  claim if examples.gather(history.sessions, current, question) returns found
+      and sequences.entries(found, found.now.client_question()) returns entries
+      and sequences.are_in_a_row(entries, at, low, high)
+      and sequences.follow(question, entries[..at]) returns first
+      and first.counts_on(entries[at - 1], low)
+      and sequences.follow(question, entries[..at + 1]) returns second
+      and second.counts_on(entries[at], high)
+      and sequences.follow(question, entries) returns _
+      and propose(history.sessions, current, question) returns proposal
       and advise(history, current, question) returns advice {
     sequences.learn(found) is not none
       and advice.completions.is_empty()
       and if advice.best is some(best) {
-        not history.is_used(question, best.text)
-          and match propose(history.sessions, current, question) {
-            :next_number(step) => best.text == step.next()
-              and if sequences.is_plain_at(entries, at) { step.is_clear_of(passed) }
-            else => serials.identify(best.text) is none
-          }
+        not history.is_used(question, best.text) and match proposal {
+          :next_number(step) => best.text == step.next() and step.is_clear_of(high)
+          else => serials.identify(best.text) is none
+        }
       }
+  } by {
+    spec found = examples.gather(history.sessions, current, question)
+    spec entries = sequences.entries(found, found.now.client_question())
+    sequences.two_in_a_row_stay_counted_past(question, entries, at, low, high)
+    prove sequences.learn(found) is some(sequence) and sequence.has_counted_past(high)
+    prove propose(history.sessions, current, question).is_clear_of(high)
   }
 }
 
 // Whichever forms a proposal is learned from, it's held to the runs that all of them show.
 fn propose(sessions: [Session], current: Session, question: Str) -> Proposal {
+  claim every passed: sequences.Number {
+    if wording.asks_for_serial(question)
+        and sequences.learn(examples.gather(sessions, current, question)) is some(sequence)
+        and sequence.has_counted_past(passed) {
+      result.is_clear_of(passed)
+    }
+  }
+
+  claim if owners.source(examples.gather(sessions, current, question)) is :sequence(_)
+      and result is :usual(usual) {
+    usual.completions.is_empty()
+      and if usual.best is some(best) { serials.identify(best.text) is none }
+  }
+
   found = examples.gather(sessions, current, question)
   source = owners.source(found)
   proposal = propose_for_form(Evidence { sessions, current, examples: found, source })
   match source {
     :ordinary(ordinary) => proposal.without_runs_of(ordinary)
     :sequence(sequence) => proposal.within(sequence, found.now)
+  }
+}
+
+spec fn Proposal.is_clear_of(self, passed: sequences.Number) -> Bool {
+  match self {
+    :next_number(step) => step.is_clear_of(passed)
+    :usual(usual) => if usual.best is some(best) {
+      serials.identify(best.text) is none
+    } else {
+      true
+    }
+    :no_number => true
   }
 }
 

@@ -37,7 +37,9 @@ pub type Sequence {
 }
   claim every series, run in @runs {
     run.newest.identity.series == series
-      and if run.passed is some(passed) { passed <= run.newest.identity.count and @steps > 0 }
+      and if run.passed is some(passed) {
+        passed <= run.newest.identity.count and passed <= run.peak and @steps > 0
+      }
   }
 
   claim every _family in @risen { @steps > 0 }
@@ -129,10 +131,10 @@ pub fn entries(examples: Examples, client_question: Text?) -> List<Entry> {
   })
 }
 
-// Whether the answer at `at` is a number that no earlier one was, however that's read.
-spec fn is_new_at(answers: [Entry], at: Int) -> Bool {
+// Whether the answer at `at` can be read as `number`, which no earlier one can.
+spec fn is_new_at(answers: [Entry], at: Int, number: Number) -> Bool {
   0 <= at < answers.size
-    and answers[at].number is some(number)
+    and (answers[at].number == number or answers[at].other == number)
     and every before in 0..at { not answers[before].may_be(number.identity) }
 }
 
@@ -140,30 +142,64 @@ spec fn Entry.may_be(self, identity: Identity) -> Bool {
   @number?.identity == identity or @other?.identity == identity
 }
 
-// Whether the answer at `at` is one more than the one just before it, and neither is a repeat.
-pub spec fn rises_at(answers: [Entry], at: Int) -> Bool {
-  is_new_at(answers, at - 1)
-    and is_new_at(answers, at)
-    and answers[at - 1].number is some(low)
-    and answers[at].number is some(high)
+// Whether the answer at `at` can be read as `high`, and the one just before it as `low`, which is
+// one less. Neither is a repeat.
+pub spec fn are_in_a_row(answers: [Entry], at: Int, low: Number, high: Number) -> Bool {
+  is_new_at(answers, at - 1, low)
+    and is_new_at(answers, at, high)
     and high.identity.series == low.identity.series
     and high.identity.count == low.identity.count + 1
 }
 
-// Whether the answer at `at`, and the one before it, can only be read in one way.
-pub spec fn is_plain_at(answers: [Entry], at: Int) -> Bool {
-  0 < at < answers.size and answers[at - 1].other is none and answers[at].other is none
+// The same, for the likelier way to read each.
+pub spec fn rises_at(answers: [Entry], at: Int) -> Bool {
+  0 < at < answers.size
+    and answers[at - 1].number is some(low)
+    and answers[at].number is some(high)
+    and are_in_a_row(answers, at, low, high)
+}
+
+// Whether a sequence that has just taken in `entry` counts on this reading's figure. That's the one
+// that has risen, or the likelier if both have. While neither has, it's both.
+pub spec fn Sequence.counts_on(self, entry: Entry, reading: Number) -> Bool {
+  number = entry.number else return false
+  other = entry.other else return reading == number
+  if @risen.has(number.family) or other.family == number.family { return reading == number }
+  reading == other or (reading == number and not @risen.has(other.family))
+}
+
+// Two serial numbers in a row, in the figure that's counted on, are counted past whatever comes
+// later.
+pub proof fn two_in_a_row_stay_counted_past(
+  question: Str,
+  answers: [Entry],
+  at: Size,
+  low: Number,
+  high: Number,
+) {
+  require wording.asks_for_serial(question) and are_in_a_row(answers, at, low, high)
+  require follow(question, answers[..at]) returns _
+  require follow(question, answers[..at]).counts_on(answers[at - 1], low)
+  require follow(question, answers[..at + 1]) returns _
+  require follow(question, answers[..at + 1]).counts_on(answers[at], high)
+  require follow(question, answers) returns _
+  claim follow(question, answers).has_counted_past(high) and follow(question, answers).steps > 0
+
+  alike_after(question, answers[..at], answers, at)
+  alike_after(question, answers[..at + 1], answers, at + 1)
+  stays_unseen(question, answers, at - 1, low.identity)
+  stays_unseen(question, answers, at, high.identity)
+  stands_after(question, answers, at - 1, low)
+  passes_after(question, answers, at, low, high)
+  stays_counted_past(question, answers, at + 1, high)
 }
 
 pub fn follow(question: Str, answers: [Entry]) -> Sequence {
   claim result.is_serial == wording.asks_for_serial(question)
 
-  // Two numbers in a row make a sequence, which has counted past them whatever comes later, unless
-  // it has settled on reading them another way.
+  // Two numbers in a row make a sequence, even if it settles on reading them another way.
   claim every at in 0..answers.size {
-    if result.is_serial and rises_at(answers, at) and answers[at].number is some(number) {
-      result.steps > 0 and if is_plain_at(answers, at) { result.has_counted_past(number) }
-    }
+    if result.is_serial and rises_at(answers, at) { result.steps > 0 }
   }
 
   var sequence = Sequence { is_serial: wording.asks_for_serial(question) }
@@ -173,23 +209,15 @@ pub fn follow(question: Str, answers: [Entry]) -> Sequence {
       any at in 0..done { answers[at].may_be(identity) }
     }
 
-    invariant if is_new_at(answers, done - 1)
-        and (answers[done - 1].other is none or sequence.steps == 0)
-        and answers[done - 1].number is some(number) {
+    invariant if done > 0
+        and sequence.steps == 0
+        and answers[done - 1].number is some(number)
+        and is_new_at(answers, done - 1, number) {
       sequence.stands_at(number)
     }
 
     invariant every at in 0..done {
       if sequence.is_serial and rises_at(answers, at) { sequence.steps > 0 }
-    }
-
-    invariant every at in 0..done {
-      if sequence.is_serial
-          and rises_at(answers, at)
-          and is_plain_at(answers, at)
-          and answers[at].number is some(number) {
-        sequence.has_counted_past(number)
-      }
     }
 
     sequence.take_in(entry)
@@ -200,6 +228,11 @@ pub fn follow(question: Str, answers: [Entry]) -> Sequence {
 
 // A number that can be read in two ways is followed in both, until one of them has risen.
 fn Sequence.take_in(edit self, entry: Entry) {
+  // A new number's run stands at it, in whichever figure is counted on.
+  claim every reading: Number {
+    if @counts_on(entry, reading) and not (old @seen).has(reading.identity) { @stands_at(reading) }
+  }
+
   number = entry.number else {
     if not entry.is_blank { @others += 1 }
     return
@@ -216,6 +249,7 @@ fn Sequence.take_in(edit self, entry: Entry) {
 // Whether `number` is the right reading, since its family has risen or is the first to do so.
 fn Sequence.is_settled(self, number: Number, other: Number) -> Bool {
   @risen.has(number.family)
+    or other.family == number.family
     or (not @risen.has(other.family)
       and @runs.get(number.identity.series) is some(run)
       and @is_step(run, number.identity))
@@ -251,6 +285,17 @@ fn Sequence.add(edit self, number: Number, client: Text?) {
 
   claim every identity in @seen { (old @seen).has(identity) or identity == number.identity }
   claim if not (old @seen).has(number.identity) { @stands_at(number) }
+
+  // Other families stay where they were.
+  claim every other: Number {
+    if other.family != number.family and (old self).stands_at(other) { @stands_at(other) }
+  }
+
+  // A step makes its family rise.
+  claim if (old @runs).get(number.identity.series) is some(run)
+      and (old self).is_step(run, number.identity) {
+    @risen.has(number.family)
+  }
 
   // A new serial number that's one more than where its run stands is counted past.
   claim every low: Number {

@@ -70,3 +70,17 @@ test "neither reading of a number that's copied is a sequence" {
   expect next_in(past, "Number=043/27", "Ref") is none
   expect next_in(["Job=100;No=100-27", "Job=101;No=101-27"], "Job=102", "No") is none
 }
+
+test "a number with two figures is counted past in the one that rose, and not in the other" {
+  (first, second, count) = each(
+    ("041/27", "042/27", 42),
+    ("100-27", "101-27", 101),
+    ("100-26", "100-27", 27),
+    ("041/26", "041/27", 27),
+  )
+
+  (sessions, now) = ([session("No={first};No={second}")], session(""))
+  answers = entries(examples.gather(sessions, now, "No"), none)
+  passed = answers[1].readings().filter(number => follow("No", answers).has_counted_past(number))
+  expect passed.map(number => number.serial.count) == [count]
+}

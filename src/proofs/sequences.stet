@@ -1,4 +1,4 @@
-// The steps by which a sequence that's been found stays found.
+// The steps by which a sequence that's been found stays found, and keeps what it has counted past.
 part of sequences
 
 // All that decides whether a number is a step. Who it was for plays no part.
@@ -67,4 +67,40 @@ proof fn steps_are_kept(question: Str, earlier: [Entry], later: [Entry]) {
 
   alike_after(question, earlier, later, earlier.size)
   steps_only_grow(question, later, earlier.size)
+}
+
+proof fn stays_unseen(question: Str, answers: [Entry], n: Size, identity: Identity) {
+  require n <= answers.size and every at in 0..n { not answers[at].may_be(identity) }
+  require follow(question, answers) returns _
+  decreases n
+  claim not follow.given(question, answers).after(n).sequence.seen.has(identity)
+
+  if n > 0 { stays_unseen(question, answers, n - 1, identity) }
+}
+
+proof fn stands_after(question: Str, answers: [Entry], at: Size, low: Number) {
+  require at < answers.size and follow(question, answers) returns _
+  require not follow.given(question, answers).after(at).sequence.seen.has(low.identity)
+  require follow.given(question, answers).after(at + 1).sequence.counts_on(answers[at], low)
+  claim follow.given(question, answers).after(at + 1).sequence.stands_at(low)
+}
+
+proof fn passes_after(question: Str, answers: [Entry], at: Size, low: Number, high: Number) {
+  require at < answers.size and follow(question, answers) returns _
+  require high.identity.series == low.identity.series
+  require high.identity.count == low.identity.count + 1
+  require follow.given(question, answers).after(at).sequence.is_serial
+  require follow.given(question, answers).after(at).sequence.stands_at(low)
+  require not follow.given(question, answers).after(at).sequence.seen.has(high.identity)
+  require follow.given(question, answers).after(at + 1).sequence.counts_on(answers[at], high)
+  claim follow.given(question, answers).after(at + 1).sequence.has_counted_past(high)
+}
+
+proof fn stays_counted_past(question: Str, answers: [Entry], n: Size, number: Number) {
+  require n <= answers.size and follow(question, answers) returns _
+  require follow.given(question, answers).after(n).sequence.has_counted_past(number)
+  decreases answers.size - n
+  claim follow(question, answers).has_counted_past(number)
+
+  if n < answers.size { stays_counted_past(question, answers, n + 1, number) }
 }
