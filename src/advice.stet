@@ -305,12 +305,7 @@ fn propose_for_reminder(all: Evidence, ledger: Ledger, invoice: Form) -> Proposa
   // A rule has no hit for the reminder that it was learned from, so one more for a copy is a tie.
   if reminders.learn(ledger, invoice) is some(lesson)
       and not (prediction is some(rule) and rule.hits >= lesson.hits) {
-    number = invoice.number()?.text else panic("an invoice has a number")
-    field = lesson.source(ledger, invoice)
-      else return nothing("invoice {number} has nothing to copy at {lesson.question}")
-    if all.is_from_run(invoice, field.question, field.text) { return nothing(used_number) }
-    reason = "copied from {field.question} on invoice {number}"
-    return all.offering(Suggestion { text: field.text, reason })
+    return propose_copy(all, ledger, invoice, lesson)
   }
 
   if prediction?.suggestion is some(best) {
@@ -322,6 +317,26 @@ fn propose_for_reminder(all: Evidence, ledger: Ledger, invoice: Form) -> Proposa
 
   // Reminders may take their numbers from the same run as invoices.
   if all.source is :sequence(_) { all.usual_proposal() } else { all.offering(none) }
+}
+
+fn propose_copy(
+  all: Evidence,
+  ledger: Ledger,
+  invoice: Form,
+  lesson: reminders.Lesson,
+) -> Proposal {
+  // A copy is one of this very invoice's answers.
+  claim result is :usual(usual)
+    and if usual.best is some(best) {
+      any field in invoice.fields { field.text == best.text }
+    }
+
+  number = invoice.number()?.text else panic("an invoice has a number")
+  field = lesson.source(ledger, invoice)
+    else return nothing("invoice {number} has nothing to copy at {lesson.question}")
+  if all.is_from_run(invoice, field.question, field.text) { return nothing(used_number) }
+  reason = "copied from {field.question} on invoice {number}"
+  all.offering(Suggestion { text: field.text, reason })
 }
 
 // Whether `invoice` had `text` from a rising sequence. That's at `question`, or at any other unless

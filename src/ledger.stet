@@ -10,6 +10,7 @@ pub type Kind = invoice | reminder(Size) | unknown
 
 // A finished form. `number` and `client` are the same for any spelling.
 pub type Entry { pub readonly form: Form, pub readonly kind: Kind, number: Text?, client: Text? }
+  claim @number == @form.number_key() and @client == @form.client_key()
 
 // `invoices` has the positions in `entries` of the invoices with each number. `open` is the form
 // that's being filled in, and `question` is the one that it has come to.
@@ -19,6 +20,11 @@ pub type Ledger {
   pub readonly open: Form,
   pub readonly question: Str,
 }
+  claim every key, positions in @invoices {
+    every at in positions {
+      at < @entries.size and @entries[at].kind is :invoice and @entries[at].number == key
+    }
+  }
 
 pub fn Ledger.new(sessions: [Session], current: Session, question: Str) -> Ledger {
   forms.Forms { finished, open } = forms.gather(sessions, current, question)
@@ -26,11 +32,10 @@ pub fn Ledger.new(sessions: [Session], current: Session, question: Str) -> Ledge
   for form in take finished {
     (number, client) = (form.number_key(), form.client_key())
     kind = ledger.kind_of(number, client)
-    if kind is :invoice and number is some(key) {
-      ledger.invoices.get_or_insert(key, []).push(ledger.entries.size)
-    }
-
     ledger.entries.push(Entry { form, kind, number, client })
+    if kind is :invoice and number is some(key) {
+      ledger.invoices.get_or_insert(key, []).push(ledger.entries.size - 1)
+    }
   }
 
   ledger
@@ -49,6 +54,12 @@ fn Ledger.kind_of(self, number: Text?, client: Text?) -> Kind {
 
 // Returns the invoice that the rest of the open form follows.
 pub fn Ledger.followed(self) -> read Form? {
+  // It has the number that she gave, and the client if she has named one.
+  claim if result is some(invoice) {
+    invoice.number_key() == @open.number_key()
+      and (@open.client_key() is none or invoice.client_key() == @open.client_key())
+  }
+
   if not @has_number() { return none }
   :reminder(at) = @kind_of(@open.number_key(), @open.client_key()) else return none
   @entries[at].form
