@@ -4,7 +4,9 @@ import unicode
 import ./serials
 import ./wording { Choice }
 
-pub data Answer { question: Text, text: Text }
+// `after_menu` is any menu or "Another?" just before it that took a single key, and so left no
+// answer.
+pub data Answer { question: Text, text: Text, after_menu: Text? = none }
 pub Answer is Json
 
 // A complaint comes first. Later lines are more likely to be an invoice or a menu.
@@ -21,8 +23,15 @@ data Exchange {
   prompt: Text,
   retry: Text = "",
   follows_quit: Bool = false,
+  after_menu: Text? = none,
   text: Text? = none,
   pressed: Choice? = none,
+}
+
+fn Exchange.answered(self, text: Str) -> Answer {
+  claim result.question == @question and result.text == text
+
+  Answer { question: @question, text, after_menu: @after_menu }
 }
 
 fn Exchange.meaning_of(self, answer: Str) -> Choice? {
@@ -81,7 +90,7 @@ pub fn Conversation.hear(edit self, speech: Speech) -> Text {
   claim if (old self).verdict(speech, (old self).is_repeat(speech.prompt)) is :accepted
       and old @latest is some(latest)
       and latest.text is some(text) {
-    @accepted == old @accepted + [Answer { question: latest.question, text }]
+    @accepted == old @accepted + [latest.answered(text)]
   } else {
     @accepted.is_prefix_of(old @accepted)
   }
@@ -109,6 +118,7 @@ pub fn Conversation.hear(edit self, speech: Speech) -> Text {
 
   // Going back to an earlier question after a refusal gives up all that was said since.
   form_start = @accepted.find_last_where(answer => answer.question == question)
+  menu_at_start = copy form_start.map(at => @accepted[at])?.after_menu
   match verdict {
     :accepted => {}
     :rejected => if not stays_put and form_start is some(start) and not @goes_on_to(start) {
@@ -126,8 +136,17 @@ pub fn Conversation.hear(edit self, speech: Speech) -> Text {
     }
 
   retry = if prompt == speech.prompt { "" } else { speech.prompt }
-  @latest = Exchange { question, prompt, retry, follows_quit }
+  has_gone_back = not is_repeat and form_start == @accepted.size
+  after_menu = @menu_just_left(is_repeat) else if has_gone_back { menu_at_start } else { none }
+  @latest = Exchange { question, prompt, retry, follows_quit, after_menu }
   question
+}
+
+fn Conversation.menu_just_left(self, is_repeat: Bool) -> Text? {
+  latest = try @latest
+  if is_repeat { return latest.after_menu }
+  is_menu = latest.text is none and wording.role_of(latest.question) is :menu | :another
+  if is_menu { latest.question } else { none }
 }
 
 // The two plainest refusals.
@@ -204,7 +223,7 @@ pub fn Conversation.finish(take self, last_words: Speech) -> List<Answer>? {
     if (old self).has_quit() {
       answers == (old @accepted)[..(old self).finished_size()]
     } else if old @latest is some(latest) and latest.text is some(text) {
-      answers == old @accepted + [Answer { question: latest.question, text }]
+      answers == old @accepted + [latest.answered(text)]
     } else {
       answers == old @accepted
     }
@@ -224,9 +243,7 @@ pub fn Conversation.finish(take self, last_words: Speech) -> List<Answer>? {
 }
 
 fn Conversation.accept_latest(edit self) {
-  if @latest is some(latest) and latest.text is some(text) {
-    @accepted.push(Answer { question: latest.question, text })
-  }
+  if @latest is some(latest) and latest.text is some(text) { @accepted.push(latest.answered(text)) }
 }
 
 fn Conversation.question_in(self, prompt: Str) -> Text {

@@ -6,7 +6,8 @@ import ./history { Session }
 import ./serials
 import ./wording { Role }
 
-pub data Field { question: Str, text: Str, role: Role }
+// `follows_key` says that a single key at a menu or "Another?" led to it.
+pub data Field { question: Str, text: Str, role: Role, follows_key: Bool = false }
 
 // `session` is the position of the session that it's from.
 pub data Form { session: Size, day: Date, fields: List<Field> }
@@ -43,7 +44,8 @@ fn Splitter.fields_of(edit self, session: Session) -> List<Field> {
     // A question is saved without its "? [y/N]", so only the answer may show what it was.
     is_reply = asked is :client | :detail and wording.is_yes_or_no(answer.text)
     role = if is_reply { Role.yes_or_no } else { asked }
-    fields.push(Field { question: answer.question, text: answer.text, role })
+    follows_key = answer.after_menu is not none
+    fields.push(Field { question: answer.question, text: answer.text, role, follows_key })
   }
 
   fields
@@ -75,7 +77,7 @@ fn Splitter.split(edit self, take whole: Form) -> List<Form> {
 // client's or the number's can come round within a form, as its items do.
 fn Splitter.ends_before(self, fields: [Field], next: Field, number_role: Role?) -> Bool {
   last = fields.last() else return false
-  if last.role is :another { return true }
+  if last.role is :another or (next.follows_key and number_at(fields) is not none) { return true }
 
   head = fields.find_where(it => it.role is :client or it.role == number_role) else 0
   if fields[..head + 1].any(it => it.question == next.question) { return true }
@@ -89,6 +91,7 @@ fn Splitter.ends_before(self, fields: [Field], next: Field, number_role: Role?) 
 // How many of a form's `fields` are its own. The last may have led up to `next`, in the form after
 // it: a menu choice, and then a second invoice number just before the client.
 fn own_size(fields: [Field], next: Field) -> Size {
+  if next.follows_key { return fields.size }
   var size = fields.size
   if next.role is :client
       and fields[size - 1].role is :invoice_number
@@ -120,8 +123,10 @@ pub fn Form.client_key(self) -> Text? {
 }
 
 // The menu choices that led to it, which are those before its number.
-pub fn Form.choices(self) -> List<Field> {
-  @fields[..number_at(@fields) else @fields.size].filter(field => field.role is :menu)
+pub fn Form.choices(self) -> List<(Str, Str)> {
+  @fields[..number_at(@fields) else @fields.size]
+    .filter(field => field.role is :menu)
+    .map(field => (field.question, field.text))
 }
 
 pub fn Form.answers(self) -> List<Answer> {

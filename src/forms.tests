@@ -36,7 +36,7 @@ test "a menu that only comes after the first form begins the next" {
   expect splits_as("Client=A;Invoice=1;Fee=5|What next=2;Overdue invoice no=1;Owed=5")
 }
 
-test "forms with different prompts are told apart, though a single key chose them" {
+test "forms with different prompts are told apart, though no menu is saved between them" {
   (invoice, reminder) = ("Client=A;Invoice=2;Fee=5", "Overdue invoice no=1;Client=B;Owed=6")
   expect splits_as("{invoice}|{reminder}|{reminder}|{invoice}")
   expect splits_as("{reminder}|{invoice}|Overdue invoice no=1;Owed=6")

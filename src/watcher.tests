@@ -1,3 +1,5 @@
+import ./helpers { session }
+import ./history { Session }
 import ./keys { Keyboard }
 import ./rules { Suggestion }
 
@@ -735,4 +737,29 @@ test "however her keys are bunched, a number is only typed if she could see it o
     expect typed.is_empty() or typed == seen.bytes
     if burst.first() is some(:tab) { expect typed == seen.bytes }
   }
+}
+
+test "a single key at a menu parts forms that have no prompt in common, even after a refusal" {
+  var desk = Desk.new()
+  mistake = each("", "Client: |?;Hm.\n", "Client: |Oak;Invoice no: |?;Invalid.\n")
+  for form in [
+    "Client: |Acme;Invoice no: |41;Fee: |450",
+    "Overdue invoice no: |41;Owed: |470",
+    "{mistake}Client: |Acme;Invoice no: |42;Fee: |500",
+  ] {
+    desk.mode = :keys
+    desk.print(each("Choice: ", "Another? (y/n) "))
+    desk.type("y")
+    desk.mode = :lines
+    desk.print("\n")
+    for step in form.split(';') {
+      (prompt, answer) = step.cut('|')
+      desk.print(prompt)
+      desk.type("{answer else ""}\r")
+    }
+  }
+
+  past = [Session { ..session(""), answers: try desk.watcher.finish() }]
+  expect ledger.list(past, session(""), "Invoice no").map(row => row.text)
+    == ["42  Acme  500", "41 (1 reminder)  Acme  450"]
 }
