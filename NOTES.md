@@ -95,8 +95,9 @@ None. Where a rule is a guess, README.md gives its limit.
   forgotten after three reminders, since it looks like a fee that came round again. A third in a row
   makes it last.
 - An old date, or an old answer to a question that asks for a number, is only repeated once she has
-  repeated it herself, and is never completed. A date in a style that src/dates.stet can't write, such
-  as "7th December", is held back like that, but no other date is worked out from it.
+  repeated it herself, or as a reminder's copy, and is never completed. A date in a style that
+  src/dates.stet can't write, such as "7th December", is held back like that, but no other date is
+  worked out from it.
 - The month after a client's own last goes before any other rule but a copy of another answer, unless
   it has been wrong too often, as for a card's expiry.
 - 03/04/2027 is read day first, unless her latest telling date had the month first.
@@ -113,12 +114,15 @@ None. Where a rule is a guess, README.md gives its limit.
   question wins, then one that this invoice has, and then the earlier. Of two rules for a date, the
   one that counts from today wins.
 - A question that a reminder asks for the second time copies the invoice's second answer, and so on.
-  A blank or a menu choice is never copied.
+  A blank or a menu choice is never copied. Typing still completes earlier answers in a reminder,
+  unless its copy is lacking or held back.
 - If reminders and invoices take numbers from one run at some other prompt, both are offered its next.
 
 **The terminal**
 - In an empty list, Tab, → and Enter only close it. Ctrl-O in an open list starts it again from the
   top, and so does a change that another window makes to it.
+- There's no list once she has moved the cursor within the line, or if the history can't be read.
+  Ctrl-O then says why. At a hidden prompt, it goes to the program.
 - A key that picks is early if it comes with the ↓ or ↑ that moves the mark.
 - Keys that are typed ahead wait for the next prompt, for up to 0.6 s. While the program has shown no
   text, her first key waits for up to 5 s from when she pressed it, and nothing is suggested. Its

@@ -21,6 +21,7 @@ Enter two invoices with numbers in a row, and the third is mostly suggested:
 |-|-|
 | Tab or → | Types the dim suggestion for you, once it has appeared. You can still change it, and Enter is yours to press |
 | Ctrl-T or F1 | Says why it was suggested, or why nothing was |
+| Ctrl-O or F2 | At a prompt for a number or a reference, lists your invoices. See [Reminders](#reminders) |
 | Enter | Sends just what's on the line, and never the dim text |
 | Anything else | Goes to the program. Typing the start of an earlier answer suggests the rest |
 
@@ -42,13 +43,58 @@ text, and after that for 0.6 s. Then they go, so that a program with no prompt s
 an answer isn't learned under its question, and **a password that goes ahead of its prompt is echoed,
 and may be saved.** One that's already in the history stays there until you delete its lines.
 
+## Reminders
+A form's number is its answer at the first prompt for a number or a reference that says "invoice", or
+else at the first such prompt. The first learned form with a number and a client is an invoice, and
+later ones with both are its reminders. To try them, add `--menu` to the command above.
+
+Ctrl-O or F2 lists this form's client's invoices, or everyone's if you haven't named one. With text on
+the line, it lists just the numbers that begin with exactly that.
+
+    Overdue invoice number: 104
+    > 1043  Acme  2026-10-05  2026-11-04  500
+      1042 (1 reminder)  Bolt  2026-09-10  2026-10-10  300
+
+↓ and ↑ move the mark. Tab, → or Enter types the marked number, and another Enter sends it. Esc closes
+the list, and any other key closes it and acts as usual. A key that picks before its mark is on the
+screen is dropped as an early Tab is.
+
+Once the program has accepted an invoice's number, the rest of the form follows that invoice, unless
+you name another client. Each prompt is offered what your earlier reminders show: one of the invoice's
+answers, or an ordinary rule such as today's date. Until a reminder has answered it, it's offered the
+invoice's answer to the same question. After any other number or client, the form is advised as if no
+reminder had been sent. Addresses and emails are always advised from all forms.
+
+After a menu choice that has led to two reminders or more, and to more reminders than invoices, no new
+number is offered.
+
+These are guesses, with their limits:
+- **Where a form begins.** That's after "Another?", or when the prompt for the client or the number
+  comes round again, or one from before both. A second prompt for the client or an invoice number also
+  begins one if it follows a menu, or has begun a form before. So does a second invoice number just
+  before the client is asked again, and a single key at a menu once a form has its number. **Forms
+  with none of those between them run together, and one's answers can be taken for the other's.** An
+  older history doesn't show single keys. A form that's wrongly cut in two loses its later answers.
+- **Menus.** A menu is a bare word such as "Choice" or "What next?". A choice that's a single key with
+  no Enter isn't learned, so it never stops a new number from being offered.
+- **Spelling.** Numbers match if they differ only in case, punctuation, spaces or leading zeros, and
+  clients if they differ only in case. A copy is learned the same way as a client is matched, so
+  300.00 isn't seen as a copy of 300, nor is a date in another style.
+- **The client.** Each form has to name its own. One that doesn't is only in everyone's list.
+- **Older invoices.** The first reminder for an invoice that the wrapper never saw is taken for the
+  invoice. That includes one whose number you took as a default, with Enter alone.
+- **Rising numbers come first.** A job number or an "Issue 42 cover" from a rising sequence is listed
+  but never copied, nor is any other answer with a figure from that prompt. Fees that went up by one
+  can be held back like that too, even if a reminder made the rise. They're still copied to another
+  prompt if they've jumped more often than risen.
+
 ## Quitting halfway
 Giving the answer that a prompt names for leaving drops the unfinished form, and keeps the ones
 before it. That's the word before "to quit", "to exit", "to cancel" or "to abort", as in "q to quit"
 or "q=quit", or one of those four words itself. Esc isn't seen, nor is a way out that only a banner
 gives.
 
-A form is taken to begin at the first question that has come round again, unless that's after the
+For this, a form begins at the first question that has come round again, unless that's after the
 client's, or else after "Another?". If there's neither, the whole session is one form, so quitting at
 "Email it?" drops an invoice that has been printed. Nothing is dropped at "Another?", at "Press Enter
 to exit", or at a menu whose prompt doesn't offer to cancel, print or save. A menu is known by a bare
@@ -137,21 +183,24 @@ The wrapper may not know what you entered, **and so may offer that number again,
 The proofs cover calls that return, and say where they stop.
 
 **What's sent**
-- The program is sent only your own keys, your terminal's answers to its queries, and a suggestion
-  when your key accepts it. No other code can write to it. No suggestion has a line break in it.
-- A suggestion is only sent if it's the hint that was last written to your terminal, and had been
-  drawn at that prompt before the wrapper took in your key. Some of it was then in dim text.
-- When a Tab is dropped, Ctrl-C is the only key that's left waiting, and no Ctrl-C is lost.
+- The program is sent only your own keys, your terminal's answers to its queries, a suggestion when
+  your key accepts it, and the marked number when your key picks it. No other code can write to it.
+  Neither of the last two has a line break in it.
+- Either is only sent if it's from the hint that was last written to your terminal, and had been
+  drawn at that prompt before the wrapper took in your key. Some of a suggestion was then in dim text.
+- No key but Ctrl-O or F2 opens the list. While it's open there's no dim suggestion, and no answer is
+  taken at Enter.
+- When a Tab or a pick is dropped, Ctrl-C is the only key that's left waiting, and no Ctrl-C is lost.
 - Only tested: reading what you type and splitting it into keys, that the dim text reads as the
   suggestion does, and that your terminal shows what's written to it. So are the bell, and that the
-  Enter that's dropped is the very next key, however long it takes to come.
+  Enter that's dropped is the very next key, however long it takes to come. So is drawing the list.
 
 **Used numbers**
 - At a prompt that's taken to ask for a number or a reference, two learned numbers in a row that are
   both new make a sequence, whatever comes before or after. No client is then offered a number that
   the history has as used, or one at or below those two in that series. Nothing is completed there.
-  For numbers that can be read in two ways, such as 041/27, that's proved of the likelier reading, and
-  "at or below" is only tested.
+  For numbers that can be read in two ways, such as 041/27, that's proved of the figure that was
+  counted on as the two were given: the one that had risen, the likelier if both had, or else either.
 - A sequence that's found there in the finished sessions is still found after any more. Adding a
   number that it has as seen or counted past, as it reads that number, doesn't move it.
 - At any prompt, where a rising sequence was found for this client, nothing is suggested that the
@@ -165,6 +214,13 @@ The proofs cover calls that return, and say where they stop.
   two spellings, and at which other questions a number counts as used. So are noticing that the
   history has changed, choosing the series, and offering the right next number, or any at all. At
   other prompts, so is all of noticing a sequence, keeping it and telling whose it is.
+
+**Reminders**
+- The invoice that a form follows has the form's number, and its client if it has named one.
+- What's offered as a copy is one of the answers of the invoice that it's copied from.
+- Only tested: where forms begin, finding their numbers and clients, matching spellings, which answer
+  is copied, and what the list has. So are the menu, leaving reminders out for a new invoice, and that
+  a used number isn't copied to a prompt other than the one where it rose.
 
 **Rejected answers**
 - If the very same prompt follows an answer, and isn't for a list, or the next prompt says "try
@@ -204,18 +260,20 @@ The rest: which suggestion is best, reading prompts and answers from the screen,
 tests compare conversations with and without refusals, quit them at any prompt, follow several
 clients through reminders, slips, credit notes, new years and months, and run the whole program on
 keys with Tab, on default clients, on each way to give a number and on each way to end a session.
+Others mix invoices and reminders across sessions, and bunch the list's keys in any way.
 
 The history is tested in simulations with kills, power cuts, a failing disk and several sessions at
 once. The scripts in test/ drive the built program on real terminals, with and without readline, and
-with twenty years of history, where a suggestion takes under 0.2 s.
+with twenty years of history, where a suggestion or the list takes under 0.2 s.
 
 ## Where things are
 | In src/ | What it has |
 |-|-|
 | main, relay, child | The command, the event loop and the pseudo-terminal |
-| watcher, keys, screen, ink, draft, hints | Who said what on the terminal, and the dim text |
+| watcher, keys, screen, ink, draft, hints, picker | Who said what on the terminal, the dim text and the list |
 | conversation, wording | Which answers the program accepted, and the English that tells |
 | history, journal | What's remembered, and its file |
 | advice, owners, sequences, books, rules, cues, methods, examples | What to suggest |
+| forms, ledger, reminders | Which forms are invoices, and what their reminders copy |
 | dates, serials | Reading and writing dates and numbers |
 | proofs/ | The longer steps of a proof |
