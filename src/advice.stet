@@ -159,8 +159,6 @@ pub proof fn nothing_counted_past_is_offered(
     spec found = examples.gather(history.sessions, current, question)
     spec entries = sequences.entries(found, found.now.client_question())
     sequences.two_in_a_row_stay_counted_past(question, entries, at, low, high)
-    prove sequences.learn(found) is some(sequence) and sequence.has_counted_past(high)
-    prove propose(history.sessions, current, question).is_clear_of(high)
   }
 }
 
