@@ -76,7 +76,8 @@ These are guesses, with their limits:
   with none of those between them run together, and one's answers can be taken for the other's.** An
   older history doesn't show single keys. A form that's wrongly cut in two loses its later answers.
 - **Menus.** A menu is a bare word such as "Choice" or "What next?". A choice that's a single key with
-  no Enter isn't learned, so it never stops a new number from being offered.
+  no Enter isn't learned, so it never stops a new number from being offered. The history notes that
+  menu as `after_menu`, and an earlier version of the wrapper won't start on a history that has one.
 - **Spelling.** Numbers match if they differ only in case, punctuation, spaces or leading zeros, and
   clients if they differ only in case. A copy is learned the same way as a client is matched, so
   300.00 isn't seen as a copy of 300, nor is a date in another style.
