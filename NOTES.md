@@ -6,18 +6,24 @@ None. Where a rule is a guess, README.md gives its limit.
 ## Rules that must always hold
 1. Nothing reaches the billing program unless I typed it, or accepted it while it was on the screen.
 2. I'm never offered a number from a rising sequence that I've already used, even after a crash, in a
-   second window or under an earlier version. At a prompt that asks for a number or a reference, a
-   sequence stays learned however many reminders I send. A reminder for a number that the run has
-   counted past never changes which comes next. Only the list that I ask for can type a used one.
+   second window, under an earlier version or for a client that I've forgotten. At a prompt that asks
+   for a number or a reference, a sequence stays learned however many reminders I send. A reminder for
+   a number that the run has counted past never changes which comes next. Only the list that I ask for
+   can type a used one.
 3. An answer that the program rejected never comes back as a suggestion, or changes one.
 4. Nor does anything from a session that I abandoned, or a form that I quit. A number from any of them
    may be in use, so it can silence a suggestion, with the reason on request. It does nothing else.
 5. What I type at a hidden prompt, such as a password, is never saved or shown.
-6. What was learned in earlier months is never lost, whatever happens to this session.
+6. What was learned in earlier months is never lost, whatever happens to this session. Only `--forget`
+   removes any of it, and only that client's forms.
 7. An Enter straight after a dropped Tab never reaches the billing program.
 8. What's listed or copied as an invoice's comes from that very invoice, never from another, even in
    the same session.
 9. Nothing rejected, abandoned, quit or hidden is listed or copied.
+10. A name, address or email that only forgotten forms had is never suggested, completed, listed or
+    given in a reason, until I enter it again.
+11. After I forget a client, every other client's invoices are listed just as before, each with its
+    own answers.
 
 ## Other rules that a user would notice
 **What's learned**
@@ -55,7 +61,9 @@ None. Where a rule is a guess, README.md gives its limit.
   After a blank answer, so is any number in the prompt, which may be its default.
 
 **What's suggested**
-- Earlier invoices of the session in progress count, until she presses Ctrl-C.
+- Earlier invoices of the session in progress count, until she presses Ctrl-C. If the program carries
+  on after that, forms that she then finishes may count and be listed until that session ends. They're
+  never learned.
 - A rule that has been wrong more often than right on the last 40 answers suggests nothing. A rule
   that goes by the client is forgiven one miss.
 - A new client is only offered another's answer once new clients have been seen to share it. A blank
@@ -117,6 +125,16 @@ None. Where a rule is a guess, README.md gives its limit.
   A blank or a menu choice is never copied. Typing still completes earlier answers in a reminder,
   unless its copy is lacking or held back.
 - If reminders and invoices take numbers from one run at some other prompt, both are offered its next.
+
+**Forgetting a client**
+- She's advised as if their forms had never been filled in, except where rule 2 or 11 says otherwise.
+  What's kept for rule 2 can silence a suggestion, and never makes one.
+- A form goes whole, with the menu choice that led to it and its "Another?". A session's first form
+  includes anything that's asked just once before it, such as her own name.
+- The count includes their forms that have no number.
+- A reminder that names nobody, for a number that two clients had, stays nobody's when one of them is
+  forgotten. It goes with the last of them.
+- Giving `--forget` twice is a usage error.
 
 **The terminal**
 - In an empty list, Tab, → and Enter only close it. Ctrl-O in an open list starts it again from the
