@@ -2,15 +2,16 @@
 import time { Date }
 import unicode
 import ./conversation { Answer }
-import ./history { Session }
+import ./history { Session, Start }
 import ./serials
 import ./wording { Role }
 
 // `follows_key` says that a single key at a menu or "Another?" led to it.
 pub data Field { question: Str, text: Str, role: Role, follows_key: Bool = false }
 
-// `session` is the position of the session that it's from.
-pub data Form { session: Size, day: Date, fields: List<Field> }
+// `session` is the position of the session that it's from. One that `is_ownerless` is neither an
+// invoice nor a reminder, whatever its number.
+pub data Form { session: Size, day: Date, fields: List<Field>, is_ownerless: Bool = false }
 
 // `open` has the answers so far in the form that's being filled in.
 pub data Forms { finished: List<Form>, open: Form }
@@ -21,10 +22,7 @@ type Splitter { roles: Map<Text, Role> = Map(), openers: Set<Text> = Set() }
 // `question` is the one that's open in `current`, and may itself begin a form.
 pub fn gather(sessions: [Session], current: Session, question: Str) -> Forms {
   var splitter = Splitter {}, finished = List<Form>()
-  for at, session in sessions {
-    fields = splitter.fields_of(session)
-    finished.append(splitter.split(Form { session: at, day: session.day, fields }))
-  }
+  for at, session in sessions { finished.append(splitter.forms_of(session, at)) }
 
   asked = Field { question, text: "", role: wording.role_of(question) }
   fields = splitter.fields_of(current) + [asked]
@@ -32,6 +30,37 @@ pub fn gather(sessions: [Session], current: Session, question: Str) -> Forms {
   var open = finished.pop() else panic("the open question is in a form")
   _ = open.fields.pop()
   Forms { finished, open }
+}
+
+// Takes the `starts` off each session that's split in the same way without them.
+pub fn drop_needless_starts(edit sessions: List<Session>) {
+  var splitter = Splitter {}
+  for at in 0..sessions.size {
+    var trial = copy splitter
+    bare = Session { day: sessions[at].day, answers: copy sessions[at].answers, starts: none }
+    is_same = trial.forms_of(bare, at) == splitter.forms_of(sessions[at], at)
+    if is_same { sessions[at].starts = none }
+  }
+}
+
+fn Splitter.forms_of(edit self, session: Session, position: Size) -> List<Form> {
+  from session
+
+  whole = Form { session: position, day: session.day, fields: @fields_of(session) }
+  starts = session.starts else return @split(whole)
+  var found = List<Form>()
+  for at, field in whole.fields {
+    start = starts.first_where(it => it.at == at)
+    if start is none and edit found.last() is some(form) {
+      form.fields.push(field)
+    } else {
+      is_ownerless = start?.is_ownerless == true
+      found.push(Form { session: position, day: session.day, fields: [field], is_ownerless })
+      @openers.add(field.question)
+    }
+  }
+
+  found
 }
 
 fn Splitter.fields_of(edit self, session: Session) -> List<Field> {

@@ -48,6 +48,26 @@ test "the open question may begin a form" {
   expect gather([], now, each("Choice", "Client", "Number")).open.written() == ""
 }
 
+fn starting_at(text: Str, positions: [Size]) -> Session {
+  Session { ..session(text), starts: positions.map(at => Start { at, is_ownerless: false }) }
+}
+
+test "saved starts part forms that would run together, and are only kept where they're needed" {
+  (invoice, reminder) = ("Client=A;Invoice=2", "Overdue invoice no=1;Owed=6")
+  var past = List.filled(2, starting_at("{invoice};{reminder}", [0, 2]))
+  drop_needless_starts(edit past)
+  expect past.map(it => it.starts is none) == [false, true]  // The first shows how they begin.
+
+  now = session("")
+  expect gather(past, now, "Choice").finished.map(form => form.written())
+    == [invoice, reminder, invoice, reminder]
+}
+
+test "no answer is lost, whatever starts were saved" (starts: List<Start>) {
+  (past, now) = ([Session { ..session("Client=A;Invoice=1;Fee=5"), starts }], session(""))
+  expect gather(past, now, "Choice").finished.flat_map(form => form.answers()) == past[0].answers
+}
+
 fn keys_of(text: Str) -> (Text?, Text?) {
   now = session(text)
   form = gather([], now, "Fee").open

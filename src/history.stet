@@ -6,8 +6,12 @@ import ./conversation { Answer }
 import ./serials { Identity }
 import ./wording
 
-// The accepted answers of a session that finished.
-pub data Session { day: Date, answers: List<Answer> }
+// The accepted answers of a session that finished. It only has `starts` if its forms would be
+// misread without them, now that others have been forgotten.
+pub data Session { day: Date, answers: List<Answer>, starts: List<Start>? = none }
+
+// A form begins at this answer. It `is_ownerless` if it could have been for either of two invoices.
+pub data Start { at: Size, is_ownerless: Bool }
 
 pub type Record =
   | entered(Answer)  // An answer with a number in it, before anyone knows what will become of it

@@ -40,6 +40,12 @@ test "a later form with the number and the client is a reminder, and leaves the 
     == ["INV-0042  Bolt  300", "INV-0042 (2 reminders)  Acme  450"]
 }
 
+test "an ownerless form is neither listed nor counted as a reminder" {
+  starts: List<history.Start> = [history.Start { at: 0, is_ownerless: true }]
+  past = [session("Client=Acme;Number=41"), Session { ..session("Number={each(41, 42)}"), starts }]
+  expect list(past, session(""), "Number").map(row => row.text) == ["41  Acme"]
+}
+
 type Payer = acme | bolt | oak
 type Small = Int where 1 <= it <= 4
 data Paper { payer: Payer, number: Small, ends_session: Bool }
