@@ -10,6 +10,7 @@ import ./reminders
 import ./rules { Suggestion }
 import ./sequences { Sequence }
 import ./serials
+import ./traces { Traces }
 import ./wording
 
 const used_number = "it would be a used number from a rising sequence"
@@ -32,6 +33,7 @@ data Evidence {
   current: read Session,
   examples: read Examples,
   source: read Source,
+  forgotten: read Traces,
 }
 
 // `current` has the answers that have been accepted so far in this session.
@@ -52,24 +54,37 @@ pub fn advise(history: History, current: Session, question: Str) -> Advice {
       and if result.best is some(best) { not history.is_used(question, best.text) }
   }
 
+  // Nor is an old answer offered from a run that a forgotten client helped to make.
+  claim result.completions.all(text => not history.traces.is_in_run(question, text))
+    and if result.best is some(best) and history.traces.is_in_run(question, best.text) {
+      not history.is_used(question, best.text)
+    }
+
   // The used numbers can only silence what the accepted answers propose.
-  claim match propose(history.sessions, current, question) {
+  claim match propose(history.sessions, history.traces, current, question) {
     :usual(usual) => result.best == usual.best and result.completions == usual.completions
     :no_number => result.best is none and result.completions.is_empty()
     :next_number(step) => result.completions.is_empty()
       and if result.best is some(best) { best == suggest_next(step) and best.text == step.next() }
   }
 
-  advice = match propose(history.sessions, current, question) {
+  advice = match propose(history.sessions, history.traces, current, question) {
     :usual(usual) => usual
     :no_number => Advice { why_nothing: "there's no telling which number is next" }
     :next_number(step) if history.is_used(question, step.next()) => Advice {
-      why_nothing: "{step.next()} would be next, but it's been entered before and may be in use",
+      why_nothing: why_used(history.traces, question, step.next()),
     }
     :next_number(step) => Advice { best: suggest_next(step) }
   }
 
   Advice { ..advice, clients: known_clients(history.sessions, current, question) }
+}
+
+// Unless a number is asked for, what's next may be a forgotten name or address, such as 3 High St.
+fn why_used(forgotten: Traces, question: Str, next: Str) -> Text {
+  is_private = forgotten.has_answer(question, next) and not wording.asks_for_serial(question)
+  subject = if is_private { "a forgotten answer" } else { next }
+  "{subject} would be next, but it's been entered before and may be in use"
 }
 
 fn suggest_next(step: sequences.Step) -> Suggestion {
@@ -99,7 +114,7 @@ fn clients_in(session: Session) -> List<Text> {
 // Whatever else was entered, in sessions that were abandoned or as answers that were rejected, can
 // silence a suggestion. It can't turn it into another, or add a completion.
 pub proof fn only_finished_sessions_teach(a: History, b: History, current: Session, question: Str) {
-  require identical(a.sessions, b.sessions)
+  require identical(a.sessions, b.sessions) and identical(a.traces, b.traces)
   claim if advise(a, current, question) returns first
       and advise(b, current, question) returns second {
     first.completions == second.completions
@@ -145,7 +160,7 @@ pub proof fn nothing_counted_past_is_offered(
       and sequences.follow(question, entries[..at + 1]) returns second
       and second.counts_on(entries[at], high)
       and sequences.follow(question, entries) returns _
-      and propose(history.sessions, current, question) returns proposal
+      and propose(history.sessions, history.traces, current, question) returns proposal
       and advise(history, current, question) returns advice {
     sequences.learn(found) is not none
       and advice.completions.is_empty()
@@ -163,7 +178,7 @@ pub proof fn nothing_counted_past_is_offered(
 }
 
 // Whichever forms a proposal is learned from, it's held to the runs that all of them show.
-fn propose(sessions: [Session], current: Session, question: Str) -> Proposal {
+fn propose(sessions: [Session], forgotten: Traces, current: Session, question: Str) -> Proposal {
   claim every passed: sequences.Number {
     if wording.asks_for_serial(question)
         and sequences.learn(examples.gather(sessions, current, question)) is some(sequence)
@@ -180,7 +195,8 @@ fn propose(sessions: [Session], current: Session, question: Str) -> Proposal {
 
   found = examples.gather(sessions, current, question)
   source = owners.source(found)
-  proposal = propose_for_form(Evidence { sessions, current, examples: found, source })
+  all = Evidence { sessions, current, examples: found, source, forgotten }
+  proposal = propose_for_form(all).without_runs_in(forgotten, question)
   match source {
     :ordinary(ordinary) => proposal.without_runs_of(ordinary)
     :sequence(sequence) => proposal.within(sequence, found.now)
@@ -212,6 +228,17 @@ fn Proposal.without_runs_of(self, ordinary: Ordinary) -> Proposal {
   }
 }
 
+// What's left of a run may no longer look like one, once a client's part in it is forgotten.
+fn Proposal.without_runs_in(self, forgotten: Traces, question: Str) -> Proposal {
+  :usual(usual) = self else return self
+  is_held_back = usual.best is some(best) and forgotten.is_in_run(question, best.text)
+  :usual(Advice {
+    best: if is_held_back { none } else { usual.best },
+    completions: usual.completions.filter(text => not forgotten.is_in_run(question, text)),
+    why_nothing: if is_held_back { used_number } else { usual.why_nothing },
+  })
+}
+
 // Every earlier number here is a used one, so no other rule may offer a number.
 fn Proposal.within(self, sequence: Sequence, now: Situation) -> Proposal {
   match self {
@@ -241,7 +268,10 @@ fn propose_for_form(all: Evidence) -> Proposal {
   ledger = Ledger.new(all.sessions, all.current, question)
   if ledger.asks_for_number() { return propose_number(all, ledger) }
   if ledger.followed() is some(invoice) { return propose_for_reminder(all, ledger, invoice) }
-  if ledger.is_new() and ledger.has_reminders() { return propose_for_invoice(ledger) }
+  if ledger.is_new() and ledger.has_reminders() {
+    return propose_for_invoice(ledger, all.forgotten)
+  }
+
   all.usual_proposal()
 }
 
@@ -265,12 +295,12 @@ fn propose_number(all: Evidence, ledger: Ledger) -> Proposal {
   if is_used { nothing("{used_number}, and Ctrl-O lists those") } else { proposal }
 }
 
-fn propose_for_invoice(ledger: Ledger) -> Proposal {
+fn propose_for_invoice(ledger: Ledger, forgotten: Traces) -> Proposal {
   var sessions = ledger.without_reminders()
   current = sessions.pop() else panic("one session is in progress")
   found = examples.gather(sessions, current, ledger.question)
   source = owners.source(found)
-  Evidence { sessions, current, examples: found, source }.usual_proposal()
+  Evidence { sessions, current, examples: found, source, forgotten }.usual_proposal()
 }
 
 fn Evidence.usual_proposal(self) -> Proposal {
@@ -350,6 +380,7 @@ fn Evidence.is_from_run(self, invoice: Form, question: Str, text: Str) -> Bool {
 }
 
 fn Evidence.is_rising(self, invoice: Form, field: Field) -> Bool {
+  if @forgotten.is_in_run(field.question, field.text) { return true }
   answers = invoice.answers()
   var found = examples.gather(@sessions, @current, field.question)
   found.now.earlier = answers  // The run may be the invoice's client's own.

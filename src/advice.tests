@@ -887,3 +887,32 @@ test "a client's house or phone number is their own, however close it is to anot
       == "{prefix}{10 + codes[Int(payer)] % 4}"
   }
 }
+
+test "the trace of a run holds back its old numbers, at its own prompt and as copies" {
+  invoice = "Client=Acme;Invoice number=1041;Work=Issue 41"
+  reminder = "Overdue invoice number=1041;For=Issue 41"
+  var history = history_of([invoice, invoice, invoice, reminder, reminder, reminder])
+  (current, question) = each(
+    ("Client=Acme", "Invoice number"),
+    ("Client=Acme;Invoice number=1050", "Work"),
+    ("", "Overdue invoice number"),
+    ("Overdue invoice number=1041", "For"),
+  )
+
+  expect offered(history, current, question) is some("1041" | "Issue 41")
+
+  var left = Traces {}
+  left.add_run("Invoice number", "#")
+  left.add_run("Work", "issue#")
+  history.add(:forgotten(left))
+  expect offered(history, current, question, each("", "1", "I")) is none
+}
+
+test "a forgotten address that would be next isn't given in the reason" {
+  past: List<Text> = ["Address=1 High St", "Address=2 High St", "Address=3 High St"]
+  var history = history_of(past[..2])
+  history.add(:forgotten(history_of(past).uses_missing_from(history)))
+  expect advise(history, session(""), "Address") == Advice {
+    why_nothing: "a forgotten answer would be next, but it's been entered before and may be in use",
+  }
+}

@@ -1,9 +1,10 @@
-// All that's remembered. Suggestions are learned from `sessions` alone. `numbers` can only veto
-// one.
+// All that's remembered. Suggestions are learned from `sessions` alone. `numbers` and `traces` can
+// only veto one.
 import json { Json }
 import time { Date }
 import ./conversation { Answer }
 import ./serials { Identity }
+import ./traces { Traces }
 import ./wording
 
 // The accepted answers of a session that finished. It only has `starts` if its forms would be
@@ -16,6 +17,7 @@ pub data Start { at: Size, is_ownerless: Bool }
 pub type Record =
   | entered(Answer)  // An answer with a number in it, before anyone knows what will become of it
   | finished(Session)
+  | forgotten(Traces)
 
 pub Record is Json { is_saved = true }
 
@@ -24,6 +26,7 @@ pub Record is Json { is_saved = true }
 pub type History {
   pub readonly sessions: List<Session> = [],
   numbers: Map<Identity, Set<Text?>> = Map(),
+  pub readonly traces: Traces = Traces {},
 }
 
 pub fn History.new() -> History { History {} }
@@ -49,6 +52,7 @@ pub fn History.add(edit self, take record: Record) {
 
   match take record {
     :entered(answer) => @use_up(answer)
+    :forgotten(left) => @traces.add_all(left)
     :finished(session) => {
       for done, answer in session.answers {
         // What was used before this session stays used.
@@ -92,7 +96,29 @@ fn History.use_up(edit self, answer: Answer) {
 }
 
 fn History.has_use(self, number: Identity, question: Text?) -> Bool {
-  @numbers.get(number) is some(questions) and questions.has(question)
+  (@numbers.get(number) is some(questions) and questions.has(question))
+    or @traces.has_use(number, question)
+}
+
+// Returns traces of the numbers that have been used here, but not in `rest`.
+pub fn History.uses_missing_from(self, rest: History) -> Traces {
+  // Every use is in one or the other, unless it was only a trace already.
+  claim every number: Identity, question: Text? {
+    if @has_use(number, question) {
+      rest.has_use(number, question)
+        or result.has_use(number, question)
+        or @traces.has_use(number, question)
+    }
+  }
+
+  var missing = Traces {}
+  for number, questions in @numbers {
+    for question in questions {
+      if not rest.has_use(number, question) { missing.add_use(number, question) }
+    }
+  }
+
+  missing
 }
 
 pub fn History.is_used(self, question: Str, text: Str) -> Bool {
@@ -120,4 +146,14 @@ test "a short number is also used up where it would be next, unless it's a choic
   expect not history.is_used("Number", each("3", "4"))
   history.add(:entered(Answer { question: "Once more", text: "3" }))
   expect history.is_used("Number", "3")
+}
+
+test "a trace keeps a number used, in any spelling" {
+  var before = History.new(), after = History.new()
+  before.add(:entered(Answer { question: "Number", text: "BOLT-007" }))
+  before.add(:entered(Answer { question: "Job", text: "3" }))
+  after.add(:forgotten(before.uses_missing_from(after)))
+  expect after.is_used("Credit note", "bolt 7") and after.is_used("Job", "3")
+  expect not after.is_used("Number", each("BOLT-008", "3"))
+  expect before.uses_missing_from(after) == Traces {}
 }

@@ -259,7 +259,7 @@ test "only the accepted answers of sessions that finish are learned" (fates: Fat
 fn learned() -> List<Text> {
   (read_file(history) else "").lines().filter_map(line => match json.decode_saved<Record>(line) {
     :finished(session) => session.answers.map(it => "{it.question}={it.text}").join(";")
-    :entered(_) => none
+    :entered(_) | :forgotten(_) => none
   })
 }
 

@@ -45,6 +45,7 @@ pub fn run(take program: Child, take journal: Journal, take zone: Zone) -> Outco
         and session.answers == answers
       :entered(answer) => last Watcher.next(_, _, _, _) returned some(:submit(given, _))
         and given.numbers().has(answer)
+      :forgotten(_) => false
     }
   }
 
