@@ -9,9 +9,15 @@ import ./wording { Role }
 // `follows_key` says that a single key at a menu or "Another?" led to it.
 pub data Field { question: Str, text: Str, role: Role, follows_key: Bool = false }
 
-// `session` is the position of the session that it's from. One that `is_ownerless` is neither an
-// invoice nor a reminder, whatever its number.
-pub data Form { session: Size, day: Date, fields: List<Field>, is_ownerless: Bool = false }
+// `session` is the position of the session that it's from, and `start` that of its first answer
+// there. One that `is_ownerless` is neither an invoice nor a reminder, whatever its number.
+pub data Form {
+  session: Size,
+  start: Size = 0,
+  day: Date,
+  fields: List<Field>,
+  is_ownerless: Bool = false,
+}
 
 // `open` has the answers so far in the form that's being filled in.
 pub data Forms { finished: List<Form>, open: Form }
@@ -54,8 +60,7 @@ fn Splitter.forms_of(edit self, session: Session, position: Size) -> List<Form> 
     if start is none and edit found.last() is some(form) {
       form.fields.push(field)
     } else {
-      is_ownerless = start?.is_ownerless == true
-      found.push(Form { session: position, day: session.day, fields: [field], is_ownerless })
+      found.push(Form { ..whole.part(at, at + 1), is_ownerless: start?.is_ownerless == true })
       @openers.add(field.question)
     }
   }
@@ -89,17 +94,23 @@ fn Splitter.split(edit self, take whole: Form) -> List<Form> {
   for at, field in fields {
     if not @ends_before(fields[start..at], field, number_role) { continue }
     end = start + own_size(fields[start..at], field)
-    found.push(Form { session: whole.session, day: whole.day, fields: fields[start..end] })
+    found.push(whole.part(start, end))
     @openers.add(fields[start].question)
     start = end
   }
 
   if start < fields.size {
-    found.push(Form { session: whole.session, day: whole.day, fields: fields[start..] })
+    found.push(whole.part(start, fields.size))
     @openers.add(fields[start].question)
   }
 
   found
+}
+
+fn Form.part(self, start: Size, end: Size) -> Form {
+  from self
+
+  Form { session: @session, start, day: @day, fields: @fields[start..end] }
 }
 
 // Whether `next` belongs to a later form than the one that has had `fields`. Questions after the

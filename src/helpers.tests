@@ -1,6 +1,7 @@
 import time { Date }
 import ./conversation { Answer }
-import ./history { Session }
+import ./history { Record, Session }
+import ./serials
 
 // Reads "Client=Acme;Fee=90". It may begin with its day, as in "2026-12-01;Client=Acme".
 pub fn session(text: Str) -> Session {
@@ -15,6 +16,15 @@ pub fn session(text: Str) -> Session {
   }
 
   Session { day, answers }
+}
+
+// What the wrapper would have saved for these sessions.
+pub fn records_of(past: [Text]) -> List<Record> {
+  past.flat_map(text => {
+    finished = session(text)
+    numbers = finished.answers.filter(answer => serials.parse(answer.text) is not none)
+    numbers.map(answer => Record.entered(answer)) + [Record.finished(finished)]
+  })
 }
 
 // The history that the cases for reminders start from.

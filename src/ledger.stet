@@ -134,6 +134,31 @@ pub fn Ledger.without_reminders(self) -> List<Session> {
   sessions
 }
 
+// Returns the finished forms that are for the client with this name key, and the other entries.
+pub fn Ledger.divide(self, client: Str) -> (List<Form>, List<Entry>) {
+  from self
+
+  // Every form that names the client is theirs, and none that names anyone else is.
+  claim every entry in result.1 { entry.form.client_key() != client }
+  claim every entry in @entries {
+    if entry.form.client_key() is some(named) and named != client { result.1.has(entry) }
+  }
+
+  claim result.0.size + result.1.size == @entries.size
+
+  theirs = @entries.filter(entry => @is_for(entry, client))
+  (theirs.map(entry => entry.form), @entries.filter(entry => not @is_for(entry, client)))
+}
+
+// A form that names nobody is the client's if it can't be for anyone else's invoice.
+fn Ledger.is_for(self, entry: Entry, client: Str) -> Bool {
+  if entry.client is some(named) { return named == client }
+  if entry.kind is :reminder(at) { return @entries[at].client == client }
+  entry.number is some(key)
+    and @invoices.get(key) is some(positions)
+    and positions.all(at => @entries[at].client == client)
+}
+
 // One invoice in the list. `text` begins with `number`.
 pub data Row { number: Text, text: Text }
 

@@ -1,0 +1,90 @@
+// Works out the history without one client. It does no I/O.
+import unicode
+import ./examples
+import ./forms { Form }
+import ./history { History, Record, Session, Start }
+import ./ledger { Entry, Ledger }
+import ./owners
+import ./traces { Traces }
+import ./wording
+
+// `records` is the whole history from now on.
+pub data Forgotten { form_count: Size, records: List<Record> }
+
+// Returns none if no form is the client's.
+pub fn forget(records: [Record], client: Str) -> Forgotten? {
+  claim if result is some(forgotten) { forgotten.form_count > 0 }
+
+  sessions = records.filter_map(it => if it is :finished(session) { session } else { none })
+  idle = Session { day: (try sessions.last()).day, answers: [] }
+  ledger = Ledger.new(sessions, idle, "")
+  (theirs, others) = ledger.divide(unicode.name_key(client))
+  if theirs.is_empty() { return none }
+
+  left = sessions_with(others, sessions)
+  var kept = with_sessions(records, left)
+  var trace = history_of(records).uses_missing_from(history_of(kept))
+  add_runs(edit trace, theirs, sessions, left, idle)
+  if trace != Traces {} { kept.push(:forgotten(trace)) }
+  Forgotten { form_count: theirs.size, records: kept }
+}
+
+// Returns each of `sessions` with just these forms, which will be read as they are now.
+fn sessions_with(entries: [Entry], sessions: [Session]) -> List<Session> {
+  var left = sessions.map(it => Session { day: it.day, answers: [], starts: List<Start>() })
+  for entry in entries {
+    form = entry.form
+    edit session = left[form.session]
+    edit starts = session.starts else panic("each was given starts")
+    is_ownerless = entry.kind is :unknown and form.number_key() is not none
+    starts.push(Start { at: session.answers.size, is_ownerless })
+    session.answers.extend(sessions[form.session].answers[form.start..][..form.fields.size])
+  }
+
+  forms.drop_needless_starts(edit left)
+  left
+}
+
+// Puts `sessions` in place of the finished ones, and leaves out those that are now empty.
+fn with_sessions(records: [Record], sessions: [Session]) -> List<Record> {
+  var kept = List<Record>(), at = 0
+  for record in records {
+    if record is :finished(_) {
+      if not sessions[at].answers.is_empty() { kept.push(:finished(sessions[at])) }
+      at += 1
+    } else {
+      kept.push(record)
+    }
+  }
+
+  kept
+}
+
+fn history_of(records: [Record]) -> History {
+  var found = History.new()
+  for record in records { found.add(record) }
+  found
+}
+
+// Notes the runs that may not be seen without `theirs`, as when 1042 goes from 1041, 1042, 1043.
+fn add_runs(edit trace: Traces, theirs: [Form], before: [Session], left: [Session], idle: Session) {
+  for question in Set.of(theirs.flat_map(form => form.answers().map(it => it.question))) {
+    // Fees and addresses only come in a row by chance, and other clients still need theirs.
+    role = wording.role_of(question)
+    if not (role.is_number() or role is :detail) or wording.asks_for_recurring(question) {
+      continue
+    }
+
+    // A run of serial numbers that's still seen will always be.
+    lasting = if role.is_number() { risen_at(question, left, idle) } else { Set<Text>() }
+    for family in risen_at(question, before, idle).difference(lasting) {
+      trace.add_run(question, family)
+    }
+  }
+}
+
+// The families that are rising at this question, apart from any client's own.
+fn risen_at(question: Str, sessions: [Session], idle: Session) -> Set<Text> {
+  found = examples.gather(sessions, idle, question)
+  if owners.source(found) is :sequence(sequence) { sequence.risen } else { Set() }
+}
