@@ -1,10 +1,14 @@
 // Works out the history without one client. It does no I/O.
 import unicode
+import ./conversation { Answer }
+import ./dates
+import ./details { Details }
 import ./examples
 import ./forms { Form }
 import ./history { History, Record, Session, Start }
 import ./ledger { Entry, Ledger }
 import ./owners
+import ./serials { Identity }
 import ./traces { Traces }
 import ./wording
 
@@ -21,9 +25,13 @@ pub fn forget(records: [Record], client: Str) -> Forgotten? {
   (theirs, others) = ledger.divide(unicode.name_key(client))
   if theirs.is_empty() { return none }
 
+  details = Details.new(theirs)
   left = sessions_with(others, sessions)
   var kept = with_sessions(records, left)
-  var trace = history_of(records).uses_missing_from(history_of(kept))
+  kept.retain(record => not (record is :entered(answer) and details.may_be_in(answer)))
+
+  needed = without_incidentals(records, sessions, details)
+  var trace = history_of(needed).uses_missing_from(history_of(kept))
   add_runs(edit trace, theirs, sessions, left, idle)
   if trace != Traces {} { kept.push(:forgotten(trace)) }
   Forgotten { form_count: theirs.size, records: kept }
@@ -64,6 +72,37 @@ fn history_of(records: [Record]) -> History {
   var found = History.new()
   for record in records { found.add(record) }
   found
+}
+
+// Leaves out the figures in their names, addresses, dates and fees, which needn't stay used.
+fn without_incidentals(records: [Record], sessions: [Session], details: Details) -> List<Record> {
+  var learned = Set<(Text, Identity?)>()
+  for session in sessions {
+    for answer in session.answers {
+      learned.add((answer.question, serials.identify(answer.text)))
+    }
+  }
+
+  var needed =
+    records.filter(it => not (it is :entered(answer) and is_incidental(answer, details, learned)))
+  for edit record in needed {
+    if edit record is :finished(session) {
+      session.answers.retain(answer => not is_incidental(answer, details, learned))
+    }
+  }
+
+  needed
+}
+
+// One that follows a number that was `learned` at its question could be offered as the next.
+fn is_incidental(answer: Answer, details: Details, learned: Set<(Text, Identity?)>) -> Bool {
+  number = serials.identify(answer.text) else return false
+  question = answer.question
+  if not details.has(answer) { return false }
+  if dates.parse(answer.text, :day_first) is not none { return true }  // No sequence counts a date.
+  (wording.role_of(question) is :client | :address or wording.asks_for_recurring(question))
+    and not (number.count > 0
+      and learned.has((question, Identity { ..number, count: number.count - 1 })))
 }
 
 // Notes the runs that may not be seen without `theirs`, as when 1042 goes from 1041, 1042, 1043.

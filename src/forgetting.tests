@@ -1,9 +1,13 @@
+import json
 import ./advice { Advice }
 import ./helpers { autumn, overdue, records_of, session }
 
 fn without(client: Str, records: [Record]) -> List<Record> {
   forget(records, client)?.records else panic("a form is theirs")
 }
+
+// Sessions have a | between them.
+fn records_in(text: Str) -> List<Record> { records_of(text.split('|').map(it => "{it}")) }
 
 fn advised(records: [Record], current: Str, question: Str) -> Advice {
   advice.advise(history_of(records), session(current), question)
@@ -61,6 +65,101 @@ test "a fee or an address that was next to theirs is offered as usual" {
   expect advised(without("Bolt", records), "Client=Acme", question).best?.text == low
 }
 
+fn saved(records: [Record]) -> Text { records.map(it => json.encode(it)).join("\n").lower_ascii() }
+
+fn entered(text: Str) -> List<Record> { session(text).answers.map(it => Record.entered(it)) }
+
+test "their details go from what was saved at Enter, and leave no trace" {
+  records = records_of([autumn, "Client=Bolt;Invoice number=1042;Email=pay2@low.example"])
+  expect not saved(without("Bolt", records)).contains(each("bolt", "low", "300", "forgotten"))
+}
+
+test "that includes other spellings, prompts, defaults and an email that was rejected" {
+  form = "Client=Studio 54;Street=2 Low Rd;Postcode=LS1 4AB;Send to=pay2@low.example;Number=41"
+  stray = each(
+    "Client=STUDIO 54",
+    "Number for studio 54=41",
+    "File=studio54-41.pdf",
+    "=2 low rd",
+    "Street=press Enter for 2 Low Rd",
+    "Postcode=LS1;Postcode=4AB",
+    "Copies for pay2@low.example=2",
+    "Email=pay2@low",
+  )
+
+  left = saved(without("studio 54", entered(stray) + records_of([form])))
+  for text in ["studio", "low", "ls1", "4ab"] { expect not left.contains(text) }
+}
+
+test "numbers with their name in them go, but stay used" {
+  left = without("Bolt", records_of(List.filled_by(3, at => "Client=Bolt;Number=BOLT-0{at + 1}")))
+  expect not saved(left).contains("bolt")
+
+  again = left + records_of(["Client=Bolt;Number=BOLT-01", "Client=Bolt;Number=BOLT-02"])
+  expect advised(again, "Client=Bolt", "Number").best is none
+  expect history_of(without("Bolt", again)).is_used("Number", "bolt 3")
+}
+
+test "their fee no longer silences the next number, but a number that was typed ahead does" {
+  question = each("Fee", "")
+  expected: Text? = if question == "Fee" { "1043" } else { none }
+  past: List<Text> = ["Client=A;No=1041", "Client=A;No=1042", "Client=Bolt;{question}=1043"]
+  expect advised(without("Bolt", records_of(past)), "Client=A", "No").best?.text == expected
+}
+
+test "an address of theirs that would be next is neither offered nor given in the reason" {
+  past = List.filled_by(3, at => "Client={["A", "B", "Bolt"][at]};Address={at + 1} High St")
+  advice = advised(without("Bolt", records_of(past)), "Client=Bolt", "Address")
+  expect advice.offer("3") is none and not advice.why_nothing.contains("High")
+}
+
+type Payer = acme | bolt | oak
+type Paper = invoice(Payer) | reminder(which: u8, is_named: Bool) | new_session
+
+test "she's advised as if their forms had never been filled in" (papers: List<Paper>) {
+  var all = "", clean = "", payers = List<Payer>(), count = 0
+  for paper in [Paper.invoice(:bolt)] + papers.first_items(12) {
+    (payer, form) = match paper {
+      :new_session => (Payer.acme, "Choice=3|")
+      :invoice(payer) => {
+        at = payers.size
+        payers.push(payer)
+        client = "Client={payer.name};Address={3 * (at / 4) + 1} {payer.name} Rd"
+        (payer, "Choice=1;{client};Number={1000 + at};Due=2026-12-{10 + at};Fee={50 * at};")
+      }
+      :reminder(which, is_named) => {
+        at = Int(which) % payers.size
+        client = if is_named { "Client={payers[at].name};" } else { "" }
+        (
+          payers[at],
+          "Choice=2;{client}Number={1000 + at};Email=pay2@{payers[at].name};Fee={50 * at};",
+        )
+      }
+    }
+
+    all.add(form)
+    if payer is :bolt { count += 1 } else { clean.add(form) }
+  }
+
+  forgotten = forget(records_in(all), "Bolt") else panic("the first form is theirs")
+  (left, model) = (forgotten.records, records_in(clean))
+  expect forgotten.form_count == count and not saved(left).contains("bolt")
+  expect rows(left) == rows(model)
+  for current in [
+    "Choice=1", "Choice=1;Client=bolt", "Choice=1;Client=oak", "Choice=2;Number=1001",
+  ] {
+    for question in ["Choice", "Client", "Address", "Email", "Due", "Fee"] {
+      expect advised(left, current, question) == advised(model, current, question)
+    }
+
+    // The number is the exception, where it's one of theirs.
+    next = advised(model, current, "Number").best?.text
+    is_used = next is some(text) and text.to_int() is some(number) and number < 1000 + payers.size
+    offer = advised(left, current, "Number").best?.text
+    expect offer == if is_used { none } else { next }
+  }
+}
+
 table Line | text: Str {
   acme     | "Client=Acme"
   bolt     | "Client=Bolt"
@@ -83,7 +182,7 @@ test "whatever was asked, the other rows stay as they were, and no number is fre
     lines[at].0.text.replace("WHICH", "{lines[at].1}").replace("MARK", "m{at}")
   })
 
-  var records = records_of(texts.join(";").split('|').map(text => "{text}"))
+  var records = records_in(texts.join(";"))
   for client in ["Bolt", "Oak"] {
     left = forget(records, client)?.records else continue
     theirs = rows(records, "Client={client}")
