@@ -3,6 +3,7 @@ import unicode
 import ./conversation { Answer }
 import ./dates
 import ./details { Details }
+import ./echoes
 import ./examples
 import ./forms { Form }
 import ./history { History, Record, Session, Start }
@@ -22,11 +23,15 @@ pub fn forget(records: [Record], client: Str) -> Forgotten? {
   sessions = records.filter_map(it => if it is :finished(session) { session } else { none })
   idle = Session { day: (try sessions.last()).day, answers: [] }
   ledger = Ledger.new(sessions, idle, "")
-  (theirs, others) = ledger.divide(unicode.name_key(client))
+  key = unicode.name_key(client)
+  (theirs, others) = ledger.divide(key)
   if theirs.is_empty() { return none }
 
   details = Details.new(theirs)
-  left = sessions_with(others, sessions)
+  var left = sessions_with(others, sessions)
+  blank_prompts(edit left, echoes.find(ledger.entries, key, theirs), details)
+  forms.drop_needless_starts(edit left)
+
   var kept = with_sessions(records, left)
   kept.retain(record => not (record is :entered(answer) and details.may_be_in(answer)))
 
@@ -49,8 +54,18 @@ fn sessions_with(entries: [Entry], sessions: [Session]) -> List<Session> {
     session.answers.extend(sessions[form.session].answers[form.start..][..form.fields.size])
   }
 
-  forms.drop_needless_starts(edit left)
   left
+}
+
+fn blank_prompts(edit sessions: List<Session>, blanked: Map<Text, Text>, details: Details) {
+  for edit session in sessions {
+    for edit answer in session.answers {
+      if blanked.get(answer.question) is some(question) { answer.question = question }
+
+      // All that matters is that there was a menu.
+      if answer.after_menu is some(menu) and details.appear_in(menu) { answer.after_menu = "…" }
+    }
+  }
 }
 
 // Puts `sessions` in place of the finished ones, and leaves out those that are now empty.

@@ -91,6 +91,28 @@ test "that includes other spellings, prompts, defaults and an email that was rej
   for text in ["studio", "low", "ls1", "4ab"] { expect not left.contains(text) }
 }
 
+test "their name goes from a prompt that showed it in the next form" {
+  acme = "Client (last: BOLT)=Acme;Email (pay@low.example)=a@high.example;Number=42"
+  var records = records_in("Client=Bolt;Email=pay@low.example;Number=41|{acme}")
+  if edit records.last() is some(:finished(last)) {
+    last.answers[0].after_menu = "Bolt done. Another"
+  }
+
+  left = without("Bolt", records)
+  expect not saved(left).contains(each("bolt", "low")) and rows(left) == ["42  Acme"]
+}
+
+test "the program's own words stay, though a client has one as its name" {
+  (name, earlier, question) = each(
+    ("Issue", "Client=Issue;Issue terms=none", "Issue terms"),
+    ("Payment", "Client=Payment|Client=Oak;Payment terms=cash", "Payment terms"),
+    ("Next", "Client=Next", "What next"),
+  )
+
+  left = without(name, records_in("{earlier}|Client=Acme;{question}=usual"))
+  expect advised(left, "Client=Acme", question).best?.text == "usual"
+}
+
 test "numbers with their name in them go, but stay used" {
   left = without("Bolt", records_of(List.filled_by(3, at => "Client=Bolt;Number=BOLT-0{at + 1}")))
   expect not saved(left).contains("bolt")

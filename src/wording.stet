@@ -371,6 +371,26 @@ pub fn without_phrase(line: Str, phrase: Str) -> Text {
   kept + rest
 }
 
+// Puts … for `name` in any case, but not in a longer word, nor for a plain word such as "next" if
+// the name is Next.
+pub fn without_mentions(question: Str, name: Str) -> Text {
+  require not name.is_empty()
+
+  var kept = "", rest = question
+  while rest.lower_ascii().find_bytes(name.lower_ascii()) is some(start) {
+    end = start + name.size
+    shown = rest[start..end]
+    kept.add(rest[..start])
+    is_by_chance = ends_with_word(kept)
+      or starts_with_word(rest[end..])
+      or (shown != name and shown.bytes.all(byte => byte is 'a'..='z'))
+    kept.add(if is_by_chance { shown } else { "…" })
+    rest = rest[end..]
+  }
+
+  kept + rest
+}
+
 fn starts_with_word(text: Str) -> Bool { text.char_list().first() is some(c) and is_word_char(c) }
 fn ends_with_word(text: Str) -> Bool { text.char_list().last() is some(c) and is_word_char(c) }
 

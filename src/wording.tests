@@ -53,3 +53,5 @@ expect role_of(each("Client address", "E-mail", "Invoice email")) == :address
 expect role_of(each("Invoice date", "Phone number", "Number of copies")) == :detail
 expect role_of("Print the invoice? (yes/no)") == :yes_or_no
 expect role_of("Another invoice? (yes/no)") == :another
+
+expect without_mentions("BOLT's fee, as for Bolton (Bolt)", "Bolt") == "…'s fee, as for Bolton (…)"
