@@ -21,7 +21,7 @@ pub fn forget(records: [Record], client: Str) -> Forgotten? {
   claim if result is some(forgotten) { forgotten.form_count > 0 }
 
   sessions = records.filter_map(it => if it is :finished(session) { session } else { none })
-  idle = Session { day: (try sessions.last()).day, answers: [] }
+  idle = Session { day: (try sessions.last()).day, answers: [], starts: none }
   ledger = Ledger.new(sessions, idle, "")
   key = unicode.name_key(client)
   (theirs, others) = ledger.divide(key)

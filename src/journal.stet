@@ -1,6 +1,7 @@
 // The history on disk: a line of JSON for each record. Several sessions may add to it at once.
 import io
 import json
+import ./forgetting
 import ./history { History, Record }
 
 const lock_wait = 5s
@@ -44,26 +45,49 @@ pub fn Journal.add(edit self, take record: Record) {
 
   var log = @take_turn()
   log.cut_to(@end)
-  line = "{json.encode(record)}\n"
+  line = line_for(record)
   log.add(line)
   log.sync()
   @remember(record, line.size)
   @bookmark = log.into_bookmark()
 }
 
+// Rewrites the file without the client, and returns how many forms were theirs.
+pub fn forget(path: Path, client: Str) -> Size {
+  // The file is replaced whole if any form is forgotten, and is otherwise never written to.
+  claim if succeeds {
+    if result == 0 { io.save never called } else { io.save returned _ }
+  }
+
+  claim never uses files except [files.read, io.open_appender, io.save]
+
+  if not io.exists(path) { return 0 }
+
+  // The turn lasts until the new file is in place, so no other window adds to the old one.
+  log = io.open_appender(path, none, lock_wait)
+  var journal = Journal { path }, records = List<Record>()
+  journal.read_lines(log.file.read_all(), record => records.push(record))
+  forgotten = forgetting.forget(records, client) else return 0
+  io.save(path, forgotten.records.map(record => line_for(record)).join(""))
+  _ = take log
+  forgotten.form_count
+}
+
+fn line_for(record: Record) -> Text { "{json.encode(record)}\n" }
+
 fn Journal.take_turn(edit self) -> io.Appender {
   var log = io.open_appender(@path, @bookmark.take(), lock_wait)
   if log.change is :other { self = Journal { path: @path } }
   var unread = List<u8>()
   log.file.read_with(at: @end, piece => unread.extend(piece))
-  @read_lines(unread)
+  @read_lines(unread, _ => {})
   if @end > log.size { log.add("\n") }  // An editor left the last line without one.
   log
 }
 
 // Stops at a last line that a crash has torn, which has no end or has zeros in it. Any other line
 // that can't be read is a failure, since skipping it could bring back a used number.
-fn Journal.read_lines(edit self, bytes: [u8]) {
+fn Journal.read_lines(edit self, bytes: [u8], on_record: fn(Record)) {
   // What's left past `end`, to be cut off, is never more than the last line.
   claim if succeeds {
     every at in @end - old @end..bytes.size - 1 { bytes[at] != '\n' }
@@ -80,6 +104,7 @@ fn Journal.read_lines(edit self, bytes: [u8]) {
       fail Damaged { line_number: @line_count + 1 }
     }
 
+    on_record(record)
     @remember(record, line.size + 1)
   }
 }

@@ -2,6 +2,7 @@ import sim
 import system { FakeDisk }
 import tasks
 import ./conversation { Answer }
+import ./helpers { session }
 
 with Fs, Disk, FileInfo, FileControl = FakeDisk.new()
 
@@ -75,4 +76,29 @@ test "what was saved survives crashes, a failing disk and a power cut"
 
   Disk.restart(Sim.below(9))
   for number in Saved.numbers { expect has(number) }
+}
+
+test "what other windows save while a client is being forgotten isn't lost"
+    with Saved = Acknowledged { numbers: [100] } {
+  var earlier = Journal.open("history")
+  earlier.add(:finished(session("Client=Bolt;Number=100")))
+  simulate(() => _ = tasks.map([0, 200, 300], first => {
+    if first == 0 {
+      count = forget("history", "Bolt") catch _ { return }
+      expect count == 1
+      Saved.note(0)
+      return
+    }
+
+    var journal = Journal.open("history") catch _ { return }
+    for number in first..first + 2 {
+      journal.add(entered(number)) catch _ { continue }
+      Saved.note(number)
+    }
+  }))
+
+  Disk.restart(Sim.below(9))
+  for number in Saved.numbers {
+    expect if number == 0 { not io.read("history").contains("Bolt") } else { has(number) }
+  }
 }

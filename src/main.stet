@@ -1,13 +1,15 @@
 // same-answers PROGRAM [ARGUMENT...]
+// same-answers --forget CLIENT
 import cli
 import exec
 import io
 import settings
 import system
+import unicode
 import zone
 import ./child { Child }
 import ./conversation
-import ./journal { Damaged, Journal }
+import ./journal as journals { Damaged, Journal }
 import ./relay
 import ./watcher
 
@@ -18,6 +20,7 @@ claim never uses Net except [Child.flush, Net.read, Net.read_some]
 // Nor to the conversation or the history.
 claim never uses conversation.Conversation.answer except [watcher.Watcher.next]
 claim never uses Journal.add except [relay.run]
+claim never uses journals.forget except [forget]
 
 claim never uses files except [
   files.read,
@@ -25,6 +28,7 @@ claim never uses files except [
   exec.start,
   Journal.refresh,
   Journal.add,
+  journals.forget,
 ]
 
 // Runs a console program, and suggests its answers from what you typed before. Tab or the right
@@ -33,9 +37,19 @@ claim never uses files except [
 data Options {
   program: cli.Setting,  // the billing program
   arguments: cli.Rest,   // its own arguments
+  // delete this client's invoices and reminders from the history, and run no program
+  forget: Text?,
 }
 
-Options is cli.Cli { program as "PROGRAM", arguments as "ARGUMENT" }
+Options is cli.Cli {
+  program as "PROGRAM", arguments as "ARGUMENT", forget as "--forget CLIENT"
+}
+
+// A program that's followed by its own arguments can't be optional in Options.
+data WithoutProgram { forget: Text }
+WithoutProgram is cli.Cli
+
+const no_such_client: u8 = 1
 
 // These are the codes that env and timeout use, so they seldom clash with the program's own.
 const wrapper_failed: u8 = 125
@@ -46,21 +60,37 @@ fn report(exit_code: u8, message: Str) -> u8 {
   io.report(exit_code, "same-answers: {system.unquoted_line(message)}")
 }
 
-fn history_file() -> Path {
-  folder = settings.path("XDG_DATA_HOME/same-answers")
+fn report_usage(message: LogLine) -> u8 { cli.report(cli.invalid("same-answers", message)) }
+
+fn history_folder() -> Path {
+  settings.path("XDG_DATA_HOME/same-answers")
     else settings.path("HOME/.local/share/same-answers")
     else fail settings.invalid("HOME", "it isn't set")
-  io.make_private_folders(folder)
-  "{folder}/history.jsonl"
 }
 
+fn history_file() -> Path { "{history_folder()}/history.jsonl" }
+
 fn main() -> u8 {
-  options = cli.read<Options>("same-answers") catch e { return cli.report(e) }
+  options = cli.read<Options>("same-answers", reject_repeats: true) catch e {
+    if e.reason is not :too_few { return cli.report(e) }
+    words = Env.args()
+    alone = cli.parse<WithoutProgram>("same-answers", words.map(word => word[..])) catch _ {
+      return cli.report(e)
+    }
+
+    return forget(alone.forget)
+  }
+
+  if options.forget is not none {
+    return report_usage("--forget takes just one name, so put quotes around one with spaces")
+  }
+
   if not Terminal.is_terminal(:input) or not Terminal.is_terminal(:output) {
     return report(wrapper_failed, "its input and output have to be a terminal")
   }
 
   local_zone = zone.local(system.time_zone()) catch e { return report(wrapper_failed, "{e}") }
+  io.make_private_folders(history_folder()) catch e { return report(wrapper_failed, "{e}") }
   path = history_file() catch e { return report(wrapper_failed, "{e}") }
   journal = Journal.open(path) catch e {
     return match e {
@@ -79,6 +109,26 @@ fn main() -> u8 {
 
   outcome = relay.run(program, journal, local_zone) catch e { return report(wrapper_failed, "{e}") }
   conclude(outcome)
+}
+
+fn forget(client: Str) -> u8 {
+  claim never uses programs
+
+  if unicode.trim(client).is_empty() { return report_usage("--forget needs a client's name") }
+  path = history_file() catch e { return report(wrapper_failed, "{e}") }
+  count = journals.forget(path, client) catch e {
+    return match e {
+      Damaged(damage) => report(wrapper_failed, "{path.display()}: {damage}")
+      io.Error(reason) => report(wrapper_failed, "{reason}")
+    }
+  }
+
+  if count == 0 {
+    return report(no_such_client, "no form is for {client}, so nothing was forgotten")
+  }
+
+  Console.print("Forgot {count} {if count == 1 { "form" } else { "forms" }}.")
+  0
 }
 
 fn conclude(outcome: relay.Outcome) -> u8 {

@@ -4,10 +4,11 @@ import json
 import tasks
 import time
 import extra/tui
-import ./helpers { autumn, session }
+import ./helpers { autumn, records_of, session }
 import ./history as remembered { Record }
 import server/scenarios {
-  CommandResult, HostProcess, read_file, run_command, start_command, write_file,
+  CommandResult, HostProcess, check_all_or_nothing, check_concurrent, read_file, run_command,
+  start_command, write_file,
 }
 
 with scenarios
@@ -679,5 +680,182 @@ test "a reminder with its own prompts follows its invoice, once one has shown ho
     second = "1041;Client: |Acme;Reminder date: |{today};Was due on: |2026-10-01;Amount owed: |450"
     expect play("Choice: |2;Overdue invoice number: |{second}")[1..]
       == ["", "Acme", "{today}", "2026-10-01", "450"]
+  })
+}
+
+const bolts_reminder =
+  "Choice=2;Client=Bolt;Invoice number=1042;Email=pay2@low.example;Fee=300;Choice=3"
+
+fn history_with(past: [Text]) -> Text { records_of(past).map(it => "{json.encode(it)}\n").join("") }
+fn saved_history() -> Text { read_file(history) else panic("there's a history") }
+
+// Runs `scene` with the history that the cases for forgetting start from.
+fn after_bolts_reminder(scene: fn()) {
+  saved = history_with([autumn, bolts_reminder])
+  files: List<(Str, [u8])> = [(history, saved)]
+  scenarios.run(main, autostart: false, settings: ["HOME=/home/ida"], files: files, scene: scene)
+}
+
+fn forget_bolt() {
+  expect run_command("--forget bolt") == CommandResult { stdout: "Forgot 2 forms.\n" }
+}
+
+test "--forget takes a client's details off the disk, and needs no terminal" {
+  after_bolts_reminder(() => {
+    forget_bolt()
+    for text in ["bolt", "2 low rd", "pay2@low.example"] {
+      expect not saved_history().lower_ascii().contains(text)
+    }
+
+    expect run_command("--forget bolt") == CommandResult {
+      exit_code: 1,
+      stderr: "same-answers: no form is for bolt, so nothing was forgotten\n",
+    }
+  })
+}
+
+// Starts an invoice in a program that echoes each of `echoes`, and returns at "Client:".
+fn start_invoice(echoes: [(Text, Text)]) -> HostProcess {
+  var steps = List<exec.ScriptStep>()
+  for prompt in ["Choice: ", "Client: ", "Address: ", "Invoice number: ", "Choice: "] {
+    steps.push(:stdout(prompt))
+    for (_, key) in echoes.filter(it => it.0 == prompt) {
+      steps.append([:read_until(key), :stdout(key.replace("\u{7f}", "\u{8} \u{8}"))])
+    }
+
+    steps.append([:read_until("\r"), :stdout("\r\n")])
+  }
+
+  Exec.terminal = exec.TerminalModes {}
+  Exec.register("billing", Script { steps })
+  wrapper = start_command("billing", has_terminal: true)
+  _ = ghost_after(wrapper, "1\r")
+  wrapper
+}
+
+fn ghost_after(wrapper: HostProcess, keys: Str) -> Text {
+  wrapper.type_text(keys)
+  _ = tasks.sleep(1s)
+  ghost(wrapper)
+}
+
+// The client's list, in a session that goes no further.
+fn list_for(client: Str) -> List<Text> {
+  wrapper = start_reminder(client)
+  _ = press(wrapper, ["\u{f}"])
+  rows = rows_below(wrapper)
+  wrapper.signal(:kill)
+  _ = wrapper.wait_for_exit(1m)
+  rows
+}
+
+const no_invoices = "No invoices: there are none to list."
+
+test "a forgotten client is a new one" {
+  after_bolts_reminder(() => {
+    forget_bolt()
+    wrapper = start_invoice([("Client: ", "B"), ("Address: ", "2"), ("Address: ", "\u{7f}")])
+    for keys in ["B", "olt\r", "2"] { expect ghost_after(wrapper, keys) == "" }
+    _ = press(wrapper, ["\u{7f}", "8 Kiln Yard\r", "\u{f}"])
+    expect rows_below(wrapper) == [no_invoices]
+    _ = press(wrapper, ["1045\r", "3\r"])
+    expect wrapper.wait_for_exit(1m) == 0
+    expect list_for("Bolt") == ["> 1045  Bolt"]
+    expect play("Choice: |1;Client: |Bolt;Address: |")[2] == "8 Kiln Yard"
+  })
+}
+
+test "another client is advised and listed as before" {
+  after_bolts_reminder(() => {
+    before = list_for("Acme")
+    forget_bolt()
+    expect before.size == 3 and list_for("Acme") == before
+    invoice = "Address: |9 New Sq;Invoice number: |1045;Issue date: |2026-12-01;Due date: |"
+    offers = play("Choice: |1;Client: |Acme;{invoice}")
+    expect offers[2..4] == ["9 New Sq", "1045"] and offers[5] == "2026-12-31"
+  })
+}
+
+test "an unknown name or a usage error changes nothing, not even the end of the last line" {
+  end = each("\n", "", "\n\{\"enter")
+  after_bolts_reminder(() => {
+    before = saved_history().trim_end() + end
+    write_file(history, before)
+    for (names, code) in [
+      ("Bol", 1),
+      ("Oak", 1),
+      ("", 2),
+      ("''", 2),
+      ("' '", 2),
+      ("Bolt Acme", 2),
+      ("Oak --forget Bolt", 2),
+    ] {
+      outcome = run_command("--forget {names}")
+      expect outcome.exit_code == code and outcome.stdout == "" and outcome.stderr != ""
+      expect saved_history() == before
+    }
+  })
+}
+
+test "it needs a program or --forget, and after a program that's the program's own" {
+  after_bolts_reminder(() => {
+    before = saved_history()
+    expect run_command("").exit_code == 2
+    Exec.register("echo", Script {})
+    expect run_command("echo --forget Bolt", has_terminal: true).exit_code == 0
+    expect Exec.calls.last() == ["echo", "--forget", "Bolt"] and saved_history() == before
+  })
+}
+
+test "--forget makes no history, and leaves a damaged one alone" {
+  with_tool(() => {
+    expect run_command("--forget Bolt").exit_code == 1 and read_file(history) is none
+    _ = play("Client: |Bolt")
+    damaged = saved_history() + "oops\n"
+    write_file(history, damaged)
+    expect run_command("--forget Bolt").exit_code == 125 and saved_history() == damaged
+  })
+}
+
+test "a reminder for their invoice is forgotten, though it names nobody" {
+  after_bolts_reminder(() => {
+    _ = play("Choice: |2;Overdue invoice number: |1042;Amount owed: |275;Choice: |3")
+    expect run_command("--forget Bolt").stdout == "Forgot 3 forms.\n"
+    expect list_for("").map(row => row[2..6]) == ["1044", "1043", "1041"]
+  })
+}
+
+test "an address that another client shares is still theirs" {
+  after_bolts_reminder(() => {
+    _ = play("Choice: |1;Client: |Oak;Address: |2 Low Rd;Invoice number: |1045;Choice: |3")
+    forget_bolt()
+    wrapper = start_invoice([])
+    expect ghost_after(wrapper, "Oak\r") == "2 Low Rd"
+    wrapper.signal(:kill)
+    expect run_command("--forget Oak").stdout == "Forgot 1 form.\n"
+  })
+}
+
+test "a window that's open follows from its next key, and brings nothing back" {
+  after_bolts_reminder(() => {
+    wrapper = start_invoice(["B", "\u{7f}", "B", "\u{7f}"].map(key => ("Client: ", "{key}")))
+    expect ghost_after(wrapper, "B") == "olt"
+    _ = ghost_after(wrapper, "\u{7f}")
+    forget_bolt()
+    expect ghost_after(wrapper, "B") == ""
+    wrapper.type_text("\u{7f}Acme\r9 New Sq\r1045\r3\r")
+    expect wrapper.wait_for_exit(1m) == 0 and not saved_history().contains("Bolt")
+    expect list_for("Acme")[0] == "> 1045  Acme" and list_for("Bolt") == [no_invoices]
+  })
+}
+
+test "forgetting is all or nothing, and two at once both take effect" {
+  set_time_limit(120s)
+  after_bolts_reminder(() => {
+    if each(true, false) {
+      check_all_or_nothing("--forget Bolt")
+    } else {
+      check_concurrent("--forget Bolt", "--forget Acme", busy: ["busy"])
+    }
   })
 }
