@@ -182,7 +182,10 @@ pub fn Watcher.set_advice(edit self, take advice: Advice) {
   edit prompt = @prompt else panic("advice is for an open question")
 
   // If another window has just changed the suggestion, a Tab on its way was meant for the old one.
-  has_changed = prompt.advice is some(had) and had.best?.text != advice.best?.text
+  has_changed = prompt.advice is some(had)
+    and (had.best?.text != advice.best?.text
+      or (prompt.draft.typed is some(typed)
+        and had.offer(typed)?.text != advice.offer(typed)?.text))
   if has_changed and prompt.picker is none and @held.first()?.meaning is some(:accept) {
     prompt.is_tab_stale = true
   }

@@ -697,6 +697,17 @@ test "a Tab that comes with the key that closes the list doesn't accept the hidd
   expect desk.sent == "1"
 }
 
+test "a Tab is dropped if its completion is forgotten as she presses it" {
+  var desk = asked_for_client(:lines)
+  desk.watcher.set_advice(Advice { ..suggesting("Acme"), completions: ["Bolt"] })
+  desk.type("B")
+  expect desk.hint().ghost == "olt"
+  desk.watcher.hold(Key { meaning: :accept, bytes: ['\t'] }, desk.now)
+  desk.watcher.set_advice(suggesting("Acme"))
+  desk.type("\r")
+  expect desk.sent == "B"
+}
+
 test "a pick is dropped if another window changes the list as she presses it" {
   var desk = asked_for_number()
   desk.type("\u{f}\u{1b}[B")
