@@ -193,6 +193,15 @@ fn propose(sessions: [Session], forgotten: Traces, current: Session, question: S
       and if usual.best is some(best) { serials.identify(best.text) is none }
   }
 
+  claim if owners.source(examples.gather(sessions, current, question)) is :ordinary(ordinary)
+      and result is :usual(usual) {
+    usual.completions.all(text => not ordinary.withholds(text))
+  }
+
+  claim if result is :usual(usual) {
+    usual.completions.all(text => not forgotten.is_in_run(question, text))
+  }
+
   found = examples.gather(sessions, current, question)
   source = owners.source(found)
   all = Evidence { sessions, current, examples: found, source, forgotten }

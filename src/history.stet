@@ -113,12 +113,28 @@ pub fn History.uses_missing_from(self, rest: History) -> Traces {
 
   var missing = Traces {}
   for number, questions in @numbers {
-    for question in questions {
-      if not rest.has_use(number, question) { missing.add_use(number, question) }
+    invariant every done: Identity, question: Text? {
+      if not _rest.has(done) and @numbers.get(done) is some(asked) and asked.has(question) {
+        rest.has_use(done, question) or missing.has_use(done, question)
+      }
     }
+
+    rest.note_missing(number, questions, edit missing)
   }
 
   missing
+}
+
+// Adds to `missing` each of these uses that this history lacks.
+fn History.note_missing(self, number: Identity, questions: Set<Text?>, edit missing: Traces) {
+  claim missing.numbers.has_all((old missing).numbers)
+  claim every question in questions {
+    @has_use(number, question) or missing.has_use(number, question)
+  }
+
+  for question in questions {
+    if not @has_use(number, question) { missing.add_use(number, question) }
+  }
 }
 
 pub fn History.is_used(self, question: Str, text: Str) -> Bool {
