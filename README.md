@@ -31,8 +31,9 @@ suggestion, or the prompt takes over 0.6 s to come, Tab goes to the program, and
 
 A session is learned if the program exits with 0 and you didn't press Ctrl-C, or Ctrl-D on an empty
 line. The history is a line of JSON for each record, in `~/.local/share/same-answers/history.jsonl`
-(or under `$XDG_DATA_HOME`). Delete it to start afresh. The exit code is the program's, or 125 if the
-wrapper failed, 126 if the program can't be run and 127 if it wasn't found.
+(or under `$XDG_DATA_HOME`). Delete it to start afresh, or [forget one client](#forgetting-a-client).
+The exit code is the program's, or 125 if the wrapper failed, 126 if the program can't be run and 127
+if it wasn't found.
 
 Enter alone at `Client [Bolt]:` counts as Bolt if you've given Bolt before, and the brackets hold just
 that name. Any other blank client is unknown. So if you never name a client, the address isn't offered
@@ -89,6 +90,42 @@ These are guesses, with their limits:
   can be held back like that too, even if a reminder made the rise. They're still copied to another
   prompt if they've jumped more often than risen.
 
+## Forgetting a client
+    $ same-answers --forget "Oak Press"
+    Forgot 2 forms.
+
+This deletes every learned form with that whole name, in any case, and every reminder for their
+invoices. It runs no program and needs no terminal. It exits with 1 if no form is theirs, 2 for a
+usage error and 125 if the history can't be read or saved. **It can't be undone.**
+
+You're then advised as if you'd never filled in those forms, and other clients' invoices are listed as
+before. A window that's open follows from its next key, but keeps and saves its own session's forms.
+
+The name, addresses and emails from those forms go from the disk, unless another form has the same
+text. **What can't be tied to them may stay:**
+- an address or any other answer with a figure in it that was rejected, quit or abandoned
+- a form with the name spelled another way, an invoice that names nobody, or the later part of a form
+  that was wrongly cut in two
+- a reminder that names nobody, for as long as another client has an invoice with its number
+- a prompt in another form that shows their details. One such as `Client (last: Bolt)` is blanked, but
+  only if it always came straight after one of their forms, and wasn't in their first
+- your backups, and the disk space that the old file had, which isn't wiped.
+
+Used numbers are still never offered, and that comes before being advised as if the forms had never
+been:
+- Their invoice numbers stay in the history, with nothing to say whose they were. If one of them would
+  be next, no number is offered until you've typed a later one.
+- A used number with their details in it, such as BOLT-007, stays only as a 32-bit checksum. So does
+  any other answer that could be counted on to, such as a job, a postcode, or 3 High St if you've also
+  given 2 High St. That hides the text, but someone who guesses it could check their guess.
+- If answers were rising at one of their prompts, no old one from that series is repeated, completed
+  or copied from there again, even if the rise was by chance. That leaves out fees, quantities, menus,
+  clients and addresses.
+
+Their numbers do leave gaps in the run. If most steps now have a gap, no next number is offered until
+you've typed enough in a row. An earlier version of the wrapper won't start on a history in which
+forgetting had to keep a checksum, or to note where forms begin.
+
 ## Quitting halfway
 Giving the answer that a prompt names for leaving drops the unfinished form, and keeps the ones
 before it. That's the word before "to quit", "to exit", "to cancel" or "to abort", as in "q to quit"
@@ -111,7 +148,7 @@ there again, and typing one changes nothing. So a reminder may be for an invoice
 the wrapper. One number that's too high is taken as a slip when you go back to the run. A new year's
 series starts wherever you start it. But once you're counting in 2027-001 and so on, 2026-090 is a
 reminder, even if the wrapper never saw that year. **To count again from lower down, you need a new
-prefix.**
+prefix.** A forgotten client's numbers stay used, but the run no longer counts past them.
 
 The count is the last figure that isn't 20xx, so a count that reaches 2000 beside another figure, as
 in 27-2000, is misread. Any other figure from 20 to 39 is taken for a year, even if it's a client's
@@ -223,6 +260,17 @@ The proofs cover calls that return, and say where they stop.
   is copied, and what the list has. So are the menu, leaving reminders out for a new invoice, and that
   a used number isn't copied to a prompt other than the one where it rose.
 
+**Forgetting**
+- No form that names the client is chosen to stay, and every form that names another client is.
+- It runs no program. It only writes to the history by replacing it whole, and not at all if it finds
+  no form of theirs.
+- Given the history before and after, each used number that's missing afterward gets a checksum.
+- Where the history notes a run that a forgotten client had a part in, none of its numbers is
+  completed at that prompt, and no used one is suggested there.
+- Only tested: matching the name, which nameless reminders go, rebuilding the sessions, what's erased,
+  which numbers and runs need keeping, and saving those. So are the advice and the list afterward, and
+  forgetting in a crash or while other windows save.
+
 **Rejected answers**
 - If the very same prompt follows an answer, and isn't for a list, or the next prompt says "try
   again" or the like and isn't yes-or-no, the conversation is just as it was before that answer, but
@@ -261,11 +309,13 @@ The rest: which suggestion is best, reading prompts and answers from the screen,
 tests compare conversations with and without refusals, quit them at any prompt, follow several
 clients through reminders, slips, credit notes, new years and months, and run the whole program on
 keys with Tab, on default clients, on each way to give a number and on each way to end a session.
-Others mix invoices and reminders across sessions, and bunch the list's keys in any way.
+Others mix invoices and reminders across sessions, and bunch the list's keys in any way. Advice after
+forgetting is compared with that from a history that never had the client.
 
 The history is tested in simulations with kills, power cuts, a failing disk and several sessions at
 once. The scripts in test/ drive the built program on real terminals, with and without readline, and
-with twenty years of history, where a suggestion or the list takes under 0.2 s.
+with twenty years of history, where a suggestion or the list takes under 0.2 s, and forgetting half of
+it takes 0.6 s.
 
 ## Where things are
 | In src/ | What it has |
@@ -276,5 +326,6 @@ with twenty years of history, where a suggestion or the list takes under 0.2 s.
 | history, journal | What's remembered, and its file |
 | advice, owners, sequences, books, rules, cues, methods, examples | What to suggest |
 | forms, ledger, reminders | Which forms are invoices, and what their reminders copy |
+| forgetting, details, echoes, traces | The history without a client, and what's kept of their numbers |
 | dates, serials | Reading and writing dates and numbers |
 | proofs/ | The longer steps of a proof |
