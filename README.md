@@ -264,7 +264,7 @@ The proofs cover calls that return, and say where they stop.
 - No form that names the client is chosen to stay, and every form that names another client is.
 - It runs no program. It only writes to the history by replacing it whole, and not at all if it finds
   no form of theirs.
-- Given the history before and after, each used number that's missing afterward gets a checksum.
+- Each used number that's judged to need keeping is in the rest of the history, or gets a checksum.
 - Where the history notes a run that a forgotten client had a part in, none of its numbers is
   completed at that prompt, and no used one is suggested there.
 - Only tested: matching the name, which nameless reminders go, rebuilding the sessions, what's erased,
