@@ -218,34 +218,38 @@ The wrapper may not know what you entered, **and so may offer that number again,
 - the line has wrapped, and you erase past the edge with an erase key that you've set to Ctrl-H.
 
 ## What's proved
-The proofs cover calls that return, and say where they stop.
+The proofs cover calls that return. Two gaps are shared by several of the rules below:
+- **Where a form begins, and which answers are its client and its number, is only tested.** A form is
+  taken to name the client that you gave at its first prompt that mentions one. That can be the wrong
+  prompt, such as "Your company".
+- Forgetting a client rewrites the history. Only the rules under Forgetting say what survives that.
 
 **What's sent**
 - The program is sent only your own keys, your terminal's answers to its queries, a suggestion when
   your key accepts it, and the marked number when your key picks it. No other code can write to it.
   Neither of the last two has a line break in it.
-- Either is only sent if it's from the hint that was last written to your terminal, and had been
-  drawn at that prompt before the wrapper took in your key. Some of a suggestion was then in dim text.
-- No key but Ctrl-O or F2 opens the list. While it's open there's no dim suggestion, and no answer is
-  taken at Enter.
+- A suggestion or a marked number is only sent if it's the last one that was drawn, and was drawn at
+  that prompt before the wrapper took in your key. At least some of a suggestion was in dim text.
+- No key but Ctrl-O or F2 opens the list. While it's open there's no dim suggestion, and Enter saves
+  no answer.
 - When a Tab or a pick is dropped, Ctrl-C is the only key that's left waiting, and no Ctrl-C is lost.
 - Only tested: reading what you type and splitting it into keys, that the dim text reads as the
   suggestion does, and that your terminal shows what's written to it. So are the bell, and that the
-  Enter that's dropped is the very next key, however long it takes to come. So is drawing the list.
+  Enter that's dropped is the very next key, however long it takes to come. So are drawing the list,
+  and that an Enter in the list doesn't reach the program.
 
 **Used numbers**
 - At a prompt that's taken to ask for a number or a reference, two learned numbers in a row that are
   both new make a sequence, whatever comes before or after. No client is then offered a number that
   the history has as used, or one at or below those two in that series. Nothing is completed there.
-  For numbers that can be read in two ways, such as 041/27, that's proved of the figure that was
-  counted on as the two were given: the one that had risen, the likelier if both had, or else either.
-- A sequence that's found there in the finished sessions is still found after any more. Adding a
-  number that it has as seen or counted past, as it reads that number, doesn't move it.
+  In a number such as 041/27, "at or below" goes by the figure that was being counted at the time.
+- Once finished sessions show a sequence there, more sessions can't undo it. A number that it has
+  already seen or counted past doesn't move it.
 - At any prompt, where a rising sequence was found for this client, nothing is suggested that the
   history has as used. Where none was, nothing is suggested that was set aside as another client's
   run.
 - When a number is read from your line, saving it is attempted before your Enter is sent. Once it's
-  recorded, it's used at that question for good.
+  recorded, it's used at that question, and no later answer frees it.
 - Before each key, the history is read again, and the advice is replaced if it has changed or can't
   be read.
 - Only tested: telling what a prompt asks for, finding the number in an answer or a default, matching
@@ -256,19 +260,21 @@ The proofs cover calls that return, and say where they stop.
 **Reminders**
 - The invoice that a form follows has the form's number, and its client if it has named one.
 - What's offered as a copy is one of the answers of the invoice that it's copied from.
-- Only tested: where forms begin, finding their numbers and clients, matching spellings, which answer
-  is copied, and what the list has. So are the menu, leaving reminders out for a new invoice, and that
-  a used number isn't copied to a prompt other than the one where it rose.
+- Only tested: that a copy comes from the invoice that the form follows, which answer is copied,
+  matching spellings, and what the list has. So are the menu, leaving reminders out for a new invoice,
+  and that a used number isn't copied to a prompt other than the one where it rose.
 
 **Forgetting**
-- No form that names the client is chosen to stay, and every form that names another client is.
-- It runs no program. It only writes to the history by replacing it whole, and not at all if it finds
-  no form of theirs.
+- Every form that's taken to name the client is marked to go, and none that's taken to name another
+  client is. That says nothing about a form that's taken to name nobody.
+- It runs no program. It only writes to the history by replacing it whole, and not at all if it counts
+  no form as theirs.
 - Each used number that's judged to need keeping is in the rest of the history, or gets a checksum.
-- Where the history notes a run that a forgotten client had a part in, none of its numbers is
-  completed at that prompt, and no used one is suggested there.
-- Only tested: matching the name, which nameless reminders go, rebuilding the sessions, what's erased,
-  which numbers and runs need keeping, and saving those. So are the advice and the list afterward, and
+- If forgetting noted that numbers were rising at a prompt, none from that series is completed there,
+  and no used one is suggested.
+- Only tested: **that their details leave the disk, that other clients' forms stay on it, and that no
+  used number is offered afterward.** That includes matching the name, which nameless forms go, and
+  choosing and saving the numbers and runs to keep. So are the advice and the list afterward, and
   forgetting in a crash or while other windows save.
 
 **Rejected answers**
