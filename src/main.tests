@@ -859,3 +859,34 @@ test "forgetting is all or nothing, and two at once both take effect" {
     }
   })
 }
+
+// The list in a later session, without its mark. It's everyone's unless there's a `client`.
+fn invoices(client: Str = "") -> List<Text> { list_for(client).map(row => "{row[2..]}") }
+
+// Each of `forms` is a session's answers to `prompts`, with commas between them.
+fn play_each(prompts: [Text], forms: [Text]) {
+  for form in forms {
+    answers = form.split(',').list()
+    _ = play(List.filled_by(prompts.size, at => "{prompts[at]} |{answers[at]}").join(";"))
+  }
+}
+
+const asks_if_new: List<Text> = ["New client? [y/N]", "Client name:", "Address:", "Invoice number:"]
+
+test "a form is its client's after Enter alone at \"New client?\"" {
+  with_tool(() => {
+    play_each(asks_if_new, ["y,Bolt,2 Low Rd,1041", ",Bolt,2 Low Rd,1042", ",Bolt,2 Low Rd,1043"])
+    expect invoices("Bolt") == ["1043  Bolt", "1042  Bolt", "1041  Bolt"]
+    expect run_command("--forget Bolt").stdout == "Forgot 3 forms.\n"
+    for text in ["Bolt", "2 Low Rd"] { expect not saved_history().contains(text) }
+  })
+}
+
+test "nor is it forgotten with another client who has had its number" {
+  with_tool(() => {
+    play_each(asks_if_new, ["y,Bolt,2 Low Rd,001", "n,Bolt,2 Low Rd,002"])
+    play_each(asks_if_new, ["y,Acme,1 High St,001", ",Acme,9 New Sq,002"])
+    forget_bolt()
+    expect invoices("Acme") == ["002  Acme", "001  Acme"]
+  })
+}
