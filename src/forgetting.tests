@@ -222,3 +222,46 @@ test "whatever was asked, the other rows stay as they were, and no number is fre
     records = left
   }
 }
+
+// Yes-or-no questions that mention a client, as they're saved without their "? [y/N]".
+table Query | question: Str {
+  new       | "New client"
+  is_new    | "Is this a new customer"
+  overseas  | "Overseas company"
+  on_file   | "Client on file"
+  by_post   | "Post it to the client"
+}
+
+table Place | pattern: Str {
+  first     | "QUERY;Client name=WHO;Address=WHO Rd;Invoice number=WHICH"
+  after_no  | "Choice=1;Invoice number=WHICH;QUERY;Client=WHO"
+  last      | "Client=WHO;Invoice number=WHICH;QUERY;Another=y"
+  nameless  | "Choice=2;QUERY;Invoice number=WHICH"
+}
+
+data Visit { payer: Payer, number: Small, place: Place, agrees: Bool, ends_session: Bool }
+
+fn records_with(visits: [Visit], query: Query, no: Str) -> List<Record> {
+  texts = visits.map(visit => {
+    form = visit.place.pattern
+      .replace("QUERY", "{query.question}={if visit.agrees { "y" } else { no }}")
+      .replace("WHO", visit.payer.name)
+      .replace("WHICH", "{visit.number}")
+    "{form}{if visit.ends_session { "|" } else { ";" }}"
+  })
+
+  records_in(texts.join(""))
+}
+
+test "lists and forgetting are the same whether she types n or just Enter" (
+  visits: List<Visit>,
+  query: Query,
+) {
+  (typed, blank) = (records_with(visits, query, "n"), records_with(visits, query, ""))
+  expect rows(blank) == rows(typed)
+  for payer in Payer.all {
+    expect rows(blank, "Client={payer.name}") == rows(typed, "Client={payer.name}")
+    expect forget(blank, payer.name).map(it => (it.form_count, rows(it.records)))
+      == forget(typed, payer.name).map(it => (it.form_count, rows(it.records)))
+  }
+}
