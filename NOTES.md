@@ -112,7 +112,9 @@ None. Where a rule is a guess, README.md gives its limit.
 
 **Invoices and reminders**
 - A form's client is its first answer to a question that mentions one, other than a number, an
-  address, an email, a menu or a yes or no. A blank names nobody.
+  address, an email, a menu or a yes or no. A blank names nobody where the question plainly asks for
+  a name, as "Client", "Bill to" and "New client name" do. At any other, such as "New client", it's a
+  yes or no.
 - A form that names no client is a reminder if just one invoice has its number, and an invoice if none
   has. A form with a blank number is neither.
 - A form is new from when she names a client who has no invoices. Otherwise, prompts up to its number

@@ -10,7 +10,7 @@ import ./wording { Role }
 pub data Field { question: Str, text: Str, role: Role, follows_key: Bool = false }
 
 // `session` is the position of the session that it's from, and `start` that of its first answer
-// there. One that `is_ownerless` is neither an invoice nor a reminder, whatever its number.
+// there. One that `is_ownerless` is neither an invoice nor a reminder, unless it names a client.
 pub data Form {
   session: Size,
   start: Size = 0,
@@ -74,10 +74,7 @@ fn Splitter.fields_of(edit self, session: Session) -> List<Field> {
   var fields = List<Field>()
   for answer in session.answers {
     asked = @roles.get_or_insert_by(answer.question, () => wording.role_of(answer.question))
-
-    // A question is saved without its "? [y/N]", so only the answer may show what it was.
-    is_reply = asked is :client | :detail and wording.is_yes_or_no(answer.text)
-    role = if is_reply { Role.yes_or_no } else { asked }
+    role = asked.given(answer.question, answer.text)
     follows_key = answer.after_menu is not none
     fields.push(Field { question: answer.question, text: answer.text, role, follows_key })
   }

@@ -83,6 +83,11 @@ test "a form's number is the first that says \"invoice\", or else the first" {
 expect keys_of("New client=n;Client ref=7;Client email=a@b;Client=ACME").1 == "acme"
 expect keys_of("Client=").1 is none
 
+test "a blank name is nobody's, whatever else mentions a client" {
+  question = each("Client", "Bill to", "New client's name", "Enter the customer (optional)")
+  expect keys_of("{question}=;Client contact=Sam").1 is none
+}
+
 table Asked | question: Str {
   choice    | "Choice"
   client    | "Client"

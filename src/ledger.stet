@@ -31,7 +31,8 @@ pub fn Ledger.new(sessions: [Session], current: Session, question: Str) -> Ledge
   var ledger = Ledger { open, question }
   for form in take finished {
     (number, client) = (form.number_key(), form.client_key())
-    kind = if form.is_ownerless { Kind.unknown } else { ledger.kind_of(number, client) }
+    is_nobodys = form.is_ownerless and client is none
+    kind = if is_nobodys { Kind.unknown } else { ledger.kind_of(number, client) }
     ledger.entries.push(Entry { form, kind, number, client })
     if kind is :invoice and number is some(key) {
       ledger.invoices.get_or_insert(key, []).push(ledger.entries.size - 1)

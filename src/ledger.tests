@@ -46,6 +46,12 @@ test "an ownerless form is neither listed nor counted as a reminder" {
   expect list(past, session(""), "Number").map(row => row.text) == ["41  Acme"]
 }
 
+test "a form that names its client is theirs, though an earlier version saved it as ownerless" {
+  starts: List<history.Start> = [history.Start { at: 0, is_ownerless: true }]
+  past = [Session { ..session("New client=;Client=Oak;Number=41"), starts }]
+  expect list(past, session("Client=Oak"), "Number").map(row => row.text) == ["41  Oak"]
+}
+
 type Payer = acme | bolt | oak
 type Small = Int where 1 <= it <= 4
 data Paper { payer: Payer, number: Small, ends_session: Bool }

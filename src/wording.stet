@@ -81,6 +81,14 @@ const list_phrases: List<Text> = [
 
 const line_words: List<Text> = ["line", "item", "row"]
 const client_phrases: List<Text> = ["client", "customer", "company", "bill to", "recipient"]
+
+// A question that asks for the client's name has no words but these, unless it says "name".
+const naming_words: List<Text> = [
+  "client", "customer", "company", "recipient", "bill", "billing", "invoice", "reminder", "to",
+  "for", "or", "a", "the", "which", "please", "enter", "choose", "select", "id", "code", "number",
+  "no",
+]
+
 const address_phrases: List<Text> = ["address", "email", "e mail"]
 const contact_phrases: List<Text> = ["house", "flat", "street", "phone", "telephone", "mobile"]
 const number_phrases: List<Text> = ["number", "no", "nr", "num", "ref", "reference", "id"]
@@ -242,7 +250,22 @@ pub fn role_of(question: Str) -> Role {
 
 pub fn Role.is_number(self) -> Bool { self is :invoice_number | :other_number }
 
-pub fn is_yes_or_no(answer: Str) -> Bool {
+// A question is saved without its "? [y/N]", so only the answer may show that it took yes or no.
+// A blank does at "New client", but at "Client" it's a client that she didn't name.
+pub fn Role.given(self, question: Str, answer: Str) -> Role {
+  match self {
+    :client | :detail if is_yes_or_no(answer) => :yes_or_no
+    :client if answer.is_empty() and not asks_for_name(question) => :yes_or_no
+    else => self
+  }
+}
+
+fn asks_for_name(question: Str) -> Bool {
+  says_any(question, ["name", "who"])
+    or words_in(unicode.lower(question.cut('(').0)).all(word => naming_words.has(word))
+}
+
+fn is_yes_or_no(answer: Str) -> Bool {
   answer.size <= 3 and answer.lower_ascii() is "y" | "yes" | "n" | "no"
 }
 
