@@ -890,3 +890,22 @@ test "nor is it forgotten with another client who has had its number" {
     expect invoices("Acme") == ["002  Acme", "001  Acme"]
   })
 }
+
+test "no at an address check leaves the invoice before it whole" {
+  with_tool(() => {
+    check = "Is the address on file still correct? (y/n) "
+    acme = "Client: |Acme;{check}|y;Invoice number: |1041;Fee: |450;Another? (y/n) |y"
+    bolt = "Client: |Bolt;{check}|n;New address: |8 Kiln Yard;Invoice number: |1042;Fee: |300"
+    _ = play("{acme};{bolt};Another? (y/n) |n")
+    expect invoices() == ["1041  Acme  450"]
+  })
+}
+
+test "so does a remark about an old cancelled invoice" {
+  with_tool(() => {
+    bolt = "Client: |Bolt;Last invoice: 1038 (cancelled);Address: |2 Low Rd;Invoice number: |1042"
+    _ = play("{acme_invoice(1041)};Another? (y/n) |y;{bolt};Fee: |300;Another? (y/n) |n")
+    expect invoices() == ["1042  Bolt  300", "1041  Acme  450"]
+    expect play(acme_invoice(1043))[1] == "1 High St"
+  })
+}
