@@ -1,3 +1,6 @@
+import ./helpers { session }
+import ./sittings { Sitting }
+
 // Plays a transcript, in which a line with a | is a prompt and its answer. Returns what was kept.
 fn kept(transcript: Str) -> Text? {
   var conversation = Conversation.new(), reply = List<Text>()
@@ -396,4 +399,8 @@ test "an answer that the prompt doesn't name for quitting is like any other" {
 test "invoices for one client are told apart by \"Another?\"" {
   expect kept("Client: |Acme;No: |1;Fee: |90;Another? |y;No: |2;Fee (q to quit): |q")
     == "Client=Acme;No=1;Fee=90;Another=y"
+}
+
+test "whatever goes wrong in one form, no other is lost or gets its answers" (sitting: Sitting) {
+  sitting.check(session(kept(sitting.transcript()) else "").answers)
 }
