@@ -24,6 +24,10 @@ None. Where a rule is a guess, README.md gives its limit.
     given in a reason, until I enter it again.
 11. After I forget a client, every other client's invoices are listed just as before, each with its
     own answers.
+12. One client's answers are never filed under another, and forgetting a client never deletes another's
+    invoice. README.md says which forms can't be told apart.
+13. A form that's refused or canceled is never listed or suggested from, and doesn't take an earlier,
+    finished invoice with it.
 
 ## Other rules that a user would notice
 **What's learned**
@@ -38,9 +42,9 @@ None. Where a rule is a guess, README.md gives its limit.
   So is a form that it says was canceled, or that she answers "Is this correct?" to with no. Going on
   as it did in an earlier invoice of the session isn't going back.
 - A single key y or n counts as yes or no. Enter alone is no where both are offered, unless yes is
-  shown as the default. Turning a form down never drops an earlier one that she agreed to there with
-  Enter. After a single key or a cancellation, those can go too, unless the program returns to the
-  start of the last one.
+  shown as the default.
+- If the program goes on with a form that was canceled, turned down or quit, or whose client it
+  refused, the rest of that form is dropped too. So is a question about it, such as "Start over?".
 - "Invalid fee. Try again? (y/n)" rejects the fee, and her reply is an answer of its own. But if she
   gave neither yes nor no at a yes-or-no prompt, "Try again (y/n):" is that same question again.
 - Other words that only look like a refusal still drop an answer, to keep rule 3. So no at "Print it
@@ -49,7 +53,8 @@ None. Where a rule is a guess, README.md gives its limit.
   straight after it, such as "Are you sure?", is never learned, and a no doesn't bring the form back.
 - Ctrl-D also abandons a session if the line may be empty. That's after an editing key such as Ctrl-H,
   or another Ctrl-D, unless the program does its own editing and shows some text there.
-- A session that ends on a refusal isn't learned. The wrapper says so for any session that isn't.
+- A session that ends on a refusal loses the form that was under way. The wrapper says so if none of a
+  session is learned.
 - An answer that's hidden, masked or in invisible text, or is a single key with no Enter, isn't
   learned. A secret that the program shows as it's typed is an answer like any other, even in black on
   black. A line is masked if it isn't what she typed, and it begins with *, • or ●, or has no letter

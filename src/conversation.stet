@@ -1,6 +1,8 @@
 // Follows one session, and keeps the answers that the program accepted.
 import json { Json }
 import unicode
+import ./forms
+import ./restarts { GivenUp }
 import ./serials
 import ./wording { Choice }
 
@@ -43,8 +45,12 @@ fn Exchange.choice(self) -> Choice? {
   if @text is some(text) { @meaning_of(text) } else { @pressed }
 }
 
+fn Exchange.choice_or_default(self) -> Choice? {
+  if @text == "" { wording.default_choice(@prompt) } else { @choice() }
+}
+
 fn Exchange.declines(self) -> Bool {
-  choice = if @text == "" { wording.default_choice(@prompt) } else { @choice() }
+  choice = @choice_or_default()
   if wording.asks_for_mistakes(@question) { return choice is some(:yes) }
   choice is some(:no) and wording.asks_to_confirm(@question)
 }
@@ -54,9 +60,15 @@ type Verdict =
   | rejected   // The program won't take this answer.
   | withdrawn  // The whole form was given up.
   | quit       // She left, by the answer that the prompt names for that.
+  | ignored    // It's part of a form that has already been given up.
 
-// An answer only joins `accepted` once the program's next words have been heard.
-pub type Conversation { pub readonly accepted: List<Answer> = [], latest: Exchange? = none }
+// An answer only joins `accepted` once the program's next words have been heard. `given_up` is a
+// form that won't be learned, and lasts until the program begins another.
+pub type Conversation {
+  pub readonly accepted: List<Answer> = [],
+  latest: Exchange? = none,
+  given_up: GivenUp? = none,
+}
 
 pub fn Conversation.new() -> Conversation { Conversation {} }
 
@@ -116,16 +128,14 @@ pub fn Conversation.hear(edit self, speech: Speech) -> Text {
     (@question_in(speech.prompt), copy speech.prompt)
   }
 
-  // Going back to an earlier question after a refusal gives up all that was said since.
-  form_start = @accepted.find_last_where(answer => answer.question == question)
-  menu_at_start = copy form_start.map(at => @accepted[at])?.after_menu
+  earlier = @accepted.find_last_where(answer => answer.question == question)
+  earlier_menu = copy earlier.map(at => @accepted[at])?.after_menu
   match verdict {
     :accepted => {}
-    :rejected => if not stays_put and form_start is some(start) and not @goes_on_to(start) {
-      @accepted.truncate(start)
-    }
-    :withdrawn => @accepted.truncate(max(form_start else 0, @confirmed_size()))
-    :quit => @accepted.truncate(@finished_size())
+    :rejected => if not stays_put { @drop_refused(question, earlier) }
+    :withdrawn => @drop_withdrawn(question, earlier)
+    :quit => @drop_quit(question)
+    :ignored => if not is_repeat { @notice_restart(question) }
   }
 
   follows_quit = @latest is some(latest)
@@ -136,17 +146,111 @@ pub fn Conversation.hear(edit self, speech: Speech) -> Text {
     }
 
   retry = if prompt == speech.prompt { "" } else { speech.prompt }
-  has_gone_back = not is_repeat and form_start == @accepted.size
-  after_menu = @menu_just_left(is_repeat) else if has_gone_back { menu_at_start } else { none }
+  has_gone_back = not is_repeat and earlier == @accepted.size
+  after_menu = if has_gone_back { earlier_menu } else { @menu_just_left(is_repeat, verdict) }
   @latest = Exchange { question, prompt, retry, follows_quit, after_menu }
   question
 }
 
-fn Conversation.menu_just_left(self, is_repeat: Bool) -> Text? {
+fn Conversation.menu_just_left(self, is_repeat: Bool, verdict: Verdict) -> Text? {
   latest = try @latest
   if is_repeat { return latest.after_menu }
-  is_menu = latest.text is none and wording.role_of(latest.question) is :menu | :another
-  if is_menu { latest.question } else { none }
+  has_answer = latest.text is not none and verdict is :accepted
+  is_menu = wording.role_of(latest.question) is :menu | :another
+  if is_menu and not has_answer { latest.question } else { none }
+}
+
+// The program has refused an answer and asked `question`, which was last answered at `earlier`.
+// Going back gives up all that was said since, but never a finished form.
+fn Conversation.drop_refused(edit self, question: Str, earlier: Size?) {
+  claim @accepted.is_prefix_of(old @accepted)
+
+  if earlier is some(at) and not @goes_on_to(at) {
+    if at >= @form_start() { @accepted.truncate(at) } else { @give_up(question) }
+  } else if @is_main_menu(question) or @loses_owner(question) {
+    @give_up(question)
+  }
+}
+
+fn Conversation.drop_withdrawn(edit self, question: Str, earlier: Size?) {
+  claim @accepted.is_prefix_of(old @accepted)
+
+  (start, confirmed) = (@form_start(), @confirmed_size())
+  if (earlier is some(at) and at >= start) or confirmed > start {
+    @accepted.truncate(max(earlier else 0, confirmed))
+  } else {
+    @give_up(question)
+  }
+}
+
+fn Conversation.drop_quit(edit self, question: Str) {
+  claim @accepted == (old @accepted)[..(old self).finished_size()]
+
+  start = @finished_size()
+  if @latest?.follows_quit != true {
+    @given_up = restarts.give_up(@asked(), start, keeps_client: false)
+  }
+
+  @accepted.truncate(start)
+  if @restart(question) is not none { @given_up = none }
+}
+
+// Drops the form that's under way, and any more of it that's asked from `question` on.
+fn Conversation.give_up(edit self, question: Str) {
+  claim @accepted.is_prefix_of(old @accepted)
+
+  start = @form_start()
+  @given_up = restarts.give_up(@asked(), start)
+  @accepted.truncate(@given_up?.end else start)
+  @notice_restart(question)
+}
+
+fn Conversation.notice_restart(edit self, question: Str) {
+  claim @accepted.is_prefix_of(old @accepted)
+
+  size = @restart(question) else return
+  @accepted.truncate(size)
+  @given_up = none
+}
+
+fn Conversation.restart(self, question: Str) -> Size? {
+  latest = try @latest
+  (try @given_up).restart(wording.role_of(latest.question), latest.choice_or_default(), question)
+}
+
+// The accepted answers, and then the one that's being judged.
+fn Conversation.asked(self) -> List<Answer> {
+  latest = @latest else panic("a verdict follows a question")
+  @accepted + [latest.answered(latest.text else "")]
+}
+
+// How many answers came before the form that's under way. A menu that only comes after a form may
+// be asking what to do with it.
+fn Conversation.form_start(self) -> Size {
+  claim result <= @accepted.size
+
+  latest = @latest else panic("a verdict follows a question")
+  match wording.role_of(latest.question) {
+    :another if latest.choice_or_default() is not some(:no) => @accepted.size
+    :menu if @is_main_menu(latest.question) => @accepted.size
+    :menu => forms.last_start(@accepted)
+    else => forms.last_start(@asked())
+  }
+}
+
+fn Conversation.is_main_menu(self, question: Str) -> Bool {
+  wording.role_of(question) is :menu and forms.leading_questions(@accepted).has(question)
+}
+
+// Whether the refused answer was the form's client, or the number that parted it from the form
+// before, and `question` goes on without it.
+fn Conversation.loses_owner(self, question: Str) -> Bool {
+  (asked, start) = (@asked(), @form_start())
+  roles = forms.fields_in(asked[start..]).map(field => field.role)
+  refused = roles.last() else panic("the refused answer is among them")
+  if wording.role_of(question) == refused { return false }
+  if refused is :client { return roles.count(role => role is :client) == 1 }
+  refused.is_number() and roles.size == 1 and start > 0
 }
 
 // The two plainest refusals.
@@ -179,19 +283,14 @@ fn Conversation.confirmed_size(self) -> Size {
   if is_new_form { agreed + 1 } else { 0 }
 }
 
-// How many answers belong to finished forms, now that she has quit. A form begins at the first
-// question that has come round again, or else after "Another?". One that comes after the client's
-// doesn't count, since the items of one invoice come round too.
+// How many answers belong to finished forms, now that she has quit.
 fn Conversation.finished_size(self) -> Size {
   claim result <= @accepted.size
 
   latest = @latest else panic("she quits at a question")
   if latest.follows_quit { return @accepted.size }
-  asked = @accepted.map(answer => answer.question) + [latest.question]
-  client = asked.find_where(it => wording.asks_for_client(it)) else 0
-  opener = asked[..client + 1].first_where(question => asked.count(it => it == question) > 1)
   another = @accepted.find_last_where(answer => wording.offers_another(answer.question))
-  max(asked.find_last_where(it => it == opener) else 0, another.map(at => at + 1) else 0)
+  max(@form_start(), another.map(at => at + 1) else 0)
 }
 
 // The prompt that's being answered. After "try again", it's the one before that.
@@ -215,31 +314,46 @@ pub fn Conversation.note_keys(edit self, keys: Str) {
   latest.pressed = if keys.is_empty() { none } else { latest.meaning_of(keys) }
 }
 
-// Returns the session's answers, or none if the program's last words were a refusal, or she quit
-// its only form.
+// Returns the session's answers, without a last form that was refused, given up or quit. That's
+// none if it was the only form.
 pub fn Conversation.finish(take self, last_words: Speech) -> List<Answer>? {
   // Only the last answer can join the others, so an earlier one that was rejected stays out.
   claim if result is some(answers) {
-    if (old self).has_quit() {
-      answers == (old @accepted)[..(old self).finished_size()]
-    } else if old @latest is some(latest) and latest.text is some(text) {
-      answers == old @accepted + [latest.answered(text)]
-    } else {
-      answers == old @accepted
+    match (old self).last_verdict(last_words) {
+      :accepted => if old @latest is some(latest) and latest.text is some(text) {
+        answers == old @accepted + [latest.answered(text)]
+      } else {
+        answers == old @accepted
+      }
+      :rejected | :withdrawn => answers == (old @accepted)[..(old self).form_start()]
+      :quit => answers == (old @accepted)[..(old self).finished_size()]
+      :ignored => answers.is_prefix_of(old @accepted)
     }
   }
 
+  // However her last answer is judged, nothing is kept of a form that she has quit.
+  claim if result is some(answers) and (old self).has_quit() and old @given_up is none {
+    answers.size <= (old self).finished_size()
+  }
+
+  size = match @last_verdict(last_words) {
+    :accepted => {
+      @accept_latest()
+      return @accepted
+    }
+    :quit if @accepted.is_empty() => return @accepted
+    :quit => @finished_size()
+    :rejected | :withdrawn => @form_start()
+    :ignored => @given_up?.start else panic("a form has been given up")
+  }
+
+  @accepted.truncate(size)
+  if size == 0 { none } else { @accepted }
+}
+
+fn Conversation.last_verdict(self, last_words: Speech) -> Verdict {
   speech = Speech { ..last_words, reply: last_words.reply + [last_words.prompt] }
-  match @verdict(speech, @is_repeat(speech.prompt)) {
-    :accepted => @accept_latest()
-    :rejected | :withdrawn => return none
-    :quit => {
-      if @finished_size() == 0 and not @accepted.is_empty() { return none }
-      @accepted.truncate(@finished_size())
-    }
-  }
-
-  @accepted
+  @verdict(speech, @is_repeat(speech.prompt))
 }
 
 fn Conversation.accept_latest(edit self) {
@@ -273,6 +387,7 @@ fn Conversation.has_quit(self) -> Bool {
 
 fn Conversation.verdict(self, speech: Speech, is_repeat: Bool) -> Verdict {
   latest = @latest else return :accepted
+  if @given_up is not none { return :ignored }
   said = speech.reply.first_items(reply_lines)
   reply = said.map(line => @without_answers(line))
 

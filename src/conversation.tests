@@ -243,7 +243,7 @@ test "numbered prompts each keep their own answer, and none that was refused" (
 
 test "turning down a second invoice leaves the first, even if a new question follows" {
   expect kept("Client: |Acme;Correct? |y;Another? |y;Client: |Bolt;Correct? |n;Start over? |n")
-    == "Client=Acme;Correct=y;Start over=n"
+    == "Client=Acme;Correct=y;Another=y"
 }
 
 // What the program asks after a form that's turned down, before it starts on the next.
@@ -403,4 +403,40 @@ test "invoices for one client are told apart by \"Another?\"" {
 
 test "whatever goes wrong in one form, no other is lost or gets its answers" (sitting: Sitting) {
   sitting.check(session(kept(sitting.transcript()) else "").answers)
+}
+
+test "a form that's given up may start again for the same client" {
+  expect kept("Client: |Acme;No: |1;Fee: |900;Cancelled.;Another? |y;No: |2;Fee: |90")
+    == "Client=Acme;No=2;Fee=90"
+}
+
+test "a menu leads out of a form that's given up, unless it's in the middle of it" {
+  expect kept("Client: |Acme;No: |1;Cancelled.;What next? |2;Overdue ref: |9") == "Overdue ref=9"
+  expect kept("Client: |Acme;1038 was cancelled.;Option: |2;No: |1;Fee: |90") is none
+}
+
+test "a form that's given up isn't taken up again at another kind's first question" {
+  invoice = "Choice: |1;Client: |Bolt;1038 was cancelled.;No: |2;Fee: |90"
+  expect kept("Choice: |2;No: |1;Client: |Acme;{invoice};Choice: |3")
+    == "Choice=2;No=1;Client=Acme;Choice=3"
+}
+
+test "a form can be given up at a menu that ends it, or after its last \"Another?\"" {
+  ending = each("Action: |d;Discarded.", "Another? |n;Correct? |n")
+  acme = "Client: |Acme;No: |1;Action: |p"
+  expect kept("{acme};Client: |Bolt;No: |2;{ending};Client: |Oak")
+    == "Client=Acme;No=1;Action=p;Client=Oak"
+}
+
+test "a remark between two forms drops neither" {
+  (before, after) = each(("Choice: |1;", ""), ("Choice: |(hidden);", ""), ("", "Another? |y;"))
+  expect kept("{before}Client: |Acme;No: |1;{after}{before}1038 was cancelled.;Client: |Bolt")
+      is some(answers)
+    and answers.ends_with("Client=Acme;No=1;Client=Bolt")
+}
+
+test "a second form is given up whole, though her own company was asked for first" {
+  acme = "Your company: |Ink;Client: |Acme;No: |1"
+  expect kept("{acme};Client: |Bolt;No: |2;Cancelled.;Client: |Oak;No: |3")
+    == "Your company=Ink;Client=Acme;No=1;Client=Oak;No=3"
 }

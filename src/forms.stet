@@ -31,7 +31,7 @@ pub fn gather(sessions: [Session], current: Session, question: Str) -> Forms {
   for at, session in sessions { finished.append(splitter.forms_of(session, at)) }
 
   asked = Field { question, text: "", role: wording.role_of(question) }
-  fields = splitter.fields_of(current) + [asked]
+  fields = splitter.fields_of(current.answers) + [asked]
   finished.append(splitter.split(Form { session: sessions.size, day: current.day, fields }))
   var open = finished.pop() else panic("the open question is in a form")
   _ = open.fields.pop()
@@ -49,10 +49,41 @@ pub fn drop_needless_starts(edit sessions: List<Session>) {
   }
 }
 
+pub fn fields_in(answers: [Answer]) -> List<Field> {
+  var splitter = Splitter {}
+  splitter.fields_of(answers)
+}
+
+// What a session asked up to its first client or number, including menus that took a single key.
+pub fn leading_questions(answers: [Answer]) -> List<Text> {
+  size = fields_in(answers).find_where(it => it.role.names_form()).map(at => at + 1)
+  leading = answers[..size else answers.size]
+  leading.map(it => it.question) + leading.filter_map(it => it.after_menu)
+}
+
+// Where the last form in a session begins. What follows "Another?" may be the end of the form
+// before it, as "Is this correct?" is.
+pub fn last_start(answers: [Answer]) -> Size {
+  claim result == 0 or result < answers.size
+
+  var splitter = Splitter {}
+  fields = splitter.fields_of(answers)
+  leading = leading_questions(answers)
+  spans = splitter.spans(fields).filter(((start, end)) => {
+    first = fields[start]
+    first.follows_key
+      or first.role is :menu
+      or leading.has(first.question)
+      or fields[start..end].any(it => it.role.names_form())
+  })
+
+  spans.last()?.0 else 0
+}
+
 fn Splitter.forms_of(edit self, session: Session, position: Size) -> List<Form> {
   from session
 
-  whole = Form { session: position, day: session.day, fields: @fields_of(session) }
+  whole = Form { session: position, day: session.day, fields: @fields_of(session.answers) }
   starts = session.starts else return @split(whole)
   var found = List<Form>()
   for at, field in whole.fields {
@@ -68,11 +99,11 @@ fn Splitter.forms_of(edit self, session: Session, position: Size) -> List<Form> 
   found
 }
 
-fn Splitter.fields_of(edit self, session: Session) -> List<Field> {
-  from session
+fn Splitter.fields_of(edit self, answers: [Answer]) -> List<Field> {
+  from answers
 
   var fields = List<Field>()
-  for answer in session.answers {
+  for answer in answers {
     asked = @roles.get_or_insert_by(answer.question, () => wording.role_of(answer.question))
     role = asked.given(answer.question, answer.text)
     follows_key = answer.after_menu is not none
@@ -85,19 +116,23 @@ fn Splitter.fields_of(edit self, session: Session) -> List<Field> {
 fn Splitter.split(edit self, take whole: Form) -> List<Form> {
   from whole
 
-  fields = whole.fields
+  @spans(whole.fields).map(((start, end)) => whole.part(start, end))
+}
+
+// Where each form starts and ends.
+fn Splitter.spans(edit self, fields: [Field]) -> List<(Size, Size)> {
   number_role = number_at(fields).map(at => fields[at].role)
-  var found = List<Form>(), start = 0
+  var found = List<(Size, Size)>(), start = 0
   for at, field in fields {
     if not @ends_before(fields[start..at], field, number_role) { continue }
     end = start + own_size(fields[start..at], field)
-    found.push(whole.part(start, end))
+    found.push((start, end))
     @openers.add(fields[start].question)
     start = end
   }
 
   if start < fields.size {
-    found.push(whole.part(start, fields.size))
+    found.push((start, fields.size))
     @openers.add(fields[start].question)
   }
 
@@ -119,6 +154,10 @@ fn Splitter.ends_before(self, fields: [Field], next: Field, number_role: Role?) 
   head = fields.find_where(it => it.role is :client or it.role == number_role) else 0
   if fields[..head + 1].any(it => it.question == next.question) { return true }
   if next.role is not :client and next.role != number_role { return false }
+
+  // The client's question needn't be the first to mention one, as after "Your company".
+  before_number = fields[..number_at(fields) else 0]
+  if next.role is :client and before_number.any(it => it.question == next.question) { return true }
 
   first = fields.first_where(it => it.role == next.role) else return false
   first.question == next.question

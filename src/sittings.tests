@@ -6,25 +6,25 @@ import ./history { Session }
 import ./ledger
 
 // What the program asks before its first form, before each one, and after each one.
-pub table Program | once: Str       | before: Str          | after: Str {
-  bare            | ""              | ""                   | ""
-  preamble        | "Your email: |a@b;"  | ""                   | ""
-  menu            | ""              | "Choice: |1;"        | ""
-  key_menu        | ""              | "Choice: |(hidden);" | ""
-  another         | ""              | ""                   | "Another? (y/n) |y;"
-  key_another     | "Your email: |a@b;"  | ""                   | "Another? (y/n) |(hidden);"
-  menu_after      | ""              | ""                   | "What next? |1;"
+pub table Program | once: Str           | before: Str          | after: Str {
+  bare            | ""                  | ""                   | ""
+  preamble        | "Your email: |a@b;" | ""                   | ""
+  menu            | ""                  | "Choice: |1;"        | ""
+  key_menu        | ""                  | "Choice: |(hidden);" | ""
+  another         | ""                  | ""                   | "Another? (y/n) |y;"
+  key_another     | "Your email: |a@b;" | ""                   | "Another? (y/n) |(hidden);"
+  menu_after      | ""                  | ""                   | "What next? |1;"
 }
 
 // What comes after one of a form's answers. Unless it `ends_form`, the rest is still asked for.
-pub table Mishap | said: Str                                               | ends_form: Bool {
-  remark         | "Note: 1038 was cancelled.;"                            | false
-  check          | "Is that still correct? (y/n) |n;New street: |#;"       | false
+pub table Mishap | said: Str                                         | ends_form: Bool {
+  remark         | "Note: 1038 was cancelled.;"                      | false
+  check          | "Is that still correct? (y/n) |n;New street: |#;" | false
   half_quit      | "Note (q to quit): |q;Are you sure? (y/n) |n;Note: |#;" | false
-  canceled       | "Cancelled.;"                                           | true
-  asks_why       | "Nothing saved.;Why not? |#;"                           | true
-  declined       | "Correct? (y/n) |n;Start over? (y/n) |y;"               | true
-  quit           | "Note (x to cancel): |x;"                               | true
+  canceled       | "Cancelled.;"                                     | true
+  asks_why       | "Nothing saved.;Why not? |#;"                     | true
+  declined       | "Correct? (y/n) |n;Start over? (y/n) |y;"         | true
+  quit           | "Note (x to cancel): |x;"                         | true
 }
 
 pub data Job { mishap: Mishap?, place: u8 }
@@ -59,8 +59,8 @@ pub fn Sitting.transcript(self) -> Text {
   said
 }
 
-// Expects each finished invoice to be whole, none that was given up to be there, and every answer to
-// be in a form for its own client.
+// Expects each finished invoice to be whole, none that was given up to be there, and every answer
+// to be in a form for its own client.
 pub fn Sitting.check(self, learned: [Answer]) {
   (past, now) = ([Session { ..session(""), answers: learned }], session(""))
   rows = ledger.list(past, now, "Invoice number").map(row => row.text)

@@ -31,6 +31,9 @@ const cancel_phrases: List<Text> = [
   "nothing was printed",
 ]
 
+// A line that begins with one of these, and has a figure, is about an older invoice.
+const past_words: List<Text> = ["last", "previous", "earlier", "old"]
+
 // With these, a complaint such as "Unknown client" is only a remark.
 const carry_on_phrases: List<Text> = [
   "new client", "new customer", "create it", "create one", "creating", "add it", "add them",
@@ -126,6 +129,11 @@ fn says_any(text: Str, phrases: [Text]) -> Bool {
   phrases.any(phrase => words.contains(" {phrase} "))
 }
 
+fn begins_with_any(text: Str, phrases: [Text]) -> Bool {
+  words = spaced_words(text)
+  phrases.any(phrase => words.starts_with(" {phrase} "))
+}
+
 // Each clause keeps the mark that ends it.
 fn clauses(text: Str) -> List<Str> {
   var found = List<Str>(), rest = text
@@ -139,7 +147,7 @@ fn clauses(text: Str) -> List<Str> {
 
 fn is_question(clause: Str, openers: [Text]) -> Bool {
   (clause.ends_with("?") or says_any(clause, yes_or_no_phrases))
-    and openers.any(opener => spaced_words(clause).starts_with(" {opener} "))
+    and begins_with_any(clause, openers)
 }
 
 // As "Is anything incorrect?" is, which neither refuses nor complains.
@@ -157,11 +165,16 @@ pub fn asks_yes_or_no(prompt: Str) -> Bool {
 }
 
 pub fn asks_again(prompt: Str) -> Bool { says_any(without_checks(prompt), retry_phrases) }
-pub fn cancels(line: Str) -> Bool { says_any(line, cancel_phrases) }
 pub fn carries_on(line: Str) -> Bool { says_any(line, carry_on_phrases) }
 pub fn asks_for_list(prompt: Str) -> Bool { says_any(prompt, list_phrases) }
 pub fn asks_for_client(question: Str) -> Bool { says_any(question, client_phrases) }
 pub fn asks_for_address(question: Str) -> Bool { says_any(question, address_phrases) }
+
+// "Last invoice: 1038 (cancelled)" cancels nothing.
+pub fn cancels(line: Str) -> Bool {
+  is_about_past = begins_with_any(line, past_words) and line.bytes.any(b => b.is_digit())
+  says_any(line, cancel_phrases) and not is_about_past
+}
 
 pub fn complains(line: Str) -> Bool {
   var rest = spaced_words(without_checks(line))
@@ -249,6 +262,9 @@ pub fn role_of(question: Str) -> Role {
 }
 
 pub fn Role.is_number(self) -> Bool { self is :invoice_number | :other_number }
+
+// Whether it says whose form it is, or which.
+pub fn Role.names_form(self) -> Bool { self is :client or @is_number() }
 
 // A question is saved without its "? [y/N]", so only the answer may show that it took yes or no.
 // A blank does at "New client", but at "Client" it's a client that she didn't name.

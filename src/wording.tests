@@ -33,7 +33,8 @@ expect complains("Can't find that client.")
 expect not complains("Terrors of the Deep, cover")
 expect asks_again("Invalid date, try again: ")
 expect not asks_again("Amount (must be in euros): ")
-expect cancels("Cancelled.")
+expect cancels(each("Cancelled.", "Last entry discarded", "Invoice 1043 cancelled."))
+expect not cancels("Last invoice: 1038 (cancelled)")
 expect asks_for_list("Item (blank to finish): ")
 expect asks_for_number(each("Invoice no.", "Invoice #", "Invoice", "Our reference"))
 expect not asks_for_number(each("Invoice amount", "Notes"))
