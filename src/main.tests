@@ -909,3 +909,12 @@ test "so does a remark about an old cancelled invoice" {
     expect play(acme_invoice(1043))[1] == "1 High St"
   })
 }
+
+test "a client that's refused with \"Error:\" isn't learned, and one that's added is" {
+  with_tool(() => {
+    _ = play("Choice: |1;Client: |Acmee;Error: no such client. Try adding it first.;Choice: |3")
+    expect learned() == ["Choice=3"]
+    _ = play("Choice: |1;Client: |Oak;Unknown client, adding it.;Address: |7 Mill Lane;Choice: |3")
+    expect play("Choice: |1;Client: |Oak;Address: |")[1..] == ["Oak", "7 Mill Lane"]
+  })
+}
