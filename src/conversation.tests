@@ -440,3 +440,20 @@ test "a second form is given up whole, though her own company was asked for firs
   expect kept("{acme};Client: |Bolt;No: |2;Cancelled.;Client: |Oak;No: |3")
     == "Your company=Ink;Client=Acme;No=1;Client=Oak;No=3"
 }
+
+// What may follow "Error:", on its line or the next. Her own title is Error.
+table Sequel | text: Str {
+  advice     | " Try adding it first."
+  new_client | " Use New client to create one."
+  warning    | ";Warning: nothing was changed."
+  anyway     | " continuing anyway"
+  terms      | " It must be paid."
+  check      | " Is anything wrong?"
+}
+
+test "an answer is refused by \"Error:\", whatever follows" (sequels: Few<Sequel>) {
+  reply = each("Error:", "ERROR:") + sequels.map(it => it.text).join("")
+  next = each("", ";Choice: |3", ";Add it? (y/n) |y", ";Fee: |90", ";Item (blank to end): |")
+  answers = kept("Choice: |1;Title: |Error;Item (blank to end): |Mapp;{reply}{next}")
+  expect not (answers else "").contains("Mapp")
+}
