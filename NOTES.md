@@ -36,8 +36,9 @@ None. Where a rule is a guess, README.md gives its limit.
   A count of lines, items or rows, as in "Address (line 2)", is part of the question.
 - An answer is rejected if its question comes again at once, unless the prompt asks for a list
   ("blank to finish"). It's also rejected if the first three lines of the reply complain, unless they
-  go on to add a new client. src/wording.stet has the words. A line that the program showed before
-  her first key, such as a menu's, is never a complaint.
+  go on to add a new client. One that begins with "Error:" rejects it whatever follows.
+  src/wording.stet has the words. A line that the program showed before her first key, such as a
+  menu's, is never a complaint.
 - If the program complains and goes back to an earlier question, all since that question is dropped.
   So is a form that it says was canceled, or that she answers "Is this correct?" to with no. Going on
   as it did in an earlier invoice of the session isn't going back.

@@ -390,11 +390,14 @@ fn Conversation.verdict(self, speech: Speech, is_repeat: Bool) -> Verdict {
   if @given_up is not none { return :ignored }
   said = speech.reply.first_items(reply_lines)
   reply = said.map(line => @without_answers(line))
+  is_error = @reports_error(speech)
 
   // Taking her words out of a line can make a complaint, as with "Payment" in "Payment is
   // required".
-  has_complaint = said.any(it => wording.complains(it) and wording.complains(@without_answers(it)))
-  is_remark = (reply + [speech.prompt]).any(line => wording.carries_on(line))
+  has_complaint =
+    is_error or said.any(it => wording.complains(it) and wording.complains(@without_answers(it)))
+  is_remark = not is_error
+    and (reply + [speech.prompt]).any(line => wording.carries_on(line))
     and not reply.any(line => wording.asks_again(line))
 
   // Only a list asks the same thing twice in a row without meaning no.
@@ -416,6 +419,14 @@ fn Conversation.verdict(self, speech: Speech, is_repeat: Bool) -> Verdict {
   } else {
     :accepted
   }
+}
+
+// Whether a line of the reply begins with "Error:", and isn't just showing a title that she gave.
+fn Conversation.reports_error(self, speech: Speech) -> Bool {
+  (speech.reply + [speech.prompt]).first_items(reply_lines).any(line => {
+    wording.is_error(line)
+      and not @asked().any(it => wording.is_error(it.text) and line.starts_with(it.text))
+  })
 }
 
 // A client called Bad Wolf Press isn't a complaint when the program prints the name.

@@ -457,3 +457,11 @@ test "an answer is refused by \"Error:\", whatever follows" (sequels: Few<Sequel
   answers = kept("Choice: |1;Title: |Error;Item (blank to end): |Mapp;{reply}{next}")
   expect not (answers else "").contains("Mapp")
 }
+
+expect kept("Title: |Error: A Life;Error: A Life, cover;Fee: |90") == "Title=Error: A Life;Fee=90"
+
+test "the rest of a form isn't kept without its client" {
+  refusal = each("Error: unknown client, adding it.", "No such client.")
+  expect kept("Client: |Acme;Fee: |450;Client: |Oak;{refusal};Fee: |90;Client: |Bolt;Fee: |300")
+    == "Client=Acme;Fee=450;Client=Bolt;Fee=300"
+}

@@ -165,6 +165,7 @@ pub fn asks_yes_or_no(prompt: Str) -> Bool {
 }
 
 pub fn asks_again(prompt: Str) -> Bool { says_any(without_checks(prompt), retry_phrases) }
+pub fn is_error(line: Str) -> Bool { line.lower_ascii().starts_with("error:") }
 pub fn carries_on(line: Str) -> Bool { says_any(line, carry_on_phrases) }
 pub fn asks_for_list(prompt: Str) -> Bool { says_any(prompt, list_phrases) }
 pub fn asks_for_client(question: Str) -> Bool { says_any(question, client_phrases) }
