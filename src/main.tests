@@ -918,3 +918,23 @@ test "a client that's refused with \"Error:\" isn't learned, and one that's adde
     expect play("Choice: |1;Client: |Oak;Address: |")[1..] == ["Oak", "7 Mill Lane"]
   })
 }
+
+test "a refused form is dropped though the program pauses before its menu" {
+  with_tool(() => {
+    typo = "Client: |Acme;Address: |1 Hihg St;Invoice number: |1041;Fee: |4500;Due date: |soon"
+    again = "Choice: |1;{acme_invoice(1041)};Due date: |2027-02-06;Choice: |3"
+    _ = play("Choice: |1;{typo};Error: bad date.;Press Enter to continue|;{again}")
+    expect invoices() == ["1041  Acme  450  2027-02-06"]
+    expect play("Choice: |1;{acme_invoice(1042)}")[2] == "1 High St"
+  })
+}
+
+test "a cancelled form doesn't take the earlier ones with it, pause or no pause" {
+  pause = each("Press Enter to continue|;", "")
+  with_tool(() => {
+    names = ["Acme", "Bolt", "Oak"]
+    made = List.filled_by(3, at => "Choice: |1;Client: |{names[at]};Invoice number: |{1041 + at};")
+    _ = play("{made.join("")}Cancelled.;{pause}Choice: |3")
+    expect invoices() == ["1042  Bolt", "1041  Acme"]
+  })
+}
