@@ -465,3 +465,32 @@ test "the rest of a form isn't kept without its client" {
   expect kept("Client: |Acme;Fee: |450;Client: |Oak;{refusal};Fee: |90;Client: |Bolt;Fee: |300")
     == "Client=Acme;Fee=450;Client=Bolt;Fee=300"
 }
+
+table Wait  | said: Str {
+  enter     | "Press Enter to continue|"
+  any_key   | "Press any key to continue . . .|(hidden)"
+  to_menu   | "Please hit <Return> to go back to the main menu: |"
+  bare      | "[Enter] to continue|"
+  retry     | "Press Enter to try again|"
+  or_quit   | "Press Enter to continue, or q to quit: |"
+  stray_key | "Press Enter to continue|x"
+  to_exit   | "Press Enter to exit.|"
+}
+
+test "the same answers are kept wherever the program pauses" (
+  sitting: Sitting,
+  waits: Few<(Wait, u8)>,
+  after_replies: Wait?,
+  shares_line: Bool,
+) {
+  plain = sitting.transcript()
+  var lines = plain.split(';').map(line => match after_replies {
+    some(wait) if line.ends_with(".") => {
+      "{line}{if shares_line and wait is not :bare { " " } else { ";" }}{wait.said}"
+    }
+    else => "{line}"
+  })
+
+  for (wait, place) in waits { lines.insert(Int(place) % lines.size, wait.said) }
+  expect kept(lines.join(";")) == kept(plain)
+}
