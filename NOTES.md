@@ -27,7 +27,7 @@ None. Where a rule is a guess, README.md gives its limit.
 12. One client's answers are never filed under another, and forgetting a client never deletes another's
     invoice. README.md says which forms can't be told apart.
 13. A form that's refused or canceled is never listed or suggested from, and doesn't take an earlier,
-    finished invoice with it.
+    finished invoice with it, pause or no pause.
 
 ## Other rules that a user would notice
 **What's learned**

@@ -296,6 +296,11 @@ fn Conversation.finished_size(self) -> Size {
 // The prompt that's being answered. After "try again", it's the one before that.
 pub fn Conversation.prompt(self) -> Text { @latest?.prompt else panic("a question is open") }
 
+// Whether she has said anything at the open question, other than Enter or a key with no meaning.
+pub fn Conversation.has_reply(self) -> Bool {
+  @latest is some(latest) and ((latest.text else "") != "" or latest.pressed is not none)
+}
+
 // A blank takes the prompt's default, if that's among the `clients`, which are name keys.
 pub fn Conversation.answer(edit self, text: Str, clients: [Text] = []) {
   claim @latest?.text is some(taken)

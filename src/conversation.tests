@@ -1,21 +1,22 @@
 import ./helpers { session }
+import ./pauses { Dialogue }
 import ./sittings { Sitting }
 
 // Plays a transcript, in which a line with a | is a prompt and its answer. Returns what was kept.
 fn kept(transcript: Str) -> Text? {
-  var conversation = Conversation.new(), reply = List<Text>()
+  var dialogue = Dialogue.new(), reply = List<Text>()
   for line in transcript.split(';') {
     (prompt, some(text)) = line.cut('|') else {
       reply.push(line)
       continue
     }
 
-    _ = conversation.hear(Speech { reply, prompt })
-    if text != "(hidden)" { conversation.answer(text) }
+    _ = dialogue.hear(Speech { reply, prompt })
+    if text != "(hidden)" { dialogue.conversation.answer(text) }
     reply.clear()
   }
 
-  (try conversation.finish(Speech { reply })).map(it => "{it.question}={it.text}").join(";")
+  (try dialogue.finish(Speech { reply })).map(it => "{it.question}={it.text}").join(";")
 }
 
 expect kept("Welcome;Client: |Acme;Address for Acme: |1 High St;Printed.")
@@ -374,7 +375,7 @@ test "a finished form stays if she leaves at a menu or a last prompt" {
   )
 
   expect kept("Client: |Acme;Fee: |90;{last}") is some(answers)
-    and answers.starts_with("Client=Acme;Fee=90;")
+    and "{answers};".starts_with("Client=Acme;Fee=90;")
 }
 
 test "a form isn't finished at a prompt that only sounds like a menu" {
@@ -493,4 +494,9 @@ test "the same answers are kept wherever the program pauses" (
 
   for (wait, place) in waits { lines.insert(Int(place) % lines.size, wait.said) }
   expect kept(lines.join(";")) == kept(plain)
+}
+
+test "she can still quit at a pause, and a refusal after a long preview still counts" {
+  expect kept("Client: |Acme;Press Enter to continue, or q to quit: |q") is none
+  expect kept("Client: |Acme;One;Two;Three;Press Enter to continue|;Nothing saved.") is none
 }

@@ -10,6 +10,7 @@ import ./draft { Draft, Mode }
 import ./hints { Hint }
 import ./keys { Key, Meaning }
 import ./ledger { Row }
+import ./pauses { Dialogue }
 import ./picker { Picker }
 import ./screen { Line, Screen }
 import ./serials
@@ -63,7 +64,7 @@ pub spec fn Action.bytes(self) -> [u8]? {
 // `invoices` is none if the history can't be read, and `picker` is none unless their list is open.
 data Prompt {
   question: Text,
-  heard: Conversation,
+  heard: Dialogue,
   draft: Draft,
   line_feeds: Int,
   advice: Advice? = none,
@@ -80,7 +81,7 @@ data Prompt {
 // `is_starting` until it has printed something, or a key has stopped waiting for that.
 pub type Watcher {
   screen: Screen,
-  conversation: Conversation = Conversation.new(),
+  dialogue: Dialogue = Dialogue.new(),
   prompt: Prompt? = none,
   held: Deque<Key> = Deque(),
   last_activity: MonotonicTime,
@@ -147,7 +148,7 @@ pub fn Watcher.update(edit self, now: MonotonicTime) {
 
   is_asking = is_settled and (@is_unprompted or @screen.shows_prompt())
   if is_asking or now - @last_activity >= patience or @is_overdue(now) {
-    var heard = copy @conversation
+    var heard = copy @dialogue
     question = heard.hear(@screen.speech())
     @prompt = Prompt {
       question,
@@ -162,7 +163,12 @@ fn Watcher.has_moved_on(self, prompt: Prompt) -> Bool {
   if not prompt.draft.is_read_by_key() { return false }
   line = @screen.line()
   is_new_bare_line = @screen.line_feeds > prompt.line_feeds and not wording.has_letters(line.before)
-  prompt.draft.shown(line) is none or is_new_bare_line
+  shown = prompt.draft.shown(line) else return true
+
+  // A pause may wait on an empty line, where the next prompt then appears.
+  is_new_prompt =
+    prompt.heard.is_paused() and wording.has_letters(shown) and not prompt.draft.is_echoed(line)
+  is_new_bare_line or is_new_prompt
 }
 
 fn Watcher.is_overdue(self, now: MonotonicTime) -> Bool {
@@ -173,7 +179,7 @@ fn Watcher.is_overdue(self, now: MonotonicTime) -> Bool {
 // Returns the open question, and the answers that have been accepted before it.
 pub fn Watcher.question(self) -> (Str, [Answer])? {
   prompt = try @prompt
-  (prompt.question, prompt.heard.accepted)
+  (prompt.question, prompt.heard.conversation.accepted)
 }
 
 pub fn Watcher.needs_advice(self) -> Bool { @prompt is some(prompt) and prompt.advice is none }
@@ -357,8 +363,7 @@ pub fn Watcher.next(edit self, now: MonotonicTime, mode: Mode, drawn: Hint) -> A
 
   // No other key does. The answers so far are then forgotten, even if the program carries on.
   claim if @is_abandoned and not old @is_abandoned {
-    (old @held).first()?.meaning is some(:interrupt | :end_of_input)
-      and @conversation == Conversation.new()
+    (old @held).first()?.meaning is some(:interrupt | :end_of_input) and @dialogue == Dialogue.new()
   }
 
   if edit @prompt is some(open) { open.notice(drawn, @held.size) }
@@ -468,7 +473,7 @@ fn Watcher.is_ready(self, prompt: Prompt, key: Key, now: MonotonicTime, mode: Mo
 fn Watcher.press(edit self, take key: Key, mode: Mode) -> Action {
   edit prompt = @prompt else panic("a key waits for a prompt")
   if prompt.draft.key_count == 0 {
-    @conversation = prompt.heard
+    @dialogue = prompt.heard
     @is_unprompted = prompt.question.is_empty()
     @screen.await_reply()
   }
@@ -477,10 +482,10 @@ fn Watcher.press(edit self, take key: Key, mode: Mode) -> Action {
     or (key.meaning is :end_of_input and prompt.draft.may_be_empty(@screen.line(), mode))
   prompt.draft.press(key.meaning, mode)
   may_be_answer = prompt.draft.is_read_by_key() and key.meaning is not :enter
-  @conversation.note_keys(if may_be_answer { prompt.draft.typed else "" } else { "" })
+  @dialogue.conversation.note_keys(if may_be_answer { prompt.draft.typed else "" } else { "" })
   if gives_up {
     @is_abandoned = true
-    @conversation = Conversation.new()
+    @dialogue = Dialogue.new()
     @close_prompt()
   } else if key.meaning is :enter {
     answer = prompt.draft.answer(@screen.line(), mode)
@@ -488,9 +493,12 @@ fn Watcher.press(edit self, take key: Key, mode: Mode) -> Action {
     clients = copy prompt.advice?.clients else []
     @close_prompt()
     if answer is some(given) {
-      @conversation.answer(given.text, clients)
+      @dialogue.conversation.answer(given.text, clients)
       @has_answers = true
-      return :submit(Submission { answer: given, prompt: @conversation.prompt() }, key.bytes)
+      return :submit(
+        Submission { answer: given, prompt: @dialogue.conversation.prompt() },
+        key.bytes,
+      )
     }
   }
 
@@ -506,5 +514,5 @@ fn Watcher.close_prompt(edit self) {
 pub fn Watcher.finish(self) -> List<Answer>? {
   claim if @is_abandoned { result is none }
 
-  if @is_abandoned { none } else { (copy @conversation).finish(@screen.last_words()) }
+  if @is_abandoned { none } else { (copy @dialogue).finish(@screen.last_words()) }
 }

@@ -774,3 +774,21 @@ test "a single key at a menu parts forms that have no prompt in common, even aft
   expect ledger.list(past, session(""), "Invoice no").map(row => row.text)
     == ["42  Acme  500", "41 (1 reminder)  Acme  450"]
 }
+
+test "a pause doesn't hide a refusal, however it's shown and read" {
+  var desk = Desk.new()
+  for (prompt, answer) in [("Choice: ", "1"), ("Client: ", "Acme"), ("Due date: ", "soon")] {
+    desk.print(prompt)
+    desk.type("{answer}\r")
+  }
+
+  (mode, key) = each((Mode.lines, "\r"), (Mode.hidden_lines, "\r"), (Mode.keys, " "))
+  desk.mode = mode
+  desk.print("Bad date.\nPress any key to continue{each("", "...", "\n")}")
+  desk.wait(1s)
+  desk.type(key)
+  desk.mode = :lines
+  desk.print("\nChoice: ")
+  desk.type("3\r")
+  expect desk.learned() == "Choice=3"
+}

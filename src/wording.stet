@@ -63,6 +63,15 @@ const blank_names: List<Text> = [
   "blank", "empty", "nothing", "enter", "return", "blank line", "empty line",
 ]
 
+// A pause names one of `key_words`, and has no others but `pause_filler`.
+const key_words: List<Text> = ["enter", "return", "key", "space", "spacebar"]
+
+const pause_filler: List<Text> = [
+  "please", "press", "hit", "any", "a", "the", "bar", "or", "to", "for", "continue", "proceed",
+  "go", "carry", "on", "back", "main", "menu", "try", "start", "again", "over", "retry", "when",
+  "ready", "exit", "quit", "close",
+]
+
 // A menu's question has one of `menu_words`, and no others but `menu_filler`. So "Your choice" is a
 // menu, while "Choose a template" and "Another item" are part of a form.
 const menu_words: List<Text> = [
@@ -181,6 +190,35 @@ pub fn complains(line: Str) -> Bool {
   var rest = spaced_words(without_checks(line))
   for phrase in payment_phrases { rest = without_phrase(rest, phrase) }
   asks_again(line) or says_any(rest, complaint_phrases)
+}
+
+pub fn bears_on_answer(line: Str) -> Bool { complains(line) or cancels(line) or carries_on(line) }
+
+// Whether it says no more than "Press Enter to continue" does.
+pub fn only_pauses(text: Str) -> Bool {
+  says_any(text, key_words)
+    and says_any(text, ["press", "hit", "enter to", "return to", "key to"])
+    and words_in(unicode.lower(text)).all(word => key_words.has(word) or pause_filler.has(word))
+}
+
+// If the prompt is a pause, returns what it says before that. It may go on to offer something else,
+// such as "or q to quit". "Notes (press Enter to continue)" is a question, and not a pause.
+pub fn before_pause(prompt: Str) -> Text? {
+  plain = prompt.lower_ascii()
+  for at in 0..plain.size {
+    may_begin =
+      at == 0 or ["please ", "press ", "hit "].any(it => plain.bytes[at..].starts_with(it))
+    if not may_begin
+        or not only_pauses(plain[at..].cut(',').0.cut_text(" (").0.cut_text(" or ").0) {
+      continue
+    }
+
+    before = prompt[..at].trim_end()
+    is_statement = before.bytes.last() is some('.' | '!') or complains(before) or cancels(before)
+    if is_statement or not has_letters(before) { return prompt[..at] }
+  }
+
+  none
 }
 
 pub fn asks_for_number(question: Str) -> Bool {

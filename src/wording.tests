@@ -56,3 +56,10 @@ expect role_of("Print the invoice? (yes/no)") == :yes_or_no
 expect role_of("Another invoice? (yes/no)") == :another
 
 expect without_mentions("BOLT's fee, as for Bolton (Bolt)", "Bolt") == "…'s fee, as for Bolton (…)"
+
+expect before_pause(each("Press Enter", "(Hit any key)", "-- Press RETURN to go on --")) is not none
+expect before_pause("Error: bad date (press Enter)") == "Error: bad date ("
+expect before_pause("Oak Press not found. Press Enter.") == "Oak Press not found. "
+
+expect before_pause(each("Notes (press Enter to continue):", "Enter:", "Press Enter for Bolt"))
+  is none
