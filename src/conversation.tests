@@ -500,3 +500,8 @@ test "she can still quit at a pause, and a refusal after a long preview still co
   expect kept("Client: |Acme;Press Enter to continue, or q to quit: |q") is none
   expect kept("Client: |Acme;One;Two;Three;Press Enter to continue|;Nothing saved.") is none
 }
+
+test "a refused form is dropped if she won't try again, and the program goes back to its menu" {
+  refused = "Choice: |1;Client: |Acme;No: |1;Fee: |ten;Invalid fee. Try again? (y/n) |n"
+  expect kept("{refused};Choice: |3") == "Choice=3"
+}
