@@ -42,6 +42,7 @@ None. Where a rule is a guess, README.md gives its limit.
 - If the program complains and goes back to an earlier question, all since that question is dropped.
   So is a form that it says was canceled, or that she answers "Is this correct?" to with no. Going on
   as it did in an earlier invoice of the session isn't going back.
+- A form is also dropped if a menu or "Another?" follows "Error:", or her no at "Try again? (y/n)".
 - A single key y or n counts as yes or no. Enter alone is no where both are offered, unless yes is
   shown as the default.
 - If the program goes on with a form that was canceled, turned down or quit, or whose client it

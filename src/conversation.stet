@@ -411,13 +411,17 @@ fn Conversation.verdict(self, speech: Speech, is_repeat: Bool) -> Verdict {
     and not wording.asks_again(speech.prompt)
     and not @has_quit()
 
+  // A form can't have been finished if it ends at an error, or as she declines to try again.
+  is_cut_short = (is_error or (@refuses(latest.prompt) and latest.choice_or_default() is some(:no)))
+    and wording.role_of(@question_in(speech.prompt)) is :menu | :another
+
   if is_repeat {
     if is_next_item { :accepted } else { :rejected }
   } else if @has_quit() {
     :quit
   } else if latest.choice() is some(:quit) and not @refuses(speech.prompt) {
     :accepted  // It's an ordinary choice between forms, even if the program says "Aborted".
-  } else if latest.declines() or reply.any(line => wording.cancels(line)) {
+  } else if latest.declines() or is_cut_short or reply.any(line => wording.cancels(line)) {
     :withdrawn
   } else if @refuses(speech.prompt) or (has_complaint and not is_remark) {
     :rejected

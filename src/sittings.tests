@@ -22,7 +22,7 @@ pub table Mishap | said: Str                                         | ends_form
   check          | "Is that still correct? (y/n) |n;New street: |#;" | false
   half_quit      | "Note (q to quit): |q;Are you sure? (y/n) |n;Note: |#;" | false
   canceled       | "Cancelled.;"                                     | true
-  refused | "Error: bad date.;" | true
+  refused        | "Error: bad date.;"                               | true
   asks_why       | "Nothing saved.;Why not? |#;"                     | true
   declined       | "Correct? (y/n) |n;Start over? (y/n) |y;"         | true
   quit           | "Note (x to cancel): |x;"                         | true
