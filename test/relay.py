@@ -2,8 +2,9 @@
 """The wrapped program behaves as it does on a terminal of its own."""
 import os
 import signal
+import time
 
-from harness import Window, run_tests
+from harness import PATIENCE, Window, run_tests
 
 
 def test_conversation_and_exit_code():
@@ -77,6 +78,27 @@ def test_a_viewer_that_stays_open_is_not_waited_for():
     window.expect("printed")
     assert window.wait() == 0
     os.kill(int(open("viewer").read()), signal.SIGKILL)
+
+
+def eventually(condition):
+    deadline = time.monotonic() + PATIENCE
+    while not condition() and time.monotonic() < deadline:
+        time.sleep(0.05)
+    return condition()
+
+
+def is_written(path):
+    return os.path.exists(path) and open(path).read() == "done\n"
+
+
+def test_a_pdf_is_made_in_the_background():
+    script = "printf 'Client: '; read c; (sleep 3; echo done > out.pdf) & echo Printing"
+    window = Window("sh", "-c", script)
+    window.expect("Client: ")
+    window.type("Acme\r")
+    window.expect("Printing")
+    assert window.wait() == 0 and not os.path.exists("out.pdf")
+    assert eventually(lambda: is_written("out.pdf"))
 
 
 run_tests(globals())
