@@ -2,6 +2,7 @@
 """The wrapped program behaves as it does on a terminal of its own."""
 import os
 import signal
+import sys
 import time
 
 from harness import PATIENCE, Window, run_tests
@@ -89,6 +90,59 @@ def eventually(condition):
 
 def is_written(path):
     return os.path.exists(path) and open(path).read() == "done\n"
+
+
+def is_running(pid):
+    try:
+        return open(f"/proc/{pid}/stat").read().rsplit(") ", 1)[1][0] != "Z"
+    except (FileNotFoundError, ProcessLookupError):
+        return False
+
+
+def test_a_signal_or_ctrl_c_ends_the_jobs_too():
+    for stop in [signal.SIGTERM, signal.SIGHUP, signal.SIGINT, signal.SIGKILL, "\x03"]:
+        window = Window("sh", "-c", 'sleep 60 & printf "$$ and $!: "; read name')
+        pids = [int(pid) for pid in window.match(r"(\d+) and (\d+): ").groups()]
+        if stop == "\x03":
+            window.type(stop)
+            assert window.wait() == 128 + signal.SIGINT
+        else:
+            os.kill(window.pid, stop)
+            assert window.wait() == -stop
+        assert eventually(lambda: not any(map(is_running, pids))), stop
+
+
+def test_the_program_has_its_terminal_and_is_not_left_suspended():
+    script = """if True:
+        import os, signal
+        os.kill(0, signal.SIGTSTP)
+        assert os.tcgetpgrp(os.open("/dev/tty", os.O_RDWR)) == os.getpid()
+        assert all(os.isatty(stream) and os.get_blocking(stream) for stream in range(3))
+        assert not any(name.startswith("SAME_ANSWERS") for name in os.environ)
+    """
+    window = Window(sys.executable, "-c", script)
+    assert window.wait() == 0, window.output
+
+
+def test_any_job_outlives_a_program_that_exits():
+    # It only finishes once the wrapper has gone, and gives up after a minute.
+    with open("job", "w") as job:
+        job.write('for _ in $(seq 600); do sleep 0.1; test -e gone && exec echo done > "$1"; done')
+    starts = [
+        ("sh", 'sh job "$0" & exit "$1"'),
+        ("sh", '(sh job "$0" | cat &) ; exit "$1"'),
+        ("sh", 'set -m; sh job "$0" & exit "$1"'),
+        ("sh", 'sh job "$0" > /dev/null 2>&1 & exec sh -c "exit $1"'),
+        (sys.executable, "import subprocess, sys; subprocess.Popen(['sh', 'job', sys.argv[1]]);"
+                         "sys.exit(int(sys.argv[2]))"),
+    ]
+    files = []
+    for program, script in starts:
+        for code in [0, 3, 127]:
+            files.append(f"{len(files)}.pdf")
+            assert Window(program, "-c", script, files[-1], str(code)).wait() == code
+    open("gone", "w").close()
+    assert eventually(lambda: all(map(is_written, files))), os.listdir()
 
 
 def test_a_pdf_is_made_in_the_background():
