@@ -2,7 +2,7 @@ stet 55 sha384:26ddffcae810c9e652173bd82c143449b901fbec22662ef3d37be99e9c436ea6b
 
 // All that this program may access. If its code needs more, stet check says what to add.
 limits src/main.stet
-  may run $1 *
+  may run $1 *, /proc/self/exe *
   may read /etc/localtime, /usr/share/zoneinfo
   may edit $HOME/.local/share/same-answers, $XDG_DATA_HOME/same-answers
-  only src/child may use exec.any_program
+  only src/leader may use exec.any_program

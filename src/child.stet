@@ -1,12 +1,13 @@
-// The billing program, running on a pseudo-terminal of its own.
+// The billing program, running on a pseudo-terminal of its own. The process that's started here is
+// its leader, which passes on signals and its exit code.
 import exec
 import net
 import unix
 import ./draft { Mode }
+import ./leader
 
 const read_size = 16 << 10
 
-pub type StartError = missing | refused(Text)
 pub type SignalNumber = u8 where it < 128
 
 pub type Ending =
@@ -18,7 +19,7 @@ pub type Ending =
 // a program that's waiting for its output to be read.
 pub type Child { process: exec.Child, terminal: net.ConnId, unsent: List<u8> = [] }
 
-pub fn Child.start(program: Setting, arguments: [Text]) -> Child {
+pub fn Child.start(program: Str, arguments: [Text]) -> Child {
   (columns, rows) = if Terminal.size(:output) is :ok(columns, rows) {
     (columns, rows)
   } else {
@@ -28,19 +29,15 @@ pub fn Child.start(program: Setting, arguments: [Text]) -> Child {
   options = exec.Start {
     input: :terminal,
     output: :terminal,
-    error: :terminal,
+    error: :pipe,
+    settings: [leader.marker()],
     rows,
     columns,
     terminal_modes: own_modes(),
   }
 
-  process = match exec.start(exec.any_program(program, arguments), options) {
-    :started(started) => started
-    :failed(:missing) => fail StartError.missing
-    :failed(cause) => fail StartError.refused("{cause}")
-    :not_runnable => fail StartError.refused("it isn't a program, or a script with a #! line")
-  }
-
+  words: List<Text> = ["--", program]
+  process = leader.start("/proc/self/exe", words + arguments, options)
   terminal = Exec.stream(process, :input) else panic("the child's input is a terminal")
   Child { process, terminal }
 }
@@ -98,9 +95,17 @@ pub fn Child.wait_for_exit(self) -> Bool {
 
 // Returns what an ended program left unread. A process that it started, such as a PDF viewer, may
 // keep the terminal open, so this doesn't wait for the terminal to close.
-pub fn Child.last_output(self) -> List<u8> {
+pub fn Child.last_output(self) -> List<u8> { unread(@terminal) }
+
+// What an ended leader has said, such as why the program couldn't start.
+pub fn Child.complaint(self) -> Text {
+  errors = Exec.stream(@process, :error) else panic("the leader's errors go to a pipe")
+  unread(errors).utf8_lossy()
+}
+
+fn unread(stream: net.ConnId) -> List<u8> {
   var output = List<u8>()
-  while Net.read_some(@terminal, edit output, read_size) is :ok(count) and count > 0 {}
+  while Net.read_some(stream, edit output, read_size) is :ok(count) and count > 0 {}
   output
 }
 
@@ -118,6 +123,6 @@ pub fn Child.ending(self) -> Ending {
 pub fn Child.stop(self, signal: unix.SignalKind) -> Ending {
   claim result is :stopped_by(_)
 
-  _ = exec.stop(@process, signal, 3s)
+  _ = exec.stop(@process, signal, leader.grace + 500ms)
   :stopped_by(signal)
 }

@@ -10,6 +10,7 @@ import zone
 import ./child { Child }
 import ./conversation
 import ./journal as journals { Damaged, Journal }
+import ./leader
 import ./relay
 import ./watcher
 
@@ -85,6 +86,7 @@ fn main() -> u8 {
     return report_usage("--forget takes just one name, so put quotes around one with spaces")
   }
 
+  if leader.is_this_process() { return lead(options) }
   if not Terminal.is_terminal(:input) or not Terminal.is_terminal(:output) {
     return report(wrapper_failed, "its input and output have to be a terminal")
   }
@@ -99,16 +101,22 @@ fn main() -> u8 {
     }
   }
 
-  name = options.program.text()
-  program = Child.start(options.program.setting(), options.arguments.texts()) catch e {
-    return match e {
-      :missing => report(not_found, "{name}: no such program")
-      :refused(reason) => report(not_runnable, "{name}: {reason}")
-    }
+  program = Child.start(options.program.text(), options.arguments.texts()) catch e {
+    return report(wrapper_failed, "it can't start a second copy of itself: {e}")
   }
 
   outcome = relay.run(program, journal, local_zone) catch e { return report(wrapper_failed, "{e}") }
   conclude(outcome)
+}
+
+fn lead(options: Options) -> u8 {
+  name = options.program.text()
+  leader.run(options.program.setting(), options.arguments.texts()) catch e {
+    match e {
+      :missing => report(not_found, "{name}: no such program")
+      :refused(reason) => report(not_runnable, "{name}: {reason}")
+    }
+  }
 }
 
 fn forget(client: Str) -> u8 {
@@ -132,6 +140,7 @@ fn forget(client: Str) -> u8 {
 }
 
 fn conclude(outcome: relay.Outcome) -> u8 {
+  if not outcome.complaint.is_empty() { io.print_error(outcome.complaint.trim_end()) }
   exit_code = match outcome.ending {
     :exited(code) => code
     :killed(signal) => 128 + signal

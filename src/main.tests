@@ -13,6 +13,9 @@ import server/scenarios {
 
 with scenarios
 
+// A script for this stands for both the billing program and its leader.
+const leader_program = "/proc/self/exe"
+
 fn with_tool(scene: fn()) {
   scenarios.run(main, autostart: false, settings: ["HOME=/home/ida"], scene: scene)
 }
@@ -20,12 +23,12 @@ fn with_tool(scene: fn()) {
 test "the conversation and the exit code pass through" {
   with_tool(() => {
     steps: List<exec.ScriptStep> = [:stdout("Client: "), :read_until("\r"), :stdout("Printed.")]
-    Exec.register("billing", Script { code: 3, steps })
+    Exec.register(leader_program, Script { code: 3, steps })
     wrapper = start_command("billing --year 2027", has_terminal: true)
     wrapper.type_text("Acme\r")
     expect wrapper.wait_for_exit(1m) == 3
     expect wrapper.terminal_output().contains("Client: Printed.")
-    expect Exec.calls.last() == ["billing", "--year", "2027"]
+    expect Exec.calls.last() == [leader_program, "--", "billing", "--year", "2027"]
   })
 }
 
@@ -43,7 +46,9 @@ const history = "/home/ida/.local/share/same-answers/history.jsonl"
 // Starts a program that asks for one number, and returns once its prompt has been up for a while.
 fn start_billing(prompt: Str = "Number: ") -> HostProcess {
   Exec.terminal = exec.TerminalModes {}
-  Exec.register("billing", Script { steps: [:stdout(prompt), :read_until("\r"), :stdout("\r\n")] })
+  Exec.register(leader_program, Script {
+    steps: [:stdout(prompt), :read_until("\r"), :stdout("\r\n")],
+  })
 
   wrapper = start_command("billing", has_terminal: true)
   _ = tasks.sleep(2s)
@@ -185,7 +190,7 @@ test "the program gets her keys, and for Tab just the dim text on her terminal" 
   files: List<(Str, [u8])> = [(history, two_clients)]
   scenarios.run(main, autostart: false, settings: ["HOME=/home/ida"], files: files, scene: () => {
     Exec.terminal = exec.TerminalModes {}
-    Exec.register("billing", Script { steps: steps + [:read_to_end] })
+    Exec.register(leader_program, Script { steps: steps + [:read_to_end] })
     wrapper = start_command("billing", has_terminal: true)
     _ = tasks.sleep(2s)
 
@@ -206,7 +211,10 @@ test "a Tab that's pressed before the suggestion is drawn doesn't send it" {
   files: List<(Str, [u8])> = [(history, two_clients)]
   scenarios.run(main, autostart: false, settings: ["HOME=/home/ida"], files: files, scene: () => {
     Exec.terminal = exec.TerminalModes {}
-    Exec.register("billing", Script { steps: [:sleep(300ms), :stdout("Client: "), :read_to_end] })
+    Exec.register(leader_program, Script {
+      steps: [:sleep(300ms), :stdout("Client: "), :read_to_end],
+    })
+
     wrapper = start_command("billing", has_terminal: true)
     wrapper.type_text("\t")
     _ = tasks.sleep(2s)
@@ -235,7 +243,7 @@ test "only the accepted answers of sessions that finish are learned" (fates: Fat
       steps.push(:read_until(last_key))
       code = if fate is :exit_with(code) { Int(code) } else { 0 }
       Exec.terminal = exec.TerminalModes {}
-      Exec.register_once("billing", Script { code, steps })
+      Exec.register_once(leader_program, Script { code, steps })
       wrapper = start_command("billing", has_terminal: true)
       wrapper.type_text("{if makes_mistake { "lots\r" } else { "" }}{100 + at}\r")
       _ = tasks.sleep(2s)
@@ -338,7 +346,7 @@ test "no number that the program has given out is offered, however it got it" (
 // The program is so slow to ask that her keys are sent before its prompt.
 fn bill_ahead(keys: Str, prompt: Str) -> HostProcess {
   Exec.terminal = exec.TerminalModes {}
-  Exec.register("billing", Script {
+  Exec.register(leader_program, Script {
     steps: [:sleep(7s), :stdout(prompt), :read_until("\r"), :stdout("\r\n")],
   })
 
@@ -383,7 +391,7 @@ fn play(transcript: Str) -> List<Text> {
   }
 
   Exec.terminal = exec.TerminalModes {}
-  Exec.register("billing", Script { steps })
+  Exec.register(leader_program, Script { steps })
   wrapper = start_command("billing", has_terminal: true)
   var offers = List<Text>()
   for answer in answers {
@@ -409,7 +417,7 @@ fn hurry_to_the_number() -> HostProcess {
     steps.append([:sleep(300ms), :stdout(prompt), :read_until("\r"), :stdout("\r\n")])
   }
 
-  Exec.register("billing", Script { steps })
+  Exec.register(leader_program, Script { steps })
   wrapper = start_command("billing", has_terminal: true)
   for answer in ["Acme", "1 High St"] {
     _ = tasks.sleep(1s)
@@ -545,7 +553,7 @@ fn start_reminder(client: Str, echoes: [Text] = []) -> HostProcess {
   }
 
   Exec.terminal = exec.TerminalModes {}
-  Exec.register("billing", Script { steps })
+  Exec.register(leader_program, Script { steps })
   wrapper = start_command("billing", has_terminal: true)
   for answer in ["2", client] {
     _ = tasks.sleep(1s)
@@ -727,7 +735,7 @@ fn start_invoice(echoes: [(Text, Text)]) -> HostProcess {
   }
 
   Exec.terminal = exec.TerminalModes {}
-  Exec.register("billing", Script { steps })
+  Exec.register(leader_program, Script { steps })
   wrapper = start_command("billing", has_terminal: true)
   _ = ghost_after(wrapper, "1\r")
   wrapper
@@ -801,9 +809,10 @@ test "it needs a program or --forget, and after a program that's the program's o
   after_bolts_reminder(() => {
     before = saved_history()
     expect run_command("").exit_code == 2
-    Exec.register("echo", Script {})
+    Exec.register(leader_program, Script {})
     expect run_command("echo --forget Bolt", has_terminal: true).exit_code == 0
-    expect Exec.calls.last() == ["echo", "--forget", "Bolt"] and saved_history() == before
+    expect Exec.calls.last() == [leader_program, "--", "echo", "--forget", "Bolt"]
+      and saved_history() == before
   })
 }
 

@@ -19,8 +19,8 @@ const bell = "\u{7}"
 // How often a suggestion on the screen is checked against what other windows have entered.
 const recheck_interval = 1s
 
-// `trouble` says why the history couldn't be read or saved.
-pub data Outcome { ending: Ending, is_discarded: Bool, trouble: Text? }
+// `trouble` says why the history couldn't be read or saved, and `complaint` is from the leader.
+pub data Outcome { ending: Ending, complaint: Text, is_discarded: Bool, trouble: Text? }
 
 // A problem with the history is kept in `trouble` until the end, since stopping halfway through an
 // invoice would be worse. The journal is used in `as_cleanup`, so that a signal isn't such a
@@ -67,6 +67,7 @@ pub fn run(take program: Child, take journal: Journal, take zone: Zone) -> Outco
   }
 
   (has_exited, signal) = terminal.in_place(5s, screen => relay.run(edit running, screen))
+  complaint = if has_exited { running.complaint() } else { "" }
   ending = if has_exited { running.ending() } else { running.stop(signal else :hup) }
 
   answers = if ending is :exited(0) { relay.watcher.finish() } else { none }
@@ -76,6 +77,7 @@ pub fn run(take program: Child, take journal: Journal, take zone: Zone) -> Outco
 
   Outcome {
     ending,
+    complaint,
     is_discarded: answers is none and relay.watcher.has_answers,
     trouble: relay.trouble,
   }

@@ -75,7 +75,8 @@ def test_an_abandoned_session_is_not_learned():
 
 
 def test_a_number_is_saved_before_the_program_has_it():
-    window = Window("sh", "-c", 'printf "Number: "; read number; kill -9 $PPID')
+    find_wrapper = "read _ _ _ wrapper _ < /proc/$PPID/stat"  # It's the leader's parent.
+    window = Window("sh", "-c", find_wrapper + '; printf "Number: "; read number; kill -9 $wrapper')
     window.expect("Number: ")
     window.type("1041\r")
     assert window.wait() == -signal.SIGKILL
