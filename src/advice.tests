@@ -916,3 +916,13 @@ test "a forgotten address that would be next isn't given in the reason" {
     why_nothing: "a forgotten answer would be next, but it's been entered before and may be in use",
   }
 }
+
+// What Acme is offered once Acme, Bolt and Oak have had these three numbers.
+fn after_three(first: Str, second: Str, third: Str) -> Text? {
+  offered_after("Invoice number", "Acme {first},Bolt {second},Oak {third}")
+}
+
+test "a number that looks like a date still rises" {
+  expect after_three("2027/01/01", "2027/01/02", "2027/01/03") == "2027/01/04"
+  expect after_three("01/01/2027", "02/01/2027", "03/01/2027") is none
+}
