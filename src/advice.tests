@@ -926,3 +926,51 @@ test "a number that looks like a date still rises" {
   expect after_three("2027/01/01", "2027/01/02", "2027/01/03") == "2027/01/04"
   expect after_three("01/01/2027", "02/01/2027", "03/01/2027") is none
 }
+
+// C is the count, M the month and Y the year.
+table Numbering | pattern: Str {
+  count_last    | "Y/M/C"
+  count_first   | "C/M/Y"
+  count_second  | "M/C/Y"
+  month_last    | "Y/C/M"
+  no_year       | "C/M"
+  month_name    | "C-Jan-Y"
+}
+
+data Style { numbering: Numbering, is_dashed: Bool, has_short_year: Bool }
+
+fn Style.write(self, month: Int, count: Int) -> Text {
+  @numbering.pattern
+    .replace("C", count.zero_pad(2))
+    .replace("M", month.zero_pad(2))
+    .replace("Y", if @has_short_year { "27" } else { "2027" })
+    .replace("/", if @is_dashed { "-" } else { "/" })
+}
+
+type Deed = invoice(Payer) | reminder(u8) | new_month(restarts: Bool)
+
+test "no used number is offered once two have risen, whatever they look like" (
+  style: Style,
+  deeds: List<Deed>,
+  starts_slowly: Bool,
+) {
+  var month = if starts_slowly and style.numbering is :count_last { 2 } else { 1 }, count = 2
+  var given: List<Text> = ["acme {style.write(1, 1)}", "lune {style.write(month, count)}"]
+  for deed in deeds.first_items(10) {
+    match deed {
+      :invoice(payer) => {
+        count += 1
+        given.push("{payer.name} {style.write(month, count)}")
+      }
+      :reminder(which) => given.push(given[Int(which) % given.size])
+      :new_month(restarts) => (month, count) = (month + 1, if restarts { 0 } else { count })
+    }
+  }
+
+  history = answered("Invoice number", given.join(","))
+  for payer in Payer.all {
+    advice = advise(history, session("Client={payer.name}"), "Invoice number")
+    expect advice.completions.is_empty()
+    if advice.best is some(best) { expect not given.any(it => it.ends_with(" {best.text}")) }
+  }
+}
