@@ -9,7 +9,7 @@ None. Where a rule is a guess, README.md gives its limit.
    second window, under an earlier version or for a client that I've forgotten. At a prompt that asks
    for a number or a reference, a sequence stays learned however many reminders I send. A reminder for
    a number that the run has counted past never changes which comes next. Only the list that I ask for
-   can type a used one.
+   can type a used one. That holds there even if the numbers look like dates.
 3. An answer that the program rejected never comes back as a suggestion, or changes one.
 4. Nor does anything from a session that I abandoned, or a form that I quit. A number from any of them
    may be in use, so it can silence a suggestion, with the reason on request. It does nothing else.
@@ -101,6 +101,7 @@ None. Where a rule is a guess, README.md gives its limit.
   choice, and "Client ID", "House number" and "Phone number" are codes. A prompt that names an
   invoice, an order, a reference or the like, as "Customer order number" and "Client reference" do,
   is neither, so two in a row there make a sequence for good. src/wording.stet has the words.
+- "Reference date" and "Due (no weekends)" ask for a date, though each has a word for a number.
 - A number of 3 characters or more is used once it's entered at any question, so a fee of 1043
   silences invoice 1043. A shorter one is used at its own question, and wherever the one before it had
   been used, unless it was given as a quantity, a menu choice or a fee. Numbers used without the

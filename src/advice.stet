@@ -2,6 +2,7 @@
 import unicode
 import ./dates
 import ./examples { Examples, Situation }
+import ./figures
 import ./forms { Field, Form }
 import ./history { History, Session }
 import ./ledger { Ledger }
@@ -314,7 +315,12 @@ fn propose_for_invoice(ledger: Ledger, forgotten: Traces) -> Proposal {
 
 fn Evidence.usual_proposal(self) -> Proposal {
   match @source {
-    :sequence(sequence) => next_in(sequence, @examples.now)
+    :sequence(sequence) => match next_in(sequence, @examples.now) {
+      :next_number(step) if figures.is_miscounted(step.last.serial.text(), @examples) => {
+        nothing("there's no telling which figure is the count")
+      }
+      next => next
+    }
     :ordinary(ordinary) if ordinary.examples.past.is_empty() => nothing("this question is new")
     :ordinary(ordinary) =>
       @offering(rules.predict(ordinary.examples, date_order(@sessions, @current)))
@@ -379,7 +385,11 @@ fn propose_copy(
 // Whether `invoice` had `text` from a rising sequence. That's at `question`, or at any other unless
 // they could match by chance.
 fn Evidence.is_from_run(self, invoice: Form, question: Str, text: Str) -> Bool {
-  if serials.parse(text) is none or dates.parse(text, :day_first) is not none { return false }
+  if serials.parse(text) is none { return false }
+  if dates.parse(text, :day_first) is not none and not wording.counts_dates(question) {
+    return false
+  }
+
   is_telling = serials.is_distinctive(text) and not wording.asks_for_recurring(question)
   invoice.fields.any(field => {
     (is_telling or field.question == question)

@@ -954,7 +954,7 @@ test "no used number is offered once two have risen, whatever they look like" (
   deeds: List<Deed>,
   starts_slowly: Bool,
 ) {
-  var month = if starts_slowly and style.numbering is :count_last { 2 } else { 1 }, count = 2
+  var month = if starts_slowly { 3 } else { 1 }, count = 2
   var given: List<Text> = ["acme {style.write(1, 1)}", "lune {style.write(month, count)}"]
   for deed in deeds.first_items(10) {
     match deed {
@@ -973,4 +973,20 @@ test "no used number is offered once two have risen, whatever they look like" (
     expect advice.completions.is_empty()
     if advice.best is some(best) { expect not given.any(it => it.ends_with(" {best.text}")) }
   }
+}
+
+test "the month isn't counted on where the count comes first" {
+  expect acme_after("01/01/2027,02/01/2027,03/01/2027,01/02/2027{each("", ",02/02/2027")}") is none
+}
+
+test "a date is still a date at a prompt that also has a word for a number" {
+  question = each("Issue date", "Reference date", "Due (no weekends)", "Due date for invoice no. …")
+  past = ["2026-12-01", "2026-12-02"].map(day => "{day};{question}={day}")
+  expect offered(history_of(past), "", question) == "2027-01-07"
+}
+
+test "a used number that looks like a date isn't copied to a reminder" {
+  (first, second) = each(("2027/01/01", "2027/01/02"), ("01/01/2027", "02/01/2027"))
+  history = history_of(["Invoice={first}", "Invoice={second}", "Invoice={first};Our ref={first}"])
+  expect offered(history, "Invoice={second}", "Our ref") is none
 }

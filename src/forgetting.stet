@@ -114,7 +114,7 @@ fn is_incidental(answer: Answer, details: Details, learned: Set<(Text, Identity?
   number = serials.identify(answer.text) else return false
   question = answer.question
   if not details.has(answer) { return false }
-  if dates.parse(answer.text, :day_first) is not none { return true }  // No sequence counts a date.
+  if dates.parse(answer.text, :day_first) is not none { return not wording.counts_dates(question) }
   (wording.role_of(question) is :client | :address or wording.asks_for_recurring(question))
     and not (number.count > 0
       and learned.has((question, Identity { ..number, count: number.count - 1 })))
@@ -140,5 +140,11 @@ fn add_runs(edit trace: Traces, theirs: [Form], before: [Session], left: [Sessio
 // The families that are rising at this question, apart from any client's own.
 fn risen_at(question: Str, sessions: [Session], idle: Session) -> Set<Text> {
   found = examples.gather(sessions, idle, question)
-  if owners.source(found) is :sequence(sequence) { sequence.risen } else { Set() }
+  match owners.source(found) {
+    :sequence(sequence) => sequence.risen
+    :ordinary(ordinary) if wording.asks_for_serial(question) => {
+      Set.of(ordinary.withheld.map(number => serials.family_of(number.series)))
+    }
+    :ordinary(_) => Set()
+  }
 }

@@ -59,6 +59,13 @@ test "a run that they helped to make doesn't bring back its old numbers" {
   expect advice.best is none and advice.completions.is_empty()
 }
 
+test "nor does one whose numbers look like dates" {
+  (low, high) = each(("2027/01/01", "2027/01/02"), ("01/01/2027", "02/01/2027"))
+  acme = "Client=Acme;Number={low}"
+  left = without("Bolt", records_of([acme, "Client=Bolt;Number={high}", acme, acme]))
+  expect advised(left, "Client=Acme", "Number").best is none
+}
+
 test "a fee or an address that was next to theirs is offered as usual" {
   (question, low, high) = each(("Fee", "450", "451"), ("Address", "1 High St", "2 High St"))
   records = records_of(["Client=Acme;{question}={low}", "Client=Bolt;{question}={high}"])

@@ -3,6 +3,7 @@ import time
 import ./dates
 import ./examples { Example, Examples, Situation }
 import ./serials
+import ./wording
 
 // A date further back than this has nothing to do with the day on which it was typed.
 const max_days_back = 31
@@ -30,7 +31,8 @@ pub fn candidates(examples: Examples, order: dates.Order) -> List<Method> {
   }
 
   var found = copies
-  if examples.past.any(example => dates.parse(example.text, order) is not none) {
+  if not wording.counts_dates(examples.question)
+      and examples.past.any(example => dates.parse(example.text, order) is not none) {
     found.append(offsets + [:days_from_today, :month_later])
   }
 

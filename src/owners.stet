@@ -1,5 +1,6 @@
 // Tells a run that's one client's own, such as a magazine's issues, from one that clients share.
 import ./examples { Examples }
+import ./figures
 import ./sequences { Entry, Sequence }
 import ./serials { Identity }
 import ./wording
@@ -7,7 +8,8 @@ import ./wording
 // What the present client's suggestion comes from.
 pub type Source = sequence(Sequence) | ordinary(Ordinary)
 
-// The examples without any client's own run, and the numbers that those runs have used.
+// The examples without any client's own run. `withheld` has the numbers that those runs have used,
+// or any run that no sequence follows.
 pub data Ordinary { examples: Examples, withheld: Set<Identity> = Set() }
 
 // What one client's answers do by themselves, apart from the families that are shared.
@@ -24,7 +26,13 @@ pub fn source(examples: Examples) -> Source {
     examples.now.client_question() else examples.past.last()?.situation.client_question()
   if wording.asks_for_serial(question) or client_question == question {
     if sequences.learn(examples) is some(sequence) { return :sequence(sequence) }
-    return :ordinary(Ordinary { examples })
+    withheld = if wording.counts_dates(question) {
+      figures.used_in_runs(examples)
+    } else {
+      Set<Identity>()
+    }
+
+    return :ordinary(Ordinary { examples, withheld })
   }
 
   entries = sequences.entries(examples, client_question)

@@ -120,8 +120,9 @@ pub proof fn a_sequence_stays_found(
 // Returns an entry for each past example.
 pub fn entries(examples: Examples, client_question: Text?) -> List<Entry> {
   takes_months = examples.takes_months()
+  takes_dates = not wording.counts_dates(examples.question)
   examples.past.map(example => {
-    readings = own_serials(example, examples.question, takes_months)
+    readings = own_serials(example, examples.question, takes_months, takes_dates)
     Entry {
       client: client_in(example.situation, client_question),
       number: readings.get(0).map(it => Number(it, example.situation.day.year)),
@@ -255,12 +256,20 @@ fn Sequence.is_settled(self, number: Number, other: Number) -> Bool {
       and @is_step(run, number.identity))
 }
 
-// A date or a month isn't a serial, and nor is a number that she's only copying from an earlier
-// answer.
-fn own_serials(example: Example, question: Str, takes_months: Bool) -> List<Serial> {
+// A date or a month isn't a serial where the question takes those, and nor is a number that she's
+// only copying from an earlier answer.
+fn own_serials(
+  example: Example,
+  question: Str,
+  takes_months: Bool,
+  takes_dates: Bool,
+) -> List<Serial> {
   if takes_months and dates.parse_month(example.text) is not none { return [] }
   readings = serials.readings(example.text)
-  if readings.is_empty() or dates.parse(example.text, :day_first) is not none { return [] }
+  if readings.is_empty() or (takes_dates and dates.parse(example.text, :day_first) is not none) {
+    return []
+  }
+
   since =
     example.situation.earlier.split_where(answer => answer.question == question).last() else []
   sources = since.filter(it => serials.is_distinctive(it.text) and example.text.contains(it.text))

@@ -34,6 +34,13 @@ pub fn readings(text: Str) -> List<Serial> {
   if is_likelier { [first, last] } else { [last, first] }
 }
 
+// A reading for each figure but a year.
+pub fn figures(text: Str) -> List<Serial> {
+  digit_runs(text)
+    .filter(it => not is_year(text[it.start..it.end]))
+    .filter_map(it => counting(text, it))
+}
+
 fn counting(text: Str, run: Digits) -> Serial? {
   digits = text[run.start..run.end]
   count = try Count.of(try digits.to_int())
@@ -96,6 +103,11 @@ pub fn plain_spelling(text: Str) -> Text {
 
   plain + essence(text[end..])
 }
+
+// The letters, with a # for each figure.
+pub fn shape_of(text: Str) -> Text { without_digits(plain_spelling(text)) }
+
+fn without_digits(text: Str) -> Text { text.split_in(ascii_set("0123456789")).join("") }
 
 // Keeps just the letters and digits, in lower case.
 fn essence(text: Str) -> Text {

@@ -104,6 +104,8 @@ const naming_words: List<Text> = [
 const address_phrases: List<Text> = ["address", "email", "e mail"]
 const contact_phrases: List<Text> = ["house", "flat", "street", "phone", "telephone", "mobile"]
 const number_phrases: List<Text> = ["number", "no", "nr", "num", "ref", "reference", "id"]
+const date_phrases: List<Text> = ["date", "dated", "day", "when", "deadline"]
+const event_phrases: List<Text> = ["due", "issued", "sent", "paid"]
 const quantity_phrases: List<Text> = ["number of", "no of", "nr of", "num of"]
 
 // These name an invoice's own number, even if they go on to say "of".
@@ -241,6 +243,15 @@ pub fn asks_for_serial(question: Str) -> Bool {
   may_recur =
     asks_for_client(question) or asks_for_contact(question) or says_any(question, recurring_phrases)
   not may_recur or says_any(question, document_phrases)
+}
+
+// Whether an answer such as 2027/01/03 is a serial number here. "Reference date" and "Due (no
+// weekends)" have a word for a number, but ask for a date.
+pub fn counts_dates(question: Str) -> Bool {
+  subject = question.cut('(').0.cut_text(" for ").0
+  asks_for_date = says_any(subject, date_phrases)
+    or (says_any(subject, event_phrases) and not asks_for_number(subject))
+  asks_for_serial(question) and not asks_for_date
 }
 
 // Whether it plainly asks for a quantity, a menu choice or a fee.
