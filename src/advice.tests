@@ -990,3 +990,9 @@ test "a used number that looks like a date isn't copied to a reminder" {
   history = history_of(["Invoice={first}", "Invoice={second}", "Invoice={first};Our ref={first}"])
   expect offered(history, "Invoice={second}", "Our ref") is none
 }
+
+test "a new month doesn't send the number backward, and a credit note leaves it alone" {
+  expect after_three("2026-12-041", "2026-12-042", "2027-01-043") == "2027-01-044"
+  expect after_three("202701-041", "202701-042", "202702-043") == "202702-044"
+  expect after_three("INV-041", "INV-042", "CN-043") == "INV-043"
+}
