@@ -996,3 +996,50 @@ test "a new month doesn't send the number backward, and a credit note leaves it 
   expect after_three("202701-041", "202701-042", "202702-043") == "202702-044"
   expect after_three("INV-041", "INV-042", "CN-043") == "INV-043"
 }
+
+table Monthly | pattern: Str {
+  dashed      | "20Y-M-C"
+  joined      | "20YM-C"
+  prefixed    | "INV/20Y/M/C"
+  short       | "YM-C"
+  month_first | "M/20Y/C"
+  around      | "M/C/20Y"
+  daily       | "20YM15-C"
+}
+
+// `restarts` says that a new month counts from 1 again.
+data Bill { payer: Payer, is_new_month: Bool, restarts: Bool, aside: Aside? }
+type Aside = credit_note | reminder(u8) | old_reminder
+
+fn Monthly.write(self, month: Int, count: Int) -> Text {
+  @pattern
+    .replace("C", count.zero_pad(3))
+    .replace("M", (month % 12 + 1).zero_pad(2))
+    .replace("Y", "{26 + month / 12}")
+}
+
+test "the next number follows her last invoice, whatever month it's in" (
+  style: Monthly,
+  bills: List<Bill>,
+) {
+  var month = 9, count = 42
+  var given: List<Text> = ["acme {style.write(month, 41)}", "acme {style.write(month, 42)}"]
+  for at, next in bills.first_items(10) {
+    is_first = next.is_new_month and next.restarts
+    if next.is_new_month { month += 1 }
+    count = if is_first { 1 } else { count + 1 }
+    given.push("{next.payer.name} {style.write(month, count)}")
+    match next.aside {
+      some(:credit_note) => given.push("acme CN-{2 * at}")
+      some(:reminder(which)) => given.push(given[Int(which) % given.size])
+      some(:old_reminder) => given.push("acme {style.write(0, 2 * at)}")
+      none => {}
+    }
+
+    history = answered("Invoice number", given.join(","))
+    for payer in Payer.all {
+      offer = offered(history, "Client={payer.name}", "Invoice number")
+      expect offer is none or offer == style.write(month, count + 1)
+    }
+  }
+}
