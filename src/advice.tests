@@ -1043,3 +1043,8 @@ test "the next number follows her last invoice, whatever month it's in" (
     }
   }
 }
+
+test "clients whose codes look like months keep their own series" {
+  given = "Acme 2027-01-001,Bolt 2027-02-007,Acme 2027-01-002,Bolt 2027-02-008"
+  expect numbers_after(given) == ["2027-01-003", "2027-02-009", ""]
+}

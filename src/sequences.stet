@@ -447,8 +447,23 @@ pub fn Sequence.step(self, now: Situation) -> Step? {
   }
 
   if @jumps > @steps { return none }
-  series = try @books.series_for(client_in(now, now.client_question()))
+  series = try @latest_month(try @books.series_for(client_in(now, now.client_question())))
   last = @runs.get(series)?.newest else panic("each series has a run")
   if @is_outdated(last) { return none }
   Step { last, count: try first_unseen(@seen, last.identity) }
+}
+
+// A series gives way to a later month that has begun since its newest number. Returns none if that
+// month's count is no higher, since its figures may be another client's code.
+fn Sequence.latest_month(self, series: Str) -> Text? {
+  newest = @runs.get(series)?.newest.identity else panic("each series has a run")
+  numbers = @seen.keys()
+  at = numbers.find(newest) else panic("a run's numbers have been seen")
+  begun = Set.of(numbers[..at].map(it => it.series))
+  since = numbers[at + 1..].filter(
+    it => serials.is_later_month(it.series, series) and not begun.has(it.series)
+  )
+  later = since.max_by(it => serials.month_in(it.series) else panic("it's a later month"))
+    else return series
+  if later.count > newest.count { later.series } else { none }
 }

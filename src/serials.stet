@@ -83,6 +83,30 @@ pub fn year_of(series: Str) -> Int? {
   2000 + try series[digits.end - 2..digits.end].to_int()
 }
 
+// Whether two series differ only in a year and a month, and the first is the later.
+pub fn is_later_month(series: Str, other: Str) -> Bool {
+  month_in(other) is some(earlier)
+    and month_in(series) is some(later)
+    and earlier < later
+    and without_digits(series) == without_digits(other)
+}
+
+// Reads a series' figures as a year and a month, and returns them in that order, as in "202701". A
+// day may follow.
+pub fn month_in(series: Str) -> Text? {
+  digits = digit_runs(series).map(run => series[run.start..run.end]).join("")
+  (year, rest) = match digits.size {
+    5 | 6 | 8 if is_year(digits[..4]) => (digits[2..4], digits[4..])
+    5 | 6 if is_year(digits.last_bytes(4)) => (digits.last_bytes(2), digits[..digits.size - 4])
+    4 if is_short_year(digits[..2]) and not is_year(digits) => (digits[..2], digits[2..])
+    4 if is_short_year(digits[2..]) => (digits[2..], digits[..2])
+    else => return none
+  }
+
+  month = try rest.first_bytes(2).to_int()
+  if 1 <= month <= 12 { "20{year}{rest.pad_start(2, '0')}" } else { none }
+}
+
 fn year_in(series: Str) -> Digits? {
   runs = digit_runs(series)
   runs.first_where(it => is_year(series[it.start..it.end]))
