@@ -241,3 +241,15 @@ test "a reminder's own prompt doesn't bring back an invoice's number, however sh
     + reminded.map(number => "Overdue invoice number={number}")
   expect offered(past, "", "Overdue invoice number") is none
 }
+
+fn chasing(number: Int, client: Str) -> Text {
+  "Choice=2;Overdue invoice number={number};Client={client}"
+}
+
+test "one invoice's part payment isn't offered on another, but the usual late fee is" {
+  part = "{chasing(1041, "Acme")};Amount owed=200;Late fee=40"
+  past: List<Text> = [autumn, "{chasing(1042, "Bolt")};Amount owed=300;Late fee=40", part, part]
+  expect offered(past, chasing(1043, "Acme"), "Amount owed") is none
+  expect offered(past, "{chasing(1043, "Acme")};Amount owed=500", "Late fee") == "40"
+  expect offered(past, chasing(1041, "Acme"), "Amount owed") == "200"
+}
