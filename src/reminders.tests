@@ -253,3 +253,32 @@ test "one invoice's part payment isn't offered on another, but the usual late fe
   expect offered(past, "{chasing(1043, "Acme")};Amount owed=500", "Late fee") == "40"
   expect offered(past, chasing(1041, "Acme"), "Amount owed") == "200"
 }
+
+data Chase { which: u8, is_part_paid: Bool }
+
+test "what's offered as owed is never another invoice's" (chases: List<Chase>) {
+  // At a prompt that doesn't say what it's for, one whole fee has to show that.
+  (question, first) = each(
+    ("Amount owed", Chase { which: 0, is_part_paid: true }),
+    ("Betrag", Chase { which: 0, is_part_paid: false }),
+  )
+
+  clients = ["Acme", "Bolt", "Acme", "Acme"]
+  var past = List.filled_by(clients.size, at => {
+    "Choice=1;Client={clients[at]};Invoice number={1041 + at};Fee={500 + 50 * at}"
+  })
+
+  var chased = Set<Text>()
+  for chase in [first] + chases.first_items(10) {
+    at = Int(chase.which) % clients.size
+    (opening, whole, part) = (chasing(1041 + at, clients[at]), "{500 + 50 * at}", "{200 + 10 * at}")
+    offer = offered(past, opening, question)
+    expect offer is none or offer == whole or offer == part
+
+    form = "{opening};{question}={if chase.is_part_paid { part } else { whole }}"
+
+    // A client's first reminder has to wait until clients have been seen to share the answer.
+    if not chased.add(clients[at]) { expect offered(past, form, "Late fee owed") == "40" }
+    past.push("{form};Late fee owed=40")
+  }
+}
