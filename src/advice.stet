@@ -339,10 +339,14 @@ fn propose_for_reminder(all: Evidence, ledger: Ledger, invoice: Form) -> Proposa
   (earlier, open) = (ledger.reminders(), ledger.open.alone())
   found = examples.gather(earlier, open, ledger.question)
   source = owners.source(found)
-  prediction = if source is :ordinary(ordinary) and not earlier.is_empty() {
+  var prediction = if source is :ordinary(ordinary) and not earlier.is_empty() {
     rules.predict_in_reminder(ordinary.examples, date_order(all.sessions, all.current))
   } else {
     none
+  }
+
+  if prediction is some(made) and reminders.is_anothers_sum(ledger, invoice, made.suggestion.text) {
+    prediction = none
   }
 
   // A rule has no hit for the reminder that it was learned from, so one more for a copy is a tie.

@@ -1,8 +1,11 @@
 // Learns which of an invoice's answers its reminders copy.
 import unicode
+import ./dates
 import ./forms { Field, Form }
 import ./ledger { Ledger }
 import ./rules { scored_examples }
+import ./serials
+import ./wording
 
 // How often the invoice's answer to `question` has been the reminder's, and how often it hasn't.
 pub data Lesson { question: Text, hits: Int = 0, misses: Int = 0 }
@@ -28,7 +31,30 @@ pub fn learn(ledger: Ledger, invoice: Form) -> Lesson? {
     .max_by(it => (it.hits, it.question == ledger.question, it.source(ledger, invoice) is not none))
 }
 
-fn recent_cases(ledger: Ledger) -> List<Case> {
+// Whether `text` is a sum that was only ever chased on other invoices, as a part payment is.
+pub fn is_anothers_sum(ledger: Ledger, invoice: Form, text: Str) -> Bool {
+  if serials.parse(text) is none or dates.is_date(text) { return false }
+  if (invoice.fields + ledger.open.fields).any(field => field.text == text) { return false }
+
+  cases = recent_cases(ledger, Int.max_value())
+  chased = cases.filter(case => case.given.text == text)
+  first = chased.first() else return false
+  if chased.any(case => case.invoice == invoice) { return false }
+
+  is_usual = chased.size == cases.size and chased.any(case => case.invoice != first.invoice)
+  goes_by_invoice = cases.first_items(scored_examples).any(case => case.is_on_invoice())
+  wording.asks_for_balance(ledger.question) or (goes_by_invoice and not is_usual)
+}
+
+// Whether the invoice had the same question, or the same answer.
+fn Case.is_on_invoice(self) -> Bool {
+  @invoice.fields.any(field => {
+    field.question == @given.question
+      or (serials.is_distinctive(field.text) and field.text == @given.text)
+  })
+}
+
+fn recent_cases(ledger: Ledger, limit: Int = scored_examples) -> List<Case> {
   var cases = List<Case>()
   for entry in reverse ledger.entries {
     :reminder(at) = entry.kind else continue
@@ -36,7 +62,7 @@ fn recent_cases(ledger: Ledger) -> List<Case> {
       cases.push(Case { invoice: ledger.entries[at].form, given, turn })
     }
 
-    if cases.size >= scored_examples { break }
+    if cases.size >= limit { break }
   }
 
   cases

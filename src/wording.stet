@@ -121,6 +121,14 @@ const recurring_phrases: List<Text> = [
   "menu", "choice", "choose", "option", "select", "quantity", "fee", "amount", "price",
 ]
 
+// These ask what's left to pay on an invoice, unless it's a charge for paying late.
+const balance_phrases: List<Text> = [
+  "owed", "owing", "outstanding", "balance", "unpaid", "remaining", "arrears", "left to pay",
+  "amount due", "total due", "amount overdue", "overdue amount",
+]
+
+const surcharge_phrases: List<Text> = ["late", "penalty", "interest", "charge"]
+
 // With one of these, "Customer order number" isn't a client code, nor "Fee note number" a fee.
 const document_phrases: List<Text> = [
   "invoice", "order", "po", "job", "note", "quote", "receipt", "ref", "reference",
@@ -257,6 +265,11 @@ pub fn counts_dates(question: Str) -> Bool {
 // Whether it plainly asks for a quantity, a menu choice or a fee.
 pub fn asks_for_recurring(question: Str) -> Bool {
   says_any(question, quantity_phrases + recurring_phrases) and not asks_for_serial(question)
+}
+
+pub fn asks_for_balance(question: Str) -> Bool {
+  (says_any(question, balance_phrases) and not says_any(question, surcharge_phrases))
+    or spaced_words(question) is " amount " | " total "
 }
 
 // Whether it's a question such as "Is this correct?".
