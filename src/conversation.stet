@@ -337,8 +337,11 @@ pub fn Conversation.finish(take self, last_words: Speech) -> List<Answer>? {
   }
 
   // However her last answer is judged, nothing is kept of a form that she has quit.
-  claim if result is some(answers) and (old self).has_quit() and old @given_up is none {
-    answers.size <= (old self).finished_size()
+  claim if result is some(answers)
+      and old @given_up is none
+      and (old self).has_quit() returns true
+      and (old self).finished_size() returns finished {
+    answers.size <= finished
   }
 
   size = match @last_verdict(last_words) {
