@@ -175,7 +175,8 @@ fn Conversation.drop_refused(edit self, question: Str, earlier: Size?) {
 fn Conversation.drop_withdrawn(edit self, question: Str, earlier: Size?) {
   claim @accepted.is_prefix_of(old @accepted)
 
-  (start, confirmed) = (@form_start(), @confirmed_size())
+  start = @form_start()
+  confirmed = start + @confirmed_size(start)
   if (earlier is some(at) and at >= start) or confirmed > start {
     @accepted.truncate(max(earlier else 0, confirmed))
   } else {
@@ -272,12 +273,12 @@ fn Conversation.goes_on_to(self, start: Size) -> Bool {
   questions[..first].any(higher => higher == refused or questions[start..].has(higher))
 }
 
-// How many answers belong to earlier forms, which she agreed to at the question that she has now
-// declined. It's only a new form if it has asked something again.
-fn Conversation.confirmed_size(self) -> Size {
+// How many answers from `start` on she has agreed to, at the question that she has now declined.
+// They only stand apart if something has since been asked again.
+fn Conversation.confirmed_size(self, start: Size) -> Size {
   latest = @latest else panic("a refusal follows a question")
   if not latest.declines() { return 0 }
-  questions = @accepted.map(answer => answer.question)
+  questions = @accepted[start..].map(answer => answer.question)
   agreed = questions.find_last_where(it => it == latest.question) else return 0
   is_new_form = questions[agreed + 1..].any(it => questions[..agreed].has(it))
   if is_new_form { agreed + 1 } else { 0 }

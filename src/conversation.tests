@@ -273,6 +273,12 @@ test "a part that she agreed to goes with the rest of a form that she turns down
     == "Client=Bolt"
 }
 
+test "so it does in a second invoice" {
+  (start, end) = ("Item: |Map;Correct? |y", "Fee: |90;Correct? ")
+  expect kept("Client: |Acme;{start};{end}|y;Client: |Bolt;{start};{end}|n;Client: |Oak")
+    == "Client=Acme;Item=Map;Correct=y;Fee=90;Correct=y;Client=Oak"
+}
+
 table Remark  | text: Str                                 | is_complaint: Bool {
   to_make     | "Payment must be made within 30 days."    | false
   to_pay      | "All invoices MUST BE PAID by transfer"   | false
