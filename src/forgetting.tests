@@ -236,6 +236,7 @@ table Query | question: Str {
   is_new    | "Is this a new customer"
   overseas  | "Overseas company"
   on_file   | "Client on file"
+  renamed   | "Change the client's name"
   by_post   | "Post it to the client"
 }
 

@@ -94,11 +94,11 @@ const list_phrases: List<Text> = [
 const line_words: List<Text> = ["line", "item", "row"]
 const client_phrases: List<Text> = ["client", "customer", "company", "bill to", "recipient"]
 
-// A question that asks for the client's name has no words but these, unless it says "name".
+// A question that asks for the client's name has no words but these.
 const naming_words: List<Text> = [
   "client", "customer", "company", "recipient", "bill", "billing", "invoice", "reminder", "to",
   "for", "or", "a", "the", "which", "please", "enter", "choose", "select", "id", "code", "number",
-  "no",
+  "no", "name", "full", "s", "of",
 ]
 
 const address_phrases: List<Text> = ["address", "email", "e mail"]
@@ -340,8 +340,9 @@ pub fn Role.given(self, question: Str, answer: Str) -> Role {
 }
 
 fn asks_for_name(question: Str) -> Bool {
-  says_any(question, ["name", "who"])
-    or words_in(unicode.lower(question.cut('(').0)).all(word => naming_words.has(word))
+  subject = unicode.lower(question.cut('(').0)
+  words = words_in(subject)
+  words.has("who") or words.all(it => naming_words.has(it) or (it == "new" and words.has("name")))
 }
 
 fn is_yes_or_no(answer: Str) -> Bool {
