@@ -1,7 +1,8 @@
 # Notes
 
 ## Open questions
-None. Where a rule is a guess, README.md gives its limit.
+Should a background job outlive a program that Ctrl-C kills? It would from her shell, but Ctrl-C was to
+stay as it is, so the job is ended. Where any other rule is a guess, README.md gives its limit.
 
 ## Rules that must always hold
 1. Nothing reaches the billing program unless I typed it, or accepted it while it was on the screen.
@@ -42,6 +43,7 @@ None. Where a rule is a guess, README.md gives its limit.
 - If the program complains and goes back to an earlier question, all since that question is dropped.
   So is a form that it says was canceled, or that she answers "Is this correct?" to with no. Going on
   as it did in an earlier invoice of the session isn't going back.
+- A reply's three lines are counted afresh after a pause, less those that complained or carried on.
 - A form is also dropped if a menu or "Another?" follows "Error:", or her no at "Try again? (y/n)".
 - A single key y or n counts as yes or no. Enter alone is no where both are offered, unless yes is
   shown as the default.

@@ -35,6 +35,14 @@ line. The history is a line of JSON for each record, in `~/.local/share/same-ans
 The exit code is the program's, or 125 if the wrapper failed, 126 if the program can't be run and 127
 if it wasn't found.
 
+A job that the program leaves in the background runs on after it exits, and isn't waited for. For
+that, a second copy of the wrapper stands where your shell would, as the program's parent. **Two kinds
+of job may not finish:**
+- One that uses the terminal after the wrapper has gone gets an error, and many programs stop at that.
+  Send its output to a file.
+- Jobs are ended along with a program that's killed, as by a Ctrl-C that it doesn't catch, by a signal
+  to the wrapper or by closing the window.
+
 Enter alone at `Client [Bolt]:` counts as Bolt if you've given Bolt before, and the brackets hold just
 that name. Any other blank client is unknown. So if you never name a client, the address isn't offered
 until you type its start. No other default is learned, though a number that you take counts as used.
@@ -82,7 +90,13 @@ These are guesses, with their limits:
 - **Spelling.** Numbers match if they differ only in case, punctuation, spaces or leading zeros, and
   clients if they differ only in case. A copy is learned the same way as a client is matched, so
   300.00 isn't seen as a copy of 300, nor is a date in another style.
-- **The client.** Each form has to name its own. One that doesn't is only in everyone's list.
+- **The client.** Each form has to name its own. One that doesn't is only in everyone's list. Enter
+  alone at `New client? [y/N]` is a no. But a question is saved without its `? [y/N]`, so at one that
+  then reads as if it asked for a name, such as `Company`, Enter alone names nobody.
+- **Part payments.** A sum that you've only chased on other invoices isn't offered where the prompt
+  asks what's owed, by a word such as "owed" or "balance". Nor is it where a recent reminder had its
+  invoice's question or answer, unless all reminders have had that sum, for two invoices or more. At
+  any other prompt, a part payment can't be told from a late fee, and may be offered.
 - **Older invoices.** The first reminder for an invoice that the wrapper never saw is taken for the
   invoice. That includes one whose number you took as a default, with Enter alone.
 - **Rising numbers come first.** A job number or an "Issue 42 cover" from a rising sequence is listed
@@ -132,12 +146,17 @@ before it. That's the word before "to quit", "to exit", "to cancel" or "to abort
 or "q=quit", or one of those four words itself. Esc isn't seen, nor is a way out that only a banner
 gives.
 
-For this, a form begins at the first question that has come round again, unless that's after the
-client's, or else after "Another?". If there's neither, the whole session is one form, so quitting at
-"Email it?" drops an invoice that has been printed. Nothing is dropped at "Another?", at "Press Enter
-to exit", or at a menu whose prompt doesn't offer to cancel, print or save. A menu is known by a bare
+A form begins as under [Reminders](#reminders), going by this session alone. So quitting at "Email
+it?" drops an invoice that has been printed. Nothing is dropped at "Another?", at "Press Enter to
+exit", or at a menu whose prompt doesn't offer to cancel, print or save. A menu is known by a bare
 word such as "Choice" or "What next?", so **if a prompt in the middle of a form reads like that,
 quitting there keeps the form.**
+
+A form that's cancelled, or that you turn down, goes in the same way, along with any more of it that
+the program then asks for. So **no at "Is the address still correct?" leaves that invoice unlearned,**
+and its number is only kept as used. A line with "cancelled" does the same, unless it has a figure and
+begins with "last", "previous", "earlier" or "old". Between two forms, such a line drops the first,
+unless it follows a yes at "Another?", or a menu that the session began with.
 
 ## Rising numbers
 At a prompt that asks for a number or a reference, two numbers in a row make a sequence for good. No
@@ -161,6 +180,14 @@ series takes two in a row, with no new number from the run between them. So two 
 move it too, until two invoices move it back. A client with two numbers from a series that no one else
 has had, and none from the run, keeps theirs. Only one shared run is followed at each prompt, and a
 client who has had a number from it, even by mistake, is offered that.
+
+A number with a later year and month in it moves the run at once, so 2027-01-043 after 2026-12-042 is
+followed by 2027-01-044. If its count starts again, nothing is offered until two in a row. The year
+and the month have to be its only other figures, apart from a day after them. **With a month's name,
+or no year, a new month still takes two in a row,** and until then you're offered the old month's next.
+
+Where a number is asked for, 2027/01/03 is a number and not a date. If some other figure than the count
+is rising, as in 01/01/2027 and 02/01/2027, you're offered neither a used number nor the next.
 
 Quantities, menu choices, fees and client codes that go 1, 2, 3 by chance may still come round again.
 A prompt that says "number of" asks for a quantity. There, and at any other prompt that doesn't ask
@@ -192,6 +219,13 @@ prompt, goes back to an earlier one or exits with 0, the refused answer is learn
 - the only word of complaint is one that you gave as an answer, such as "Error"
 - the complaint is, word for word, a line that the program showed before your first key
 - the complaint only comes after a later answer, and the program doesn't go back to the refused one.
+
+A line that begins with "Error:" is a refusal whatever follows it, even if you've answered "Error".
+
+A pause such as "Press Enter to continue" is passed over, so the same forms are kept as without it. One
+in other words, which src/wording.stet doesn't list, is a question like any other, and **a form that's
+refused just before it is kept.** So is one that's refused without "Error:" just before
+"Another?", or a menu that hasn't come before. Only the refused answer is dropped then.
 
 At a prompt for a list ("blank to finish"), asking again isn't a refusal, so those are missed there
 even if the question comes again.
@@ -286,15 +320,17 @@ The proofs cover calls that return. Two gaps are shared by several of the rules 
 - A number that was entered but never learned can silence a suggestion, but can't change it into
   another.
 - Only tested: seeing the next prompt before your next key, judging the other refusals and your own
-  "no", and how much is then dropped.
+  "no", and how much is then dropped. So is passing over a pause, which these rules leave out.
 
 **Abandoned sessions**
-- A session is only learned if the program was seen to exit with 0.
+- A session is only learned if the wrapper's second copy was seen to exit with 0, and that only passes
+  on a 0 that it saw from the program.
 - It isn't learned once Ctrl-C has been passed on, or Ctrl-D, unless your keys or the screen showed
   text on the line. No other key abandons it.
 - When you're judged to have quit, nothing is kept from where the unfinished form is taken to begin.
 - Only tested: knowing those keys by their bytes, following what's on the line, stopping the program
-  on a signal or a closed window, knowing the answer that quits, and finding where a form begins.
+  on a signal or a closed window, knowing the answer that quits, finding where a form begins, and
+  dropping the rest of a form that the program goes on with.
 
 **Passwords**
 - A line isn't saved or learned if the terminal hid lines at any of its keys, or if its prompt made
@@ -316,21 +352,22 @@ tests compare conversations with and without refusals, quit them at any prompt, 
 clients through reminders, slips, credit notes, new years and months, and run the whole program on
 keys with Tab, on default clients, on each way to give a number and on each way to end a session.
 Others mix invoices and reminders across sessions, and bunch the list's keys in any way. Advice after
-forgetting is compared with that from a history that never had the client.
+forgetting is compared with that from a history that never had the client. More draw sessions in which
+any invoice goes wrong, with and without pauses, numbers with a month in them, and part payments.
 
 The history is tested in simulations with kills, power cuts, a failing disk and several sessions at
-once. The scripts in test/ drive the built program on real terminals, with and without readline, and
-with twenty years of history, where a suggestion or the list takes under 0.2 s, and forgetting half of
-it takes 0.6 s.
+once. The scripts in test/ drive the built program on real terminals, with and without readline, with
+background jobs, and with twenty years of history, where a suggestion or the list takes under 0.2 s,
+and forgetting half of it takes 0.6 s.
 
 ## Where things are
 | In src/ | What it has |
 |-|-|
-| main, relay, child | The command, the event loop and the pseudo-terminal |
+| main, relay, child, leader | The command, the event loop and the pseudo-terminal |
 | watcher, keys, screen, ink, draft, hints, picker | Who said what on the terminal, the dim text and the list |
-| conversation, wording | Which answers the program accepted, and the English that tells |
+| conversation, pauses, restarts, wording | Which answers the program accepted, and the English that tells |
 | history, journal | What's remembered, and its file |
-| advice, owners, sequences, books, rules, cues, methods, examples | What to suggest |
+| advice, owners, sequences, figures, books, rules, cues, methods, examples | What to suggest |
 | forms, ledger, reminders | Which forms are invoices, and what their reminders copy |
 | forgetting, details, echoes, traces | The history without a client, and what's kept of their numbers |
 | dates, serials | Reading and writing dates and numbers |
