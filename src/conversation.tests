@@ -511,3 +511,30 @@ test "a refused form is dropped if she won't try again, and the program goes bac
   refused = "Choice: |1;Client: |Acme;No: |1;Fee: |ten;Invalid fee. Try again? (y/n) |n"
   expect kept("{refused};Choice: |3") == "Choice=3"
 }
+
+table Turn | said: Str {
+  client   | "Client: |#"
+  company  | "Your company: |#"
+  number   | "Invoice number: |#"
+  order    | "PO number: |#"
+  fee      | "Fee: |#"
+  menu     | "Choice: |#"
+  key_menu | "Option: |(hidden)"
+  more     | "Another? |y"
+  no_more  | "Another? |n"
+  agree    | "Correct? (y/n) |y"
+  decline  | "Correct? (y/n) |n"
+  no_retry | "Invalid. Try again? (y/n) |n"
+  leave    | "Note (q to quit): |q"
+  pause    | "Größe? No. Press Enter|"
+  error    | "Error: no."
+  cancel   | "Cancelled."
+}
+
+test "in any order of prompts and refusals, what's kept was given, once and in that order" (
+  turns: List<Turn>,
+) {
+  said = List.filled_by(turns.size, at => turns[at].said.replace("#", "{at}"))
+  marks = session(kept(said.join(";")) else "").answers.filter_map(it => it.text.to_int())
+  expect marks.is_sorted() and Set.of(marks).size == marks.size
+}
