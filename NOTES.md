@@ -1,9 +1,5 @@
 # Notes
 
-## Open questions
-Should a background job outlive a program that Ctrl-C kills? It would from her shell, but Ctrl-C was to
-stay as it is, so the job is ended. Where any other rule is a guess, README.md gives its limit.
-
 ## Rules that must always hold
 1. Nothing reaches the billing program unless I typed it, or accepted it while it was on the screen.
 2. I'm never offered a number from a rising sequence that I've already used, even after a crash, in a
