@@ -947,3 +947,59 @@ test "a cancelled form doesn't take the earlier ones with it, pause or no pause"
     expect invoices() == ["1042  Bolt", "1041  Acme"]
   })
 }
+
+test "F1 gives the reason, and Enter then sends an empty line" {
+  with_tool(() => {
+    play_each(["Client:", "Invoice number:"], ["Acme,1041", "Bolt,1042"])
+    wrapper = start_billing("Invoice number: ")
+    expect ghost_after(wrapper, "\u{1b}OP") == "1043"
+    expect rows_below(wrapper) == ["Why: this number rises by one, and the last was 1042."]
+    wrapper.type_text("\r")
+    expect wrapper.wait_for_exit(1m) == 0 and Exec.stdin_of(2) == "\r"
+  })
+}
+
+test "a suggestion is cut short in a narrow window, and Tab types all of it" {
+  address = "Unit 4, The Old Maltings, Little Snoring, Norfolk"
+  with_tool(() => {
+    _ = play("Choice: |1;Client: |Acme;Address: |{address}")
+    wrapper = start_invoice([])
+    wrapper.resize(30, 24)
+    expect ghost_after(wrapper, "Acme\r") == "Unit 4, The Old Mal…"
+    _ = ghost_after(wrapper, "\t\r")
+    expect Exec.stdin_of(1) == "1\rAcme\r{address}\r"
+    wrapper.signal(:kill)
+  })
+}
+
+test "yesterday's date is offered again on the same day, and Ctrl-T says why" {
+  with_tool(() => {
+    yesterday = time.date(Clock.now() - 24h)
+    _ = play("Issue date: |{yesterday}")
+    wrapper = start_billing("Issue date: ")
+    expect ghost(wrapper) == "{yesterday}"
+    _ = ghost_after(wrapper, "\u{14}")
+    expect rows_below(wrapper) == ["Why: 1 day before today, like last time."]
+    wrapper.signal(:kill)
+  })
+}
+
+test "Ctrl-O in an open list starts it again from the top" {
+  with_tool(() => {
+    play_each(["Client:", "Invoice number:"], ["Acme,1041", "Bolt,1042", "Oak,1043"])
+    wrapper = start_billing("Invoice number: ")
+    for (key, rows) in [
+      ("\u{f}", "> 1043,1042,1041"),
+      ("\u{1b}[B", "1043,> 1042,1041"),
+      ("\u{f}", "> 1043,1042,1041"),
+    ] {
+      _ = ghost_after(wrapper, key)
+      expect listed(wrapper) == rows
+    }
+
+    _ = ghost_after(wrapper, "\r")
+    expect Exec.stdin_of(3) == "1043"
+    wrapper.type_text("\r")
+    expect wrapper.wait_for_exit(1m) == 0 and Exec.stdin_of(3) == "1043\r"
+  })
+}

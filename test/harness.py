@@ -11,20 +11,25 @@ import time
 
 PATIENCE = 20  # seconds, for a slow machine
 HERE = os.path.dirname(os.path.abspath(__file__))
+WRAPPER = os.environ["PROGRAM"]
 BILLING = [sys.executable, f"{HERE}/../examples/billing.py"]
 
 
+def environment(**changes):
+    """The test's folder is her home. A variable that's given as None is unset."""
+    usual = {"HOME": os.getcwd(), "XDG_DATA_HOME": None, "TERM": "xterm", "LC_ALL": "C.UTF-8"}
+    variables = {**os.environ, **usual, **changes}
+    return {name: value for name, value in variables.items() if value is not None}
+
+
 class Window:
-    def __init__(self, *arguments, columns=80):
-        environment = dict(os.environ, HOME=os.getcwd(), TERM="xterm", LC_ALL="C.UTF-8")
-        environment.pop("XDG_DATA_HOME", None)
+    def __init__(self, *arguments, columns=80, program=WRAPPER, **variables):
         self.pid, self.terminal = pty.fork()
         if self.pid == 0:
             fcntl.ioctl(0, termios.TIOCSWINSZ, struct.pack("HHHH", 24, columns, 0, 0))
             # Kept off the screen, since a development build prints notes of its own there.
             os.dup2(os.open(f"errors-{os.getpid()}", os.O_WRONLY | os.O_CREAT), 2)
-            program = os.environ["PROGRAM"]
-            os.execve(program, [program, *arguments], environment)
+            os.execve(program, [program, *arguments], environment(**variables))
         self.output = b""
         self.seen = 0
 
@@ -58,6 +63,10 @@ class Window:
     def type(self, keys):
         os.write(self.terminal, keys.encode())
 
+    def reads_keys(self):
+        """Whether the terminal passes on each key, as it does while the wrapper has it."""
+        return not termios.tcgetattr(self.terminal)[3] & termios.ICANON
+
     def resize(self, columns, rows):
         fcntl.ioctl(self.terminal, termios.TIOCSWINSZ, struct.pack("HHHH", rows, columns, 0, 0))
 
@@ -68,6 +77,13 @@ class Window:
             assert time.monotonic() < deadline, f"still running: {self.output[-2000:]!r}"
         os.close(self.terminal)
         return os.waitstatus_to_exitcode(os.waitpid(self.pid, 0)[1])
+
+
+def eventually(condition):
+    deadline = time.monotonic() + PATIENCE
+    while not condition() and time.monotonic() < deadline:
+        time.sleep(0.05)
+    return condition()
 
 
 def run_tests(names):

@@ -4,9 +4,10 @@ import json
 import os
 import random
 import signal
+import sys
 import time
 
-from harness import BILLING, PATIENCE, Window, run_tests
+from harness import BILLING, WRAPPER, Window, eventually, run_tests
 
 HISTORY = ".local/share/same-answers/history.jsonl"
 ACME = "Acme\r1 High St\r1041\r2026-12-01\r2026-12-31\r400\r"
@@ -74,6 +75,54 @@ def test_an_abandoned_session_is_not_learned():
     assert sessions() == []
 
 
+def test_a_line_is_learned_whole_after_ctrl_z_and_fg():
+    # The shell's job control needs the terminal as its standard error.
+    shell = Window("-c", "exec bash --norc -i 2>&1", program="/bin/sh", PS1="ready> ",
+                   WRAPPER=WRAPPER, ASK='printf "Client: "; read c; echo "Read $c."')
+    shell.expect("ready> ")
+    shell.type('"$WRAPPER" sh -c "$ASK"\r')
+    shell.expect("Client: ")
+    shell.type("Bo")
+    shell.expect("Bo")
+    shell.type("\x1a")
+    shell.match(r'Stopped +"\$WRAPPER"')
+    shell.expect("ready> ")
+    shell.type("fg\r")
+    shell.expect('"$ASK"\r\n')
+    assert eventually(shell.reads_keys)
+    shell.type("lt\r")
+    shell.expect("Read Bolt.")
+    shell.expect("ready> ")
+    shell.type("exit\r")
+    assert shell.wait() == 0
+    assert sessions() == [[("Client", "Bolt")]], sessions()
+
+
+def test_the_terminals_reply_to_a_query_is_passed_on_at_once_and_not_learned():
+    script = r"""if True:
+        import os, select, termios, tty
+        lines = termios.tcgetattr(0)
+        tty.setraw(0)
+        os.write(1, b"\x1b[6n")
+        reply = os.read(0, 100)
+        while select.select([0], [], [], 0.2)[0]:
+            reply += os.read(0, 100)
+        open("reply", "wb").write(reply)
+        termios.tcsetattr(0, termios.TCSANOW, lines)
+        input("Client: ")
+    """
+    window = Window(sys.executable, "-c", script)
+    window.expect("\x1b[6n")
+    start = time.monotonic()
+    window.type("\x1b[12;1R")
+    window.expect("Client: ")
+    assert time.monotonic() - start < 5  # A key would have been held for that long.
+    window.type("Acme\r")
+    assert window.wait() == 0
+    assert open("reply", "rb").read() == b"\x1b[12;1R"
+    assert sessions() == [[("Client", "Acme")]] and records("entered") == []
+
+
 def test_a_number_is_saved_before_the_program_has_it():
     find_wrapper = "read _ _ _ wrapper _ < /proc/$PPID/stat"  # It's the leader's parent.
     window = Window("sh", "-c", find_wrapper + '; printf "Number: "; read number; kill -9 $wrapper')
@@ -96,10 +145,7 @@ def test_a_password_is_not_saved():
 
 def test_a_password_that_is_typed_while_the_program_starts_is_not_saved():
     window = Window("bash", "-c", 'echo > started; sleep 1.5; read -s -p "Password: " word; test $word = hunter2x')
-    deadline = time.monotonic() + PATIENCE
-    while not os.path.exists("started"):
-        assert time.monotonic() < deadline
-        time.sleep(0.01)
+    assert eventually(lambda: os.path.exists("started"))
     time.sleep(0.3)
     window.type("hunter2x\r")
     assert window.wait() == 0

@@ -3,9 +3,8 @@
 import os
 import signal
 import sys
-import time
 
-from harness import PATIENCE, Window, run_tests
+from harness import Window, eventually, run_tests
 
 
 def test_conversation_and_exit_code():
@@ -79,13 +78,6 @@ def test_a_viewer_that_stays_open_is_not_waited_for():
     window.expect("printed")
     assert window.wait() == 0
     os.kill(int(open("viewer").read()), signal.SIGKILL)
-
-
-def eventually(condition):
-    deadline = time.monotonic() + PATIENCE
-    while not condition() and time.monotonic() < deadline:
-        time.sleep(0.05)
-    return condition()
 
 
 def is_written(path):

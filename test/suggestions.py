@@ -2,11 +2,13 @@
 """Months of invoices, through the built wrapper and the example billing program."""
 import json
 import os
+import re
 import signal
 
 from harness import BILLING, Window, run_tests
 
 GHOST = "\x1b7\x1b[0;2m"
+ASK_CLIENT = "printf 'Client: '; read c"
 MONTHS = [
     "Acme\r1 High St\r1041\r2026-11-02\r2026-12-02\r400\rn\r",
     "Bolt\r2 Mill Rd\r1042\r2026-12-01\r2026-12-31\r250\rn\r",
@@ -46,6 +48,24 @@ def expect_no_number(window):
 def abandon(window):
     window.type("\x03")
     assert window.wait() == 0
+
+
+def give_acme(script, **variables):
+    window = Window("sh", "-c", script, **variables)
+    window.expect("Client: ")
+    window.type("Acme\r")
+    return window
+
+
+def offered_client(**variables):
+    """Returns what's dim at "Client:", in a session that goes no further."""
+    window = Window("sh", "-c", ASK_CLIENT, **variables)
+    window.expect("Client: ")
+    window.type("\x14")
+    offer = window.match(re.escape(GHOST) + r"(\w*)\x1b\[B\r(Why|No suggestion):")[1]
+    window.type("\x03")
+    assert window.wait() == 128 + signal.SIGINT
+    return offer.decode()
 
 
 def test_the_third_month():
@@ -96,6 +116,30 @@ def test_an_abandoned_session_changes_nothing():
     accept(window, "Address for Acme: ", "1 High St")
     window.expect(f"Invoice number: {GHOST}1043")
     abandon(window)
+
+
+def test_a_session_whose_program_is_killed_is_not_learned():
+    window = give_acme(ASK_CLIENT + "; kill -TERM $$")
+    assert window.wait() == 143
+    assert "this session didn't finish" in window.errors()
+    assert offered_client() == ""
+
+
+def test_xdg_data_home_has_a_history_of_its_own():
+    os.mkdir("data")
+    data = os.path.abspath("data")
+    assert give_acme(ASK_CLIENT, XDG_DATA_HOME=data).wait() == 0
+    assert "Acme" in open("data/same-answers/history.jsonl").read()
+    assert not os.path.exists(".local")
+    assert offered_client(XDG_DATA_HOME=data) == "Acme"
+    assert offered_client() == ""
+
+
+def test_the_program_is_not_run_without_a_place_for_the_history():
+    window = Window("touch", "ran", HOME=None)
+    assert window.wait() == 125
+    assert "same-answers: HOME: it isn't set" in window.errors().splitlines()
+    assert not os.path.exists("ran")
 
 
 def test_a_number_is_not_offered_again_after_a_crash():
