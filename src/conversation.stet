@@ -1,4 +1,6 @@
 // Follows one session, and keeps the answers that the program accepted.
+part conversation/verdicts
+
 import json { Json }
 import unicode
 import ./forms
@@ -54,13 +56,6 @@ fn Exchange.declines(self) -> Bool {
   if wording.asks_for_mistakes(@question) { return choice is some(:yes) }
   choice is some(:no) and wording.asks_to_confirm(@question)
 }
-
-type Verdict =
-  | accepted
-  | rejected   // The program won't take this answer.
-  | withdrawn  // The whole form was given up.
-  | quit       // She left, by the answer that the prompt names for that.
-  | ignored    // It's part of a form that has already been given up.
 
 // An answer only joins `accepted` once the program's next words have been heard. `given_up` is a
 // form that won't be learned, and lasts until the program begins another.
@@ -360,96 +355,12 @@ pub fn Conversation.finish(take self, last_words: Speech) -> List<Answer>? {
   if size == 0 { none } else { @accepted }
 }
 
-fn Conversation.last_verdict(self, last_words: Speech) -> Verdict {
-  speech = Speech { ..last_words, reply: last_words.reply + [last_words.prompt] }
-  @verdict(speech, @is_repeat(speech.prompt))
-}
-
 fn Conversation.accept_latest(edit self) {
   if @latest is some(latest) and latest.text is some(text) { @accepted.push(latest.answered(text)) }
 }
 
 fn Conversation.question_in(self, prompt: Str) -> Text {
   wording.question_in(prompt, @accepted.map(answer => answer.text))
-}
-
-fn Conversation.is_repeat(self, prompt: Str) -> Bool {
-  latest = @latest else return false
-  if prompt == latest.prompt or @question_in(prompt) == latest.question { return true }
-
-  // A yes or a no can only be the correction of an answer that should have been one.
-  was_neither = wording.asks_yes_or_no(latest.prompt) and latest.choice() is none
-  @refuses(prompt) and (was_neither or not wording.asks_yes_or_no(prompt))
-}
-
-// Whether the prompt says "try again" or the like, in words that aren't her own.
-fn Conversation.refuses(self, prompt: Str) -> Bool {
-  wording.asks_again(prompt) and wording.asks_again(@without_answers(prompt))
-}
-
-fn Conversation.has_quit(self) -> Bool {
-  latest = @latest else return false
-  latest.follows_quit
-    or (latest.choice() is some(:quit)
-      and not wording.is_between_forms(latest.question, latest.prompt))
-}
-
-fn Conversation.verdict(self, speech: Speech, is_repeat: Bool) -> Verdict {
-  latest = @latest else return :accepted
-  if @given_up is not none { return :ignored }
-  said = speech.reply.first_items(reply_lines)
-  reply = said.map(line => @without_answers(line))
-  is_error = @reports_error(speech)
-
-  // Taking her words out of a line can make a complaint, as with "Payment" in "Payment is
-  // required".
-  has_complaint =
-    is_error or said.any(it => wording.complains(it) and wording.complains(@without_answers(it)))
-  is_remark = not is_error
-    and (reply + [speech.prompt]).any(line => wording.carries_on(line))
-    and not reply.any(line => wording.asks_again(line))
-
-  // Only a list asks the same thing twice in a row without meaning no.
-  is_next_item = wording.asks_for_list(latest.prompt)
-    and not has_complaint
-    and not wording.asks_again(speech.prompt)
-    and not @has_quit()
-
-  // A form can't have been finished if it ends at an error, or as she declines to try again.
-  is_cut_short = (is_error or (@refuses(latest.prompt) and latest.choice_or_default() is some(:no)))
-    and wording.role_of(@question_in(speech.prompt)) is :menu | :another
-
-  if is_repeat {
-    if is_next_item { :accepted } else { :rejected }
-  } else if @has_quit() {
-    :quit
-  } else if latest.choice() is some(:quit) and not @refuses(speech.prompt) {
-    :accepted  // It's an ordinary choice between forms, even if the program says "Aborted".
-  } else if latest.declines() or is_cut_short or reply.any(line => wording.cancels(line)) {
-    :withdrawn
-  } else if @refuses(speech.prompt) or (has_complaint and not is_remark) {
-    :rejected
-  } else {
-    :accepted
-  }
-}
-
-// Whether a line of the reply begins with "Error:", and isn't just showing a title that she gave.
-fn Conversation.reports_error(self, speech: Speech) -> Bool {
-  (speech.reply + [speech.prompt]).first_items(reply_lines).any(line => {
-    wording.is_error(line)
-      and not @asked().any(it => wording.is_error(it.text) and line.starts_with(it.text))
-  })
-}
-
-// A client called Bad Wolf Press isn't a complaint when the program prints the name.
-fn Conversation.without_answers(self, line: Str) -> Text {
-  var rest: Text = line
-  for text in @accepted.map(answer => answer.text) + [@latest?.text else ""] {
-    if serials.is_distinctive(text) { rest = wording.without_phrase(rest, text) }
-  }
-
-  rest
 }
 
 // Only for its claim, which compares a conversation that has rejected answers with one that hasn't.
