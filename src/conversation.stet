@@ -1,5 +1,6 @@
-// Follows one session, and keeps the answers that the program accepted.
-part conversation/verdicts
+// Follows one session, and keeps the answers that the program accepted. Each answer gets a
+// verdict, and one that isn't accepted may take earlier ones with it, as a loss.
+part conversation/verdicts, conversation/losses
 
 import json { Json }
 import unicode
@@ -57,6 +58,20 @@ fn Exchange.declines(self) -> Bool {
   choice is some(:no) and wording.asks_to_confirm(@question)
 }
 
+// The same question, open again. "Try again:" stands for the prompt before it, which may have asked
+// for a list.
+fn Exchange.asked_again(self, words: Str) -> Exchange {
+  prompt: Str = if wording.asks_again(words) { @prompt } else { words }
+  retry = if prompt == words { "" } else { words }
+  Exchange { ..self, prompt, retry, text: none, pressed: none }
+}
+
+// Its question, if that's a menu or "Another?" that leaves no answer to show that it came.
+fn Exchange.unanswered_menu(self, verdict: Verdict) -> Text? {
+  has_answer = @text is not none and verdict is :accepted
+  if not has_answer and wording.role_of(@question) is :menu | :another { @question } else { none }
+}
+
 // An answer only joins `accepted` once the program's next words have been heard. `given_up` is a
 // form that won't be learned, and lasts until the program begins another.
 pub type Conversation {
@@ -111,107 +126,36 @@ pub fn Conversation.hear(edit self, speech: Speech) -> Text {
   claim @latest is some(latest) and latest.text is none
 
   is_repeat = @is_repeat(speech.prompt)
-  stays_put = is_repeat or @refuses(speech.prompt)
   verdict = @verdict(speech, is_repeat)
   if verdict is :accepted { @accept_latest() }
-
-  // "Try again:" stands for the prompt before it, which may have asked for a list.
-  (question, prompt) = if is_repeat and @latest is some(latest) {
-    is_retry = wording.asks_again(speech.prompt)
-    (copy latest.question, if is_retry { copy latest.prompt } else { copy speech.prompt })
+  if is_repeat and @latest is some(latest) {
+    @latest = latest.asked_again(speech.prompt)
   } else {
-    (@question_in(speech.prompt), copy speech.prompt)
+    @move_on(verdict, speech.prompt)
   }
 
-  earlier = @accepted.find_last_where(answer => answer.question == question)
-  earlier_menu = copy earlier.map(at => @accepted[at])?.after_menu
-  match verdict {
-    :accepted => {}
-    :rejected => if not stays_put { @drop_refused(question, earlier) }
-    :withdrawn => @drop_withdrawn(question, earlier)
-    :quit => @drop_quit(question)
-    :ignored => if not is_repeat { @notice_restart(question) }
+  @latest?.question else panic("a question has just been opened")
+}
+
+// Opens a different question, and drops whatever the verdict on the last one loses.
+fn Conversation.move_on(edit self, verdict: Verdict, prompt: Str) {
+  var next = Exchange { question: @question_in(prompt), prompt }
+  if @latest is some(latest) {
+    next.follows_quit = latest.choice() is some(:quit) and wording.asks_yes_or_no(prompt)
+    next.after_menu = latest.unanswered_menu(verdict)
   }
 
-  follows_quit = @latest is some(latest)
-    and if is_repeat {
-      latest.follows_quit
-    } else {
-      latest.choice() is some(:quit) and wording.asks_yes_or_no(prompt)
-    }
+  cut = @cut(verdict, next)
 
-  retry = if prompt == speech.prompt { "" } else { speech.prompt }
-  has_gone_back = not is_repeat and earlier == @accepted.size
-  after_menu = if has_gone_back { earlier_menu } else { @menu_just_left(is_repeat, verdict) }
-  @latest = Exchange { question, prompt, retry, follows_quit, after_menu }
-  question
+  // A question that the program has gone back to still follows the menu that first led to it.
+  if @last_answer_to(next.question) == cut.size { next.after_menu = @accepted[cut.size].after_menu }
+
+  @accepted.truncate(cut.size)
+  (@given_up, @latest) = (cut.given_up, next)
 }
 
-fn Conversation.menu_just_left(self, is_repeat: Bool, verdict: Verdict) -> Text? {
-  latest = try @latest
-  if is_repeat { return latest.after_menu }
-  has_answer = latest.text is not none and verdict is :accepted
-  is_menu = wording.role_of(latest.question) is :menu | :another
-  if is_menu and not has_answer { latest.question } else { none }
-}
-
-// The program has refused an answer and asked `question`, which was last answered at `earlier`.
-// Going back gives up all that was said since, but never a finished form.
-fn Conversation.drop_refused(edit self, question: Str, earlier: Size?) {
-  claim @accepted.is_prefix_of(old @accepted)
-
-  if earlier is some(at) and not @goes_on_to(at) {
-    if at >= @form_start() { @accepted.truncate(at) } else { @give_up(question) }
-  } else if @is_main_menu(question) or @loses_owner(question) {
-    @give_up(question)
-  }
-}
-
-fn Conversation.drop_withdrawn(edit self, question: Str, earlier: Size?) {
-  claim @accepted.is_prefix_of(old @accepted)
-
-  start = @form_start()
-  confirmed = start + @confirmed_size(start)
-  if (earlier is some(at) and at >= start) or confirmed > start {
-    @accepted.truncate(max(earlier else 0, confirmed))
-  } else {
-    @give_up(question)
-  }
-}
-
-fn Conversation.drop_quit(edit self, question: Str) {
-  claim @accepted == (old @accepted)[..(old self).finished_size()]
-
-  start = @finished_size()
-  if @latest?.follows_quit != true {
-    @given_up = restarts.give_up(@asked(), start, keeps_client: false)
-  }
-
-  @accepted.truncate(start)
-  if @restart(question) is not none { @given_up = none }
-}
-
-// Drops the form that's under way, and any more of it that's asked from `question` on.
-fn Conversation.give_up(edit self, question: Str) {
-  claim @accepted.is_prefix_of(old @accepted)
-
-  start = @form_start()
-  @given_up = restarts.give_up(@asked(), start)
-  @accepted.truncate(@given_up?.end else start)
-  @notice_restart(question)
-}
-
-fn Conversation.notice_restart(edit self, question: Str) {
-  claim @accepted.is_prefix_of(old @accepted)
-
-  size = @restart(question) else return
-  @accepted.truncate(size)
-  @given_up = none
-}
-
-fn Conversation.restart(self, question: Str) -> Size? {
-  latest = try @latest
-  (try @given_up).restart(wording.role_of(latest.question), latest.choice_or_default(), question)
+fn Conversation.last_answer_to(self, question: Str) -> Size? {
+  @accepted.find_last_where(answer => answer.question == question)
 }
 
 // The accepted answers, and then the one that's being judged.
@@ -220,73 +164,10 @@ fn Conversation.asked(self) -> List<Answer> {
   @accepted + [latest.answered(latest.text else "")]
 }
 
-// How many answers came before the form that's under way. A menu that only comes after a form may
-// be asking what to do with it.
-fn Conversation.form_start(self) -> Size {
-  claim result <= @accepted.size
-
-  latest = @latest else panic("a verdict follows a question")
-  match wording.role_of(latest.question) {
-    :another if latest.choice_or_default() is not some(:no) => @accepted.size
-    :menu if @is_main_menu(latest.question) => @accepted.size
-    :menu => forms.last_start(@accepted)
-    else => forms.last_start(@asked())
-  }
-}
-
-fn Conversation.is_main_menu(self, question: Str) -> Bool {
-  wording.role_of(question) is :menu and forms.leading_questions(@accepted).has(question)
-}
-
-// Whether the refused answer was the form's client, or the number that parted it from the form
-// before, and `question` goes on without it.
-fn Conversation.loses_owner(self, question: Str) -> Bool {
-  (asked, start) = (@asked(), @form_start())
-  roles = forms.fields_in(asked[start..]).map(field => field.role)
-  refused = roles.last() else panic("the refused answer is among them")
-  if wording.role_of(question) == refused { return false }
-  if refused is :client { return roles.count(role => role is :client) == 1 }
-  refused.is_number() and roles.size == 1 and start > 0
-}
-
 // The two plainest refusals.
 spec fn Conversation.asks_to_correct(self, latest: Exchange, prompt: Str) -> Bool {
   (prompt == latest.prompt and not wording.asks_for_list(prompt))
     or (@refuses(prompt) and not wording.asks_yes_or_no(prompt))
-}
-
-// Whether the program is just going on, as it did in an earlier invoice to the answer at `start`.
-// That's so if it had then come from where it is now, and has since been higher up the form.
-fn Conversation.goes_on_to(self, start: Size) -> Bool {
-  if start == 0 { return false }
-  questions = @accepted.map(answer => answer.question)
-  refused = @latest?.question else panic("a refusal follows a question")
-  came_from = questions[start - 1]
-  if came_from != refused and came_from != questions.last() { return false }
-
-  first = questions.find(questions[start]) else panic("it's among them")
-  questions[..first].any(higher => higher == refused or questions[start..].has(higher))
-}
-
-// How many answers from `start` on she has agreed to, at the question that she has now declined.
-// They only stand apart if something has since been asked again.
-fn Conversation.confirmed_size(self, start: Size) -> Size {
-  latest = @latest else panic("a refusal follows a question")
-  if not latest.declines() { return 0 }
-  questions = @accepted[start..].map(answer => answer.question)
-  agreed = questions.find_last_where(it => it == latest.question) else return 0
-  is_new_form = questions[agreed + 1..].any(it => questions[..agreed].has(it))
-  if is_new_form { agreed + 1 } else { 0 }
-}
-
-// How many answers belong to finished forms, now that she has quit.
-fn Conversation.finished_size(self) -> Size {
-  claim result <= @accepted.size
-
-  latest = @latest else panic("she quits at a question")
-  if latest.follows_quit { return @accepted.size }
-  another = @accepted.find_last_where(answer => wording.offers_another(answer.question))
-  max(@form_start(), another.map(at => at + 1) else 0)
 }
 
 // The prompt that's being answered. After "try again", it's the one before that.
@@ -340,19 +221,11 @@ pub fn Conversation.finish(take self, last_words: Speech) -> List<Answer>? {
     answers.size <= finished
   }
 
-  size = match @last_verdict(last_words) {
-    :accepted => {
-      @accept_latest()
-      return @accepted
-    }
-    :quit if @accepted.is_empty() => return @accepted
-    :quit => @finished_size()
-    :rejected | :withdrawn => @form_start()
-    :ignored => @given_up?.start else panic("a form has been given up")
-  }
-
-  @accepted.truncate(size)
-  if size == 0 { none } else { @accepted }
+  verdict = @last_verdict(last_words)
+  if verdict is :accepted { @accept_latest() }
+  is_whole = verdict is :accepted or (verdict is :quit and @accepted.is_empty())
+  size = @final_size(verdict)
+  if size == 0 and not is_whole { none } else { @accepted[..size] }
 }
 
 fn Conversation.accept_latest(edit self) {
