@@ -1,22 +1,22 @@
 import ./helpers { session }
-import ./pauses { Dialogue }
+import ./pauses { PauseFilter }
 import ./sittings { Sitting }
 
 // Plays a transcript, in which a line with a | is a prompt and its answer. Returns what was kept.
 fn kept(transcript: Str) -> Text? {
-  var dialogue = Dialogue.new(), reply = List<Text>()
+  var conversation = PauseFilter.new(), reply = List<Text>()
   for line in transcript.split(';') {
     (prompt, some(text)) = line.cut('|') else {
       reply.push(line)
       continue
     }
 
-    _ = dialogue.hear(Speech { reply, prompt })
-    if text != "(hidden)" { dialogue.conversation.answer(text) }
+    _ = conversation.hear(Speech { reply, prompt })
+    if text != "(hidden)" { conversation.answer(text) }
     reply.clear()
   }
 
-  (try dialogue.finish(Speech { reply })).map(it => "{it.question}={it.text}").join(";")
+  (try conversation.finish(Speech { reply })).map(it => "{it.question}={it.text}").join(";")
 }
 
 expect kept("Welcome;Client: |Acme;Address for Acme: |1 High St;Printed.")

@@ -6,13 +6,14 @@ import ./wording
 // `before` is the conversation as it stood, and `said` has the lines that bear on its last answer.
 data Pause { before: Conversation, said: List<Text>, prompt: Text }
 
-// A pause is heard like any prompt, since she may quit there. It's undone once she has passed it.
-pub type Dialogue { pub conversation: Conversation = Conversation.new(), pause: Pause? = none }
+// Keeps pauses out of a conversation. A pause is heard like any prompt, since she may quit there,
+// and is undone once she has passed it.
+pub type PauseFilter { conversation: Conversation = Conversation.new(), pause: Pause? = none }
 
-pub fn Dialogue.new() -> Dialogue { Dialogue {} }
+pub fn PauseFilter.new() -> PauseFilter { PauseFilter {} }
 
 // Returns the question that's now open.
-pub fn Dialogue.hear(edit self, speech: Speech) -> Text {
+pub fn PauseFilter.hear(edit self, speech: Speech) -> Text {
   whole = @resume(speech)
   if wording.before_pause(speech.prompt) is some(words) {
     lines = whole.reply.filter(line => line != speech.prompt) + [words]
@@ -23,17 +24,25 @@ pub fn Dialogue.hear(edit self, speech: Speech) -> Text {
   @conversation.hear(whole)
 }
 
-pub fn Dialogue.is_paused(self) -> Bool {
+pub fn PauseFilter.accepted(self) -> [Answer] { @conversation.accepted }
+pub fn PauseFilter.prompt(self) -> Text { @conversation.prompt() }
+pub fn PauseFilter.note_keys(edit self, keys: Str) { @conversation.note_keys(keys) }
+
+pub fn PauseFilter.answer(edit self, text: Str, clients: [Text] = []) {
+  @conversation.answer(text, clients)
+}
+
+pub fn PauseFilter.is_paused(self) -> Bool {
   @pause is some(pause) and wording.only_pauses(pause.prompt)
 }
 
-pub fn Dialogue.finish(take self, last_words: Speech) -> List<Answer>? {
+pub fn PauseFilter.finish(take self, last_words: Speech) -> List<Answer>? {
   whole = @resume(last_words)
   @conversation.finish(whole)
 }
 
 // Undoes any pause that she has just passed, and returns all that was said since the answer before.
-fn Dialogue.resume(edit self, speech: Speech) -> Speech {
+fn PauseFilter.resume(edit self, speech: Speech) -> Speech {
   pause = @pause.take() else return speech
   if @conversation.has_reply() and not wording.only_pauses(pause.prompt) { return speech }
   @conversation = pause.before

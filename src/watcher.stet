@@ -10,7 +10,7 @@ import ./draft { Draft, Mode }
 import ./hints { Hint }
 import ./keys { Key, Meaning }
 import ./ledger { Row }
-import ./pauses { Dialogue }
+import ./pauses { PauseFilter }
 import ./picker { Picker }
 import ./screen { Line, Screen }
 import ./serials
@@ -64,7 +64,7 @@ pub spec fn Action.bytes(self) -> [u8]? {
 // `invoices` is none if the history can't be read, and `picker` is none unless their list is open.
 data Prompt {
   question: Text,
-  heard: Dialogue,
+  heard: PauseFilter,
   draft: Draft,
   line_feeds: Int,
   advice: Advice? = none,
@@ -81,7 +81,7 @@ data Prompt {
 // `is_starting` until it has printed something, or a key has stopped waiting for that.
 pub type Watcher {
   screen: Screen,
-  dialogue: Dialogue = Dialogue.new(),
+  conversation: PauseFilter = PauseFilter.new(),
   prompt: Prompt? = none,
   held: Deque<Key> = Deque(),
   last_activity: MonotonicTime,
@@ -148,7 +148,7 @@ pub fn Watcher.update(edit self, now: MonotonicTime) {
 
   is_asking = is_settled and (@is_unprompted or @screen.shows_prompt())
   if is_asking or now - @last_activity >= patience or @is_overdue(now) {
-    var heard = copy @dialogue
+    var heard = copy @conversation
     question = heard.hear(@screen.speech())
     @prompt = Prompt {
       question,
@@ -179,7 +179,7 @@ fn Watcher.is_overdue(self, now: MonotonicTime) -> Bool {
 // Returns the open question, and the answers that have been accepted before it.
 pub fn Watcher.question(self) -> (Str, [Answer])? {
   prompt = try @prompt
-  (prompt.question, prompt.heard.conversation.accepted)
+  (prompt.question, prompt.heard.accepted())
 }
 
 pub fn Watcher.needs_advice(self) -> Bool { @prompt is some(prompt) and prompt.advice is none }
@@ -363,7 +363,8 @@ pub fn Watcher.next(edit self, now: MonotonicTime, mode: Mode, drawn: Hint) -> A
 
   // No other key does. The answers so far are then forgotten, even if the program carries on.
   claim if @is_abandoned and not old @is_abandoned {
-    (old @held).first()?.meaning is some(:interrupt | :end_of_input) and @dialogue == Dialogue.new()
+    (old @held).first()?.meaning is some(:interrupt | :end_of_input)
+      and @conversation == PauseFilter.new()
   }
 
   if edit @prompt is some(open) { open.notice(drawn, @held.size) }
@@ -473,7 +474,7 @@ fn Watcher.is_ready(self, prompt: Prompt, key: Key, now: MonotonicTime, mode: Mo
 fn Watcher.press(edit self, take key: Key, mode: Mode) -> Action {
   edit prompt = @prompt else panic("a key waits for a prompt")
   if prompt.draft.key_count == 0 {
-    @dialogue = prompt.heard
+    @conversation = prompt.heard
     @is_unprompted = prompt.question.is_empty()
     @screen.await_reply()
   }
@@ -482,10 +483,10 @@ fn Watcher.press(edit self, take key: Key, mode: Mode) -> Action {
     or (key.meaning is :end_of_input and prompt.draft.may_be_empty(@screen.line(), mode))
   prompt.draft.press(key.meaning, mode)
   may_be_answer = prompt.draft.is_read_by_key() and key.meaning is not :enter
-  @dialogue.conversation.note_keys(if may_be_answer { prompt.draft.typed else "" } else { "" })
+  @conversation.note_keys(if may_be_answer { prompt.draft.typed else "" } else { "" })
   if gives_up {
     @is_abandoned = true
-    @dialogue = Dialogue.new()
+    @conversation = PauseFilter.new()
     @close_prompt()
   } else if key.meaning is :enter {
     answer = prompt.draft.answer(@screen.line(), mode)
@@ -493,12 +494,9 @@ fn Watcher.press(edit self, take key: Key, mode: Mode) -> Action {
     clients = copy prompt.advice?.clients else []
     @close_prompt()
     if answer is some(given) {
-      @dialogue.conversation.answer(given.text, clients)
+      @conversation.answer(given.text, clients)
       @has_answers = true
-      return :submit(
-        Submission { answer: given, prompt: @dialogue.conversation.prompt() },
-        key.bytes,
-      )
+      return :submit(Submission { answer: given, prompt: @conversation.prompt() }, key.bytes)
     }
   }
 
@@ -514,5 +512,5 @@ fn Watcher.close_prompt(edit self) {
 pub fn Watcher.finish(self) -> List<Answer>? {
   claim if @is_abandoned { result is none }
 
-  if @is_abandoned { none } else { (copy @dialogue).finish(@screen.last_words()) }
+  if @is_abandoned { none } else { (copy @conversation).finish(@screen.last_words()) }
 }
