@@ -79,6 +79,7 @@ pub type Conversation {
   latest: Exchange? = none,
   given_up: GivenUp? = none,
 }
+  claim if @given_up is some(form) { @latest is not none and form.start <= @accepted.size }
 
 pub fn Conversation.new() -> Conversation { Conversation {} }
 
@@ -120,6 +121,16 @@ pub fn Conversation.hear(edit self, speech: Speech) -> Text {
   // When she quits, just the finished forms are left.
   claim if (old self).verdict(speech, (old self).is_repeat(speech.prompt)) is :quit {
     @accepted == (old @accepted)[..(old self).finished_size()]
+  }
+
+  // A form is given up from where it began, and that stays its start for as long as it's ignored.
+  claim if @given_up is some(form) {
+    match (old self).verdict(speech, (old self).is_repeat(speech.prompt)) {
+      :accepted => false
+      :rejected | :withdrawn => form.start == (old self).form_start()
+      :quit => form.start == (old self).finished_size()
+      :ignored => form.start == (old @given_up)?.start
+    }
   }
 
   // An answer gets one verdict, so one that was rejected can't be accepted later.
@@ -209,11 +220,17 @@ pub fn Conversation.finish(take self, last_words: Speech) -> List<Answer>? {
       }
       :rejected | :withdrawn => answers == (old @accepted)[..(old self).form_start()]
       :quit => answers == (old @accepted)[..(old self).finished_size()]
-      :ignored => answers.is_prefix_of(old @accepted)
+      :ignored => old @given_up is some(form) and answers == (old @accepted)[..form.start]
     }
   }
 
-  // However her last answer is judged, nothing is kept of a form that she has quit.
+  // Once a form has been given up, none of it is kept, even if she then quits. The earlier ones
+  // are.
+  claim if old @given_up is some(form) {
+    if result is some(answers) { answers == (old @accepted)[..form.start] } else { form.start == 0 }
+  }
+
+  // However her last answer is judged, nothing is kept of any other form that she has quit.
   claim if result is some(answers)
       and old @given_up is none
       and (old self).has_quit() returns true

@@ -412,6 +412,13 @@ test "whatever goes wrong in one form, no other is lost or gets its answers" (si
   sitting.check(session(kept(sitting.transcript()) else "").answers)
 }
 
+test "none of a form that's given up is kept, however the session then ends" {
+  (acme, bolt) = ("Client: |Acme;No: |1", "Client: |Bolt;1038 was cancelled.;No: |2")
+  ending = each("", ";Fee: |90", ";Fee (q to quit): |q", ";Fee: |x;Error: bad fee")
+  expect kept("{acme};{bolt}{ending}") == "Client=Acme;No=1"
+  expect kept("{bolt}{ending}") is none
+}
+
 test "a form that's given up may start again for the same client" {
   expect kept("Client: |Acme;No: |1;Fee: |900;Cancelled.;Another? |y;No: |2;Fee: |90")
     == "Client=Acme;No=2;Fee=90"

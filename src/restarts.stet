@@ -17,10 +17,13 @@ pub type GivenUp {
   after_client: Text?,
   has_number: Bool,
 }
+  claim @start <= @end and every _, size in @restarts { @start <= size }
 
 // `asked` has the session's answers, and last the one at which the form was given up. Returns none
 // if the form hadn't got far enough to be anyone's.
 pub fn give_up(asked: [Answer], start: Size, keeps_client: Bool = true) -> GivenUp? {
+  claim if result is some(given_up) { given_up.start == start }
+
   form = forms.fields_in(asked[start..])
   named = form.find_where(field => field.role.names_form())
   if named is none and (start == 0 or form.all(field => field.role is :menu | :another)) {
@@ -52,6 +55,9 @@ pub fn give_up(asked: [Answer], start: Size, keeps_client: Bool = true) -> Given
 // If `question` begins a form, returns how many of the session's answers stay. `before` is the role
 // of the question just before it, and `choice` is what she said there.
 pub fn GivenUp.restart(self, before: Role, choice: Choice?, question: Str) -> Size? {
+  // The forms before it always stay.
+  claim if result is some(size) { size >= @start }
+
   if @restarts.get(question) is some(size) { return size }
   if question == @after_client and choice is some(:yes) { return @end }
 

@@ -29,6 +29,8 @@ fn Conversation.loss(self, verdict: Verdict, next: Exchange) -> Loss {
 }
 
 fn Conversation.cut(self, verdict: Verdict, next: Exchange) -> Cut {
+  claim if verdict is :quit and @given_up is none { result.size == @finished_size() }
+
   cut = match @loss(verdict, next) {
     :nothing => Cut { size: @accepted.size, given_up: @given_up }
     :since(at) => Cut { size: at }
