@@ -1,5 +1,5 @@
 // Decides what to offer at one prompt.
-import unicode
+import ./clients
 import ./dates
 import ./examples { Examples, Situation }
 import ./figures
@@ -78,7 +78,7 @@ pub fn advise(history: History, current: Session, question: Str) -> Advice {
     :next_number(step) => Advice { best: suggest_next(step) }
   }
 
-  Advice { ..advice, clients: known_clients(history.sessions, current, question) }
+  Advice { ..advice, clients: clients.known_at(history.sessions, current, question) }
 }
 
 // Unless a number is asked for, what's next may be a forgotten name or address, such as 3 High St.
@@ -93,23 +93,6 @@ fn suggest_next(step: sequences.Step) -> Suggestion {
     text: step.next(),
     reason: "this number rises by one, and the last was {step.last.serial.text()}",
   }
-}
-
-// Returns nothing unless this is the question that asks for the client.
-fn known_clients(sessions: [Session], current: Session, question: Str) -> List<Text> {
-  asked = examples.client_question(current.answers)
-  if not wording.asks_for_client(question) or (asked else question) != question { return [] }
-
-  var clients = Set.of(clients_in(current))
-  for session in sessions { clients.extend(clients_in(session)) }
-  clients.keys()
-}
-
-fn clients_in(session: Session) -> List<Text> {
-  question = examples.client_question(session.answers)
-  session.answers
-    .filter(answer => answer.question == question and not answer.text.is_empty())
-    .map(answer => unicode.name_key(answer.text))
 }
 
 // Whatever else was entered, in sessions that were abandoned or as answers that were rejected, can
@@ -133,7 +116,7 @@ pub proof fn two_in_a_row_make_a_sequence(
 ) {
   require wording.asks_for_serial(question)
   claim if examples.gather(history.sessions, current, question) returns found
-      and sequences.entries(found, found.now.client_question()) returns entries
+      and sequences.entries(found, found.now.client_cue()) returns entries
       and sequences.rises_at(entries, at)
       and advise(history, current, question) returns advice {
     sequences.learn(found) is not none
@@ -154,7 +137,7 @@ pub proof fn nothing_counted_past_is_offered(
 ) {
   require wording.asks_for_serial(question)
   claim if examples.gather(history.sessions, current, question) returns found
-      and sequences.entries(found, found.now.client_question()) returns entries
+      and sequences.entries(found, found.now.client_cue()) returns entries
       and sequences.are_in_a_row(entries, at, low, high)
       and sequences.follow(question, entries[..at]) returns first
       and first.counts_on(entries[at - 1], low)
@@ -173,7 +156,7 @@ pub proof fn nothing_counted_past_is_offered(
       }
   } by {
     spec found = examples.gather(history.sessions, current, question)
-    spec entries = sequences.entries(found, found.now.client_question())
+    spec entries = sequences.entries(found, found.now.client_cue())
     sequences.two_in_a_row_stay_counted_past(question, entries, at, low, high)
   }
 }

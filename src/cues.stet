@@ -27,7 +27,7 @@ fn Cue.value(self, question: Str, situation: Situation) -> Value? {
 // Returns the position of the precedent for each past example, and last of all for the present.
 pub fn Cue.precedents(self, examples: Examples) -> List<Size?> {
   var latest = Map<Value, Size>(), found = List<Size?>()
-  is_client = self is :answer_to(question) and question == examples.now.client_question()
+  is_client = self is :answer_to(question) and question == examples.now.client_cue()
   for at in 0..=examples.past.size {
     situation = examples.past.get(at)?.situation else examples.now
     value = @value(examples.question, situation) else {

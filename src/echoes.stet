@@ -1,5 +1,6 @@
 // Finds the prompts that showed a client's details in the form after theirs, as "Client (Bolt)"
 // does.
+import ./clients
 import ./forms { Form }
 import ./ledger { Entry }
 import ./serials
@@ -25,7 +26,7 @@ pub fn find(entries: [Entry], client: Str, theirs: [Form]) -> Map<Text, Text> {
 
 // An address such as "none" or "same" identifies nobody.
 fn identifying_answers(form: Form) -> List<Text> {
-  name = form.fields.first_where(field => field.role is :client)
+  name = clients.owner_in(form.fields)
   form.fields
     .filter(field => {
       (field == name and not field.text.is_empty())
@@ -39,7 +40,7 @@ fn identifying_answers(form: Form) -> List<Text> {
 fn only_asked_after(entries: [Entry], client: Str) -> Set<Text> {
   var after = Set<Text>(), elsewhere = Set<Text>(), was_last = false
   for entry in entries {
-    named = entry.form.client_key()
+    named = entry.form.owner_key()
     for field in entry.form.fields {
       if not was_last {
         elsewhere.add(field.question)

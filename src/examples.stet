@@ -1,5 +1,6 @@
 // Each time that one question was answered, along with what was known at that moment.
 import time { Date }
+import ./clients
 import ./conversation { Answer }
 import ./dates
 import ./history { Session }
@@ -79,16 +80,11 @@ pub fn Situation.questions(self) -> List<Text> {
   Set.of(@earlier.map(answer => answer.question)).keys()
 }
 
-// The first such question counts, since later ones ask for the client's address and the like.
-pub fn client_question(answers: [Answer]) -> Text? {
-  copy answers.first_where(answer => wording.asks_for_client(answer.question))?.question
-}
-
-pub fn Situation.client_question(self) -> Text? { client_question(@earlier) }
+pub fn Situation.client_cue(self) -> Text? { clients.cue_in(@earlier) }
 
 // A client that was left blank could be anyone, and a different one each time.
 pub fn Situation.has_blank_client(self) -> Bool {
-  @client_question() is some(question) and @answer_to(question) == ""
+  @client_cue() is some(question) and @answer_to(question) == ""
 }
 
 // More sessions only add examples, after those that there were.

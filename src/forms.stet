@@ -1,6 +1,7 @@
 // Splits sessions into forms, and finds each one's number and client.
 import time { Date }
 import unicode
+import ./clients
 import ./conversation { Answer }
 import ./history { Session, Start }
 import ./serials
@@ -192,9 +193,9 @@ pub fn Form.number_key(self) -> Text? {
   if key.is_empty() { none } else { key }
 }
 
-// The same for any spelling of the form's client, and none unless she has named one.
-pub fn Form.client_key(self) -> Text? {
-  name = (try @fields.first_where(it => it.role is :client)).text
+// The same for any spelling of the form's owner, and none unless she has named one.
+pub fn Form.owner_key(self) -> Text? {
+  name = (try clients.owner_in(@fields)).text
   if name.is_empty() { none } else { unicode.name_key(name) }
 }
 

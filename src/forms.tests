@@ -71,7 +71,7 @@ test "no answer is lost, whatever starts were saved" (starts: List<Start>) {
 fn keys_of(text: Str) -> (Text?, Text?) {
   now = session(text)
   form = gather([], now, "Fee").open
-  (form.number_key(), form.client_key())
+  (form.number_key(), form.owner_key())
 }
 
 test "a form's number is the first that says \"invoice\", or else the first" {

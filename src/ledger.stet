@@ -10,7 +10,7 @@ pub type Kind = invoice | reminder(Size) | unknown
 
 // A finished form. `number` and `client` are the same for any spelling.
 pub type Entry { pub readonly form: Form, pub readonly kind: Kind, number: Text?, client: Text? }
-  claim @number == @form.number_key() and @client == @form.client_key()
+  claim @number == @form.number_key() and @client == @form.owner_key()
 
 // `invoices` has the positions in `entries` of the invoices with each number. `open` is the form
 // that's being filled in, and `question` is the one that it has come to.
@@ -30,7 +30,7 @@ pub fn Ledger.new(sessions: [Session], current: Session, question: Str) -> Ledge
   forms.Forms { finished, open } = forms.gather(sessions, current, question)
   var ledger = Ledger { open, question }
   for form in take finished {
-    (number, client) = (form.number_key(), form.client_key())
+    (number, client) = (form.number_key(), form.owner_key())
     is_nobodys = form.is_ownerless and client is none
     kind = if is_nobodys { Kind.unknown } else { ledger.kind_of(number, client) }
     ledger.entries.push(Entry { form, kind, number, client })
@@ -58,18 +58,18 @@ pub fn Ledger.followed(self) -> read Form? {
   // It has the number that she gave, and the client if she has named one.
   claim if result is some(invoice) {
     invoice.number_key() == @open.number_key()
-      and (@open.client_key() is none or invoice.client_key() == @open.client_key())
+      and (@open.owner_key() is none or invoice.owner_key() == @open.owner_key())
   }
 
   if not @has_number() { return none }
-  :reminder(at) = @kind_of(@open.number_key(), @open.client_key()) else return none
+  :reminder(at) = @kind_of(@open.number_key(), @open.owner_key()) else return none
   @entries[at].form
 }
 
 // Whether the open form's number, or a client who has no invoices, shows that it follows none.
 pub fn Ledger.is_new(self) -> Bool {
   if @has_number() { return @followed() is none }
-  client = @open.client_key() else return false
+  client = @open.owner_key() else return false
   not @asks_for_number() and not @entries.any(it => it.kind is :invoice and it.client == client)
 }
 
@@ -140,9 +140,9 @@ pub fn Ledger.divide(self, client: Str) -> (List<Form>, List<Entry>) {
   from self
 
   // Every form that names the client is theirs, and none that names anyone else is.
-  claim every entry in result.1 { entry.form.client_key() != client }
+  claim every entry in result.1 { entry.form.owner_key() != client }
   claim every entry in @entries {
-    if entry.form.client_key() is some(named) and named != client { result.1.has(entry) }
+    if entry.form.owner_key() is some(named) and named != client { result.1.has(entry) }
   }
 
   claim result.0.size + result.1.size == @entries.size
@@ -167,7 +167,7 @@ pub data Row { number: Text, text: Text }
 pub fn list(sessions: [Session], current: Session, question: Str) -> List<Row> {
   if not wording.role_of(question).is_number() { return [] }
   ledger = Ledger.new(sessions, current, question)
-  client = ledger.open.client_key()
+  client = ledger.open.owner_key()
   var rows = List<Row>(), reminders = List.filled(ledger.entries.size, 0)
   for at, entry in reverse ledger.entries {
     if entry.kind is :reminder(invoice) { reminders[invoice] += 1 }

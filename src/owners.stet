@@ -22,9 +22,8 @@ pub fn source(examples: Examples) -> Source {
   question = examples.question
 
   // A session that hasn't named its client isn't for the client of a run.
-  client_question =
-    examples.now.client_question() else examples.past.last()?.situation.client_question()
-  if wording.asks_for_serial(question) or client_question == question {
+  client_cue = examples.now.client_cue() else examples.past.last()?.situation.client_cue()
+  if wording.asks_for_serial(question) or client_cue == question {
     if sequences.learn(examples) is some(sequence) { return :sequence(sequence) }
     withheld = if wording.counts_dates(question) {
       figures.used_in_runs(examples)
@@ -35,12 +34,12 @@ pub fn source(examples: Examples) -> Source {
     return :ordinary(Ordinary { examples, withheld })
   }
 
-  entries = sequences.entries(examples, client_question)
+  entries = sequences.entries(examples, client_cue)
   by_client = own_sequences(question, entries)
   rest = without_own_runs(entries, by_client)
   common = sequences.follow(question, rest.entries)
   is_common_rising = common.is_rising(question)
-  client = sequences.client_in(examples.now, client_question)
+  client = sequences.client_in(examples.now, client_cue)
   if client != "" and by_client.get(client) is some(own) and own.is_rising {
     // A client who's in a shared run as well goes on with whichever they last had a number from.
     has_moved_on = is_common_rising

@@ -67,7 +67,7 @@ fn predict_by(candidates: [Method], examples: Examples, order: dates.Order) -> P
 
 // Of two rules with the same record, the earlier wins.
 fn rules_for(candidates: [Method], examples: Examples, order: dates.Order) -> List<Rule> {
-  client = examples.now.client_question()
+  client = examples.now.client_cue()
   others = examples.now.questions().filter(question => question != examples.question)
   var cues: List<Cue> = [:latest, :position]
   for question in others { cues.push(:answer_to(question)) }

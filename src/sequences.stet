@@ -85,7 +85,7 @@ pub fn Entry.without_number(self) -> Entry { Entry { ..self, number: none, other
 
 // Returns none unless the answers have been rising.
 pub fn learn(examples: Examples) -> Sequence? {
-  sequence = follow(examples.question, entries(examples, examples.now.client_question()))
+  sequence = follow(examples.question, entries(examples, examples.now.client_cue()))
   if sequence.is_rising(examples.question) { sequence } else { none }
 }
 
@@ -111,20 +111,20 @@ pub proof fn a_sequence_stays_found(
     examples.earlier_examples_stay(earlier, before, later, now, question)
     steps_are_kept(
       question,
-      entries(first, first.now.client_question()),
-      entries(second, second.now.client_question()),
+      entries(first, first.now.client_cue()),
+      entries(second, second.now.client_cue()),
     )
   }
 }
 
 // Returns an entry for each past example.
-pub fn entries(examples: Examples, client_question: Text?) -> List<Entry> {
+pub fn entries(examples: Examples, client_cue: Text?) -> List<Entry> {
   takes_months = examples.takes_months()
   takes_dates = not wording.counts_dates(examples.question)
   examples.past.map(example => {
     readings = own_serials(example, examples.question, takes_months, takes_dates)
     Entry {
-      client: client_in(example.situation, client_question),
+      client: client_in(example.situation, client_cue),
       number: readings.get(0).map(it => Number(it, example.situation.day.year)),
       other: readings.get(1).map(it => Number(it, example.situation.day.year)),
       is_blank: example.text.is_empty(),
@@ -277,8 +277,8 @@ fn own_serials(
   readings.filter(serial => not copied.has(serial.count))
 }
 
-pub fn client_in(situation: Situation, client_question: Text?) -> Text? {
-  unicode.name_key(try situation.answer_to(try client_question))
+pub fn client_in(situation: Situation, client_cue: Text?) -> Text? {
+  unicode.name_key(try situation.answer_to(try client_cue))
 }
 
 fn Sequence.add(edit self, number: Number, client: Text?) {
@@ -411,7 +411,7 @@ pub fn Sequence.is_rising(self, question: Str) -> Bool {
   if wording.asks_for_contact(question) { return false }
 
   // Menu choices and client codes go 1, 2, 3 for a while too, but then they come round again.
-  if wording.asks_for_client(question) { return @jumps + @others == 0 }
+  if wording.mentions_client(question) { return @jumps + @others == 0 }
   if @runs.all((_, run) => not serials.is_distinctive(run.newest.serial.text())) {
     return @steps > 2 * (@jumps + @others) and (@steps >= 2 or wording.asks_for_number(question))
   }
@@ -447,7 +447,7 @@ pub fn Sequence.step(self, now: Situation) -> Step? {
   }
 
   if @jumps > @steps { return none }
-  series = try @latest_month(try @books.series_for(client_in(now, now.client_question())))
+  series = try @latest_month(try @books.series_for(client_in(now, now.client_cue())))
   last = @runs.get(series)?.newest else panic("each series has a run")
   if @is_outdated(last) { return none }
   Step { last, count: try first_unseen(@seen, last.identity) }

@@ -70,7 +70,7 @@ pub fn Sitting.check(self, learned: [Answer]) {
     own = mark(at)
     clients = found
       .filter(form => form.fields.any(field => field.text.contains(own)))
-      .map(form => form.client_key() else "nobody")
+      .map(form => form.owner_key() else "nobody")
     match job.mishap {
       none => expect rows.has("{own}  Press {own}  {own}0") and clients == ["press {own}"]
       some(mishap) if mishap.ends_form => expect clients.is_empty()

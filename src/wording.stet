@@ -187,7 +187,7 @@ pub fn asks_again(prompt: Str) -> Bool { says_any(without_checks(prompt), retry_
 pub fn is_error(line: Str) -> Bool { line.lower_ascii().starts_with("error:") }
 pub fn carries_on(line: Str) -> Bool { says_any(line, carry_on_phrases) }
 pub fn asks_for_list(prompt: Str) -> Bool { says_any(prompt, list_phrases) }
-pub fn asks_for_client(question: Str) -> Bool { says_any(question, client_phrases) }
+pub fn mentions_client(question: Str) -> Bool { says_any(question, client_phrases) }
 pub fn asks_for_address(question: Str) -> Bool { says_any(question, address_phrases) }
 
 // "Last invoice: 1038 (cancelled)" cancels nothing.
@@ -249,7 +249,7 @@ pub fn asks_for_serial(question: Str) -> Bool {
   if says_any(question, invoice_number_phrases) { return true }
   if says_any(question, quantity_phrases) or question.contains("# of ") { return false }
   may_recur =
-    asks_for_client(question) or asks_for_contact(question) or says_any(question, recurring_phrases)
+    mentions_client(question) or asks_for_contact(question) or says_any(question, recurring_phrases)
   not may_recur or says_any(question, document_phrases)
 }
 
@@ -321,7 +321,7 @@ pub fn role_of(question: Str) -> Role {
 
   if is_menu(question) { return :menu }
   if asks_for_address(question) { return :address }
-  if asks_for_client(question) { :client } else { :detail }
+  if mentions_client(question) { :client } else { :detail }
 }
 
 pub fn Role.is_number(self) -> Bool { self is :invoice_number | :other_number }
