@@ -259,7 +259,7 @@ fn propose_for_form(all: Evidence) -> Proposal {
   }
 
   ledger = Ledger.new(all.sessions, all.current, question)
-  if ledger.asks_for_number() { return propose_number(all, ledger) }
+  if ledger.is_at_own_number() { return propose_number(all, ledger) }
   if ledger.followed() is some(invoice) { return propose_for_reminder(all, ledger, invoice) }
   if ledger.is_new() and ledger.has_reminders() {
     return propose_for_invoice(ledger, all.forgotten)
@@ -402,7 +402,7 @@ fn Evidence.is_rising(self, invoice: Form, field: Field) -> Bool {
 
 // Returns the earlier answers, newest first. An old date or number would only be a trap.
 fn completions(examples: Examples) -> List<Text> {
-  if wording.asks_for_number(examples.question) { return [] }
+  if wording.has_number_word(examples.question) { return [] }
   var texts = Set<Text>()
   for example in reverse examples.past { texts.add(example.text) }
   texts.keys().filter(text => not dates.is_date(text))

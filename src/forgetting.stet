@@ -125,12 +125,12 @@ fn add_runs(edit trace: Traces, theirs: [Form], before: [Session], left: [Sessio
   for question in Set.of(theirs.flat_map(form => form.answers().map(it => it.question))) {
     // Fees and addresses only come in a row by chance, and other clients still need theirs.
     role = wording.role_of(question)
-    if not (role.is_number() or role is :detail) or wording.asks_for_recurring(question) {
+    if not (role.can_number_form() or role is :detail) or wording.asks_for_recurring(question) {
       continue
     }
 
     // A run of serial numbers that's still seen will always be.
-    lasting = if role.is_number() { risen_at(question, left, idle) } else { Set<Text>() }
+    lasting = if role.can_number_form() { risen_at(question, left, idle) } else { Set<Text>() }
     for family in risen_at(question, before, idle).difference(lasting) {
       trace.add_run(question, family)
     }

@@ -70,17 +70,18 @@ pub fn Ledger.followed(self) -> read Form? {
 pub fn Ledger.is_new(self) -> Bool {
   if @has_number() { return @followed() is none }
   client = @open.owner_key() else return false
-  not @asks_for_number() and not @entries.any(it => it.kind is :invoice and it.client == client)
+  not @is_at_own_number() and not @entries.any(it => it.kind is :invoice and it.client == client)
 }
 
 // Whether the open form's own number has been accepted.
 fn Ledger.has_number(self) -> Bool {
   number = @open.number() else return false
-  number.role is :invoice_number or (@gives_number(number.question) and not @asks_for_number())
+  number.role is :invoice_number or (@gives_number(number.question) and not @is_at_own_number())
 }
 
-// Whether the answer to the open question will be its form's number.
-pub fn Ledger.asks_for_number(self) -> Bool {
+// Whether the answer to the open question will be its form's number, and not just one that could
+// be.
+pub fn Ledger.is_at_own_number(self) -> Bool {
   match wording.role_of(@question) {
     :invoice_number => @open.number()?.role is not some(:invoice_number)
     :other_number => @open.number() is none and @gives_number(@question)
@@ -165,7 +166,7 @@ pub data Row { number: Text, text: Text }
 
 // Returns the invoices that can be listed at this question, newest first.
 pub fn list(sessions: [Session], current: Session, question: Str) -> List<Row> {
-  if not wording.role_of(question).is_number() { return [] }
+  if not wording.role_of(question).can_number_form() { return [] }
   ledger = Ledger.new(sessions, current, question)
   client = ledger.open.owner_key()
   var rows = List<Row>(), reminders = List.filled(ledger.entries.size, 0)

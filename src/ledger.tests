@@ -87,3 +87,19 @@ test "each row has just its own invoice's answers, however the forms fall into s
 
 expect listed([autumn, overdue], "Choice=2", "Overdue invoice number")[2].text
   == "1042 (1 reminder)  Bolt  2026-09-10  2026-10-10  300"
+
+test "each test for a number passes less than the one before" {
+  (question, passed) = each(
+    ("Fee", 0),
+    ("Phone number", 1),
+    ("Paid? (yes/no)", 2),
+    ("PO number", 3),
+    ("Invoice number", 4),
+  )
+
+  (past, now) = ([session("PO number=7;Invoice number=41")], session(""))
+  expect wording.has_number_word(question) == (passed >= 1)
+  expect wording.asks_for_serial(question) == (passed >= 2)
+  expect wording.role_of(question).can_number_form() == (passed >= 3)
+  expect Ledger.new(past, now, question).is_at_own_number() == (passed >= 4)
+}

@@ -48,7 +48,7 @@ pub fn give_up(asked: [Answer], start: Size, keeps_client: Bool = true) -> Given
     end: start + head + if has_client { 1 } else { 0 },
     restarts,
     after_client: if has_client { form.get(head + 1)?.question } else { none },
-    has_number: form.any(field => field.role.is_number()),
+    has_number: form.any(field => field.role.can_number_form()),
   }
 }
 
@@ -62,6 +62,6 @@ pub fn GivenUp.restart(self, before: Role, choice: Choice?, question: Str) -> Si
   if question == @after_client and choice is some(:yes) { return @end }
 
   role = wording.role_of(question)
-  is_new_kind = before is :menu and (role is :client or (role.is_number() and @has_number))
+  is_new_kind = before is :menu and (role is :client or (role.can_number_form() and @has_number))
   if before is :another or is_new_kind { @start } else { none }
 }

@@ -44,7 +44,7 @@ fn predict_by(candidates: [Method], examples: Examples, order: dates.Order) -> P
   }
 
   // Last month's is unlikely to be this one's.
-  is_number = wording.asks_for_number(examples.question)
+  is_number = wording.has_number_word(examples.question)
   loop {
     best = rules.remove(try rules.find_max_by(rule => rule.score(cases).chance()))
     score = best.score(cases)

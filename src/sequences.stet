@@ -413,7 +413,7 @@ pub fn Sequence.is_rising(self, question: Str) -> Bool {
   // Menu choices and client codes go 1, 2, 3 for a while too, but then they come round again.
   if wording.mentions_client(question) { return @jumps + @others == 0 }
   if @runs.all((_, run) => not serials.is_distinctive(run.newest.serial.text())) {
-    return @steps > 2 * (@jumps + @others) and (@steps >= 2 or wording.asks_for_number(question))
+    return @steps > 2 * (@jumps + @others) and (@steps >= 2 or wording.has_number_word(question))
   }
 
   @steps >= 2 or (@jumps <= 1 and @jumps + @others <= 2)

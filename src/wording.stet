@@ -231,7 +231,14 @@ pub fn before_pause(prompt: Str) -> Text? {
   none
 }
 
-pub fn asks_for_number(question: Str) -> Bool {
+// This is the widest of four tests, each of which passes less than the one before:
+//
+// 1. `has_number_word` passes even "Phone number" and "Number of copies".
+// 2. `asks_for_serial` passes numbers that are only given out once, but also "Paid? (yes/no)".
+// 3. `Role.can_number_form` leaves out yes-or-no questions and "Another?".
+// 4. `Ledger.is_at_own_number` goes by the forms, to pass "Invoice number" and not the "PO number"
+//    beside it.
+pub fn has_number_word(question: Str) -> Bool {
   says_any(question, number_phrases)
     or question.contains("#")
     or spaced_words(question) == " invoice "
@@ -239,13 +246,13 @@ pub fn asks_for_number(question: Str) -> Bool {
 
 // Whether it asks for a house or a phone number.
 pub fn asks_for_contact(question: Str) -> Bool {
-  asks_for_number(question) and says_any(question, contact_phrases)
+  has_number_word(question) and says_any(question, contact_phrases)
 }
 
 // Whether it asks for a number or a reference that's only given out once, unlike a quantity, a menu
 // choice, a fee or a code.
 pub fn asks_for_serial(question: Str) -> Bool {
-  if not asks_for_number(question) { return false }
+  if not has_number_word(question) { return false }
   if says_any(question, invoice_number_phrases) { return true }
   if says_any(question, quantity_phrases) or question.contains("# of ") { return false }
   may_recur =
@@ -258,7 +265,7 @@ pub fn asks_for_serial(question: Str) -> Bool {
 pub fn counts_dates(question: Str) -> Bool {
   subject = question.cut('(').0.cut_text(" for ").0
   asks_for_date = says_any(subject, date_phrases)
-    or (says_any(subject, event_phrases) and not asks_for_number(subject))
+    or (says_any(subject, event_phrases) and not has_number_word(subject))
   asks_for_serial(question) and not asks_for_date
 }
 
@@ -324,10 +331,11 @@ pub fn role_of(question: Str) -> Role {
   if mentions_client(question) { :client } else { :detail }
 }
 
-pub fn Role.is_number(self) -> Bool { self is :invoice_number | :other_number }
+// Whether its answer could be a form's number, so that Ctrl-O lists the invoices there.
+pub fn Role.can_number_form(self) -> Bool { self is :invoice_number | :other_number }
 
 // Whether it says whose form it is, or which.
-pub fn Role.names_form(self) -> Bool { self is :client or @is_number() }
+pub fn Role.names_form(self) -> Bool { self is :client or @can_number_form() }
 
 // A question is saved without its "? [y/N]", so only the answer may show that it took yes or no.
 // A blank does at "New client", but at "Client" it's a client that she didn't name.

@@ -36,8 +36,8 @@ expect not asks_again("Amount (must be in euros): ")
 expect cancels(each("Cancelled.", "Last entry discarded", "Invoice 1043 cancelled."))
 expect not cancels("Last invoice: 1038 (cancelled)")
 expect asks_for_list("Item (blank to finish): ")
-expect asks_for_number(each("Invoice no.", "Invoice #", "Invoice", "Our reference"))
-expect not asks_for_number(each("Invoice amount", "Notes"))
+expect has_number_word(each("Invoice no.", "Invoice #", "Invoice", "Our reference"))
+expect not has_number_word(each("Invoice amount", "Notes"))
 
 expect asks_for_serial(each("Number", "Invoice", "Our ref.", "Job #", "Customer invoice no"))
 expect asks_for_serial(each("Client PO number", "Fee note number", "Number of the invoice"))

@@ -118,7 +118,7 @@ fn Conversation.loses_owner(self, question: Str) -> Bool {
   refused = roles.last() else panic("the refused answer is among them")
   if wording.role_of(question) == refused { return false }
   if refused is :client { return roles.count(role => role is :client) == 1 }
-  refused.is_number() and roles.size == 1 and start > 0
+  refused.can_number_form() and roles.size == 1 and start > 0
 }
 
 // Where a withdrawn form is begun again, if the program goes back to one of its questions, or she
