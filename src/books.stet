@@ -8,8 +8,7 @@ type Track { last: Number, strays: Set<Identity> = Set() }
 
 // Whether this number makes two in a row with a stray.
 fn Track.is_led_away_by(self, number: Number) -> Bool {
-  count = number.identity.count
-  count > 0 and @strays.has(Identity { ..number.identity, count: count - 1 })
+  number.identity.previous() is some(previous) and @strays.has(previous)
 }
 
 // - `holders` has how many numbers each client has had from each family.

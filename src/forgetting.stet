@@ -116,8 +116,7 @@ fn is_incidental(answer: Answer, details: Details, learned: Set<(Text, Identity?
   if not details.has(answer) { return false }
   if dates.parse(answer.text, :day_first) is not none { return not wording.counts_dates(question) }
   (wording.role_of(question) is :client | :address or wording.asks_for_recurring(question))
-    and not (number.count > 0
-      and learned.has((question, Identity { ..number, count: number.count - 1 })))
+    and not (number.previous() is some(previous) and learned.has((question, previous)))
 }
 
 // Notes the runs that may not be seen without `theirs`, as when 1042 goes from 1041, 1042, 1043.

@@ -83,9 +83,9 @@ fn History.use_up(edit self, answer: Answer) {
   var questions = Set.of([question])
 
   // The prompt may have been missed or reworded, so it's also used up wherever it would be next.
-  if number.count > 0
+  if number.previous() is some(previous)
       and not wording.asks_for_recurring(answer.question)
-      and @numbers.get(Identity { ..number, count: number.count - 1 }) is some(before) {
+      and @numbers.get(previous) is some(before) {
     questions.add_all(before)
   }
 

@@ -83,8 +83,8 @@ fn shared_families(entries: [Entry]) -> Set<Text> {
 
   var shared = Set<Text>()
   for number, these in clients {
-    if number.count > 0
-        and clients.get(Identity { ..number, count: number.count - 1 }) is some(those)
+    if number.previous() is some(previous)
+        and clients.get(previous) is some(those)
         and these.union(those).size > 1 {
       shared.add(serials.family_of(number.series))
     }

@@ -8,6 +8,11 @@ pub data Serial { prefix: Text, count: Count, width: Size, suffix: Text }
 // Two spellings of one number, such as INV-0042 and inv 42, have the same Identity.
 pub data Identity { series: Text, count: Count }
 
+// The number before this one in its series, or none if its count is 0.
+pub fn Identity.previous(self) -> Identity? {
+  if @count == 0 { none } else { Identity { ..self, count: @count - 1 } }
+}
+
 data Digits { start: Size, end: Size }
 
 // The count is the last run of digits, passing over a year if there's another run.

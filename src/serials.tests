@@ -46,3 +46,6 @@ expect family("27-001") != family(each("2027-001", "12-001"))
 expect plain_spelling(each("INV-0042", "inv 42", "Inv#42.")) == plain_spelling("INV42")
 expect plain_spelling(each("041/27", "41-27")) == plain_spelling("41 27")
 expect plain_spelling("1-12-3") != plain_spelling(each("11-2-3", "1123", "1-12-30", "1-12-3a"))
+
+expect identify("INV-0042")?.previous() == identify("inv 41")
+expect identify("INV-0")?.previous() is none
