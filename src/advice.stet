@@ -1,5 +1,6 @@
 // Decides what to offer at one prompt.
 import ./clients
+import ./date_sense
 import ./dates
 import ./examples { Examples, Situation }
 import ./figures
@@ -306,7 +307,7 @@ fn Evidence.usual_proposal(self) -> Proposal {
     }
     :ordinary(ordinary) if ordinary.examples.past.is_empty() => nothing("this question is new")
     :ordinary(ordinary) =>
-      @offering(rules.predict(ordinary.examples, date_order(@sessions, @current)))
+      @offering(rules.predict(ordinary.examples, date_sense.usual_order(@sessions, @current)))
   }
 }
 
@@ -323,7 +324,7 @@ fn propose_for_reminder(all: Evidence, ledger: Ledger, invoice: Form) -> Proposa
   found = examples.gather(earlier, open, ledger.question)
   source = owners.source(found)
   var prediction = if source is :ordinary(ordinary) and not earlier.is_empty() {
-    rules.predict_in_reminder(ordinary.examples, date_order(all.sessions, all.current))
+    rules.predict_in_reminder(ordinary.examples, date_sense.usual_order(all.sessions, all.current))
   } else {
     none
   }
@@ -372,10 +373,7 @@ fn propose_copy(
 // Whether `invoice` had `text` from a rising sequence. That's at `question`, or at any other unless
 // they could match by chance.
 fn Evidence.is_from_run(self, invoice: Form, question: Str, text: Str) -> Bool {
-  if serials.parse(text) is none { return false }
-  if dates.parse(text, :day_first) is not none and not wording.counts_dates(question) {
-    return false
-  }
+  if serials.parse(text) is none or date_sense.at(question).is_date(text) { return false }
 
   is_telling = serials.is_distinctive(text) and not wording.asks_for_recurring(question)
   invoice.fields.any(field => {
@@ -406,20 +404,6 @@ fn completions(examples: Examples) -> List<Text> {
   var texts = Set<Text>()
   for example in reverse examples.past { texts.add(example.text) }
   texts.keys().filter(text => not dates.is_date(text))
-}
-
-// Goes by the latest date that gives it away.
-fn date_order(sessions: [Session], current: Session) -> dates.Order {
-  if order_in(current) is some(order) { return order }
-  for session in reverse sessions {
-    if order_in(session) is some(order) { return order }
-  }
-
-  :day_first
-}
-
-fn order_in(session: Session) -> dates.Order? {
-  session.answers.filter_map(answer => dates.order_of(answer.text, session.day)).last()
 }
 
 // Returns the suggestion that goes on from what she has typed.

@@ -1,7 +1,7 @@
 // Works out the history without one client. It does no I/O.
 import unicode
 import ./conversation { Answer }
-import ./dates
+import ./date_sense
 import ./details { Details }
 import ./echoes
 import ./examples
@@ -114,7 +114,7 @@ fn is_incidental(answer: Answer, details: Details, learned: Set<(Text, Identity?
   number = serials.identify(answer.text) else return false
   question = answer.question
   if not details.has(answer) { return false }
-  if dates.parse(answer.text, :day_first) is not none { return not wording.counts_dates(question) }
+  if date_sense.at(question).is_date(answer.text) { return true }
   (wording.role_of(question) is :client | :address or wording.asks_for_recurring(question))
     and not (number.previous() is some(previous) and learned.has((question, previous)))
 }

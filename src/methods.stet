@@ -1,9 +1,9 @@
 // A method looks at how a precedent's answer came about, and does the same in a new situation.
 import time
+import ./date_sense
 import ./dates
 import ./examples { Example, Examples, Situation }
 import ./serials
-import ./wording
 
 // A date further back than this has nothing to do with the day on which it was typed.
 const max_days_back = 31
@@ -31,8 +31,8 @@ pub fn candidates(examples: Examples, order: dates.Order) -> List<Method> {
   }
 
   var found = copies
-  if not wording.counts_dates(examples.question)
-      and examples.past.any(example => dates.parse(example.text, order) is not none) {
+  sense = date_sense.at(examples.question)
+  if examples.past.any(example => sense.is_date(example.text)) {
     found.append(offsets + [:days_from_today, :month_later])
   }
 

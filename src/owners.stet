@@ -1,4 +1,5 @@
 // Tells a run that's one client's own, such as a magazine's issues, from one that clients share.
+import ./date_sense
 import ./examples { Examples }
 import ./figures
 import ./sequences { Entry, Sequence }
@@ -25,10 +26,9 @@ pub fn source(examples: Examples) -> Source {
   client_cue = examples.now.client_cue() else examples.past.last()?.situation.client_cue()
   if wording.asks_for_serial(question) or client_cue == question {
     if sequences.learn(examples) is some(sequence) { return :sequence(sequence) }
-    withheld = if wording.counts_dates(question) {
-      figures.used_in_runs(examples)
-    } else {
-      Set<Identity>()
+    withheld = match date_sense.at(question) {
+      :serial => figures.used_in_runs(examples)
+      :date => Set<Identity>()
     }
 
     return :ordinary(Ordinary { examples, withheld })

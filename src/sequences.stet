@@ -3,6 +3,7 @@ part proofs/sequences
 
 import unicode
 import ./books { Books }
+import ./date_sense { Sense }
 import ./dates
 import ./examples { Example, Examples, Situation }
 import ./history { Session }
@@ -120,9 +121,9 @@ pub proof fn a_sequence_stays_found(
 // Returns an entry for each past example.
 pub fn entries(examples: Examples, client_cue: Text?) -> List<Entry> {
   takes_months = examples.takes_months()
-  takes_dates = not wording.counts_dates(examples.question)
+  sense = date_sense.at(examples.question)
   examples.past.map(example => {
-    readings = own_serials(example, examples.question, takes_months, takes_dates)
+    readings = own_serials(example, examples.question, takes_months, sense)
     Entry {
       client: client_in(example.situation, client_cue),
       number: readings.get(0).map(it => Number(it, example.situation.day.year)),
@@ -258,17 +259,10 @@ fn Sequence.is_settled(self, number: Number, other: Number) -> Bool {
 
 // A date or a month isn't a serial where the question takes those, and nor is a number that she's
 // only copying from an earlier answer.
-fn own_serials(
-  example: Example,
-  question: Str,
-  takes_months: Bool,
-  takes_dates: Bool,
-) -> List<Serial> {
+fn own_serials(example: Example, question: Str, takes_months: Bool, sense: Sense) -> List<Serial> {
   if takes_months and dates.parse_month(example.text) is not none { return [] }
   readings = serials.readings(example.text)
-  if readings.is_empty() or (takes_dates and dates.parse(example.text, :day_first) is not none) {
-    return []
-  }
+  if readings.is_empty() or sense.is_date(example.text) { return [] }
 
   since =
     example.situation.earlier.split_where(answer => answer.question == question).last() else []

@@ -260,13 +260,11 @@ pub fn asks_for_serial(question: Str) -> Bool {
   not may_recur or says_any(question, document_phrases)
 }
 
-// Whether an answer such as 2027/01/03 is a serial number here. "Reference date" and "Due (no
-// weekends)" have a word for a number, but ask for a date.
-pub fn counts_dates(question: Str) -> Bool {
+// Only the subject counts, so "Due date for invoice no. …" does and "Number (date first)" doesn't.
+pub fn asks_for_date(question: Str) -> Bool {
   subject = question.cut('(').0.cut_text(" for ").0
-  asks_for_date = says_any(subject, date_phrases)
+  says_any(subject, date_phrases)
     or (says_any(subject, event_phrases) and not has_number_word(subject))
-  asks_for_serial(question) and not asks_for_date
 }
 
 // Whether it plainly asks for a quantity, a menu choice or a fee.
