@@ -1,4 +1,6 @@
 // Decides what to offer at one prompt.
+part proofs/advice
+
 import ./clients
 import ./date_sense
 import ./dates
@@ -6,6 +8,7 @@ import ./examples { Examples, Situation }
 import ./figures
 import ./forms { Field, Form }
 import ./history { History, Session }
+import ./keys
 import ./ledger { Ledger }
 import ./owners { Ordinary, Source }
 import ./reminders
@@ -93,72 +96,6 @@ fn suggest_next(step: sequences.Step) -> Suggestion {
   Suggestion {
     text: step.next(),
     reason: "this number rises by one, and the last was {step.last.serial.text()}",
-  }
-}
-
-// Whatever else was entered, in sessions that were abandoned or as answers that were rejected, can
-// silence a suggestion. It can't turn it into another, or add a completion.
-pub proof fn only_finished_sessions_teach(a: History, b: History, current: Session, question: Str) {
-  require identical(a.sessions, b.sessions) and identical(a.traces, b.traces)
-  claim if advise(a, current, question) returns first
-      and advise(b, current, question) returns second {
-    first.completions == second.completions
-      and (first.best == second.best or first.best is none or second.best is none)
-  }
-}
-
-// Where a serial number is asked for, any two new numbers in a row make a sequence, whatever comes
-// before or after them. No client is then offered a used number.
-pub proof fn two_in_a_row_make_a_sequence(
-  history: History,
-  current: Session,
-  question: Str,
-  at: Size,
-) {
-  require wording.asks_for_serial(question)
-  claim if examples.gather(history.sessions, current, question) returns found
-      and sequences.entries(found, found.now.client_cue()) returns entries
-      and sequences.rises_at(entries, at)
-      and advise(history, current, question) returns advice {
-    sequences.learn(found) is not none
-      and advice.completions.is_empty()
-      and if advice.best is some(best) { not history.is_used(question, best.text) }
-  }
-}
-
-// Nor is any client offered a number at or below those two, in the figure that was counted on as
-// each was given. That's its only count, or either figure of one such as 041/27.
-pub proof fn nothing_counted_past_is_offered(
-  history: History,
-  current: Session,
-  question: Str,
-  at: Size,
-  low: sequences.Number,
-  high: sequences.Number,
-) {
-  require wording.asks_for_serial(question)
-  claim if examples.gather(history.sessions, current, question) returns found
-      and sequences.entries(found, found.now.client_cue()) returns entries
-      and sequences.are_in_a_row(entries, at, low, high)
-      and sequences.follow(question, entries[..at]) returns first
-      and first.counts_on(entries[at - 1], low)
-      and sequences.follow(question, entries[..at + 1]) returns second
-      and second.counts_on(entries[at], high)
-      and sequences.follow(question, entries) returns _
-      and propose(history.sessions, history.traces, current, question) returns proposal
-      and advise(history, current, question) returns advice {
-    sequences.learn(found) is not none
-      and advice.completions.is_empty()
-      and if advice.best is some(best) {
-        not history.is_used(question, best.text) and match proposal {
-          :next_number(step) => best.text == step.next() and step.is_clear_of(high)
-          else => serials.identify(best.text) is none
-        }
-      }
-  } by {
-    spec found = examples.gather(history.sessions, current, question)
-    spec entries = sequences.entries(found, found.now.client_cue())
-    sequences.two_in_a_row_stay_counted_past(question, entries, at, low, high)
   }
 }
 
@@ -416,11 +353,11 @@ pub fn Advice.offer(self, typed: Str) -> Suggestion? {
   }
 
   if @best is some(best) and best.text.starts_with(typed) {
-    return if is_typable(best.text) { best } else { none }
+    return if keys.is_typable(best.text) { best } else { none }
   }
 
   if typed.is_empty() { return none }
-  text = try @completions.first_where(text => text.starts_with(typed) and is_typable(text))
+  text = try @completions.first_where(text => text.starts_with(typed) and keys.is_typable(text))
   Suggestion { text, reason: "the latest answer here that begins like this" }
 }
 
@@ -433,6 +370,3 @@ pub fn Advice.completion(self, typed: Str) -> (Text, Text) {
     none => ("", "No suggestion: none begins like this.")
   }
 }
-
-// A control character would act as a key, such as Enter, that she never pressed.
-pub fn is_typable(text: Str) -> Bool { text.bytes.all(byte => byte >= ' ' and byte != 0x7f) }

@@ -76,3 +76,6 @@ fn key_for(event: tui.Event, bytes: [u8]) -> Key {
 
   Key { meaning, bytes }
 }
+
+// A control character would act as a key, such as Enter, that she never pressed.
+pub fn is_typable(text: Str) -> Bool { text.bytes.all(byte => byte >= ' ' and byte != 0x7f) }

@@ -1,6 +1,6 @@
 // The open list of invoices: which is marked, and which rows are in view.
-import ./advice
 import ./hints { Hint }
+import ./keys
 import ./ledger { Row }
 
 const max_rows = 5
@@ -21,7 +21,7 @@ fn matching(rows: [Row], typed: Str) -> List<Size> {
 }
 
 fn can_complete(row: Row, typed: Str) -> Bool {
-  row.number.starts_with(typed) and advice.is_typable(row.number)
+  row.number.starts_with(typed) and keys.is_typable(row.number)
 }
 
 pub fn Picker.moved(self, step: Int, rows: [Row], typed: Str) -> Picker {
