@@ -1,5 +1,6 @@
 import time
 import ./conversation { Answer }
+import ./dates
 import ./helpers { session }
 
 fn history_of(past: [Text]) -> History {

@@ -1,21 +1,73 @@
-// Learns which of an invoice's answers its reminders copy.
+// Proposes a reminder's answers, by learning which of an invoice's its reminders copy.
 import unicode
+import ./date_sense
 import ./dates
+import ./evidence { Evidence }
+import ./examples
 import ./forms { Field, Form }
 import ./ledger { Ledger }
-import ./rules { scored_examples }
+import ./owners
+import ./proposals { Proposal, next_in, nothing, used_number }
+import ./rules { Suggestion, scored_examples }
 import ./serials
 import ./wording
 
 // How often the invoice's answer to `question` has been the reminder's, and how often it hasn't.
-pub data Lesson { question: Text, hits: Int = 0, misses: Int = 0 }
+data Lesson { question: Text, hits: Int = 0, misses: Int = 0 }
 
 // An earlier reminder's answer. `turn` is how often that form had already had the question.
 data Case { invoice: read Form, given: Field, turn: Int }
 
+// Weighs a copy from `invoice` against what earlier reminders predict by themselves.
+pub fn propose(all: Evidence, ledger: Ledger, invoice: Form) -> Proposal {
+  (earlier, open) = (ledger.reminders(), ledger.open.alone())
+  found = examples.gather(earlier, open, ledger.question)
+  source = owners.source(found)
+  var prediction = if source is :ordinary(ordinary) and not earlier.is_empty() {
+    rules.predict_in_reminder(ordinary.examples, date_sense.usual_order(all.sessions, all.current))
+  } else {
+    none
+  }
+
+  if prediction is some(made) and is_anothers_sum(ledger, invoice, made.suggestion.text) {
+    prediction = none
+  }
+
+  // A rule has no hit for the reminder that it was learned from, so one more for a copy is a tie.
+  if learn(ledger, invoice) is some(lesson)
+      and not (prediction is some(rule) and rule.hits >= lesson.hits) {
+    return propose_copy(all, ledger, invoice, lesson)
+  }
+
+  if prediction?.suggestion is some(best) {
+    if all.is_from_run(invoice, ledger.question, best.text) { return nothing(used_number) }
+    return all.offering(best)
+  }
+
+  if source is :sequence(sequence) { return next_in(sequence, found.now) }
+
+  // Reminders may take their numbers from the same run as invoices.
+  if all.source is :sequence(_) { all.usual_proposal() } else { all.offering(none) }
+}
+
+fn propose_copy(all: Evidence, ledger: Ledger, invoice: Form, lesson: Lesson) -> Proposal {
+  // A copy is one of this very invoice's answers.
+  claim result is :usual(usual)
+    and if usual.best is some(best) {
+      any field in invoice.fields { field.text == best.text }
+    }
+
+  number = invoice.number()?.text else panic("an invoice has a number")
+  field = lesson.source(ledger, invoice)
+    else return nothing("invoice {number} has nothing to copy at {lesson.question}")
+  if all.is_from_run(invoice, field.question, field.text) { return nothing(used_number) }
+  reason = "copied from {field.question} on invoice {number}"
+  all.offering(Suggestion { text: field.text, reason })
+}
+
 // Returns what `invoice`'s reminder should copy at the open question, or none if reminders have
 // shown that it's no copy.
-pub fn learn(ledger: Ledger, invoice: Form) -> Lesson? {
+fn learn(ledger: Ledger, invoice: Form) -> Lesson? {
   cases = recent_cases(ledger)
   if cases.is_empty() { return Lesson { question: ledger.question } }
 
@@ -32,7 +84,7 @@ pub fn learn(ledger: Ledger, invoice: Form) -> Lesson? {
 }
 
 // Whether `text` is a sum that was only ever chased on other invoices, as a part payment is.
-pub fn is_anothers_sum(ledger: Ledger, invoice: Form, text: Str) -> Bool {
+fn is_anothers_sum(ledger: Ledger, invoice: Form, text: Str) -> Bool {
   if serials.parse(text) is none or dates.is_date(text) { return false }
   if (invoice.fields + ledger.open.fields).any(field => field.text == text) { return false }
 
@@ -80,7 +132,7 @@ fn Case.copies(self, question: Str) -> Bool? {
 }
 
 // Returns the answer to copy, or none if this invoice lacks it.
-pub fn Lesson.source(self, ledger: Ledger, invoice: Form) -> Field? {
+fn Lesson.source(self, ledger: Ledger, invoice: Form) -> Field? {
   from invoice
   claim if result is some(field) { invoice.fields.has(field) and field.question == @question }
 
