@@ -1,4 +1,5 @@
-// Follows which series the numbers are coming from: the run, and any that's one client's own.
+// Follows which series the numbers are coming from: the main one, and any that's one client's own.
+// src/sequences.stet says what a series and a family are.
 import ./sequences { Number }
 import ./serials { Identity }
 
@@ -11,12 +12,13 @@ fn Track.is_led_away_by(self, number: Number) -> Bool {
   number.identity.previous() is some(previous) and @strays.has(previous)
 }
 
+// - `main` is followed for every client who has no series of their own. It needn't have risen yet.
 // - `holders` has how many numbers each client has had from each family.
-// - `is_shared` is for good, once two clients have had numbers from a run that has risen.
-// - `members` are the clients who have had a number from the run, and move with it.
-// - `client_lead` is how much more often the client's series was right than the run's.
+// - `is_shared` is for good, once two clients have had numbers from a main series that has risen.
+// - `members` are the clients who have had a number from the main series, and move with it.
+// - `client_lead` is how much more often the client's series was right than the main one.
 pub type Books {
-  run: Track? = none,
+  main: Track? = none,
   clients: Map<Text, Track> = Map(),
   holders: Map<Text, Map<Text, Int>> = Map(),
   is_shared: Bool = false,
@@ -26,8 +28,8 @@ pub type Books {
 
 pub fn Books.new() -> Books { Books {} }
 
-// Takes in a new number, and returns whether the run goes on from it. `risen` has the families in
-// which a number has followed the one before it. `client` is none if it's unknown.
+// Takes in a new number, and returns whether the main series goes on from it. `risen` has the
+// families in which a number has followed the one before it. `client` is none if it's unknown.
 pub fn Books.add(
   edit self,
   number: Number,
@@ -40,12 +42,12 @@ pub fn Books.add(
   // Unless a serial number was asked for, the figure may be anything, as in "4 spot drawings".
   may_count = is_serial or risen.has(number.family)
   if may_count and client is some(name) { @follow_client(name, number, risen, is_serial) }
-  if may_count and @joins_run(number, client, risen) {
-    @extend_run(number, client, risen)
+  if may_count and @joins_main(number, client, risen) {
+    @extend_main(number, client, risen)
     return true
   }
 
-  if edit @run is some(run) { run.strays.add(number.identity) }
+  if edit @main is some(main) { main.strays.add(number.identity) }
   false
 }
 
@@ -62,34 +64,34 @@ fn Books.follow_client(edit self, name: Str, number: Number, risen: Set<Text>, i
     }
 
     if usual.last.identity.series == number.identity.series { @client_lead += 1 }
-    if @run?.last.identity.series == number.identity.series { @client_lead -= 1 }
+    if @main?.last.identity.series == number.identity.series { @client_lead -= 1 }
   }
 
   @clients[name] = Track { last: number }
 }
 
-fn Books.joins_run(self, number: Number, client: Text?, risen: Set<Text>) -> Bool {
-  run = @run else return true
-  if not risen.has(run.last.family) { return true }
-  if number.family == run.last.family and not (@is_shared and run.last.is_later_than(number)) {
+fn Books.joins_main(self, number: Number, client: Text?, risen: Set<Text>) -> Bool {
+  main = @main else return true
+  if not risen.has(main.last.family) { return true }
+  if number.family == main.last.family and not (@is_shared and main.last.is_later_than(number)) {
     return true
   }
 
-  // Two in a row move the run, unless they're just an outsider's own series.
-  if run.is_led_away_by(number) {
+  // Two in a row move the main series, unless they're just an outsider's own.
+  if main.is_led_away_by(number) {
     return not (@is_shared and client is some(name) and @is_own(name, number))
   }
 
-  // Until one is shared, the run is whichever client's series was used last.
+  // Until one is shared, the main series is whichever client's was used last.
   not @is_shared
     and risen.has(number.family)
     and @holders.get(number.family) is some(holders)
     and holders.all((name, _) => @family_of(name) == number.family)
 }
 
-fn Books.extend_run(edit self, number: Number, client: Text?, risen: Set<Text>) {
+fn Books.extend_main(edit self, number: Number, client: Text?, risen: Set<Text>) {
   holders = @holders.get(number.family)?.size else 0
-  if @run?.last.family != number.family {
+  if @main?.last.family != number.family {
     // A series that just one client has had may be theirs alone, so the others aren't tied to it.
     if not @is_shared or holders < 2 { @members.clear() }
     if @holders.get(number.family) is some(counts) { @members.extend(counts.keys()) }
@@ -101,11 +103,11 @@ fn Books.extend_run(edit self, number: Number, client: Text?, risen: Set<Text>) 
   }
 
   @is_shared = @is_shared or (holders >= 2 and risen.has(number.family))
-  @run = Track { last: number }
+  @main = Track { last: number }
 }
 
 // Whether this client has had two numbers from that family, which no one else has had any from, and
-// none from the run.
+// none from the main series.
 fn Books.is_own(self, name: Str, number: Number) -> Bool {
   not @members.has(name)
     and @holders.get(number.family) is some(holders)
@@ -126,5 +128,5 @@ pub fn Books.series_for(self, client: Text?) -> Text? {
     return usual.last.identity.series
   }
 
-  if is_by_client { none } else { @run?.last.identity.series }
+  if is_by_client { none } else { @main?.last.identity.series }
 }

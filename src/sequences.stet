@@ -1,4 +1,14 @@
 // Notices that a question's answers rise by one, and finds the next number.
+//
+// Four words are used throughout the program, from the narrowest to the widest:
+//
+// - A *series* is all the numbers with the same text around their count, as INV-2026-041 and
+//   INV-2026-007 have. One number is enough to make one.
+// - A *family* is the series that differ only in their year, so it has INV-2027-001 too.
+// - A *run* is a family that's being counted on, as it is once a number has followed the one before
+//   it. Clients may share a run, or have their own.
+// - A *sequence* is all that's been learned of one question's numbers. It has a Tally for each
+//   series, and Books that say which series is next for whom.
 part proofs/sequences
 
 import unicode
@@ -10,14 +20,14 @@ import ./history { Session }
 import ./serials { Count, Identity, Serial }
 import ./wording
 
-// How far one series has got. A series is the text around the count, such as INV-.
+// How far one series has got, whether or not it has risen.
 //
 // - `newest` is its latest new number. That's safer than its highest, which may be a typo.
 // - `passed` is the last number that followed the one before it. It never goes back from there.
 // - `peak` is its highest number since then.
-type Run { newest: Number, passed: Count? = none, peak: Count }
+type Tally { newest: Number, passed: Count? = none, peak: Count }
 
-fn Run.has_passed(self, count: Count) -> Bool { @passed is some(passed) and count <= passed }
+fn Tally.has_passed(self, count: Count) -> Bool { @passed is some(passed) and count <= passed }
 
 // What one question's answers have done so far.
 //
@@ -28,7 +38,7 @@ fn Run.has_passed(self, count: Count) -> Bool { @passed is some(passed) and coun
 pub type Sequence {
   is_serial: Bool,
   seen: Set<Identity> = Set(),
-  runs: Map<Text, Run> = Map(),
+  tallies: Map<Text, Tally> = Map(),
   pub readonly risen: Set<Text> = Set(),
   years: Map<Text, Int> = Map(),
   books: Books = Books.new(),
@@ -36,10 +46,10 @@ pub type Sequence {
   jumps: Int = 0,
   others: Int = 0,
 }
-  claim every series, run in @runs {
-    run.newest.identity.series == series
-      and if run.passed is some(passed) {
-        passed <= run.newest.identity.count and passed <= run.peak and @steps > 0
+  claim every series, tally in @tallies {
+    tally.newest.identity.series == series
+      and if tally.passed is some(passed) {
+        passed <= tally.newest.identity.count and passed <= tally.peak and @steps > 0
       }
   }
 
@@ -230,7 +240,7 @@ pub fn follow(question: Str, answers: [Entry]) -> Sequence {
 
 // A number that can be read in two ways is followed in both, until one of them has risen.
 fn Sequence.take_in(edit self, entry: Entry) {
-  // A new number's run stands at it, in whichever figure is counted on.
+  // A new number's series stands at it, in whichever figure is counted on.
   claim every reading: Number {
     if @counts_on(entry, reading) and not (old @seen).has(reading.identity) { @stands_at(reading) }
   }
@@ -253,8 +263,8 @@ fn Sequence.is_settled(self, number: Number, other: Number) -> Bool {
   @risen.has(number.family)
     or other.family == number.family
     or (not @risen.has(other.family)
-      and @runs.get(number.identity.series) is some(run)
-      and @is_step(run, number.identity))
+      and @tallies.get(number.identity.series) is some(tally)
+      and @is_step(tally, number.identity))
 }
 
 // A date or a month isn't a serial where the question takes those, and nor is a number that she's
@@ -281,7 +291,7 @@ fn Sequence.add(edit self, number: Number, client: Text?) {
   // A reminder changes nothing that the next number is worked out from.
   claim if (old self).is_old(number) { identical(self, Sequence { ..old self, others: @others }) }
 
-  // What a run has counted past, it has counted past for good.
+  // What a series has counted past, it has counted past for good.
   claim every other: Number {
     if (old self).has_counted_past(other) { @has_counted_past(other) }
   }
@@ -295,12 +305,12 @@ fn Sequence.add(edit self, number: Number, client: Text?) {
   }
 
   // A step makes its family rise.
-  claim if (old @runs).get(number.identity.series) is some(run)
-      and (old self).is_step(run, number.identity) {
+  claim if (old @tallies).get(number.identity.series) is some(tally)
+      and (old self).is_step(tally, number.identity) {
     @risen.has(number.family)
   }
 
-  // A new serial number that's one more than where its run stands is counted past.
+  // A new serial number that's one more than where its series stands is counted past.
   claim every low: Number {
     if @is_serial
         and not (old @seen).has(number.identity)
@@ -318,16 +328,16 @@ fn Sequence.add(edit self, number: Number, client: Text?) {
   }
 
   var is_jump = false
-  @runs[series] = match @runs.get(series) {
-    none => Run { newest: number, peak: count }
-    some(run) if @is_step(run, number.identity) => {
+  @tallies[series] = match @tallies.get(series) {
+    none => Tally { newest: number, peak: count }
+    some(tally) if @is_step(tally, number.identity) => {
       @steps += 1
       @risen.add(number.family)
-      Run { newest: number, passed: count, peak: count }
+      Tally { newest: number, passed: count, peak: count }
     }
-    some(run) => {
+    some(tally) => {
       is_jump = true
-      Run { newest: number, passed: run.passed, peak: max(count, run.peak) }
+      Tally { newest: number, passed: tally.passed, peak: max(count, tally.peak) }
     }
   }
 
@@ -336,12 +346,12 @@ fn Sequence.add(edit self, number: Number, client: Text?) {
     @years[number.family] = year
   }
 
-  // A stray's jump says nothing about the run.
-  is_in_run = @books.add(number, if client == "" { none } else { client }, @risen, @is_serial)
-  if is_jump and (is_in_run or not @is_serial) { @jumps += 1 }
+  // A stray's jump says nothing about the main series.
+  is_main = @books.add(number, if client == "" { none } else { client }, @risen, @is_serial)
+  if is_jump and (is_main or not @is_serial) { @jumps += 1 }
 }
 
-// A number that its run has passed is old even if it's from before the wrapper.
+// A number that its series has passed is old even if it's from before the wrapper.
 fn Sequence.is_old(self, number: Number) -> Bool {
   @seen.has(number.identity) or @has_counted_past(number)
 }
@@ -360,30 +370,31 @@ pub fn Sequence.allows(self, step: Step) -> Bool {
 }
 
 pub fn Sequence.has_counted_past(self, number: Number) -> Bool {
-  (@runs.get(number.identity.series) is some(run) and run.has_passed(number.identity.count))
+  (@tallies.get(number.identity.series) is some(tally) and tally.has_passed(number.identity.count))
     or @is_outdated(number)
 }
 
 spec fn Sequence.stands_at(self, number: Number) -> Bool {
   @has_counted_past(number)
-    or @runs.get(number.identity.series)?.newest.identity.count == number.identity.count
+    or @tallies.get(number.identity.series)?.newest.identity.count == number.identity.count
 }
 
-// A family that has risen has also counted past its earlier years, apart from any that has a run of
-// its own to go on with.
+// A family that has risen has also counted past its earlier years, apart from any that has risen
+// itself, and so can go on.
 fn Sequence.is_outdated(self, number: Number) -> Bool {
   year = number.year else return false
   @risen.has(number.family)
     and year < (@years.get(number.family) else 0)
-    and @runs.get(number.identity.series)?.passed is none
+    and @tallies.get(number.identity.series)?.passed is none
 }
 
 // A serial number also steps if it goes on from before some reminders, or from before a slip. Fees
 // would do that by chance.
-fn Sequence.is_step(self, run: Run, number: Identity) -> Bool {
-  if @is_next(run.newest.identity.count, number) { return true }
+fn Sequence.is_step(self, tally: Tally, number: Identity) -> Bool {
+  if @is_next(tally.newest.identity.count, number) { return true }
   @is_serial
-    and (@is_next(run.peak, number) or (run.passed is some(passed) and @is_next(passed, number)))
+    and (@is_next(tally.peak, number)
+      or (tally.passed is some(passed) and @is_next(passed, number)))
 }
 
 fn Sequence.is_next(self, last: Count, number: Identity) -> Bool {
@@ -406,7 +417,7 @@ pub fn Sequence.is_rising(self, question: Str) -> Bool {
 
   // Menu choices and client codes go 1, 2, 3 for a while too, but then they come round again.
   if wording.mentions_client(question) { return @jumps + @others == 0 }
-  if @runs.all((_, run) => not serials.is_distinctive(run.newest.serial.text())) {
+  if @tallies.all((_, tally) => not serials.is_distinctive(tally.newest.serial.text())) {
     return @steps > 2 * (@jumps + @others) and (@steps >= 2 or wording.has_number_word(question))
   }
 
@@ -435,14 +446,14 @@ fn first_unseen(seen: Set<Identity>, last: Identity) -> Count? {
 // Returns none if the number jumps more often than it steps, and for a new client if each client
 // has a series of their own.
 pub fn Sequence.step(self, now: Situation) -> Step? {
-  // The next number is above all that its run has counted past.
+  // The next number is above all that its series has counted past.
   claim every number: Number {
     if result is some(step) and @has_counted_past(number) { step.is_clear_of(number) }
   }
 
   if @jumps > @steps { return none }
   series = try @latest_month(try @books.series_for(client_in(now, now.client_cue())))
-  last = @runs.get(series)?.newest else panic("each series has a run")
+  last = @tallies.get(series)?.newest else panic("each series has a tally")
   if @is_outdated(last) { return none }
   Step { last, count: try first_unseen(@seen, last.identity) }
 }
@@ -450,9 +461,9 @@ pub fn Sequence.step(self, now: Situation) -> Step? {
 // A series gives way to a later month that has begun since its newest number. Returns none if that
 // month's count is no higher, since its figures may be another client's code.
 fn Sequence.latest_month(self, series: Str) -> Text? {
-  newest = @runs.get(series)?.newest.identity else panic("each series has a run")
+  newest = @tallies.get(series)?.newest.identity else panic("each series has a tally")
   numbers = @seen.keys()
-  at = numbers.find(newest) else panic("a run's numbers have been seen")
+  at = numbers.find(newest) else panic("a series' numbers have been seen")
   begun = Set.of(numbers[..at].map(it => it.series))
   since = numbers[at + 1..].filter(
     it => serials.is_later_month(it.series, series) and not begun.has(it.series)

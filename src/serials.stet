@@ -1,4 +1,5 @@
-// Numbers that count up inside fixed text, such as 1042, INV-0042 or 17/2027.
+// Numbers that count up inside fixed text, such as 1042, INV-0042 or 17/2027. src/sequences.stet
+// says what a series and a family are.
 import unicode
 
 pub type Count = Int where 0 <= it
@@ -15,15 +16,18 @@ pub fn Identity.previous(self) -> Identity? {
 
 data Digits { start: Size, end: Size }
 
-// The count is the last run of digits, passing over a year if there's another run.
+// The count is the last group of digits, passing over a year if there's another group.
 pub fn parse(text: Str) -> Serial? {
-  runs = digit_runs(text)
-  counting(text, try (runs.last_where(it => not is_year(text[it.start..it.end])) else runs.last()))
+  groups = digit_groups(text)
+  counting(
+    text,
+    try (groups.last_where(it => not is_year(text[it.start..it.end])) else groups.last()),
+  )
 }
 
 // The other way to read 041/27 or 100-27, in which the last figure is a year.
 pub fn parse_before_year(text: Str) -> Serial? {
-  [count, year] = digit_runs(text) else return none
+  [count, year] = digit_groups(text) else return none
   fits = text[count.end..year.start] is "/" | "-"
     and is_short_year(text[year.start..year.end])
     and not is_year(text[count.start..count.end])
@@ -41,29 +45,29 @@ pub fn readings(text: Str) -> List<Serial> {
 
 // A reading for each figure but a year.
 pub fn figures(text: Str) -> List<Serial> {
-  digit_runs(text)
+  digit_groups(text)
     .filter(it => not is_year(text[it.start..it.end]))
     .filter_map(it => counting(text, it))
 }
 
-fn counting(text: Str, run: Digits) -> Serial? {
-  digits = text[run.start..run.end]
+fn counting(text: Str, group: Digits) -> Serial? {
+  digits = text[group.start..group.end]
   count = try Count.of(try digits.to_int())
-  Serial { prefix: text[..run.start], count, width: digits.size, suffix: text[run.end..] }
+  Serial { prefix: text[..group.start], count, width: digits.size, suffix: text[group.end..] }
 }
 
-fn digit_runs(text: Str) -> List<Digits> {
-  var runs = List<Digits>()
+fn digit_groups(text: Str) -> List<Digits> {
+  var groups = List<Digits>()
   for at, byte in text.bytes {
     if not byte.is_digit() { continue }
-    if edit runs.last() is some(run) and run.end == at {
-      run.end = at + 1
+    if edit groups.last() is some(group) and group.end == at {
+      group.end = at + 1
     } else {
-      runs.push(Digits { start: at, end: at + 1 })
+      groups.push(Digits { start: at, end: at + 1 })
     }
   }
 
-  runs
+  groups
 }
 
 pub fn is_year(digits: Str) -> Bool { digits.size == 4 and digits.starts_with("20") }
@@ -99,7 +103,7 @@ pub fn is_later_month(series: Str, other: Str) -> Bool {
 // Reads a series' figures as a year and a month, and returns them in that order, as in "202701". A
 // day may follow.
 pub fn month_in(series: Str) -> Text? {
-  digits = digit_runs(series).map(run => series[run.start..run.end]).join("")
+  digits = digit_groups(series).map(group => series[group.start..group.end]).join("")
   (year, rest) = match digits.size {
     5 | 6 | 8 if is_year(digits[..4]) => (digits[2..4], digits[4..])
     5 | 6 if is_year(digits.last_bytes(4)) => (digits.last_bytes(2), digits[..digits.size - 4])
@@ -113,9 +117,9 @@ pub fn month_in(series: Str) -> Text? {
 }
 
 fn year_in(series: Str) -> Digits? {
-  runs = digit_runs(series)
-  runs.first_where(it => is_year(series[it.start..it.end]))
-    else runs.first_where(it => is_short_year(series[it.start..it.end]))
+  groups = digit_groups(series)
+  groups.first_where(it => is_year(series[it.start..it.end]))
+    else groups.first_where(it => is_short_year(series[it.start..it.end]))
 }
 
 pub fn identify(text: Str) -> Identity? { parse(text).map(serial => serial.identity()) }
@@ -124,10 +128,10 @@ pub fn identify(text: Str) -> Identity? { parse(text).map(serial => serial.ident
 // each figure without its leading zeros. Unlike an Identity, it tells 1-12-3 from 11-2-3.
 pub fn plain_spelling(text: Str) -> Text {
   var plain = "", end = 0
-  for run in digit_runs(text) {
-    digits = text[run.start..run.end]
-    plain.add("{essence(text[end..run.start])}#{digits[digits.skip(0, "0")..]}")
-    end = run.end
+  for group in digit_groups(text) {
+    digits = text[group.start..group.end]
+    plain.add("{essence(text[end..group.start])}#{digits[digits.skip(0, "0")..]}")
+    end = group.end
   }
 
   plain + essence(text[end..])

@@ -6,7 +6,7 @@ spec fn count_alike(a: Sequence, b: Sequence) -> Bool {
   a.is_serial == b.is_serial
     and a.steps == b.steps
     and identical(a.seen, b.seen)
-    and identical(a.runs, b.runs)
+    and identical(a.tallies, b.tallies)
     and identical(a.risen, b.risen)
     and identical(a.years, b.years)
 }
