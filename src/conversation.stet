@@ -8,6 +8,8 @@ import ./forms
 import ./restarts { GivenUp }
 import ./serials
 import ./wording { Choice }
+import ./wording/phrases
+import ./wording/prompts
 
 // `after_menu` is any menu or "Another?" just before it that took a single key, and so left no
 // answer.
@@ -195,7 +197,7 @@ pub fn Conversation.answer(edit self, text: Str, clients: [Text] = []) {
     and (taken == text or (text.is_empty() and clients.has(unicode.name_key(taken))))
 
   edit latest = @latest else panic("an answer follows a question")
-  default = wording.defaults_in(latest.prompt).first_where(it => clients.has(unicode.name_key(it)))
+  default = prompts.defaults_in(latest.prompt).first_where(it => clients.has(unicode.name_key(it)))
   latest.text = if text.is_empty() and default is some(client) { copy client } else { copy text }
 }
 
@@ -250,7 +252,7 @@ fn Conversation.accept_latest(edit self) {
 }
 
 fn Conversation.question_in(self, prompt: Str) -> Text {
-  wording.question_in(prompt, @accepted.map(answer => answer.text))
+  prompts.question_in(prompt, @accepted.map(answer => answer.text))
 }
 
 // Only for its claim, which compares a conversation that has rejected answers with one that hasn't.

@@ -3,6 +3,8 @@ import ./conversation { Answer }
 import ./forms { Form }
 import ./serials { plain_spelling }
 import ./wording
+import ./wording/phrases
+import ./wording/prompts
 
 // All are in their plain spelling.
 //
@@ -14,13 +16,13 @@ pub type Details { answers: Set<(Text?, Text)> = Set(), phrases: Set<Text> = Set
 pub fn Details.new(theirs: [Form]) -> Details {
   var details = Details {}
   for field in theirs.flat_map(form => form.fields) {
-    for text in wording.numbers_in(field.text) + [field.text] {
+    for text in prompts.numbers_in(field.text) + [field.text] {
       details.answers.add(answer_key(field.question, text))
     }
 
     is_phrase = match field.role {
       :client => true
-      :address | :detail => serials.is_distinctive(field.text) and wording.has_letters(field.text)
+      :address | :detail => serials.is_distinctive(field.text) and phrases.has_letters(field.text)
       :invoice_number | :other_number | :menu | :another | :yes_or_no => false
     }
 

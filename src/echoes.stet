@@ -5,6 +5,7 @@ import ./forms { Form }
 import ./ledger { Entry }
 import ./serials
 import ./wording
+import ./wording/phrases
 
 // Returns each such question, with … in place of those details. `client` is a name key.
 pub fn find(entries: [Entry], client: Str, theirs: [Form]) -> Map<Text, Text> {
@@ -15,7 +16,7 @@ pub fn find(entries: [Entry], client: Str, theirs: [Form]) -> Map<Text, Text> {
     // The program's own words can match by chance, as "Issue date" does for a client called Issue.
     if not theirs[0].answers_to(question).is_empty() { continue }
     var blanked = question
-    for name in names { blanked = wording.without_mentions(blanked, name) }
+    for name in names { blanked = phrases.without_mentions(blanked, name) }
     if blanked != question and wording.role_of(blanked) == wording.role_of(question) {
       found[question] = blanked
     }

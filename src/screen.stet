@@ -3,7 +3,7 @@ import unicode
 import extra/tui
 import ./conversation { Speech, reply_lines }
 import ./ink { Ink }
-import ./wording
+import ./wording/phrases
 
 // Enough for the longest line that a terminal takes, in a narrow window.
 const scrollback_rows = 256
@@ -68,7 +68,7 @@ pub fn Screen.push(edit self, output: [u8]) {
     @emulate(rest[..end])
     line = @line()
     text = line.before + line.after
-    if @answer_row.take() is none and wording.has_letters(text) { @reply.push(text.trim()) }
+    if @answer_row.take() is none and phrases.has_letters(text) { @reply.push(text.trim()) }
     @lines_read += 1
     @emulate("\n")
     rest = rest[end + 1..]
@@ -126,7 +126,7 @@ fn Screen.wraps(self, number: Int) -> Bool {
 pub fn Screen.speech(self) -> Speech {
   line = @line()
   if @answer_row == line.first_row { return Speech {} }
-  if wording.has_letters(line.before) or @reply.is_empty() {
+  if phrases.has_letters(line.before) or @reply.is_empty() {
     return Speech { reply: @news(), prompt: line.before.trim() }
   }
 
@@ -150,7 +150,7 @@ fn Screen.news(self) -> List<Text> {
 fn Screen.text_above(self, row: Int) -> Text {
   var text = ""
   for number in reverse max(row - @pane.rows, 0)..row {
-    if wording.has_letters(text) and not @wraps(number) { break }
+    if phrases.has_letters(text) and not @wraps(number) { break }
     text = if @wraps(number) { @row(number) + text } else { @row(number) }
   }
 

@@ -15,6 +15,8 @@ import ./picker { Picker }
 import ./screen { Line, Screen }
 import ./serials
 import ./wording
+import ./wording/phrases
+import ./wording/prompts
 
 // A program that has printed a prompt is taken to be waiting once it's been quiet this long.
 const settle_time = 30ms
@@ -38,7 +40,7 @@ pub fn Submission.numbers(self) -> List<Answer> {
 
   if serials.parse(@answer.text) is not none { return [@answer] }
   if not @answer.text.is_empty() { return [] }
-  wording.numbers_in(@prompt).map(text => Answer { ..@answer, text })
+  prompts.numbers_in(@prompt).map(text => Answer { ..@answer, text })
 }
 
 pub type Action =
@@ -162,12 +164,12 @@ pub fn Watcher.update(edit self, now: MonotonicTime) {
 fn Watcher.has_moved_on(self, prompt: Prompt) -> Bool {
   if not prompt.draft.is_read_by_key() { return false }
   line = @screen.line()
-  is_new_bare_line = @screen.line_feeds > prompt.line_feeds and not wording.has_letters(line.before)
+  is_new_bare_line = @screen.line_feeds > prompt.line_feeds and not phrases.has_letters(line.before)
   shown = prompt.draft.shown(line) else return true
 
   // A pause may wait on an empty line, where the next prompt then appears.
   is_new_prompt =
-    prompt.heard.is_paused() and wording.has_letters(shown) and not prompt.draft.is_echoed(line)
+    prompt.heard.is_paused() and phrases.has_letters(shown) and not prompt.draft.is_echoed(line)
   is_new_bare_line or is_new_prompt
 }
 

@@ -1,6 +1,8 @@
-// What the program's words mean. All of the English that the wrapper knows is here.
+// What the program's words mean.
 import unicode
-import ./serials
+import ./wording/phrases {
+  begins_with_any, clauses, has_letters, says_any, spaced_words, without_phrase, words_in,
+}
 
 // These are sure enough to count even in a prompt, as in "Invalid date, try again:".
 const retry_phrases: List<Text> = ["invalid", "not valid", "not a valid", "try again", "incorrect"]
@@ -91,7 +93,6 @@ const list_phrases: List<Text> = [
   "to finish", "to end", "to stop", "when done", "when finished", "if done", "no more",
 ]
 
-const line_words: List<Text> = ["line", "item", "row"]
 const client_phrases: List<Text> = ["client", "customer", "company", "bill to", "recipient"]
 
 // A question that asks for the client's name has no words but these.
@@ -133,36 +134,6 @@ const surcharge_phrases: List<Text> = ["late", "penalty", "interest", "charge"]
 const document_phrases: List<Text> = [
   "invoice", "order", "po", "job", "note", "quote", "receipt", "ref", "reference",
 ]
-
-// Returns the words in lower case, with one space before and after each.
-fn spaced_words(text: Str) -> Text { " {words_in(unicode.lower(text)).join(" ")} " }
-
-fn words_in(text: Str) -> List<Str> {
-  unicode.split_where(text, c => not is_word_char(c)).filter(word => not word.is_empty())
-}
-
-fn is_word_char(c: Char) -> Bool { unicode.is_letter(c) or c.is_digit() }
-
-fn says_any(text: Str, phrases: [Text]) -> Bool {
-  words = spaced_words(text)
-  phrases.any(phrase => words.contains(" {phrase} "))
-}
-
-fn begins_with_any(text: Str, phrases: [Text]) -> Bool {
-  words = spaced_words(text)
-  phrases.any(phrase => words.starts_with(" {phrase} "))
-}
-
-// Each clause keeps the mark that ends it.
-fn clauses(text: Str) -> List<Str> {
-  var found = List<Str>(), rest = text
-  while rest.find_in(ascii_set(".,;:!?")) is some(end) {
-    found.push(rest[..end + 1])
-    rest = rest[end + 1..]
-  }
-
-  found + [rest]
-}
 
 fn is_question(clause: Str, openers: [Text]) -> Bool {
   (clause.ends_with("?") or says_any(clause, yes_or_no_phrases))
@@ -394,114 +365,3 @@ pub fn default_choice(prompt: Str) -> Choice? {
 
   if says_any(prompt, yes_or_no_phrases) { :no } else { shown }
 }
-
-pub fn has_letters(text: Str) -> Bool { text.char_list().any(c => unicode.is_letter(c)) }
-
-// Returns the part of a prompt that stays the same from month to month, which names the question.
-// So "Address for Acme [1 High St]: " becomes "Address for …", if Acme is among the `answers`.
-pub fn question_in(prompt: Str, answers: [Text]) -> Text {
-  var steady = without_defaults(prompt)
-  for answer in answers.filter(it => is_name(it)).sorted_by(it => -it.size) {
-    steady = without_name(steady, answer)
-  }
-
-  words = unicode.words(steady).map(word => if is_figure(word) { "…" } else { word })
-  words.join(" ").trim_chars(ascii_set(" :?>"))
-}
-
-// Drops what's in square brackets, and what's in parentheses if it has a digit and doesn't count
-// lines.
-fn without_defaults(prompt: Str) -> Text {
-  var kept = "", rest = prompt
-  while rest.find_in(ascii_set("[(")) is some(start) {
-    is_square = rest[start] == '['
-    size = rest[start..].find(if is_square { ']' } else { ')' }) else break
-    end = start + size + 1
-    inside = rest[start..end]
-    is_default = is_square or (inside.bytes.any(b => b.is_digit()) and not counts_lines(inside))
-    kept.add(rest[..if is_default { start } else { end }])
-    rest = rest[end..]
-  }
-
-  kept.add(rest)
-  if has_letters(kept) { kept } else { prompt }
-}
-
-// Returns what the prompt has in each pair of square brackets.
-pub fn defaults_in(prompt: Str) -> List<Str> {
-  prompt.split('[').list()[1..].filter(it => it.has(']')).map(it => unicode.trim(it.cut(']').0))
-}
-
-// As "(line 2 of 3)" does, which tells one question from the next.
-fn counts_lines(text: Str) -> Bool {
-  words = spaced_words(text)
-  line_words.any(word => words.cut_text(" {word} ").1?.bytes.first() is some('0'..='9'))
-}
-
-// Returns each way to read a number out of a prompt, any of which may be its default. So
-// "[Enter for INV 43]" gives "43", "INV 43" and all that's in the brackets.
-pub fn numbers_in(prompt: Str) -> List<Text> {
-  var found = Set<Text>()
-  for piece in prompt.split_in(ascii_set("[]():=")) {
-    words = unicode.words(piece)
-    for at, word in words {
-      if serials.parse(word) is none { continue }
-      found.add(word)
-      if at > 0 { found.add("{words[at - 1]} {word}") }
-      found.add(words.join(" "))
-    }
-  }
-
-  found.keys()
-}
-
-// An answer in lower case, such as "invoice" at a menu, is likely to be in a prompt by chance.
-fn is_name(answer: Str) -> Bool {
-  serials.is_distinctive(answer) and answer != unicode.lower(answer)
-}
-
-// The prompt's first word is left, as it has a capital whether or not it's a name.
-fn without_name(prompt: Str, name: Str) -> Text {
-  (before, some(after)) = prompt.cut_text(" {name}") else return prompt
-  if starts_with_word(after) { prompt } else { "{before} …{after}" }
-}
-
-// Blanks out `phrase` wherever it's not part of a longer word, as "Inv" is of "Invalid".
-pub fn without_phrase(line: Str, phrase: Str) -> Text {
-  require not phrase.is_empty()
-
-  var kept = "", rest = line
-  while rest.cut_text(phrase) is (before, some(after)) {
-    kept.add(before)
-    kept.add(if ends_with_word(kept) or starts_with_word(after) { phrase } else { " " })
-    rest = after
-  }
-
-  kept + rest
-}
-
-// Puts … for `name` in any case, but not in a longer word, nor for a plain word such as "next" if
-// the name is Next.
-pub fn without_mentions(question: Str, name: Str) -> Text {
-  require not name.is_empty()
-
-  var kept = "", rest = question
-  while rest.lower_ascii().find_bytes(name.lower_ascii()) is some(start) {
-    end = start + name.size
-    shown = rest[start..end]
-    kept.add(rest[..start])
-    is_by_chance = ends_with_word(kept)
-      or starts_with_word(rest[end..])
-      or (shown != name and shown.bytes.all(byte => byte is 'a'..='z'))
-    kept.add(if is_by_chance { shown } else { "…" })
-    rest = rest[end..]
-  }
-
-  kept + rest
-}
-
-fn starts_with_word(text: Str) -> Bool { text.char_list().first() is some(c) and is_word_char(c) }
-fn ends_with_word(text: Str) -> Bool { text.char_list().last() is some(c) and is_word_char(c) }
-
-// A date, an amount or an invoice number. The 2 of "Address line 2" isn't one.
-fn is_figure(word: Str) -> Bool { word.bytes.count(b => b.is_digit()) >= 3 }

@@ -1,24 +1,3 @@
-expect question_in("Client: ", []) == "Client"
-expect question_in("  Invoice   number [1042] > ", []) == "Invoice number"
-expect question_in("Number (last was 41)? ", []) == "Number"
-expect question_in("Amount (net): ", []) == "Amount (net)"
-expect question_in("Address line 2: ", []) == "Address line 2"
-expect question_in("Due date for INV-1042: ", []) == "Due date for …"
-expect question_in("Address for Acme Ltd: ", ["Acme", "Acme Ltd"]) == "Address for …"
-expect question_in("Another invoice? ", ["invoice"]) == "Another invoice"
-expect question_in("Invoice number: ", ["Invoice"]) == "Invoice number"
-expect question_in("Your Address: ", ["Add"]) == "Your Address"
-expect question_in("[Client] ", []) == "[Client]"
-expect question_in("Größe [: ", []) == "Größe ["
-
-test "any prompt names a question" (prompt: Text, answers: List<Text>) {
-  expect not question_in(prompt, answers).ends_with(":")
-}
-
-expect numbers_in("Invoice number [1043]: ") == ["1043"]
-expect numbers_in("Job (default: Issue 44 cover)") == ["44", "Issue 44", "Issue 44 cover"]
-expect numbers_in("Notes [optional]: ").is_empty()
-
 expect default_choice(each("Print? [y/N] ", "Correct (Y/N)? ", "Proceed [no]: ")) == :no
 expect default_choice("Print? [Y/n] ") == :yes
 expect default_choice(each("Confirm invoice no: ", "Correct? ", "")) is none
@@ -44,7 +23,6 @@ expect asks_for_serial(each("Client PO number", "Fee note number", "Number of th
 expect not asks_for_serial(each("Number of copies", "# of pages", "Number of invoice copies"))
 expect not asks_for_serial(each("Customer number", "Option no.", "Invoice amount", "Description"))
 
-expect defaults_in("Client [ Bolt ] [q to quit] [: ") == ["Bolt", "q to quit"]
 expect not asks_for_serial(each("House number", "Phone no.", "Mobile #"))
 expect asks_for_serial(each("Phone order number", "In-house invoice number"))
 
@@ -54,8 +32,6 @@ expect role_of(each("Client address", "E-mail", "Invoice email")) == :address
 expect role_of(each("Invoice date", "Phone number", "Number of copies")) == :detail
 expect role_of("Print the invoice? (yes/no)") == :yes_or_no
 expect role_of("Another invoice? (yes/no)") == :another
-
-expect without_mentions("BOLT's fee, as for Bolton (Bolt)", "Bolt") == "…'s fee, as for Bolton (…)"
 
 expect before_pause(each("Press Enter", "(Hit any key)", "-- Press RETURN to go on --")) is not none
 expect before_pause("Error: bad date (press Enter)") == "Error: bad date ("

@@ -109,7 +109,7 @@ fn Conversation.reports_error(self, speech: Speech) -> Bool {
 fn Conversation.without_answers(self, line: Str) -> Text {
   var rest: Text = line
   for text in @accepted.map(answer => answer.text) + [@latest?.text else ""] {
-    if serials.is_distinctive(text) { rest = wording.without_phrase(rest, text) }
+    if serials.is_distinctive(text) { rest = phrases.without_phrase(rest, text) }
   }
 
   rest

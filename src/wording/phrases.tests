@@ -1,0 +1,1 @@
+expect without_mentions("BOLT's fee, as for Bolton (Bolt)", "Bolt") == "…'s fee, as for Bolton (…)"
