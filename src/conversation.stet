@@ -7,9 +7,11 @@ import unicode
 import ./forms
 import ./restarts { GivenUp }
 import ./serials
-import ./wording { Choice }
+import ./wording
+import ./wording/choices { Choice }
 import ./wording/phrases
 import ./wording/prompts
+import ./wording/replies
 
 // `after_menu` is any menu or "Another?" just before it that took a single key, and so left no
 // answer.
@@ -42,7 +44,7 @@ fn Exchange.answered(self, text: Str) -> Answer {
 }
 
 fn Exchange.meaning_of(self, answer: Str) -> Choice? {
-  wording.choice_at("{@prompt} {@retry}", answer)
+  choices.choice_at("{@prompt} {@retry}", answer)
 }
 
 // What she said, apart from any default.
@@ -51,19 +53,19 @@ fn Exchange.choice(self) -> Choice? {
 }
 
 fn Exchange.choice_or_default(self) -> Choice? {
-  if @text == "" { wording.default_choice(@prompt) } else { @choice() }
+  if @text == "" { choices.default_choice(@prompt) } else { @choice() }
 }
 
 fn Exchange.declines(self) -> Bool {
   choice = @choice_or_default()
-  if wording.asks_for_mistakes(@question) { return choice is some(:yes) }
-  choice is some(:no) and wording.asks_to_confirm(@question)
+  if choices.asks_for_mistakes(@question) { return choice is some(:yes) }
+  choice is some(:no) and choices.asks_to_confirm(@question)
 }
 
 // The same question, open again. "Try again:" stands for the prompt before it, which may have asked
 // for a list.
 fn Exchange.asked_again(self, words: Str) -> Exchange {
-  prompt: Str = if wording.asks_again(words) { @prompt } else { words }
+  prompt: Str = if replies.asks_again(words) { @prompt } else { words }
   retry = if prompt == words { "" } else { words }
   Exchange { ..self, prompt, retry, text: none, pressed: none }
 }
@@ -154,7 +156,7 @@ pub fn Conversation.hear(edit self, speech: Speech) -> Text {
 fn Conversation.move_on(edit self, verdict: Verdict, prompt: Str) {
   var next = Exchange { question: @question_in(prompt), prompt }
   if @latest is some(latest) {
-    next.follows_quit = latest.choice() is some(:quit) and wording.asks_yes_or_no(prompt)
+    next.follows_quit = latest.choice() is some(:quit) and choices.asks_yes_or_no(prompt)
     next.after_menu = latest.unanswered_menu(verdict)
   }
 
@@ -180,7 +182,7 @@ fn Conversation.asked(self) -> List<Answer> {
 // The two plainest refusals.
 spec fn Conversation.asks_to_correct(self, latest: Exchange, prompt: Str) -> Bool {
   (prompt == latest.prompt and not wording.asks_for_list(prompt))
-    or (@refuses(prompt) and not wording.asks_yes_or_no(prompt))
+    or (@refuses(prompt) and not choices.asks_yes_or_no(prompt))
 }
 
 // The prompt that's being answered. After "try again", it's the one before that.

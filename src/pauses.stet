@@ -1,7 +1,7 @@
 // Follows a conversation as if the program never stopped at "Press Enter to continue". What became
 // of an answer only shows at the next real question.
 import ./conversation { Answer, Conversation, Speech, reply_lines }
-import ./wording
+import ./wording/replies
 
 // `before` is the conversation as it stood, and `said` has the lines that bear on its last answer.
 data Pause { before: Conversation, said: List<Text>, prompt: Text }
@@ -15,9 +15,9 @@ pub fn PauseFilter.new() -> PauseFilter { PauseFilter {} }
 // Returns the question that's now open.
 pub fn PauseFilter.hear(edit self, speech: Speech) -> Text {
   whole = @resume(speech)
-  if wording.before_pause(speech.prompt) is some(words) {
+  if replies.before_pause(speech.prompt) is some(words) {
     lines = whole.reply.filter(line => line != speech.prompt) + [words]
-    said = lines.first_items(reply_lines).filter(line => wording.bears_on_answer(line))
+    said = lines.first_items(reply_lines).filter(line => replies.bears_on_answer(line))
     @pause = Pause { before: @conversation, said, prompt: speech.prompt[words.size..] }
   }
 
@@ -33,7 +33,7 @@ pub fn PauseFilter.answer(edit self, text: Str, clients: [Text] = []) {
 }
 
 pub fn PauseFilter.is_paused(self) -> Bool {
-  @pause is some(pause) and wording.only_pauses(pause.prompt)
+  @pause is some(pause) and replies.only_pauses(pause.prompt)
 }
 
 pub fn PauseFilter.finish(take self, last_words: Speech) -> List<Answer>? {
@@ -44,7 +44,7 @@ pub fn PauseFilter.finish(take self, last_words: Speech) -> List<Answer>? {
 // Undoes any pause that she has just passed, and returns all that was said since the answer before.
 fn PauseFilter.resume(edit self, speech: Speech) -> Speech {
   pause = @pause.take() else return speech
-  if @conversation.has_reply() and not wording.only_pauses(pause.prompt) { return speech }
+  if @conversation.has_reply() and not replies.only_pauses(pause.prompt) { return speech }
   @conversation = pause.before
   Speech { reply: pause.said + speech.reply, prompt: speech.prompt }
 }

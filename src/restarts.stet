@@ -2,7 +2,8 @@
 // and those answers would be taken for the form before.
 import ./conversation { Answer }
 import ./forms
-import ./wording { Choice, Role }
+import ./wording { Role }
+import ./wording/choices { Choice }
 
 // Positions are those of the session's answers.
 //

@@ -41,13 +41,13 @@ fn Conversation.is_repeat(self, prompt: Str) -> Bool {
   if prompt == latest.prompt or @question_in(prompt) == latest.question { return true }
 
   // A yes or a no can only be the correction of an answer that should have been one.
-  was_neither = wording.asks_yes_or_no(latest.prompt) and latest.choice() is none
-  @refuses(prompt) and (was_neither or not wording.asks_yes_or_no(prompt))
+  was_neither = choices.asks_yes_or_no(latest.prompt) and latest.choice() is none
+  @refuses(prompt) and (was_neither or not choices.asks_yes_or_no(prompt))
 }
 
 // Whether the prompt says "try again" or the like, in words that aren't her own.
 fn Conversation.refuses(self, prompt: Str) -> Bool {
-  wording.asks_again(prompt) and wording.asks_again(@without_answers(prompt))
+  replies.asks_again(prompt) and replies.asks_again(@without_answers(prompt))
 }
 
 fn Conversation.has_quit(self) -> Bool {
@@ -61,7 +61,7 @@ fn Conversation.has_quit(self) -> Bool {
 fn Conversation.goes_on_with_list(self, latest: Exchange, prompt: Str, tone: Tone) -> Bool {
   wording.asks_for_list(latest.prompt)
     and tone is :plain
-    and not wording.asks_again(prompt)
+    and not replies.asks_again(prompt)
     and not @has_quit()
 }
 
@@ -72,7 +72,7 @@ fn Conversation.is_cut_short(self, latest: Exchange, prompt: Str, tone: Tone) ->
 }
 
 fn Conversation.cancels(self, speech: Speech) -> Bool {
-  speech.reply.first_items(reply_lines).any(line => wording.cancels(@without_answers(line)))
+  speech.reply.first_items(reply_lines).any(line => replies.cancels(@without_answers(line)))
 }
 
 // How the first lines of a reply sound.
@@ -88,20 +88,20 @@ fn Conversation.tone_of(self, speech: Speech) -> Tone {
   if not said.any(line => @complains(line)) { return :plain }
 
   reply = said.map(line => @without_answers(line))
-  carries_on = (reply + [speech.prompt]).any(line => wording.carries_on(line))
-  if carries_on and not reply.any(line => wording.asks_again(line)) { :remark } else { :complaint }
+  carries_on = (reply + [speech.prompt]).any(line => replies.carries_on(line))
+  if carries_on and not reply.any(line => replies.asks_again(line)) { :remark } else { :complaint }
 }
 
 // Taking her words out of a line can make a complaint, as with "Payment" in "Payment is required".
 fn Conversation.complains(self, line: Str) -> Bool {
-  wording.complains(line) and wording.complains(@without_answers(line))
+  replies.complains(line) and replies.complains(@without_answers(line))
 }
 
 // Whether a line of the reply begins with "Error:", and isn't just showing a title that she gave.
 fn Conversation.reports_error(self, speech: Speech) -> Bool {
   (speech.reply + [speech.prompt]).first_items(reply_lines).any(line => {
-    wording.is_error(line)
-      and not @asked().any(it => wording.is_error(it.text) and line.starts_with(it.text))
+    replies.is_error(line)
+      and not @asked().any(it => replies.is_error(it.text) and line.starts_with(it.text))
   })
 }
 
