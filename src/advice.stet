@@ -11,7 +11,7 @@ import ./rules { Suggestion }
 import ./sequences
 import ./serials
 import ./traces { Traces }
-import ./wording
+import ./wording/topics
 
 // `best` is offered at once. `completions` are offered only once she has begun to type one. Where
 // the client is asked for, `clients` has the name keys of those that she has given.
@@ -34,7 +34,7 @@ pub fn advise(history: History, current: Session, question: Str) -> Advice {
   }
 
   // A sequence of serial numbers is every client's.
-  claim if wording.asks_for_serial(question)
+  claim if topics.asks_for_serial(question)
       and sequences.learn(examples.gather(history.sessions, current, question)) is not none {
     result.completions.is_empty()
       and if result.best is some(best) { not history.is_used(question, best.text) }
@@ -68,7 +68,7 @@ pub fn advise(history: History, current: Session, question: Str) -> Advice {
 
 // Unless a number is asked for, what's next may be a forgotten name or address, such as 3 High St.
 fn why_used(forgotten: Traces, question: Str, next: Str) -> Text {
-  is_private = forgotten.has_answer(question, next) and not wording.asks_for_serial(question)
+  is_private = forgotten.has_answer(question, next) and not topics.asks_for_serial(question)
   subject = if is_private { "a forgotten answer" } else { next }
   "{subject} would be next, but it's been entered before and may be in use"
 }

@@ -9,11 +9,11 @@ import unicode
 import ./conversation { Answer }
 import ./forms { Field }
 import ./history { Session }
-import ./wording
+import ./wording/topics
 
 // The first mention counts, since later ones ask for the client's address and the like.
 pub fn cue_in(answers: [Answer]) -> Text? {
-  copy answers.first_where(answer => wording.mentions_client(answer.question))?.question
+  copy answers.first_where(answer => topics.mentions_client(answer.question))?.question
 }
 
 // A mention that asks for a number, an address, a menu choice or a yes or no has another role.
@@ -23,7 +23,7 @@ pub fn owner_in(fields: [Field]) -> Field? { fields.first_where(field => field.r
 // the cue of this one.
 pub fn known_at(sessions: [Session], current: Session, question: Str) -> List<Text> {
   cue = cue_in(current.answers)
-  if not wording.mentions_client(question) or (cue else question) != question { return [] }
+  if not topics.mentions_client(question) or (cue else question) != question { return [] }
 
   var names = Set.of(given_at_cue(current))
   for session in sessions { names.extend(given_at_cue(session)) }

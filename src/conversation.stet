@@ -7,11 +7,12 @@ import unicode
 import ./forms
 import ./restarts { GivenUp }
 import ./serials
-import ./wording
 import ./wording/choices { Choice }
 import ./wording/phrases
 import ./wording/prompts
 import ./wording/replies
+import ./wording/roles
+import ./wording/topics
 
 // `after_menu` is any menu or "Another?" just before it that took a single key, and so left no
 // answer.
@@ -73,7 +74,7 @@ fn Exchange.asked_again(self, words: Str) -> Exchange {
 // Its question, if that's a menu or "Another?" that leaves no answer to show that it came.
 fn Exchange.unanswered_menu(self, verdict: Verdict) -> Text? {
   has_answer = @text is not none and verdict is :accepted
-  if not has_answer and wording.role_of(@question) is :menu | :another { @question } else { none }
+  if not has_answer and roles.of(@question) is :menu | :another { @question } else { none }
 }
 
 // An answer only joins `accepted` once the program's next words have been heard. `given_up` is a
@@ -92,7 +93,7 @@ pub fn Conversation.hear(edit self, speech: Speech) -> Text {
   // If the same prompt comes again, and isn't for a list, the last answer isn't kept.
   claim if old @latest is some(latest)
       and latest.prompt == speech.prompt
-      and not wording.asks_for_list(latest.prompt) {
+      and not topics.asks_for_list(latest.prompt) {
     @accepted == old @accepted
   }
 
@@ -181,7 +182,7 @@ fn Conversation.asked(self) -> List<Answer> {
 
 // The two plainest refusals.
 spec fn Conversation.asks_to_correct(self, latest: Exchange, prompt: Str) -> Bool {
-  (prompt == latest.prompt and not wording.asks_for_list(prompt))
+  (prompt == latest.prompt and not topics.asks_for_list(prompt))
     or (@refuses(prompt) and not choices.asks_yes_or_no(prompt))
 }
 
@@ -264,7 +265,7 @@ pub fn rejections_leave_no_trace(clean: Conversation, mistakes: [(Text, List<Tex
 
   open = clean.latest else return true
   is_fresh = open.text is none and open.pressed is none and open.retry == ""
-  if not is_fresh or wording.asks_for_list(open.prompt) { return true }
+  if not is_fresh or topics.asks_for_list(open.prompt) { return true }
 
   var mixed = copy clean
   for (mistake, reply) in mistakes {

@@ -1,14 +1,14 @@
 // What an answer that looks like a date means: whether it is one, and whether its day comes first.
 import ./dates
 import ./history { Session }
-import ./wording
+import ./wording/topics
 
 // What an answer such as 2027/01/03 is at some question.
 pub type Sense = date | serial
 
 // "Reference date" and "Due (no weekends)" have a word for a number, but ask for a date.
 pub fn at(question: Str) -> Sense {
-  is_serial = wording.asks_for_serial(question) and not wording.asks_for_date(question)
+  is_serial = topics.asks_for_serial(question) and not topics.asks_for_date(question)
   if is_serial { :serial } else { :date }
 }
 

@@ -2,9 +2,10 @@
 import ./conversation { Answer }
 import ./forms { Form }
 import ./serials { plain_spelling }
-import ./wording
 import ./wording/phrases
 import ./wording/prompts
+import ./wording/roles
+import ./wording/topics
 
 // All are in their plain spelling.
 //
@@ -51,7 +52,6 @@ pub fn Details.appear_in(self, text: Str) -> Bool {
 pub fn Details.may_be_in(self, answer: Answer) -> Bool {
   @appear_in(answer.text)
     or @appear_in(answer.question)
-    or wording.asks_for_address(answer.question)
-    or (@has(answer)
-      and wording.role_of(answer.question) is not :invoice_number | :other_number | :menu)
+    or topics.asks_for_address(answer.question)
+    or (@has(answer) and roles.of(answer.question) is not :invoice_number | :other_number | :menu)
 }

@@ -4,8 +4,8 @@ import ./clients
 import ./forms { Form }
 import ./ledger { Entry }
 import ./serials
-import ./wording
 import ./wording/phrases
+import ./wording/roles
 
 // Returns each such question, with … in place of those details. `client` is a name key.
 pub fn find(entries: [Entry], client: Str, theirs: [Form]) -> Map<Text, Text> {
@@ -17,9 +17,7 @@ pub fn find(entries: [Entry], client: Str, theirs: [Form]) -> Map<Text, Text> {
     if not theirs[0].answers_to(question).is_empty() { continue }
     var blanked = question
     for name in names { blanked = phrases.without_mentions(blanked, name) }
-    if blanked != question and wording.role_of(blanked) == wording.role_of(question) {
-      found[question] = blanked
-    }
+    if blanked != question and roles.of(blanked) == roles.of(question) { found[question] = blanked }
   }
 
   found

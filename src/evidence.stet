@@ -11,7 +11,7 @@ import ./proposals { Proposal, next_in, nothing }
 import ./rules { Suggestion }
 import ./serials
 import ./traces { Traces }
-import ./wording
+import ./wording/topics
 
 // `examples` and `source` are for the open question, and come from just these sessions.
 pub data Evidence {
@@ -46,7 +46,7 @@ pub fn Evidence.offering(self, take best: Suggestion?) -> Proposal {
 
 // Returns the earlier answers, newest first. An old date or number would only be a trap.
 fn completions(examples: Examples) -> List<Text> {
-  if wording.has_number_word(examples.question) { return [] }
+  if topics.has_number_word(examples.question) { return [] }
   var texts = Set<Text>()
   for example in reverse examples.past { texts.add(example.text) }
   texts.keys().filter(text => not dates.is_date(text))
@@ -57,7 +57,7 @@ fn completions(examples: Examples) -> List<Text> {
 pub fn Evidence.is_from_run(self, invoice: Form, question: Str, text: Str) -> Bool {
   if serials.parse(text) is none or date_sense.at(question).is_date(text) { return false }
 
-  is_telling = serials.is_distinctive(text) and not wording.asks_for_recurring(question)
+  is_telling = serials.is_distinctive(text) and not topics.asks_for_recurring(question)
   invoice.fields.any(field => {
     (is_telling or field.question == question)
       and serials.plain_spelling(field.text) == serials.plain_spelling(text)
@@ -75,7 +75,7 @@ pub fn Evidence.is_rising(self, invoice: Form, field: Field) -> Bool {
 
     // Over the years, a few fees come in a row by chance.
     :sequence(sequence) => {
-      not wording.asks_for_recurring(field.question) or sequence.step(found.now) is not none
+      not topics.asks_for_recurring(field.question) or sequence.step(found.now) is not none
     }
   }
 }

@@ -4,7 +4,7 @@ import ./clients
 import ./conversation { Answer }
 import ./dates
 import ./history { Session }
-import ./wording
+import ./wording/topics
 
 // `earlier` has the answers so far in its session. `previous` is the last answer to this question,
 // in any session.
@@ -66,7 +66,7 @@ pub fn Examples.only(self, positions: [Int]) -> Examples {
 // Whether an answer such as 2026-12 is a month here. It isn't where a number is asked for, or where
 // two such as 2026-13 show that they're numbers all the same.
 pub fn Examples.takes_months(self) -> Bool {
-  if wording.has_number_word(@question) { return false }
+  if topics.has_number_word(@question) { return false }
   texts = Set.of(@past.map(example => example.text).filter(text => dates.is_year_and_figure(text)))
   not texts.is_empty() and texts.count(text => dates.parse_month(text) is none) < 2
 }

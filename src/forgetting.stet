@@ -11,7 +11,8 @@ import ./ledger { Entry, Ledger }
 import ./owners
 import ./serials { Identity }
 import ./traces { Traces }
-import ./wording
+import ./wording/roles
+import ./wording/topics
 
 // `records` is the whole history from now on.
 pub data Forgotten { form_count: Size, records: List<Record> }
@@ -115,7 +116,7 @@ fn is_incidental(answer: Answer, details: Details, learned: Set<(Text, Identity?
   question = answer.question
   if not details.has(answer) { return false }
   if date_sense.at(question).is_date(answer.text) { return true }
-  (wording.role_of(question) is :client | :address or wording.asks_for_recurring(question))
+  (roles.of(question) is :client | :address or topics.asks_for_recurring(question))
     and not (number.previous() is some(previous) and learned.has((question, previous)))
 }
 
@@ -123,8 +124,8 @@ fn is_incidental(answer: Answer, details: Details, learned: Set<(Text, Identity?
 fn add_runs(edit trace: Traces, theirs: [Form], before: [Session], left: [Session], idle: Session) {
   for question in Set.of(theirs.flat_map(form => form.answers().map(it => it.question))) {
     // Fees and addresses only come in a row by chance, and other clients still need theirs.
-    role = wording.role_of(question)
-    if not (role.can_number_form() or role is :detail) or wording.asks_for_recurring(question) {
+    role = roles.of(question)
+    if not (role.can_number_form() or role is :detail) or topics.asks_for_recurring(question) {
       continue
     }
 
@@ -141,7 +142,7 @@ fn risen_at(question: Str, sessions: [Session], idle: Session) -> Set<Text> {
   found = examples.gather(sessions, idle, question)
   match owners.source(found) {
     :sequence(sequence) => sequence.risen
-    :ordinary(ordinary) if wording.asks_for_serial(question) => {
+    :ordinary(ordinary) if topics.asks_for_serial(question) => {
       Set.of(ordinary.withheld.map(number => serials.family_of(number.series)))
     }
     :ordinary(_) => Set()

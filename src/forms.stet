@@ -5,7 +5,7 @@ import ./clients
 import ./conversation { Answer }
 import ./history { Session, Start }
 import ./serials
-import ./wording { Role }
+import ./wording/roles { Role }
 
 // `follows_key` says that a single key at a menu or "Another?" led to it.
 pub data Field { question: Str, text: Str, role: Role, follows_key: Bool = false }
@@ -31,7 +31,7 @@ pub fn gather(sessions: [Session], current: Session, question: Str) -> Forms {
   var splitter = Splitter {}, finished = List<Form>()
   for at, session in sessions { finished.append(splitter.forms_of(session, at)) }
 
-  asked = Field { question, text: "", role: wording.role_of(question) }
+  asked = Field { question, text: "", role: roles.of(question) }
   fields = splitter.fields_of(current.answers) + [asked]
   finished.append(splitter.split(Form { session: sessions.size, day: current.day, fields }))
   var open = finished.pop() else panic("the open question is in a form")
@@ -105,7 +105,7 @@ fn Splitter.fields_of(edit self, answers: [Answer]) -> List<Field> {
 
   var fields = List<Field>()
   for answer in answers {
-    asked = @roles.get_or_insert_by(answer.question, () => wording.role_of(answer.question))
+    asked = @roles.get_or_insert_by(answer.question, () => roles.of(answer.question))
     role = asked.given(answer.question, answer.text)
     follows_key = answer.after_menu is not none
     fields.push(Field { question: answer.question, text: answer.text, role, follows_key })

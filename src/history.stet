@@ -5,7 +5,7 @@ import time { Date }
 import ./conversation { Answer }
 import ./serials { Identity }
 import ./traces { Traces }
-import ./wording
+import ./wording/topics
 
 // The accepted answers of a session that finished. It only has `starts` if its forms would be
 // misread without them, now that others have been forgotten.
@@ -84,7 +84,7 @@ fn History.use_up(edit self, answer: Answer) {
 
   // The prompt may have been missed or reworded, so it's also used up wherever it would be next.
   if number.previous() is some(previous)
-      and not wording.asks_for_recurring(answer.question)
+      and not topics.asks_for_recurring(answer.question)
       and @numbers.get(previous) is some(before) {
     questions.add_all(before)
   }

@@ -2,7 +2,7 @@
 import ./forms { Form }
 import ./history { Session }
 import ./serials
-import ./wording
+import ./wording/roles
 
 // A reminder has its invoice's position. A form is `unknown` if it has no number, or names no
 // client where two have had that number.
@@ -82,7 +82,7 @@ fn Ledger.has_number(self) -> Bool {
 // Whether the answer to the open question will be its form's number, and not just one that could
 // be.
 pub fn Ledger.is_at_own_number(self) -> Bool {
-  match wording.role_of(@question) {
+  match roles.of(@question) {
     :invoice_number => @open.number()?.role is not some(:invoice_number)
     :other_number => @open.number() is none and @gives_number(@question)
     else => false
@@ -166,7 +166,7 @@ pub data Row { number: Text, text: Text }
 
 // Returns the invoices that can be listed at this question, newest first.
 pub fn list(sessions: [Session], current: Session, question: Str) -> List<Row> {
-  if not wording.role_of(question).can_number_form() { return [] }
+  if not roles.of(question).can_number_form() { return [] }
   ledger = Ledger.new(sessions, current, question)
   client = ledger.open.owner_key()
   var rows = List<Row>(), reminders = List.filled(ledger.entries.size, 0)

@@ -1,4 +1,5 @@
 import ./helpers { autumn, overdue, session }
+import ./wording/topics
 
 fn listed(past: [Text], current: Str, question: Str = "Invoice number") -> List<Row> {
   list(past.map(text => session(text)), session(current), question)
@@ -98,8 +99,8 @@ test "each test for a number passes less than the one before" {
   )
 
   (past, now) = ([session("PO number=7;Invoice number=41")], session(""))
-  expect wording.has_number_word(question) == (passed >= 1)
-  expect wording.asks_for_serial(question) == (passed >= 2)
-  expect wording.role_of(question).can_number_form() == (passed >= 3)
+  expect topics.has_number_word(question) == (passed >= 1)
+  expect topics.asks_for_serial(question) == (passed >= 2)
+  expect roles.of(question).can_number_form() == (passed >= 3)
   expect Ledger.new(past, now, question).is_at_own_number() == (passed >= 4)
 }

@@ -4,7 +4,7 @@ import ./examples { Examples }
 import ./figures
 import ./sequences { Entry, Sequence }
 import ./serials { Identity }
-import ./wording
+import ./wording/topics
 
 // What the present client's suggestion comes from.
 pub type Source = sequence(Sequence) | ordinary(Ordinary)
@@ -24,7 +24,7 @@ pub fn source(examples: Examples) -> Source {
 
   // A session that hasn't named its client isn't for the client of a run.
   client_cue = examples.now.client_cue() else examples.past.last()?.situation.client_cue()
-  if wording.asks_for_serial(question) or client_cue == question {
+  if topics.asks_for_serial(question) or client_cue == question {
     if sequences.learn(examples) is some(sequence) { return :sequence(sequence) }
     withheld = match date_sense.at(question) {
       :serial => figures.used_in_runs(examples)

@@ -9,7 +9,8 @@ import ./reminders
 import ./sequences { Sequence }
 import ./serials
 import ./traces { Traces }
-import ./wording
+import ./wording/roles
+import ./wording/topics
 
 pub const used_number = "it would be a used number from a rising sequence"
 
@@ -30,7 +31,7 @@ pub fn propose(
   question: Str,
 ) -> Proposal {
   claim every passed: sequences.Number {
-    if wording.asks_for_serial(question)
+    if topics.asks_for_serial(question)
         and sequences.learn(examples.gather(sessions, current, question)) is some(sequence)
         and sequence.has_counted_past(passed) {
       result.is_clear_of(passed)
@@ -115,7 +116,7 @@ fn propose_for_form(all: Evidence) -> Proposal {
   question = all.examples.question
 
   // Clients move, and a menu says nothing about the form before it.
-  if wording.asks_for_address(question) or wording.role_of(question) is :menu | :another {
+  if topics.asks_for_address(question) or roles.of(question) is :menu | :another {
     return all.usual_proposal()
   }
 

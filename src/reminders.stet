@@ -10,7 +10,7 @@ import ./owners
 import ./proposals { Proposal, next_in, nothing, used_number }
 import ./rules { Suggestion, scored_examples }
 import ./serials
-import ./wording
+import ./wording/topics
 
 // How often the invoice's answer to `question` has been the reminder's, and how often it hasn't.
 data Lesson { question: Text, hits: Int = 0, misses: Int = 0 }
@@ -95,7 +95,7 @@ fn is_anothers_sum(ledger: Ledger, invoice: Form, text: Str) -> Bool {
 
   is_usual = chased.size == cases.size and chased.any(case => case.invoice != first.invoice)
   goes_by_invoice = cases.first_items(scored_examples).any(case => case.is_on_invoice())
-  wording.asks_for_balance(ledger.question) or (goes_by_invoice and not is_usual)
+  topics.asks_for_balance(ledger.question) or (goes_by_invoice and not is_usual)
 }
 
 // Whether the invoice had the same question, or the same answer.

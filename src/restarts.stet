@@ -2,8 +2,8 @@
 // and those answers would be taken for the form before.
 import ./conversation { Answer }
 import ./forms
-import ./wording { Role }
 import ./wording/choices { Choice }
+import ./wording/roles { Role }
 
 // Positions are those of the session's answers.
 //
@@ -33,7 +33,7 @@ pub fn give_up(asked: [Answer], start: Size, keeps_client: Bool = true) -> Given
 
   // After a menu, what one kind of form asks first may be in the middle of another.
   leading = forms.leading_questions(asked)
-  menus = leading.filter(question => wording.role_of(question) is :menu)
+  menus = leading.filter(question => roles.of(question) is :menu)
   var restarts = Map<Text, Size>()
   for question in if menus.is_empty() { leading } else { menus } { restarts[question] = start }
 
@@ -62,7 +62,7 @@ pub fn GivenUp.restart(self, before: Role, choice: Choice?, question: Str) -> Si
   if @restarts.get(question) is some(size) { return size }
   if question == @after_client and choice is some(:yes) { return @end }
 
-  role = wording.role_of(question)
+  role = roles.of(question)
   is_new_kind = before is :menu and (role is :client or (role.can_number_form() and @has_number))
   if before is :another or is_new_kind { @start } else { none }
 }

@@ -4,7 +4,7 @@ import ./cues { Cue }
 import ./dates
 import ./examples { Example, Examples }
 import ./methods { Guess, Method }
-import ./wording
+import ./wording/topics
 
 // Rules are scored on this many examples, so that an old habit is outgrown. Precedents can be
 // older.
@@ -44,7 +44,7 @@ fn predict_by(candidates: [Method], examples: Examples, order: dates.Order) -> P
   }
 
   // Last month's is unlikely to be this one's.
-  is_number = wording.has_number_word(examples.question)
+  is_number = topics.has_number_word(examples.question)
   loop {
     best = rules.remove(try rules.find_max_by(rule => rule.score(cases).chance()))
     score = best.score(cases)

@@ -18,7 +18,7 @@ import ./dates
 import ./examples { Example, Examples, Situation }
 import ./history { Session }
 import ./serials { Count, Identity, Serial }
-import ./wording
+import ./wording/topics
 
 // How far one series has got, whether or not it has risen.
 //
@@ -109,7 +109,7 @@ pub proof fn a_sequence_stays_found(
   now: Session,
   question: Str,
 ) {
-  require wording.asks_for_serial(question) and earlier.is_prefix_of(later)
+  require topics.asks_for_serial(question) and earlier.is_prefix_of(later)
   require examples.answers_to(before, question).is_empty()
   claim if examples.gather(earlier, before, question) returns first
       and examples.gather(later, now, question) returns second
@@ -189,7 +189,7 @@ pub proof fn two_in_a_row_stay_counted_past(
   low: Number,
   high: Number,
 ) {
-  require wording.asks_for_serial(question) and are_in_a_row(answers, at, low, high)
+  require topics.asks_for_serial(question) and are_in_a_row(answers, at, low, high)
   require follow(question, answers[..at]) returns _
   require follow(question, answers[..at]).counts_on(answers[at - 1], low)
   require follow(question, answers[..at + 1]) returns _
@@ -207,16 +207,16 @@ pub proof fn two_in_a_row_stay_counted_past(
 }
 
 pub fn follow(question: Str, answers: [Entry]) -> Sequence {
-  claim result.is_serial == wording.asks_for_serial(question)
+  claim result.is_serial == topics.asks_for_serial(question)
 
   // Two numbers in a row make a sequence, even if it settles on reading them another way.
   claim every at in 0..answers.size {
     if result.is_serial and rises_at(answers, at) { result.steps > 0 }
   }
 
-  var sequence = Sequence { is_serial: wording.asks_for_serial(question) }
+  var sequence = Sequence { is_serial: topics.asks_for_serial(question) }
   for done, entry in answers {
-    invariant sequence.is_serial == wording.asks_for_serial(question)
+    invariant sequence.is_serial == topics.asks_for_serial(question)
     invariant every identity in sequence.seen {
       any at in 0..done { answers[at].may_be(identity) }
     }
@@ -413,12 +413,12 @@ pub fn Sequence.is_rising(self, question: Str) -> Bool {
   if @is_serial { return true }
 
   // Neighbors have house numbers in a row, but nobody gives out the next.
-  if wording.asks_for_contact(question) { return false }
+  if topics.asks_for_contact(question) { return false }
 
   // Menu choices and client codes go 1, 2, 3 for a while too, but then they come round again.
-  if wording.mentions_client(question) { return @jumps + @others == 0 }
+  if topics.mentions_client(question) { return @jumps + @others == 0 }
   if @tallies.all((_, tally) => not serials.is_distinctive(tally.newest.serial.text())) {
-    return @steps > 2 * (@jumps + @others) and (@steps >= 2 or wording.has_number_word(question))
+    return @steps > 2 * (@jumps + @others) and (@steps >= 2 or topics.has_number_word(question))
   }
 
   @steps >= 2 or (@jumps <= 1 and @jumps + @others <= 2)

@@ -14,9 +14,9 @@ import ./pauses { PauseFilter }
 import ./picker { Picker }
 import ./screen { Line, Screen }
 import ./serials
-import ./wording
 import ./wording/phrases
 import ./wording/prompts
+import ./wording/roles
 
 // A program that has printed a prompt is taken to be waiting once it's been quiet this long.
 const settle_time = 30ms
@@ -308,7 +308,7 @@ pub fn Watcher.next(edit self, now: MonotonicTime, mode: Mode, drawn: Hint) -> A
     old @prompt is some(prompt)
       and (old @held).first() is some(key)
       and (key.meaning is :explain
-        or (key.meaning is :list and wording.role_of(prompt.question).can_number_form())
+        or (key.meaning is :list and roles.of(prompt.question).can_number_form())
         or (prompt.picker is not none and key.meaning is :up | :down | :escape | :accept | :enter))
   }
 
@@ -414,7 +414,7 @@ fn Watcher.pick(edit self, drawn: Hint, now: MonotonicTime, mode: Mode) -> Actio
 
 // Returns the list as a key that doesn't pick leaves it, and whether that's all that the key does.
 fn Prompt.steer(self, key: Meaning) -> (Picker?, Bool) {
-  if key is :list and wording.role_of(@question).can_number_form() { return (Picker {}, true) }
+  if key is :list and roles.of(@question).can_number_form() { return (Picker {}, true) }
   picker = @picker else return (none, false)
   if key is not :up | :down { return (none, key is :escape) }
   (some(rows), some(typed)) = (@invoices, @draft.typed) else return (picker, true)
@@ -465,7 +465,7 @@ fn Watcher.is_ready(self, prompt: Prompt, key: Key, now: MonotonicTime, mode: Mo
   match key.meaning {
     :enter => draft.is_known(@screen.line(), mode)
       or quiet >= (if is_edited { redraw_time } else { patience })
-    :list if not wording.role_of(prompt.question).can_number_form() => true
+    :list if not roles.of(prompt.question).can_number_form() => true
     :accept | :list =>
       is_edited or draft.is_hidden(mode) or draft.is_echoed(@screen.line()) or quiet >= patience
     :end_of_input => not is_edited or quiet >= settle_time

@@ -47,7 +47,7 @@ fn Conversation.cut(self, verdict: Verdict, next: Exchange) -> Cut {
 
   // A form is only ignored until the program begins another, which it may do at once.
   (some(form), some(latest)) = (cut.given_up, @latest) else return cut
-  kept = form.restart(wording.role_of(latest.question), latest.choice_or_default(), next.question)
+  kept = form.restart(roles.of(latest.question), latest.choice_or_default(), next.question)
     else return cut
   Cut { size: min(cut.size, kept) }
 }
@@ -69,7 +69,7 @@ fn Conversation.form_start(self) -> Size {
   claim result <= @accepted.size
 
   latest = @latest else panic("a verdict follows a question")
-  match wording.role_of(latest.question) {
+  match roles.of(latest.question) {
     :another if latest.choice_or_default() is not some(:no) => @accepted.size
     :menu if @is_main_menu(latest.question) => @accepted.size
     :menu => forms.last_start(@accepted)
@@ -83,7 +83,7 @@ fn Conversation.finished_size(self) -> Size {
 
   latest = @latest else panic("she quits at a question")
   if latest.follows_quit { return @accepted.size }
-  another = @accepted.find_last_where(answer => wording.offers_another(answer.question))
+  another = @accepted.find_last_where(answer => roles.offers_another(answer.question))
   max(@form_start(), another.map(at => at + 1) else 0)
 }
 
@@ -107,18 +107,18 @@ fn Conversation.goes_on_to(self, start: Size) -> Bool {
 }
 
 fn Conversation.is_main_menu(self, question: Str) -> Bool {
-  wording.role_of(question) is :menu and forms.leading_questions(@accepted).has(question)
+  roles.of(question) is :menu and forms.leading_questions(@accepted).has(question)
 }
 
 // Whether the refused answer was the form's client, or the number that parted it from the form
 // before, and `question` goes on without it.
 fn Conversation.loses_owner(self, question: Str) -> Bool {
   (asked, start) = (@asked(), @form_start())
-  roles = forms.fields_in(asked[start..]).map(field => field.role)
-  refused = roles.last() else panic("the refused answer is among them")
-  if wording.role_of(question) == refused { return false }
-  if refused is :client { return roles.count(role => role is :client) == 1 }
-  refused.can_number_form() and roles.size == 1 and start > 0
+  fields = forms.fields_in(asked[start..])
+  refused = fields.last()?.role else panic("the refused answer is among them")
+  if roles.of(question) == refused { return false }
+  if refused is :client { return fields.count(field => field.role is :client) == 1 }
+  refused.can_number_form() and fields.size == 1 and start > 0
 }
 
 // Where a withdrawn form is begun again, if the program goes back to one of its questions, or she

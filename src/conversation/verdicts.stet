@@ -54,12 +54,12 @@ fn Conversation.has_quit(self) -> Bool {
   latest = @latest else return false
   latest.follows_quit
     or (latest.choice() is some(:quit)
-      and not wording.is_between_forms(latest.question, latest.prompt))
+      and not roles.is_between_forms(latest.question, latest.prompt))
 }
 
 // Only a list asks the same thing twice in a row without meaning no.
 fn Conversation.goes_on_with_list(self, latest: Exchange, prompt: Str, tone: Tone) -> Bool {
-  wording.asks_for_list(latest.prompt)
+  topics.asks_for_list(latest.prompt)
     and tone is :plain
     and not replies.asks_again(prompt)
     and not @has_quit()
@@ -68,7 +68,7 @@ fn Conversation.goes_on_with_list(self, latest: Exchange, prompt: Str, tone: Ton
 // A form can't have been finished if it ends at an error, or as she declines to try again.
 fn Conversation.is_cut_short(self, latest: Exchange, prompt: Str, tone: Tone) -> Bool {
   declines_retry = @refuses(latest.prompt) and latest.choice_or_default() is some(:no)
-  (tone is :error or declines_retry) and wording.role_of(@question_in(prompt)) is :menu | :another
+  (tone is :error or declines_retry) and roles.of(@question_in(prompt)) is :menu | :another
 }
 
 fn Conversation.cancels(self, speech: Speech) -> Bool {

@@ -20,7 +20,7 @@ pub proof fn two_in_a_row_make_a_sequence(
   question: Str,
   at: Size,
 ) {
-  require wording.asks_for_serial(question)
+  require topics.asks_for_serial(question)
   claim if examples.gather(history.sessions, current, question) returns found
       and sequences.entries(found, found.now.client_cue()) returns entries
       and sequences.rises_at(entries, at)
@@ -41,7 +41,7 @@ pub proof fn nothing_counted_past_is_offered(
   low: sequences.Number,
   high: sequences.Number,
 ) {
-  require wording.asks_for_serial(question)
+  require topics.asks_for_serial(question)
   claim if examples.gather(history.sessions, current, question) returns found
       and sequences.entries(found, found.now.client_cue()) returns entries
       and sequences.are_in_a_row(entries, at, low, high)

@@ -28,7 +28,7 @@ fn is_named_for_quitting(prompt: Str, answer: Str) -> Bool {
 }
 
 // Reads y, yes, n or no in any case, with nothing around it. So "No." may still be a name.
-pub fn bare_yes_or_no(answer: Str) -> Choice? {
+internal fn bare_yes_or_no(answer: Str) -> Choice? {
   if answer.size > 3 { return none }
   match answer.lower_ascii() {
     "y" | "yes" => :yes
@@ -80,7 +80,9 @@ fn is_check(clause: Str) -> Bool {
   is_question(clause, check_openers) and says_any(clause, mistake_words)
 }
 
-pub fn without_checks(text: Str) -> Text { clauses(text).filter(it => not is_check(it)).join("") }
+internal fn without_checks(text: Str) -> Text {
+  clauses(text).filter(it => not is_check(it)).join("")
+}
 
 pub fn asks_for_mistakes(question: Str) -> Bool { clauses("{question}?").any(it => is_check(it)) }
 

@@ -3,9 +3,9 @@
 import unicode
 
 // Returns the words in lower case, with one space before and after each.
-pub fn spaced_words(text: Str) -> Text { " {words_in(unicode.lower(text)).join(" ")} " }
+internal fn spaced_words(text: Str) -> Text { " {words_in(unicode.lower(text)).join(" ")} " }
 
-pub fn words_in(text: Str) -> List<Str> {
+internal fn words_in(text: Str) -> List<Str> {
   unicode.split_where(text, c => not is_word_char(c)).filter(word => not word.is_empty())
 }
 
@@ -13,18 +13,18 @@ fn is_word_char(c: Char) -> Bool { unicode.is_letter(c) or c.is_digit() }
 
 pub fn has_letters(text: Str) -> Bool { text.char_list().any(c => unicode.is_letter(c)) }
 
-pub fn says_any(text: Str, phrases: [Text]) -> Bool {
+internal fn says_any(text: Str, phrases: [Text]) -> Bool {
   words = spaced_words(text)
   phrases.any(phrase => words.contains(" {phrase} "))
 }
 
-pub fn begins_with_any(text: Str, phrases: [Text]) -> Bool {
+internal fn begins_with_any(text: Str, phrases: [Text]) -> Bool {
   words = spaced_words(text)
   phrases.any(phrase => words.starts_with(" {phrase} "))
 }
 
 // Each clause keeps the mark that ends it.
-pub fn clauses(text: Str) -> List<Str> {
+internal fn clauses(text: Str) -> List<Str> {
   var found = List<Str>(), rest = text
   while rest.find_in(ascii_set(".,;:!?")) is some(end) {
     found.push(rest[..end + 1])
@@ -68,7 +68,7 @@ pub fn without_mentions(question: Str, name: Str) -> Text {
   kept + rest
 }
 
-pub fn starts_with_word(text: Str) -> Bool {
+internal fn starts_with_word(text: Str) -> Bool {
   text.char_list().first() is some(c) and is_word_char(c)
 }
 

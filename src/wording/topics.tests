@@ -9,10 +9,3 @@ expect not asks_for_serial(each("Customer number", "Option no.", "Invoice amount
 
 expect not asks_for_serial(each("House number", "Phone no.", "Mobile #"))
 expect asks_for_serial(each("Phone order number", "In-house invoice number"))
-
-expect role_of(each("Overdue invoice number", "Invoice", "Customer invoice ref")) == :invoice_number
-expect role_of(each("Number", "Client reference")) == :other_number
-expect role_of(each("Client address", "E-mail", "Invoice email")) == :address
-expect role_of(each("Invoice date", "Phone number", "Number of copies")) == :detail
-expect role_of("Print the invoice? (yes/no)") == :yes_or_no
-expect role_of("Another invoice? (yes/no)") == :another
