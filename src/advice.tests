@@ -1,7 +1,7 @@
 import time
 import ./conversation { Answer }
 import ./dates
-import ./helpers { session }
+import ./helpers { Payer, session }
 
 fn history_of(past: [Text]) -> History {
   var history = History.new()
@@ -78,21 +78,30 @@ table Misreading | question: Str {
 
 // What she does in one session, when she's offered a number or not. With `misfile`, the wrapper
 // takes the prompt for some other question.
-type Habit = accept | skip_one | remind(u8) | abandon | mistype | type_words | misfile(Misreading)
+type NumberGiven =
+  | accept
+  | skip_one
+  | remind(u8)
+  | abandon
+  | mistype
+  | type_words
+  | misfile(Misreading)
 
-test "whatever she does, she's never offered a number that she has entered" (habits: List<Habit>) {
+test "whatever she does, she's never offered a number that she has entered" (
+  ways: List<NumberGiven>,
+) {
   question = each(number_questions)
   first = each(1, 100)
   var entered: List<Int> = [first, first + 1]
   var history = history_of(entered.map(number => "{question}={number}"))
-  for habit in habits {
+  for way in ways {
     advice = advise(history, session(""), question)
     offer = advice.offer("").map(it => it.text.to_int() else panic("it's a number"))
     if offer is some(number) { expect not entered.has(number) }
     expect advice.completions.is_empty()
 
     highest = entered.max() else panic("it starts with two")
-    number = match habit {
+    number = match way {
       :accept | :abandon | :misfile(_) => offer else (highest + 1)
       :skip_one => highest + 2
       :remind(which) => entered[Int(which) % entered.size]
@@ -105,12 +114,12 @@ test "whatever she does, she's never offered a number that she has entered" (hab
 
     entered.push(number)
     answer = Answer {
-      question: if habit is :misfile(other) { other.question } else { question },
+      question: if way is :misfile(other) { other.question } else { question },
       text: "{number}",
     }
 
     history.add(:entered(answer))
-    if habit is not :abandon {
+    if way is not :abandon {
       history.add(:finished(Session { ..session(""), answers: [answer] }))
     }
   }
@@ -199,16 +208,18 @@ test "what the run has counted past is never offered, and typing it changes noth
 }
 
 // A slip is followed by the right number. A reminder is for any number that a run has passed.
-type Errand = invoice | reminder(year: u8, count: u8) | slip | new_year
+type SoleClientEvent = invoice | reminder(year: u8, count: u8) | slip | new_year
 
-test "the next number follows her last invoice, whatever came between" (errands: List<Errand>) {
+test "the next number follows her last invoice, whatever came between" (
+  events: List<SoleClientEvent>,
+) {
   question = each("Invoice number", "Number")
   var history = answered(question, "Acme 2026-40,Acme 2026-41"), last_counts: List<Int> = [41]
-  for errand in errands {
+  for event in events {
     now = last_counts.size - 1
     has_risen = last_counts[now] > 1
     var typed = List<(Int, Int)>()
-    match errand {
+    match event {
       :reminder(which, count) => {
         year = Int(which) % last_counts.size
         typed.push((year, 1 + Int(count) % last_counts[year]))
@@ -219,7 +230,7 @@ test "the next number follows her last invoice, whatever came between" (errands:
       }
       else => {
         last_counts[now] += 1
-        if errand is :slip and has_risen { typed.push((now, 7000 + last_counts[now])) }
+        if event is :slip and has_risen { typed.push((now, 7000 + last_counts[now])) }
         typed.push((now, last_counts[now]))
       }
     }
@@ -261,7 +272,7 @@ test "a figure that has never risen isn't counted on" {
   expect job_for(after_covers(",Acme 4 spot drawings"), "Acme") == "Issue 44 cover"
 }
 
-type Client = penguin | lune
+type OtherClient = penguin | lune
 
 table Job    | text: Str {
   retainer   | "Monthly retainer"
@@ -273,7 +284,7 @@ table Job    | text: Str {
 }
 
 // Acme gets its next cover, or a reminder for its first.
-type Commission = cover | first_cover_again | other(Client, Job)
+type Commission = cover | first_cover_again | other(OtherClient, Job)
 
 test "everyone else is advised as if Acme's run weren't there" (commissions: List<Commission>) {
   others = "Penguin Map,Lune Logo"
@@ -300,7 +311,7 @@ test "everyone else is advised as if Acme's run weren't there" (commissions: Lis
   }
 }
 
-test "a figure is only counted on if it has risen" (figures: List<(Client, Small)>) {
+test "a figure is only counted on if it has risen" (figures: List<(OtherClient, Small)>) {
   var history = after_covers("")
   for (client, figure) in figures {
     history.add(:finished(session("Client={client.name};Description={2 * figure} maps")))
@@ -393,10 +404,8 @@ test "an earlier year goes on if it has a run of its own, or if the later year i
   expect offered_after("Number", "Acme 2072-1,Acme 2072-2,Acme 2027-3") == "2027-4"
 }
 
-type Payer = acme | penguin | lune
-
 // `years_back` may reach years from before the wrapper, of which the history has nothing.
-type Chore =
+type ClientEvent =
   | invoice(Payer)
   | reminder(Payer, years_back: Small, count: u8)
   | slip(Payer, next: Payer)
@@ -425,7 +434,7 @@ fn bill(edit history: History, year: Int, payer: Payer, number: Str) {
 }
 
 test "each client's next number follows the last in their book, whatever came between" (
-  chores: List<Chore>,
+  events: List<ClientEvent>,
   is_shared: Bool,
 ) {
   var history = History.new(), year = 2026
@@ -436,8 +445,8 @@ test "each client's next number follows the last in their book, whatever came be
     }
   }
 
-  for chore in chores.first_items(30) {
-    match chore {
+  for event in events.first_items(30) {
+    match event {
       :invoice(payer) => {
         bill(edit history, year, payer, books[book_of(payer, is_shared)].take_next())
       }
@@ -485,7 +494,7 @@ table Series | prefix: Str {
 }
 
 fn advice_for_all(history: History) -> List<Advice> {
-  ["Client=acme", "Client=penguin", "Client=lune", "Client=newcomer", ""].map(
+  ["Client=acme", "Client=bolt", "Client=oak", "Client=newcomer", ""].map(
     now => advise(history, session(now), "Number")
   )
 }
@@ -541,7 +550,7 @@ test "three in a row at any prompt are never offered again, whatever follows" (
     }
 
     history.add(:finished(session("Client={payer.name};Description={text}")))
-    for now in ["Client=Acme", "Client=Penguin", "Client=Newcomer", ""] {
+    for now in ["Client=Acme", "Client=Bolt", "Client=Newcomer", ""] {
       advice = advise(history, session(now), "Description")
       expect covers.all(cover => advice.best?.text != cover and not advice.completions.has(cover))
     }
@@ -639,50 +648,50 @@ test "clients with a series of their own keep it, even after a credit note" {
   expect numbers_after(own + credit) == ["A-004", "B-003", ""]
 }
 
-// Oak and Elm each have a series of their own, and never a number from the run.
-type Paper =
+// Pine and Elm each have a series of their own, and never a number from the run.
+type SeriesEvent =
   | invoice(Payer)
   | credit_note(Payer)
   | old_reminder(Payer, count: u8)
   | run_reminder(Payer)
-  | own_invoice(is_oak: Bool)
+  | own_invoice(is_pine: Bool)
   | new_series(Payer, second: Payer)
   | new_year(Payer)
 
 test "the run is offered to all who have no series of their own, whatever came between" (
-  papers: List<Paper>,
-  is_oak_first: Bool,
+  events: List<SeriesEvent>,
+  is_pine_first: Bool,
 ) {
   var history = History.new(), prefix = "A", year = 2027, count = 2
   var credits = 0, has_credit = false, own_counts = [0, 0]
-  if is_oak_first {
+  if is_pine_first {
     for at in 1..=2 {
-      history.add(:finished(session("Client=Oak;Number=Oak-{at}")))
+      history.add(:finished(session("Client=Pine;Number=Pine-{at}")))
     }
 
     own_counts[0] = 2
   }
 
   bill(edit history, year, :acme, "A 2027-1")
-  bill(edit history, year, :penguin, "A 2027-2")
-  for paper in papers.first_items(25) {
-    match paper {
+  bill(edit history, year, :bolt, "A 2027-2")
+  for event in events.first_items(25) {
+    match event {
       :invoice(payer) => {
         (count, has_credit) = (count + 1, false)
         bill(edit history, year, payer, "{prefix} {year}-{count}")
       }
 
       // A second with no invoice between skips a number, as two in a row would be a new series.
-      :credit_note(payer) => if payer is not :lune {
+      :credit_note(payer) => if payer is not :oak {
         (credits, has_credit) = (credits + if has_credit { 2 } else { 1 }, true)
         bill(edit history, year, payer, "CN-{credits}")
       }
-      :old_reminder(payer, old) => if payer is not :lune {
+      :old_reminder(payer, old) => if payer is not :oak {
         bill(edit history, year, payer, "OLD-{2 * Int(old)}")
       }
       :run_reminder(payer) => bill(edit history, year, payer, "{prefix} {year}-1")
-      :own_invoice(is_oak) => {
-        (name, at) = if is_oak { ("Oak", 0) } else { ("Elm", 1) }
+      :own_invoice(is_pine) => {
+        (name, at) = if is_pine { ("Pine", 0) } else { ("Elm", 1) }
         own_counts[at] += 1
         history.add(:finished(session("Client={name};Number={name}-{own_counts[at]}")))
       }
@@ -698,11 +707,11 @@ test "the run is offered to all who have no series of their own, whatever came b
     }
 
     next = "{prefix} {year}-{count + 1}"
-    for name in ["acme", "penguin", "lune", "Newcomer", ""] {
+    for name in ["acme", "bolt", "oak", "Newcomer", ""] {
       expect offered(history, "Client={name}", "Number") == next
     }
 
-    for at, name in ["Oak", "Elm"] {
+    for at, name in ["Pine", "Elm"] {
       own = if own_counts[at] >= 2 { "{name}-{own_counts[at] + 1}" } else { copy next }
       expect offered(history, "Client={name}", "Number") == own
     }
@@ -739,9 +748,9 @@ test "a two-digit year isn't the count, and a last figure that rises still is" {
   expect acme_after("2026-11,2026-12") == "2026-13"
 }
 
-data Pattern { is_year_first: Bool, is_slashed: Bool, is_padded: Bool, is_prefixed: Bool }
+data ShortYearStyle { is_year_first: Bool, is_slashed: Bool, is_padded: Bool, is_prefixed: Bool }
 
-fn Pattern.write(self, year: Int, count: Int) -> Text {
+fn ShortYearStyle.write(self, year: Int, count: Int) -> Text {
   figure = count.zero_pad(if @is_padded { 3 } else { 1 })
   mark = if @is_slashed { "/" } else { "-" }
   number = if @is_year_first { "{year}{mark}{figure}" } else { "{figure}{mark}{year}" }
@@ -750,8 +759,8 @@ fn Pattern.write(self, year: Int, count: Int) -> Text {
 
 // The count starts anywhere from 13 to 61, and so may look like a year itself.
 test "the next number follows her last invoice, in any style with a two-digit year" (
-  chores: List<Chore>,
-  pattern: Pattern,
+  events: List<ClientEvent>,
+  pattern: ShortYearStyle,
   start: Small,
 ) {
   question = each("Number", "Nummer")
@@ -762,8 +771,8 @@ test "the next number follows her last invoice, in any style with a two-digit ye
     typed.push((payer, year, count))
   }
 
-  for chore in chores.first_items(12) {
-    match chore {
+  for event in events.first_items(12) {
+    match event {
       :invoice(payer) | :slip(payer, _) => {
         count += 1
         typed.push((payer, year, count))
@@ -776,7 +785,7 @@ test "the next number follows her last invoice, in any style with a two-digit ye
       :new_year => if question == "Number" {
         last_counts[year] = count
         (year, count) = (year + 1, 2)
-        typed.append([(:lune, year, 1), (:acme, year, 2)])
+        typed.append([(:oak, year, 1), (:acme, year, 2)])
       }
     }
 
@@ -806,7 +815,7 @@ test "two new numbers in a row take the run back to last year, however the year 
   (last, this) = each(("27", "28"), ("2027", "2028"))
   var history = History.new()
   for number in ["1-{last}", "2-{last}", "1-{this}", "2-{this}", "3-{last}", "4-{last}"] {
-    bill(edit history, 2028, if number.starts_with("1") { :acme } else { :lune }, number)
+    bill(edit history, 2028, if number.starts_with("1") { :acme } else { :oak }, number)
   }
 
   expect offered(history, "Client=acme", "Number") == "5-{last}"
@@ -938,9 +947,9 @@ table Numbering | pattern: Str {
   month_name    | "C-Jan-Y"
 }
 
-data Style { numbering: Numbering, is_dashed: Bool, has_short_year: Bool }
+data DateLikeStyle { numbering: Numbering, is_dashed: Bool, has_short_year: Bool }
 
-fn Style.write(self, month: Int, count: Int) -> Text {
+fn DateLikeStyle.write(self, month: Int, count: Int) -> Text {
   @numbering.pattern
     .replace("C", count.zero_pad(2))
     .replace("M", month.zero_pad(2))
@@ -948,17 +957,17 @@ fn Style.write(self, month: Int, count: Int) -> Text {
     .replace("/", if @is_dashed { "-" } else { "/" })
 }
 
-type Deed = invoice(Payer) | reminder(u8) | new_month(restarts: Bool)
+type MonthEvent = invoice(Payer) | reminder(u8) | new_month(restarts: Bool)
 
 test "no used number is offered once two have risen, whatever they look like" (
-  style: Style,
-  deeds: List<Deed>,
+  style: DateLikeStyle,
+  events: List<MonthEvent>,
   starts_slowly: Bool,
 ) {
   var month = if starts_slowly { 3 } else { 1 }, count = 2
-  var given: List<Text> = ["acme {style.write(1, 1)}", "lune {style.write(month, count)}"]
-  for deed in deeds.first_items(10) {
-    match deed {
+  var given: List<Text> = ["acme {style.write(1, 1)}", "oak {style.write(month, count)}"]
+  for event in events.first_items(10) {
+    match event {
       :invoice(payer) => {
         count += 1
         given.push("{payer.name} {style.write(month, count)}")

@@ -1,6 +1,6 @@
 import json
 import ./advice { Advice }
-import ./helpers { autumn, overdue, records_of, session }
+import ./helpers { Payer, autumn, overdue, records_of, session }
 
 fn without(client: Str, records: [Record]) -> List<Record> {
   forget(records, client)?.records else panic("a form is theirs")
@@ -142,7 +142,6 @@ test "an address of theirs that would be next is neither offered nor given in th
   expect advice.offer("3") is none and not advice.why_nothing.contains("High")
 }
 
-type Payer = acme | bolt | oak
 type Paper = invoice(Payer) | reminder(which: u8, is_named: Bool) | new_session
 
 test "she's advised as if their forms had never been filled in" (papers: List<Paper>) {

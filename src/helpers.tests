@@ -27,7 +27,7 @@ pub fn records_of(past: [Text]) -> List<Record> {
   })
 }
 
-// The history that the cases for reminders start from.
+// One session of four invoices. Bolt has 1042, and Acme, who moves house, has 1041, 1043 and 1044.
 pub const autumn = "Choice=1;Client=Acme;Address=1 High St;Invoice number=1041;"
   + "Issue date=2026-09-01;Due date=2026-10-01;Fee=450;"
   + "Choice=1;Client=Bolt;Address=2 Low Rd;Invoice number=1042;"
@@ -40,3 +40,10 @@ pub const autumn = "Choice=1;Client=Acme;Address=1 High St;Invoice number=1041;"
 // A reminder for Bolt's invoice there, with prompts of its own.
 pub const overdue = "2026-12-20;Choice=2;Overdue invoice number=1042;Client=Bolt;"
   + "Reminder date=2026-12-20;Was due on=2026-10-10;Amount owed=300;Choice=3"
+
+// The clients that a test can draw.
+pub table Payer | title: Str {
+  acme          | "Acme"
+  bolt          | "Bolt"
+  oak           | "Oak Press"
+}

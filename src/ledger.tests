@@ -1,4 +1,4 @@
-import ./helpers { autumn, overdue, session }
+import ./helpers { Payer, autumn, overdue, session }
 import ./wording/topics
 
 fn listed(past: [Text], current: Str, question: Str = "Invoice number") -> List<Row> {
@@ -53,7 +53,6 @@ test "a form that names its client is theirs, though an earlier version saved it
   expect list(past, session("Client=Oak"), "Number").map(row => row.text) == ["41  Oak"]
 }
 
-type Payer = acme | bolt | oak
 type Small = Int where 1 <= it <= 4
 data Paper { payer: Payer, number: Small, ends_session: Bool }
 

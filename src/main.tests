@@ -4,7 +4,7 @@ import json
 import tasks
 import time
 import extra/tui
-import ./helpers { autumn, records_of, session }
+import ./helpers { Payer, autumn, records_of, session }
 import ./history as remembered { Record }
 import server/scenarios {
   CommandResult, HostProcess, check_all_or_nothing, check_concurrent, read_file, run_command,
@@ -463,12 +463,6 @@ test "Enter alone gives the client in the brackets, if she has given that client
     _ = play("Client [Acme]: |Bolt;Address: |2 Low Rd")
     expect play("Client [{default}]: |;Address: |")[1] == address
   })
-}
-
-table Payer | title: Str {
-  acme      | "Acme"
-  bolt      | "Bolt"
-  oak       | "Oak Press"
 }
 
 // `is_default` has her press Enter alone, where the program shows that client in brackets.

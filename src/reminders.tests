@@ -1,5 +1,5 @@
 import ./advice { Advice }
-import ./helpers { autumn, overdue, session }
+import ./helpers { Payer, autumn, overdue, session }
 import ./history { History }
 
 fn advised(past: [Text], current: Str, question: Str) -> Advice {
@@ -110,7 +110,6 @@ test "reminders' own numbers go on rising, in their own run or one that invoices
   expect offered(shared, "Invoice={each(2, 3)}", "Ref") == "D-4"
 }
 
-type Payer = acme | bolt | oak
 type Paper = invoice(Payer) | reminder(which: u8, has_own_prompts: Bool) | new_session
 
 test "a reminder is offered its own invoice's fee, whatever else is in its session" (
