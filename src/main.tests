@@ -13,15 +13,82 @@ import server/scenarios {
 
 with scenarios
 
+// Runs `scene` on a machine whose history has these lines. With none, there's no history yet.
+fn with_history(saved: Str, scene: fn()) {
+  files: List<(Str, [u8])> = if saved.is_empty() { [] } else { [(history, saved)] }
+  scenarios.run(main, autostart: false, settings: ["HOME=/home/ida"], files: files, scene: scene)
+}
+
 // A script for this stands for both the billing program and its leader.
 const leader_program = "/proc/self/exe"
 
-fn with_tool(scene: fn()) {
-  scenarios.run(main, autostart: false, settings: ["HOME=/home/ida"], scene: scene)
+// Starts the wrapper around a program that takes these steps, and exits with `code`.
+fn start_steps(steps: [exec.ScriptStep], code: Int = 0) -> HostProcess {
+  Exec.terminal = exec.TerminalModes {}
+  Exec.register(leader_program, Script { code, steps })
+  start_command("billing", has_terminal: true)
+}
+
+// A billing program. `transcript` has a ; between its lines, and one with a | is a prompt, where it
+// waits for Enter. It takes `delay` over each line. Each of `echoes` is a prompt and some keys that
+// it waits for there, and shows.
+data Program { transcript: Text, delay: Duration = 0s, echoes: List<(Text, Text)> = [] }
+
+// Gives the first `answers` a second apart, and returns as she enters the last of them.
+fn Program.start(self, answers: [Text] = []) -> HostProcess {
+  var steps = List<exec.ScriptStep>()
+  for line in @transcript.split(';') {
+    (said, answer) = line.cut('|')
+    if @delay > 0s { steps.push(:sleep(@delay)) }
+    steps.push(:stdout(said))
+    for (_, keys) in @echoes.filter(it => it.0 == said) {
+      steps.append([:read_until(keys), :stdout(keys.replace("\u{7f}", "\u{8} \u{8}"))])
+    }
+
+    if answer is not none { steps.push(:read_until("\r")) }
+    steps.push(:stdout("\r\n"))
+  }
+
+  wrapper = start_steps(steps)
+  for answer in answers {
+    _ = tasks.sleep(1s)
+    wrapper.type_text("{answer}\r")
+  }
+
+  wrapper
+}
+
+// Runs a whole session, in which she answers each prompt with what follows its |. Returns what was
+// dim at each.
+fn play(transcript: Str) -> List<Text> {
+  wrapper = Program { transcript }.start()
+  var offers = List<Text>()
+  for answer in transcript.split(';').filter_map(line => line.cut('|').1) {
+    _ = tasks.sleep(500ms)
+    offers.push(ghost(wrapper))
+    wrapper.type_text("{answer}\r")
+  }
+
+  expect wrapper.wait_for_exit(1m) == 0
+  offers
+}
+
+// Starts a program with just this prompt, and returns once that has been up for a while.
+fn start_billing(prompt: Str = "Number: ") -> HostProcess {
+  wrapper = Program { transcript: "{prompt}|" }.start()
+  _ = tasks.sleep(2s)
+  wrapper
+}
+
+// Returns all that the latest program has had, a second after these keys.
+fn sent_after(wrapper: HostProcess, keys: Str) -> Text {
+  wrapper.type_text(keys)
+  _ = tasks.sleep(1s)
+  Exec.stdin_of(Exec.calls.size - 1).utf8_lossy()
 }
 
 test "the conversation and the exit code pass through" {
-  with_tool(() => {
+  with_history("", () => {
     steps: List<exec.ScriptStep> = [:stdout("Client: "), :read_until("\r"), :stdout("Printed.")]
     Exec.register(leader_program, Script { code: 3, steps })
     wrapper = start_command("billing --year 2027", has_terminal: true)
@@ -33,7 +100,7 @@ test "the conversation and the exit code pass through" {
 }
 
 test "it needs a terminal" {
-  with_tool(() => {
+  with_history("", () => {
     expect run_command("billing") == CommandResult {
       exit_code: 125,
       stderr: "same-answers: its input and output have to be a terminal\n",
@@ -43,18 +110,6 @@ test "it needs a terminal" {
 
 const history = "/home/ida/.local/share/same-answers/history.jsonl"
 
-// Starts a program that asks for one number, and returns once its prompt has been up for a while.
-fn start_billing(prompt: Str = "Number: ") -> HostProcess {
-  Exec.terminal = exec.TerminalModes {}
-  Exec.register(leader_program, Script {
-    steps: [:stdout(prompt), :read_until("\r"), :stdout("\r\n")],
-  })
-
-  wrapper = start_command("billing", has_terminal: true)
-  _ = tasks.sleep(2s)
-  wrapper
-}
-
 fn bill(keys: Str, prompt: Str = "Number: ") -> HostProcess {
   wrapper = start_billing(prompt)
   wrapper.type_text(keys)
@@ -63,7 +118,7 @@ fn bill(keys: Str, prompt: Str = "Number: ") -> HostProcess {
 }
 
 test "the third month's number is suggested, and saved when it's accepted" {
-  with_tool(() => {
+  with_history("", () => {
     for keys in ["1041\r", "1042\r", "\t\r"] { expect bill(keys).exit_code() == 0 }
     expect Exec.stdin_of(2) == "1043\r"
     expect read_file(history) is some(saved) and saved.count("1043") == 2
@@ -71,7 +126,7 @@ test "the third month's number is suggested, and saved when it's accepted" {
 }
 
 test "a damaged history stops the wrapper before the program starts" {
-  with_tool(() => {
+  with_history("", () => {
     _ = bill("1041\r")
     write_file(history, "oops\n")
     wrapper = start_billing()
@@ -82,7 +137,7 @@ test "a damaged history stops the wrapper before the program starts" {
 }
 
 test "if the history fails in a session, the suggestion goes but the invoice can be finished" {
-  with_tool(() => {
+  with_history("", () => {
     for keys in ["1041\r", "1042\r"] { _ = bill(keys) }
     wrapper = start_billing()
     write_file(history, "oops\n")
@@ -101,8 +156,7 @@ const last_month =
 
 test "a kill or a power cut loses no earlier month, and no number that the program was given" {
   set_time_limit(120s)
-  files: List<(Str, [u8])> = [(history, "{last_month}\n")]
-  scenarios.run(main, autostart: false, settings: ["HOME=/home/ida"], files: files, scene: () => {
+  with_history("{last_month}\n", () => {
     simulate(only: [:crash, :power_loss, :torn_power_loss], () => _ = bill("1043\r"))
     was_given = Exec.stdin_of(0) == "1043\r"
     expect bill("1044\r").exit_code() == 0
@@ -187,11 +241,8 @@ test "the program gets her keys, and for Tab just the dim text on her terminal" 
     if not turn.echo.is_empty() { steps.push(:stdout(turn.echo)) }
   }
 
-  files: List<(Str, [u8])> = [(history, two_clients)]
-  scenarios.run(main, autostart: false, settings: ["HOME=/home/ida"], files: files, scene: () => {
-    Exec.terminal = exec.TerminalModes {}
-    Exec.register(leader_program, Script { steps: steps + [:read_to_end] })
-    wrapper = start_command("billing", has_terminal: true)
+  with_history(two_clients, () => {
+    wrapper = start_steps(steps + [:read_to_end])
     _ = tasks.sleep(2s)
 
     var sent = ""
@@ -208,14 +259,8 @@ test "the program gets her keys, and for Tab just the dim text on her terminal" 
 }
 
 test "a Tab that's pressed before the suggestion is drawn doesn't send it" {
-  files: List<(Str, [u8])> = [(history, two_clients)]
-  scenarios.run(main, autostart: false, settings: ["HOME=/home/ida"], files: files, scene: () => {
-    Exec.terminal = exec.TerminalModes {}
-    Exec.register(leader_program, Script {
-      steps: [:sleep(300ms), :stdout("Client: "), :read_to_end],
-    })
-
-    wrapper = start_command("billing", has_terminal: true)
+  with_history(two_clients, () => {
+    wrapper = start_steps([:sleep(300ms), :stdout("Client: "), :read_to_end])
     wrapper.type_text("\t")
     _ = tasks.sleep(2s)
     expect ghost(wrapper) == "Acme" and Exec.stdin_of(0) == ""
@@ -228,7 +273,7 @@ type Fate = finish | interrupt | end_input | exit_with(code: u8) | hang_up | ter
 type Fates = List<(Fate, Bool)> where it.size <= 4
 
 test "only the accepted answers of sessions that finish are learned" (fates: Fates) {
-  with_tool(() => {
+  with_history("", () => {
     var expected = List<Text>()
     for at, (fate, makes_mistake) in fates {
       var steps: List<exec.ScriptStep> = [:stdout("Fee: ")]
@@ -242,9 +287,7 @@ test "only the accepted answers of sessions that finish are learned" (fates: Fat
 
       steps.push(:read_until(last_key))
       code = if fate is :exit_with(code) { Int(code) } else { 0 }
-      Exec.terminal = exec.TerminalModes {}
-      Exec.register_once(leader_program, Script { code, steps })
-      wrapper = start_command("billing", has_terminal: true)
+      wrapper = start_steps(steps, code)
       wrapper.type_text("{if makes_mistake { "lots\r" } else { "" }}{100 + at}\r")
       _ = tasks.sleep(2s)
       match fate {
@@ -282,7 +325,7 @@ fn offered_at(prompt: Str) -> Text {
 }
 
 test "a number that she took as the program's default isn't offered" {
-  with_tool(() => {
+  with_history("", () => {
     _ = bill("1041\r", "Number [1041]: ")
     _ = bill("1042\r", "Number [1042]: ")
     expect offered_at("Number [1043]: ") == "1043"
@@ -320,7 +363,7 @@ test "no number that the program has given out is offered, however it got it" (
   default: Default,
   numbering: Numbering,
 ) {
-  with_tool(() => {
+  with_history("", () => {
     all: List<Entry> = [:typed, :typed] + entries
     var issued = List<Text>()
     for at, entry in all {
@@ -345,12 +388,7 @@ test "no number that the program has given out is offered, however it got it" (
 
 // The program is so slow to ask that her keys are sent before its prompt.
 fn bill_ahead(keys: Str, prompt: Str) -> HostProcess {
-  Exec.terminal = exec.TerminalModes {}
-  Exec.register(leader_program, Script {
-    steps: [:sleep(7s), :stdout(prompt), :read_until("\r"), :stdout("\r\n")],
-  })
-
-  wrapper = start_command("billing", has_terminal: true)
+  wrapper = Program { transcript: "{prompt}|", delay: 7s }.start()
   wrapper.type_text(keys)
   _ = wrapper.wait_for_exit(1m)
   wrapper
@@ -358,7 +396,7 @@ fn bill_ahead(keys: Str, prompt: Str) -> HostProcess {
 
 test "a short number isn't offered after it was typed ahead, or asked for in other words" {
   is_ahead = each(true, false)
-  with_tool(() => {
+  with_history("", () => {
     for keys in ["41\r", "42\r"] { _ = bill(keys) }
     _ = if is_ahead { bill_ahead("43\r", "Number: ") } else { bill("43\r", "Once more: ") }
     expect offered_at("Number: ") == ""
@@ -366,7 +404,7 @@ test "a short number isn't offered after it was typed ahead, or asked for in oth
 }
 
 test "a signal isn't reported as trouble with the history" {
-  with_tool(() => {
+  with_history("", () => {
     _ = bill("1041\r")
     wrapper = start_billing()
     wrapper.signal(:term)
@@ -375,67 +413,18 @@ test "a signal isn't reported as trouble with the history" {
   })
 }
 
-// Runs a program that prints each line of `transcript` and exits with 0. A line with a | is a
-// prompt and her answer. Returns what was dim at each prompt.
-fn play(transcript: Str) -> List<Text> {
-  var steps = List<exec.ScriptStep>(), answers = List<Text>()
-  for line in transcript.split(';') {
-    (said, answer) = line.cut('|')
-    steps.push(:stdout(said))
-    if answer is some(text) {
-      steps.push(:read_until("\r"))
-      answers.push(text)
-    }
-
-    steps.push(:stdout("\r\n"))
-  }
-
-  Exec.terminal = exec.TerminalModes {}
-  Exec.register(leader_program, Script { steps })
-  wrapper = start_command("billing", has_terminal: true)
-  var offers = List<Text>()
-  for answer in answers {
-    _ = tasks.sleep(500ms)
-    offers.push(ghost(wrapper))
-    wrapper.type_text("{answer}\r")
-  }
-
-  expect wrapper.wait_for_exit(1m) == 0
-  offers
-}
-
 fn acme_invoice(number: Int) -> Text {
   "Client: |Acme;Address: |1 High St;Invoice number: |{number};Fee: |450"
 }
 
-// Starts Acme's fourth invoice, in a program that takes 0.3 s over each prompt. Returns as she
-// enters the address.
+// Starts Acme's fourth invoice in a slow program, and returns as she enters the address.
 fn hurry_to_the_number() -> HostProcess {
   for number in 1041..=1043 { _ = play(acme_invoice(number)) }
-  var steps = List<exec.ScriptStep>()
-  for prompt in ["Client: ", "Address: ", "Invoice number: ", "Fee: "] {
-    steps.append([:sleep(300ms), :stdout(prompt), :read_until("\r"), :stdout("\r\n")])
-  }
-
-  Exec.register(leader_program, Script { steps })
-  wrapper = start_command("billing", has_terminal: true)
-  for answer in ["Acme", "1 High St"] {
-    _ = tasks.sleep(1s)
-    wrapper.type_text("{answer}\r")
-  }
-
-  wrapper
-}
-
-// Returns all that the fourth invoice's program has had, a second after these keys.
-fn sent_after(wrapper: HostProcess, keys: Str) -> Text {
-  wrapper.type_text(keys)
-  _ = tasks.sleep(1s)
-  Exec.stdin_of(3).utf8_lossy()
+  Program { transcript: acme_invoice(1044), delay: 300ms }.start(["Acme", "1 High St"])
 }
 
 test "an early Tab takes the keys behind it with it, and rings the bell" {
-  with_tool(() => {
+  with_history("", () => {
     wrapper = hurry_to_the_number()
     expect sent_after(wrapper, "\t\r500\r") == "Acme\r1 High St\r"
     expect ghost(wrapper) == "1044" and wrapper.terminal_output().count("\u{7}") == 1
@@ -445,7 +434,7 @@ test "an early Tab takes the keys behind it with it, and rings the bell" {
 }
 
 test "the first Enter after an early Tab is dropped, and the second isn't" {
-  with_tool(() => {
+  with_history("", () => {
     wrapper = hurry_to_the_number()
     expect sent_after(wrapper, "\t") == "Acme\r1 High St\r"
     expect sent_after(wrapper, "\r") == "Acme\r1 High St\r" and ghost(wrapper) == "1044"
@@ -456,7 +445,7 @@ test "the first Enter after an early Tab is dropped, and the second isn't" {
 
 test "Enter alone gives the client in the brackets, if she has given that client before" {
   (default, address) = each(("Bolt", "2 Low Rd"), ("Acme", "1 High St"), ("Oak", ""))
-  with_tool(() => {
+  with_history("", () => {
     _ = play("Client [Acme]: |Bolt;Address: |2 Low Rd")
     _ = play("Client [Bolt]: |Acme;Address: |1 High St")
     _ = play("Client [Acme]: |;Address: |1 High St")
@@ -471,7 +460,7 @@ data Visit { payer: Payer, is_default: Bool, is_turned_down: Bool }
 type Visits = List<Visit> where it.size <= 6
 
 test "a default is offered its own address if it's a known client, and else none" (visits: Visits) {
-  with_tool(() => {
+  with_history("", () => {
     var known = Set<Payer>()
     for visit in visits {
       (name, address) = (visit.payer.title, "1 {visit.payer.name} Rd")
@@ -486,7 +475,7 @@ test "a default is offered its own address if it's a known client, and else none
 }
 
 test "an invoice that prints its terms of payment is learned" {
-  with_tool(() => {
+  with_history("", () => {
     for number in 1041..=1042 {
       printed = "INVOICE {number};Acme, 1 High St;Payment must be made within 30 days."
       _ = play("{acme_invoice(number)};{printed}")
@@ -497,7 +486,7 @@ test "an invoice that prints its terms of payment is learned" {
 }
 
 test "no at \"Is anything incorrect?\" keeps the form, and isn't offered as the fee" {
-  with_tool(() => {
+  with_history("", () => {
     for number in 1041..=1042 {
       _ = play("{acme_invoice(number)};Is anything incorrect? (y/n) |n")
     }
@@ -509,7 +498,7 @@ test "no at \"Is anything incorrect?\" keeps the form, and isn't offered as the 
 fn with_quit(transcript: Str) -> Text { transcript.replace(": |", " (q to quit): |") }
 
 test "a form that she quits isn't learned, and one that she finished is" {
-  with_tool(() => {
+  with_history("", () => {
     for number in 1041..=1042 { _ = play(with_quit(acme_invoice(number))) }
     _ = play(with_quit("Client: |Acme;Address: |9 Wrong Rd;Invoice number: |q"))
     offers = play(with_quit("{acme_invoice(1043)};INVOICE 1043;Client: |q"))
@@ -519,52 +508,26 @@ test "a form that she quits isn't learned, and one that she finished is" {
 }
 
 test "the number on a form that she quits isn't offered again" {
-  with_tool(() => {
+  with_history("", () => {
     for number in 1041..=1042 { _ = play(with_quit(acme_invoice(number))) }
     _ = play(with_quit("Client: |Bolt;Address: |9 Wrong Rd;Invoice number: |1043;Fee: |q"))
     expect play(with_quit(acme_invoice(1050))) == ["Acme", "1 High St", "", "450"]
   })
 }
 
-// Runs `scene` with the history that the cases for reminders start from.
-fn after_autumn(scene: fn()) {
-  saved = "{json.encode(Record.finished(session(autumn)))}\n"
-  files: List<(Str, [u8])> = [(history, saved)]
-  scenarios.run(main, autostart: false, settings: ["HOME=/home/ida"], files: files, scene: scene)
+// Starts a reminder in a slow program, and returns as she enters the client. The program shows each
+// of `number_keys` as it's sent.
+fn start_reminder(client: Str, number_keys: [Text] = []) -> HostProcess {
+  transcript = "Choice: |;Client: |;Invoice number: |;Address: |;Due date: |;Fee: |"
+  echoes: List<(Text, Text)> = number_keys.map(keys => ("Invoice number: ", keys))
+  Program { transcript, delay: 300ms, echoes }.start(["2", client])
 }
 
-// Starts a reminder in a program that takes 0.3 s over each prompt, and returns as she enters the
-// client. At the number, the program echoes each of `echoes` once it has been sent.
-fn start_reminder(client: Str, echoes: [Text] = []) -> HostProcess {
-  var steps = List<exec.ScriptStep>()
-  for prompt in ["Choice: ", "Client: ", "Invoice number: ", "Address: ", "Due date: ", "Fee: "] {
-    steps.append([:sleep(300ms), :stdout(prompt)])
-    if prompt == "Invoice number: " {
-      for text in echoes { steps.append([:read_until(text), :stdout(text)]) }
-    }
-
-    steps.append([:read_until("\r"), :stdout("\r\n")])
-  }
-
-  Exec.terminal = exec.TerminalModes {}
-  Exec.register(leader_program, Script { steps })
-  wrapper = start_command("billing", has_terminal: true)
-  for answer in ["2", client] {
-    _ = tasks.sleep(1s)
-    wrapper.type_text("{answer}\r")
-  }
-
-  wrapper
-}
-
-// Presses each of `keys` a second apart. Returns what the latest program has had since the client.
+// Presses each of `keys` a second apart. Returns what the program has had since the client.
 fn press(wrapper: HostProcess, keys: [Text]) -> Text {
-  for key in keys {
-    wrapper.type_text(key)
-    _ = tasks.sleep(1s)
-  }
-
-  Exec.stdin_of(Exec.calls.size - 1).utf8_lossy().split('\r').list()[2..].join("\r")
+  var sent = ""
+  for key in keys { sent = sent_after(wrapper, key) }
+  sent.split('\r').list()[2..].join("\r")
 }
 
 // The rows of her terminal below the cursor's.
@@ -585,7 +548,7 @@ const down = "\u{1b}[B"
 
 test "Ctrl-O lists the client's invoices, Esc closes the list, and Enter types the marked number" {
   open = each("\u{f}", "\u{1b}OQ")
-  after_autumn(() => {
+  with_history(lines_for([autumn]), () => {
     wrapper = start_reminder("Acme", ["1043"])
     expect press(wrapper, [open]) == "" and ghost(wrapper) == ""
     expect listed(wrapper) == "> 1044,1043,1041"
@@ -598,7 +561,7 @@ test "Ctrl-O lists the client's invoices, Esc closes the list, and Enter types t
 }
 
 test "the list says so if the client has no invoices, or the history can't be read" {
-  after_autumn(() => {
+  with_history(lines_for([autumn]), () => {
     wrapper = start_reminder("Oak")
     _ = press(wrapper, ["\u{f}"])
     expect rows_below(wrapper) == ["No invoices: there are none to list."]
@@ -610,7 +573,7 @@ test "the list says so if the client has no invoices, or the history can't be re
 }
 
 test "a pick that comes before the list is dropped, and Ctrl-O goes to the program at the fee" {
-  after_autumn(() => {
+  with_history(lines_for([autumn]), () => {
     wrapper = start_reminder("Acme", ["1044"])
     expect press(wrapper, ["\u{f}\t\r"]) == "" and wrapper.terminal_output().count("\u{7}") == 1
     expect listed(wrapper) == "> 1044,1043,1041"
@@ -620,7 +583,7 @@ test "a pick that comes before the list is dropped, and Ctrl-O goes to the progr
 }
 
 test "a long list scrolls, narrows to what's typed and is cut to fit the window" {
-  after_autumn(() => {
+  with_history(lines_for([autumn]), () => {
     for number in 1045..=1052 {
       dates = "Issue date: |2026-12-01;Due date: |2026-12-31"
       _ = play("Choice: |1;Client: |Acme;Invoice number: |{number};{dates};Fee: |500")
@@ -653,7 +616,7 @@ fn bill_with_mishaps() {
 }
 
 test "nothing that was abandoned, quit or rejected is listed or copied" {
-  after_autumn(() => {
+  with_history(lines_for([autumn]), () => {
     bill_with_mishaps()
     wrapper = start_reminder("Acme")
     _ = press(wrapper, ["\u{f}"])
@@ -665,7 +628,7 @@ test "nothing that was abandoned, quit or rejected is listed or copied" {
 }
 
 test "a reminder is offered its invoice's answers, and the next invoice isn't" {
-  after_autumn(() => {
+  with_history(lines_for([autumn]), () => {
     reminder = "Invoice number: |1041;Address: |9 New Sq;Due date: |2026-10-01;Fee: |450"
     expect play("Choice: |2;Client: |Acme;{reminder}")[3..] == ["9 New Sq", "2026-10-01", "450"]
     invoice = "Invoice number: |1045;Issue date: |2026-12-01;Due date: |2026-12-31;Fee: |500"
@@ -675,7 +638,7 @@ test "a reminder is offered its invoice's answers, and the next invoice isn't" {
 }
 
 test "a reminder with its own prompts follows its invoice, once one has shown how" {
-  after_autumn(() => {
+  with_history(lines_for([autumn]), () => {
     today = time.date(Clock.now())
     first = "1042;Client: |Bolt;Reminder date: |{today};Was due on: |2026-10-10;Amount owed: |300"
     expect play("Choice: |2;Overdue invoice number: |{first}")[1..] == ["", "Bolt", "", "", ""]
@@ -688,22 +651,16 @@ test "a reminder with its own prompts follows its invoice, once one has shown ho
 const bolts_reminder =
   "Choice=2;Client=Bolt;Invoice number=1042;Email=pay2@low.example;Fee=300;Choice=3"
 
-fn history_with(past: [Text]) -> Text { records_of(past).map(it => "{json.encode(it)}\n").join("") }
+// What the wrapper would have saved for these sessions.
+fn lines_for(past: [Text]) -> Text { records_of(past).map(it => "{json.encode(it)}\n").join("") }
 fn saved_history() -> Text { read_file(history) else panic("there's a history") }
-
-// Runs `scene` with the history that the cases for forgetting start from.
-fn after_bolts_reminder(scene: fn()) {
-  saved = history_with([autumn, bolts_reminder])
-  files: List<(Str, [u8])> = [(history, saved)]
-  scenarios.run(main, autostart: false, settings: ["HOME=/home/ida"], files: files, scene: scene)
-}
 
 fn forget_bolt() {
   expect run_command("--forget bolt") == CommandResult { stdout: "Forgot 2 forms.\n" }
 }
 
 test "--forget takes a client's details off the disk, and needs no terminal" {
-  after_bolts_reminder(() => {
+  with_history(lines_for([autumn, bolts_reminder]), () => {
     forget_bolt()
     for text in ["bolt", "2 low rd", "pay2@low.example"] {
       expect not saved_history().lower_ascii().contains(text)
@@ -716,28 +673,16 @@ test "--forget takes a client's details off the disk, and needs no terminal" {
   })
 }
 
-// Starts an invoice in a program that echoes each of `echoes`, and returns at "Client:".
-fn start_invoice(echoes: [(Text, Text)]) -> HostProcess {
-  var steps = List<exec.ScriptStep>()
-  for prompt in ["Choice: ", "Client: ", "Address: ", "Invoice number: ", "Choice: "] {
-    steps.push(:stdout(prompt))
-    for (_, key) in echoes.filter(it => it.0 == prompt) {
-      steps.append([:read_until(key), :stdout(key.replace("\u{7f}", "\u{8} \u{8}"))])
-    }
-
-    steps.append([:read_until("\r"), :stdout("\r\n")])
-  }
-
-  Exec.terminal = exec.TerminalModes {}
-  Exec.register(leader_program, Script { steps })
-  wrapper = start_command("billing", has_terminal: true)
-  _ = ghost_after(wrapper, "1\r")
+// Starts an invoice, and returns at "Client:".
+fn start_invoice(echoes: [(Text, Text)] = []) -> HostProcess {
+  transcript = "Choice: |;Client: |;Address: |;Invoice number: |;Choice: |"
+  wrapper = Program { transcript, echoes }.start()
+  _ = sent_after(wrapper, "1\r")
   wrapper
 }
 
 fn ghost_after(wrapper: HostProcess, keys: Str) -> Text {
-  wrapper.type_text(keys)
-  _ = tasks.sleep(1s)
+  _ = sent_after(wrapper, keys)
   ghost(wrapper)
 }
 
@@ -754,7 +699,7 @@ fn list_for(client: Str) -> List<Text> {
 const no_invoices = "No invoices: there are none to list."
 
 test "a forgotten client is a new one" {
-  after_bolts_reminder(() => {
+  with_history(lines_for([autumn, bolts_reminder]), () => {
     forget_bolt()
     wrapper = start_invoice([("Client: ", "B"), ("Address: ", "2"), ("Address: ", "\u{7f}")])
     for keys in ["B", "olt\r", "2"] { expect ghost_after(wrapper, keys) == "" }
@@ -768,7 +713,7 @@ test "a forgotten client is a new one" {
 }
 
 test "another client is advised and listed as before" {
-  after_bolts_reminder(() => {
+  with_history(lines_for([autumn, bolts_reminder]), () => {
     before = list_for("Acme")
     forget_bolt()
     expect before.size == 3 and list_for("Acme") == before
@@ -780,7 +725,7 @@ test "another client is advised and listed as before" {
 
 test "an unknown name or a usage error changes nothing, not even the end of the last line" {
   end = each("\n", "", "\n\{\"enter")
-  after_bolts_reminder(() => {
+  with_history(lines_for([autumn, bolts_reminder]), () => {
     before = saved_history().trim_end() + end
     write_file(history, before)
     for (names, code) in [
@@ -800,7 +745,7 @@ test "an unknown name or a usage error changes nothing, not even the end of the 
 }
 
 test "it needs a program or --forget, and after a program that's the program's own" {
-  after_bolts_reminder(() => {
+  with_history(lines_for([autumn, bolts_reminder]), () => {
     before = saved_history()
     expect run_command("").exit_code == 2
     Exec.register(leader_program, Script {})
@@ -811,7 +756,7 @@ test "it needs a program or --forget, and after a program that's the program's o
 }
 
 test "--forget makes no history, and leaves a damaged one alone" {
-  with_tool(() => {
+  with_history("", () => {
     expect run_command("--forget Bolt").exit_code == 1 and read_file(history) is none
     _ = play("Client: |Bolt")
     damaged = saved_history() + "oops\n"
@@ -821,7 +766,7 @@ test "--forget makes no history, and leaves a damaged one alone" {
 }
 
 test "a reminder for their invoice is forgotten, though it names nobody" {
-  after_bolts_reminder(() => {
+  with_history(lines_for([autumn, bolts_reminder]), () => {
     _ = play("Choice: |2;Overdue invoice number: |1042;Amount owed: |275;Choice: |3")
     expect run_command("--forget Bolt").stdout == "Forgot 3 forms.\n"
     expect list_for("").map(row => row[2..6]) == ["1044", "1043", "1041"]
@@ -829,10 +774,10 @@ test "a reminder for their invoice is forgotten, though it names nobody" {
 }
 
 test "an address that another client shares is still theirs" {
-  after_bolts_reminder(() => {
+  with_history(lines_for([autumn, bolts_reminder]), () => {
     _ = play("Choice: |1;Client: |Oak;Address: |2 Low Rd;Invoice number: |1045;Choice: |3")
     forget_bolt()
-    wrapper = start_invoice([])
+    wrapper = start_invoice()
     expect ghost_after(wrapper, "Oak\r") == "2 Low Rd"
     wrapper.signal(:kill)
     expect run_command("--forget Oak").stdout == "Forgot 1 form.\n"
@@ -840,7 +785,7 @@ test "an address that another client shares is still theirs" {
 }
 
 test "a window that's open follows from its next key, and brings nothing back" {
-  after_bolts_reminder(() => {
+  with_history(lines_for([autumn, bolts_reminder]), () => {
     wrapper = start_invoice(["B", "\u{7f}", "B", "\u{7f}"].map(key => ("Client: ", "{key}")))
     expect ghost_after(wrapper, "B") == "olt"
     _ = ghost_after(wrapper, "\u{7f}")
@@ -854,7 +799,7 @@ test "a window that's open follows from its next key, and brings nothing back" {
 
 test "forgetting is all or nothing, and two at once both take effect" {
   set_time_limit(120s)
-  after_bolts_reminder(() => {
+  with_history(lines_for([autumn, bolts_reminder]), () => {
     if each(true, false) {
       check_all_or_nothing("--forget Bolt")
     } else {
@@ -877,7 +822,7 @@ fn play_each(prompts: [Text], forms: [Text]) {
 const asks_if_new: List<Text> = ["New client? [y/N]", "Client name:", "Address:", "Invoice number:"]
 
 test "a form is its client's after Enter alone at \"New client?\"" {
-  with_tool(() => {
+  with_history("", () => {
     play_each(asks_if_new, ["y,Bolt,2 Low Rd,1041", ",Bolt,2 Low Rd,1042", ",Bolt,2 Low Rd,1043"])
     expect invoices("Bolt") == ["1043  Bolt", "1042  Bolt", "1041  Bolt"]
     expect run_command("--forget Bolt").stdout == "Forgot 3 forms.\n"
@@ -886,7 +831,7 @@ test "a form is its client's after Enter alone at \"New client?\"" {
 }
 
 test "nor is it forgotten with another client who has had its number" {
-  with_tool(() => {
+  with_history("", () => {
     play_each(asks_if_new, ["y,Bolt,2 Low Rd,001", "n,Bolt,2 Low Rd,002"])
     play_each(asks_if_new, ["y,Acme,1 High St,001", ",Acme,9 New Sq,002"])
     forget_bolt()
@@ -895,7 +840,7 @@ test "nor is it forgotten with another client who has had its number" {
 }
 
 test "no at an address check leaves the invoice before it whole" {
-  with_tool(() => {
+  with_history("", () => {
     check = "Is the address on file still correct? (y/n) "
     acme = "Client: |Acme;{check}|y;Invoice number: |1041;Fee: |450;Another? (y/n) |y"
     bolt = "Client: |Bolt;{check}|n;New address: |8 Kiln Yard;Invoice number: |1042;Fee: |300"
@@ -905,7 +850,7 @@ test "no at an address check leaves the invoice before it whole" {
 }
 
 test "so does a remark about an old cancelled invoice" {
-  with_tool(() => {
+  with_history("", () => {
     bolt = "Client: |Bolt;Last invoice: 1038 (cancelled);Address: |2 Low Rd;Invoice number: |1042"
     _ = play("{acme_invoice(1041)};Another? (y/n) |y;{bolt};Fee: |300;Another? (y/n) |n")
     expect invoices() == ["1042  Bolt  300", "1041  Acme  450"]
@@ -914,7 +859,7 @@ test "so does a remark about an old cancelled invoice" {
 }
 
 test "a client that's refused with \"Error:\" isn't learned, and one that's added is" {
-  with_tool(() => {
+  with_history("", () => {
     _ = play("Choice: |1;Client: |Acmee;Error: no such client. Try adding it first.;Choice: |3")
     expect learned() == ["Choice=3"]
     _ = play("Choice: |1;Client: |Oak;Unknown client, adding it.;Address: |7 Mill Lane;Choice: |3")
@@ -923,7 +868,7 @@ test "a client that's refused with \"Error:\" isn't learned, and one that's adde
 }
 
 test "a refused form is dropped though the program pauses before its menu" {
-  with_tool(() => {
+  with_history("", () => {
     typo = "Client: |Acme;Address: |1 Hihg St;Invoice number: |1041;Fee: |4500;Due date: |soon"
     again = "Choice: |1;{acme_invoice(1041)};Due date: |2027-02-06;Choice: |3"
     _ = play("Choice: |1;{typo};Error: bad date.;Press Enter to continue|;{again}")
@@ -934,7 +879,7 @@ test "a refused form is dropped though the program pauses before its menu" {
 
 test "a cancelled form doesn't take the earlier ones with it, pause or no pause" {
   pause = each("Press Enter to continue|;", "")
-  with_tool(() => {
+  with_history("", () => {
     names = ["Acme", "Bolt", "Oak"]
     made = List.filled_by(3, at => "Choice: |1;Client: |{names[at]};Invoice number: |{1041 + at};")
     _ = play("{made.join("")}Cancelled.;{pause}Choice: |3")
@@ -943,7 +888,7 @@ test "a cancelled form doesn't take the earlier ones with it, pause or no pause"
 }
 
 test "F1 gives the reason, and Enter then sends an empty line" {
-  with_tool(() => {
+  with_history("", () => {
     play_each(["Client:", "Invoice number:"], ["Acme,1041", "Bolt,1042"])
     wrapper = start_billing("Invoice number: ")
     expect ghost_after(wrapper, "\u{1b}OP") == "1043"
@@ -955,9 +900,9 @@ test "F1 gives the reason, and Enter then sends an empty line" {
 
 test "a suggestion is cut short in a narrow window, and Tab types all of it" {
   address = "Unit 4, The Old Maltings, Little Snoring, Norfolk"
-  with_tool(() => {
+  with_history("", () => {
     _ = play("Choice: |1;Client: |Acme;Address: |{address}")
-    wrapper = start_invoice([])
+    wrapper = start_invoice()
     wrapper.resize(30, 24)
     expect ghost_after(wrapper, "Acme\r") == "Unit 4, The Old Mal…"
     _ = ghost_after(wrapper, "\t\r")
@@ -967,7 +912,7 @@ test "a suggestion is cut short in a narrow window, and Tab types all of it" {
 }
 
 test "yesterday's date is offered again on the same day, and Ctrl-T says why" {
-  with_tool(() => {
+  with_history("", () => {
     yesterday = time.date(Clock.now() - 24h)
     _ = play("Issue date: |{yesterday}")
     wrapper = start_billing("Issue date: ")
@@ -979,12 +924,12 @@ test "yesterday's date is offered again on the same day, and Ctrl-T says why" {
 }
 
 test "Ctrl-O in an open list starts it again from the top" {
-  with_tool(() => {
+  with_history("", () => {
     play_each(["Client:", "Invoice number:"], ["Acme,1041", "Bolt,1042", "Oak,1043"])
     wrapper = start_billing("Invoice number: ")
     for (key, rows) in [
       ("\u{f}", "> 1043,1042,1041"),
-      ("\u{1b}[B", "1043,> 1042,1041"),
+      (down, "1043,> 1042,1041"),
       ("\u{f}", "> 1043,1042,1041"),
     ] {
       _ = ghost_after(wrapper, key)
