@@ -47,3 +47,7 @@ pub table Payer | title: Str {
   bolt          | "Bolt"
   oak           | "Oak Press"
 }
+
+// Another reminder for it, with the invoice's prompts and an email.
+pub const bolts_reminder =
+  "Choice=2;Client=Bolt;Invoice number=1042;Email=pay2@low.example;Fee=300;Choice=3"

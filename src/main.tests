@@ -1,14 +1,17 @@
-// These tests run the real main on a simulated machine. The scripts in test/ use real terminals.
+// The command and its history file. These tests, and those in scenes/, run the real main on a
+// simulated machine. The scripts in test/ use real terminals.
 import exec { Script }
-import json
 import tasks
 import time
-import extra/tui
-import ./helpers { Payer, autumn, records_of, session }
-import ./history as remembered { Record }
 import server/scenarios {
   CommandResult, HostProcess, check_all_or_nothing, check_concurrent, read_file, run_command,
   start_command, write_file,
+}
+import ./helpers { Payer, autumn, bolts_reminder }
+import ./scenes/stage {
+  Program, acme_invoice, bill, ghost, ghost_after, history, invoices, leader_program, learned,
+  lines_for, list_for, play, play_each, press, rows_below, saved_history, sent_after, start_billing,
+  start_invoice, start_reminder, start_steps,
 }
 
 with scenarios
@@ -17,74 +20,6 @@ with scenarios
 fn with_history(saved: Str, scene: fn()) {
   files: List<(Str, [u8])> = if saved.is_empty() { [] } else { [(history, saved)] }
   scenarios.run(main, autostart: false, settings: ["HOME=/home/ida"], files: files, scene: scene)
-}
-
-// A script for this stands for both the billing program and its leader.
-const leader_program = "/proc/self/exe"
-
-// Starts the wrapper around a program that takes these steps, and exits with `code`.
-fn start_steps(steps: [exec.ScriptStep], code: Int = 0) -> HostProcess {
-  Exec.terminal = exec.TerminalModes {}
-  Exec.register(leader_program, Script { code, steps })
-  start_command("billing", has_terminal: true)
-}
-
-// A billing program. `transcript` has a ; between its lines, and one with a | is a prompt, where it
-// waits for Enter. It takes `delay` over each line. Each of `echoes` is a prompt and some keys that
-// it waits for there, and shows.
-data Program { transcript: Text, delay: Duration = 0s, echoes: List<(Text, Text)> = [] }
-
-// Gives the first `answers` a second apart, and returns as she enters the last of them.
-fn Program.start(self, answers: [Text] = []) -> HostProcess {
-  var steps = List<exec.ScriptStep>()
-  for line in @transcript.split(';') {
-    (said, answer) = line.cut('|')
-    if @delay > 0s { steps.push(:sleep(@delay)) }
-    steps.push(:stdout(said))
-    for (_, keys) in @echoes.filter(it => it.0 == said) {
-      steps.append([:read_until(keys), :stdout(keys.replace("\u{7f}", "\u{8} \u{8}"))])
-    }
-
-    if answer is not none { steps.push(:read_until("\r")) }
-    steps.push(:stdout("\r\n"))
-  }
-
-  wrapper = start_steps(steps)
-  for answer in answers {
-    _ = tasks.sleep(1s)
-    wrapper.type_text("{answer}\r")
-  }
-
-  wrapper
-}
-
-// Runs a whole session, in which she answers each prompt with what follows its |. Returns what was
-// dim at each.
-fn play(transcript: Str) -> List<Text> {
-  wrapper = Program { transcript }.start()
-  var offers = List<Text>()
-  for answer in transcript.split(';').filter_map(line => line.cut('|').1) {
-    _ = tasks.sleep(500ms)
-    offers.push(ghost(wrapper))
-    wrapper.type_text("{answer}\r")
-  }
-
-  expect wrapper.wait_for_exit(1m) == 0
-  offers
-}
-
-// Starts a program with just this prompt, and returns once that has been up for a while.
-fn start_billing(prompt: Str = "Number: ") -> HostProcess {
-  wrapper = Program { transcript: "{prompt}|" }.start()
-  _ = tasks.sleep(2s)
-  wrapper
-}
-
-// Returns all that the latest program has had, a second after these keys.
-fn sent_after(wrapper: HostProcess, keys: Str) -> Text {
-  wrapper.type_text(keys)
-  _ = tasks.sleep(1s)
-  Exec.stdin_of(Exec.calls.size - 1).utf8_lossy()
 }
 
 test "the conversation and the exit code pass through" {
@@ -106,15 +41,6 @@ test "it needs a terminal" {
       stderr: "same-answers: its input and output have to be a terminal\n",
     }
   })
-}
-
-const history = "/home/ida/.local/share/same-answers/history.jsonl"
-
-fn bill(keys: Str, prompt: Str = "Number: ") -> HostProcess {
-  wrapper = start_billing(prompt)
-  wrapper.type_text(keys)
-  _ = wrapper.wait_for_exit(1m)
-  wrapper
 }
 
 test "the third month's number is suggested, and saved when it's accepted" {
@@ -185,15 +111,6 @@ table Stroke | keys: Str {
 }
 
 type Strokes = List<Stroke> where it.size <= 10
-
-// The dim text on the cursor's row of her terminal.
-fn ghost(wrapper: HostProcess) -> Text {
-  var pane = tui.Pane.new(80, 24, 0)
-  _ = pane.push(wrapper.terminal_output())
-  frame = pane.frame(0)
-  (_, row) = frame.cursor else panic("the cursor is never hidden")
-  frame.runs()[row].filter(run => run.style.dim).map(run => run.text).join("")
-}
 
 // What should be dim before a stroke, what the program should get, and what it then prints.
 data Turn { ghost: Text, sent: Text, echo: Text }
@@ -308,13 +225,6 @@ test "only the accepted answers of sessions that finish are learned" (fates: Fat
   })
 }
 
-fn learned() -> List<Text> {
-  (read_file(history) else "").lines().filter_map(line => match json.decode_saved<Record>(line) {
-    :finished(session) => session.answers.map(it => "{it.question}={it.text}").join(";")
-    :entered(_) | :forgotten(_) => none
-  })
-}
-
 // What's dim at that prompt, in a session that goes no further.
 fn offered_at(prompt: Str) -> Text {
   wrapper = start_billing(prompt)
@@ -413,10 +323,6 @@ test "a signal isn't reported as trouble with the history" {
   })
 }
 
-fn acme_invoice(number: Int) -> Text {
-  "Client: |Acme;Address: |1 High St;Invoice number: |{number};Fee: |450"
-}
-
 // Starts Acme's fourth invoice in a slow program, and returns as she enters the address.
 fn hurry_to_the_number() -> HostProcess {
   for number in 1041..=1043 { _ = play(acme_invoice(number)) }
@@ -513,31 +419,6 @@ test "the number on a form that she quits isn't offered again" {
     _ = play(with_quit("Client: |Bolt;Address: |9 Wrong Rd;Invoice number: |1043;Fee: |q"))
     expect play(with_quit(acme_invoice(1050))) == ["Acme", "1 High St", "", "450"]
   })
-}
-
-// Starts a reminder in a slow program, and returns as she enters the client. The program shows each
-// of `number_keys` as it's sent.
-fn start_reminder(client: Str, number_keys: [Text] = []) -> HostProcess {
-  transcript = "Choice: |;Client: |;Invoice number: |;Address: |;Due date: |;Fee: |"
-  echoes: List<(Text, Text)> = number_keys.map(keys => ("Invoice number: ", keys))
-  Program { transcript, delay: 300ms, echoes }.start(["2", client])
-}
-
-// Presses each of `keys` a second apart. Returns what the program has had since the client.
-fn press(wrapper: HostProcess, keys: [Text]) -> Text {
-  var sent = ""
-  for key in keys { sent = sent_after(wrapper, key) }
-  sent.split('\r').list()[2..].join("\r")
-}
-
-// The rows of her terminal below the cursor's.
-fn rows_below(wrapper: HostProcess) -> List<Text> {
-  var pane = tui.Pane.new(80, 24, 0)
-  _ = pane.push(wrapper.terminal_output())
-  frame = pane.frame(0)
-  (_, row) = frame.cursor else panic("the cursor is never hidden")
-  rows = frame.runs()[row + 1..].map(runs => runs.map(run => run.text).join(""))
-  rows.filter(text => not text.is_blank()).map(text => "{text.trim_end()}")
 }
 
 fn listed(wrapper: HostProcess) -> Text {
@@ -648,13 +529,6 @@ test "a reminder with its own prompts follows its invoice, once one has shown ho
   })
 }
 
-const bolts_reminder =
-  "Choice=2;Client=Bolt;Invoice number=1042;Email=pay2@low.example;Fee=300;Choice=3"
-
-// What the wrapper would have saved for these sessions.
-fn lines_for(past: [Text]) -> Text { records_of(past).map(it => "{json.encode(it)}\n").join("") }
-fn saved_history() -> Text { read_file(history) else panic("there's a history") }
-
 fn forget_bolt() {
   expect run_command("--forget bolt") == CommandResult { stdout: "Forgot 2 forms.\n" }
 }
@@ -671,29 +545,6 @@ test "--forget takes a client's details off the disk, and needs no terminal" {
       stderr: "same-answers: no form is for bolt, so nothing was forgotten\n",
     }
   })
-}
-
-// Starts an invoice, and returns at "Client:".
-fn start_invoice(echoes: [(Text, Text)] = []) -> HostProcess {
-  transcript = "Choice: |;Client: |;Address: |;Invoice number: |;Choice: |"
-  wrapper = Program { transcript, echoes }.start()
-  _ = sent_after(wrapper, "1\r")
-  wrapper
-}
-
-fn ghost_after(wrapper: HostProcess, keys: Str) -> Text {
-  _ = sent_after(wrapper, keys)
-  ghost(wrapper)
-}
-
-// The client's list, in a session that goes no further.
-fn list_for(client: Str) -> List<Text> {
-  wrapper = start_reminder(client)
-  _ = press(wrapper, ["\u{f}"])
-  rows = rows_below(wrapper)
-  wrapper.signal(:kill)
-  _ = wrapper.wait_for_exit(1m)
-  rows
 }
 
 const no_invoices = "No invoices: there are none to list."
@@ -806,17 +657,6 @@ test "forgetting is all or nothing, and two at once both take effect" {
       check_concurrent("--forget Bolt", "--forget Acme", busy: ["busy"])
     }
   })
-}
-
-// The list in a later session, without its mark. It's everyone's unless there's a `client`.
-fn invoices(client: Str = "") -> List<Text> { list_for(client).map(row => "{row[2..]}") }
-
-// Each of `forms` is a session's answers to `prompts`, with commas between them.
-fn play_each(prompts: [Text], forms: [Text]) {
-  for form in forms {
-    answers = form.split(',').list()
-    _ = play(List.filled_by(prompts.size, at => "{prompts[at]} |{answers[at]}").join(";"))
-  }
 }
 
 const asks_if_new: List<Text> = ["New client? [y/N]", "Client name:", "Address:", "Invoice number:"]
