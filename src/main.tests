@@ -4,20 +4,19 @@ import exec { Script }
 import tasks
 import time
 import server/scenarios {
-  CommandResult, HostProcess, check_all_or_nothing, check_concurrent, read_file, run_command,
-  start_command, write_file,
+  CommandResult, HostProcess, read_file, run_command, start_command, write_file,
 }
 import ./helpers { Payer, autumn, bolts_reminder }
 import ./scenes/stage {
   Program, acme_invoice, bill, ghost, ghost_after, history, invoices, leader_program, learned,
-  lines_for, list_for, play, play_each, press, rows_below, saved_history, sent_after, start_billing,
-  start_invoice, start_reminder, start_steps,
+  lines_for, play, play_each, press, rows_below, saved_history, sent_after, start_billing,
+  start_invoice, start_steps,
 }
 
 with scenarios
 
 // Runs `scene` on a machine whose history has these lines. With none, there's no history yet.
-fn with_history(saved: Str, scene: fn()) {
+pub fn with_history(saved: Str, scene: fn()) {
   files: List<(Str, [u8])> = if saved.is_empty() { [] } else { [(history, saved)] }
   scenarios.run(main, autostart: false, settings: ["HOME=/home/ida"], files: files, scene: scene)
 }
@@ -421,180 +420,6 @@ test "the number on a form that she quits isn't offered again" {
   })
 }
 
-fn listed(wrapper: HostProcess) -> Text {
-  rows_below(wrapper).map(row => row.first_bytes(6).trim()).join(",")
-}
-
-const down = "\u{1b}[B"
-
-test "Ctrl-O lists the client's invoices, Esc closes the list, and Enter types the marked number" {
-  open = each("\u{f}", "\u{1b}OQ")
-  with_history(lines_for([autumn]), () => {
-    wrapper = start_reminder("Acme", ["1043"])
-    expect press(wrapper, [open]) == "" and ghost(wrapper) == ""
-    expect listed(wrapper) == "> 1044,1043,1041"
-    expect rows_below(wrapper)[2] == "  1041  Acme  2026-09-01  2026-10-01  450"
-    expect press(wrapper, ["\u{1b}"]) == "" and listed(wrapper) == "" and ghost(wrapper) == "1045"
-    expect press(wrapper, [open, down, "\r"]) == "1043" and listed(wrapper) == ""
-    expect press(wrapper, ["\r"]) == "1043\r"
-    wrapper.signal(:kill)
-  })
-}
-
-test "the list says so if the client has no invoices, or the history can't be read" {
-  with_history(lines_for([autumn]), () => {
-    wrapper = start_reminder("Oak")
-    _ = press(wrapper, ["\u{f}"])
-    expect rows_below(wrapper) == ["No invoices: there are none to list."]
-    write_file(history, "oops\n")
-    expect press(wrapper, [down]) == ""
-    expect rows_below(wrapper) == ["No list: the history is out of reach."]
-    wrapper.signal(:kill)
-  })
-}
-
-test "a pick that comes before the list is dropped, and Ctrl-O goes to the program at the fee" {
-  with_history(lines_for([autumn]), () => {
-    wrapper = start_reminder("Acme", ["1044"])
-    expect press(wrapper, ["\u{f}\t\r"]) == "" and wrapper.terminal_output().count("\u{7}") == 1
-    expect listed(wrapper) == "> 1044,1043,1041"
-    expect press(wrapper, ["\t\r", "\r", "\r", "\u{f}"]) == "1044\r\r\r\u{f}"
-    wrapper.signal(:kill)
-  })
-}
-
-test "a long list scrolls, narrows to what's typed and is cut to fit the window" {
-  with_history(lines_for([autumn]), () => {
-    for number in 1045..=1052 {
-      dates = "Issue date: |2026-12-01;Due date: |2026-12-31"
-      _ = play("Choice: |1;Client: |Acme;Invoice number: |{number};{dates};Fee: |500")
-    }
-
-    wrapper = start_reminder("Acme", ["105", "2"])
-    _ = press(wrapper, ["\u{f}"])
-    expect listed(wrapper) == "> 1052,1051,1050,1049,1048"
-    _ = press(wrapper, [down.repeat(12)])
-    expect listed(wrapper) == "1046,1045,1044,1043,> 1041"
-    _ = press(wrapper, ["105\u{f}"])
-    expect listed(wrapper) == "> 1052,1051,1050"
-
-    wrapper.resize(30, 24)
-    _ = tasks.sleep(1s)
-    expect rows_below(wrapper).count(row => row.ends_with("…") and row.char_count() < 30) == 3
-    expect press(wrapper, ["\t"]) == "1052" and rows_below(wrapper).is_empty()
-    wrapper.signal(:kill)
-  })
-}
-
-// Acme's 1045 is abandoned, 1047 is quit, and 1046 has a fee refused.
-fn bill_with_mishaps() {
-  wrapper = start_reminder("Acme")
-  _ = press(wrapper, ["1045\r", "9 New Sq\r", "999\r", "\u{3}", "\r"])
-  expect wrapper.wait_for_exit(1m) == 0
-  acme = "Choice: |1;Client: |Acme;Invoice number: "
-  _ = play("{acme}|1046;Fee: |7x0;That's not a number.;Fee: |700")
-  _ = play("{acme}|1047;Fee (q to quit): |q")
-}
-
-test "nothing that was abandoned, quit or rejected is listed or copied" {
-  with_history(lines_for([autumn]), () => {
-    bill_with_mishaps()
-    wrapper = start_reminder("Acme")
-    _ = press(wrapper, ["\u{f}"])
-    expect listed(wrapper) == "> 1046,1044,1043,1041"
-    expect rows_below(wrapper)[0] == "> 1046  Acme  700"
-    expect press(wrapper, ["\t\r", "\r", "\r"]) == "1046\r\r\r" and ghost(wrapper) == "700"
-    wrapper.signal(:kill)
-  })
-}
-
-test "a reminder is offered its invoice's answers, and the next invoice isn't" {
-  with_history(lines_for([autumn]), () => {
-    reminder = "Invoice number: |1041;Address: |9 New Sq;Due date: |2026-10-01;Fee: |450"
-    expect play("Choice: |2;Client: |Acme;{reminder}")[3..] == ["9 New Sq", "2026-10-01", "450"]
-    invoice = "Invoice number: |1045;Issue date: |2026-12-01;Due date: |2026-12-31;Fee: |500"
-    offers = play("Choice: |1;Client: |Acme;Address: |9 New Sq;{invoice}")
-    expect offers[3] == "1045" and offers[5..] == ["2026-12-31", "500"]
-  })
-}
-
-test "a reminder with its own prompts follows its invoice, once one has shown how" {
-  with_history(lines_for([autumn]), () => {
-    today = time.date(Clock.now())
-    first = "1042;Client: |Bolt;Reminder date: |{today};Was due on: |2026-10-10;Amount owed: |300"
-    expect play("Choice: |2;Overdue invoice number: |{first}")[1..] == ["", "Bolt", "", "", ""]
-    second = "1041;Client: |Acme;Reminder date: |{today};Was due on: |2026-10-01;Amount owed: |450"
-    expect play("Choice: |2;Overdue invoice number: |{second}")[1..]
-      == ["", "Acme", "{today}", "2026-10-01", "450"]
-  })
-}
-
-fn forget_bolt() {
-  expect run_command("--forget bolt") == CommandResult { stdout: "Forgot 2 forms.\n" }
-}
-
-test "--forget takes a client's details off the disk, and needs no terminal" {
-  with_history(lines_for([autumn, bolts_reminder]), () => {
-    forget_bolt()
-    for text in ["bolt", "2 low rd", "pay2@low.example"] {
-      expect not saved_history().lower_ascii().contains(text)
-    }
-
-    expect run_command("--forget bolt") == CommandResult {
-      exit_code: 1,
-      stderr: "same-answers: no form is for bolt, so nothing was forgotten\n",
-    }
-  })
-}
-
-const no_invoices = "No invoices: there are none to list."
-
-test "a forgotten client is a new one" {
-  with_history(lines_for([autumn, bolts_reminder]), () => {
-    forget_bolt()
-    wrapper = start_invoice([("Client: ", "B"), ("Address: ", "2"), ("Address: ", "\u{7f}")])
-    for keys in ["B", "olt\r", "2"] { expect ghost_after(wrapper, keys) == "" }
-    _ = press(wrapper, ["\u{7f}", "8 Kiln Yard\r", "\u{f}"])
-    expect rows_below(wrapper) == [no_invoices]
-    _ = press(wrapper, ["1045\r", "3\r"])
-    expect wrapper.wait_for_exit(1m) == 0
-    expect list_for("Bolt") == ["> 1045  Bolt"]
-    expect play("Choice: |1;Client: |Bolt;Address: |")[2] == "8 Kiln Yard"
-  })
-}
-
-test "another client is advised and listed as before" {
-  with_history(lines_for([autumn, bolts_reminder]), () => {
-    before = list_for("Acme")
-    forget_bolt()
-    expect before.size == 3 and list_for("Acme") == before
-    invoice = "Address: |9 New Sq;Invoice number: |1045;Issue date: |2026-12-01;Due date: |"
-    offers = play("Choice: |1;Client: |Acme;{invoice}")
-    expect offers[2..4] == ["9 New Sq", "1045"] and offers[5] == "2026-12-31"
-  })
-}
-
-test "an unknown name or a usage error changes nothing, not even the end of the last line" {
-  end = each("\n", "", "\n\{\"enter")
-  with_history(lines_for([autumn, bolts_reminder]), () => {
-    before = saved_history().trim_end() + end
-    write_file(history, before)
-    for (names, code) in [
-      ("Bol", 1),
-      ("Oak", 1),
-      ("", 2),
-      ("''", 2),
-      ("' '", 2),
-      ("Bolt Acme", 2),
-      ("Oak --forget Bolt", 2),
-    ] {
-      outcome = run_command("--forget {names}")
-      expect outcome.exit_code == code and outcome.stdout == "" and outcome.stderr != ""
-      expect saved_history() == before
-    }
-  })
-}
-
 test "it needs a program or --forget, and after a program that's the program's own" {
   with_history(lines_for([autumn, bolts_reminder]), () => {
     before = saved_history()
@@ -603,79 +428,6 @@ test "it needs a program or --forget, and after a program that's the program's o
     expect run_command("echo --forget Bolt", has_terminal: true).exit_code == 0
     expect Exec.calls.last() == [leader_program, "--", "echo", "--forget", "Bolt"]
       and saved_history() == before
-  })
-}
-
-test "--forget makes no history, and leaves a damaged one alone" {
-  with_history("", () => {
-    expect run_command("--forget Bolt").exit_code == 1 and read_file(history) is none
-    _ = play("Client: |Bolt")
-    damaged = saved_history() + "oops\n"
-    write_file(history, damaged)
-    expect run_command("--forget Bolt").exit_code == 125 and saved_history() == damaged
-  })
-}
-
-test "a reminder for their invoice is forgotten, though it names nobody" {
-  with_history(lines_for([autumn, bolts_reminder]), () => {
-    _ = play("Choice: |2;Overdue invoice number: |1042;Amount owed: |275;Choice: |3")
-    expect run_command("--forget Bolt").stdout == "Forgot 3 forms.\n"
-    expect list_for("").map(row => row[2..6]) == ["1044", "1043", "1041"]
-  })
-}
-
-test "an address that another client shares is still theirs" {
-  with_history(lines_for([autumn, bolts_reminder]), () => {
-    _ = play("Choice: |1;Client: |Oak;Address: |2 Low Rd;Invoice number: |1045;Choice: |3")
-    forget_bolt()
-    wrapper = start_invoice()
-    expect ghost_after(wrapper, "Oak\r") == "2 Low Rd"
-    wrapper.signal(:kill)
-    expect run_command("--forget Oak").stdout == "Forgot 1 form.\n"
-  })
-}
-
-test "a window that's open follows from its next key, and brings nothing back" {
-  with_history(lines_for([autumn, bolts_reminder]), () => {
-    wrapper = start_invoice(["B", "\u{7f}", "B", "\u{7f}"].map(key => ("Client: ", "{key}")))
-    expect ghost_after(wrapper, "B") == "olt"
-    _ = ghost_after(wrapper, "\u{7f}")
-    forget_bolt()
-    expect ghost_after(wrapper, "B") == ""
-    wrapper.type_text("\u{7f}Acme\r9 New Sq\r1045\r3\r")
-    expect wrapper.wait_for_exit(1m) == 0 and not saved_history().contains("Bolt")
-    expect list_for("Acme")[0] == "> 1045  Acme" and list_for("Bolt") == [no_invoices]
-  })
-}
-
-test "forgetting is all or nothing, and two at once both take effect" {
-  set_time_limit(120s)
-  with_history(lines_for([autumn, bolts_reminder]), () => {
-    if each(true, false) {
-      check_all_or_nothing("--forget Bolt")
-    } else {
-      check_concurrent("--forget Bolt", "--forget Acme", busy: ["busy"])
-    }
-  })
-}
-
-const asks_if_new: List<Text> = ["New client? [y/N]", "Client name:", "Address:", "Invoice number:"]
-
-test "a form is its client's after Enter alone at \"New client?\"" {
-  with_history("", () => {
-    play_each(asks_if_new, ["y,Bolt,2 Low Rd,1041", ",Bolt,2 Low Rd,1042", ",Bolt,2 Low Rd,1043"])
-    expect invoices("Bolt") == ["1043  Bolt", "1042  Bolt", "1041  Bolt"]
-    expect run_command("--forget Bolt").stdout == "Forgot 3 forms.\n"
-    for text in ["Bolt", "2 Low Rd"] { expect not saved_history().contains(text) }
-  })
-}
-
-test "nor is it forgotten with another client who has had its number" {
-  with_history("", () => {
-    play_each(asks_if_new, ["y,Bolt,2 Low Rd,001", "n,Bolt,2 Low Rd,002"])
-    play_each(asks_if_new, ["y,Acme,1 High St,001", ",Acme,9 New Sq,002"])
-    forget_bolt()
-    expect invoices("Acme") == ["002  Acme", "001  Acme"]
   })
 }
 
@@ -760,25 +512,5 @@ test "yesterday's date is offered again on the same day, and Ctrl-T says why" {
     _ = ghost_after(wrapper, "\u{14}")
     expect rows_below(wrapper) == ["Why: 1 day before today, like last time."]
     wrapper.signal(:kill)
-  })
-}
-
-test "Ctrl-O in an open list starts it again from the top" {
-  with_history("", () => {
-    play_each(["Client:", "Invoice number:"], ["Acme,1041", "Bolt,1042", "Oak,1043"])
-    wrapper = start_billing("Invoice number: ")
-    for (key, rows) in [
-      ("\u{f}", "> 1043,1042,1041"),
-      (down, "1043,> 1042,1041"),
-      ("\u{f}", "> 1043,1042,1041"),
-    ] {
-      _ = ghost_after(wrapper, key)
-      expect listed(wrapper) == rows
-    }
-
-    _ = ghost_after(wrapper, "\r")
-    expect Exec.stdin_of(3) == "1043"
-    wrapper.type_text("\r")
-    expect wrapper.wait_for_exit(1m) == 0 and Exec.stdin_of(3) == "1043\r"
   })
 }
