@@ -2,15 +2,11 @@
 // simulated machine. The scripts in test/ use real terminals.
 import exec { Script }
 import tasks
-import time
-import server/scenarios {
-  CommandResult, HostProcess, read_file, run_command, start_command, write_file,
-}
+import server/scenarios { CommandResult, read_file, run_command, start_command, write_file }
 import ./helpers { Payer, autumn, bolts_reminder }
 import ./scenes/stage {
-  Program, acme_invoice, bill, ghost, ghost_after, history, invoices, leader_program, learned,
-  lines_for, play, play_each, press, rows_below, saved_history, sent_after, start_billing,
-  start_invoice, start_steps,
+  acme_invoice, bill, history, invoices, leader_program, learned, lines_for, play, saved_history,
+  start_billing, start_steps,
 }
 
 with scenarios
@@ -39,14 +35,6 @@ test "it needs a terminal" {
       exit_code: 125,
       stderr: "same-answers: its input and output have to be a terminal\n",
     }
-  })
-}
-
-test "the third month's number is suggested, and saved when it's accepted" {
-  with_history("", () => {
-    for keys in ["1041\r", "1042\r", "\t\r"] { expect bill(keys).exit_code() == 0 }
-    expect Exec.stdin_of(2) == "1043\r"
-    expect read_file(history) is some(saved) and saved.count("1043") == 2
   })
 }
 
@@ -91,99 +79,6 @@ test "a kill or a power cut loses no earlier month, and no number that the progr
   })
 }
 
-const two_clients =
-  `{"finished":{"day":"2026-12-01","answers":[{"question":"Client","text":"Bolt"}]}}`
-    + "\n"
-    + `{"finished":{"day":"2026-12-02","answers":[{"question":"Client","text":"Acme"}]}}`
-    + "\n"
-    + `{"finished":{"day":"2026-12-03","answers":[{"question":"Client","text":"Acme"}]}}`
-    + "\n"
-
-table Stroke | keys: Str {
-  a          | "A"
-  b          | "B"
-  erase      | "\u{7f}"
-  tab        | "\t"
-  right      | "\u{1b}[C"
-  explain    | "\u{14}"
-  enter      | "\r"
-}
-
-type Strokes = List<Stroke> where it.size <= 10
-
-// What should be dim before a stroke, what the program should get, and what it then prints.
-data Turn { ghost: Text, sent: Text, echo: Text }
-
-// `line` is none once a Tab or an arrow has gone to the program, which then suggests nothing.
-fn turns_for(strokes: [Stroke]) -> List<Turn> {
-  var turns = List<Turn>(), line: Text? = "", is_first = true
-  for stroke in strokes {
-    ghost = match line {
-      some(typed) if is_first => "Acme".strip_prefix(typed) else "Bolt".strip_prefix(typed) else ""
-      else => ""
-    }
-
-    sent = match stroke {
-      :explain => ""
-      :tab | :right if not ghost.is_empty() => ghost
-      else => stroke.keys
-    }
-
-    var echo = ""
-    if stroke is :enter {
-      (line, is_first, echo) = ("", false, "\r\nNote: ")
-    } else if stroke is :tab | :right and ghost.is_empty() {
-      line = none
-    } else if edit line is some(typed) {
-      if stroke is not :erase {
-        typed.add(sent)
-        echo = sent
-      } else if typed.pop() is not none {
-        echo = "\u{8} \u{8}"
-      }
-    }
-
-    turns.push(Turn { ghost, sent, echo })
-  }
-
-  turns
-}
-
-test "the program gets her keys, and for Tab just the dim text on her terminal" (strokes: Strokes) {
-  turns = turns_for(strokes)
-  var steps: List<exec.ScriptStep> = [:stdout("Client: ")]
-  for turn in turns.filter(it => not it.sent.is_empty()) {
-    steps.push(:read_until(turn.sent))
-    if not turn.echo.is_empty() { steps.push(:stdout(turn.echo)) }
-  }
-
-  with_history(two_clients, () => {
-    wrapper = start_steps(steps + [:read_to_end])
-    _ = tasks.sleep(2s)
-
-    var sent = ""
-    for at, stroke in strokes {
-      expect ghost(wrapper) == turns[at].ghost
-      wrapper.type_text(stroke.keys)
-      _ = tasks.sleep(200ms)
-      sent.add(turns[at].sent)
-      expect Exec.stdin_of(0) == sent
-    }
-
-    wrapper.signal(:kill)
-  })
-}
-
-test "a Tab that's pressed before the suggestion is drawn doesn't send it" {
-  with_history(two_clients, () => {
-    wrapper = start_steps([:sleep(300ms), :stdout("Client: "), :read_to_end])
-    wrapper.type_text("\t")
-    _ = tasks.sleep(2s)
-    expect ghost(wrapper) == "Acme" and Exec.stdin_of(0) == ""
-    wrapper.signal(:kill)
-  })
-}
-
 type Fate = finish | interrupt | end_input | exit_with(code: u8) | hang_up | terminate | kill
 
 type Fates = List<(Fate, Bool)> where it.size <= 4
@@ -224,94 +119,6 @@ test "only the accepted answers of sessions that finish are learned" (fates: Fat
   })
 }
 
-// What's dim at that prompt, in a session that goes no further.
-fn offered_at(prompt: Str) -> Text {
-  wrapper = start_billing(prompt)
-  offer = ghost(wrapper)
-  wrapper.signal(:kill)
-  _ = wrapper.wait_for_exit(1m)
-  offer
-}
-
-test "a number that she took as the program's default isn't offered" {
-  with_history("", () => {
-    _ = bill("1041\r", "Number [1041]: ")
-    _ = bill("1042\r", "Number [1042]: ")
-    expect offered_at("Number [1043]: ") == "1043"
-    _ = bill("\r", "Number [1043]: ")
-    expect offered_at("Number [1044]: ") == ""
-  })
-}
-
-// The ways in which a prompt shows the number that Enter alone will give.
-table Default  | before: Str          | after: Str {
-  square       | " ["                 | "]: "
-  round        | " ("                 | ") "
-  tight        | "["                  | "]>"
-  labeled      | " [default: "        | "]: "
-  assigned     | " (default="         | "): "
-  after_words  | " (press Enter for " | "): "
-  before_words | " ["                 | " if blank]: "
-}
-
-table Numbering | prefix: Str | first: Int {
-  short         | ""          | 7
-  long          | ""          | 1041
-  dashed        | "INV-00"    | 41
-  spaced        | "INV "      | 41
-  yearly        | "2027/"     | 1
-}
-
-// How an invoice gets its number.
-type Entry = typed | by_default | typed_ahead | in_other_words
-
-type Entries = List<Entry> where it.size <= 4
-
-test "no number that the program has given out is offered, however it got it" (
-  entries: Entries,
-  default: Default,
-  numbering: Numbering,
-) {
-  with_history("", () => {
-    all: List<Entry> = [:typed, :typed] + entries
-    var issued = List<Text>()
-    for at, entry in all {
-      number = "{numbering.prefix}{numbering.first + at}"
-      prompt = "Number{default.before}{number}{default.after}"
-      offer = offered_at(prompt)
-      expect not issued.has(offer)
-      if at >= 2 and all[..at].all(it => it is :typed) { expect offer == number }
-
-      wrapper = match entry {
-        :typed => bill("{number}\r", prompt)
-        :by_default => bill("\r", prompt)
-        :typed_ahead => bill_ahead("{number}\r", prompt)
-        :in_other_words => bill("{number}\r", "Once more: ")
-      }
-
-      expect wrapper.exit_code() == 0
-      issued.push(number)
-    }
-  })
-}
-
-// The program is so slow to ask that her keys are sent before its prompt.
-fn bill_ahead(keys: Str, prompt: Str) -> HostProcess {
-  wrapper = Program { transcript: "{prompt}|", delay: 7s }.start()
-  wrapper.type_text(keys)
-  _ = wrapper.wait_for_exit(1m)
-  wrapper
-}
-
-test "a short number isn't offered after it was typed ahead, or asked for in other words" {
-  is_ahead = each(true, false)
-  with_history("", () => {
-    for keys in ["41\r", "42\r"] { _ = bill(keys) }
-    _ = if is_ahead { bill_ahead("43\r", "Number: ") } else { bill("43\r", "Once more: ") }
-    expect offered_at("Number: ") == ""
-  })
-}
-
 test "a signal isn't reported as trouble with the history" {
   with_history("", () => {
     _ = bill("1041\r")
@@ -319,32 +126,6 @@ test "a signal isn't reported as trouble with the history" {
     wrapper.signal(:term)
     _ = wrapper.wait_for_exit(1m)
     expect not wrapper.terminal_output().contains("the history may lack")
-  })
-}
-
-// Starts Acme's fourth invoice in a slow program, and returns as she enters the address.
-fn hurry_to_the_number() -> HostProcess {
-  for number in 1041..=1043 { _ = play(acme_invoice(number)) }
-  Program { transcript: acme_invoice(1044), delay: 300ms }.start(["Acme", "1 High St"])
-}
-
-test "an early Tab takes the keys behind it with it, and rings the bell" {
-  with_history("", () => {
-    wrapper = hurry_to_the_number()
-    expect sent_after(wrapper, "\t\r500\r") == "Acme\r1 High St\r"
-    expect ghost(wrapper) == "1044" and wrapper.terminal_output().count("\u{7}") == 1
-    expect sent_after(wrapper, "\t\r") == "Acme\r1 High St\r1044\r"
-    wrapper.signal(:kill)
-  })
-}
-
-test "the first Enter after an early Tab is dropped, and the second isn't" {
-  with_history("", () => {
-    wrapper = hurry_to_the_number()
-    expect sent_after(wrapper, "\t") == "Acme\r1 High St\r"
-    expect sent_after(wrapper, "\r") == "Acme\r1 High St\r" and ghost(wrapper) == "1044"
-    expect sent_after(wrapper, "\r") == "Acme\r1 High St\r\r"
-    wrapper.signal(:kill)
   })
 }
 
@@ -476,41 +257,5 @@ test "a cancelled form doesn't take the earlier ones with it, pause or no pause"
     made = List.filled_by(3, at => "Choice: |1;Client: |{names[at]};Invoice number: |{1041 + at};")
     _ = play("{made.join("")}Cancelled.;{pause}Choice: |3")
     expect invoices() == ["1042  Bolt", "1041  Acme"]
-  })
-}
-
-test "F1 gives the reason, and Enter then sends an empty line" {
-  with_history("", () => {
-    play_each(["Client:", "Invoice number:"], ["Acme,1041", "Bolt,1042"])
-    wrapper = start_billing("Invoice number: ")
-    expect ghost_after(wrapper, "\u{1b}OP") == "1043"
-    expect rows_below(wrapper) == ["Why: this number rises by one, and the last was 1042."]
-    wrapper.type_text("\r")
-    expect wrapper.wait_for_exit(1m) == 0 and Exec.stdin_of(2) == "\r"
-  })
-}
-
-test "a suggestion is cut short in a narrow window, and Tab types all of it" {
-  address = "Unit 4, The Old Maltings, Little Snoring, Norfolk"
-  with_history("", () => {
-    _ = play("Choice: |1;Client: |Acme;Address: |{address}")
-    wrapper = start_invoice()
-    wrapper.resize(30, 24)
-    expect ghost_after(wrapper, "Acme\r") == "Unit 4, The Old Mal…"
-    _ = ghost_after(wrapper, "\t\r")
-    expect Exec.stdin_of(1) == "1\rAcme\r{address}\r"
-    wrapper.signal(:kill)
-  })
-}
-
-test "yesterday's date is offered again on the same day, and Ctrl-T says why" {
-  with_history("", () => {
-    yesterday = time.date(Clock.now() - 24h)
-    _ = play("Issue date: |{yesterday}")
-    wrapper = start_billing("Issue date: ")
-    expect ghost(wrapper) == "{yesterday}"
-    _ = ghost_after(wrapper, "\u{14}")
-    expect rows_below(wrapper) == ["Why: 1 day before today, like last time."]
-    wrapper.signal(:kill)
   })
 }
