@@ -1,17 +1,12 @@
+// What's offered, completed or silenced at any prompt. The tests in advice/ are for each kind of
+// run.
 import time
+import ./advice/shared {
+  Small, acme_after, after_three, answered, bill, history_of, numbers_after, offered, offered_after,
+}
 import ./conversation { Answer }
 import ./dates
 import ./helpers { Payer, session }
-
-fn history_of(past: [Text]) -> History {
-  var history = History.new()
-  for text in past { history.add(:finished(session(text))) }
-  history
-}
-
-fn offered(history: History, current: Str, question: Str, typed: Str = "") -> Text? {
-  advise(history, session(current), question).offer(typed)?.text
-}
 
 const months: List<Text> = ["Client=Acme;Number=1041", "Client=Bolt;Number=1042"]
 
@@ -136,32 +131,11 @@ test "numbers that she types again leave the advice as it was" (reminders: List<
   expect advise(history_of(numbers + again), session(""), question) == expected
 }
 
-// Reads "Acme 1,Penguin 2". Each is a client and their answer to `question`, in a session of its
-// own.
-fn answered(question: Str, answers: Str) -> History {
-  history_of(answers.split(',').map(item => {
-    (client, text) = item.cut(' ')
-    "Client={client};{question}={text else ""}"
-  }))
-}
-
-// What Acme is offered after those answers.
-fn offered_after(question: Str, answers: Str) -> Text? {
-  offered(answered(question, answers), "Client=Acme", question)
-}
-
 test "reminders don't bring back a used number" {
   question = each("Number", "Our reference", "Customer order number")
   expect offered_after(question, "Acme 1,Penguin 2,Lune 3,Acme 1,Penguin 2") == "4"
   expect offered_after(question, "Acme 1041,Penguin 1042,Acme 1041,Penguin 1042,Acme 1041")
     == "1043"
-}
-
-test "quantities, menu choices, fees and client codes still come round again" {
-  ones = ",Acme 1".repeat(6)
-  question = each("Number of copies", "No. of copies", "Menu number", "Fee (no VAT)", "Client ID")
-  expect offered_after(question, "Acme 1,Acme 2{ones}") == "1"
-  expect offered_after("Choice", "Acme 1,Acme 2,Acme 3,Acme 1,Acme 1,Acme 1") == "1"
 }
 
 test "a reminder for an invoice from before the wrapper doesn't drag the sequence back" {
@@ -186,8 +160,6 @@ test "one number that's too high is a slip" {
 test "a reminder between the first two numbers doesn't hide that they rise" {
   expect offered_after("Invoice number", "Acme 1041,Acme 1038,Acme 1042") == "1043"
 }
-
-type Small = Int where 0 <= it <= 12
 
 test "what the run has counted past is never offered, and typing it changes nothing" (
   numbers: List<Small>,
@@ -244,148 +216,6 @@ test "the next number follows her last invoice, whatever came between" (
   }
 }
 
-const covers: List<Text> = ["Issue 41 cover", "Issue 42 cover", "Issue 43 cover"]
-
-fn job_for(history: History, client: Str, typed: Str = "") -> Text? {
-  offered(history, "Client={client}", "Description", typed)
-}
-
-// Acme has the three covers, and `others` follows.
-fn after_covers(others: Str) -> History {
-  answered("Description", covers.map(cover => "Acme {cover}").join(",") + others)
-}
-
-test "one client's numbered job is offered to that client alone" {
-  turns = covers.map(cover => "Acme {cover},Penguin Monthly retainer").join(",")
-  history = answered("Description", turns + ",Penguin Monthly retainer".repeat(each(0, 8)))
-  expect job_for(history, "Penguin") == "Monthly retainer"
-  expect job_for(history, "Acme") == "Issue 44 cover"
-  expect job_for(history, "Lune") != "Issue 44 cover"
-  expect job_for(history, "Lune", "Mon") == "Monthly retainer"
-  expect job_for(history, each("Lune", "Penguin", "Acme"), "Issue 41") is none
-}
-
-test "a figure that has never risen isn't counted on" {
-  history = after_covers(",Penguin 4 spot drawings".repeat(4))
-  expect job_for(history, "Penguin") == "4 spot drawings"
-  expect job_for(history, "Acme") == "Issue 44 cover"
-  expect job_for(after_covers(",Acme 4 spot drawings"), "Acme") == "Issue 44 cover"
-}
-
-type OtherClient = penguin | lune
-
-table Job    | text: Str {
-  retainer   | "Monthly retainer"
-  four_spots | "4 spot drawings"
-  five_spots | "5 spot drawings"
-  six_spots  | "6 spot drawings"
-  old_cover  | "Issue 7 cover"
-  blank      | ""
-}
-
-// Acme gets its next cover, or a reminder for its first.
-type Commission = cover | first_cover_again | other(OtherClient, Job)
-
-test "everyone else is advised as if Acme's run weren't there" (commissions: List<Commission>) {
-  others = "Penguin Map,Lune Logo"
-  var with_run = after_covers(",{others}"), without = answered("Description", others), issue = 43
-  for commission in commissions {
-    match commission {
-      :cover => {
-        issue += 1
-        with_run.add(:finished(session("Client=Acme;Description=Issue {issue} cover")))
-      }
-      :first_cover_again => with_run.add(:finished(session("Client=Acme;Description={covers[0]}")))
-      :other(client, job) => {
-        record = history.Record.finished(session("Client={client.name};Description={job.text}"))
-        with_run.add(record)
-        without.add(record)
-      }
-    }
-
-    expect job_for(with_run, "Acme") == "Issue {issue + 1} cover"
-    for client in ["Penguin", "Lune", "Newcomer"] {
-      now = session("Client={client}")
-      expect advise(with_run, now, "Description") == advise(without, now, "Description")
-    }
-  }
-}
-
-test "a figure is only counted on if it has risen" (figures: List<(OtherClient, Small)>) {
-  var history = after_covers("")
-  for (client, figure) in figures {
-    history.add(:finished(session("Client={client.name};Description={2 * figure} maps")))
-  }
-
-  offer = job_for(history, each("Acme", "Penguin", "Lune")) else return
-  expect offer == "Issue 44 cover" or figures.any(((_, figure)) => offer == "{2 * figure} maps")
-}
-
-test "a run is for everyone while no other client has answered, or once clients share it" {
-  expect job_for(after_covers(""), "Lune") == "Issue 44 cover"
-  history = after_covers(",Penguin Issue 44 cover,Bolt Map")
-  expect job_for(history, each("Acme", "Penguin", "Lune")) == "Issue 45 cover"
-}
-
-test "a run isn't offered when there's no telling who the client is" {
-  expect offered(after_covers(",Penguin Map"), "", "Description") != "Issue 44 cover"
-}
-
-test "two clients each have a run, even with the same words" {
-  history = after_covers(",Penguin Issue 7 cover,Penguin Issue 8 cover,Bolt Map")
-  expect job_for(history, "Acme") == "Issue 44 cover"
-  expect job_for(history, "Penguin") == "Issue 9 cover"
-  expect advise(history, session("Client=Lune"), "Description").completions == ["Map"]
-}
-
-test "a client's run survives reminders and other clients' jobs" {
-  expect job_for(after_covers(",Penguin Map,Acme Issue 38 cover"), "Acme") == "Issue 44 cover"
-  two = answered("Description", "{"Penguin Map,".repeat(8)}Acme {covers[0]},Acme {covers[1]}")
-  expect job_for(two, "Acme") == "Issue 43 cover"
-}
-
-test "a client goes on with the run that they last had a number from" {
-  shared = ",Penguin Job 101,Lune Job 102,Acme Job 103,Acme Issue 41 cover"
-  expect job_for(after_covers(shared), each("Acme", "Lune")) == "Job 104"
-  history = after_covers("{shared},Acme Issue 44 cover")
-  expect job_for(history, "Acme") == "Issue 45 cover"
-  expect job_for(history, "Lune") == "Job 104"
-}
-
-test "one chance step for each of two clients isn't a run for everyone" {
-  jobs = ["Map", "Logo", "Map", "Part 1", "Part 2"].map(job => "Acme {job}")
-    + ["Map", "Logo", "Map", "4 spots", "5 spots"].map(job => "Penguin {job}")
-  history = answered("Description", jobs.join(",") + ",Lune Poster")
-  expect job_for(history, "Lune") is none  // The jobs change too often for any rule.
-  expect job_for(history, "Lune", "Po") == "Poster"
-}
-
-test "one client's rising fee leaves the others' fees alone" {
-  history = answered("Fee", "Acme 250,Acme 100,Acme 101,Acme 102,Penguin 250,Penguin 250")
-  expect offered(history, "Client=Penguin", "Fee") == "250"
-  expect offered(history, "Client=Acme", "Fee") == "103"
-  choices = answered("Choice", "Acme 1,Acme 2,Acme 3,Penguin 1,Penguin 1")
-  expect offered(choices, "Client=Penguin", "Choice") == "1"
-}
-
-test "a run's used answer isn't offered as a copy of another answer either" {
-  var history = after_covers("")
-  for job in ["Map", "Logo", "Issue 42 cover"] {
-    history.add(:finished(session("Client=Penguin;Title={job};Description={job}")))
-  }
-
-  expect offered(history, "Client=Penguin;Title=Poster", "Description") == "Poster"
-  expect offered(history, "Client=Penguin;Title=Issue 41 cover", "Description") is none
-  expect job_for(history, "Lune", "Issue") is none
-}
-
-test "a run's next answer that may be in use silences its client, and does nothing else" {
-  var history = after_covers(",Penguin Map")
-  history.add(:entered(Answer { question: "Description", text: "Issue 44 cover" }))
-  expect job_for(history, "Acme") is none
-  expect job_for(history, "Penguin") == "Map"
-}
-
 test "a reminder for a year from before the wrapper doesn't start a series" {
   run = "Acme 2027-001,Penguin 2027-002,Acme 2026-090{each("", ",Lune 2026-091")}"
   expect offered_after(each("Invoice number", "Nummer"), "Acme 2027-000,{run}") == "2027-003"
@@ -427,10 +257,6 @@ fn Book.old_number(self, years_back: Int, pick: u8) -> Text {
   year = @year() - years_back
   last = @last_counts.get(year - 2026) else 200
   "{@prefix}{year}-{1 + Int(pick) % last}"
-}
-
-fn bill(edit history: History, year: Int, payer: Payer, number: Str) {
-  history.add(:finished(session("{year}-06-01;Client={payer.name};Number={number}")))
 }
 
 test "each client's next number follows the last in their book, whatever came between" (
@@ -535,28 +361,6 @@ test "in any mix of clients and series, no one is offered a used or a passed num
   }
 }
 
-// Any client's job: a cover, a job with some other figure in it, or one with none.
-type Work = cover(Small) | maps(Small) | logo
-
-test "three in a row at any prompt are never offered again, whatever follows" (
-  jobs: List<(Payer, Work)>,
-) {
-  var history = after_covers("")
-  for (payer, work) in jobs.first_items(20) {
-    text = match work {
-      :cover(issue) => "Issue {38 + issue} cover"
-      :maps(count) => "{count} maps"
-      :logo => "Logo"
-    }
-
-    history.add(:finished(session("Client={payer.name};Description={text}")))
-    for now in ["Client=Acme", "Client=Bolt", "Client=Newcomer", ""] {
-      advice = advise(history, session(now), "Description")
-      expect covers.all(cover => advice.best?.text != cover and not advice.completions.has(cover))
-    }
-  }
-}
-
 test "last month's due date isn't offered, though its style is unknown" {
   history = history_of(["2026-11-07;Client=Acme;Due=7th December 2026"])
   expect offered(history, "Client=Acme", "Due", each("", "7")) is none
@@ -625,12 +429,6 @@ test "only the question that asks for the client knows the clients" {
   history = history_of(["Customer=Bolt Ltd;Client ref=Oak", "Client="])
   expect advise(history, session("Client=Acme"), "Client").clients == ["acme", "bolt ltd"]
   expect advise(history, session("Client=Acme"), each("Client ref", "Address")).clients.is_empty()
-}
-
-// What Acme, Bolt and a new client are offered after those invoice numbers.
-fn numbers_after(answers: Str) -> List<Text> {
-  history = answered("Invoice number", answers)
-  ["Acme", "Bolt", "Oak"].map(name => offered(history, "Client={name}", "Invoice number") else "")
 }
 
 const with_credit_note = "Acme 2027-001,Bolt 2027-002,Acme 2027-003,Acme CN-001"
@@ -735,10 +533,6 @@ test "two credit notes in a row are left behind again" {
   own =
     "Acme A-1,Bolt B-1,Acme A-2,Bolt B-2,Acme CN-1,Bolt CN-2,Acme A-3,Acme A-4,Bolt B-3,Bolt B-4"
   expect numbers_after(own)[..2] == ["A-5", "B-5"]
-}
-
-fn acme_after(numbers: Str) -> Text? {
-  offered_after("Invoice number", numbers.split(',').map(number => "Acme {number}").join(","))
 }
 
 test "a two-digit year isn't the count, and a last figure that rises still is" {
@@ -873,31 +667,6 @@ test "numbers that go past 12, or look like 2027-1, aren't months, whatever the 
   expect offered_after("Nummer", "Acme 2027-1,Bolt 2027-2") == "2027-3"
 }
 
-test "houses 11 and 12 aren't a sequence" {
-  history = answered("House number", "Acme 11,Bolt 12{",Acme 11,Bolt 12".repeat(2)}")
-  expect offered(history, "Client=Acme", "House number") == "11"
-  expect offered(history, "Client=Bolt", "House number") == "12"
-  expect offered_after("House number", "Acme 11,Bolt 12") is none
-}
-
-test "a client's house or phone number is their own, however close it is to another's" (
-  payers: List<Payer>,
-  codes: [Small; 3],
-) {
-  question = each("House number", "Phone number", "Telephone no.", "Flat #", "Client number")
-  prefix = each("", "555 01")
-  var history = History.new()
-  for payer in Payer.all[..] + Payer.all + payers.first_items(10) {
-    code = "{prefix}{10 + codes[Int(payer)] % 4}"
-    history.add(:finished(session("Client={payer.name};{question}={code}")))
-  }
-
-  for payer in Payer.all {
-    expect offered(history, "Client={payer.name}", question)
-      == "{prefix}{10 + codes[Int(payer)] % 4}"
-  }
-}
-
 test "the trace of a run holds back its old numbers, at its own prompt and as copies" {
   invoice = "Client=Acme;Invoice number=1041;Work=Issue 41"
   reminder = "Overdue invoice number=1041;For=Issue 41"
@@ -925,11 +694,6 @@ test "a forgotten address that would be next isn't given in the reason" {
   expect advise(history, session(""), "Address") == Advice {
     why_nothing: "a forgotten answer would be next, but it's been entered before and may be in use",
   }
-}
-
-// What Acme is offered once Acme, Bolt and Oak have had these three numbers.
-fn after_three(first: Str, second: Str, third: Str) -> Text? {
-  offered_after("Invoice number", "Acme {first},Bolt {second},Oak {third}")
 }
 
 test "a number that looks like a date still rises" {
