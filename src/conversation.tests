@@ -67,9 +67,10 @@ test "a form that's given up is dropped, and earlier ones stay" {
     == "Menu=1;Client=Acme;Menu=q"
 }
 
-test "a session that ends in a refusal keeps nothing" {
-  expect kept("Client: |Acme;{each("Fee: |x;Error: bad fee", "Print it? |n", "Go? |x;Aborted")}")
-    is none
+test "a session that ends in a refusal loses just its last form" {
+  refusal = each("Fee: |x;Error: bad fee", "Print it? |n", "Go? |x;Aborted")
+  expect kept("Client: |Acme;{refusal}") is none
+  expect kept("Client: |Bolt;No: |1;Client: |Acme;{refusal}") == "Client=Bolt;No=1"
 }
 
 expect kept("Client: |Acme;Print another? |n") == "Client=Acme;Print another=n"
@@ -273,7 +274,7 @@ test "a part that she agreed to goes with the rest of a form that she turns down
     == "Client=Bolt"
 }
 
-test "so it does in a second invoice" {
+test "a second invoice that she turns down goes whole, with the part that she agreed to" {
   (start, end) = ("Item: |Map;Correct? |y", "Fee: |90;Correct? ")
   expect kept("Client: |Acme;{start};{end}|y;Client: |Bolt;{start};{end}|n;Client: |Oak")
     == "Client=Acme;Item=Map;Correct=y;Fee=90;Correct=y;Client=Oak"

@@ -33,7 +33,7 @@ test "another client's invoice with the same number stays, and gains no reminder
   expect forget(left, "Oak")?.form_count == 2
 }
 
-test "forms that only theirs kept apart don't run together" {
+test "forms that only a forgotten one kept apart don't run together" {
   (invoice, reminder) = ("Client=Acme;Invoice=2", "Overdue invoice no=1;Owed=6")
   past: List<Text> = each(
     ["{invoice};Client=Bolt;Invoice=3;Another=y;{reminder}"],
@@ -43,7 +43,7 @@ test "forms that only theirs kept apart don't run together" {
   expect rows(without("Bolt", records_of(past))) == ["1  6", "2  Acme"]
 }
 
-test "their number isn't offered again, though it would be next" {
+test "a forgotten client's number isn't offered again, though it would be next" {
   first = each(7, 1041)
   records = records_of(List.filled_by(3, at => "Client={["A", "A", "Bolt"][at]};No={first + at}"))
   expect advised(without("Bolt", records), "Client=A", "No") == Advice {
@@ -51,7 +51,7 @@ test "their number isn't offered again, though it would be next" {
   }
 }
 
-test "a run that they helped to make doesn't bring back its old numbers" {
+test "a run that a forgotten client helped to make doesn't bring back its old numbers" {
   (question, prefix) = each(("Invoice number", ""), ("Rechnung", ""), ("Work", "Issue "))
   acme = "Client=Acme;{question}={prefix}1041"
   left = without("Bolt", records_of([acme, "Client=Bolt;{question}={prefix}1042"]))
@@ -59,14 +59,14 @@ test "a run that they helped to make doesn't bring back its old numbers" {
   expect advice.best is none and advice.completions.is_empty()
 }
 
-test "nor does one whose numbers look like dates" {
+test "forgetting doesn't bring back old numbers that look like dates" {
   (low, high) = each(("2027/01/01", "2027/01/02"), ("01/01/2027", "02/01/2027"))
   acme = "Client=Acme;Number={low}"
   left = without("Bolt", records_of([acme, "Client=Bolt;Number={high}", acme, acme]))
   expect advised(left, "Client=Acme", "Number").best is none
 }
 
-test "a fee or an address that was next to theirs is offered as usual" {
+test "a fee or an address that was next to a forgotten client's is offered as usual" {
   (question, low, high) = each(("Fee", "450", "451"), ("Address", "1 High St", "2 High St"))
   records = records_of(["Client=Acme;{question}={low}", "Client=Bolt;{question}={high}"])
   expect advised(without("Bolt", records), "Client=Acme", question).best?.text == low
@@ -76,12 +76,12 @@ fn saved(records: [Record]) -> Text { records.map(it => json.encode(it)).join("\
 
 fn entered(text: Str) -> List<Record> { session(text).answers.map(it => Record.entered(it)) }
 
-test "their details go from what was saved at Enter, and leave no trace" {
+test "a forgotten client's details go from what was saved at Enter, and leave no trace" {
   records = records_of([autumn, "Client=Bolt;Invoice number=1042;Email=pay2@low.example"])
   expect not saved(without("Bolt", records)).contains(each("bolt", "low", "300", "forgotten"))
 }
 
-test "that includes other spellings, prompts, defaults and an email that was rejected" {
+test "forgotten details also go from other spellings, prompts, defaults and a rejected email" {
   form = "Client=Studio 54;Street=2 Low Rd;Postcode=LS1 4AB;Send to=pay2@low.example;Number=41"
   stray = each(
     "Client=STUDIO 54",
@@ -98,7 +98,7 @@ test "that includes other spellings, prompts, defaults and an email that was rej
   for text in ["studio", "low", "ls1", "4ab"] { expect not left.contains(text) }
 }
 
-test "their name goes from a prompt that showed it in the next form" {
+test "a forgotten name goes from a prompt that showed it in the next form" {
   acme = "Client (last: BOLT)=Acme;Email (pay@low.example)=a@high.example;Number=42"
   var records = records_in("Client=Bolt;Email=pay@low.example;Number=41|{acme}")
   if edit records.last() is some(:finished(last)) {
@@ -120,7 +120,7 @@ test "the program's own words stay, though a client has one as its name" {
   expect advised(left, "Client=Acme", question).best?.text == "usual"
 }
 
-test "numbers with their name in them go, but stay used" {
+test "numbers with a forgotten name in them go, but stay used" {
   left = without("Bolt", records_of(List.filled_by(3, at => "Client=Bolt;Number=BOLT-0{at + 1}")))
   expect not saved(left).contains("bolt")
 
@@ -129,14 +129,14 @@ test "numbers with their name in them go, but stay used" {
   expect history_of(without("Bolt", again)).is_used("Number", "bolt 3")
 }
 
-test "their fee no longer silences the next number, but a number that was typed ahead does" {
+test "a forgotten fee no longer silences the next number, but a number that was typed ahead does" {
   question = each("Fee", "")
   expected: Text? = if question == "Fee" { "1043" } else { none }
   past: List<Text> = ["Client=A;No=1041", "Client=A;No=1042", "Client=Bolt;{question}=1043"]
   expect advised(without("Bolt", records_of(past)), "Client=A", "No").best?.text == expected
 }
 
-test "an address of theirs that would be next is neither offered nor given in the reason" {
+test "a forgotten client's address that would be next is neither offered nor given in the reason" {
   past = List.filled_by(3, at => "Client={["A", "B", "Bolt"][at]};Address={at + 1} High St")
   advice = advised(without("Bolt", records_of(past)), "Client=Bolt", "Address")
   expect advice.offer("3") is none and not advice.why_nothing.contains("High")
@@ -144,7 +144,9 @@ test "an address of theirs that would be next is neither offered nor given in th
 
 type Paper = invoice(Payer) | reminder(which: u8, is_named: Bool) | new_session
 
-test "she's advised as if their forms had never been filled in" (papers: List<Paper>) {
+test "she's advised as if a forgotten client's forms had never been filled in" (
+  papers: List<Paper>,
+) {
   var all = "", clean = "", payers = List<Payer>(), count = 0
   for paper in [Paper.invoice(:bolt)] + papers.first_items(12) {
     (payer, form) = match paper {

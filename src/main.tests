@@ -26,7 +26,7 @@ test "the conversation and the exit code pass through" {
   })
 }
 
-test "it needs a terminal" {
+test "the wrapper needs a terminal" {
   with_history("", () => {
     expect run_command("billing") == CommandResult {
       exit_code: 125,
@@ -35,7 +35,7 @@ test "it needs a terminal" {
   })
 }
 
-test "it needs a program or --forget, and after a program that's the program's own" {
+test "the wrapper needs a program or --forget, and after a program that's the program's own" {
   with_history(lines_for([autumn, bolts_reminder]), () => {
     before = saved_history()
     expect run_command("").exit_code == 2

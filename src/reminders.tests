@@ -221,7 +221,7 @@ test "no new number is offered after the menu choice for reminders" {
   expect offered(past, "{for_1041};Choice=1;Client=Acme", "Invoice number") == "1045"
 }
 
-test "that takes two reminders, and more reminders than invoices" {
+test "a menu choice is for reminders once it has led to two, and to more than invoices" {
   (reminders, invoices) = (each(0..4), each(0..4))
   others = List.filled_by(invoices, at => "Choice=2;Client=Oak;Invoice number={1045 + at};")
   current = "{others.join("")}{"{for_1041};".repeat(reminders)}Choice=2;Client=Acme"
@@ -229,7 +229,7 @@ test "that takes two reminders, and more reminders than invoices" {
   expect offered([autumn], current, "Invoice number") == expected
 }
 
-test "\"Another?\" isn't such a menu" {
+test "\"Another?\" is never taken for the menu choice for reminders" {
   forms = ["1041", "1042", "1041", "1042", "1041"].map(number => "Number={number};Another=y")
   expect offered([], forms.join(";"), "Number") == "1043"
 }

@@ -355,7 +355,7 @@ test "a Tab that's typed ahead doesn't accept a suggestion that she hasn't seen"
   expect desk.sent == "Acme\r{desk.advice.best?.text else ""}"
 }
 
-test "nor does one that comes with the letters that bring the suggestion up" {
+test "a Tab that comes with the letters that bring a suggestion up doesn't accept it" {
   var desk = asked_for_client()
   desk.watcher.set_advice(Advice { ..suggesting("Acme"), completions: ["Bolt"] })
   desk.type("B\t")
@@ -642,7 +642,7 @@ fn asked_for_number(mode: Mode = :lines) -> Desk {
   desk
 }
 
-test "any other key closes the list, and acts as usual" {
+test "a key that isn't the list's closes it, and acts as usual" {
   var desk = asked_for_number(each(:lines, :keys))
   desk.type("\u{f}\u{14}")
   expect desk.hint().list.is_empty() and desk.hint().reason == ["Why: it's usual."]
@@ -684,7 +684,7 @@ test "a pick is dropped if it comes with the key that opens the list or moves th
   expect desk.sent == "" and desk.hint().list.size == 3
 }
 
-test "so is one that comes before she can see that the list is empty" {
+test "a pick is dropped if it comes before she can see that the list is empty" {
   var desk = asked_for_number()
   desk.watcher.set_invoices([])
   desk.type("\u{f}\t\r")

@@ -117,6 +117,7 @@ fn DateLikeStyle.write(self, month: Int, count: Int) -> Text {
     .replace("/", if @is_dashed { "-" } else { "/" })
 }
 
+// What happens next to a run whose numbers have the month in them.
 type MonthEvent = invoice(Payer) | reminder(u8) | new_month(restarts: Bool)
 
 test "no used number is offered once two have risen, whatever they look like" (

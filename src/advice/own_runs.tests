@@ -55,7 +55,9 @@ table Job    | text: Str {
 // Acme gets its next cover, or a reminder for its first.
 type Commission = cover | first_cover_again | other(OtherClient, Job)
 
-test "everyone else is advised as if Acme's run weren't there" (commissions: List<Commission>) {
+test "other clients are advised as if one client's own run weren't there" (
+  commissions: List<Commission>,
+) {
   others = "Penguin Map,Lune Logo"
   var with_run = after_covers(",{others}"), without = answered("Description", others), issue = 43
   for commission in commissions {

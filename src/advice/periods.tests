@@ -19,7 +19,7 @@ test "a reminder for a year from before the wrapper doesn't start a series" {
   expect offered_after("Invoice number", "Acme 2026-050,{run}") == "2027-003"
 }
 
-test "nor is one counted on if it came before the run had risen" {
+test "a reminder for an earlier year isn't counted on, though it came before the run had risen" {
   expect offered_after("Invoice number", "Penguin 2027-001,Acme 2026-090,Penguin 2027-002")
     == "2027-003"
 }
@@ -48,7 +48,8 @@ test "two new numbers in a row take the run back to last year, however the year 
   expect offered(history, "Client=acme", "Number") == "5-{last}"
 }
 
-// A slip is followed by the right number. A reminder is for any number that a run has passed.
+// What she does next, with just one client. A slip is followed by the right number. A reminder is
+// for any number that a run has passed.
 type SoleClientEvent = invoice | reminder(year: u8, count: u8) | slip | new_year
 
 test "the next number follows her last invoice, whatever came between" (
@@ -85,7 +86,8 @@ test "the next number follows her last invoice, whatever came between" (
   }
 }
 
-// `years_back` may reach years from before the wrapper, of which the history has nothing.
+// What she does next, and for which client. `years_back` may reach years from before the wrapper,
+// of which the history has nothing.
 type ClientEvent =
   | invoice(Payer)
   | reminder(Payer, years_back: Small, count: u8)

@@ -30,7 +30,8 @@ test "clients with a series of their own keep it, even after a credit note" {
   expect numbers_after(own + credit) == ["A-004", "B-003", ""]
 }
 
-// Pine and Elm each have a series of their own, and never a number from the run.
+// What she sends next, and so which series its number is from. Pine and Elm each have a series of
+// their own, and never a number from the run.
 type SeriesEvent =
   | invoice(Payer)
   | credit_note(Payer)

@@ -29,7 +29,7 @@ test "--forget takes a client's details off the disk, and needs no terminal" {
   })
 }
 
-test "a reminder for their invoice is forgotten, though it names nobody" {
+test "a reminder for a client's invoice is forgotten with it, though it names nobody" {
   with_history(lines_for([autumn, bolts_reminder]), () => {
     _ = play("Choice: |2;Overdue invoice number: |1042;Amount owed: |275;Choice: |3")
     expect run_command("--forget Bolt").stdout == "Forgot 3 forms.\n"
@@ -53,7 +53,7 @@ test "a forgotten client is a new one" {
   })
 }
 
-test "another client is advised and listed as before" {
+test "after forgetting, another client is advised and listed as before" {
   with_history(lines_for([autumn, bolts_reminder]), () => {
     before = list_for("Acme")
     forget_bolt()
@@ -64,7 +64,7 @@ test "another client is advised and listed as before" {
   })
 }
 
-test "an address that another client shares is still theirs" {
+test "a forgotten client's address is still offered to another who shares it" {
   with_history(lines_for([autumn, bolts_reminder]), () => {
     _ = play("Choice: |1;Client: |Oak;Address: |2 Low Rd;Invoice number: |1045;Choice: |3")
     forget_bolt()
@@ -86,7 +86,7 @@ test "a form is its client's after Enter alone at \"New client?\"" {
   })
 }
 
-test "nor is it forgotten with another client who has had its number" {
+test "after Enter alone at \"New client?\", a form isn't forgotten with another that has its number" {
   with_history("", () => {
     play_each(asks_if_new, ["y,Bolt,2 Low Rd,001", "n,Bolt,2 Low Rd,002"])
     play_each(asks_if_new, ["y,Acme,1 High St,001", ",Acme,9 New Sq,002"])
@@ -126,7 +126,7 @@ test "--forget makes no history, and leaves a damaged one alone" {
   })
 }
 
-test "a window that's open follows from its next key, and brings nothing back" {
+test "an open window follows --forget from its next key, and brings nothing back" {
   with_history(lines_for([autumn, bolts_reminder]), () => {
     wrapper = start_invoice(["B", "\u{7f}", "B", "\u{7f}"].map(key => ("Client: ", "{key}")))
     expect ghost_after(wrapper, "B") == "olt"

@@ -107,7 +107,7 @@ test "no at an address check leaves the invoice before it whole" {
   })
 }
 
-test "so does a remark about an old cancelled invoice" {
+test "a remark about an old cancelled invoice leaves both invoices of the session whole" {
   with_history("", () => {
     bolt = "Client: |Bolt;Last invoice: 1038 (cancelled);Address: |2 Low Rd;Invoice number: |1042"
     _ = play("{acme_invoice(1041)};Another? (y/n) |y;{bolt};Fee: |300;Another? (y/n) |n")
