@@ -1,5 +1,6 @@
 """Runs the built wrapper on a real pseudo-terminal, and plays the illustrator."""
 import fcntl
+import json
 import os
 import pty
 import re
@@ -13,6 +14,24 @@ PATIENCE = 20  # seconds, for a slow machine
 HERE = os.path.dirname(os.path.abspath(__file__))
 WRAPPER = os.environ["PROGRAM"]
 BILLING = [sys.executable, f"{HERE}/../examples/billing.py"]
+HISTORY = ".local/share/same-answers/history.jsonl"
+GHOST = "\x1b7\x1b[0;2m"  # What the wrapper writes before its dim text
+INVOICES = 20 * 12 * 20  # A long history has twenty a month for twenty years.
+
+
+def write_history(sessions):
+    """Saves each day and its (question, answer) pairs as a finished session.
+
+    An answer with a digit in it is saved before that too, as the wrapper does at Enter.
+    """
+    os.makedirs(os.path.dirname(HISTORY))
+    with open(HISTORY, "w") as file:
+        for day, pairs in sessions:
+            answers = [{"question": question, "text": str(text)} for question, text in pairs]
+            for answer in answers:
+                if re.search(r"\d", answer["text"]):
+                    print(json.dumps({"entered": answer}), file=file)
+            print(json.dumps({"finished": {"day": str(day), "answers": answers}}), file=file)
 
 
 def environment(**changes):

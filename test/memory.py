@@ -7,9 +7,8 @@ import signal
 import sys
 import time
 
-from harness import BILLING, WRAPPER, Window, eventually, run_tests
+from harness import BILLING, HISTORY, WRAPPER, Window, eventually, run_tests
 
-HISTORY = ".local/share/same-answers/history.jsonl"
 ACME = "Acme\r1 High St\r1041\r2026-12-01\r2026-12-31\r400\r"
 ACME_ANSWERS = [
     ("Client", "Acme"), ("Address for …", "1 High St"), ("Invoice number", "1041"),

@@ -1,44 +1,39 @@
 #!/usr/bin/env python3
 """Reminders on real terminals, after twenty years of twenty invoices and four reminders a month."""
 import datetime
-import json
-import os
 import random
 import re
 import time
 
-from harness import BILLING, Window, run_tests
+from harness import BILLING, GHOST, INVOICES, Window, run_tests, write_history
 
-INVOICES = 20 * 12 * 20
-GHOST = "\x1b7\x1b[0;2m"
 ROW = "\x1b[B\r\x1b[0m"
 DOWN = "\x1b[B"
 
 
-def write_history():
+def bill_for_twenty_years():
     """Returns each invoice's client, due date and fee, by its number."""
     choose = random.Random(1).randrange
-    invoices = {}
-    os.makedirs(".local/share/same-answers")
-    with open(".local/share/same-answers/history.jsonl", "w") as file:
-        def save(day, *answers):
-            answers = [{"question": question, "text": str(text)}
-                       for question, text in [*answers, ("Choice", 3)]]
-            print(json.dumps({"finished": {"day": str(day), "answers": answers}}), file=file)
-
-        for n in range(INVOICES):
-            press = choose(60)
-            day = datetime.date(2007, 1, 1) + datetime.timedelta(days=n * 3 // 2)
-            number = f"INV-{n + 1:04}"
-            invoices[number] = f"Press {press}", day + datetime.timedelta(days=30), 100 + press * 10
+    invoices, sessions = {}, []
+    for n in range(INVOICES):
+        press = choose(60)
+        day = datetime.date(2007, 1, 1) + datetime.timedelta(days=n * 3 // 2)
+        number = f"INV-{n + 1:04}"
+        invoices[number] = f"Press {press}", day + datetime.timedelta(days=30), 100 + press * 10
+        client, due, fee = invoices[number]
+        sessions.append((day, [
+            ("Choice", 1), ("Client", client), ("Address for …", f"{press * 3} High St"),
+            ("Invoice number", number), ("Issue date", day), ("Due date", due), ("Fee", fee),
+            ("Choice", 3),
+        ]))
+        if n % 5 == 0 and n >= 30:
+            number = f"INV-{n - 25 - choose(5):04}"
             client, due, fee = invoices[number]
-            save(day, ("Choice", 1), ("Client", client), ("Address for …", f"{press * 3} High St"),
-                 ("Invoice number", number), ("Issue date", day), ("Due date", due), ("Fee", fee))
-            if n % 5 == 0 and n >= 30:
-                number = f"INV-{n - 25 - choose(5):04}"
-                client, due, fee = invoices[number]
-                save(day, ("Choice", 2), ("Overdue invoice number", number), ("Client", client),
-                     ("Reminder date", day), ("Was due on", due), ("Amount owed", fee))
+            sessions.append((day, [
+                ("Choice", 2), ("Overdue invoice number", number), ("Client", client),
+                ("Reminder date", day), ("Was due on", due), ("Amount owed", fee), ("Choice", 3),
+            ]))
+    write_history(sessions)
     return invoices
 
 
@@ -50,7 +45,7 @@ def timed(window, keys, expected):
 
 
 def test_a_new_invoice():
-    write_history()
+    bill_for_twenty_years()
     window = Window(*BILLING, "--menu")
     window.expect(f"Choice: {GHOST}")
     timed(window, "1\r", "Client: ")
@@ -64,7 +59,7 @@ def test_a_new_invoice():
 
 
 def test_a_reminder_is_picked_and_filled_in():
-    invoices = write_history()
+    invoices = bill_for_twenty_years()
     for start, arguments in ("INV-001", []), ("INV-234", ["--readline"]):
         client, due, fee = invoices[f"{start}8"]
         window = Window(*BILLING, "--menu", *arguments)
@@ -82,7 +77,7 @@ def test_a_reminder_is_picked_and_filled_in():
 
 
 def test_an_early_pick_in_a_narrow_window():
-    write_history()
+    bill_for_twenty_years()
     for arguments in [], ["--readline"]:
         window = Window(*BILLING, "--menu", *arguments, columns=30)
         window.expect("Choice: ")

@@ -1,13 +1,11 @@
 #!/usr/bin/env python3
 """Months of invoices, through the built wrapper and the example billing program."""
-import json
 import os
 import re
 import signal
 
-from harness import BILLING, Window, run_tests
+from harness import BILLING, GHOST, Window, run_tests, write_history
 
-GHOST = "\x1b7\x1b[0;2m"
 ASK_CLIENT = "printf 'Client: '; read c"
 MONTHS = [
     "Acme\r1 High St\r1041\r2026-11-02\r2026-12-02\r400\rn\r",
@@ -89,14 +87,8 @@ def test_the_third_month():
 
 
 def test_a_saved_history_with_reminders():
-    os.makedirs(".local/share/same-answers")
-    with open(".local/share/same-answers/history.jsonl", "w") as history:
-        for number in "1041", "1042", "1043", "1038", "1041", "1031", "1032":
-            answers = [{"question": "Client", "text": "Acme"},
-                       {"question": "Invoice number", "text": number}]
-            print(json.dumps({"entered": answers[1]}), file=history)
-            print(json.dumps({"finished": {"day": "2026-12-01", "answers": answers}}), file=history)
-
+    numbers = 1041, 1042, 1043, 1038, 1041, 1031, 1032
+    write_history(("2026-12-01", [("Client", "Acme"), ("Invoice number", n)]) for n in numbers)
     window = at_the_number()
     window.expect(f"{GHOST}1044")
     window.type("\x14")
