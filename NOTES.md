@@ -6,7 +6,8 @@
    second window, under an earlier version or for a client that I've forgotten. At a prompt that asks
    for a number or a reference, a sequence stays learned however many reminders I send. A reminder for
    a number that the run has counted past never changes which comes next. Only the list that I ask for
-   can type a used one. That holds there even if the numbers look like dates.
+   can type a used one. That holds there even if the numbers look like dates. README.md gives the cases
+   that still fall short, such as FN-045 at `Fee note:` after forgetting.
 3. An answer that the program rejected never comes back as a suggestion, or changes one.
 4. Nor does anything from a session that I abandoned, or a form that I quit. A number from any of them
    may be in use, so it can silence a suggestion, with the reason on request. It does nothing else.
@@ -22,7 +23,8 @@
 11. After I forget a client, every other client's invoices are listed just as before, each with its
     own answers.
 12. One client's answers are never filed under another, and forgetting a client never deletes another's
-    invoice. README.md says which forms can't be told apart.
+    invoice. README.md says which forms can't be told apart, and when the wrong prompt is taken for the
+    client's.
 13. A form that's refused or canceled is never listed or suggested from, and doesn't take an earlier,
     finished invoice with it, pause or no pause.
 
@@ -34,7 +36,7 @@
 - An answer is rejected if its question comes again at once, unless the prompt asks for a list
   ("blank to finish"). It's also rejected if the first three lines of the reply complain, unless they
   go on to add a new client. One that begins with "Error:" rejects it whatever follows.
-  src/wording.stet has the words. A line that the program showed before her first key, such as a
+  src/wording/replies.stet has the words. A line that the program showed before her first key, such as a
   menu's, is never a complaint.
 - If the program complains and goes back to an earlier question, all since that question is dropped.
   So is a form that it says was canceled, or that she answers "Is this correct?" to with no. Going on
@@ -73,6 +75,7 @@
   that goes by the client is forgiven one miss.
 - A new client is only offered another's answer once new clients have been seen to share it. A blank
   client is advised as a new one, but repeating an answer for blanks doesn't show that it's shared.
+  None of that holds where suggestions take another prompt for the client's.
 - A sequence is learned from two numbers in a row. One of 1 or 2 characters needs three, unless the
   prompt asks for a number. It goes on from the latest new number that the run hasn't counted past,
   and doesn't restart at New Year until she does.
@@ -98,7 +101,7 @@
 - "No. of" and "# of" ask for a quantity too, but "Number of the invoice" doesn't. "Menu number" is a
   choice, and "Client ID", "House number" and "Phone number" are codes. A prompt that names an
   invoice, an order, a reference or the like, as "Customer order number" and "Client reference" do,
-  is neither, so two in a row there make a sequence for good. src/wording.stet has the words.
+  is neither, so two in a row there make a sequence for good. src/wording/topics.stet has the words.
 - "Reference date" and "Due (no weekends)" ask for a date, though each has a word for a number.
 - A number of 3 characters or more is used once it's entered at any question, so a fee of 1043
   silences invoice 1043. A shorter one is used at its own question, and wherever the one before it had
@@ -110,8 +113,8 @@
   makes it last.
 - An old date, or an old answer to a question that asks for a number, is only repeated once she has
   repeated it herself, or as a reminder's copy, and is never completed. A date in a style that
-  src/dates.stet can't write, such as "7th December", is held back like that, but no other date is
-  worked out from it.
+  src/dates.stet can't write, such as "7th December", is held back like that, and no days or months
+  are added to it. Its figures can still be counted on, as README.md says.
 - The month after a client's own last goes before any other rule but a copy of another answer, unless
   it has been wrong too often, as for a card's expiry.
 - 03/04/2027 is read day first, unless her latest telling date had the month first.

@@ -35,6 +35,9 @@ line. The history is a line of JSON for each record, in `~/.local/share/same-ans
 The exit code is the program's, or 125 if the wrapper failed, 126 if the program can't be run and 127
 if it wasn't found.
 
+If the history file is a link that leads out of its folder, the wrapper exits with 125. If you run the
+wrapper inside itself, as an alias might, it learns each form twice.
+
 A job that the program leaves in the background runs on after it exits, and isn't waited for. For
 that, a second copy of the wrapper stands where your shell would, as the program's parent. **Two kinds
 of job may not finish:**
@@ -104,16 +107,28 @@ These are guesses, with their limits:
   can be held back like that too, even if a reminder made the rise. They're still copied to another
   prompt if they've jumped more often than risen.
 
+## Finding the client
+The wrapper knows the client's prompt by the words "client", "customer", "company", "bill to" and
+"recipient", and it takes the first that fits. That can be the wrong one:
+- `Your company:` or `Message to client:` is taken for the client. So **`--forget` can report success
+  and keep some of a client's forms.**
+- A client who's asked for as `Name:` isn't seen as one, and can't be forgotten.
+- Suggestions take `New client?` for the client, though lists and forgetting don't. So after y there,
+  **a new client can be offered another's address.**
+- A reminder that names no client can be offered another client's email.
+
 ## Forgetting a client
     $ same-answers --forget "Oak Press"
     Forgot 2 forms.
 
-This deletes every learned form with that whole name, in any case, and every reminder for their
+This deletes every learned form whose [client](#finding-the-client) has that whole name, in any case, and every reminder for their
 invoices. It runs no program and needs no terminal. It exits with 1 if no form is theirs, 2 for a
 usage error and 125 if the history can't be read or saved. **It can't be undone.**
 
-You're then advised as if you'd never filled in those forms, and other clients' invoices are listed as
-before. A window that's open follows from its next key, but keeps and saves its own session's forms.
+With the exceptions below, you're then advised as if you'd never filled in those forms. Other clients'
+invoices are listed as before. A window that's open follows from its next key, but keeps and saves its
+own session's forms. It may not outwait a large history, though. Forgetting among 4,800 itemized
+invoices took 9 s, and an open window gave up: it made no more suggestions, and exited with 125.
 
 The name, addresses and emails from those forms go from the disk, unless another form has the same
 text. **What can't be tied to them may stay:**
@@ -125,16 +140,19 @@ text. **What can't be tied to them may stay:**
   only if it always came straight after one of their forms, and wasn't in their first
 - your backups, and the disk space that the old file had, which isn't wiped.
 
-Used numbers are still never offered, and that comes before being advised as if the forms had never
-been:
+Keeping used numbers from being offered comes before advising you as if the forms had never been:
 - Their invoice numbers stay in the history, with nothing to say whose they were. If one of them would
   be next, no number is offered until you've typed a later one.
 - A used number with their details in it, such as BOLT-007, stays only as a 32-bit checksum. So does
   any other answer that could be counted on to, such as a job, a postcode, or 3 High St if you've also
   given 2 High St. That hides the text, but someone who guesses it could check their guess.
+- A number with just a part of their name is kept as it is. So OAK-001 stays in plain text after Oak
+  Press is forgotten.
 - If answers were rising at one of their prompts, no old one from that series is repeated, completed
-  or copied from there again, even if the rise was by chance. That leaves out fees, quantities, menus,
-  clients and addresses.
+  or copied from there again, even if the rise was by chance. That leaves out prompts that read as
+  fees, quantities, menus, clients or addresses.
+- The words of a prompt can mislead there. `Fee note:` reads as a fee, so **a used FN-045 can be offered
+  after forgetting.** `Days:` doesn't read as a quantity, so a usual 3 can be held back.
 
 Their numbers do leave gaps in the run. If most steps now have a gap, no next number is offered until
 you've typed enough in a row. An earlier version of the wrapper won't start on a history in which
@@ -192,7 +210,12 @@ is rising, as in 01/01/2027 and 02/01/2027, you're offered neither a used number
 Quantities, menu choices, fees and client codes that go 1, 2, 3 by chance may still come round again.
 A prompt that says "number of" asks for a quantity. There, and at any other prompt that doesn't ask
 for a number, a run can be forgotten if it's only two answers long, or has answers of just one or two
-characters, or if the prompt mentions the client. A house or a phone number is never counted on.
+characters, or if the prompt mentions the client.
+
+Nothing is counted on at `House number:` or `Phone number:`. **At other prompts, two answers that are in
+a row by chance are counted on.** So 12 High St and 13 High St at `Address:` lead to 14 High St, and
+likewise at `Phone:` and `Fee:`. A date in a style that the wrapper can't write is counted on too, so
+29 Sept 2026 and 30 Sept 2026 lead to 31 Sept 2026.
 
 Where no number is asked for, a year and a figure from 1 to 12, as in 2026-12 or 12/26, is a month,
 and each client is offered the month after their own last. So invoice numbers in that style are taken
@@ -209,7 +232,7 @@ entering it in either, the second isn't warned.
 
 ## Which refusals are missed
 A rejection is inferred from the conversation: the same question comes again at once, or the reply
-has English words of complaint, which src/wording.stet lists. If the program goes on to another
+has English words of complaint, which src/wording/replies.stet lists. If the program goes on to another
 prompt, goes back to an earlier one or exits with 0, the refused answer is learned as a good one when:
 - the program says nothing, or refuses in other words or another language
 - the complaint comes after the first three lines of words, or is only in the next prompt (though
@@ -223,7 +246,7 @@ prompt, goes back to an earlier one or exits with 0, the refused answer is learn
 A line that begins with "Error:" is a refusal whatever follows it, even if you've answered "Error".
 
 A pause such as "Press Enter to continue" is passed over, so the same forms are kept as without it. One
-in other words, which src/wording.stet doesn't list, is a question like any other, and **a form that's
+in other words, which src/wording/replies.stet doesn't list, is a question like any other, and **a form that's
 refused just before it is kept.** So is one that's refused without "Error:" just before
 "Another?", or a menu that hasn't come before. Only the refused answer is dropped then.
 
