@@ -8,45 +8,46 @@
    a number that the run has counted past never changes which comes next. Only the list that I ask for
    can type a used one. That holds there even if the numbers look like dates. README.md gives the cases
    that still fall short, such as FN-045 at `Fee note:` after forgetting.
-3. An answer that the program rejected never comes back as a suggestion, or changes one.
-4. Nor does anything from a session that I abandoned, or a form that I quit. A number from any of them
-   may be in use, so it can silence a suggestion, with the reason on request. It does nothing else.
-5. What I type at a hidden prompt, such as a password, is never saved or shown.
+3. Nothing that the program rejected, and nothing from a session that I abandoned or a form that was
+   quit, refused or canceled, is ever suggested, listed or copied, or changes a suggestion. A number
+   from any of them may be in use, so it can silence one, with the reason on request.
+4. A form that's dropped doesn't take an earlier, finished invoice with it, pause or no pause.
+5. What I type at a hidden prompt, such as a password, is never saved, shown, listed or copied.
 6. What was learned in earlier months is never lost, whatever happens to this session. Only `--forget`
-   removes any of it, and only that client's forms.
+   removes any of it, and only that client's forms. Every other client's invoices are then listed just
+   as before, each with its own answers.
 7. An Enter straight after a dropped Tab never reaches the billing program.
-8. What's listed or copied as an invoice's comes from that very invoice, never from another, even in
-   the same session.
-9. Nothing rejected, abandoned, quit or hidden is listed or copied.
-10. A name, address or email that only forgotten forms had is never suggested, completed, listed or
-    given in a reason, until I enter it again.
-11. After I forget a client, every other client's invoices are listed just as before, each with its
-    own answers.
-12. One client's answers are never filed under another, and forgetting a client never deletes another's
-    invoice. README.md says which forms can't be told apart, and when the wrong prompt is taken for the
-    client's.
-13. A form that's refused or canceled is never listed or suggested from, and doesn't take an earlier,
-    finished invoice with it, pause or no pause.
+8. What's listed or copied as an invoice's comes from that very invoice, even in a session with
+   several, and one client's answers are never filed under another. README.md says which forms can't be
+   told apart, and when the wrong prompt is taken for the client's.
+9. A name, address or email that only forgotten forms had is never suggested, completed, listed or
+   given in a reason, until I enter it again. README.md says which of a client's forms can be missed.
 
 ## Other rules that a user would notice
+**The client**
+- The client is found in two ways. Suggestions go by the answer to a session's first question that
+  mentions one. Lists, reminders and forgetting go by a form's first answer to such a question, other
+  than a number, an address, an email, a menu or a yes or no. So they disagree at "New client?".
+- In a form, a blank names nobody where the question plainly asks for a name, as "Client", "Bill to" and
+  "New client name" do. At any other, it's a yes or no.
+- A client in square brackets counts as given before if a learned form had it, in any case or spacing.
+- A new client is only offered another's answer once new clients have been seen to share it. A blank
+  client is advised as a new one, but repeating an answer for blanks doesn't show that it's shared.
+  None of that holds where suggestions take another prompt for the client's.
+
 **What's learned**
 - There's one history for all wrapped programs, so that starting one in another way can't hide its
   used numbers. A question is known by its prompt, less any [default], figure or name that she typed.
   A count of lines, items or rows, as in "Address (line 2)", is part of the question.
-- An answer is rejected if its question comes again at once, unless the prompt asks for a list
-  ("blank to finish"). It's also rejected if the first three lines of the reply complain, unless they
-  go on to add a new client. One that begins with "Error:" rejects it whatever follows.
-  src/wording/replies.stet has the words. A line that the program showed before her first key, such as a
-  menu's, is never a complaint.
 - If the program complains and goes back to an earlier question, all since that question is dropped.
-  So is a form that it says was canceled, or that she answers "Is this correct?" to with no. Going on
-  as it did in an earlier invoice of the session isn't going back.
+  Going on as it did in an earlier invoice of the session isn't going back.
+- A form is dropped if a menu or "Another?" follows "Error:", or her no at "Try again? (y/n)". So is one
+  whose client is refused as the program goes on, and one that's under way when the session ends on a
+  refusal. A question about a dropped form, such as "Start over?", goes with it.
+- The wrapper says so if none of a session is learned.
 - A reply's three lines are counted afresh after a pause, less those that complained or carried on.
-- A form is also dropped if a menu or "Another?" follows "Error:", or her no at "Try again? (y/n)".
 - A single key y or n counts as yes or no. Enter alone is no where both are offered, unless yes is
   shown as the default.
-- If the program goes on with a form that was canceled, turned down or quit, or whose client it
-  refused, the rest of that form is dropped too. So is a question about it, such as "Start over?".
 - "Invalid fee. Try again? (y/n)" rejects the fee, and her reply is an answer of its own. But if she
   gave neither yes nor no at a yes-or-no prompt, "Try again (y/n):" is that same question again.
 - Other words that only look like a refusal still drop an answer, to keep rule 3. So no at "Print it
@@ -55,15 +56,9 @@
   straight after it, such as "Are you sure?", is never learned, and a no doesn't bring the form back.
 - Ctrl-D also abandons a session if the line may be empty. That's after an editing key such as Ctrl-H,
   or another Ctrl-D, unless the program does its own editing and shows some text there.
-- A session that ends on a refusal loses the form that was under way. The wrapper says so if none of a
-  session is learned.
-- An answer that's hidden, masked or in invisible text, or is a single key with no Enter, isn't
-  learned. A secret that the program shows as it's typed is an answer like any other, even in black on
-  black. A line is masked if it isn't what she typed, and it begins with *, • or ●, or has no letter
-  or digit but x.
-- The client is the answer to a session's first question that mentions one. Enter alone there counts
-  as the client in the square brackets, if she has given that client, in any case or spacing, in a
-  form that was learned. No other default is learned, since "[1-3]" and "[optional]" look the same.
+- An answer that's masked, or is a single key with no Enter, isn't learned. A secret that the program
+  shows as it's typed is an answer like any other, even in black on black. A line is masked if it isn't
+  what she typed, and it begins with *, • or ●, or has no letter or digit but x.
 - Any visible answer with a number in it is saved as entered, even if it's rejected or abandoned.
   After a blank answer, so is any number in the prompt, which may be its default.
 
@@ -73,12 +68,21 @@
   never learned.
 - A rule that has been wrong more often than right on the last 40 answers suggests nothing. A rule
   that goes by the client is forgiven one miss.
-- A new client is only offered another's answer once new clients have been seen to share it. A blank
-  client is advised as a new one, but repeating an answer for blanks doesn't show that it's shared.
-  None of that holds where suggestions take another prompt for the client's.
-- A sequence is learned from two numbers in a row. One of 1 or 2 characters needs three, unless the
-  prompt asks for a number. It goes on from the latest new number that the run hasn't counted past,
+- An old date, or an old answer to a question that asks for a number, is only repeated once she has
+  repeated it herself, or as a reminder's copy, and is never completed. A date in a style that
+  src/dates.stet can't write, such as "7th December", is held back like that, and no days or months
+  are added to it. Its figures can still be counted on, as README.md says.
+- The month after a client's own last goes before any other rule but a copy of another answer, unless
+  it has been wrong too often, as for a card's expiry.
+- 03/04/2027 is read day first, unless her latest telling date had the month first.
+
+**Rising numbers**
+- A sequence of numbers with 1 or 2 characters needs three in a row, unless the prompt asks for a
+  number. Any other needs two. It goes on from the latest new number that the run hasn't counted past,
   and doesn't restart at New Year until she does.
+- Where no number is asked for, a run of just two answers, such as "Issue 41", "Issue 42", is
+  forgotten after three reminders, and a third in a row makes it last. A change of year alone
+  (2026-099, 2027-001) needs no new rise there.
 - Where a number is asked for, one still follows the one before it if only lower numbers came between
   (1041, 1038, 1042), or if it goes back to the run after a slip (1043, 1403, 1044). Two slips with
   the run between them (1403, 1044, 1404) don't make a run.
@@ -92,38 +96,21 @@
   series don't move a shared run. A reminder between two in a row doesn't part them.
 - While no run is shared, a client with just one number goes on from it, and a new client is offered
   none, if the client's own series has been right more often than the run.
-- Where no number is asked for, a figure is counted on once that text around it has had a rise. A
-  change of year alone (2026-099, 2027-001) is the same text for this.
 - A run stops being one client's own once two numbers in a row with that text have gone to different
   clients. It's then learned from everyone's answers together, and offered to all. A client who has
   both kinds is offered the one that they last had a number from, and a client with a run gets no
   completions at that prompt.
-- "No. of" and "# of" ask for a quantity too, but "Number of the invoice" doesn't. "Menu number" is a
+- "No. of" and "# of" ask for a quantity, but "Number of the invoice" doesn't. "Menu number" is a
   choice, and "Client ID", "House number" and "Phone number" are codes. A prompt that names an
   invoice, an order, a reference or the like, as "Customer order number" and "Client reference" do,
-  is neither, so two in a row there make a sequence for good. src/wording/topics.stet has the words.
-- "Reference date" and "Due (no weekends)" ask for a date, though each has a word for a number.
+  is neither, so two in a row there make a sequence for good. "Reference date" and "Due (no weekends)"
+  ask for a date. src/wording/topics.stet has the words.
 - A number of 3 characters or more is used once it's entered at any question, so a fee of 1043
   silences invoice 1043. A shorter one is used at its own question, and wherever the one before it had
   been used, unless it was given as a quantity, a menu choice or a fee. Numbers used without the
   wrapper are unknown.
-- A number isn't used until Enter, even if Tab has typed it.
-- Where no number is asked for, a run of just two answers, such as "Issue 41", "Issue 42", is
-  forgotten after three reminders, since it looks like a fee that came round again. A third in a row
-  makes it last.
-- An old date, or an old answer to a question that asks for a number, is only repeated once she has
-  repeated it herself, or as a reminder's copy, and is never completed. A date in a style that
-  src/dates.stet can't write, such as "7th December", is held back like that, and no days or months
-  are added to it. Its figures can still be counted on, as README.md says.
-- The month after a client's own last goes before any other rule but a copy of another answer, unless
-  it has been wrong too often, as for a card's expiry.
-- 03/04/2027 is read day first, unless her latest telling date had the month first.
 
 **Invoices and reminders**
-- A form's client is its first answer to a question that mentions one, other than a number, an
-  address, an email, a menu or a yes or no. A blank names nobody where the question plainly asks for
-  a name, as "Client", "Bill to" and "New client name" do. At any other, such as "New client", it's a
-  yes or no.
 - A form that names no client is a reminder if just one invoice has its number, and an invoice if none
   has. A form with a blank number is neither.
 - A form is new from when she names a client who has no invoices. Otherwise, prompts up to its number
@@ -138,28 +125,25 @@
 - If reminders and invoices take numbers from one run at some other prompt, both are offered its next.
 
 **Forgetting a client**
-- She's advised as if their forms had never been filled in, except where rule 2 or 11 says otherwise.
-  What's kept for rule 2 can silence a suggestion, and never makes one.
+- What's kept of a forgotten client's numbers can silence a suggestion, and never makes one.
 - A form goes whole, with the menu choice that led to it and its "Another?". A session's first form
   includes anything that's asked just once before it, such as her own name.
 - The count includes their forms that have no number.
-- A reminder that names nobody, for a number that two clients had, stays nobody's when one of them is
-  forgotten. It goes with the last of them.
+- A reminder that names nobody, for a number that two clients had, doesn't become the other's when one
+  of them is forgotten.
 - Giving `--forget` twice is a usage error.
 
 **The terminal**
 - In an empty list, Tab, → and Enter only close it. Ctrl-O in an open list starts it again from the
   top, and so does a change that another window makes to it.
-- There's no list once she has moved the cursor within the line, or if the history can't be read.
-  Ctrl-O then says why. At a hidden prompt, it goes to the program.
+- After she moves the cursor within a line, there's no suggestion or list for it. Nor is there a list
+  if the history can't be read. Ctrl-O then says why.
 - A key that picks is early if it comes with the ↓ or ↑ that moves the mark.
-- Keys that are typed ahead wait for the next prompt, for up to 0.6 s. While the program has shown no
-  text, her first key waits for up to 5 s from when she pressed it, and nothing is suggested. Its
-  first text starts the 0.6 s afresh. Ctrl-C never waits.
-- After she moves the cursor within a line, nothing more is suggested for it.
+- The 5 s wait for a program that has shown no text runs from her first key, and nothing is suggested
+  during it. The program's first text starts the 0.6 s afresh. Ctrl-C never waits.
 - A Tab also counts as early if another window changes the suggestion as she presses it, or if Ctrl-C
   comes while it's waiting for one. The bell rings once, and not again for a dropped Enter.
-- With no suggestion, Tab and → go to the program. Ctrl-T and F1 only do at a hidden prompt.
+- At a hidden prompt, Ctrl-T, Ctrl-O, F1 and F2 go to the program. Ctrl-T and F1 never do elsewhere.
 - A suggestion that's too long for the row is cut short with …, and Tab types all of it.
 - The reason is drawn on the rows below the prompt, and wipes out anything that the program had there.
 - Ctrl-Z suspends the wrapper, and the program goes on waiting.
