@@ -35,6 +35,7 @@ like this:
 
 ## Everyday use
 Put `out/same-answers` in front of your own billing command and its arguments, and answer as usual.
+This page calls the answers for one invoice or one reminder a *form*.
 
 | Key | What it does |
 |-|-|
@@ -196,7 +197,7 @@ and forgetting half of it takes 0.6 s if the invoices aren't itemized.
 
 ## Details and limits
 The wrapper only sees what's on the terminal, so it has to guess what a prompt means. These sections
-say how it guesses, and where that goes wrong. A *form* is one invoice's or one reminder's answers.
+say how it guesses, and where that goes wrong.
 
 ### Typing ahead
 Keys that you type ahead wait for the next prompt: for up to 5 s until the program has shown some
@@ -206,7 +207,8 @@ and may be saved.** One that's already in the history stays there until you dele
 
 A Tab that comes before its suggestion accepts nothing. The bell rings, and it's dropped with the keys
 waiting behind it, and then your next key if that's Enter. Ctrl-C always gets through. If there's no
-suggestion, or the prompt takes over 0.6 s to come, Tab goes to the program, and so does your Enter.
+suggestion, or the prompt takes over 0.6 s to come, Tab or → goes to the program, and so does your
+Enter.
 
 ### Finding the client
 The wrapper knows the client's prompt by the words "client", "customer", "company", "bill to" and

@@ -229,8 +229,8 @@ pub fn Conversation.finish(take self, last_words: Speech) -> List<Answer>? {
     }
   }
 
-  // Once a form has been given up, none of it is kept, even if she then quits. The earlier ones
-  // are.
+  // Once a form has been given up, none of it is kept, even if she then quits. All that came
+  // before it is kept.
   claim if old @given_up is some(form) {
     if result is some(answers) { answers == (old @accepted)[..form.start] } else { form.start == 0 }
   }
@@ -245,6 +245,8 @@ pub fn Conversation.finish(take self, last_words: Speech) -> List<Answer>? {
 
   verdict = @last_verdict(last_words)
   if verdict is :accepted { @accept_latest() }
+
+  // Quitting before any answer loses nothing, so it isn't a session that was given up.
   is_whole = verdict is :accepted or (verdict is :quit and @accepted.is_empty())
   size = @final_size(verdict)
   if size == 0 and not is_whole { none } else { @accepted[..size] }
